@@ -1,0 +1,186 @@
+// The soft body of a sponge: a lattice of nodes, in which each square is one part.
+import math { pi }
+import ./pore { Grain, Space, open_space }
+import ./vector { Vector, approach, blend, xy }
+
+pub const columns = 5
+pub const rows = 3
+pub const part_count = columns * rows
+pub const part_size = 22.0
+pub const node_count = (columns + 1) * (rows + 1)
+
+// Water moves once in a tick, and bodies move in several shorter steps.
+pub const ticks_per_second = 60
+pub const tick_seconds = 1.0 / F64(ticks_per_second)
+pub const steps_per_tick = 6
+pub const step_seconds = tick_seconds / F64(steps_per_tick)
+pub const gravity = 1400.0
+
+// A unit of water weighs a tenth of a gram, and all weights are in those units.
+pub const units_per_kilogram = 10_000
+pub const dry_weight = 3000
+
+// The nodes round the outside, clockwise from the top left.
+pub const rim = [0, 1, 2, 3, 4, 5, 11, 17, 23, 22, 21, 20, 19, 18, 12, 6]
+
+// The part behind the edge that runs from each of those nodes to the next.
+pub const rim_parts = [0, 1, 2, 3, 4, 4, 9, 14, 14, 13, 12, 11, 10, 10, 5, 0]
+
+pub data Corner { node: Int, part: Int }
+
+pub const corners = [
+  Corner { node: 0, part: 0 },
+  Corner { node: 5, part: 4 },
+  Corner { node: 23, part: 14 },
+  Corner { node: 18, part: 10 },
+]
+
+// Nothing moves further than this in a step, so that nothing passes through anything else.
+const longest_step = 4.5
+
+pub type Grip = loose | squeeze | wring
+
+// A node's velocity is the difference between where it is and where it was a step ago.
+pub data Node { at: Vector, was: Vector }
+
+pub data Sponge {
+  grain: Grain,
+  nodes: List<Node>,
+
+  // The shape that it's trying to take, which follows `squash` and `twist`.
+  rest: List<Vector>,
+  squash: F64 = 0.0,
+  twist: F64 = 0.0,
+
+  // How much water the ledger last said was in it.
+  water: Int = 0,
+}
+
+pub fn Sponge.new(grain: Grain, center: Vector) -> Sponge {
+  rest = rest_shape(0.0, 0.0)
+  Sponge { grain, nodes: rest.map(spot => Node { at: center + spot, was: center + spot }), rest }
+}
+
+// A squeeze flattens a sponge, and a wring twists it into a rope. Both pinch the middle most.
+fn rest_shape(squash: F64, twist: F64) -> List<Vector> {
+  List.filled_by(node_count, node => {
+    across = F64(node % (columns + 1)) / F64(columns)
+    down = F64(node / (columns + 1)) / F64(rows)
+    waist = (across * pi).sin()
+    squeezed = 1.0 - squash * (0.38 + 0.17 * waist)
+    wrung = 1.0 - twist * (0.56 + 0.14 * waist)
+    width = F64(columns) * (1.0 - 0.07 * max(squash, twist))
+    xy((across - 0.5) * width, (down - 0.5) * F64(rows) * min(squeezed, wrung)) * part_size
+  })
+}
+
+// The nodes at a part's corners, clockwise from the top left.
+pub fn nodes_of(part: Int) -> (Int, Int, Int, Int) {
+  first = part + part / columns
+  (first, first + 1, first + columns + 2, first + columns + 1)
+}
+
+pub fn Sponge.weight(self) -> Int { dry_weight + @water }
+pub fn Sponge.wetness(self) -> F64 { F64(@water) / F64(part_count * open_space) }
+
+pub fn Sponge.center(self) -> Vector {
+  var total = Vector {}
+  for node in @nodes { total += node.at }
+
+  total / F64(node_count)
+}
+
+// The direction of its long side.
+pub fn Sponge.axis(self) -> Vector {
+  (@nodes[11].at + @nodes[17].at - @nodes[6].at - @nodes[12].at).unit()
+}
+
+pub fn Sponge.part_center(self, part: Int) -> Vector {
+  (a, b, c, d) = nodes_of(part)
+  (@nodes[a].at + @nodes[b].at + @nodes[c].at + @nodes[d].at) / 4.0
+}
+
+// A part's area, as a share of what it has when nothing presses on it.
+pub fn Sponge.bulk(self, part: Int) -> F64 {
+  (a, b, c, d) = nodes_of(part)
+  (@nodes[c].at - @nodes[a].at).cross(@nodes[d].at - @nodes[b].at) / (2.0 * part_size * part_size)
+}
+
+// The pores begin to close once a part has lost a twelfth of its area, so that a tremble doesn't
+// pump water, and they're shut when only its fibers are left.
+pub fn Sponge.space(self, part: Int) -> Space {
+  (F64(open_space) * (@bulk(part) - 0.3) / 0.62).to_int_clamped(0, open_space)
+}
+
+pub fn Sponge.nearest_part(self, point: Vector) -> Int {
+  var nearest = 0
+  for part in 1..part_count {
+    if @part_center(part).distance(point) < @part_center(nearest).distance(point) { nearest = part }
+  }
+
+  nearest
+}
+
+// Gives way to a grip for one tick, or recovers from the last. The wetter it is, the longer that
+// takes.
+pub fn Sponge.yield_to(edit self, grip: Grip) {
+  if grip == :loose and @squash == 0.0 and @twist == 0.0 { return }
+  recovery = tick_seconds / blend(0.08, 0.9, @wetness())
+  @squash = pressed(@squash, grip == :squeeze, 0.7, recovery)
+  @twist = pressed(@twist, grip == :wring, 1.0, recovery)
+  @rest = rest_shape(@squash, @twist)
+}
+
+fn pressed(amount: F64, is_pressing: Bool, seconds: F64, recovery: F64) -> F64 {
+  if is_pressing { return approach(amount, 1.0, tick_seconds / seconds) }
+  approach(amount, 0.0, (amount + 0.1) * recovery)
+}
+
+// Carries each node on for a step, under gravity.
+pub fn Sponge.fall(edit self) {
+  for edit node in @nodes {
+    travel = (node.at - node.was).limited_to(longest_step)
+    node.was = node.at
+    node.at += travel + xy(0.0, gravity * step_seconds * step_seconds)
+  }
+}
+
+// Pulls each part toward its rest shape, turned to fit. A wet sponge is limp, so it sags.
+pub fn Sponge.spring_back(edit self) {
+  firmness = blend(0.42, 0.11, @wetness().sqrt())
+  stiffness = blend(firmness, 0.5, max(@squash, @twist))
+  for part in 0..part_count {
+    (a, b, c, d) = nodes_of(part)
+    center = @part_center(part)
+    rest_center = (@rest[a] + @rest[b] + @rest[c] + @rest[d]) / 4.0
+    var fit = Vector {}
+    for node in [a, b, c, d] {
+      (rest, now) = (@rest[node] - rest_center, @nodes[node].at - center)
+      fit += xy(rest.dot(now), rest.cross(now))
+    }
+
+    turn = fit.unit()
+    for node in [a, b, c, d] {
+      goal = center + (@rest[node] - rest_center).turned(turn)
+      @nodes[node].at = @nodes[node].at.toward(goal, stiffness)
+    }
+  }
+}
+
+// Takes out some of its wobble, and a little of its spin. A wet sponge hardly wobbles at all.
+pub fn Sponge.calm(edit self) {
+  center = @center()
+  var drift = Vector {}, spin = 0.0, inertia = 0.0
+  for node in @nodes {
+    (arm, travel) = (node.at - center, node.at - node.was)
+    drift += travel / F64(node_count)
+    spin += arm.cross(travel)
+    inertia += arm.dot(arm)
+  }
+
+  damping = blend(0.25, 0.6, @wetness())
+  for edit node in @nodes {
+    rigid = drift + (node.at - center).across() * (0.9 * spin / inertia)
+    node.was = node.at - (node.at - node.was).toward(rigid, damping) * 0.996
+  }
+}

@@ -1,0 +1,69 @@
+const soaked = part_count * open_space
+
+fn holding(water: Int) -> Sponge { Sponge { ..Sponge(:medium, Vector {}), water } }
+
+// Runs a tick in which the nodes in `pinned` can't move.
+fn run_tick(edit sponge: Sponge, grip: Grip, pinned: [Int] = []) {
+  sponge.yield_to(grip)
+  for _ in 0..steps_per_tick {
+    sponge.fall()
+    sponge.spring_back()
+    for node in pinned { sponge.nodes[node].at = sponge.nodes[node].was }
+  }
+
+  sponge.calm()
+}
+
+fn total_space(sponge: Sponge) -> Int {
+  var total = 0
+  for part in 0..part_count { total += sponge.space(part) }
+
+  total
+}
+
+fn space_after(grip: Grip) -> Int {
+  var sponge = holding(0)
+  for _ in 0..90 { run_tick(edit sponge, grip) }
+
+  total_space(sponge)
+}
+
+test "a squeeze closes most of the pores, and a wring nearly all" {
+  expect space_after(:loose) == soaked
+  expect soaked / 5 < space_after(:squeeze) < soaked * 2 / 5
+  expect space_after(:wring) < soaked / 10
+}
+
+fn ticks_to_recover(water: Int) -> Int {
+  var sponge = holding(water), ticks = 0
+  for _ in 0..60 { run_tick(edit sponge, :squeeze) }
+  while total_space(sponge) < soaked {
+    run_tick(edit sponge, :loose)
+    ticks += 1
+  }
+
+  ticks
+}
+
+test "a dry sponge springs back at once, and a wet one slowly" {
+  expect ticks_to_recover(0) < 15
+  expect ticks_to_recover(soaked / 2) > 40
+}
+
+// How far the free end hangs when the other is clamped.
+fn droop(water: Int) -> F64 {
+  var sponge = holding(water)
+  for _ in 0..240 { run_tick(edit sponge, :loose, pinned: [0, 6, 12, 18]) }
+
+  sponge.nodes[5].at.y - sponge.nodes[0].at.y
+}
+
+test "a wet sponge sags more than a dry one" {
+  expect droop(soaked) > 3.0 * droop(0) and droop(0) > 0.0
+}
+
+test "each edge of the rim belongs to the part that's listed for it" {
+  side = each(0..16)
+  (a, b, c, d) = nodes_of(rim_parts[side])
+  expect [a, b, c, d].has(rim[side]) and [a, b, c, d].has(rim[(side + 1) % 16])
+}
