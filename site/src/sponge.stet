@@ -147,7 +147,7 @@ pub fn Sponge.fall(edit self) {
 
 // Pulls each part toward its rest shape, turned to fit. A wet sponge is limp, so it sags.
 pub fn Sponge.spring_back(edit self) {
-  firmness = blend(0.42, 0.11, @wetness().sqrt())
+  firmness = blend(0.3, 0.1, @wetness().sqrt())
   stiffness = blend(firmness, 0.5, max(@squash, @twist))
   for part in 0..part_count {
     (a, b, c, d) = nodes_of(part)
@@ -167,7 +167,7 @@ pub fn Sponge.spring_back(edit self) {
   }
 }
 
-// Takes out some of its wobble, and a little of its spin. A wet sponge hardly wobbles at all.
+// Takes out some of its wobble and bounce, and a little of its spin and speed.
 pub fn Sponge.calm(edit self) {
   center = @center()
   var drift = Vector {}, spin = 0.0, inertia = 0.0
@@ -178,9 +178,11 @@ pub fn Sponge.calm(edit self) {
     inertia += arm.dot(arm)
   }
 
-  damping = blend(0.25, 0.6, @wetness())
+  // The air slows a light sponge more than a heavy one.
+  drag = blend(0.008, 0.004, @wetness())
+  damping = blend(0.65, 0.4, @wetness())
   for edit node in @nodes {
-    rigid = drift + (node.at - center).across() * (0.9 * spin / inertia)
-    node.was = node.at - (node.at - node.was).toward(rigid, damping) * 0.996
+    rigid = drift + (node.at - center).across() * (0.97 * spin / inertia)
+    node.was = node.at - (node.at - node.was).toward(rigid, damping) * (1.0 - drag)
   }
 }

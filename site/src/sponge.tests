@@ -6,12 +6,11 @@ fn holding(water: Int) -> Sponge { Sponge { ..Sponge(:medium, Vector {}), water 
 fn run_tick(edit sponge: Sponge, grip: Grip, pinned: [Int] = []) {
   sponge.yield_to(grip)
   for _ in 0..steps_per_tick {
+    sponge.calm()
     sponge.fall()
     sponge.spring_back()
     for node in pinned { sponge.nodes[node].at = sponge.nodes[node].was }
   }
-
-  sponge.calm()
 }
 
 fn total_space(sponge: Sponge) -> Int {
