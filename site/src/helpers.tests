@@ -1,8 +1,8 @@
-import ./land
+import ./land { Pool }
 import ./pore { Grain }
-import ./sponge { Sponge, ticks_per_second }
+import ./sponge { Sponge, part_count, ticks_per_second }
 import ./vector { xy }
-import ./world { World }
+import ./world { World, pore_of }
 
 // A sponge on the meadow, with `level` others under it.
 pub fn stacked(grain: Grain, level: Int, x: F64 = 830.0) -> Sponge {
@@ -11,4 +11,10 @@ pub fn stacked(grain: Grain, level: Int, x: F64 = 830.0) -> Sponge {
 
 pub fn run(edit world: World, seconds: F64) {
   for _ in 0..(seconds * F64(ticks_per_second)).to_int_clamped(0, 99_999) { world.tick() }
+}
+
+// Puts `units` from a pool into each part of a sponge.
+pub fn wet(edit world: World, sponge: Int, pool: Pool, units: Int = 1000) {
+  for part in 0..part_count { world.ledger.soak(pore_of(sponge, part), Int(pool), units) }
+  world.sponges[sponge].water = world.in_sponge(sponge).water
 }

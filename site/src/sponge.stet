@@ -51,6 +51,10 @@ pub data Sponge {
   rest: List<Vector>,
   squash: F64 = 0.0,
   twist: F64 = 0.0,
+  grip: Grip = :loose,
+
+  // How far the next drip has swollen at each corner, from 0 to 1.
+  beads: [F64; 4] = [0.0; 4],
 
   // How much water the ledger last said was in it.
   water: Int = 0,
@@ -124,12 +128,16 @@ pub fn Sponge.nearest_part(self, point: Vector) -> Int {
 // Gives way to a grip for one tick, or recovers from the last. The wetter it is, the longer that
 // takes.
 pub fn Sponge.yield_to(edit self, grip: Grip) {
+  @grip = grip
   if grip == :loose and @squash == 0.0 and @twist == 0.0 { return }
   recovery = tick_seconds / blend(0.08, 0.9, @wetness())
   @squash = pressed(@squash, grip == :squeeze, 0.7, recovery)
   @twist = pressed(@twist, grip == :wring, 1.0, recovery)
   @rest = rest_shape(@squash, @twist)
 }
+
+// It's been let go, and is still filling out again.
+pub fn Sponge.is_opening(self) -> Bool { @grip == :loose and max(@squash, @twist) > 0.0 }
 
 fn pressed(amount: F64, is_pressing: Bool, seconds: F64, recovery: F64) -> F64 {
   if is_pressing { return approach(amount, 1.0, tick_seconds / seconds) }

@@ -1,8 +1,12 @@
 // Everything in the scene, and what happens to it in one tick.
 import ./contact { Touch }
-import ./land
+import ./land { Pool }
 import ./ledger { Ledger }
-import ./sponge { Sponge, part_count, steps_per_tick }
+import ./liquid { Liquid }
+import ./rain
+import ./seepage
+import ./sponge { Sponge, gravity, part_count, part_size, step_seconds, steps_per_tick }
+import ./vector { xy }
 
 pub data World {
   sponges: List<Sponge>,
@@ -18,11 +22,45 @@ pub fn World.new(sponges: List<Sponge>) -> World {
   World { sponges, ledger: Ledger(grains, land.puddle_count) }
 }
 
+pub fn pore_of(sponge: Int, part: Int) -> Int { sponge * part_count + part }
+
+pub fn World.in_sponge(self, sponge: Int) -> Liquid {
+  @ledger.in_pores(pore_of(sponge, 0), pore_of(sponge, part_count))
+}
+
+pub fn World.in_pool(self, pool: Pool) -> Liquid { @ledger.hollows[Int(pool)] }
+pub fn World.surface(self, pool: Pool) -> F64 { pool.surface(@in_pool(pool).water) }
+
+// The top of the water at `x`, if there's a pool or a puddle there with anything in it.
+pub fn World.surface_at(self, x: F64) -> F64? {
+  water = @ledger.hollows[land.hollow_at(x)].water
+  if water == 0 { return none }
+  pool = land.pool_at(x) else return land.ground
+  pool.surface(water)
+}
+
 pub fn World.tick(edit self) {
   for edit sponge in @sponges { sponge.yield_to(:loose) }
   for _ in 0..steps_per_tick { @move_bodies() }
   @touches = contact.find_touches(@sponges)
+  seepage.tick(edit self)
+  rain.tick(edit self)
+  for i in 0..@sponges.size { @sponges[i].water = @in_sponge(i).water }
   @ticks += 1
+}
+
+// The water holds up each node that's in it, and slows it. A sponge floats until it's nearly full.
+fn World.float(edit self, index: Int) {
+  pool = land.pool_at(@sponges[index].nodes[8].at.x) else return
+  surface = @surface(pool)
+  edit sponge = @sponges[index]
+  displaced = 16_500.0 * (1.0 - 0.55 * max(sponge.squash, sponge.twist))
+  lift = xy(0.0, -gravity * step_seconds * step_seconds * displaced / F64(sponge.weight()))
+  for edit node in sponge.nodes {
+    if surface >= pool.floor or not (pool.left < node.at.x < pool.right) { continue }
+    depth = ((node.at.y - surface) / part_size).clamp(0.0, 1.0)
+    node.at += (lift - (node.at - node.was) * 0.03) * depth
+  }
 }
 
 fn World.move_bodies(edit self) {
@@ -32,6 +70,7 @@ fn World.move_bodies(edit self) {
     sponge.spring_back()
   }
 
+  for i in 0..@sponges.size { @float(i) }
   contact.meet_each_other(edit @sponges)
   for edit sponge in @sponges { contact.meet_ground(edit sponge) }
 }

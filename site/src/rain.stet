@@ -1,0 +1,64 @@
+// Water that's outside the sponges: drops in the air, puddles on the meadow and the pools.
+import ./contact { Bounds }
+import ./land { Pool, first_puddle, puddle_count }
+import ./ledger { Flight }
+import ./seepage
+import ./sponge { gravity, tick_seconds }
+import ./vector { xy }
+import ./world { World, pore_of }
+
+// A puddle with more than this spreads to its neighbors.
+const spreading_puddle = 1500
+
+// Twice a second, this much sinks from each puddle through the soil to the river.
+const seep = 20
+
+pub fn tick(edit world: World) {
+  bounds = world.sponges.map(sponge => contact.bounds_of(sponge))
+
+  // A drop that ends is replaced by the last one, which has then already had its turn.
+  for drop in reverse 0..world.ledger.drops.size { fly(edit world, drop, bounds) }
+  settle_puddles(edit world)
+  for pool in Pool.all {
+    excess = world.in_pool(pool).water - pool.brimful()
+    if excess > 0 and pool != :river { world.ledger.drain(Int(pool), Int(Pool.river), excess) }
+  }
+}
+
+fn fly(edit world: World, drop: Int, bounds: [Bounds]) {
+  Flight { at: from, velocity, source } = copy world.ledger.drops[drop].flight
+  at = from + velocity * tick_seconds
+  faster = velocity * 0.99 + xy(0.0, gravity * tick_seconds)
+  world.ledger.move_drop(drop, Flight { at, velocity: faster, source })
+  if at.y >= min(land.ground_at(at.x), world.surface_at(at.x) else land.scene_height) {
+    world.ledger.land_drop(drop, land.hollow_at(at.x))
+  } else if catcher(world, drop, bounds) is some(sponge) {
+    world.ledger.catch_drop(drop, pore_of(sponge, world.sponges[sponge].nearest_part(at)))
+  }
+}
+
+// The sponge that a drop has hit, or that's opening close enough to suck it in.
+fn catcher(world: World, drop: Int, bounds: [Bounds]) -> Int? {
+  flight = world.ledger.drops[drop].flight
+  for i, sponge in world.sponges {
+    if i == flight.source { continue }
+    if sponge.is_opening() and contact.distance_to(sponge, flight.at) < seepage.gulp_reach {
+      return i
+    }
+
+    if bounds[i].has(flight.at) and contact.encloses(sponge, flight.at) { return i }
+  }
+
+  none
+}
+
+fn settle_puddles(edit world: World) {
+  for puddle in first_puddle..first_puddle + puddle_count {
+    if world.ticks % 30 == 0 { world.ledger.drain(puddle, Int(Pool.river), seep) }
+    for neighbor in [puddle - 1, puddle + 1] {
+      if not (first_puddle <= neighbor < first_puddle + puddle_count) { continue }
+      lead = world.ledger.hollows[puddle].water - world.ledger.hollows[neighbor].water
+      if lead > spreading_puddle { world.ledger.drain(puddle, neighbor, lead / 40) }
+    }
+  }
+}

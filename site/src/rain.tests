@@ -1,0 +1,31 @@
+import ./helpers { run, stacked, wet }
+import ./sponge { Sponge }
+
+// Lets a drop of red fall from high above `x`. The first sponge only supplies it.
+fn drop_over(edit world: World, x: F64) {
+  world.ledger.soak(0, Int(Pool.red), 500)
+  world.ledger.drip(0, 500, Flight { at: xy(x, 300.0), source: 0 })
+}
+
+test "a drop lands in whatever is under it" {
+  var world = World([stacked(:fine, 0, x: 1100.0), stacked(:coarse, 0)])
+  for x in [660.0, 830.0, 950.0] { drop_over(edit world, x) }
+  run(edit world, 0.9)
+  expect world.ledger.drops.is_empty()
+  expect world.in_pool(:bowl).red == 500 and world.in_sponge(1).red == 500
+  expect world.ledger.hollows[land.hollow_at(950.0)].red == 500
+}
+
+test "a puddle sinks away to the river" {
+  var world = World([stacked(:fine, 0, x: 1100.0)])
+  drop_over(edit world, 800.0)
+  run(edit world, 15.0)
+  expect world.in_pool(:river).red == 500
+}
+
+test "a pool that's overfilled runs off to the river" {
+  var world = World([])
+  world.ledger.drain(Int(Pool.blue), Int(Pool.bowl), 100_000)
+  world.tick()
+  expect world.in_pool(:bowl).water == 58_300 and world.in_pool(:river).blue == 41_700
+}

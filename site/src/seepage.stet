@@ -1,0 +1,123 @@
+// How water gets into sponges, through them and out again.
+import ./land
+import ./ledger { Flight, drop_size }
+import ./pore { Grain, head_per_pixel }
+import ./sponge { Sponge, columns, corners, part_count, part_size, rows }
+import ./vector { Vector, xy }
+import ./world { World, pore_of }
+
+// A corner drips while it sucks less than this.
+const drip_suction = 24 * head_per_pixel
+
+// How far beyond its skin a sponge draws in water while it opens.
+pub const gulp_reach = 22.0
+
+// Corners that are this close to the lowest one count as lowest too.
+const level_enough = 5.0
+
+// Water crosses from one sponge to another only now and then, so that it can be watched.
+const ticks_between_crossings = 6
+const crossing_slowness = 14
+
+// Fine pores suck hardest, but water creeps through them slowest.
+table slowness(grain: Grain) -> Int {
+  :coarse => 4
+  :medium => 6
+  :fine   => 9
+}
+
+pub fn tick(edit world: World) {
+  for sponge in 0..world.sponges.size {
+    for part in 0..part_count {
+      fit_pores(edit world, sponge, part)
+      soak(edit world, sponge, part)
+    }
+
+    wick(edit world, sponge)
+    drip(edit world, sponge)
+  }
+
+  if world.ticks % ticks_between_crossings == 0 { cross(edit world) }
+}
+
+// Brings a part's pore space into line with its shape. What's driven out squirts away from the
+// sponge's middle.
+fn fit_pores(edit world: World, sponge: Int, part: Int) {
+  space = world.sponges[sponge].space(part)
+  if space == world.ledger.pores[pore_of(sponge, part)].space { return }
+  jitter = F64(world.ticks * 7 + part * 3)
+  at = world.sponges[sponge].part_center(part) + xy(jitter.sin() * 9.0, jitter.cos() * 4.0)
+  velocity =
+    xy((at.x - world.sponges[sponge].center().x) * 0.35, 50.0 + 40.0 * (jitter * 1.7).sin())
+  world.ledger.resize(pore_of(sponge, part), space, Flight { at, velocity, source: sponge })
+}
+
+// A part that lies in water takes it in slowly, and one that's opening gulps it.
+fn soak(edit world: World, sponge: Int, part: Int) {
+  at = world.sponges[sponge].part_center(part)
+  is_opening = world.sponges[sponge].is_opening()
+  surface = world.surface_at(at.x) else return
+  reach = part_size * 0.6 + (if is_opening { gulp_reach } else { 0.0 })
+  if at.y + reach < surface { return }
+
+  // A sponge doesn't take back the puddle that it's dripping into.
+  pore = world.ledger.pores[pore_of(sponge, part)]
+  if at.y < surface and pore.suction() < 2 * drip_suction and not is_opening { return }
+  units = pore.room().ceil_div(if is_opening { 2 } else { 60 + 8 * slowness(pore.grain) })
+  world.ledger.soak(pore_of(sponge, part), land.hollow_at(at.x), units)
+}
+
+fn height_of(point: Vector) -> Int { (-point.y).round().to_int_clamped(-9999, 9999) }
+
+// Trades between two parts in whichever direction the water wants to go.
+fn exchange(edit world: World, a: Int, b: Int, rise: Int, slowness: Int) {
+  if world.ledger.trade(a, b, rise, slowness) == 0 { _ = world.ledger.trade(b, a, -rise, slowness) }
+}
+
+fn wick(edit world: World, sponge: Int) {
+  if world.sponges[sponge].water == 0 { return }
+  heights = List.filled_by(part_count, part => height_of(world.sponges[sponge].part_center(part)))
+  pace = slowness(world.sponges[sponge].grain)
+  for part in 0..part_count {
+    pore = pore_of(sponge, part)
+    if part % columns < columns - 1 {
+      exchange(edit world, pore, pore + 1, heights[part + 1] - heights[part], pace)
+    }
+
+    if part / columns < rows - 1 {
+      exchange(edit world, pore, pore + columns, heights[part + columns] - heights[part], pace)
+    }
+  }
+}
+
+fn cross(edit world: World) {
+  for touch in copy world.touches {
+    here = world.sponges[touch.sponge].part_center(touch.part)
+    there = world.sponges[touch.other].part_center(touch.other_part)
+    (a, b) = (pore_of(touch.sponge, touch.part), pore_of(touch.other, touch.other_part))
+    exchange(edit world, a, b, height_of(there) - height_of(here), crossing_slowness)
+  }
+}
+
+fn is_lowest(sponge: Sponge, node: Int) -> Bool {
+  corners.all(corner => sponge.nodes[corner.node].at.y <= sponge.nodes[node].at.y + level_enough)
+}
+
+// A bead swells at each of the lowest corners, faster the less that corner sucks, until it falls.
+fn drip(edit world: World, sponge: Int) {
+  for i, corner in corners {
+    at = world.sponges[sponge].nodes[corner.node].at
+    pore = world.ledger.pores[pore_of(sponge, corner.part)]
+    slack = 1.0 - F64(pore.suction()) / F64(drip_suction)
+    is_in_air = land.pool_at(at.x) is none or at.y < (world.surface_at(at.x) else land.scene_height)
+    is_dripping = slack > 0.0
+      and pore.liquid.water > 0
+      and is_in_air
+      and is_lowest(world.sponges[sponge], corner.node)
+    edit bead = world.sponges[sponge].beads[i]
+    bead = max(0.0, bead + (if is_dripping { 0.015 + 0.06 * slack } else { -0.02 }))
+    if bead < 1.0 { continue }
+    bead = 0.0
+    world.ledger.drip(pore_of(sponge, corner.part), drop_size, Flight { at, source: sponge })
+  }
+}

@@ -1,0 +1,77 @@
+import ./helpers { run, stacked, wet }
+import ./land { Pool }
+import ./sponge { Node }
+import ./vector { heading }
+
+test "a dry sponge floats, drinks the pool's color and then sinks" {
+  var world = World([Sponge(:medium, xy(Pool.yellow.middle(), 540.0))])
+  run(edit world, 0.6)
+  expect world.sponges[0].center().y < world.surface(:yellow)
+  run(edit world, 20.0)
+  held = world.in_sponge(0)
+  expect held.water > 14_800 and held.yellow == held.water and held.red + held.blue == 0
+  expect world.in_pool(:yellow).water == 200_000 - held.water
+  expect world.sponges[0].center().y > 650.0
+}
+
+// How much each of two stacked sponges ends up with, when only one begins wet.
+fn shared(lower: Grain, upper: Grain, wet_one: Int) -> (Int, Int) {
+  var world = World([stacked(lower, 0), stacked(upper, 1)])
+  wet(edit world, wet_one, :red, units: 600)
+  run(edit world, 12.0)
+  (world.sponges[0].water, world.sponges[1].water)
+}
+
+test "a fine sponge steals from a coarse one, even uphill" {
+  (coarse, fine) = shared(:coarse, :fine, 0)
+
+  // It stops once the coarse one's top row is dry. Each row below that keeps another 22 / 120 of
+  // its space, which comes to 550 units in each of five columns.
+  expect (coarse - 2750).abs() < 150 and coarse + fine == 9000
+}
+
+test "a coarse sponge gets nothing from a fine one that's only damp, even downhill" {
+  expect shared(:coarse, :fine, 1) == (0, 9000)
+}
+
+test "of two sponges that are alike, the lower ends up wetter" {
+  (lower, upper) = shared(:coarse, :coarse, each(0, 1))
+  expect lower > 2 * upper
+}
+
+test "sponges that don't touch trade nothing" {
+  var world = World([stacked(:coarse, 0, x: 820.0), stacked(:fine, 0, x: 940.0)])
+  wet(edit world, 0, :red, units: 400)
+  run(edit world, 3.0)
+  expect world.sponges.map(sponge => sponge.water) == [6000, 0]
+}
+
+// The corners from which a full sponge drips when it's held still at an angle.
+fn dripping_corners(angle: F64) -> Set<Int> {
+  var world = World([Sponge(:coarse, Vector {})]), found = Set<Int>()
+  for edit node in world.sponges[0].nodes {
+    node.at = node.at.turned(heading(angle)) + xy(900.0, 200.0)
+  }
+
+  wet(edit world, 0, :blue)
+  for _ in 0..120 { tick(edit world) }
+  for drop in world.ledger.drops {
+    found.add(world.sponges[0].nodes.find_where(node => node.at == drop.flight.at) else -1)
+  }
+
+  found
+}
+
+test "a sponge drips from its lowest corners, whichever way up it is" {
+  expect dripping_corners(0.0) == Set.of([18, 23])
+  expect dripping_corners(0.4) == Set.of([23])
+  expect dripping_corners(-0.4) == Set.of([18])
+  expect dripping_corners(3.5) == Set.of([0])
+}
+
+test "a damp sponge doesn't drip" {
+  var world = World([stacked(:medium, 0)])
+  wet(edit world, 0, :blue, units: 600)
+  run(edit world, 3.0)
+  expect world.sponges[0].water == 9000
+}
