@@ -1,5 +1,4 @@
 import ./helpers { run, stacked, wet }
-import ./sponge { Sponge }
 
 // Lets a drop of red fall from high above `x`. The first sponge only supplies it.
 fn drop_over(edit world: World, x: F64) {
