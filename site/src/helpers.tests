@@ -1,7 +1,8 @@
+import ./hand
 import ./land { Pool }
 import ./pore { Grain }
-import ./sponge { Sponge, part_count, ticks_per_second }
-import ./vector { xy }
+import ./sponge { Grip, Sponge, part_count, ticks_per_second }
+import ./vector { Vector, xy }
 import ./world { World, pore_of }
 
 // A sponge on the meadow, with `level` others under it.
@@ -17,4 +18,18 @@ pub fn run(edit world: World, seconds: F64) {
 pub fn wet(edit world: World, sponge: Int, pool: Pool, units: Int = 1000) {
   for part in 0..part_count { world.ledger.soak(pore_of(sponge, part), Int(pool), units) }
   world.sponges[sponge].water = world.in_sponge(sponge).water
+}
+
+// Picks a sponge up by its middle, and holds it at `point` for a second and a half.
+pub fn carry(edit world: World, sponge: Int, point: Vector) {
+  hand.choose(edit world, sponge)
+  if world.hold is none { hand.pick_up(edit world, world.sponges[sponge].center()) }
+  hand.carry_to(edit world, point)
+  run(edit world, 1.5)
+}
+
+pub fn grip_for(edit world: World, grip: Grip, seconds: F64) {
+  world.grip = grip
+  run(edit world, seconds)
+  world.grip = :loose
 }

@@ -1,11 +1,12 @@
 // Everything in the scene, and what happens to it in one tick.
 import ./contact { Touch }
+import ./hand { Hanging, Hold }
 import ./land { Pool }
 import ./ledger { Ledger }
 import ./liquid { Liquid }
 import ./rain
 import ./seepage
-import ./sponge { Sponge, gravity, part_count, part_size, step_seconds, steps_per_tick }
+import ./sponge { Grip, Sponge, gravity, part_count, part_size, step_seconds, steps_per_tick }
 import ./vector { xy }
 
 pub data World {
@@ -15,6 +16,12 @@ pub data World {
   ledger: Ledger,
   touches: List<Touch> = [],
   ticks: Int = 0,
+
+  // The sponge that was touched last. It's the one that `grip` and `hold` act on.
+  chosen: Int = 0,
+  grip: Grip = :loose,
+  hold: Hold? = none,
+  hangings: List<Hanging> = [],
 }
 
 pub fn World.new(sponges: List<Sponge>) -> World {
@@ -40,7 +47,10 @@ pub fn World.surface_at(self, x: F64) -> F64? {
 }
 
 pub fn World.tick(edit self) {
-  for edit sponge in @sponges { sponge.yield_to(:loose) }
+  for i in 0..@sponges.size {
+    @sponges[i].yield_to(if i == @chosen { @grip } else { :loose })
+  }
+
   for _ in 0..steps_per_tick { @move_bodies() }
   @touches = contact.find_touches(@sponges)
   seepage.tick(edit self)
@@ -71,6 +81,7 @@ fn World.move_bodies(edit self) {
   }
 
   for i in 0..@sponges.size { @float(i) }
+  hand.pull(edit self)
   contact.meet_each_other(edit @sponges)
   for edit sponge in @sponges { contact.meet_ground(edit sponge) }
 }

@@ -1,0 +1,144 @@
+// What holds sponges up: the hand that carries one, and the pegs on the washing line.
+import ./contact
+import ./land { Pool, ground, scene_width }
+import ./sponge { Sponge, corners, nodes_of, step_seconds }
+import ./vector { Vector, xy }
+import ./world { World }
+
+// `target` is where the hand wants the part that it holds, and `turn` is the angle of its wrist.
+pub data Hold { part: Int, target: Vector, turn: Vector }
+
+// A sponge that hangs by one of its corner nodes.
+pub data Hanging { peg: Int, sponge: Int, node: Int }
+
+pub const line_ends = (xy(6.0, 252.0), xy(766.0, 252.0))
+
+pub fn line_at(x: F64) -> Vector {
+  along = (x - line_ends.0.x) / (line_ends.1.x - line_ends.0.x)
+  xy(x, line_ends.0.y + 150.0 * along * (1.0 - along))
+}
+
+// There's a peg over each of the small pools.
+pub const pegs = [Pool.red, Pool.yellow, Pool.blue, Pool.bowl].map(pool => {
+  line_at(pool.middle()) + xy(0.0, 12.0)
+})
+
+const peg_reach = 20.0
+
+// A finger can miss a sponge by this much, and still get it.
+const finger_reach = 16.0
+
+// The hand closes this share of the distance to its target in a step.
+const eagerness = 22.0 * step_seconds
+
+pub fn sponge_at(world: World, point: Vector) -> Int? {
+  distances = world.sponges.map(sponge => contact.distance_to(sponge, point))
+  nearest = try distances.min()
+  if nearest > finger_reach { none } else { distances.find(nearest) }
+}
+
+pub fn choose(edit world: World, sponge: Int) {
+  if sponge == world.chosen { return }
+  let_go(edit world)
+  world.chosen = sponge
+}
+
+// Takes hold of the chosen sponge by its part that's nearest to `point`.
+pub fn pick_up(edit world: World, point: Vector) {
+  chosen = world.chosen
+  world.hangings.retain(hanging => hanging.sponge != chosen)
+  part = world.sponges[chosen].nearest_part(point)
+  world.hold = Hold {
+    part,
+    target: world.sponges[chosen].part_center(part),
+    turn: world.sponges[chosen].axis(),
+  }
+}
+
+pub fn carry_to(edit world: World, point: Vector) {
+  if edit world.hold is some(hold) {
+    x = point.x.clamp(30.0, scene_width - 30.0)
+    hold.target = xy(x, point.y.clamp(-600.0, land.ground_at(x) - 10.0))
+  }
+}
+
+// The free peg that would catch the sponge in the hand, if it were let go now.
+pub fn peg_in_reach(world: World) -> Int? {
+  if world.hold is none { return none }
+  for peg, at in pegs {
+    is_free = not world.hangings.any(hanging => hanging.peg == peg)
+    if is_free and contact.distance_to(world.sponges[world.chosen], at) < peg_reach { return peg }
+  }
+
+  none
+}
+
+pub fn let_go(edit world: World) {
+  if peg_in_reach(world) is some(peg) { hang(edit world, world.chosen, peg) }
+  world.hold = none
+}
+
+pub fn hang(edit world: World, sponge: Int, peg: Int) {
+  nearest = corners.min_by(
+    corner => world.sponges[sponge].nodes[corner.node].at.distance(pegs[peg]).ordered_bits()
+  )
+  world.hangings.push(Hanging {
+    peg,
+    sponge,
+    node: (nearest else panic("a sponge has corners")).node,
+  })
+}
+
+pub fn is_held_up(world: World, sponge: Int) -> Bool {
+  (world.hold is not none and sponge == world.chosen)
+    or world.hangings.any(hanging => hanging.sponge == sponge)
+}
+
+// Pulls on whatever is held or hung, for one step.
+pub fn pull(edit world: World) {
+  for hanging in world.hangings {
+    edit node = world.sponges[hanging.sponge].nodes[hanging.node]
+    node.at = node.was + (pegs[hanging.peg] - node.was).limited_to(1.0)
+  }
+
+  if edit world.hold is some(hold) { carry(edit world.sponges[world.chosen], edit hold) }
+}
+
+// Most of the pull is on the part that's held, so the rest droops from there. It's limited, so a
+// sponge can be pressed against things but not forced through them.
+fn carry(edit sponge: Sponge, edit hold: Hold) {
+  level = xy(if hold.turn.x < 0.0 { -1.0 } else { 1.0 }, 0.0)
+  hold.turn = hold.turn.toward(level, 0.02).unit()
+  held = sponge.part_center(hold.part)
+  goal = held + steer(sponge.center(), hold.target - held)
+  wanted = ((goal - held) * eagerness).limited_to(4.0)
+  for edit node in sponge.nodes {
+    node.at += ((wanted - (node.at - node.was)) * 0.05).limited_to(0.07)
+  }
+
+  (a, b, c, d) = nodes_of(hold.part)
+  rest_center = (sponge.rest[a] + sponge.rest[b] + sponge.rest[c] + sponge.rest[d]) / 4.0
+  for index in [a, b, c, d] {
+    place = held + (sponge.rest[index] - rest_center).turned(hold.turn)
+    edit node = sponge.nodes[index]
+    node.at += (wanted + (place - node.at) * 0.3 - (node.at - node.was)).limited_to(0.3)
+  }
+}
+
+// Bends a sponge's way so that it goes over the pools' rims and down between their walls, since
+// people drag in straight lines.
+fn steer(center: Vector, way: Vector) -> Vector {
+  goal = center + way
+  (here, there) = (land.pool_at(center.x), land.pool_at(goal.x))
+  clearance = ground - 62.0
+  if here != there {
+    is_walled_in = here is some(pool) and pool != :river and center.y > ground - 36.0
+    return xy(if is_walled_in { 0.0 } else { way.x }, min(goal.y, clearance) - center.y)
+  }
+
+  pool = here else return way
+  if pool == :river or goal.y < clearance { return way }
+  x = goal.x.clamp(pool.left + 68.0, pool.right - 68.0)
+  is_over_rim = (center.x - pool.middle()).abs() > 22.0 and center.y < ground - 20.0
+  xy(x, if is_over_rim { clearance } else { goal.y }) - center
+}

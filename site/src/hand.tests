@@ -1,0 +1,84 @@
+import ./helpers { grip_for, run, stacked, wet }
+import ./sponge { Grip }
+
+const over_bowl = xy(Pool.bowl.middle(), 450.0)
+
+fn holding_wet_sponge_over_bowl() -> World {
+  var world = World([Sponge(:fine, over_bowl)])
+  wet(edit world, 0, :blue, units: 800)
+  helpers.carry(edit world, 0, over_bowl)
+  world
+}
+
+test "a squeeze drives out over half of the water, and a wring nearly all the rest" {
+  var world = holding_wet_sponge_over_bowl()
+  expect world.sponges[0].water == 12_000
+  grip_for(edit world, :squeeze, 2.0)
+  expect 3000 < world.sponges[0].water < 6000
+  grip_for(edit world, :wring, 2.5)
+  expect world.sponges[0].water < 1500
+  run(edit world, 1.5)
+  expect world.in_pool(:bowl).blue == 12_000 - world.sponges[0].water
+}
+
+fn drunk_in_a_second(grip: Grip) -> Int {
+  var world = World([Sponge(:fine, xy(Pool.red.middle(), 450.0))])
+  helpers.carry(edit world, 0, xy(Pool.red.middle(), 450.0))
+  grip_for(edit world, grip, 1.0)
+  carry_to(edit world, xy(Pool.red.middle(), 640.0))
+  grip_for(edit world, grip, 0.3)
+  run(edit world, 1.0)
+  world.sponges[0].water
+}
+
+test "letting go under water sucks in much more than a plain dunk" {
+  expect drunk_in_a_second(:squeeze) > drunk_in_a_second(:loose) * 3 / 2
+}
+
+test "letting go just above a pool sucks from it, and merely hovering there doesn't" {
+  grip = each(Grip.loose, Grip.squeeze)
+  var world = World([Sponge(:fine, xy(Pool.red.middle(), 500.0))])
+  helpers.carry(edit world, 0, xy(Pool.red.middle(), 553.0))
+  grip_for(edit world, grip, 1.0)
+  run(edit world, 1.0)
+  expect (world.sponges[0].water > 0) == (grip == :squeeze)
+}
+
+test "a sponge that's dragged straight from one pool to another climbs over the rims" {
+  var world = World([stacked(:fine, 0)])
+  for pool in [Pool.red, Pool.bowl, Pool.river, Pool.blue] {
+    target = xy(pool.middle(), 650.0)
+    helpers.carry(edit world, 0, target)
+    run(edit world, 0.5)
+    expect world.sponges[0].center().distance(target) < 12.0
+  }
+}
+
+test "a fine sponge can be carried briskly without losing much" {
+  var world = holding_wet_sponge_over_bowl()
+  helpers.carry(edit world, 0, xy(1500.0, 200.0))
+  helpers.carry(edit world, 0, xy(100.0, 450.0))
+  expect world.sponges[0].water > 11_000
+}
+
+test "a sponge that's let go at a peg hangs there until it's picked up" {
+  var world = World([stacked(:fine, 0)])
+  helpers.carry(edit world, 0, pegs[1])
+  let_go(edit world)
+  run(edit world, 6.0)
+  expect world.sponges[0].center().distance(pegs[1] + xy(0.0, 66.0)) < 10.0
+  helpers.carry(edit world, 0, xy(900.0, 300.0))
+  let_go(edit world)
+  run(edit world, 2.0)
+  expect world.hangings.is_empty() and world.sponges[0].center().y > 540.0
+}
+
+test "a peg holds only one sponge" {
+  var world = World([stacked(:fine, 0), stacked(:fine, 0, x: 1000.0)])
+  for sponge in 0..2 {
+    helpers.carry(edit world, sponge, pegs[3])
+    let_go(edit world)
+  }
+
+  expect world.hangings.map(hanging => hanging.sponge) == [0]
+}
