@@ -1,5 +1,7 @@
 // Everything in the scene, and what happens to it in one tick.
+import ./basket
 import ./contact { Touch }
+import ./donkey { Donkey }
 import ./hand { Hanging, Hold }
 import ./land { Pool }
 import ./ledger { Ledger }
@@ -14,6 +16,7 @@ pub data World {
 
   // A sponge's parts are together in the ledger's pores, in the same order as `sponges`.
   ledger: Ledger,
+  donkey: Donkey = Donkey {},
   touches: List<Touch> = [],
   ticks: Int = 0,
 
@@ -56,6 +59,7 @@ pub fn World.tick(edit self) {
   seepage.tick(edit self)
   rain.tick(edit self)
   for i in 0..@sponges.size { @sponges[i].water = @in_sponge(i).water }
+  @donkey.load = basket.load(self)
   @ticks += 1
 }
 
@@ -74,6 +78,8 @@ fn World.float(edit self, index: Int) {
 }
 
 fn World.move_bodies(edit self) {
+  basket_was = @donkey.basket()
+  @donkey.step()
   for edit sponge in @sponges {
     sponge.calm()
     sponge.fall()
@@ -83,5 +89,6 @@ fn World.move_bodies(edit self) {
   for i in 0..@sponges.size { @float(i) }
   hand.pull(edit self)
   contact.meet_each_other(edit @sponges)
+  basket.hold_sponges(edit self, @donkey.basket() - basket_was)
   for edit sponge in @sponges { contact.meet_ground(edit sponge) }
 }
