@@ -10,6 +10,7 @@
   color-scheme: light;
 }
 
+html,
 body {
   background: var(--paper);
   color: var(--ink);
@@ -19,7 +20,7 @@ body {
 .toy {
   display: grid;
   grid-template: auto minmax(16rem, 1fr) auto / minmax(0, 1fr);
-  height: min(100dvh, max(46rem, 62vw));
+  height: min(100dvh, max(44rem, 42vw + 10rem));
 }
 
 .toy > header {

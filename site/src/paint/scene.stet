@@ -1,6 +1,8 @@
 // Paints one whole frame, from back to front.
 import browser
+import ./animal
 import ./brush { Pen }
+import ./props
 import ./scenery
 import ./sponges
 import ./water
@@ -18,9 +20,17 @@ pub fn paint(pen: Pen, world: World, camera: Camera, density: F64) {
   scenery.paint_distance(pen, origin.y, seconds)
   scenery.paint_pool_walls(pen)
   water.paint_pools(pen, world, seconds, 1.0)
+  props.paint_washing_line(pen)
+  animal.paint(pen, world.donkey, seconds)
+  props.paint_basket_back(pen, world.donkey.basket())
+  props.paint_choice(pen, world)
   for index in 0..world.sponges.size { sponges.paint(pen, world, index) }
+  props.paint_basket_frame(pen, world.donkey.basket())
+  props.paint_pegs(pen, world)
   water.paint_drops(pen, world)
+  props.paint_hands(pen, world)
   water.paint_pools(pen, world, seconds, 0.35)
   scenery.paint_ground(pen)
   water.paint_puddles(pen, world)
+  animal.paint_remark(pen, world.donkey)
 }

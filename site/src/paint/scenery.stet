@@ -28,7 +28,7 @@ pub fn paint_distance(pen: Pen, top: F64, seconds: F64) {
   }
 
   paint_hills(pen, "#c5d8c6", 410.0, 0.7)
-  for x in [95.0, 128.0, 770.0, 1395.0, 1425.0, 1452.0] {
+  for x in [95.0, 128.0, 470.0, 1395.0, 1425.0, 1452.0] {
     paint_cypress(pen, xy(x, ridge(x, 480.0, 3.1) + 8.0))
   }
 
@@ -95,16 +95,19 @@ pub fn paint_ground(pen: Pen) {
   pen.fill()
   paint_pebbles(pen)
   for pool in Pool.all {
-    if pool != :river {
-      line(pen, if pool == :bowl { "#fffdf6" } else { "#efe4cf" }, 7.0, pool.outline())
-    }
-
+    if pool != :river { paint_lining(pen, pool) }
     at = if pool == :river { xy(1530.0, 761.0) } else { xy(pool.middle(), 719.0) }
     write(pen, "#fdf0d8", 21, at, pool.label)
   }
 
   paint_turf(pen, far_left, Pool.red.left - 8.0)
   paint_turf(pen, Pool.bowl.right + 8.0, Pool.river.left)
+}
+
+// The lining is outside the pool, so that it hides none of the water.
+fn paint_lining(pen: Pen, pool: Pool) {
+  points = pool.outline().map(point => point + xy((3.0).copysign(point.x - pool.middle()), 3.0))
+  line(pen, if pool == :bowl { "#cfe3e8" } else { "#efe4cf" }, 7.0, points)
 }
 
 fn paint_pebbles(pen: Pen) {

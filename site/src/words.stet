@@ -1,0 +1,39 @@
+// What the page says about the scene.
+import ./donkey { Donkey, knees_under }
+import ./sponge { units_per_kilogram }
+
+// To the nearest tenth.
+pub fn kilograms(weight: Int) -> Text {
+  tenths = (weight * 10 + units_per_kilogram / 2) / units_per_kilogram
+  "{tenths / 10}.{tenths % 10} kg"
+}
+
+// What the donkey says, in short lines.
+pub fn remark(donkey: Donkey) -> List<Text> {
+  match donkey.errand {
+    :setting_out if donkey.load == 0 => ["A swim? Gladly."]
+    :setting_out => ["A dip will make", "this lighter…"]
+    :kneeling => ["Ahh. Lovely."]
+    :coming_home if donkey.load > donkey.load_setting_out + 2000 => [
+      "It was only {kilograms(donkey.load_setting_out)}",
+      "when I went in!",
+    ]
+    :coming_home => ["Well, that", "didn’t help."]
+    :resting if donkey.load == 0 => ["Nothing to carry.", "What a day!"]
+    :resting => match knees_under(donkey.load) {
+      :straight => ["Sponges? Light", "as a feather."]
+      :springy => ["Hm. Were they", "always this heavy?"]
+      :bent => ["Oof. Could you", "wring one out?"]
+      :wobbling => ["My poor knees!"]
+    }
+  }
+}
+
+expect [0, 499, 500, 9000, 19_500].map(weight => kilograms(weight))
+  == ["0.0 kg", "0.0 kg", "0.1 kg", "0.9 kg", "2.0 kg"]
+
+test "he complains of the river only if it made his load heavier" {
+  wetter = Donkey { errand: :coming_home, load: 40_000, load_setting_out: 9000 }
+  expect remark(wetter).join(" ") == "It was only 0.9 kg when I went in!"
+  expect remark(Donkey { ..wetter, load: 9000 }).join(" ") == "Well, that didn’t help."
+}
