@@ -1,0 +1,134 @@
+// Turns what fingers, the mouse and the keys are doing into what happens to the sponges.
+import ./hand
+import ./sponge { Grip }
+import ./vector { Vector, xy }
+import ./world { World }
+
+// A press that stays within this distance isn't a drag yet.
+const slop = 9.0
+
+// A press that stays still for this many ticks squeezes.
+const long_press = 27
+
+// The shortest tap on Squeeze or Wring still lasts for this many ticks, which is enough to finish.
+const shortest_grip = 75
+
+// How far an arrow key carries a sponge in a tick.
+const key_step = 6.0
+
+pub table Arrow | key: Str     | x: F64 | y: F64 {
+  left          | "ArrowLeft"  | -1.0   | 0.0
+  right         | "ArrowRight" | 1.0    | 0.0
+  up            | "ArrowUp"    | 0.0    | -1.0
+  down          | "ArrowDown"  | 0.0    | 1.0
+}
+
+// A pointer that went down on a sponge. `offset` leads from it to the part that it's dragging.
+data Press { pointer: Int, start: Vector, offset: Vector? = none, ticks_still: Int = 0 }
+
+pub type Controls {
+  press: Press? = none,
+  arrows: List<Arrow> = [],
+
+  // The grips whose buttons or keys are down, with the latest last.
+  grips: List<Grip> = [],
+  tapped: Grip = :loose,
+  tap_ticks_left: Int = 0,
+}
+
+pub fn Controls.new() -> Controls { Controls {} }
+
+pub fn Controls.is_pressing(self) -> Bool { @press is not none }
+
+// Returns false if there's no sponge there. There's one hand, so a second finger gets nothing.
+pub fn Controls.pointer_down(edit self, edit world: World, pointer: Int, at: Vector) -> Bool {
+  if @press is some(press) and press.pointer != pointer { return false }
+  sponge = hand.sponge_at(world, at) else return false
+  @choose(edit world, sponge)
+  @press = Press { pointer, start: at }
+  true
+}
+
+pub fn Controls.pointer_move(edit self, edit world: World, pointer: Int, at: Vector) {
+  if edit @press is some(press) and press.pointer == pointer {
+    if press.offset is none and at.distance(press.start) > slop {
+      hand.pick_up(edit world, press.start)
+      press.offset = world.hold.map(hold => hold.target - press.start)
+    }
+
+    if press.offset is some(offset) { hand.carry_to(edit world, at + offset) }
+  }
+}
+
+pub fn Controls.pointer_up(edit self, edit world: World, pointer: Int) {
+  if @press?.pointer != pointer { return }
+  @press = none
+  hand.let_go(edit world)
+}
+
+pub fn Controls.choose_next(edit self, edit world: World) {
+  if @press is none { @choose(edit world, (world.chosen + 1) % world.sponges.size) }
+}
+
+// A tap's grip belongs to the sponge that was chosen then, and doesn't pass to the next.
+fn Controls.choose(edit self, edit world: World, sponge: Int) {
+  if sponge != world.chosen { @tap_ticks_left = 0 }
+  hand.choose(edit world, sponge)
+}
+
+pub fn Controls.tap(edit self, grip: Grip) {
+  @tapped = grip
+  @tap_ticks_left = shortest_grip
+}
+
+pub fn Controls.begin_grip(edit self, grip: Grip) {
+  @end_grip(grip)
+  @grips.push(grip)
+  @tap(grip)
+}
+
+pub fn Controls.end_grip(edit self, grip: Grip) { @grips.retain(other => other != grip) }
+
+pub fn Controls.arrow_down(edit self, arrow: Arrow) {
+  if not @arrows.has(arrow) { @arrows.push(arrow) }
+}
+
+pub fn Controls.arrow_up(edit self, arrow: Arrow) { @arrows.retain(other => other != arrow) }
+
+// Lets go of a sponge that the arrow keys are carrying.
+pub fn Controls.put_down(self, edit world: World) {
+  if @press is none { hand.let_go(edit world) }
+}
+
+// For when the page stops hearing the keys and the pointer, and so would never hear them let go.
+pub fn Controls.release_all(edit self, edit world: World) {
+  self = Controls {}
+  hand.let_go(edit world)
+}
+
+pub fn Controls.tick(edit self, edit world: World) {
+  if edit @press is some(press) and press.offset is none { press.ticks_still += 1 }
+  if @press is none and not @arrows.is_empty() { @carry_by_keys(edit world) }
+  world.grip = @grip()
+  @tap_ticks_left = max(0, @tap_ticks_left - 1)
+}
+
+// A long press goes on squeezing if it turns into a drag, so a sponge can be dunked while it's
+// shut.
+fn Controls.grip(self) -> Grip {
+  if @grips.last() is some(grip) { return grip }
+  if @tap_ticks_left > 0 { return @tapped }
+  if @press is some(press) and press.ticks_still >= long_press { :squeeze } else { :loose }
+}
+
+fn Controls.carry_by_keys(self, edit world: World) {
+  if world.hold is none {
+    hand.pick_up(edit world, world.sponges[world.chosen].center())
+  }
+
+  var target = world.hold?.target else return
+  for arrow in @arrows { target += xy(arrow.x, arrow.y) * key_step }
+
+  // The keys can't see where the picture ends, so this keeps the sponge in view.
+  hand.carry_to(edit world, xy(target.x, max(target.y, 165.0)))
+}

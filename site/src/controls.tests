@@ -1,0 +1,104 @@
+import ./contact
+import ./land
+import ./ledger
+import ./opening
+
+const on_peg = xy(662.0, 350.0)
+const on_stack = xy(860.0, 415.0)
+
+fn run(edit controls: Controls, edit world: World, ticks: Int) {
+  for _ in 0..ticks {
+    controls.tick(edit world)
+    world.tick()
+  }
+}
+
+test "a long press squeezes a sponge without taking it off its peg" {
+  var world = opening.world(), controls = Controls()
+  expect controls.pointer_down(edit world, 1, on_peg)
+  controls.pointer_move(edit world, 1, on_peg + xy(3.0, 3.0))
+  run(edit controls, edit world, 20)
+  expect world.grip == :loose
+  run(edit controls, edit world, 20)
+  expect world.grip == :squeeze
+  controls.pointer_up(edit world, 1)
+  run(edit controls, edit world, 1)
+  expect world.grip == :loose and world.hangings.size == 1
+}
+
+test "a drag never turns into a squeeze, but a squeeze lasts through a drag" {
+  ticks_first = each(5, 40)
+  var world = opening.world(), controls = Controls()
+  expect controls.pointer_down(edit world, 1, on_stack)
+  run(edit controls, edit world, ticks_first)
+  controls.pointer_move(edit world, 1, xy(860.0, 200.0))
+  run(edit controls, edit world, 60)
+  expect (world.grip == :squeeze) == (ticks_first == 40)
+  expect world.sponges[4].center().distance(xy(860.0, 200.0)) < 8.0
+}
+
+test "a second finger can't take over the first one's sponge, or drop it" {
+  var world = opening.world(), controls = Controls()
+  expect controls.pointer_down(edit world, 1, on_stack)
+  controls.pointer_move(edit world, 1, xy(860.0, 200.0))
+  expect not controls.pointer_down(edit world, 2, on_peg)
+  controls.pointer_move(edit world, 2, xy(100.0, 100.0))
+  controls.pointer_up(edit world, 2)
+  controls.choose_next(edit world)
+  controls.put_down(edit world)
+  expect world.chosen == 4 and world.hold is some(hold) and hold.target.x > 800.0
+}
+
+test "with two grips held, letting go of the later goes back to the earlier" {
+  var world = opening.world(), controls = Controls()
+  controls.begin_grip(:squeeze)
+  controls.begin_grip(:wring)
+  run(edit controls, edit world, 1)
+  expect world.grip == :wring
+  controls.end_grip(:wring)
+  run(edit controls, edit world, 1)
+  expect world.grip == :squeeze
+}
+
+test "a tap's squeeze doesn't pass to the next sponge" {
+  var world = opening.world(), controls = Controls()
+  controls.tap(:squeeze)
+  controls.choose_next(edit world)
+  run(edit controls, edit world, 1)
+  expect world.grip == :loose
+}
+
+type Move = fling(sponge: u8, x: u8, y: u8, grip: Grip) | send_donkey | arrow(Arrow)
+
+fn make(edit controls: Controls, edit world: World, move: Move) {
+  match move {
+    :fling(sponge, x, y, grip) => {
+      _ = controls.pointer_down(edit world, 1, world.sponges[sponge % 8].center())
+      controls.pointer_move(edit world, 1, xy(F64(x % 21) * 90.0 - 60.0, F64(y % 11) * 90.0))
+      controls.tap(grip)
+    }
+    :send_donkey => world.donkey.set_out()
+    :arrow(arrow) => controls.arrow_down(arrow)
+  }
+
+  run(edit controls, edit world, 30)
+  controls.release_all(edit world)
+}
+
+test "rough play leaves every sponge in the scene, in one piece, and within its pores" (
+  moves: [Move; 4],
+) {
+  set_time_limit(4m)
+  var world = opening.world(), controls = Controls()
+  for move in moves { make(edit controls, edit world, move) }
+  expect world.ledger.total() == ledger.supply
+  for i, sponge in world.sponges {
+    bounds = contact.bounds_of(sponge)
+    expect bounds.low.distance(bounds.high) < 200.0
+    expect 0.0 < sponge.center().x < land.scene_width
+    expect sponge.center().y < land.ground_at(sponge.center().x)
+    for part in 0..15 {
+      expect world.ledger.pores[i * 15 + part].liquid.water <= sponge.space(part)
+    }
+  }
+}
