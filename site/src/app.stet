@@ -1,17 +1,40 @@
 import browser
+import widgets/toasts
+import ./donkey
+import ./keys
 import ./play
+import ./toolbar { Toolbar }
+import ./words
 
 view Page() {
-  <main>
+  <main class="light" on.keydown={keys.down(event)} on.keyup={keys.up(event)}>
     <div class="toy">
       <header><h1>"The Donkey’s Sponges"</h1></header>
-      <div class="stage">
-        <canvas
-          role="img"
-          aria-label="Sponges, pools of colored water, a donkey and a river"
-          on.mount={await play.animate(element)}
-        ></canvas>
-      </div>
+      <Stage/>
+      <Toolbar/>
     </div>
+    <toasts.ToastList/>
   </main>
+}
+
+view Stage() {
+  live load = words.kilograms(play.world.donkey.load)
+  live knees = donkey.knees_under(play.world.donkey.load).name
+
+  <div class="stage">
+    <canvas
+      role="img"
+      aria-label="Sponges, pools and a river. The donkey carries {@load}, and his knees are {@knees}."
+      tabindex="0"
+      class.can-grab={play.is_over_sponge}
+      class.grabbing={play.is_pressing}
+      on.mount={await play.animate(element)}
+      on.pointerdown={play.pointer_down(event)}
+      on.pointermove={play.pointer_move(event)}
+      on.pointerup={play.pointer_up(event)}
+      on.pointercancel={play.pointer_up(event)}
+      on.contextmenu.prevent={}
+      on.keydown={keys.down_on_picture(event)}
+    ></canvas>
+  </div>
 }

@@ -1,30 +1,14 @@
-import test_tabs { BrowserTab, TestColor, css, open_tab, wait }
-import ./camera { Camera }
+import test_tabs { css, wait }
 import ./land { Pool }
-import ./vector { Vector, xy }
+import ./tabs {
+  canvas, chosen, color_at, donkey_carries, drag, move_to, on_peg, open_page, percent_full,
+  top_of_basket, top_of_stack,
+}
+import ./vector { xy }
 
 with test_tabs
 
-const canvas = css("canvas")
-
-fn open_page() -> BrowserTab {
-  tab = open_tab("/")
-  tab.set_frame_rate(10)
-  wait(300ms)
-  tab
-}
-
-// Where a point in the scene is on the canvas.
-fn pixel(tab: BrowserTab, point: Vector) -> Vector {
-  box = tab.bounding_box(canvas)
-  camera = Camera { width: box.width, height: box.height }
-  (point - camera.origin()) * camera.scale()
-}
-
-fn color_at(tab: BrowserTab, point: Vector) -> TestColor {
-  at = pixel(tab, point)
-  tab.color_at(canvas, at.x, at.y)
-}
+const bowl_floor = xy(Pool.bowl.middle() + 30.0, 684.0)
 
 test "each pool is painted in its own color, and the bowl is empty" {
   tab = open_page()
@@ -34,4 +18,117 @@ test "each pool is painted in its own color, and the bowl is empty" {
   expect yellow.r > 200 and yellow.g > 160 and yellow.b < 80
   expect blue.r < 80 and blue.b > 160
   expect bowl.r > 240 and bowl.g > 240 and bowl.b > 230
+}
+
+test "one click on Squeeze sends the blue water into the bowl, which can then be emptied" {
+  tab = open_page()
+  expect chosen(tab) == "Medium sponge, 1.5 kg: 80% full of blue water"
+  tab.click("Squeeze")
+  wait(3s)
+  expect 20 < percent_full(tab) < 40
+  expect color_at(tab, bowl_floor).r < 90
+  tab.click("Empty the bowl")
+  wait(200ms)
+  expect color_at(tab, bowl_floor).r > 240 and tab.is_disabled("Empty the bowl")
+}
+
+test "a sponge that's dunked in yellow and wrung over the blue makes green" {
+  tab = open_page()
+  tab.click("Wring")
+  wait(2s)
+  drag(tab, top_of_stack, xy(Pool.yellow.middle(), 645.0))
+  tab.press("s")
+  wait(3s)
+  expect chosen(tab).starts_with("Coarse") and chosen(tab).ends_with("yellow water")
+  move_to(tab, xy(Pool.bowl.middle(), 500.0))
+  wait(1s)
+  tab.press("w")
+  wait(3s)
+  expect percent_full(tab) < 12
+  green = color_at(tab, bowl_floor)
+  expect green.g > green.r + 50 and green.g > green.b + 30
+}
+
+test "a grip lasts while its button is down, even if the pointer slides off" {
+  tab = open_page()
+  tab.hover("Wring")
+  tab.pointer_down()
+  move_to(tab, xy(400.0, 200.0))
+  wait(2s)
+  expect tab.count(css(".gripping")) == 1
+  tab.pointer_up()
+  wait(200ms)
+  expect tab.count(css(".gripping")) == 0
+}
+
+test "Enter on Squeeze squeezes for a moment" {
+  tab = open_page()
+  tab.press_in("Squeeze", "enter")
+  wait(1s)
+  expect tab.count(css(".gripping")) == 1
+  wait(1s)
+  expect tab.count(css(".gripping")) == 0 and percent_full(tab) < 40
+}
+
+test "leaving the tab lets go of the sponge and of the keys" {
+  tab = open_page()
+  drag(tab, on_peg, xy(1085.0, 200.0))
+  tab.key_down("s")
+  wait(200ms)
+  expect tab.count(css(".gripping")) == 1 and tab.count(css(".grabbing")) == 1
+  tab.hide()
+  tab.show()
+  wait(200ms)
+  expect tab.count(css(".gripping")) == 0 and tab.count(css(".grabbing")) == 0
+}
+
+test "the donkey's load follows what's put on him and taken off" {
+  tab = open_page()
+  expect donkey_carries(tab) == "0.9 kg, and his knees are straight."
+  drag(tab, top_of_basket, xy(1085.0, 160.0))
+  expect donkey_carries(tab) == "0.6 kg, and his knees are straight."
+  expect chosen(tab) == "Fine sponge, 0.3 kg: dry"
+  tab.pointer_up()
+  wait(1500ms)
+  expect donkey_carries(tab) == "0.9 kg, and his knees are straight."
+}
+
+test "the donkey goes to the river once, however often he's asked, and comes back heavy" {
+  set_time_limit(2m)
+  tab = open_page()
+  tab.click("To the river!")
+  wait(8s)
+  expect tab.is_disabled("To the river!")
+  tab.press("r")
+  wait(9s)
+  expect tab.is_enabled("To the river!") and donkey_carries(tab).ends_with("bent.")
+}
+
+test "a sponge can be chosen, carried and dropped with the keys alone" {
+  tab = open_page()
+  tab.focus(canvas)
+  for _ in 0..4 { tab.press("n") }
+
+  // It goes over the washing line, so as not to brush the wet sponge there.
+  tab.key_down("up")
+  wait(700ms)
+  tab.key_up("up")
+  tab.key_down("left")
+  wait(2100ms)
+  tab.key_up("left")
+  wait(500ms)
+  expect chosen(tab) == "Coarse sponge, 0.3 kg: dry"
+  tab.press("space")
+  wait(3s)
+  expect chosen(tab).ends_with("red water")
+}
+
+test "starting again can be undone" {
+  tab = open_page()
+  tab.click("Wring")
+  wait(2s)
+  tab.click("Start again")
+  expect percent_full(tab) == 80
+  tab.click("Undo")
+  expect percent_full(tab) < 12
 }

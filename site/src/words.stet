@@ -1,11 +1,22 @@
 // What the page says about the scene.
 import ./donkey { Donkey, knees_under }
-import ./sponge { units_per_kilogram }
+import ./liquid { Liquid }
+import ./pore { open_space }
+import ./sponge { part_count, units_per_kilogram }
+import ./tint
 
 // To the nearest tenth.
 pub fn kilograms(weight: Int) -> Text {
   tenths = (weight * 10 + units_per_kilogram / 2) / units_per_kilogram
   "{tenths / 10}.{tenths % 10} kg"
+}
+
+// A sponge with any water in it isn't called dry, however little there is.
+pub fn wetness(held: Liquid) -> Text {
+  if held.water == 0 { return "dry" }
+  capacity = part_count * open_space
+  percent = max(1, (held.water * 100 + capacity / 2) / capacity)
+  "{percent}% full of {tint.hue_of(held).name} water"
 }
 
 // What the donkey says, in short lines.
@@ -36,4 +47,10 @@ test "he complains of the river only if it made his load heavier" {
   wetter = Donkey { errand: :coming_home, load: 40_000, load_setting_out: 9000 }
   expect remark(wetter).join(" ") == "It was only 0.9 kg when I went in!"
   expect remark(Donkey { ..wetter, load: 9000 }).join(" ") == "Well, that didn’t help."
+}
+
+test "a sponge is described by how full it is, and of what" {
+  expect wetness(Liquid {}) == "dry"
+  expect wetness(Liquid { water: 3 }) == "1% full of clear water"
+  expect wetness(Liquid { water: 6000, red: 3000, blue: 3000 }) == "40% full of purple water"
 }

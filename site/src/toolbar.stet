@@ -1,0 +1,73 @@
+// The buttons under the picture, and what they'd act on.
+import icons { Icon }
+import widgets/shortcuts { KeyCaps }
+import ./play
+import ./pore { open_space }
+import ./sponge { Grip, part_count }
+import ./tint
+import ./words
+
+pub view Toolbar() {
+  <div class="toolbar">
+    <ChosenSponge/>
+    <div class="grips">
+      <GripButton grip={:squeeze} label="Squeeze" keys="s">
+        <Icon name={icons.fold_vertical}/>
+      </GripButton>
+      <GripButton grip={:wring} label="Wring" keys="w"><Icon name={icons.tornado}/></GripButton>
+    </div>
+    <div class="errands">
+      <button disabled={play.world.donkey.errand != :resting} on.click={play.send_donkey()}>
+        <Icon name={icons.footprints}/>
+        "To the river!"
+      </button>
+      <button
+        class="ghost"
+        disabled={play.world.in_pool(:bowl).water == 0}
+        on.click={play.empty_bowl()}
+      >
+        "Empty the bowl"
+      </button>
+      <button class="ghost" on.click={play.start_again()}>"Start again"</button>
+    </div>
+  </div>
+}
+
+view ChosenSponge() {
+  live grain = play.world.sponges[play.world.chosen].grain
+  live held = play.world.in_sponge(play.world.chosen)
+  live color = tint.of_liquid(@held)
+
+  <div class="chosen">
+    <div class="gauge {@grain.name}" aria-hidden="true">
+      <div
+        style.height="{@held.water * 100 / (part_count * open_space)}%"
+        style.background-color="rgb({@color.red.round()} {@color.green.round()} {@color.blue.round()})"
+      ></div>
+    </div>
+    <div>
+      <strong>"{@grain.label} sponge, {words.kilograms(sponge.dry_weight + @held.water)}"</strong>
+      <small>{words.wetness(@held)}</small>
+    </div>
+  </div>
+}
+
+// It grips for as long as it's held. The empty on.pointermove makes it hear the pointer lift, even
+// if that has slid off the button.
+view GripButton(grip: Grip, label: Str, keys: shortcuts.Keys, children: view()) {
+  <button
+    class="primary"
+    class.gripping={play.world.grip == grip}
+    aria-label={label}
+    on.pointerdown={if event.button == 0 { play.begin_grip(grip) }}
+    on.pointermove={}
+    on.pointerup={play.end_grip(grip)}
+    on.pointercancel={play.end_grip(grip)}
+    on.contextmenu.prevent={}
+    on.click={if event.click_count == 0 { play.tap(grip) }}
+  >
+    children()
+    {label}
+    <KeyCaps keys={keys}/>
+  </button>
+}
