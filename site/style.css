@@ -11,7 +11,8 @@
 }
 
 html,
-body {
+body,
+main {
   background: var(--paper);
   color: var(--ink);
 }

@@ -1,4 +1,6 @@
+import random
 import ./contact
+import ./helpers
 import ./land
 import ./ledger
 import ./opening
@@ -100,5 +102,25 @@ test "rough play leaves every sponge in the scene, in one piece, and within its 
     for part in 0..15 {
       expect world.ledger.pores[i * 15 + part].liquid.water <= sponge.space(part)
     }
+  }
+}
+
+test "after minutes of rough play with wet sponges, they settle apart and right side out" {
+  set_time_limit(4m)
+  var world = opening.world(), controls = Controls(), dice = random.new(each(0..6))
+  for sponge in 0..8 { helpers.wet(edit world, sponge, :river) }
+  for _ in 0..8 {
+    for _ in 0..20 {
+      (sponge, x, y) = (u8(dice.below(8)), u8(dice.below(21)), u8(dice.below(11)))
+      make(edit controls, edit world, :fling(sponge, x, y, Grip.all[dice.below(3)]))
+    }
+
+    run(edit controls, edit world, 300)
+    for i, sponge in world.sponges {
+      for part in 0..15 { expect sponge.bulk(part) > 0.3 }
+      for other in world.sponges[..i] { expect other.center().distance(sponge.center()) > 45.0 }
+    }
+
+    world.donkey.set_out()
   }
 }

@@ -155,7 +155,7 @@ pub fn Sponge.fall(edit self) {
 
 // Pulls each part toward its rest shape, turned to fit. A wet sponge is limp, so it sags.
 pub fn Sponge.spring_back(edit self) {
-  firmness = blend(0.3, 0.1, @wetness().sqrt())
+  firmness = 0.26 * (0.085).pow(@wetness().pow(0.7))
   stiffness = blend(firmness, 0.5, max(@squash, @twist))
   for part in 0..part_count {
     (a, b, c, d) = nodes_of(part)
@@ -172,7 +172,22 @@ pub fn Sponge.spring_back(edit self) {
       goal = center + (@rest[node] - rest_center).turned(turn)
       @nodes[node].at = @nodes[node].at.toward(goal, stiffness)
     }
+
+    @keep_area(part)
   }
+}
+
+// A part resists losing area more than it resists bending, so a limp sponge droops and bulges
+// without wringing itself out.
+fn Sponge.keep_area(edit self, part: Int) {
+  (a, b, c, d) = nodes_of(part)
+  (first, second) = (@nodes[c].at - @nodes[a].at, @nodes[d].at - @nodes[b].at)
+  lost = (@rest[c] - @rest[a]).cross(@rest[d] - @rest[b]) - first.cross(second)
+  push = 0.1 * lost / (first.dot(first) + second.dot(second) + 1.0)
+  @nodes[a].at += second.across() * push
+  @nodes[c].at -= second.across() * push
+  @nodes[b].at -= first.across() * push
+  @nodes[d].at += first.across() * push
 }
 
 // Takes out some of its wobble and bounce, and a little of its spin and speed.
@@ -188,7 +203,7 @@ pub fn Sponge.calm(edit self) {
 
   // The air slows a light sponge more than a heavy one.
   drag = blend(0.008, 0.004, @wetness())
-  damping = blend(0.65, 0.4, @wetness())
+  damping = blend(0.65, 0.2, @wetness())
   for edit node in @nodes {
     rigid = drift + (node.at - center).across() * (0.97 * spin / inertia)
     node.was = node.at - (node.at - node.was).toward(rigid, damping) * (1.0 - drag)

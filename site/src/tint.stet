@@ -50,7 +50,7 @@ pub table of_dry(grain: Grain) -> Color {
 
 pub fn of_pore(pore: Pore) -> Color {
   wetness = F64(pore.liquid.water) / F64(open_space)
-  of_dry(pore.grain).toward(of_liquid(pore.liquid), 0.95 * wetness.pow(0.7))
+  of_dry(pore.grain).toward(of_liquid(pore.liquid), 0.96 * wetness.pow(0.55))
 }
 
 pub type Hue = clear | red | orange | yellow | green | blue | purple | brown

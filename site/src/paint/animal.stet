@@ -169,9 +169,11 @@ pub fn paint_remark(pen: Pen, donkey: Donkey) {
   )
   pen.begin_path()
   pen.round_rect(middle.x - width / 2.0, middle.y - height / 2.0, width, height, 20)
-  pen.move_to(head.x + 12.0 * donkey.facing, head.y - 38.0)
-  pen.line_to(head.x - 4.0, head.y - 74.0)
-  pen.line_to(head.x + 22.0, head.y - 74.0)
+  tip = xy(min(head.x, middle.x + 55.0), head.y - 42.0)
+  pen.move_to(tip.x, tip.y)
+  pen.line_to(tip.x - 12.0, head.y - 72.0)
+  pen.line_to(tip.x + 12.0, head.y - 72.0)
+  pen.close_path()
   stroke(pen, ink, 4.0)
   fill(pen, "#fffdf6")
   for i, text in lines {

@@ -98,6 +98,7 @@ fn paint_glove(pen: Pen, at: Vector, angle: F64) {
   pen.save()
   pen.translate(at.x, at.y)
   pen.rotate(angle)
+  pen.scale(0.85, 0.85)
   pen.begin_path()
   pen.round_rect(-13, -40, 26, 14, 4)
   fill(pen, "#b5452f")

@@ -23,11 +23,11 @@ pub fn paint(pen: Pen, world: World, camera: Camera, density: F64) {
   props.paint_washing_line(pen)
   animal.paint(pen, world.donkey, seconds)
   props.paint_basket_back(pen, world.donkey.basket())
+  water.paint_drops(pen, world)
   props.paint_choice(pen, world)
   for index in 0..world.sponges.size { sponges.paint(pen, world, index) }
   props.paint_basket_frame(pen, world.donkey.basket())
   props.paint_pegs(pen, world)
-  water.paint_drops(pen, world)
   props.paint_hands(pen, world)
   water.paint_pools(pen, world, seconds, 0.35)
   scenery.paint_ground(pen)
