@@ -132,3 +132,14 @@ test "starting again can be undone" {
   tab.click("Undo")
   expect percent_full(tab) < 12
 }
+
+test "the sound starts off, and can be turned on and off while water falls" {
+  tab = open_page()
+  expect tab.attribute("Sound", "aria-pressed") == "false"
+  tab.click("Sound")
+  tab.click("Squeeze")
+  wait(1500ms)
+  expect tab.attribute("Sound", "aria-pressed") == "true"
+  tab.click("Sound")
+  expect tab.attribute("Sound", "aria-pressed") == "false"
+}

@@ -7,6 +7,7 @@ import ./hand
 import ./land { Pool }
 import ./opening
 import ./paint/scene
+import ./sound
 import ./sponge { Grip, tick_seconds }
 import ./vector { Vector, xy }
 
@@ -87,6 +88,7 @@ pub fn animate(canvas: HTMLCanvasElement) {
       owed -= tick_seconds
     }
 
+    sound.listen_to(@world)
     scene.paint(pen, @world, @camera, fit(canvas))
   }
 }

@@ -4,7 +4,8 @@ import ./land { Pool, first_puddle, puddle_count }
 import ./ledger { Flight }
 import ./seepage
 import ./sponge { gravity, tick_seconds }
-import ./vector { xy }
+import ./tint { Color }
+import ./vector { Vector, xy }
 import ./world { World, pore_of }
 
 // A puddle with more than this spreads to its neighbors.
@@ -13,7 +14,14 @@ const spreading_puddle = 1500
 // Twice a second, this much sinks from each puddle through the soil to the river.
 const seep = 20
 
+pub const splash_ticks = 36
+
+// The mark that a drop leaves for a moment where it lands. It holds no water.
+pub data Splash { at: Vector, color: Color, tick: Int, is_under_water: Bool }
+
 pub fn tick(edit world: World) {
+  now = world.ticks
+  world.splashes.retain(splash => now - splash.tick < splash_ticks)
   bounds = world.sponges.map(sponge => contact.bounds_of(sponge))
 
   // A drop that ends is replaced by the last one, which has then already had its turn.
@@ -30,7 +38,16 @@ fn fly(edit world: World, drop: Int, bounds: [Bounds]) {
   at = from + velocity * tick_seconds
   faster = velocity * 0.99 + xy(0.0, gravity * tick_seconds)
   world.ledger.move_drop(drop, Flight { at, velocity: faster, source })
-  if at.y >= min(land.ground_at(at.x), world.surface_at(at.x) else land.scene_height) {
+  landing = min(land.ground_at(at.x), world.surface_at(at.x) else land.scene_height)
+  if at.y >= landing {
+    is_under_water = from.y > landing + 8.0
+    world.splashes.push(Splash {
+      at: if is_under_water { at } else { xy(at.x, landing) },
+      color: tint.of_liquid(world.ledger.drops[drop].liquid),
+      tick: world.ticks,
+      is_under_water,
+    })
+
     world.ledger.land_drop(drop, land.hollow_at(at.x))
   } else if catcher(world, drop, bounds) is some(sponge) {
     world.ledger.catch_drop(drop, pore_of(sponge, world.sponges[sponge].nearest_part(at)))

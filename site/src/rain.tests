@@ -28,3 +28,12 @@ test "a pool that's overfilled runs off to the river" {
   world.tick()
   expect world.in_pool(:bowl).water == 58_300 and world.in_pool(:river).blue == 41_700
 }
+
+test "a drop splashes where it lands, and the splash soon fades" {
+  var world = World([stacked(:fine, 0, x: 1100.0)])
+  drop_over(edit world, 660.0)
+  run(edit world, 1.0)
+  expect world.splashes.map(splash => splash.at) == [xy(660.0, Pool.bowl.floor)]
+  run(edit world, 1.0)
+  expect world.splashes.is_empty()
+}

@@ -3,6 +3,7 @@ import icons { Icon }
 import widgets/shortcuts { KeyCaps }
 import ./play
 import ./pore { open_space }
+import ./sound
 import ./sponge { Grip, part_count }
 import ./tint
 import ./words
@@ -29,6 +30,14 @@ pub view Toolbar() {
         "Empty the bowl"
       </button>
       <button class="ghost" on.click={play.start_again()}>"Start again"</button>
+      <button
+        class="ghost icon"
+        aria-label="Sound"
+        aria-pressed={sound.is_on}
+        on.click={sound.toggle()}
+      >
+        <Icon name={if sound.is_on { icons.volume_2 } else { icons.volume_x }}/>
+      </button>
     </div>
   </div>
 }

@@ -6,7 +6,7 @@ import ./hand { Hanging, Hold }
 import ./land { Pool }
 import ./ledger { Ledger }
 import ./liquid { Liquid }
-import ./rain
+import ./rain { Splash }
 import ./seepage
 import ./sponge { Grip, Sponge, gravity, part_count, part_size, step_seconds, steps_per_tick }
 import ./vector { xy }
@@ -18,6 +18,7 @@ pub data World {
   ledger: Ledger,
   donkey: Donkey = Donkey {},
   touches: List<Touch> = [],
+  splashes: List<Splash> = [],
   ticks: Int = 0,
 
   // The sponge that was touched last. It's the one that `grip` and `hold` act on.

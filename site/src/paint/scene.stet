@@ -30,6 +30,8 @@ pub fn paint(pen: Pen, world: World, camera: Camera, density: F64) {
   props.paint_pegs(pen, world)
   props.paint_hands(pen, world)
   water.paint_pools(pen, world, seconds, 0.35)
+  water.paint_splashes(pen, world)
+  water.paint_bubbles(pen, world, seconds)
   scenery.paint_ground(pen)
   water.paint_puddles(pen, world)
   animal.paint_remark(pen, world.donkey)

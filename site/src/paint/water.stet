@@ -1,8 +1,9 @@
 // The pools, the puddles and the drops.
 import browser
-import ./brush { Pen, fill, oval, stroke, trace }
+import ./brush { Pen, add_oval, fill, oval, scatter, stroke, trace }
 import ./scenery { far_right }
 import ../land { Pool, first_puddle, ground, puddle_count }
+import ../rain { Splash, splash_ticks }
 import ../tint
 import ../vector { Vector, xy }
 import ../world { World }
@@ -65,4 +66,56 @@ pub fn paint_drops(pen: Pen, world: World) {
     )
     stroke(pen, color.darker(0.3).css(opacity: 0.5), 0.8)
   }
+}
+
+pub fn paint_splashes(pen: Pen, world: World) {
+  for splash in world.splashes {
+    age = F64(world.ticks - splash.tick) / F64(splash_ticks)
+    paint_cloud(pen, world, splash, age)
+    if not splash.is_under_water and age < 0.5 { paint_spray(pen, splash, 2.0 * age) }
+  }
+}
+
+// The drop's color spreads and fades into the pool.
+fn paint_cloud(pen: Pen, world: World, splash: Splash, age: F64) {
+  surface = world.surface_at(splash.at.x) else return
+  size = 4.0 + 15.0 * age
+  drift = if splash.is_under_water { 90.0 * (scatter(splash.tick) - 0.5) } else { 0.0 }
+  at = xy(splash.at.x + drift * age, max(splash.at.y + 22.0 * age, surface + size))
+  if land.pool_at(splash.at.x) is some(pool) and pool.left + size < at.x < pool.right - size {
+    oval(pen, splash.color.css(opacity: 0.3 * (1.0 - age)), at, size, size)
+  }
+}
+
+fn paint_spray(pen: Pen, splash: Splash, age: F64) {
+  height = (30.0 + 45.0 * scatter(splash.tick)) * age * (1.0 - age)
+  pen.begin_path()
+  for side in [-1.0, 1.0] {
+    add_oval(pen, splash.at + xy(side * 17.0 * age, -height), 2.2, 2.2)
+  }
+
+  fill(pen, splash.color.css(opacity: 1.0 - age * age))
+}
+
+// Air bubbles up from a sponge that's drinking, and stops as it fills.
+pub fn paint_bubbles(pen: Pen, world: World, seconds: F64) {
+  pen.begin_path()
+  for i, sponge in world.sponges {
+    center = sponge.center()
+    surface = world.surface_at(center.x) else continue
+    if center.y < surface + 12.0 { continue }
+    for bubble in 0..((0.97 - sponge.wetness()) * 16.0).to_int_clamped(0, 12) {
+      seed = i * 40 + bubble * 3
+      rise = (seconds * (1.0 + scatter(seed)) + scatter(seed + 1)).floor_mod(1.0)
+      x = center.x + 90.0 * (scatter(seed + 2) - 0.5) + 3.0 * (rise * 9.0).sin()
+      add_oval(
+        pen,
+        xy(x, center.y + (surface - center.y) * rise),
+        2.0 + 2.5 * rise,
+        2.0 + 2.5 * rise,
+      )
+    }
+  }
+
+  stroke(pen, "rgb(255 255 255 / 0.8)", 1.4)
 }
