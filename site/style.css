@@ -32,9 +32,34 @@ main {
 }
 
 h1 {
+  margin: 0;
   font-size: 1.7rem;
   font-style: italic;
   white-space: nowrap;
+}
+
+.hint {
+  flex: 1;
+  margin: 0;
+  font-size: 1.05rem;
+}
+
+.hint strong { color: #a3441f; }
+
+.score {
+  display: flex;
+  align-items: center;
+  gap: 0.35rem;
+  color: inherit;
+  font-weight: 600;
+  text-decoration: none;
+  white-space: nowrap;
+}
+
+.score svg,
+.found svg {
+  color: #a86d00;
+  fill: #fccc18;
 }
 
 .stage {
@@ -123,7 +148,48 @@ canvas.grabbing { cursor: grabbing; }
 
 .grips button.gripping { scale: 1.04 0.86; }
 
-.toasts { --toasts-inset: auto 1rem 5.5rem auto; }
+/* Toasts go in the sky, where they cover nothing. */
+.toasts { --toasts-inset: 4.25rem auto auto 1rem; }
+
+.below {
+  display: grid;
+  grid-template-columns: repeat(auto-fit, minmax(min(100%, 26rem), 1fr));
+  gap: 2.5rem 3.5rem;
+  max-width: 76rem;
+  margin-inline: auto;
+  padding: 1.5rem 1.25rem 4rem;
+  font-size: 1rem;
+}
+
+h2 {
+  margin: 0 0 0.75rem;
+  font-size: 1.4rem;
+  font-style: italic;
+}
+
+#things-to-try { grid-column: 1 / -1; }
+
+.discoveries {
+  display: grid;
+  grid-template-columns: repeat(auto-fit, minmax(min(100%, 19rem), 1fr));
+  gap: 0.75rem;
+  margin: 0;
+  padding: 0;
+}
+
+.discoveries li {
+  display: flex;
+  gap: 0.75rem;
+  margin: 0;
+  padding: 0.8rem 1rem;
+  border-radius: var(--radius);
+  background: #fffdf6;
+}
+
+.discoveries li.found { background: #fdeeb5; }
+.discoveries svg { flex: none; width: 1.5rem; height: 1.5rem; }
+.discoveries li:not(.found) svg { color: #b9a78f; }
+.discoveries p { margin: 0; }
 
 @media (hover: none), (max-width: 40rem) {
   .grips kbd { display: none; }

@@ -3,15 +3,22 @@ import widgets/toasts
 import ./donkey
 import ./keys
 import ./play
+import ./progress { NextHint, ThingsToTry }
 import ./toolbar { Toolbar }
 import ./words
 
 view Page() {
   <main class="light" on.keydown={keys.down(event)} on.keyup={keys.up(event)}>
     <div class="toy">
-      <header><h1>"The Donkey’s Sponges"</h1></header>
+      <header>
+        <h1>"The Donkey’s Sponges"</h1>
+        <NextHint/>
+      </header>
       <Stage/>
       <Toolbar/>
+    </div>
+    <div class="below">
+      <ThingsToTry/>
     </div>
     <toasts.ToastList/>
   </main>

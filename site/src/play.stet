@@ -7,6 +7,7 @@ import ./hand
 import ./land { Pool }
 import ./opening
 import ./paint/scene
+import ./progress
 import ./sound
 import ./sponge { Grip, tick_seconds }
 import ./vector { Vector, xy }
@@ -85,6 +86,7 @@ pub fn animate(canvas: HTMLCanvasElement) {
     while owed > tick_seconds / 2.0 {
       @controls.tick(edit @world)
       @world.tick()
+      progress.watch(@world)
       owed -= tick_seconds
     }
 

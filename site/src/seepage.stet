@@ -61,17 +61,25 @@ fn soak(edit world: World, sponge: Int, part: Int) {
   if at.y + reach < surface { return }
 
   // A sponge doesn't take back the puddle that it's dripping into.
-  pore = world.ledger.pores[pore_of(sponge, part)]
+  pore = copy world.ledger.pores[pore_of(sponge, part)]
   if at.y < surface and pore.suction() < 2 * drip_suction and not is_opening { return }
   units = pore.room().ceil_div(if is_opening { 2 } else { 60 + 8 * slowness(pore.grain) })
   world.ledger.soak(pore_of(sponge, part), land.hollow_at(at.x), units)
+  drunk = world.ledger.pores[pore_of(sponge, part)].liquid.water - pore.liquid.water
+  if land.pool_at(at.x) is none {
+    if sponge == world.chosen { world.tally.mopped += drunk }
+  } else if is_opening {
+    world.tally.gulped += drunk
+  }
 }
 
 fn height_of(point: Vector) -> Int { (-point.y).round().to_int_clamped(-9999, 9999) }
 
-// Trades between two parts in whichever direction the water wants to go.
-fn exchange(edit world: World, a: Int, b: Int, rise: Int, slowness: Int) {
-  if world.ledger.trade(a, b, rise, slowness) == 0 { _ = world.ledger.trade(b, a, -rise, slowness) }
+// Trades between two parts in whichever direction the water wants to go, and returns what `b`
+// gained.
+fn exchange(edit world: World, a: Int, b: Int, rise: Int, slowness: Int) -> ignorable Int {
+  given = world.ledger.trade(a, b, rise, slowness)
+  if given > 0 { given } else { -world.ledger.trade(b, a, -rise, slowness) }
 }
 
 fn wick(edit world: World, sponge: Int) {
@@ -95,7 +103,13 @@ fn cross(edit world: World) {
     here = world.sponges[touch.sponge].part_center(touch.part)
     there = world.sponges[touch.other].part_center(touch.other_part)
     (a, b) = (pore_of(touch.sponge, touch.part), pore_of(touch.other, touch.other_part))
-    exchange(edit world, a, b, height_of(there) - height_of(here), crossing_slowness)
+    gained = exchange(edit world, a, b, height_of(there) - height_of(here), crossing_slowness)
+    if world.chosen != touch.sponge and world.chosen != touch.other { continue }
+    match (world.sponges[touch.sponge].grain, world.sponges[touch.other].grain) {
+      (:coarse, :fine) => world.tally.stolen += gained
+      (:fine, :coarse) => world.tally.stolen -= gained
+      else => continue
+    }
   }
 }
 

@@ -1,6 +1,7 @@
 // Everything in the scene, and what happens to it in one tick.
 import ./basket
 import ./contact { Touch }
+import ./discoveries { Tally }
 import ./donkey { Donkey }
 import ./hand { Hanging, Hold }
 import ./land { Pool }
@@ -19,6 +20,7 @@ pub data World {
   donkey: Donkey = Donkey {},
   touches: List<Touch> = [],
   splashes: List<Splash> = [],
+  tally: Tally = Tally {},
   ticks: Int = 0,
 
   // The sponge that was touched last. It's the one that `grip` and `hold` act on.

@@ -1,0 +1,41 @@
+// Things for a child to try, and how to tell that each has happened.
+import ./donkey { knees_under }
+import ./tint { Hue }
+import ./world { World }
+
+pub table Discovery | title: Str        | hint: Str {
+  squeeze           | "Squeeze it out"  | "Press Squeeze, or hold still on a wet sponge."
+  gulp              | "Take a big gulp" | "Drag a sponge into a pool, and squeeze it there. It drinks as it opens."
+  wring             | "Wring it dry"    | "Hang a wet sponge on a peg, and press Wring."
+  green             | "Make green"      | "Squeeze blue water and yellow water into the mixing bowl."
+  steal             | "Catch a thief"   | "Put a fine, pale sponge on a wet one that has big holes."
+  fable             | "Play the fable"  | "Send the donkey to the river with dry sponges in his basket."
+  mop               | "Mop up"          | "Squeeze some water onto the grass, and wipe it up with a dry sponge."
+  purple            | "Make purple"     | "Empty the bowl, and then mix red with blue."
+  wobble            | "Wobbly knees"    | "Pile 6 kg of wet sponges on the donkey. Then be kind, and wring them."
+}
+
+// How much water has moved in the ways that a discovery waits for. Mopping and stealing count
+// only for the chosen sponge, so that they aren't discovered while nobody's looking.
+pub data Tally { gulped: Int = 0, mopped: Int = 0, stolen: Int = 0 }
+
+pub fn is_shown(discovery: Discovery, world: World) -> Bool {
+  sponge = world.sponges[world.chosen]
+  is_streaming = world.ledger.drops.count(drop => drop.flight.source == world.chosen) >= 8
+  match discovery {
+    :squeeze => sponge.grip == :squeeze and is_streaming
+    :gulp => world.tally.gulped >= 3000
+    :wring => sponge.grip == :wring and sponge.twist > 0.9 and is_streaming
+    :green => is_in_bowl(:green, world)
+    :steal => world.tally.stolen >= 2000
+    :fable =>
+      world.donkey.errand == :coming_home and world.donkey.load > 2 * world.donkey.load_setting_out
+    :mop => world.tally.mopped >= 500
+    :purple => is_in_bowl(:purple, world)
+    :wobble => knees_under(world.donkey.load) == :wobbling
+  }
+}
+
+fn is_in_bowl(hue: Hue, world: World) -> Bool {
+  world.in_pool(:bowl).water >= 2000 and tint.hue_of(world.in_pool(:bowl)) == hue
+}

@@ -1,0 +1,84 @@
+import ./donkey { home }
+import ./hand
+import ./helpers { carry, run, wet }
+import ./land { Pool }
+import ./opening
+import ./sponge { Grip }
+import ./vector { xy }
+
+// What's discovered at any time in the next few seconds.
+fn watch(edit world: World, seconds: Int, grip: Grip = :loose) -> Set<Discovery> {
+  var seen = Set<Discovery>()
+  world.grip = grip
+  for _ in 0..seconds * 60 {
+    world.tick()
+    for discovery in Discovery.all {
+      if is_shown(discovery, world) { seen.add(discovery) }
+    }
+  }
+
+  seen
+}
+
+test "nothing is discovered by waiting" {
+  var world = opening.world()
+  expect watch(edit world, 60).is_empty()
+}
+
+test "a squeeze or a wring counts only if water comes out" {
+  (grip, discovery) = each((Grip.squeeze, Discovery.squeeze), (Grip.wring, Discovery.wring))
+  var world = opening.world()
+  expect watch(edit world, 2, grip: grip) == Set.of([discovery])
+  hand.choose(edit world, 4)
+  expect watch(edit world, 2, grip: grip).is_empty()
+}
+
+test "a plain dunk isn't a gulp, but letting go in a pool is" {
+  var world = opening.world()
+  carry(edit world, 4, xy(Pool.red.middle(), 650.0))
+  expect watch(edit world, 2).is_empty()
+  _ = watch(edit world, 1, grip: :squeeze)
+  expect watch(edit world, 2) == Set.of([Discovery.gulp])
+}
+
+test "a fine sponge on a wet coarse one is a thief" {
+  var world = opening.world()
+  carry(edit world, 7, xy(860.0, 200.0))
+  wet(edit world, 4, :red)
+  hand.let_go(edit world)
+  expect watch(edit world, 4) == Set.of([Discovery.steal])
+}
+
+test "a dry sponge mops up a spill" {
+  var world = opening.world()
+  carry(edit world, 4, xy(860.0, 300.0))
+  world.ledger.drain(Int(Pool.red), land.hollow_at(home), 3000)
+  carry(edit world, 4, xy(1000.0, 480.0))
+  expect watch(edit world, 1).is_empty()
+  hand.carry_to(edit world, xy(home, 560.0))
+  expect watch(edit world, 2) == Set.of([Discovery.mop])
+}
+
+test "the bowl's colors are told apart" {
+  (pool, discovery) = each((Pool.yellow, Discovery.green), (Pool.red, Discovery.purple))
+  var world = opening.world()
+  world.ledger.drain(Int(Pool.blue), Int(Pool.bowl), 5000)
+  world.ledger.drain(Int(pool), Int(Pool.bowl), 5000)
+  expect watch(edit world, 1) == Set.of([discovery])
+}
+
+test "the river plays the fable, and two more wet sponges make his knees wobble" {
+  var world = opening.world()
+  run(edit world, 1.0)
+  world.donkey.set_out()
+  expect watch(edit world, 18) == Set.of([Discovery.fable])
+  for (sponge, y) in [(0, 265.0), (4, 205.0)] {
+    carry(edit world, sponge, xy(860.0, 120.0))
+    wet(edit world, sponge, :blue)
+    carry(edit world, sponge, xy(home, 120.0))
+    carry(edit world, sponge, xy(home, y))
+    hand.let_go(edit world)
+  }
+
+  expect watch(edit world, 2).has(:wobble)
+}
