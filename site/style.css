@@ -131,6 +131,7 @@ canvas.grabbing { cursor: grabbing; }
 }
 
 .errands { margin-inline-start: auto; }
+.errands > button:first-child { background: #bfe3ec; }
 
 .toolbar button {
   min-height: 2.9rem;
@@ -163,7 +164,8 @@ canvas.grabbing { cursor: grabbing; }
 
 h2 {
   margin: 0 0 0.75rem;
-  font-size: 1.4rem;
+  font-family: var(--font-heading);
+  font-size: 1.5rem;
   font-style: italic;
 }
 
@@ -190,6 +192,18 @@ h2 {
 .discoveries svg { flex: none; width: 1.5rem; height: 1.5rem; }
 .discoveries li:not(.found) svg { color: #b9a78f; }
 .discoveries p { margin: 0; }
+
+.fable p,
+.census p {
+  margin: 0 0 1.25rem;
+  line-height: 1.55;
+}
+
+.fable dl { margin-bottom: 1rem; }
+.census { font-variant-numeric: tabular-nums; }
+.census table { table-layout: fixed; width: 100%; }
+.census :is(th, td) { padding-inline: 0.75rem; background: #fffdf6; }
+.census tbody tr:last-child { font-weight: 700; }
 
 @media (hover: none), (max-width: 40rem) {
   .grips kbd { display: none; }

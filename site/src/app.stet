@@ -1,5 +1,7 @@
 import browser
+import widgets/shortcuts
 import widgets/toasts
+import ./census { Census }
 import ./donkey
 import ./keys
 import ./play
@@ -19,6 +21,8 @@ view Page() {
     </div>
     <div class="below">
       <ThingsToTry/>
+      <Fable/>
+      <Census/>
     </div>
     <toasts.ToastList/>
   </main>
@@ -44,4 +48,22 @@ view Stage() {
       on.keydown={keys.down_on_picture(event)}
     ></canvas>
   </div>
+}
+
+view Fable() {
+  <section class="fable">
+    <h2>"The fable"</h2>
+    <p>
+      "A donkey with a load of salt slipped in a river. The salt melted away, and he trotted home "
+      "light. So the next day he lay down in the river on purpose. But that day, he was carrying "
+      "sponges."
+    </p>
+    <h2>"How to play"</h2>
+    <p>
+      "Drag a sponge to carry it, and let go at a peg to hang it up. Squeeze and Wring work on the "
+      "one that you touched last. Sponges with small holes suck hardest."
+    </p>
+    <shortcuts.Sheet commands={keys.commands}/>
+    <p>"While the picture has the focus, the arrow keys carry the sponge and Space lets go."</p>
+  </section>
 }

@@ -1,4 +1,4 @@
-import test_tabs { css, wait }
+import test_tabs { BrowserTab, css, wait }
 import ./land { Pool }
 import ./tabs {
   canvas, chosen, color_at, donkey_carries, drag, move_to, on_peg, open_page, percent_full,
@@ -155,4 +155,32 @@ test "doing what the hint says earns a star once, and brings the next hint" {
   wait(1s)
   expect tab.has_text(css(".hint"), "Take a big gulp") and tab.texts(css(".score")) == ["1 of 9"]
   expect tab.texts(css(".found strong")) == ["Squeeze it out"]
+}
+
+// The table's water, red, yellow and blue, for each of its lines.
+fn census(tab: BrowserTab) -> List<List<Int>> {
+  cells = tab.texts(css(".census tbody td")).filter_map(text => text.replace(",", "").to_int())
+  List.filled_by(cells.size / 4, line => cells[line * 4..line * 4 + 4].map(units => units))
+}
+
+test "the table says where the water is, and its lines add up to a total that never changes" {
+  tab = open_page()
+  total: List<Int> = [2_100_000, 200_000, 200_000, 200_000]
+  expect census(tab) == [
+    [12_000, 0, 0, 12_000],
+    [0, 0, 0, 0],
+    [0, 0, 0, 0],
+    [0, 0, 0, 0],
+    [588_000, 200_000, 200_000, 188_000],
+    [1_500_000, 0, 0, 0],
+    total,
+  ]
+
+  // This wrings it while it's carried from the bowl to the meadow, so that both get some.
+  tab.click("Wring")
+  wait(400ms)
+  drag(tab, on_peg, xy(1085.0, 480.0))
+  lines = census(tab)
+  expect lines[2][3] > 0 and lines[3][3] > 0 and lines[6] == total
+  for column in 0..4 { expect lines[..6].sum(line => line[column]) == total[column] }
 }
