@@ -78,6 +78,18 @@ canvas:focus-visible { outline-offset: -3px; }
 canvas.can-grab { cursor: grab; }
 canvas.grabbing { cursor: grabbing; }
 
+.look {
+  position: absolute;
+  top: 22%;
+  width: 2.6rem;
+  height: 2.6rem;
+  border-radius: 50%;
+  background: #fffdf6;
+}
+
+.look.left { left: 0.4rem; }
+.look.right { right: 0.4rem; }
+
 .toolbar {
   display: flex;
   flex-wrap: wrap;
@@ -207,4 +219,37 @@ h2 {
 
 @media (hover: none), (max-width: 40rem) {
   .grips kbd { display: none; }
+}
+
+@media (max-width: 68rem) {
+  .toy { height: min(100dvh, 50rem); }
+
+  .toy > header { flex-wrap: wrap; justify-content: space-between; padding-block: 0.5rem 0.25rem; }
+  .hint { order: 1; flex-basis: 100%; font-size: 0.95rem; line-height: 1.3; }
+  .grips { flex: 1; }
+  .grips button { flex: 1; min-width: 0; }
+  .errands { flex-basis: 100%; justify-content: space-between; }
+  .toasts { --toasts-inset: 5.75rem auto auto 1rem; }
+}
+
+@media (max-width: 44rem) {
+  h1 { font-size: 1.35rem; }
+
+  /* The hint keeps one height, so that the picture doesn't jump when it changes. */
+  .hint { min-height: 2lh; }
+  .toy > header, .toolbar, .below { padding-inline: 0.75rem; }
+  .toolbar { gap: 0.5rem; padding-block: 0.5rem; }
+  .errands { gap: 0; }
+  .errands button { min-height: 2.6rem; padding-inline: 0.5rem; font-size: 0.875rem; }
+  .census table { table-layout: auto; }
+  .census :is(th, td) { padding-inline: 0.3rem; font-size: 0.8rem; }
+}
+
+/* On a phone that's on its side, the picture and the grips need all the height. */
+@media (max-height: 32rem) {
+  .toy { grid-template-rows: auto calc(100dvh - 6.75rem) auto; height: auto; }
+  .toy > header { flex-wrap: nowrap; height: 2.75rem; padding-block: 0; }
+  .toasts { --toasts-inset: 0 auto auto 0.5rem; }
+  h1 { font-size: 1.2rem; }
+  .hint { order: 0; flex-basis: 0; min-height: 0; font-size: 0.85rem; }
 }

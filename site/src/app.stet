@@ -1,4 +1,5 @@
 import browser
+import icons { Icon }
 import widgets/shortcuts
 import widgets/toasts
 import ./census { Census }
@@ -47,6 +48,16 @@ view Stage() {
       on.contextmenu.prevent={}
       on.keydown={keys.down_on_picture(event)}
     ></canvas>
+    if play.camera.has_more_left() {
+      <button class="icon look left" aria-label="Look left" on.click={play.look(-1.0)}>
+        <Icon name={icons.chevron_left}/>
+      </button>
+    }
+    if play.camera.has_more_right() {
+      <button class="icon look right" aria-label="Look right" on.click={play.look(1.0)}>
+        <Icon name={icons.chevron_right}/>
+      </button>
+    }
   </div>
 }
 

@@ -184,3 +184,48 @@ test "the table says where the water is, and its lines add up to a total that ne
   expect lines[2][3] > 0 and lines[3][3] > 0 and lines[6] == total
   for column in 0..4 { expect lines[..6].sum(line => line[column]) == total[column] }
 }
+
+fn open_phone() -> BrowserTab {
+  tab = test_tabs.open_blank_tab()
+  tab.add_touch_screen()
+  tab.resize(390, 760)
+  tab.visit("/")
+  tab.set_frame_rate(10)
+  wait(300ms)
+  tab
+}
+
+test "on a phone everything fits, and the arrows look to each end of the scene" {
+  tab = open_phone()
+  expect not tab.overflows_horizontally(css("html"))
+  expect tab.bounding_box("Start again").y < 730.0
+  for _ in 0..2 { tab.tap("Look right") }
+  wait(1s)
+  expect tab.is_visible("Look left") and not tab.is_visible("Look right")
+
+  // A drag across the sky brings the view back.
+  tab.finger_down(canvas, 100.0, 20.0)
+  tab.finger_move(canvas, 200.0, 20.0)
+  tab.finger_up()
+  expect tab.is_visible("Look right")
+}
+
+test "on a phone, a sponge that's held at the edge travels on, and another finger can squeeze it" {
+  tab = open_phone()
+  start = tabs.pixel(tab, top_of_stack)
+  tab.finger_down(canvas, start.x, start.y)
+  tab.finger_move(canvas, start.x, 40.0)
+  wait(500ms)
+  tab.finger_move(canvas, 50.0, 40.0)
+  wait(3s)
+  expect not tab.is_visible("Look left")
+  tab.finger_move(canvas, 70.0, tabs.pixel(tab, xy(0.0, 650.0)).y)
+  wait(1s)
+  tab.finger_down("Squeeze", 20.0, 20.0, finger: 2)
+  wait(1500ms)
+  expect tab.count(css(".gripping")) == 1 and tab.count(css(".grabbing")) == 1
+  tab.cancel_touch()
+  wait(2s)
+  expect tab.count(css(".gripping")) == 0 and tab.count(css(".grabbing")) == 0
+  expect chosen(tab).ends_with("red water") and percent_full(tab) > 80
+}

@@ -19,34 +19,68 @@ pub var world = opening.world()
 pub var camera = Camera {}
 var controls = Controls()
 
-// Where the mouse last was on the canvas, in the screen's pixels.
-var mouse: Vector? = none
+// Where a pointer last was on the canvas, in the screen's pixels.
+data Pointer { id: Int, pixel: Vector }
+
+var last_moved: Pointer? = none
+
+// The pointer that went down beside the sponges, and so drags the view.
+var panning: Pointer? = none
+
+// The view goes along with the donkey, until it's wanted for something else.
+var is_following_donkey = false
 
 pub live is_pressing = @controls.is_pressing()
 
-pub live is_over_sponge =
-  @mouse is some(pixel) and hand.sponge_at(@world, @camera.to_scene(pixel)) is not none
+pub live is_over_sponge = @last_moved is some(pointer)
+  and hand.sponge_at(@world, @camera.to_scene(pointer.pixel)) is not none
 
 pub fn pointer_down(event: PointerEvent) {
   if event.button != 0 { return }
-  _ = @controls.pointer_down(edit @world, event.id, @camera.to_scene(xy(event.x, event.y)))
+  pointer = Pointer { id: event.id, pixel: xy(event.x, event.y) }
+  @last_moved = pointer
+  @is_following_donkey = false
+  is_on_sponge = @controls.pointer_down(edit @world, pointer.id, @camera.to_scene(pointer.pixel))
+  @panning = if is_on_sponge or @controls.is_pressing() { none } else { pointer }
 }
 
 pub fn pointer_move(event: PointerEvent) {
-  @mouse = xy(event.x, event.y)
-  @controls.pointer_move(edit @world, event.id, @camera.to_scene(xy(event.x, event.y)))
+  pointer = Pointer { id: event.id, pixel: xy(event.x, event.y) }
+  @last_moved = pointer
+  @controls.pointer_move(edit @world, pointer.id, @camera.to_scene(pointer.pixel))
+  if @panning is some(before) and before.id == pointer.id {
+    @camera.drag(pointer.pixel.x - before.pixel.x)
+    @panning = pointer
+  }
 }
 
-pub fn pointer_up(event: PointerEvent) { @controls.pointer_up(edit @world, event.id) }
+pub fn pointer_up(event: PointerEvent) {
+  @controls.pointer_up(edit @world, event.id)
+  if @panning?.id == event.id { @panning = none }
+}
+
+// `direction` is -1 for the left and 1 for the right.
+pub fn look(direction: F64) {
+  @is_following_donkey = false
+  @camera.look_at(@camera.goal + direction * @camera.span() * 0.7)
+}
 
 pub fn tap(grip: Grip) { @controls.tap(grip) }
 pub fn begin_grip(grip: Grip) { @controls.begin_grip(grip) }
 pub fn end_grip(grip: Grip) { @controls.end_grip(grip) }
 pub fn arrow_down(arrow: Arrow) { @controls.arrow_down(arrow) }
 pub fn arrow_up(arrow: Arrow) { @controls.arrow_up(arrow) }
-pub fn choose_next() { @controls.choose_next(edit @world) }
 pub fn put_down() { @controls.put_down(edit @world) }
-pub fn send_donkey() { @world.donkey.set_out() }
+
+pub fn choose_next() {
+  @controls.choose_next(edit @world)
+  @camera.keep_in_view(@world.sponges[@world.chosen].center().x)
+}
+
+pub fn send_donkey() {
+  @world.donkey.set_out()
+  @is_following_donkey = not @controls.is_pressing()
+}
 
 pub fn empty_bowl() {
   units = @world.in_pool(:bowl).water
@@ -69,7 +103,26 @@ pub action start_again() {
 task release_on_blur {
   loop {
     await Window.wait_for(["blur"])
+    @panning = none
     @controls.release_all(edit @world)
+  }
+}
+
+fn tick() {
+  @controls.tick(edit @world)
+  @world.tick()
+  progress.watch(@world)
+  if @world.hold is some(hold) {
+    @camera.keep_in_view(hold.target.x)
+  } else if @is_following_donkey {
+    @camera.look_at(@world.donkey.x + 60.0 * @world.donkey.facing)
+    @is_following_donkey = @world.donkey.errand != :resting or @world.donkey.facing < 1.0
+  }
+
+  // A finger that rests at the edge is over a new part of the scene once the view has moved.
+  @camera.glide()
+  if @world.hold is not none and @last_moved is some(pointer) {
+    @controls.pointer_move(edit @world, pointer.id, @camera.to_scene(pointer.pixel))
   }
 }
 
@@ -84,9 +137,7 @@ pub fn animate(canvas: HTMLCanvasElement) {
     // Rounding to the nearest tick keeps a 60 Hz screen from getting two in one frame and none in
     // the next.
     while owed > tick_seconds / 2.0 {
-      @controls.tick(edit @world)
-      @world.tick()
-      progress.watch(@world)
+      tick()
       owed -= tick_seconds
     }
 
