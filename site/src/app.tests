@@ -1,4 +1,4 @@
-import test_tabs { BrowserTab, css, wait }
+import test_tabs { BrowserTab, TestColor, css, wait }
 import ./land { Pool }
 import ./tabs {
   canvas, chosen, color_at, donkey_carries, drag, move_to, on_peg, open_page, percent_full,
@@ -228,4 +228,44 @@ test "on a phone, a sponge that's held at the edge travels on, and another finge
   wait(2s)
   expect tab.count(css(".gripping")) == 0 and tab.count(css(".grabbing")) == 0
   expect chosen(tab).ends_with("red water") and percent_full(tab) > 80
+}
+
+test "the bowl's water is painted as high as the table says" {
+  tab = open_page()
+  tab.click("Wring")
+  wait(4s)
+  level = Pool.bowl.floor - F64(census(tab)[3][0]) / 550.0
+  expect level < Pool.bowl.floor - 18.0
+  expect color_at(tab, xy(bowl_floor.x, level + 5.0)).r < 90
+  expect color_at(tab, xy(bowl_floor.x, level - 5.0)).r > 240
+}
+
+test "a sponge is painted wet only where the water has reached" {
+  tab = open_page()
+  drag(tab, top_of_stack, xy(Pool.blue.middle(), 578.0))
+  move_to(tab, xy(Pool.blue.middle(), 450.0))
+  wait(500ms)
+  (top, bottom) = (color_at(tab, xy(478.0, 425.0)), color_at(tab, xy(478.0, 472.0)))
+  expect bottom.b - bottom.r > top.b - top.r + 25
+  other = color_at(tab, xy(924.0, 547.0))
+  expect other.r > other.b + 50
+}
+
+fn is_blanket(color: TestColor) -> Bool { color.r > 150 and color.g < 90 and color.b < 70 }
+
+test "the donkey is painted lower under a heavier load" {
+  tab = open_page()
+  wait(1s)
+  (high, low) = (xy(1060.0, 420.0), xy(1060.0, 474.0))
+  expect is_blanket(color_at(tab, high)) and not is_blanket(color_at(tab, low))
+  tab.press("r")
+  wait(18s)
+  expect is_blanket(color_at(tab, low)) and not is_blanket(color_at(tab, high))
+}
+
+test "clicking and typing at random breaks nothing" {
+  tab = open_page()
+  tab.run_random_steps(40)
+  wait(500ms)
+  expect census(tab)[6] == [2_100_000, 200_000, 200_000, 200_000]
 }

@@ -57,7 +57,7 @@ pub fn Donkey.hoof(self, forward: F64) -> Vector {
 
 // The middle of the basket's floor.
 pub fn Donkey.basket(self) -> Vector {
-  xy(@x, blend(@hoof(hind_hoof).y, @hoof(fore_hoof).y, 0.4) - basket_height + @crouch)
+  xy(@x, blend(@hoof(hind_hoof).y, @hoof(fore_hoof).y, 0.5) - basket_height + @crouch)
 }
 
 pub fn Donkey.set_out(edit self) {

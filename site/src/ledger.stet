@@ -49,6 +49,10 @@ pub fn Ledger.trade(edit self, from: Int, to: Int, rise: Int, slowness: Int) -> 
   claim @pores[from].liquid.water == old @pores[from].liquid.water - result
   claim @pores[to].liquid.water == old @pores[to].liquid.water + result
 
+  // Water goes only from a higher head to a lower one, and never so much as to reverse them.
+  claim if result > 0 { old @pores[from].head(0) > old @pores[to].head(rise) }
+  claim if result > 0 { @pores[from].head(0) >= @pores[to].head(rise) }
+
   units = flow(@pores[from], @pores[to], rise, slowness)
   if units == 0 { return 0 }
   var passing = @pores[from].give(units)
@@ -59,6 +63,7 @@ pub fn Ledger.trade(edit self, from: Int, to: Int, rise: Int, slowness: Int) -> 
 // Opens or closes a part's pores. Whatever no longer fits flies off as a drop.
 pub fn Ledger.resize(edit self, pore: Int, space: Space, flight: Flight) {
   claim @pores[pore].space == space
+  claim (@drops.size > old @drops.size) == (old @pores[pore].liquid.water > space)
 
   liquid = @pores[pore].resize(space, drop_size)
   if liquid.water > 0 { @drops.push(Drop { liquid, flight }) }

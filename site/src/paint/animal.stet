@@ -25,7 +25,7 @@ pub fn paint(pen: Pen, donkey: Donkey, seconds: F64) {
   pen.scale(max(donkey.facing.abs(), 0.12).copysign(donkey.facing), 1)
   paint_legs(pen, donkey, tilt, seconds, is_near: false)
   paint_tail(pen, body + xy(-94.0, -12.0).turned(heading(tilt)), seconds)
-  paint_neck_and_head(pen, donkey, strain, seconds)
+  paint_neck_and_head(pen, donkey, strain, tilt, seconds)
   shape(pen, coat, body, 101.0, 48.0, tilt)
   oval(pen, pale, body + xy(2.0, 31.0).turned(heading(tilt)), 58.0, 15.0, angle: tilt)
   paint_legs(pen, donkey, tilt, seconds, is_near: true)
@@ -98,11 +98,11 @@ fn paint_tail(pen: Pen, root: Vector, seconds: F64) {
   shape(pen, mane, points[3] + xy(2.0 * swish, 8.0), 8.0, 16.0, -0.3 * swish)
 }
 
-// His head and ears sink with the load, but he keeps his nose out of the river.
-fn paint_neck_and_head(pen: Pen, donkey: Donkey, strain: F64, seconds: F64) {
-  lift = ((donkey.basket().y - 550.0) / 70.0).clamp(0.0, 1.0)
+// His head and ears sink with the load, but he keeps his nose out of the river and the bank.
+fn paint_neck_and_head(pen: Pen, donkey: Donkey, strain: F64, tilt: F64, seconds: F64) {
+  lift = max((donkey.basket().y - 550.0) / 70.0, -3.0 * tilt).clamp(0.0, 1.0)
   droop = strain * (1.0 - lift)
-  root = xy(98.0, 46.0)
+  root = body + xy(72.0, -8.0).turned(heading(tilt))
   poll = xy(166.0, -34.0 + 26.0 * droop - 40.0 * lift + 1.5 * (seconds * 1.3).sin())
   crest = (poll - root).unit().across() * -24.0
   line(pen, mane, 22.0, [root + crest, poll + crest])
