@@ -3,7 +3,6 @@ import browser
 import math { pi }
 import ./brush { Pen, fill, ink, line, oval, stroke, trace_rounded, write }
 import ../donkey { Donkey, fore_hoof, hind_hoof, knees_under }
-import ../land
 import ../vector { Vector, blend, heading, xy }
 import ../words
 
@@ -157,19 +156,19 @@ fn paint_blanket(pen: Pen) {
   pen.set_line_dash(List<F64>())
 }
 
-// The bubble stays inside the scene, and clear of the basket.
-pub fn paint_remark(pen: Pen, donkey: Donkey) {
+// `left` and `right` are the edges of the view. The bubble stays between them, or isn't shown.
+pub fn paint_remark(pen: Pen, donkey: Donkey, left: F64, right: F64) {
   if donkey.facing.abs() < 1.0 { return }
   lines = words.remark(donkey)
   head = donkey.basket() + xy(215.0 * donkey.facing, -70.0 - 0.3 * donkey.crouch)
+  if not (left < head.x < right) { return }
   (width, height) = (205.0, 22.0 + 25.0 * F64(lines.size))
-  middle = xy(
-    min(head.x + 55.0 * donkey.facing, land.scene_width - width / 2.0 - 10.0),
-    head.y - 72.0 - height / 2.0,
-  )
+  margin = width / 2.0 + 10.0
+  x = max(left + margin, min(head.x + 55.0 * donkey.facing, right - margin))
+  middle = xy(x, head.y - 72.0 - height / 2.0)
   pen.begin_path()
   pen.round_rect(middle.x - width / 2.0, middle.y - height / 2.0, width, height, 20)
-  tip = xy(min(head.x, middle.x + 55.0), head.y - 42.0)
+  tip = xy(head.x.clamp(x - 65.0, x + 65.0), head.y - 42.0)
   pen.move_to(tip.x, tip.y)
   pen.line_to(tip.x - 12.0, head.y - 72.0)
   pen.line_to(tip.x + 12.0, head.y - 72.0)

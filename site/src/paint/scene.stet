@@ -34,5 +34,5 @@ pub fn paint(pen: Pen, world: World, camera: Camera, density: F64) {
   water.paint_bubbles(pen, world, seconds)
   scenery.paint_ground(pen)
   water.paint_puddles(pen, world)
-  animal.paint_remark(pen, world.donkey)
+  animal.paint_remark(pen, world.donkey, origin.x, origin.x + camera.span())
 }
