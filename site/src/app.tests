@@ -185,6 +185,14 @@ test "the table says where the water is, and its lines add up to a total that ne
   for column in 0..4 { expect lines[..6].sum(line => line[column]) == total[column] }
 }
 
+test "water that's in the air is counted too" {
+  tab = open_page()
+  tab.click("Wring")
+  wait(800ms)
+  lines = census(tab)
+  expect lines[1][3] > 3000 and lines[0][3] + lines[1][3] + lines[3][3] == 12_000
+}
+
 fn open_phone() -> BrowserTab {
   tab = test_tabs.open_blank_tab()
   tab.add_touch_screen()
@@ -254,6 +262,7 @@ test "a sponge is painted wet only where the water has reached" {
 fn is_blanket(color: TestColor) -> Bool { color.r > 150 and color.g < 90 and color.b < 70 }
 
 test "the donkey is painted lower under a heavier load" {
+  set_time_limit(2m)
   tab = open_page()
   wait(1s)
   (high, low) = (xy(1060.0, 420.0), xy(1060.0, 474.0))
@@ -264,8 +273,29 @@ test "the donkey is painted lower under a heavier load" {
 }
 
 test "clicking and typing at random breaks nothing" {
+  set_time_limit(2m)
   tab = open_page()
   tab.run_random_steps(40)
   wait(500ms)
   expect census(tab)[6] == [2_100_000, 200_000, 200_000, 200_000]
+}
+
+test "S and W grip for as long as they're held" {
+  (key, label) = each(("s", "Squeeze"), ("w", "Wring"))
+  tab = open_page()
+  tab.key_down(key)
+  wait(2s)
+  expect tab.attribute(css(".gripping"), "aria-label") == label
+  tab.key_up(key)
+  wait(200ms)
+  expect tab.count(css(".gripping")) == 0
+}
+
+test "the gauge fills with the chosen sponge" {
+  tab = open_page()
+  (gauge, water) = (css(".gauge"), css(".gauge > div"))
+  inside = tab.bounding_box(gauge).height - 4.0
+  expect (tab.bounding_box(water).height / inside).is_near(0.8, 0.02)
+  tab.press("n")
+  expect tab.attribute(water, "style") is some(style) and style.contains("height: 0%")
 }

@@ -37,3 +37,19 @@ test "a drop splashes where it lands, and the splash soon fades" {
   run(edit world, 1.0)
   expect world.splashes.is_empty()
 }
+
+test "a sponge that's opening sucks in a drop that would have missed it" {
+  is_opening = each(false, true)
+  var world = World([stacked(:fine, 0, x: 1100.0), stacked(:coarse, 4)])
+  if is_opening { world.sponges[1].squash = 0.1 }
+  drop_over(edit world, 900.0)
+  tick(edit world)
+  expect world.in_sponge(1).red == (if is_opening { 500 } else { 0 })
+}
+
+test "a large puddle spreads along the meadow, and not into the bowl" {
+  var world = World([])
+  world.ledger.drain(Int(Pool.red), first_puddle, 9000)
+  run(edit world, 3.0)
+  expect world.ledger.hollows[first_puddle + 1].red > 2000 and world.in_pool(:bowl).water == 0
+}

@@ -75,3 +75,14 @@ test "a damp sponge doesn't drip" {
   run(edit world, 3.0)
   expect world.sponges[0].water == 9000
 }
+
+test "in a sponge that stands on end, water settles toward the lower end" {
+  var world = World([Sponge(:medium, Vector {})])
+  for edit node in world.sponges[0].nodes { node.at = node.at.across() + xy(900.0, 200.0) }
+  wet(edit world, 0, :blue, units: 500)
+  for _ in 0..600 { tick(edit world) }
+
+  // At rest, each part has about 22 / 260 of its space more than the one above it.
+  (top, bottom) = (world.ledger.pores[5].liquid.water, world.ledger.pores[9].liquid.water)
+  expect 4 * 70 < bottom - top <= 4 * 85
+}
