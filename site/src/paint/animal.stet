@@ -14,6 +14,10 @@ const outline = 2.4
 const body = xy(26.0, 54.0)
 const leg_length = 112.0
 
+const hoof_shape = [
+  xy(-10.0, -15.0), xy(10.0, -15.0), xy(15.0, 1.0), xy(10.0, 1.0), xy(-8.0, 1.0), xy(-12.0, 1.0),
+]
+
 pub fn paint(pen: Pen, donkey: Donkey, seconds: F64) {
   basket = donkey.basket()
   tilt =
@@ -40,25 +44,25 @@ fn shape(pen: Pen, color: Str, at: Vector, width: F64, height: F64, angle: F64) 
   stroke(pen, ink, outline)
 }
 
+// His far legs are set back a little, and each leg swings with the one across from it diagonally.
 fn paint_legs(pen: Pen, donkey: Donkey, tilt: F64, seconds: F64, is_near: Bool = true) {
+  (color, setback) = if is_near { (coat, 0.0) } else { (far_coat, 15.0) }
+  tremble = if knees_under(donkey.load) == :wobbling { 3.2 } else { 0.0 }
   for forward in [hind_hoof, fore_hoof] {
     is_fore = forward == fore_hoof
-    phase =
-      donkey.x * (1.0).copysign(donkey.facing) / 13.0 + (if is_fore == is_near { 0.0 } else { pi })
-    vigor = min(1.0, donkey.speed / 60.0)
-    reach = forward + (if is_near { 0.0 } else { -17.0 }) + 14.0 * vigor * phase.sin()
-    hoof = xy(reach, donkey.hoof(reach).y - donkey.basket().y - 9.0 * vigor * max(0.0, phase.cos()))
-    hip = body + xy((forward - body.x) * 0.94 - (if is_near { 0.0 } else { 10.0 }), 16.0)
-      .turned(heading(tilt))
-    tremble = if knees_under(donkey.load) == :wobbling {
-      3.2 * (seconds * 34.0 + forward).sin()
-    } else {
-      0.0
-    }
-
-    knee = knee_between(hip, hoof - xy(0.0, 4.0), is_fore) + xy(tremble, 0.0)
-    paint_leg(pen, if is_near { coat } else { far_coat }, hip, knee, hoof)
+    hoof = stride(donkey, forward - setback, if is_fore == is_near { 0.0 } else { pi })
+    hip = body + xy((forward - setback - body.x) * 0.92, 16.0).turned(heading(tilt))
+    knee = knee_between(hip, hoof - xy(0.0, 4.0), is_fore)
+    paint_leg(pen, color, hip, knee + xy(tremble * (seconds * 34.0 + forward).sin(), 0.0), hoof)
   }
+}
+
+// Where a hoof is in its swing, when it would stand at `forward`.
+fn stride(donkey: Donkey, forward: F64, lag: F64) -> Vector {
+  phase = donkey.x.copysign(donkey.facing) / 13.0 + lag
+  vigor = min(1.0, donkey.speed / 60.0)
+  reach = forward + 14.0 * vigor * phase.sin()
+  xy(reach, donkey.hoof(reach).y - donkey.basket().y - 9.0 * vigor * max(0.0, phase.cos()))
 }
 
 // A foreleg's knee bends forward, and a hind leg's backward.
@@ -74,13 +78,7 @@ fn paint_leg(pen: Pen, color: Str, hip: Vector, knee: Vector, hoof: Vector) {
   line(pen, color, 15.0, [knee, ankle])
   line(pen, color, 22.0, [hip, knee])
   oval(pen, "rgb(241 233 221 / 0.55)", knee, 7.0, 7.0)
-  trace_rounded(
-    pen,
-    [
-      xy(-10.0, -15.0), xy(10.0, -15.0), xy(15.0, 1.0), xy(10.0, 1.0), xy(-8.0, 1.0),
-      xy(-12.0, 1.0),
-    ].map(point => hoof + point),
-  )
+  trace_rounded(pen, hoof_shape.map(point => hoof + point))
   fill(pen, ink)
 }
 
