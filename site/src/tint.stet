@@ -55,12 +55,12 @@ pub fn of_pore(pore: Pore) -> Color {
 
 pub type Hue = clear | red | orange | yellow | green | blue | purple | brown
 
-// What a child would call it. A dye counts if there's at least a third as much of it as of the
+// What a child would call it. A dye counts if there's at least half as much of it as of the
 // strongest.
 pub fn hue_of(liquid: Liquid) -> Hue {
   most = max(liquid.red, max(liquid.yellow, liquid.blue))
   if most * 25 <= liquid.water { return :clear }
-  mix(liquid.red * 3 >= most, liquid.yellow * 3 >= most, liquid.blue * 3 >= most)
+  mix(liquid.red * 2 >= most, liquid.yellow * 2 >= most, liquid.blue * 2 >= most)
 }
 
 table mix(has_red: Bool, has_yellow: Bool, has_blue: Bool) -> Hue {
@@ -82,7 +82,7 @@ test "dyes mix as paints do" {
 
 test "a trace of dye doesn't change a color's name" {
   expect hue_of(Liquid {}) == :clear and hue_of(Liquid { water: 100, red: 4 }) == :clear
-  expect hue_of(Liquid { water: 100, yellow: 76, blue: 24 }) == :yellow
-  expect hue_of(Liquid { water: 100, yellow: 75, blue: 25 }) == :green
+  expect hue_of(Liquid { water: 100, yellow: 61, blue: 30 }) == :yellow
+  expect hue_of(Liquid { water: 100, yellow: 60, blue: 30 }) == :green
   expect hue_of(Liquid { water: 100, red: 30, yellow: 30, blue: 30 }) == :brown
 }
