@@ -1,7 +1,7 @@
 // How the donkey's basket holds sponges, and which of them he's carrying.
-import ./contact
+import ./contact { touching_gap }
 import ./hand
-import ./sponge { Sponge }
+import ./land
 import ./vector { Vector, xy }
 import ./world { World }
 
@@ -9,6 +9,9 @@ import ./world { World }
 pub const half_width = 120.0
 pub const side_height = 44.0
 const half_thickness = 4.0
+
+// A sponge can't balance on anything that's further than this to the side of its middle.
+const longest_overhang = 30.0
 
 // The way out of the basket's wicker, for a node of a sponge whose middle is at `center`. All are
 // measured from the middle of the floor. A side always pushes toward the sponge's middle, so it
@@ -43,34 +46,69 @@ pub fn hold_sponges(edit world: World, carried: Vector) {
   }
 }
 
-fn rests_in_basket(sponge: Sponge, floor: Vector) -> Bool {
-  center = sponge.center() - floor
-  sponge.nodes.any(
-    node => way_out(node.at - floor + xy(0.0, 3.0), center, true) is some(way) and way.y < 0.0
-  )
+// What takes a sponge's weight. That's `elsewhere` if it's the ground, the hand, a peg or nothing.
+type Footing = basket | sponge(Int) | elsewhere
+
+// Something that could be holding a sponge up, and how far to the side of its middle that is.
+data Support { footing: Footing, offset: F64 }
+
+// Measured as for `way_out`. Inside the basket a sponge can be wedged against a side, and outside
+// it can hang from the rim, which is so thin that only a shallow probe finds it.
+fn is_on_wicker(point: Vector, center: Vector) -> Bool {
+  [0.5, touching_gap].any(depth => {
+    way_out(point + xy(0.0, depth), center, true) is some(way)
+      and (way.y < 0.0 or center.x.abs() < half_width)
+  })
 }
 
-// The weight of the sponges that rest in the basket, and of those that are piled on them.
-pub fn load(world: World) -> Int {
-  floor = world.donkey.basket()
-  var aboard = List<Int>()
-  for i, sponge in world.sponges {
-    if rests_in_basket(sponge, floor) and not hand.is_held_up(world, i) { aboard.push(i) }
-  }
-
-  var next = 0
-  while next < aboard.size {
-    for touch in world.touches {
-      if touch.sponge != aboard[next] and touch.other != aboard[next] { continue }
-      other = touch.sponge + touch.other - aboard[next]
-      is_above_floor = world.sponges[other].center().y < floor.y
-      if is_above_floor and not aboard.has(other) and not hand.is_held_up(world, other) {
-        aboard.push(other)
-      }
+fn supports_of(world: World, index: Int) -> List<Support> {
+  (floor, center) = (world.donkey.basket(), world.sponges[index].center())
+  var supports = List<Support>()
+  for node in world.sponges[index].nodes {
+    offset = (node.at.x - center.x).abs()
+    if is_on_wicker(node.at - floor, center - floor) {
+      supports.push(Support { footing: :basket, offset })
+    } else if node.at.y + touching_gap > land.ground_at(node.at.x) {
+      supports.push(Support { footing: :elsewhere, offset })
     }
-
-    next += 1
   }
 
-  aboard.sum(i => world.sponges[i].weight())
+  // Over the basket, a sponge needs no balance, since it can be wedged between others.
+  is_over_basket = (center.x - floor.x).abs() < half_width
+  for touch in world.touches {
+    if touch.sponge != index and touch.other != index { continue }
+    other = touch.sponge + touch.other - index
+    here = world.sponges[touch.sponge].part_center(touch.part)
+    there = world.sponges[touch.other].part_center(touch.other_part)
+    offset = (here.toward(there, 0.5).x - center.x).abs()
+    is_lower = world.sponges[other].center().y > center.y
+    if is_lower and (is_over_basket or offset < longest_overhang) {
+      supports.push(Support { footing: :sponge(other), offset })
+    }
+  }
+
+  supports
 }
+
+// Of all that a sponge touches, it rests on whatever is most nearly under its middle.
+fn footing_of(world: World, index: Int) -> Footing {
+  if hand.is_held_up(world, index) { return :elsewhere }
+  nearest = supports_of(world, index).min_by(support => support.offset.ordered_bits())
+  nearest?.footing else :elsewhere
+}
+
+// The sponges that rest in the basket, and those that are piled on them.
+fn aboard(world: World) -> List<Int> {
+  footings = List.filled_by(world.sponges.size, i => footing_of(world, i))
+  var found = List<Int>()
+  for i in 0..footings.size {
+    // Each step leads to a lower sponge, so this ends.
+    var footing = footings[i]
+    while footing is :sponge(lower) { footing = footings[lower] }
+    if footing == :basket { found.push(i) }
+  }
+
+  found
+}
+
+pub fn load(world: World) -> Int { aboard(world).sum(i => world.sponges[i].weight()) }

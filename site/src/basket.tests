@@ -1,6 +1,9 @@
+import math { pi }
+import random
 import ./donkey { crouch_under, home, knees_under }
-import ./helpers { carry, run, stacked, wet }
+import ./helpers { carry, run, stacked, turned, wet }
 import ./opening
+import ./sponge { Sponge }
 
 test "he carries the sponges in his basket and those on top, and no others" {
   var world = opening.world()
@@ -25,6 +28,92 @@ test "a sponge under his belly isn't a load" {
   var world = World([stacked(:fine, 0, x: home)])
   run(edit world, 1.0)
   expect world.donkey.load == 0 and world.donkey.crouch == 0.0
+}
+
+// Two sponges at the left of the basket, with the upper one out over the rim.
+fn cargo(upper_x: F64 = 1020.0) -> List<Sponge> {
+  [Sponge(:medium, xy(1025.0, 357.0)), Sponge(:medium, xy(upper_x, 291.0))]
+}
+
+fn touches_cargo(world: World) -> Bool {
+  world.touches.any(touch => (touch.sponge < 2) != (touch.other < 2))
+}
+
+test "a tower that stands on the grass and touches his load from the side isn't part of it" {
+  (x, spacing) = each((908.0, 66.0), (907.0, 67.0), (907.0, 68.0))
+  tower = List.filled_by(5, level => Sponge(:fine, xy(x, 547.0 - spacing * F64(level))))
+  var world = World(cargo() + tower), has_touched = false
+  for _ in 0..180 {
+    world.tick()
+    has_touched = has_touched or touches_cargo(world)
+    expect world.donkey.load == 6000
+  }
+
+  expect has_touched
+}
+
+test "a sponge that brushes his load as it falls isn't part of it" {
+  var world = World(cargo(upper_x: 1016.0) + [Sponge(:fine, xy(904.0, 150.0))]), has_touched = false
+  for _ in 0..90 {
+    world.tick()
+    has_touched = has_touched or touches_cargo(world)
+    expect world.donkey.load == 6000
+  }
+
+  expect has_touched and world.sponges[2].center().y > 500.0
+}
+
+test "a sponge on top of the one in the hand isn't a load, even if it touches one" {
+  (held, on_top) = (Sponge(:fine, xy(1137.0, 340.0)), Sponge(:fine, xy(1137.0, 274.0)))
+  var world = World(cargo(upper_x: 1026.0) + [held, on_top])
+  carry(edit world, 2, xy(1137.0, 340.0))
+  expect world.touches.any(touch => touch.sponge == 3 and touch.other == 1)
+  expect aboard(world) == [0, 1]
+}
+
+test "a sponge that stands on the bank isn't a load when the rim comes up against it" {
+  var world = World([turned(:fine, xy(1144.0, 525.0), pi / 2.0)])
+  world.donkey.x = 1300.0
+  world.donkey.crouch += 558.0 - world.donkey.basket().y
+  expect supports_of(world, 0).any(support => support.footing == :basket)
+  expect load(world) == 0
+}
+
+// Eight sponges, some wet, that have been dropped anyhow over the basket or stacked beside it.
+fn heap(seed: u64) -> World {
+  var dice = random.new(seed)
+  tower_height = if dice.below(2) == 0 { 0 } else { 3 + dice.below(3) }
+  tower_x = 895.0 + 14.0 * dice.float()
+  var sponges = List.filled_by(tower_height, level => stacked(:fine, level, x: tower_x))
+  for level in 0..8 - tower_height {
+    angle = if dice.below(2) == 0 { 0.0 } else { dice.float() * 3.2 }
+    center = xy(home - 90.0 + 170.0 * dice.float(), 300.0 - 130.0 * F64(level))
+    sponges.push(turned(:medium, center, angle))
+  }
+
+  var world = World(sponges)
+  for i in 0..8 {
+    if dice.below(3) == 0 { wet(edit world, i, :river, units: 700) }
+  }
+
+  run(edit world, 8.0)
+  world
+}
+
+// This asks the bodies, and knows nothing of footings. A free fall is about 40 pixels. A sponge
+// that only tips was resting on him and on something else, and may count or not.
+test "he carries the sponges that would fall without him, and none that would stay put" {
+  set_time_limit(4m)
+  world = heap(u64(each(0..100)))
+  var with_him = copy world, without_him = copy world
+  without_him.donkey.x = -5000.0
+  run(edit with_him, 0.25)
+  run(edit without_him, 0.25)
+  for i in 0..8 {
+    fall = without_him.sponges[i].center().y - with_him.sponges[i].center().y
+    if fall > 30.0 { expect aboard(world).has(i) }
+    if fall < 4.0 { expect not aboard(world).has(i) }
+  }
 }
 
 test "a heavier load always bends his knees further" (load: u16, more: u8) {

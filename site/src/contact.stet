@@ -9,7 +9,7 @@ const friction = 0.9
 const longest_slide = 1.0
 
 // Sponges that are this close can pass water.
-const touching_gap = 3.0
+pub const touching_gap = 3.0
 
 pub data Bounds { low: Vector, high: Vector }
 

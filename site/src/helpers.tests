@@ -1,13 +1,24 @@
 import ./hand
 import ./land { Pool }
 import ./pore { Grain }
-import ./sponge { Grip, Sponge, part_count, ticks_per_second }
-import ./vector { Vector, xy }
+import ./sponge { Grip, Node, Sponge, part_count, ticks_per_second }
+import ./vector { Vector, heading, xy }
 import ./world { World, pore_of }
 
 // A sponge on the meadow, with `level` others under it.
 pub fn stacked(grain: Grain, level: Int, x: F64 = 830.0) -> Sponge {
   Sponge(grain, xy(x, land.ground - 33.0 - 66.0 * F64(level)))
+}
+
+// A sponge at rest in the air, turned clockwise by `angle`.
+pub fn turned(grain: Grain, center: Vector, angle: F64) -> Sponge {
+  var sponge = Sponge(grain, Vector {})
+  for edit node in sponge.nodes {
+    at = node.at.turned(heading(angle)) + center
+    node = Node { at, was: at }
+  }
+
+  sponge
 }
 
 pub fn run(edit world: World, seconds: F64) {
