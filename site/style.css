@@ -212,9 +212,9 @@ h2 {
 }
 
 .fable dl { margin-bottom: 1rem; }
-.census { font-variant-numeric: tabular-nums; }
+.census { container-type: inline-size; font-variant-numeric: tabular-nums; }
 .census table { table-layout: fixed; width: 100%; }
-.census :is(th, td) { padding-inline: 0.75rem; background: #fffdf6; }
+.census :is(th, td) { padding-inline: 1.2cqi; font-size: min(1em, 2.7cqi); background: #fffdf6; }
 .census tbody tr:last-child { font-weight: 700; }
 
 @media (hover: none), (max-width: 40rem) {
@@ -242,7 +242,7 @@ h2 {
   .errands { gap: 0; }
   .errands button { min-height: 2.6rem; padding-inline: 0.5rem; font-size: 0.875rem; }
   .census table { table-layout: auto; }
-  .census :is(th, td) { padding-inline: 0.3rem; font-size: 0.8rem; }
+  .census :is(th, td) { padding-inline: 0.2rem; font-size: min(0.8rem, 3vw); }
 }
 
 /* On a phone that's on its side, the picture and the grips need all the height. */

@@ -165,13 +165,13 @@ fn census(tab: BrowserTab) -> List<List<Int>> {
 
 test "the table says where the water is, and its lines add up to a total that never changes" {
   tab = open_page()
-  total: List<Int> = [2_100_000, 200_000, 200_000, 200_000]
+  total: List<Int> = [2_100_000, 200_000_000, 200_000_000, 200_000_000]
   expect census(tab) == [
-    [12_000, 0, 0, 12_000],
+    [12_000, 0, 0, 12_000_000],
     [0, 0, 0, 0],
     [0, 0, 0, 0],
     [0, 0, 0, 0],
-    [588_000, 200_000, 200_000, 188_000],
+    [588_000, 200_000_000, 200_000_000, 188_000_000],
     [1_500_000, 0, 0, 0],
     total,
   ]
@@ -190,7 +190,16 @@ test "water that's in the air is counted too" {
   tab.click("Wring")
   wait(800ms)
   lines = census(tab)
-  expect lines[1][3] > 3000 and lines[0][3] + lines[1][3] + lines[3][3] == 12_000
+  expect lines[1][3] > 3_000_000 and lines[0][3] + lines[1][3] + lines[3][3] == 12_000_000
+}
+
+test "the table's longest figures fit in their cells, and the table in its place" {
+  tab = open_page()
+  for width in [320, 390, 720, 1000, 1600] {
+    tab.resize(width, 800)
+    expect not tab.overflows_horizontally(css(".census tbody tr:last-child td:last-child"))
+    expect tab.bounding_box(css(".census table")).width <= tab.bounding_box(css(".census")).width
+  }
 }
 
 fn open_phone() -> BrowserTab {
@@ -277,7 +286,7 @@ test "clicking and typing at random breaks nothing" {
   tab = open_page()
   tab.run_random_steps(40)
   wait(500ms)
-  expect census(tab)[6] == [2_100_000, 200_000, 200_000, 200_000]
+  expect census(tab)[6] == [2_100_000, 200_000_000, 200_000_000, 200_000_000]
 }
 
 test "S and W grip for as long as they're held" {

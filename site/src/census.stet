@@ -58,7 +58,8 @@ pub view Census() {
   <section class="census">
     <h2>"Where is the water?"</h2>
     <p>
-      "Every unit of water and dye is somewhere. Whatever you do, the last line stays the same."
+      "Every unit of water and dye is somewhere. Whatever you do, the last line stays the same. "
+      "Dye is so fine that one unit of water can carry a thousand."
     </p>
     <data_table.Table table={@table} label="Units of water and dye" cards={false}/>
   </section>

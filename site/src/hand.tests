@@ -18,7 +18,7 @@ test "a squeeze drives out over half of the water, and a wring nearly all the re
   grip_for(edit world, :wring, 2.5)
   expect world.sponges[0].water < 1500
   run(edit world, 1.5)
-  expect world.in_pool(:bowl).blue == 12_000 - world.sponges[0].water
+  expect world.in_pool(:bowl).blue == (12_000 - world.sponges[0].water) * 1000
 }
 
 fn drunk_in_a_second(grip: Grip) -> Int {

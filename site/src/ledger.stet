@@ -4,7 +4,12 @@ import ./liquid { Liquid, Stuff }
 import ./pore { Grain, Pore, Space, flow }
 import ./vector { Vector }
 
-pub const supply = Liquid { water: 2_100_000, red: 200_000, yellow: 200_000, blue: 200_000 }
+pub const supply = Liquid {
+  water: 2_100_000,
+  red: 200_000_000,
+  yellow: 200_000_000,
+  blue: 200_000_000,
+}
 
 // The size of a drop that's squeezed out, unless more has to go or there's less left.
 pub const drop_size = 60
@@ -30,9 +35,9 @@ pub type Ledger {
 // The sponges, the bowl and the meadow all start dry.
 pub fn Ledger.new(grains: [Grain], puddle_count: Size) -> Ledger {
   var hollows: List<Liquid> = [
-    Liquid { water: 200_000, red: 200_000 },
-    Liquid { water: 200_000, yellow: 200_000 },
-    Liquid { water: 200_000, blue: 200_000 },
+    Liquid { water: 200_000, red: 200_000_000 },
+    Liquid { water: 200_000, yellow: 200_000_000 },
+    Liquid { water: 200_000, blue: 200_000_000 },
     Liquid {},
     Liquid { water: 1_500_000 },
   ]

@@ -7,15 +7,15 @@ test "water that's soaked up and squeezed out arrives with its dye" {
   var ledger = Ledger([:coarse], 0)
   ledger.soak(0, red_pool, 300)
   ledger.soak(0, blue_pool, 5000)
-  expect ledger.pores[0].liquid == Liquid { water: 1000, red: 300, blue: 700 }
+  expect ledger.pores[0].liquid == Liquid { water: 1000, red: 300_000, blue: 700_000 }
 
   ledger.resize(0, 200, flight)
-  expect ledger.in_drops() == Liquid { water: 800, red: 240, blue: 560 }
+  expect ledger.in_drops() == Liquid { water: 800, red: 240_000, blue: 560_000 }
 
   ledger.land_drop(0, bowl)
   expect ledger.drops.is_empty()
-  expect ledger.hollows[bowl] == Liquid { water: 800, red: 240, blue: 560 }
-  expect ledger.hollows[blue_pool] == Liquid { water: 199_300, blue: 199_300 }
+  expect ledger.hollows[bowl] == Liquid { water: 800, red: 240_000, blue: 560_000 }
+  expect ledger.hollows[blue_pool] == Liquid { water: 199_300, blue: 199_300_000 }
 }
 
 test "a drop that doesn't fit in a part falls on with the rest" {
@@ -24,8 +24,8 @@ test "a drop that doesn't fit in a part falls on with the rest" {
   ledger.soak(1, blue_pool, 980)
   ledger.drip(0, 50, flight)
   ledger.catch_drop(0, 1)
-  expect ledger.pores[1].liquid == Liquid { water: 1000, red: 20, blue: 980 }
-  expect ledger.in_drops() == Liquid { water: 30, red: 30 }
+  expect ledger.pores[1].liquid == Liquid { water: 1000, red: 20_000, blue: 980_000 }
+  expect ledger.in_drops() == Liquid { water: 30, red: 30_000 }
 
   ledger.catch_drop(0, 0)
   expect ledger.drops.is_empty()
@@ -37,5 +37,5 @@ test "trading comes to rest with most of the water in the finer part" {
   while ledger.trade(0, 1, 0, 1) + ledger.trade(1, 0, 0, 1) > 0 {}
 
   // Their suctions balance when the fine one has five sixths.
-  expect ledger.pores.map(pore => pore.liquid.red) == [167, 833]
+  expect ledger.pores.map(pore => pore.liquid.red) == [167_000, 833_000]
 }

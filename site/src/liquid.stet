@@ -2,10 +2,15 @@
 
 pub type Stuff = water | red | yellow | blue
 
-// Dye takes up no room, and a unit of water carries at most one unit of each dye. So where there's
-// no water, there's no dye.
+// The most of one dye that a unit of water carries. Water often moves a single unit at a time, and
+// dye has to be counted this much more finely for that unit to keep its color.
+pub const full_strength = 1000
+
+// Dye takes up no room. Where there's no water, there's no dye.
 pub data Liquid { water: Int = 0, red: Int = 0, yellow: Int = 0, blue: Int = 0 }
-  where 0 <= red <= water and 0 <= yellow <= water and 0 <= blue <= water
+  where 0 <= red <= water * full_strength
+    and 0 <= yellow <= water * full_strength
+    and 0 <= blue <= water * full_strength
 
 pub fn Liquid.amount(self, stuff: Stuff) -> Int {
   match stuff {
@@ -54,8 +59,8 @@ pub fn Liquid.draw(edit self, units: Int) -> Liquid {
 
 // This rounds to the nearest unit, since rounding down would filter the dye out of a slow trickle.
 fn share(dye: Int, part: Int, whole: Int) -> Int {
-  require 0 <= dye <= whole and 0 < part <= whole
-  claim 0 <= result <= part and 0 <= dye - result <= whole - part
+  require 0 <= dye <= whole * full_strength and 0 < part <= whole
+  claim 0 <= result <= part * full_strength and 0 <= dye - result <= (whole - part) * full_strength
   claim 2 * (result * whole - dye * part).abs() <= whole
 
   (2 * dye * part + whole) / (2 * whole)
@@ -65,6 +70,11 @@ test "a quarter of the water takes a quarter of each dye" {
   var liquid = Liquid { water: 1000, red: 400, blue: 39 }
   expect liquid.draw(250) == Liquid { water: 250, red: 100, blue: 10 }
   expect liquid == Liquid { water: 750, red: 300, blue: 29 }
+}
+
+test "a single unit of faintly dyed water takes its dye along" {
+  var liquid = Liquid { water: 600, red: 50 * full_strength }
+  expect liquid.draw(1) == Liquid { water: 1, red: 83 }
 }
 
 test "the last of the water takes the last of the dye" {

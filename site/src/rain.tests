@@ -11,22 +11,22 @@ test "a drop lands in whatever is under it" {
   for x in [660.0, 830.0, 950.0] { drop_over(edit world, x) }
   run(edit world, 0.9)
   expect world.ledger.drops.is_empty()
-  expect world.in_pool(:bowl).red == 500 and world.in_sponge(1).red == 500
-  expect world.ledger.hollows[land.hollow_at(950.0)].red == 500
+  expect world.in_pool(:bowl).red == 500_000 and world.in_sponge(1).red == 500_000
+  expect world.ledger.hollows[land.hollow_at(950.0)].red == 500_000
 }
 
 test "a puddle sinks away to the river" {
   var world = World([stacked(:fine, 0, x: 1100.0)])
   drop_over(edit world, 800.0)
   run(edit world, 15.0)
-  expect world.in_pool(:river).red == 500
+  expect world.in_pool(:river).red == 500_000
 }
 
 test "a pool that's overfilled runs off to the river" {
   var world = World([])
   world.ledger.drain(Int(Pool.blue), Int(Pool.bowl), 100_000)
   world.tick()
-  expect world.in_pool(:bowl).water == 58_300 and world.in_pool(:river).blue == 41_700
+  expect world.in_pool(:bowl).water == 58_300 and world.in_pool(:river).blue == 41_700_000
 }
 
 test "a drop splashes where it lands, and the splash soon fades" {
@@ -44,12 +44,12 @@ test "a sponge that's opening sucks in a drop that would have missed it" {
   if is_opening { world.sponges[1].squash = 0.1 }
   drop_over(edit world, 900.0)
   tick(edit world)
-  expect world.in_sponge(1).red == (if is_opening { 500 } else { 0 })
+  expect world.in_sponge(1).red == (if is_opening { 500_000 } else { 0 })
 }
 
 test "a large puddle spreads along the meadow, and not into the bowl" {
   var world = World([])
   world.ledger.drain(Int(Pool.red), first_puddle, 9000)
   run(edit world, 3.0)
-  expect world.ledger.hollows[first_puddle + 1].red > 2000 and world.in_pool(:bowl).water == 0
+  expect world.ledger.hollows[first_puddle + 1].red > 2_000_000 and world.in_pool(:bowl).water == 0
 }

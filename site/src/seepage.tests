@@ -1,5 +1,6 @@
 import ./helpers { run, stacked, wet }
 import ./land { Pool }
+import ./liquid { Liquid, full_strength }
 import ./sponge { Node }
 import ./vector { heading }
 
@@ -9,7 +10,7 @@ test "a dry sponge floats, drinks the pool's color and then sinks" {
   expect world.sponges[0].center().y < world.surface(:yellow)
   run(edit world, 20.0)
   held = world.in_sponge(0)
-  expect held.water > 14_800 and held.yellow == held.water and held.red + held.blue == 0
+  expect held.water > 14_800 and held.yellow == held.water * 1000 and held.red + held.blue == 0
   expect world.in_pool(:yellow).water == 200_000 - held.water
   expect world.sponges[0].center().y > 650.0
 }
@@ -85,4 +86,20 @@ test "in a sponge that stands on end, water settles toward the lower end" {
   // At rest, each part has about 22 / 260 of its space more than the one above it.
   (top, bottom) = (world.ledger.pores[5].liquid.water, world.ledger.pores[9].liquid.water)
   expect 4 * 70 < bottom - top <= 4 * 85
+}
+
+fn percent_red(liquid: Liquid) -> F64 {
+  100.0 * F64(liquid.red) / F64(liquid.water * full_strength)
+}
+
+test "a color survives the thousands of small trades that carry it to another sponge" {
+  red = each(50, 3, 590)
+  var world = World([stacked(:coarse, 0), stacked(:fine, 1)])
+  wet(edit world, 0, :river, units: 600 - red)
+  wet(edit world, 0, :red, units: red)
+  run(edit world, 30.0)
+  expect world.sponges[1].water > 6000
+  for pore in world.ledger.pores {
+    if pore.liquid.water > 0 { expect percent_red(pore.liquid).is_near(F64(red) / 6.0, 0.1) }
+  }
 }

@@ -1,5 +1,5 @@
 // The colors of water and of wet sponge. Dyes mix as paints do, so yellow and blue make green.
-import ./liquid { Liquid }
+import ./liquid { Liquid, full_strength }
 import ./pore { Grain, Pore, open_space }
 import ./vector { blend }
 
@@ -38,7 +38,7 @@ pub fn of_liquid(liquid: Liquid) -> Color {
   (r, y, b) = (F64(liquid.red) / most, F64(liquid.yellow) / most, F64(liquid.blue) / most)
   without_blue = clear.toward(red, r).toward(yellow.toward(orange, r), y)
   with_blue = blue.toward(purple, r).toward(green.toward(brown, r), y)
-  strength = F64(liquid.red + liquid.yellow + liquid.blue) / F64(liquid.water)
+  strength = F64(liquid.red + liquid.yellow + liquid.blue) / F64(liquid.water * full_strength)
   clear.toward(without_blue.toward(with_blue, b), min(1.0, strength).sqrt())
 }
 
@@ -59,7 +59,7 @@ pub type Hue = clear | red | orange | yellow | green | blue | purple | brown
 // strongest.
 pub fn hue_of(liquid: Liquid) -> Hue {
   most = max(liquid.red, max(liquid.yellow, liquid.blue))
-  if most * 25 <= liquid.water { return :clear }
+  if most * 25 <= liquid.water * full_strength { return :clear }
   mix(liquid.red * 2 >= most, liquid.yellow * 2 >= most, liquid.blue * 2 >= most)
 }
 
@@ -74,15 +74,15 @@ table mix(has_red: Bool, has_yellow: Bool, has_blue: Bool) -> Hue {
 }
 
 test "dyes mix as paints do" {
-  expect of_liquid(Liquid { water: 10, yellow: 5, blue: 5 }) == green
-  expect of_liquid(Liquid { water: 10, red: 5, blue: 5 }) == purple
-  expect of_liquid(Liquid { water: 10, red: 5, yellow: 5 }) == orange
+  expect of_liquid(Liquid { water: 10, yellow: 5000, blue: 5000 }) == green
+  expect of_liquid(Liquid { water: 10, red: 5000, blue: 5000 }) == purple
+  expect of_liquid(Liquid { water: 10, red: 5000, yellow: 5000 }) == orange
   expect of_liquid(Liquid { water: 10 }) == clear and of_liquid(Liquid {}) == clear
 }
 
 test "a trace of dye doesn't change a color's name" {
-  expect hue_of(Liquid {}) == :clear and hue_of(Liquid { water: 100, red: 4 }) == :clear
-  expect hue_of(Liquid { water: 100, yellow: 61, blue: 30 }) == :yellow
-  expect hue_of(Liquid { water: 100, yellow: 60, blue: 30 }) == :green
-  expect hue_of(Liquid { water: 100, red: 30, yellow: 30, blue: 30 }) == :brown
+  expect hue_of(Liquid {}) == :clear and hue_of(Liquid { water: 100, red: 4000 }) == :clear
+  expect hue_of(Liquid { water: 100, yellow: 61_000, blue: 30_000 }) == :yellow
+  expect hue_of(Liquid { water: 100, yellow: 60_000, blue: 30_000 }) == :green
+  expect hue_of(Liquid { water: 100, red: 30_000, yellow: 30_000, blue: 30_000 }) == :brown
 }

@@ -52,5 +52,6 @@ test "he complains of the river only if it made his load heavier" {
 test "a sponge is described by how full it is, and of what" {
   expect wetness(Liquid {}) == "dry"
   expect wetness(Liquid { water: 3 }) == "1% full of clear water"
-  expect wetness(Liquid { water: 6000, red: 3000, blue: 3000 }) == "40% full of purple water"
+  expect wetness(Liquid { water: 6000, red: 3_000_000, blue: 3_000_000 })
+    == "40% full of purple water"
 }
