@@ -1,7 +1,7 @@
 // All the water in the scene. Other files can read it, but can move it only through the methods
 // here, each of which has to prove that nothing appears or vanishes.
 import ./liquid { Liquid, Stuff }
-import ./pore { Grain, Pore, Space, flow }
+import ./pore { Grain, Pore, Rise, Space, flow }
 import ./vector { Vector }
 
 pub const supply = Liquid {
@@ -48,7 +48,7 @@ pub fn Ledger.new(grains: [Grain], puddle_count: Size) -> Ledger {
 
 // Lets water pass for a tick from one part to another that it touches, `rise` pixels higher up.
 // Returns how much did.
-pub fn Ledger.trade(edit self, from: Int, to: Int, rise: Int, slowness: Int) -> Int {
+pub fn Ledger.trade(edit self, from: Int, to: Int, rise: Rise, slowness: Int) -> Int {
   require from != to and slowness >= 1
   claim result == flow(old @pores[from], old @pores[to], rise, slowness)
   claim @pores[from].liquid.water == old @pores[from].liquid.water - result

@@ -14,6 +14,11 @@ pub table Grain | label: Str | pull: Int {
   fine          | "Fine"     | 600
 }
 
+// Heights stay within this of the scene's top edge, so one part is never more than twice as far
+// above another.
+pub const greatest_height = 9999
+pub type Rise = Int where -2 * greatest_height <= it <= 2 * greatest_height
+
 pub type Space = Int where 0 <= it <= open_space
 
 pub type Pore {
@@ -51,12 +56,13 @@ pub fn Pore.resize(edit self, space: Space, least: Int) -> Liquid {
 pub fn Pore.suction(self) -> Int { @grain.pull * @room() }
 
 // Water runs from a high head to a low one.
-pub fn Pore.head(self, height: Int) -> Int { height * head_per_pixel - @suction() }
+pub fn Pore.head(self, height: Rise) -> Int { height * head_per_pixel - @suction() }
 
 // How many units pass in one tick from a part to one that it touches, and is `rise` pixels below.
 // It's one `slowness`th of what would bring their heads level.
-pub fn flow(from: Pore, to: Pore, rise: Int, slowness: Int) -> Int {
+pub fn flow(from: Pore, to: Pore, rise: Rise, slowness: Int) -> Int {
   require slowness >= 1
+  claim never panics
   spec gap = from.head(0) - to.head(rise)
   spec gap_per_unit = from.grain.pull + to.grain.pull
   claim 0 <= result <= min(from.liquid.water, to.room())
@@ -69,14 +75,29 @@ pub fn flow(from: Pore, to: Pore, rise: Int, slowness: Int) -> Int {
   (leveling / slowness).clamp(0, min(from.liquid.water, to.room()))
 }
 
-// Side by side and equally damp, a finer sponge never loses water to a coarser one.
-pub proof fn coarse_never_robs_fine(fine: Pore, coarse: Pore, slowness: Int) {
-  require slowness >= 1 and fine.grain == :fine and coarse.grain != :fine
+// The claims about flow measure with `head`, as its code does. These say what a head must be like.
+pub proof fn head_follows_height_and_suction(pore: Pore, other: Pore, height: Rise) {
+  claim pore.head(height) == pore.head(0) + height * 1000
+  claim (pore.head(0) == 0) == (pore.liquid.water == pore.space)
+  claim if pore.grain == other.grain {
+    (pore.head(0) < other.head(0))
+      == (pore.space - pore.liquid.water > other.space - other.liquid.water)
+  }
+}
+
+// Side by side, a finer part never loses water to a coarser one that has no more room. And it takes
+// water from one that's full, if it's at least half empty itself.
+pub proof fn fine_robs_coarse(fine: Pore, coarse: Pore, slowness: Int) {
+  require slowness >= 1
+  require (fine.grain, coarse.grain) is (:fine, :medium) | (:fine, :coarse) | (:medium, :coarse)
   claim if fine.room() >= coarse.room() { flow(fine, coarse, 0, slowness) == 0 }
+  claim if coarse.liquid.water == open_space and fine.room() >= open_space / 2 and slowness <= 100 {
+    flow(coarse, fine, 0, slowness) > 0
+  }
 }
 
 // Between two parts that are alike, water never climbs.
-pub proof fn nothing_climbs_without_suction(pore: Pore, rise: Int, slowness: Int) {
+pub proof fn nothing_climbs_without_suction(pore: Pore, rise: Rise, slowness: Int) {
   require slowness >= 1 and rise >= 0
   claim flow(pore, pore, rise, slowness) == 0
 }

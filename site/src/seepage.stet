@@ -1,7 +1,7 @@
 // How water gets into sponges, through them and out again.
 import ./land
 import ./ledger { Flight, drop_size }
-import ./pore { Grain, head_per_pixel }
+import ./pore { Grain, Rise, greatest_height, head_per_pixel }
 import ./sponge { Sponge, columns, corners, part_count, part_size, rows }
 import ./vector { Vector, xy }
 import ./world { World, pore_of }
@@ -73,11 +73,13 @@ fn soak(edit world: World, sponge: Int, part: Int) {
   }
 }
 
-fn height_of(point: Vector) -> Int { (-point.y).round().to_int_clamped(-9999, 9999) }
+fn height_of(point: Vector) -> Int {
+  (-point.y).round().to_int_clamped(-greatest_height, greatest_height)
+}
 
 // Trades between two parts in whichever direction the water wants to go, and returns what `b`
 // gained.
-fn exchange(edit world: World, a: Int, b: Int, rise: Int, slowness: Int) -> ignorable Int {
+fn exchange(edit world: World, a: Int, b: Int, rise: Rise, slowness: Int) -> ignorable Int {
   given = world.ledger.trade(a, b, rise, slowness)
   if given > 0 { given } else { -world.ledger.trade(b, a, -rise, slowness) }
 }
