@@ -1,6 +1,6 @@
 // All the water in the scene. Other files can read it, but can move it only through the methods
 // here, each of which has to prove that nothing appears or vanishes.
-import ./liquid { Liquid, Stuff }
+import ./liquid { Liquid, Stuff, is_poured }
 import ./pore { Grain, Pore, Rise, Space, flow }
 import ./vector { Vector }
 
@@ -46,6 +46,44 @@ pub fn Ledger.new(grains: [Grain], puddle_count: Size) -> Ledger {
   Ledger { pores: grains.map(grain => Pore(grain)), hollows, drops: [] }
 }
 
+// Nothing is different, except perhaps at `first` and `second`.
+spec fn is_same_except<T>(items: [T], before: [T], first: Int, second: Int) -> Bool {
+  items.size == before.size
+    and every i in 0..items.size { i == first or i == second or identical(items[i], before[i]) }
+}
+
+// Every part has the grain and the pore space that it had.
+pub spec fn has_same_spaces(pores: [Pore], before: [Pore]) -> Bool {
+  pores.size == before.size and every i in 0..pores.size {
+    pores[i].grain == before[i].grain and pores[i].space == before[i].space
+  }
+}
+
+// `units` of water have left a part, and are a new drop on `flight`, unless that's none.
+spec fn is_shed(units: Int, after: Ledger, before: Ledger, pore: Int, flight: Flight) -> Bool {
+  if units == 0 {
+    identical(after.drops, before.drops) and after.pores[pore].liquid == before.pores[pore].liquid
+  } else {
+    after.drops.size == before.drops.size + 1
+      and identical(after.drops[..before.drops.size], before.drops)
+      and identical(after.drops[before.drops.size].flight, flight)
+      and is_poured(
+        units,
+        before.pores[pore].liquid,
+        after.pores[pore].liquid,
+        Liquid {},
+        after.drops[before.drops.size].liquid,
+      )
+  }
+}
+
+// A drop is gone, and the last has taken its place.
+spec fn is_without(drops: [Drop], before: [Drop], drop: Int) -> Bool {
+  drops.size == before.size - 1 and every i in 0..drops.size {
+    identical(drops[i], before[if i == drop { drops.size } else { i }])
+  }
+}
+
 // Lets water pass for a tick from one part to another that it touches, `rise` pixels higher up.
 // Returns how much did.
 pub fn Ledger.trade(edit self, from: Int, to: Int, rise: Rise, slowness: Int) -> Int {
@@ -53,6 +91,15 @@ pub fn Ledger.trade(edit self, from: Int, to: Int, rise: Rise, slowness: Int) ->
   claim result == flow(old @pores[from], old @pores[to], rise, slowness)
   claim @pores[from].liquid.water == old @pores[from].liquid.water - result
   claim @pores[to].liquid.water == old @pores[to].liquid.water + result
+  claim is_poured(
+    result,
+    old @pores[from].liquid,
+    @pores[from].liquid,
+    old @pores[to].liquid,
+    @pores[to].liquid,
+  )
+  claim is_same_except(@pores, old @pores, from, to) and has_same_spaces(@pores, old @pores)
+  claim identical(@hollows, old @hollows) and identical(@drops, old @drops)
 
   // Water goes only from a higher head to a lower one, and never so much as to reverse them.
   claim if result > 0 { old @pores[from].head(0) > old @pores[to].head(rise) }
@@ -67,38 +114,91 @@ pub fn Ledger.trade(edit self, from: Int, to: Int, rise: Rise, slowness: Int) ->
 
 // Opens or closes a part's pores. Whatever no longer fits flies off as a drop.
 pub fn Ledger.resize(edit self, pore: Int, space: Space, flight: Flight) {
-  claim @pores[pore].space == space
-  claim (@drops.size > old @drops.size) == (old @pores[pore].liquid.water > space)
+  spec held = old @pores[pore].liquid.water
+  spec shed = if held > space { min(max(held - space, drop_size), held) } else { 0 }
+  claim @pores[pore].space == space and @pores[pore].grain == old @pores[pore].grain
+  claim (@drops.size > old @drops.size) == (held > space)
+  claim is_shed(shed, self, old self, pore, flight)
+  claim is_same_except(@pores, old @pores, pore, pore) and identical(@hollows, old @hollows)
 
   liquid = @pores[pore].resize(space, drop_size)
   if liquid.water > 0 { @drops.push(Drop { liquid, flight }) }
 }
 
+// A part lets go of `units`, or all that it has, as a drop.
 pub fn Ledger.drip(edit self, pore: Int, units: Int, flight: Flight) {
+  claim is_shed(units.clamp(0, old @pores[pore].liquid.water), self, old self, pore, flight)
+  claim is_same_except(@pores, old @pores, pore, pore) and has_same_spaces(@pores, old @pores)
+  claim identical(@hollows, old @hollows)
+
   liquid = @pores[pore].give(units)
   if liquid.water > 0 { @drops.push(Drop { liquid, flight }) }
 }
 
+// A part drinks `units` from a pool or a puddle, or as much as there is and it has room for.
 pub fn Ledger.soak(edit self, pore: Int, hollow: Int, units: Int) {
+  spec part = old @pores[pore]
+  spec drunk = units.clamp(0, min(old @hollows[hollow].water, part.space - part.liquid.water))
+  claim is_poured(drunk, old @hollows[hollow], @hollows[hollow], part.liquid, @pores[pore].liquid)
+  claim is_same_except(@pores, old @pores, pore, pore) and has_same_spaces(@pores, old @pores)
+  claim is_same_except(@hollows, old @hollows, hollow, hollow) and identical(@drops, old @drops)
+
   @pores[pore].drink(edit @hollows[hollow], units)
 }
 
+// Moves `units`, or all there is, from one pool or puddle to another.
 pub fn Ledger.drain(edit self, from: Int, to: Int, units: Int) {
+  spec drained = units.clamp(0, old @hollows[from].water)
+  claim if from == to {
+    @hollows[to] == old @hollows[to]
+  } else {
+    is_poured(drained, old @hollows[from], @hollows[from], old @hollows[to], @hollows[to])
+  }
+
+  claim is_same_except(@hollows, old @hollows, from, to)
+  claim identical(@pores, old @pores) and identical(@drops, old @drops)
+
   liquid = @hollows[from].draw(units)
   @hollows[to] = @hollows[to].plus(liquid)
 }
 
-pub fn Ledger.move_drop(edit self, drop: Int, flight: Flight) { @drops[drop].flight = flight }
+pub fn Ledger.move_drop(edit self, drop: Int, flight: Flight) {
+  claim identical(@drops[drop], Drop { ..old @drops[drop], flight })
+  claim is_same_except(@drops, old @drops, drop, drop)
+  claim identical(@pores, old @pores) and identical(@hollows, old @hollows)
+
+  @drops[drop].flight = flight
+}
 
 // A part takes what it has room for. If that's all, the last drop takes this one's place.
 pub fn Ledger.catch_drop(edit self, drop: Int, pore: Int) {
+  spec part = old @pores[pore]
+  spec falling = old @drops[drop]
+  spec room = part.space - part.liquid.water
+  claim if falling.liquid.water <= room {
+    is_poured(falling.liquid.water, falling.liquid, Liquid {}, part.liquid, @pores[pore].liquid)
+      and is_without(@drops, old @drops, drop)
+  } else {
+    is_same_except(@drops, old @drops, drop, drop)
+      and identical(@drops[drop].flight, falling.flight)
+      and is_poured(room, falling.liquid, @drops[drop].liquid, part.liquid, @pores[pore].liquid)
+  }
+
+  claim is_same_except(@pores, old @pores, pore, pore) and has_same_spaces(@pores, old @pores)
+  claim identical(@hollows, old @hollows)
+
   units = @drops[drop].liquid.water
   @pores[pore].drink(edit @drops[drop].liquid, units)
   if @drops[drop].liquid.water == 0 { _ = @drops.swap_remove(drop) }
 }
 
-// The last drop takes this one's place.
+// A whole drop joins a pool or a puddle, and the last drop takes its place.
 pub fn Ledger.land_drop(edit self, drop: Int, hollow: Int) {
+  spec falling = old @drops[drop].liquid
+  claim is_poured(falling.water, falling, Liquid {}, old @hollows[hollow], @hollows[hollow])
+  claim is_without(@drops, old @drops, drop)
+  claim is_same_except(@hollows, old @hollows, hollow, hollow) and identical(@pores, old @pores)
+
   landed = @drops.swap_remove(drop)
   @hollows[hollow] = @hollows[hollow].plus(landed.liquid)
 }
@@ -126,6 +226,9 @@ pub fn Ledger.in_drops(self) -> Liquid { gather(@drops, drop => drop.liquid) }
 // Counts everything afresh, for the page to show.
 pub fn Ledger.total(self) -> Liquid {
   claim every stuff: Stuff { result.amount(stuff) == supply.amount(stuff) }
+
+  // The other claims all read a liquid through `amount`, so this one doesn't.
+  claim result == supply
 
   @in_pores(0, @pores.size).plus(@in_hollows(0, @hollows.size)).plus(@in_drops())
 }

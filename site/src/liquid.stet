@@ -57,6 +57,61 @@ pub fn Liquid.draw(edit self, units: Int) -> Liquid {
   Liquid { water, red, yellow, blue }
 }
 
+// Says that `units` of water have left a place that held `source` and now holds `rest`, and joined
+// one that held `target` and now holds `mixed`. They took their share of each dye, to the nearest
+// unit, and nothing else came or went.
+pub spec fn is_poured(
+  units: Int,
+  source: Liquid,
+  rest: Liquid,
+  target: Liquid,
+  mixed: Liquid,
+) -> Bool {
+  0 <= units and rest.water == source.water - units and every stuff: Stuff {
+    moved = source.amount(stuff) - rest.amount(stuff)
+    mixed.amount(stuff) == target.amount(stuff) + moved
+      and 2 * (moved * source.water - source.amount(stuff) * units).abs() <= source.water
+  }
+}
+
+// There are from `low` to `high` units of a dye for each unit of water.
+pub spec fn has_strength(liquid: Liquid, dye: Stuff, low: Int, high: Int) -> Bool {
+  low * liquid.water <= liquid.amount(dye) <= high * liquid.water
+}
+
+// Rounding never filters a dye out, or makes it stronger. What's true of the strengths before a
+// pour is true after it, and so after any number of pours, however small.
+pub proof fn pouring_keeps_color(
+  units: Int,
+  source: Liquid,
+  rest: Liquid,
+  target: Liquid,
+  mixed: Liquid,
+  dye: Stuff,
+  low: Int,
+  high: Int,
+) {
+  require is_poured(units, source, rest, target, mixed)
+  require has_strength(source, dye, low, high) and has_strength(target, dye, low, high)
+  claim has_strength(rest, dye, low, high) and has_strength(mixed, dye, low, high)
+
+  if source.water > 0 {
+    moved = source.amount(dye) - rest.amount(dye)
+    rounding_keeps_bounds(source.amount(dye), source.water, moved, units, low, high)
+    rounding_keeps_bounds(source.amount(dye), source.water, rest.amount(dye), rest.water, low, high)
+  }
+}
+
+// A share that lies between two whole numbers still does once it's rounded.
+proof fn rounding_keeps_bounds(dye: Int, whole: Int, rounded: Int, part: Int, low: Int, high: Int) {
+  require whole > 0 and part >= 0 and low * whole <= dye <= high * whole
+  require 2 * (rounded * whole - dye * part).abs() <= whole
+  claim low * part <= rounded <= high * part
+
+  prove low * whole * part <= dye * part <= high * whole * part
+  prove (rounded - low * part + 1) * whole > 0 and (high * part - rounded + 1) * whole > 0
+}
+
 // This rounds to the nearest unit, since rounding down would filter the dye out of a slow trickle.
 fn share(dye: Int, part: Int, whole: Int) -> Int {
   require 0 <= dye <= whole * full_strength and 0 < part <= whole
