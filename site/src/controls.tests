@@ -12,6 +12,7 @@ fn run(edit controls: Controls, edit world: World, ticks: Int) {
   for _ in 0..ticks {
     controls.tick(edit world)
     world.tick()
+    helpers.expect_pores_to_fit(world)
   }
 }
 

@@ -21,6 +21,34 @@ pub fn turned(grain: Grain, center: Vector, angle: F64) -> Sponge {
   sponge
 }
 
+// The pore space that a part's shape gives it, worked out apart from `Sponge.space`. A part of 484
+// square pixels has all 1,000 units down to 92% of that, and none at 30%.
+fn space_by_outline(sponge: Sponge, part: Int) -> F64 {
+  top_left = part / 5 * 6 + part % 5
+  outline = [top_left, top_left + 1, top_left + 7, top_left + 6].map(node => sponge.nodes[node].at)
+  var area = 0.0
+  for i, from in outline {
+    to = outline[(i + 1) % 4]
+    area += (from.x - to.x) * (from.y + to.y) / 2.0
+  }
+
+  (1000.0 * (area / 484.0 - 0.3) / (0.92 - 0.3)).clamp(0.0, 1000.0)
+}
+
+// Returns how many parts are squashed and still brimful.
+pub fn expect_pores_to_fit(world: World) -> ignorable Int {
+  var count = 0
+  for i, sponge in world.sponges {
+    for part in 0..15 {
+      (pore, space) = (world.ledger.pores[i * 15 + part], space_by_outline(sponge, part))
+      expect F64(pore.liquid.water) <= space + 0.001 and F64(pore.space).is_near(space, 1.001)
+      if pore.space < 950 and pore.liquid.water > 0 and pore.room() < 60 { count += 1 }
+    }
+  }
+
+  count
+}
+
 pub fn run(edit world: World, seconds: F64) {
   for _ in 0..(seconds * F64(ticks_per_second)).to_int_clamped(0, 99_999) { world.tick() }
 }

@@ -47,7 +47,7 @@ pub fn Ledger.new(grains: [Grain], puddle_count: Size) -> Ledger {
 }
 
 // Nothing is different, except perhaps at `first` and `second`.
-spec fn is_same_except<T>(items: [T], before: [T], first: Int, second: Int) -> Bool {
+pub spec fn is_same_except<T>(items: [T], before: [T], first: Int, second: Int) -> Bool {
   items.size == before.size
     and every i in 0..items.size { i == first or i == second or identical(items[i], before[i]) }
 }

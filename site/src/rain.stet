@@ -20,6 +20,9 @@ pub const splash_ticks = 36
 pub data Splash { at: Vector, color: Color, tick: Int, is_under_water: Bool }
 
 pub fn tick(edit world: World) {
+  claim identical(world.sponges, old world.sponges)
+  claim ledger.has_same_spaces(world.ledger.pores, old world.ledger.pores)
+
   now = world.ticks
   world.splashes.retain(splash => now - splash.tick < splash_ticks)
   bounds = world.sponges.map(sponge => contact.bounds_of(sponge))

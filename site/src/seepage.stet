@@ -1,6 +1,6 @@
 // How water gets into sponges, through them and out again.
 import ./land
-import ./ledger { Flight, drop_size }
+import ./ledger { Flight, drop_size, has_same_spaces }
 import ./pore { Grain, Rise, greatest_height, head_per_pixel }
 import ./sponge { Sponge, columns, corners, part_count, part_size, rows }
 import ./vector { Vector, xy }
@@ -26,9 +26,31 @@ table slowness(grain: Grain) -> Int {
   :fine   => 9
 }
 
+spec fn has_same_shapes(sponges: [Sponge], before: [Sponge]) -> Bool {
+  sponges.size == before.size
+    and every i in 0..sponges.size { identical(sponges[i].nodes, before[i].nodes) }
+}
+
+// No sponge has changed its shape, and no part its pore space.
+spec fn is_only_water_moved(world: World, before: World) -> Bool {
+  has_same_shapes(world.sponges, before.sponges)
+    and has_same_spaces(world.ledger.pores, before.ledger.pores)
+}
+
 pub fn tick(edit world: World) {
+  require world.ledger.pores.size == world.sponges.size * part_count
+  claim world.is_fitted(world.ledger.pores.size)
+
   for sponge in 0..world.sponges.size {
+    invariant world.ledger.pores.size == old world.ledger.pores.size
+      and has_same_shapes(world.sponges, old world.sponges)
+    invariant world.is_fitted(sponge * part_count)
+
     for part in 0..part_count {
+      invariant world.ledger.pores.size == old world.ledger.pores.size
+        and has_same_shapes(world.sponges, old world.sponges)
+      invariant world.is_fitted(sponge * part_count + part)
+
       fit_pores(edit world, sponge, part)
       soak(edit world, sponge, part)
     }
@@ -43,6 +65,11 @@ pub fn tick(edit world: World) {
 // Brings a part's pore space into line with its shape. What's driven out squirts away from the
 // sponge's middle.
 fn fit_pores(edit world: World, sponge: Int, part: Int) {
+  spec pore = pore_of(sponge, part)
+  claim world.ledger.pores[pore].space == world.sponges[sponge].space(part)
+  claim ledger.is_same_except(world.ledger.pores, old world.ledger.pores, pore, pore)
+  claim identical(world.sponges, old world.sponges)
+
   space = world.sponges[sponge].space(part)
   if space == world.ledger.pores[pore_of(sponge, part)].space { return }
   jitter = F64(world.ticks * 7 + part * 3)
@@ -54,6 +81,8 @@ fn fit_pores(edit world: World, sponge: Int, part: Int) {
 
 // A part that lies in water takes it in slowly, and one that's opening gulps it.
 fn soak(edit world: World, sponge: Int, part: Int) {
+  claim is_only_water_moved(world, old world)
+
   at = world.sponges[sponge].part_center(part)
   is_opening = world.sponges[sponge].is_opening()
   surface = world.surface_at(at.x) else return
@@ -85,6 +114,8 @@ fn exchange(edit world: World, a: Int, b: Int, rise: Rise, slowness: Int) -> ign
 }
 
 fn wick(edit world: World, sponge: Int) {
+  claim is_only_water_moved(world, old world)
+
   if world.sponges[sponge].water == 0 { return }
   heights = List.filled_by(part_count, part => height_of(world.sponges[sponge].part_center(part)))
   pace = slowness(world.sponges[sponge].grain)
@@ -101,6 +132,8 @@ fn wick(edit world: World, sponge: Int) {
 }
 
 fn cross(edit world: World) {
+  claim is_only_water_moved(world, old world)
+
   for touch in copy world.touches {
     here = world.sponges[touch.sponge].part_center(touch.part)
     there = world.sponges[touch.other].part_center(touch.other_part)
@@ -121,6 +154,8 @@ fn is_lowest(sponge: Sponge, node: Int) -> Bool {
 
 // A bead swells at each of the lowest corners, faster the less that corner sucks, until it falls.
 fn drip(edit world: World, sponge: Int) {
+  claim is_only_water_moved(world, old world)
+
   for i, corner in corners {
     at = world.sponges[sponge].nodes[corner.node].at
     pore = world.ledger.pores[pore_of(sponge, corner.part)]

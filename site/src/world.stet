@@ -52,7 +52,29 @@ pub fn World.surface_at(self, x: F64) -> F64? {
   pool.surface(water)
 }
 
+// The ledger's first `count` parts have just the pore space that their shapes give them.
+pub spec fn World.is_fitted(self, count: Int) -> Bool {
+  count <= @ledger.pores.size and count <= @sponges.size * part_count and every pore in 0..count {
+    @ledger.pores[pore].space == @sponges[pore / part_count].space(pore % part_count)
+  }
+}
+
 pub fn World.tick(edit self) {
+  require @ledger.pores.size == @sponges.size * part_count
+
+  // However it's been squeezed, wrung or piled on, no part holds more than its shape has room for.
+  claim every sponge in 0..@sponges.size {
+    every part in 0..part_count {
+      @ledger.pores[pore_of(sponge, part)].liquid.water <= @sponges[sponge].space(part)
+    }
+  }
+
+  // Nor is any kept from holding that much.
+  claim @is_fitted(@sponges.size * part_count)
+
+  // The water that gives a sponge its weight is the water that's in it.
+  claim every sponge in 0..@sponges.size { @sponges[sponge].water == @in_sponge(sponge).water }
+
   for i in 0..@sponges.size {
     @sponges[i].yield_to(if i == @chosen { @grip } else { :loose })
   }
