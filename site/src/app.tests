@@ -185,6 +185,17 @@ test "the table says where the water is, and its lines add up to a total that ne
   for column in 0..4 { expect lines[..6].sum(line => line[column]) == total[column] }
 }
 
+test "an emptied bowl ends up in the river, with its dye" {
+  tab = open_page()
+  tab.click("Wring")
+  wait(4s)
+  bowl = census(tab)[3]
+  tab.click("Empty the bowl")
+  wait(400ms)
+  expect bowl[0] > 10_000 and census(tab)[3] == [0, 0, 0, 0]
+  expect census(tab)[5] == [1_500_000 + bowl[0], 0, 0, bowl[3]]
+}
+
 test "water that's in the air is counted too" {
   tab = open_page()
   tab.click("Wring")

@@ -1,4 +1,5 @@
-import ./helpers { run, stacked }
+import ./helpers { run, stacked, turned }
+import ./vector { heading }
 import ./world { World }
 
 test "a stack of four stands still, and each touches only its neighbors" {
@@ -30,4 +31,45 @@ test "sponges with a gap between them don't touch" {
   expect find_touches([stacked(:fine, 0, x: 800.0), stacked(:fine, 0, x: 914.0)]).is_empty()
   touches = find_touches([stacked(:fine, 0, x: 800.0), stacked(:fine, 0, x: 912.0)])
   expect touches.has(Touch { sponge: 0, part: 9, other: 1, other_part: 5 })
+}
+
+// The least distance between points that are a pixel apart along the two outlines.
+fn gap_between(first: Sponge, second: Sponge) -> F64 {
+  [ours, theirs] = [first, second].map(sponge => {
+    List.filled_by(4 * 110, i => {
+      (from, to) = ([0, 5, 23, 18][i / 110], [5, 23, 18, 0][i / 110])
+      sponge.nodes[from].at.toward(sponge.nodes[to].at, F64(i % 110) / 110.0)
+    })
+  }) else panic("two outlines")
+
+  var least = F64.infinity()
+  for point in ours {
+    for other in theirs { least = min(least, point.distance(other)) }
+  }
+
+  least
+}
+
+test "at any angle, sponges touch when they meet and not before, by parts that are neighbors" (
+  bearing: u8,
+  first_turn: u8,
+  second_turn: u8,
+) {
+  first = turned(:fine, Vector {}, F64(first_turn))
+  var distance = 140.0, second = copy first
+  loop {
+    second = turned(:coarse, heading(F64(bearing)) * distance, F64(second_turn))
+    gap = gap_between(first, second)
+    if gap < 2.5 { break }
+    if gap > 3.6 { expect find_touches([first, second]).is_empty() }
+    distance -= max(gap - 4.0, 1.5)
+  }
+
+  sponges = [first, second]
+  expect not find_touches(sponges).is_empty()
+  for touch in find_touches(sponges) {
+    here = sponges[touch.sponge].part_center(touch.part)
+    expect touch.sponge != touch.other
+    expect here.distance(sponges[touch.other].part_center(touch.other_part)) < 36.0
+  }
 }

@@ -1,7 +1,8 @@
 // How water gets into sponges, through them and out again.
+import ./contact { Touch }
 import ./land
 import ./ledger { Flight, drop_size, has_same_spaces }
-import ./pore { Grain, Rise, greatest_height, head_per_pixel }
+import ./pore { Grain, Rise, flow, greatest_height, head_per_pixel }
 import ./sponge { Sponge, columns, corners, part_count, part_size, rows }
 import ./vector { Vector, xy }
 import ./world { World, pore_of }
@@ -35,6 +36,18 @@ spec fn has_same_shapes(sponges: [Sponge], before: [Sponge]) -> Bool {
 spec fn is_only_water_moved(world: World, before: World) -> Bool {
   has_same_shapes(world.sponges, before.sponges)
     and has_same_spaces(world.ledger.pores, before.ledger.pores)
+}
+
+spec fn is_outside_untouched(world: World, before: World) -> Bool {
+  identical(world.ledger.hollows, before.ledger.hollows)
+    and identical(world.ledger.drops, before.ledger.drops)
+}
+
+spec fn is_touching(touches: [Touch], pore: Int) -> Bool {
+  any touch in touches {
+    pore == touch.sponge * part_count + touch.part
+      or pore == touch.other * part_count + touch.other_part
+  }
 }
 
 pub fn tick(edit world: World) {
@@ -109,12 +122,24 @@ fn height_of(point: Vector) -> Int {
 // Trades between two parts in whichever direction the water wants to go, and returns what `b`
 // gained.
 fn exchange(edit world: World, a: Int, b: Int, rise: Rise, slowness: Int) -> ignorable Int {
+  spec first = old world.ledger.pores[a]
+  spec second = old world.ledger.pores[b]
+  claim result == flow(first, second, rise, slowness) - flow(second, first, -rise, slowness)
+  claim world.ledger.pores[b].liquid.water == second.liquid.water + result
+  claim ledger.is_same_except(world.ledger.pores, old world.ledger.pores, a, b)
+
   given = world.ledger.trade(a, b, rise, slowness)
   if given > 0 { given } else { -world.ledger.trade(b, a, -rise, slowness) }
 }
 
 fn wick(edit world: World, sponge: Int) {
   claim is_only_water_moved(world, old world)
+
+  // Water never wicks out of its own sponge.
+  claim is_outside_untouched(world, old world)
+  claim every i, pore in world.ledger.pores {
+    i / part_count == sponge or identical(pore, old world.ledger.pores[i])
+  }
 
   if world.sponges[sponge].water == 0 { return }
   heights = List.filled_by(part_count, part => height_of(world.sponges[sponge].part_center(part)))
@@ -133,6 +158,12 @@ fn wick(edit world: World, sponge: Int) {
 
 fn cross(edit world: World) {
   claim is_only_water_moved(world, old world)
+
+  // Water crosses only between parts that were found to touch.
+  claim is_outside_untouched(world, old world)
+  claim every i, pore in world.ledger.pores {
+    is_touching(old world.touches, i) or identical(pore, old world.ledger.pores[i])
+  }
 
   for touch in copy world.touches {
     here = world.sponges[touch.sponge].part_center(touch.part)

@@ -1,4 +1,4 @@
-import ./helpers { run, stacked, wet }
+import ./helpers { grip_for, run, stacked, wet }
 import ./land { Pool }
 import ./liquid { Liquid, full_strength }
 import ./sponge { Node }
@@ -102,4 +102,14 @@ test "a color survives the thousands of small trades that carry it to another sp
   for pore in world.ledger.pores {
     if pore.liquid.water > 0 { expect percent_red(pore.liquid).is_near(F64(red) / 6.0, 0.1) }
   }
+}
+
+test "a full sponge keeps its color in another pool until it's squeezed" {
+  var world = World([Sponge(:medium, xy(Pool.blue.middle(), 656.0))])
+  wet(edit world, 0, :red)
+  run(edit world, 10.0)
+  expect world.in_sponge(0) == Liquid { water: 15_000, red: 15_000_000 }
+  grip_for(edit world, :squeeze, 2.0)
+  run(edit world, 5.0)
+  expect world.in_sponge(0).blue > world.in_sponge(0).red
 }
