@@ -52,12 +52,11 @@ type Footing = basket | sponge(Int) | elsewhere
 // Something that could be holding a sponge up, and how far to the side of its middle that is.
 data Support { footing: Footing, offset: F64 }
 
-// Measured as for `way_out`. Inside the basket a sponge can be wedged against a side, and outside
-// it can hang from the rim, which is so thin that only a shallow probe finds it.
+// Measured as for `way_out`. A sponge can hang from the rim, which is so thin that only a shallow
+// probe finds it.
 fn is_on_wicker(point: Vector, center: Vector) -> Bool {
   [0.5, touching_gap].any(depth => {
-    way_out(point + xy(0.0, depth), center, true) is some(way)
-      and (way.y < 0.0 or center.x.abs() < half_width)
+    way_out(point + xy(0.0, depth), center, true) is some(way) and way.y < 0.0
   })
 }
 

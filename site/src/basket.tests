@@ -116,6 +116,11 @@ test "he carries the sponges that would fall without him, and none that would st
   }
 }
 
+test "his knees give way at 1.5, 3.5 and 6 kg" {
+  expect [0, 14_999, 15_000, 34_999, 35_000, 59_999, 60_000].map(load => knees_under(load).name)
+    == ["straight", "straight", "springy", "springy", "bent", "bent", "wobbling"]
+}
+
 test "a heavier load always bends his knees further" (load: u16, more: u8) {
   expect crouch_under(Int(load) * 2 + more + 1) > crouch_under(Int(load) * 2)
 }

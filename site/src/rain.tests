@@ -15,6 +15,21 @@ test "a drop lands in whatever is under it" {
   expect world.ledger.hollows[land.hollow_at(950.0)].red == 500_000
 }
 
+test "a drop soaks into the part that it hits" {
+  (x, part) = each((786.0, 0), (830.0, 2), (874.0, 4))
+  var world = World([stacked(:fine, 0, x: 1100.0), stacked(:coarse, 0)])
+  drop_over(edit world, x)
+  for _ in 0..60 { tick(edit world) }
+  expect world.ledger.pores[pore_of(1, part)].liquid.water == 500
+}
+
+test "a drop passes in front of the sponge that it fell from" {
+  var world = World([stacked(:coarse, 0)])
+  drop_over(edit world, 830.0)
+  run(edit world, 0.9)
+  expect world.splashes.map(splash => splash.at) == [xy(830.0, land.ground)]
+}
+
 test "a puddle sinks away to the river" {
   var world = World([stacked(:fine, 0, x: 1100.0)])
   drop_over(edit world, 800.0)
@@ -52,4 +67,11 @@ test "a large puddle spreads along the meadow, and not into the bowl" {
   world.ledger.drain(Int(Pool.red), first_puddle, 9000)
   run(edit world, 3.0)
   expect world.ledger.hollows[first_puddle + 1].red > 2_000_000 and world.in_pool(:bowl).water == 0
+}
+
+test "a puddle spreads both ways" {
+  var world = World([])
+  world.ledger.drain(Int(Pool.red), first_puddle + 4, 9000)
+  run(edit world, 3.0)
+  expect [3, 5].all(strip => world.ledger.hollows[first_puddle + strip].water > 1500)
 }

@@ -113,3 +113,26 @@ test "a full sponge keeps its color in another pool until it's squeezed" {
   run(edit world, 5.0)
   expect world.in_sponge(0).blue > world.in_sponge(0).red
 }
+
+test "between two sponges that are alike, water comes to rest as it would within one" {
+  var world = World([stacked(:coarse, 0), stacked(:coarse, 1)])
+  for sponge in 0..2 { wet(edit world, sponge, :blue, units: 500) }
+  for _ in 0..1800 {
+    world.touches = contact.find_touches(world.sponges)
+    tick(edit world)
+    world.ticks += 1
+  }
+
+  // The lower has 22 / 120 of a part's space more, less some that's too little to cross.
+  (upper, lower) = (world.ledger.pores[15 + 12].liquid.water, world.ledger.pores[2].liquid.water)
+  expect 183 - 40 < lower - upper <= 184
+}
+
+test "in one tick, water in a corner doesn't reach the sponge's other end" {
+  var world = World([stacked(:coarse, 4)])
+  world.ledger.soak(4, Int(Pool.blue), 1000)
+  world.sponges[0].water = 1000
+  tick(edit world)
+  expect [3, 9].all(part => world.ledger.pores[part].liquid.water > 0)
+  expect [0, 5, 10].all(part => world.ledger.pores[part].liquid.water == 0)
+}
