@@ -1,0 +1,134 @@
+#!/usr/bin/env python3
+"""Plants mistakes one at a time in a copy of the project, and checks that each is caught.
+
+Run it from the project's top. With a word, it plants only the mistakes whose names have that word.
+"""
+import shutil
+import subprocess
+import sys
+import tempfile
+from pathlib import Path
+
+PROVE = ["prove"]
+
+
+def tests(module, only=None):
+    return ["test", f"site/src/{module}.tests"] + (["--only", only] if only else [])
+
+
+# Each has a name, the check that should catch it, its module, the right code and the wrong code.
+MISTAKES = [
+    # These six stand for the ones that got past the first tests.
+    ("the table leaves out falling water", tests("app", "in the air"), "census",
+     '"Falling", ledger.in_drops()', '"Falling", Liquid {}'),
+    ("letting go of W doesn't end the wring", tests("app", "S and W"), "keys",
+     "play.end_grip(:wring)", "play.end_grip(:squeeze)"),
+    ("the gauge shows half of the water", tests("app", "gauge"), "toolbar",
+     "@held.water * 100 /", "@held.water * 50 /"),
+    ("an opening sponge ignores drops", tests("rain"), "rain",
+     "< seepage.gulp_reach", "< 0.0 * seepage.gulp_reach"),
+    ("puddles don't spread", tests("rain"), "rain", "lead / 40", "0"),
+    ("wicking along a sponge ignores height", tests("seepage"), "seepage",
+     "heights[part + 1] - heights[part]", "0"),
+
+    ("dye is rounded down", PROVE, "liquid", "2 * dye * part + whole", "2 * dye * part"),
+    ("blue is counted as red", PROVE, "liquid", ":blue => @blue", ":blue => @red"),
+    ("a higher part has a lower head", PROVE, "pore",
+     "height * head_per_pixel - @suction()", "-height * head_per_pixel - @suction()"),
+    ("medium pulls less than coarse", PROVE, "pore", '"Medium"   | 260', '"Medium"   | 100'),
+    ("soaking moves nothing", PROVE, "ledger",
+     "@hollows[hollow], units)", "@hollows[hollow], min(units, 0))"),
+    ("a drip comes from the first part", PROVE, "ledger", "@pores[pore].give", "@pores[0].give"),
+    ("a drain goes to the first pool", PROVE, "ledger",
+     "@hollows[to] = @hollows[to].plus", "@hollows[0] = @hollows[0].plus"),
+    ("a part catches half a drop", PROVE, "ledger",
+     "units = @drops[drop].liquid.water", "units = @drops[drop].liquid.water / 2"),
+    ("the first drop lands in place of another", PROVE, "ledger",
+     "landed = @drops.swap_remove(drop)", "landed = @drops.swap_remove(0)"),
+    ("pores are fitted in every other tick", PROVE, "seepage",
+     "      fit_pores(edit world, sponge, part)",
+     "      if world.ticks % 2 == 0 { fit_pores(edit world, sponge, part) }"),
+    ("bodies move after the pores are fitted", PROVE, "world",
+     "  rain.tick(edit self)", "  rain.tick(edit self)\n  @move_bodies()"),
+    ("water wicks into the next sponge", PROVE, "seepage",
+     "pore, pore + columns,", "pore, pore + columns + 1,"),
+    ("water comes back uphill", PROVE, "seepage", "trade(b, a, -rise,", "trade(b, a, rise,"),
+
+    ("a shape gives too much space", tests("world"), "sponge", "- 0.3) / 0.62", "- 0.28) / 0.62"),
+    ("sponges touch across a gap", tests("contact"), "contact",
+     "distance_to(other, point) > touching_gap", "distance_to(other, point) > 2.0 * touching_gap"),
+    ("a touch names the wrong part", tests("contact"), "contact",
+     "other.nearest_part(sponge.part_center(rim_parts[side]))", "rim_parts[side]"),
+    ("crossing ignores height", tests("seepage"), "seepage",
+     "height_of(there) - height_of(here)", "0 * (height_of(there) - height_of(here))"),
+    ("wicking down a sponge ignores height", tests("seepage"), "seepage",
+     "heights[part + columns] - heights[part]", "0"),
+    ("water wicks from the end of a row to the start of the next", tests("seepage"), "seepage",
+     "part % columns < columns - 1", "part < part_count - 1"),
+    ("a sponge soaks far above a pool", tests("hand"), "seepage",
+     "part_size * 0.6", "part_size * 1.6"),
+    ("a sponge drips under water", tests("seepage"), "seepage",
+     "and is_in_air", "and (is_in_air or slack > 0.0)"),
+    ("a drop always goes to a sponge's first part", tests("rain"), "rain",
+     "world.sponges[sponge].nearest_part(at)", "0"),
+    ("a sponge catches its own drops", tests("rain"), "rain",
+     "if i == flight.source { continue }", ""),
+    ("puddles spread only to the right", tests("rain"), "rain",
+     "[puddle - 1, puddle + 1]", "[puddle + 1]"),
+    ("the bowl is emptied into the red pool", tests("app", "emptied"), "play",
+     "Int(Pool.river), units", "Int(Pool.red), units"),
+
+    ("a sponge balances on what's beside it", tests("basket"), "basket",
+     "longest_overhang = 30.0", "longest_overhang = 90.0"),
+    ("a sponge can't be wedged between others", tests("basket"), "basket",
+     "(is_over_basket or offset <", "(is_over_basket and offset <"),
+    ("a sponge can't hang from the rim", tests("basket"), "basket",
+     "[0.5, touching_gap]", "[touching_gap]"),
+    ("the ground holds nothing up", tests("basket"), "basket",
+     "supports.push(Support { footing: :elsewhere, offset })", "continue"),
+    ("a sponge rests on what's furthest from its middle", tests("basket"), "basket",
+     ".min_by(support", ".max_by(support"),
+    ("the sponge in the hand is a load", tests("basket"), "basket",
+     "hand.is_held_up(world, index)", "hand.is_held_up(world, -1)"),
+    ("his knees wobble at 5 kg", tests("basket"), "donkey", "..60_000", "..50_000"),
+]
+
+
+def stet(arguments, folder):
+    return subprocess.run(["stet", *arguments], cwd=folder, capture_output=True, text=True)
+
+
+def try_mistake(folder, check, module, right, wrong):
+    file = folder / "site" / "src" / f"{module}.stet"
+    code = file.read_text()
+    if code.count(right) != 1:
+        return "NOT PLANTED, since the code has changed"
+    if stet(check, folder).returncode != 0:
+        return "NOT PLANTED, since its check fails already"
+
+    file.write_text(code.replace(right, wrong))
+    try:
+        if stet(["check"], folder).returncode != 0:
+            return "NOT PLANTED, since it doesn't compile"
+        return "MISSED" if stet(check, folder).returncode == 0 else "caught"
+    finally:
+        file.write_text(code)
+
+
+def main():
+    word = sys.argv[1] if len(sys.argv) > 1 else ""
+    outcomes = []
+    with tempfile.TemporaryDirectory() as scratch:
+        folder = Path(scratch) / "project"
+        shutil.copytree(".", folder, ignore=shutil.ignore_patterns(".git", "tmp", "node_modules"))
+        for name, *mistake in MISTAKES:
+            if word in name:
+                outcomes.append(try_mistake(folder, *mistake))
+                print(f"{outcomes[-1]}: {name}", flush=True)
+
+    print(f"{outcomes.count('caught')} of {len(outcomes)} were caught.")
+    return 0 if outcomes.count("caught") == len(outcomes) else 1
+
+
+if __name__ == "__main__":
+    sys.exit(main())
