@@ -107,9 +107,6 @@ proof fn rounding_keeps_bounds(dye: Int, whole: Int, rounded: Int, part: Int, lo
   require whole > 0 and part >= 0 and low * whole <= dye <= high * whole
   require 2 * (rounded * whole - dye * part).abs() <= whole
   claim low * part <= rounded <= high * part
-
-  prove low * whole * part <= dye * part <= high * whole * part
-  prove (rounded - low * part + 1) * whole > 0 and (high * part - rounded + 1) * whole > 0
 }
 
 // This rounds to the nearest unit, since rounding down would filter the dye out of a slow trickle.

@@ -55,13 +55,7 @@ pub fn tick(edit world: World) {
   claim world.is_fitted(world.ledger.pores.size)
 
   for sponge in 0..world.sponges.size {
-    invariant world.ledger.pores.size == old world.ledger.pores.size
-      and has_same_shapes(world.sponges, old world.sponges)
-    invariant world.is_fitted(sponge * part_count)
-
     for part in 0..part_count {
-      invariant world.ledger.pores.size == old world.ledger.pores.size
-        and has_same_shapes(world.sponges, old world.sponges)
       invariant world.is_fitted(sponge * part_count + part)
 
       fit_pores(edit world, sponge, part)
