@@ -1,5 +1,4 @@
 import random
-import ./contact
 import ./helpers
 import ./land
 import ./ledger
@@ -88,22 +87,35 @@ fn make(edit controls: Controls, edit world: World, move: Move) {
   controls.release_all(edit world)
 }
 
-test "rough play leaves every sponge in the scene, in one piece, and within its pores" (
-  moves: [Move; 4],
-) {
-  set_time_limit(4m)
+fn expect_to_survive(moves: [Move]) {
   var world = opening.world(), controls = Controls()
   for move in moves { make(edit controls, edit world, move) }
   expect world.ledger.total() == ledger.supply
   for i, sponge in world.sponges {
-    bounds = contact.bounds_of(sponge)
-    expect bounds.low.distance(bounds.high) < 200.0
+    // At rest, its opposite corners are 128 pixels apart.
+    expect sponge.nodes.all(a => sponge.nodes.all(b => a.at.distance(b.at) < 190.0))
     expect 0.0 < sponge.center().x < land.scene_width
     expect sponge.center().y < land.ground_at(sponge.center().x)
     for part in 0..15 {
       expect world.ledger.pores[i * 15 + part].liquid.water <= sponge.space(part)
     }
   }
+}
+
+test "rough play leaves every sponge in the scene, in one piece, and within its pores" (
+  moves: [Move; 4],
+) {
+  set_time_limit(4m)
+  expect_to_survive(moves)
+}
+
+test "a wet sponge on a peg stays in one piece when another is flung at it" {
+  expect_to_survive([
+    :fling(4, 0, 0, :squeeze),
+    :arrow(:right),
+    :fling(3, 5, 0, :loose),
+    :arrow(:down),
+  ])
 }
 
 test "after minutes of rough play with wet sponges, they settle apart and right side out" {
