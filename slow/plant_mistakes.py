@@ -59,6 +59,8 @@ MISTAKES = [
      "distance_to(other, point) > touching_gap", "distance_to(other, point) > 2.0 * touching_gap"),
     ("a touch names the wrong part", tests("contact"), "contact",
      "other.nearest_part(sponge.part_center(rim_parts[side]))", "rim_parts[side]"),
+    ("a wall slips in between two nodes", tests("contact"), "contact",
+     "[ends[1]].at, 0.5)", "[ends[1]].at, 0.0)"),
     ("crossing ignores height", tests("seepage"), "seepage",
      "height_of(there) - height_of(here)", "0 * (height_of(there) - height_of(here))"),
     ("wicking down a sponge ignores height", tests("seepage"), "seepage",

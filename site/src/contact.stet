@@ -103,6 +103,14 @@ pub fn meet_ground(edit sponge: Sponge) {
   for edit node in sponge.nodes {
     if land.way_out(node.at) is some(way) { push_out(edit node, way) }
   }
+
+  // The wall between two pools is thin enough to slip in between two nodes.
+  for side in 0..rim.size {
+    ends = [rim[side], rim[(side + 1) % rim.size]]
+    middle = sponge.nodes[ends[0]].at.toward(sponge.nodes[ends[1]].at, 0.5)
+    way = land.way_out(middle) else continue
+    for end in ends { push_out(edit sponge.nodes[end], way) }
+  }
 }
 
 // Pushes the rim of `sponge` out of `other`. The lighter of the two gives way more.

@@ -1,4 +1,4 @@
-import ./helpers { run, stacked, turned }
+import ./helpers { run, stacked, turned, wet }
 import ./vector { heading }
 import ./world { World }
 
@@ -19,6 +19,15 @@ test "a sponge that's dropped from a height lands on top of another" {
   var world = World([stacked(:fine, 0), Sponge(:coarse, xy(845.0, 60.0))])
   run(edit world, 3.0)
   expect (world.sponges[1].center().y - 481.0).abs() < 3.0
+}
+
+test "a sponge that falls on the wall between two pools isn't spiked on it" {
+  (offset, units, height) = (each(-22..=22), each(0, 800), each(100.0, 480.0))
+  wall = (land.Pool.blue.right + land.Pool.bowl.left) / 2.0
+  var world = World([Sponge(:medium, xy(wall + F64(offset), height))])
+  wet(edit world, 0, :red, units: units)
+  run(edit world, 2.0)
+  expect not encloses(world.sponges[0], xy(wall, land.ground + 8.0))
 }
 
 test "two sponges in the same place come apart" {

@@ -137,3 +137,7 @@ test "after minutes of rough play with wet sponges, they settle apart and right 
     world.donkey.set_out()
   }
 }
+
+test "a wet sponge that's flung at the wall between two pools stays out of it" {
+  expect_to_survive([:arrow(:left), :fling(0, 7, 3, :loose), :send_donkey, :send_donkey])
+}
