@@ -61,6 +61,8 @@ MISTAKES = [
      "other.nearest_part(sponge.part_center(rim_parts[side]))", "rim_parts[side]"),
     ("a wall slips in between two nodes", tests("contact"), "contact",
      "[ends[1]].at, 0.5)", "[ends[1]].at, 0.0)"),
+    ("a snagged sponge stretches without limit", tests("controls", "snags"), "sponge",
+     "longest_fiber = 88.0", "longest_fiber = 880.0"),
     ("crossing ignores height", tests("seepage"), "seepage",
      "height_of(there) - height_of(here)", "0 * (height_of(there) - height_of(here))"),
     ("wicking down a sponge ignores height", tests("seepage"), "seepage",

@@ -141,3 +141,12 @@ test "after minutes of rough play with wet sponges, they settle apart and right 
 test "a wet sponge that's flung at the wall between two pools stays out of it" {
   expect_to_survive([:arrow(:left), :fling(0, 7, 3, :loose), :send_donkey, :send_donkey])
 }
+
+test "a wet sponge that snags on a pool's wall isn't drawn out" {
+  expect_to_survive([
+    :fling(2, 6, 6, :squeeze),
+    :fling(1, 4, 6, :wring),
+    :arrow(:right),
+    :arrow(:right),
+  ])
+}

@@ -38,6 +38,10 @@ pub const corners = [
 // Nothing moves further than this in a step, so that nothing passes through anything else.
 const longest_step = 4.5
 
+// However limp a sponge is, its fibers keep each node within this of its middle. At rest, a corner
+// is 64 pixels from there.
+const longest_fiber = 88.0
+
 pub type Grip = loose | squeeze | wring
 
 // A node's velocity is the difference between where it is and where it was a step ago.
@@ -174,6 +178,19 @@ pub fn Sponge.spring_back(edit self) {
     }
 
     @keep_area(part)
+  }
+}
+
+// Stops a sponge from being drawn out like gum when it snags on something. What pulls a node in
+// pulls the rest toward it.
+pub fn Sponge.hold_together(edit self) {
+  center = @center()
+  for i in 0..node_count {
+    arm = @nodes[i].at - center
+    if arm.dot(arm) <= longest_fiber * longest_fiber { continue }
+    excess = arm - arm.limited_to(longest_fiber)
+    @nodes[i].at -= excess
+    for edit node in @nodes { node.at += excess / F64(node_count) }
   }
 }
 

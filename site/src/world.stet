@@ -109,6 +109,7 @@ fn World.move_bodies(edit self) {
     sponge.calm()
     sponge.fall()
     sponge.spring_back()
+    sponge.hold_together()
   }
 
   for i in 0..@sponges.size { @float(i) }
