@@ -60,7 +60,7 @@ MISTAKES = [
     ("a touch names the wrong part", tests("contact"), "contact",
      "other.nearest_part(sponge.part_center(rim_parts[side]))", "rim_parts[side]"),
     ("a wall slips in between two nodes", tests("contact"), "contact",
-     "[ends[1]].at, 0.5)", "[ends[1]].at, 0.0)"),
+     "nodes[b].at, 0.5)", "nodes[b].at, 0.0)"),
     ("a snagged sponge stretches without limit", tests("controls", "snags"), "sponge",
      "longest_fiber = 88.0", "longest_fiber = 880.0"),
     ("crossing ignores height", tests("seepage"), "seepage",

@@ -92,6 +92,7 @@ fn supports_of(world: World, index: Int) -> List<Support> {
 // Of all that a sponge touches, it rests on whatever is most nearly under its middle.
 fn footing_of(world: World, index: Int) -> Footing {
   if hand.is_held_up(world, index) { return :elsewhere }
+  if world.sponges[index].center().y > world.donkey.basket().y { return :elsewhere }
   nearest = supports_of(world, index).min_by(support => support.offset.ordered_bits())
   nearest?.footing else :elsewhere
 }

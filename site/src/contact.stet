@@ -106,10 +106,12 @@ pub fn meet_ground(edit sponge: Sponge) {
 
   // The wall between two pools is thin enough to slip in between two nodes.
   for side in 0..rim.size {
-    ends = [rim[side], rim[(side + 1) % rim.size]]
-    middle = sponge.nodes[ends[0]].at.toward(sponge.nodes[ends[1]].at, 0.5)
-    way = land.way_out(middle) else continue
-    for end in ends { push_out(edit sponge.nodes[end], way) }
+    (a, b) = (rim[side], rim[(side + 1) % rim.size])
+    if sponge.nodes[a].at.x > land.Pool.bowl.right { continue }
+    if sponge.nodes[a].at.y <= land.ground and sponge.nodes[b].at.y <= land.ground { continue }
+    way = land.way_out(sponge.nodes[a].at.toward(sponge.nodes[b].at, 0.5)) else continue
+    push_out(edit sponge.nodes[a], way)
+    push_out(edit sponge.nodes[b], way)
   }
 }
 

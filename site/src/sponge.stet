@@ -38,8 +38,8 @@ pub const corners = [
 // Nothing moves further than this in a step, so that nothing passes through anything else.
 const longest_step = 4.5
 
-// However limp a sponge is, its fibers keep each node within this of its middle. At rest, a corner
-// is 64 pixels from there.
+// However limp a sponge is, its fibers keep each corner within this of its middle. At rest, they
+// are 64 pixels from there.
 const longest_fiber = 88.0
 
 pub type Grip = loose | squeeze | wring
@@ -181,15 +181,15 @@ pub fn Sponge.spring_back(edit self) {
   }
 }
 
-// Stops a sponge from being drawn out like gum when it snags on something. What pulls a node in
+// Stops a sponge from being drawn out like gum when it snags on something. What pulls a corner in
 // pulls the rest toward it.
 pub fn Sponge.hold_together(edit self) {
-  center = @center()
-  for i in 0..node_count {
-    arm = @nodes[i].at - center
+  center = @part_center(part_count / 2)
+  for corner in corners {
+    arm = @nodes[corner.node].at - center
     if arm.dot(arm) <= longest_fiber * longest_fiber { continue }
     excess = arm - arm.limited_to(longest_fiber)
-    @nodes[i].at -= excess
+    @nodes[corner.node].at -= excess
     for edit node in @nodes { node.at += excess / F64(node_count) }
   }
 }
