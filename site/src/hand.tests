@@ -82,3 +82,14 @@ test "a peg holds only one sponge" {
 
   expect world.hangings.map(hanging => hanging.sponge) == [0]
 }
+
+test "a wet sponge that's dragged along the grass isn't tied in a knot" {
+  var world = World([stacked(:medium, 0)])
+  wet(edit world, 0, :river)
+  pick_up(edit world, world.sponges[0].part_center(3))
+  carry_to(edit world, xy(1041.0, 637.0))
+  run(edit world, 1.0)
+  let_go(edit world)
+  run(edit world, 20.0)
+  expect not helpers.is_knotted(world.sponges[0])
+}

@@ -1,7 +1,7 @@
 import ./hand
 import ./land { Pool }
 import ./pore { Grain }
-import ./sponge { Grip, Node, Sponge, part_count, ticks_per_second }
+import ./sponge { Grip, Node, Sponge, part_count, rim, ticks_per_second }
 import ./vector { Vector, heading, xy }
 import ./world { World, pore_of }
 
@@ -47,6 +47,24 @@ pub fn expect_pores_to_fit(world: World) -> ignorable Int {
   }
 
   count
+}
+
+// Its outline crosses itself.
+pub fn is_knotted(sponge: Sponge) -> Bool {
+  outline = rim.map(node => sponge.nodes[node].at)
+  for i in 0..16 {
+    for j in 0..i - 1 {
+      (a, b, c, d) = (outline[i], outline[(i + 1) % 16], outline[j], outline[j + 1])
+      if straddle(a, b, c, d) and straddle(c, d, a, b) { return true }
+    }
+  }
+
+  false
+}
+
+// The two points are on opposite sides of the line through `from` and `to`.
+fn straddle(first: Vector, second: Vector, from: Vector, to: Vector) -> Bool {
+  (to - from).cross(first - from) * (to - from).cross(second - from) < 0.0
 }
 
 pub fn run(edit world: World, seconds: F64) {
