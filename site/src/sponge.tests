@@ -1,3 +1,5 @@
+import random
+
 const soaked = part_count * open_space
 
 fn holding(water: Int) -> Sponge { Sponge { ..Sponge(:medium, Vector {}), water } }
@@ -59,6 +61,26 @@ fn droop(water: Int) -> F64 {
 
 test "a wet sponge sags more than a dry one" {
   expect droop(soaked) > 3.0 * droop(0) and droop(0) > 0.0
+}
+
+test "however it's been crumpled, a sponge that's left alone takes its own shape again" (
+  seed: u64,
+) {
+  var sponge = holding(each(0, soaked / 2, soaked)), dice = random.new(seed)
+  for edit node in sponge.nodes {
+    at = xy(dice.float(), dice.float()) * 100.0
+    node = Node { at, was: at }
+  }
+
+  for _ in 0..120 { run_tick(edit sponge, :loose) }
+  fresh = holding(0)
+  for i, a in sponge.nodes {
+    for j, b in sponge.nodes {
+      expect a.at.distance(b.at).is_near(fresh.nodes[i].at.distance(fresh.nodes[j].at), 1.0)
+    }
+  }
+
+  expect total_space(sponge) == soaked
 }
 
 test "each edge of the rim belongs to the part that's listed for it" {
