@@ -1,7 +1,7 @@
 // The soft body of a sponge: a lattice of nodes, in which each square is one part.
 import math { pi }
 import ./pore { Grain, Space, open_space }
-import ./vector { Vector, approach, blend, xy }
+import ./vector { Vector, approach, blend, heading, xy }
 
 pub const columns = 5
 pub const rows = 3
@@ -41,6 +41,10 @@ const longest_step = 4.5
 // However limp a sponge is, its fibers keep each corner within this of its middle. At rest, they
 // are 64 pixels from there.
 const longest_fiber = 88.0
+
+// No part comes to rest turned further than this from the sponge's long side. It's about 70
+// degrees.
+const widest_bend = heading(1.2)
 
 pub type Grip = loose | squeeze | wring
 
@@ -161,6 +165,7 @@ pub fn Sponge.fall(edit self) {
 pub fn Sponge.spring_back(edit self) {
   firmness = 0.26 * (0.085).pow(@wetness().pow(0.7))
   stiffness = blend(firmness, 0.5, max(@squash, @twist))
+  axis = @axis()
   for part in 0..part_count {
     (a, b, c, d) = nodes_of(part)
     center = @part_center(part)
@@ -171,7 +176,7 @@ pub fn Sponge.spring_back(edit self) {
       fit += xy(rest.dot(now), rest.cross(now))
     }
 
-    turn = fit.unit()
+    turn = limit_bend(fit.unit(), axis)
     for node in [a, b, c, d] {
       goal = center + (@rest[node] - rest_center).turned(turn)
       @nodes[node].at = @nodes[node].at.toward(goal, stiffness)
@@ -179,6 +184,13 @@ pub fn Sponge.spring_back(edit self) {
 
     @keep_area(part)
   }
+}
+
+// If each part could face any way, they could wind right round a node, and hold one another there
+// in a knot.
+fn limit_bend(turn: Vector, axis: Vector) -> Vector {
+  if turn.dot(axis) >= widest_bend.x { return turn }
+  axis.turned(xy(widest_bend.x, widest_bend.y.copysign(axis.cross(turn))))
 }
 
 // Stops a sponge from being drawn out like gum when it snags on something. What pulls a corner in
