@@ -44,6 +44,16 @@ test "a pool that's overfilled runs off to the river" {
   expect world.in_pool(:bowl).water == 58_300 and world.in_pool(:river).blue == 41_700_000
 }
 
+test "after three bowlfuls have been emptied into it, the river is still below the grass" {
+  var world = World([])
+  for pool in [Pool.red, Pool.yellow, Pool.blue] {
+    world.ledger.drain(Int(pool), Int(Pool.river), 58_000)
+  }
+
+  world.tick()
+  expect world.surface(:river) > land.ground
+}
+
 test "a drop splashes where it lands, and the splash soon fades" {
   var world = World([stacked(:fine, 0, x: 1100.0)])
   drop_over(edit world, 660.0)
