@@ -1,4 +1,5 @@
 // The lie of the land: the pools, the meadow and the river.
+import ./ledger { supply }
 import ./vector { Vector, xy }
 
 pub const scene_width = 1680.0
@@ -17,7 +18,15 @@ pub table Pool | label: Str    | left: F64 | right: F64 | floor: F64 | per_pixel
 }
 
 pub fn Pool.middle(self) -> F64 { (@left + @right) / 2.0 }
-pub fn Pool.surface(self, water: Int) -> F64 { @floor - F64(water) / F64(@per_pixel) }
+
+pub fn Pool.surface(self, water: Int) -> F64 {
+  // The river has nowhere to run off to, so it needs room for all the water that there is.
+  claim if 0 <= water <= (if self == :river { supply.water } else { @brimful() }) {
+    result > ground
+  }
+
+  @floor - F64(water) / F64(@per_pixel)
+}
 
 // The most that a pool keeps. Any more runs off to the river.
 pub fn Pool.brimful(self) -> Int { (@floor - ground - 4.0).to_int_clamped(0, 200) * @per_pixel }

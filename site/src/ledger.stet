@@ -46,6 +46,15 @@ pub fn Ledger.new(grains: [Grain], puddle_count: Size) -> Ledger {
   Ledger { pores: grains.map(grain => Pore(grain)), hollows, drops: [] }
 }
 
+pub proof fn hollow_is_within_supply(ledger: Ledger, hollow: Int) {
+  require 0 <= hollow < ledger.hollows.size
+  claim 0 <= ledger.hollows[hollow].water <= supply.water
+
+  prove ledger.pores.sum(pore => pore.liquid.amount(:water)) >= 0
+  prove ledger.drops.sum(drop => drop.liquid.amount(:water)) >= 0
+  prove ledger.hollows[hollow].amount(:water) <= ledger.hollows.sum(liquid => liquid.amount(:water))
+}
+
 // Nothing is different, except perhaps at `first` and `second`.
 pub spec fn is_same_except<T>(items: [T], before: [T], first: Int, second: Int) -> Bool {
   items.size == before.size

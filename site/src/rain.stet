@@ -22,6 +22,9 @@ pub data Splash { at: Vector, color: Color, tick: Int, is_under_water: Bool }
 pub fn tick(edit world: World) {
   claim identical(world.sponges, old world.sponges)
   claim ledger.has_same_spaces(world.ledger.pores, old world.ledger.pores)
+  claim every pool: Pool {
+    pool == :river or world.in_pool(pool).water <= pool.brimful()
+  }
 
   now = world.ticks
   world.splashes.retain(splash => now - splash.tick < splash_ticks)

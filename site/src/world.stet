@@ -75,6 +75,9 @@ pub fn World.tick(edit self) {
   // The water that gives a sponge its weight is the water that's in it.
   claim every sponge in 0..@sponges.size { @sponges[sponge].water == @in_sponge(sponge).water }
 
+  // Wherever the water has been taken, no pool stands above the grass, and nor does the river.
+  claim every pool: Pool { @surface(pool) > land.ground }
+
   for i in 0..@sponges.size {
     @sponges[i].yield_to(if i == @chosen { @grip } else { :loose })
   }
@@ -83,6 +86,7 @@ pub fn World.tick(edit self) {
   @touches = contact.find_touches(@sponges)
   seepage.tick(edit self)
   rain.tick(edit self)
+  proof ledger.hollow_is_within_supply(@ledger, Int(Pool.river))
   for i in 0..@sponges.size { @sponges[i].water = @in_sponge(i).water }
   @donkey.load = basket.load(self)
   @ticks += 1
