@@ -17,6 +17,10 @@ pub table Pool | label: Str    | left: F64 | right: F64 | floor: F64 | per_pixel
   river        | "River"       | 1190.0    | 1680.0     | 740.0      | 10_400
 }
 
+// Above its usual level the river spreads out, and rises more slowly.
+const usual_river = 1_500_000
+const flood_per_pixel = 52_000
+
 pub fn Pool.middle(self) -> F64 { (@left + @right) / 2.0 }
 
 pub fn Pool.surface(self, water: Int) -> F64 {
@@ -25,7 +29,8 @@ pub fn Pool.surface(self, water: Int) -> F64 {
     result > ground
   }
 
-  @floor - F64(water) / F64(@per_pixel)
+  in_flood = if self == :river { max(0, water - usual_river) } else { 0 }
+  @floor - F64(water - in_flood) / F64(@per_pixel) - F64(in_flood) / F64(flood_per_pixel)
 }
 
 // The most that a pool keeps. Any more runs off to the river.
