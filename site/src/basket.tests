@@ -79,6 +79,25 @@ test "a sponge that stands on the bank isn't a load when the rim comes up agains
   expect load(world) == 0
 }
 
+// The most that his load changes in any tick of the next two seconds.
+fn greatest_jump(edit world: World) -> Int {
+  var greatest = 0
+  for _ in 0..120 {
+    before = world.donkey.load
+    world.tick()
+    greatest = max(greatest, (world.donkey.load - before).abs())
+  }
+
+  greatest
+}
+
+test "his load is steady when a stack under him pokes up between two sponges in the basket" {
+  stack = List.filled_by(3, level => stacked(:coarse, level, x: home))
+  var world = World([-57.0, 57.0].map(x => Sponge(:fine, xy(home + x, 340.0))) + stack)
+  run(edit world, 8.0)
+  expect greatest_jump(edit world) == 0 and world.donkey.load == 6000
+}
+
 // Eight sponges, some wet, that have been dropped anyhow over the basket or stacked beside it.
 fn heap(seed: u64) -> World {
   var dice = random.new(seed)
