@@ -98,6 +98,28 @@ test "his load is steady when a stack under him pokes up between two sponges in 
   expect greatest_jump(edit world) == 0 and world.donkey.load == 6000
 }
 
+// His knees give under the load, so a load that's judged by where they are can feed back on itself.
+// A drip changes it by far less than a sponge does.
+test "once all is at rest his load is steady, whatever stands under his basket" {
+  set_time_limit(4m)
+  x = home + each(-90.0, -57.0, -20.0, 0.0, 30.0, 57.0)
+  (count, units) = (each(1, 2, 4), each(0, 300, 700))
+  above = each(
+    List<Sponge>(),
+    [stacked(:coarse, 1, x: x)],
+    [stacked(:coarse, 1, x: x), stacked(:coarse, 2, x: x)],
+    [turned(:coarse, xy(x, 459.0), pi / 2.0)],
+  )
+  in_basket = List.filled_by(count, i => {
+    Sponge(:fine, xy(home + (if i % 2 == 0 { -57.0 } else { 57.0 }), 340.0 - 66.0 * F64(i / 2)))
+  })
+
+  var world = World(in_basket + [stacked(:coarse, 0, x: x)] + above)
+  for i in 0..count { wet(edit world, i, :river, units: units) }
+  run(edit world, 8.0)
+  expect greatest_jump(edit world) < 1000
+}
+
 // Eight sponges, some wet, that have been dropped anyhow over the basket or stacked beside it.
 fn heap(seed: u64) -> World {
   var dice = random.new(seed)
