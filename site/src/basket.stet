@@ -94,7 +94,19 @@ fn footing_of(world: World, index: Int) -> Footing {
   if hand.is_held_up(world, index) { return :elsewhere }
   if world.sponges[index].center().y > world.donkey.basket().y { return :elsewhere }
   nearest = supports_of(world, index).min_by(support => support.offset.ordered_bits())
-  nearest?.footing else :elsewhere
+  footing = nearest?.footing else :elsewhere
+  if footing is :sponge(lower) and is_propped_in_basket(world, index, lower) { return :basket }
+  footing
+}
+
+// A sponge that stands under him can poke up through the basket's floor. What's on it there is
+// still his load, if he'd lift it by standing straight. Going by where the floor is now, the load
+// would come and go as his knees gave and recovered.
+fn is_propped_in_basket(world: World, index: Int, prop: Int) -> Bool {
+  (floor, sponge) = (world.donkey.basket(), world.sponges[index])
+  world.sponges[prop].center().y > floor.y
+    and (sponge.center().x - floor.x).abs() < half_width
+    and contact.bounds_of(sponge).high.y > floor.y - world.donkey.crouch
 }
 
 // The sponges that rest in the basket, and those that are piled on them.

@@ -98,6 +98,12 @@ test "his load is steady when a stack under him pokes up between two sponges in 
   expect greatest_jump(edit world) == 0 and world.donkey.load == 6000
 }
 
+test "a sponge that a stack holds clear of the basket's floor isn't a load" {
+  var world = World(List.filled_by(4, level => stacked(:coarse, level, x: home)))
+  run(edit world, 3.0)
+  expect world.donkey.load == 0
+}
+
 // His knees give under the load, so a load that's judged by where they are can feed back on itself.
 // A drip changes it by far less than a sponge does.
 test "once all is at rest his load is steady, whatever stands under his basket" {
