@@ -133,6 +133,17 @@ test "starting again can be undone" {
   expect percent_full(tab) < 12
 }
 
+test "a double click on Start again can be undone too" {
+  tab = open_page()
+  tab.click("Wring")
+  wait(2s)
+  tab.double_click("Start again")
+  wait(500ms)
+  tab.press("f8")
+  tab.press("enter")
+  expect percent_full(tab) < 12
+}
+
 test "the sound starts off, and can be turned on and off while water falls" {
   tab = open_page()
   expect tab.attribute("Sound", "aria-pressed") == "false"
