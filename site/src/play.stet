@@ -11,6 +11,7 @@ import ./progress
 import ./sound
 import ./sponge { Grip, tick_seconds }
 import ./vector { Vector, xy }
+import ./world { World }
 
 // A hidden tab gets no frames, so a long gap between two counts as a short one.
 const longest_frame = 0.1
@@ -18,6 +19,9 @@ const longest_frame = 0.1
 pub var world = opening.world()
 pub var camera = Camera {}
 var controls = Controls()
+
+// The scene that Undo would bring back, while that's on offer.
+var put_away: World? = none
 
 // Where a pointer last was on the canvas, in the screen's pixels.
 data Pointer { id: Int, pixel: Vector }
@@ -87,15 +91,18 @@ pub fn empty_bowl() {
   @world.ledger.drain(Int(Pool.bowl), Int(Pool.river), units)
 }
 
-// Starting again throws away a child's colors, so it can be undone.
+// Starting again throws away a child's colors, so it can be undone. If it's pressed again while
+// Undo is showing, that still leads back to the scene from before the first press.
 pub action start_again() {
-  overlap if running
+  restart if running
 
   @controls.release_all(edit @world)
   before = replace(edit @world, opening.world())
-  if await toasts.show_with_button("Fresh sponges and clean pools.", "Undo") {
+  if @put_away is none { @put_away = before }
+  is_undone = await toasts.show_with_button("Fresh sponges and clean pools.", "Undo")
+  if @put_away.take() is some(saved) and is_undone {
     @controls.release_all(edit @world)
-    @world = before
+    @world = saved
   }
 }
 
