@@ -1,7 +1,8 @@
 import ./donkey { home }
 import ./hand
-import ./helpers { carry, run, wet }
+import ./helpers { carry, run, stacked, wet }
 import ./land { Pool }
+import ./ledger { Flight }
 import ./opening
 import ./sponge { Grip }
 import ./vector { xy }
@@ -18,6 +19,13 @@ fn watch(edit world: World, seconds: Int, grip: Grip = :loose) -> Set<Discovery>
   }
 
   seen
+}
+
+// Sends all of a sponge's water to the river.
+fn empty(edit world: World, sponge: Int) {
+  for part in 0..15 {
+    world.ledger.drip(sponge * 15 + part, 1000, Flight { at: xy(1500.0, 700.0), source: sponge })
+  }
 }
 
 test "nothing is discovered by waiting" {
@@ -47,6 +55,19 @@ test "a fine sponge on a wet coarse one is a thief" {
   wet(edit world, 4, :red)
   hand.let_go(edit world)
   expect watch(edit world, 4) == Set.of([Discovery.steal])
+}
+
+test "a thief is caught even if it gave water to coarse sponges before" {
+  var world = World([stacked(:coarse, 0), stacked(:fine, 1)])
+  for _ in 0..3 {
+    empty(edit world, 0)
+    wet(edit world, 1, :river)
+    expect watch(edit world, 8).is_empty()
+  }
+
+  empty(edit world, 1)
+  wet(edit world, 0, :river)
+  expect watch(edit world, 15) == Set.of([Discovery.steal])
 }
 
 test "a dry sponge mops up a spill" {
