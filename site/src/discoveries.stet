@@ -17,7 +17,10 @@ pub table Discovery | title: Str        | hint: Str {
 
 // How much water has moved in the ways that a discovery waits for. Mopping and stealing count
 // only for the chosen sponge, so that they aren't discovered while nobody's looking.
-pub data Tally { gulped: Int = 0, mopped: Int = 0, stolen: Int = 0 }
+pub data Tally { gulped: Progress = 0, mopped: Progress = 0, stolen: Progress = 0 }
+
+// Whatever has happened, no discovery is further off than it was at the start.
+pub type Progress = Int where it >= 0
 
 pub fn is_shown(discovery: Discovery, world: World) -> Bool {
   sponge = world.sponges[world.chosen]
