@@ -165,11 +165,14 @@ fn cross(edit world: World) {
     (a, b) = (pore_of(touch.sponge, touch.part), pore_of(touch.other, touch.other_part))
     gained = exchange(edit world, a, b, height_of(there) - height_of(here), crossing_slowness)
     if world.chosen != touch.sponge and world.chosen != touch.other { continue }
-    match (world.sponges[touch.sponge].grain, world.sponges[touch.other].grain) {
-      (:coarse, :fine) => world.tally.stolen += gained
-      (:fine, :coarse) => world.tally.stolen -= gained
+    stolen = match (world.sponges[touch.sponge].grain, world.sponges[touch.other].grain) {
+      (:coarse, :fine) => gained
+      (:fine, :coarse) => -gained
       else => continue
     }
+
+    // Giving water back undoes a theft, but doesn't count against the next.
+    world.tally.stolen = max(0, world.tally.stolen + stolen)
   }
 }
 
