@@ -103,3 +103,13 @@ test "the river plays the fable, and two more wet sponges make his knees wobble"
 
   expect watch(edit world, 2).has(:wobble)
 }
+
+test "a dry sponge that's dropped on him on his way home doesn't play the fable" {
+  var world = World([stacked(:fine, 0)])
+  world.donkey.set_out()
+  run(edit world, 11.5)
+  carry(edit world, 0, xy(1100.0, 340.0))
+  hand.let_go(edit world)
+  expect watch(edit world, 3).is_empty()
+  expect world.donkey.load == 3000
+}
