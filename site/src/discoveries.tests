@@ -4,8 +4,9 @@ import ./helpers { carry, run, stacked, wet }
 import ./land { Pool }
 import ./ledger { Flight }
 import ./opening
-import ./sponge { Grip }
+import ./sponge { Grip, Sponge }
 import ./vector { xy }
+import ./words
 
 // What's discovered at any time in the next few seconds.
 fn watch(edit world: World, seconds: Int, grip: Grip = :loose) -> Set<Discovery> {
@@ -112,4 +113,25 @@ test "a dry sponge that's dropped on him on his way home doesn't play the fable"
   hand.let_go(edit world)
   expect watch(edit world, 3).is_empty()
   expect world.donkey.load == 3000
+}
+
+// It takes him about four seconds to get there, and he gets up five seconds later.
+test "whenever he's loaded, the star and his complaint go by what he took into the water" {
+  loaded_at = each(0, 60, 150, 630, 720)
+  var world = World([stacked(:fine, 0)]), has_star = false, remarks = Set<Text>()
+  world.donkey.set_out()
+  for tick in 0..1000 {
+    if tick == loaded_at {
+      world.sponges[0] = Sponge(:fine, world.donkey.basket() - xy(0.0, 40.0))
+    }
+
+    world.tick()
+    has_star = has_star or is_shown(:fable, world)
+    remarks.add(words.remark(world.donkey).join(" "))
+  }
+
+  was_dunked = world.sponges[0].water > 0
+  expect was_dunked == (loaded_at < 240) and has_star == was_dunked
+  expect remarks.has("It was only 0.3 kg when I went in!") == was_dunked
+  expect not remarks.has("It was only 0.0 kg when I went in!")
 }
