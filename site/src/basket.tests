@@ -178,7 +178,7 @@ test "as in the fable, he comes back from the river with every sponge, and far h
   world.donkey.set_out()
   run(edit world, 22.0)
   expect world.donkey.errand == :resting and world.donkey.x.is_near(home, 1.0)
-  expect world.donkey.load_setting_out == 9000
+  expect world.donkey.load_going_in == 9000
   expect world.donkey.load == [5, 6, 7].sum(i => 3000 + world.in_sponge(i).water)
   expect knees_under(world.donkey.load) == :bent
 }

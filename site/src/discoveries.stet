@@ -32,7 +32,7 @@ pub fn is_shown(discovery: Discovery, world: World) -> Bool {
     :green => is_in_bowl(:green, world)
     :steal => world.tally.stolen >= 2000
     :fable =>
-      world.donkey.errand == :coming_home and world.donkey.load > 2 * world.donkey.load_setting_out
+      world.donkey.errand == :coming_home and 0 < 2 * world.donkey.load_going_in < world.donkey.load
     :mop => world.tally.mopped >= 500
     :purple => is_in_bowl(:purple, world)
     :wobble => knees_under(world.donkey.load) == :wobbling

@@ -27,9 +27,9 @@ pub data Donkey {
   errand: Errand = :resting,
   seconds_knelt: F64 = 0.0,
 
-  // The weight of the sponges that he carries, and what it was when he last set out.
+  // The weight of the sponges that he carries, and what it was when he last knelt in the river.
   load: Int = 0,
-  load_setting_out: Int = 0,
+  load_going_in: Int = 0,
 
   // How many pixels his knees have given.
   crouch: F64 = 0.0,
@@ -63,14 +63,16 @@ pub fn Donkey.basket(self) -> Vector {
 pub fn Donkey.set_out(edit self) {
   if @errand != :resting { return }
   @errand = :setting_out
-  @load_setting_out = @load
   @seconds_knelt = 0.0
 }
 
 pub fn Donkey.step(edit self) {
   match @errand {
     :resting => @face(1.0)
-    :setting_out => if @walk_to(ford, 1.0) { @errand = :kneeling }
+    :setting_out => if @walk_to(ford, 1.0) {
+      @errand = :kneeling
+      @load_going_in = @load
+    }
     :kneeling => {
       @seconds_knelt += step_seconds
       if @seconds_knelt > kneeling_seconds { @errand = :coming_home }

@@ -25,8 +25,8 @@ pub fn remark(donkey: Donkey) -> List<Text> {
     :setting_out if donkey.load == 0 => ["A swim? Gladly."]
     :setting_out => ["A dip will make", "this lighter…"]
     :kneeling => ["Ahh. Lovely."]
-    :coming_home if donkey.load > donkey.load_setting_out + 2000 => [
-      "It was only {kilograms(donkey.load_setting_out)}",
+    :coming_home if 0 < donkey.load_going_in < donkey.load - 2000 => [
+      "It was only {kilograms(donkey.load_going_in)}",
       "when I went in!",
     ]
     :coming_home => ["Well, that", "didn’t help."]
@@ -44,7 +44,7 @@ expect [0, 499, 500, 9000, 19_500].map(weight => kilograms(weight))
   == ["0.0 kg", "0.0 kg", "0.1 kg", "0.9 kg", "2.0 kg"]
 
 test "he complains of the river only if it made his load heavier" {
-  wetter = Donkey { errand: :coming_home, load: 40_000, load_setting_out: 9000 }
+  wetter = Donkey { errand: :coming_home, load: 40_000, load_going_in: 9000 }
   expect remark(wetter).join(" ") == "It was only 0.9 kg when I went in!"
   expect remark(Donkey { ..wetter, load: 9000 }).join(" ") == "Well, that didn’t help."
 }
