@@ -49,6 +49,10 @@ test "he complains of the river only if it made his load heavier" {
   expect remark(Donkey { ..wetter, load: 9000 }).join(" ") == "Well, that didn’t help."
 }
 
+test "when his blanket says 6.0 kg, his knees wobble" {
+  expect kilograms(59_600) == "6.0 kg" and knees_under(59_600) == :wobbling
+}
+
 test "a sponge is described by how full it is, and of what" {
   expect wetness(Liquid {}) == "dry"
   expect wetness(Liquid { water: 3 }) == "1% full of clear water"
