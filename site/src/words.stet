@@ -53,6 +53,12 @@ test "when his blanket says 6.0 kg, his knees wobble" {
   expect kilograms(59_600) == "6.0 kg" and knees_under(59_600) == :wobbling
 }
 
+test "loads that read the same bend his knees the same" {
+  for load in 0..150_000 {
+    if kilograms(load) == kilograms(load + 1) { expect knees_under(load) == knees_under(load + 1) }
+  }
+}
+
 test "a sponge is described by how full it is, and of what" {
   expect wetness(Liquid {}) == "dry"
   expect wetness(Liquid { water: 3 }) == "1% full of clear water"
