@@ -94,7 +94,7 @@ MISTAKES = [
      ".min_by(support", ".max_by(support"),
     ("the sponge in the hand is a load", tests("basket"), "basket",
      "hand.is_held_up(world, index)", "hand.is_held_up(world, -1)"),
-    ("his knees wobble at 5 kg", tests("basket"), "donkey", "..60_000", "..50_000"),
+    ("his knees wobble at 5 kg", tests("basket"), "donkey", "..59_500", "..49_500"),
 ]
 
 

@@ -164,7 +164,7 @@ test "he carries the sponges that would fall without him, and none that would st
 }
 
 test "his knees give way at 1.5, 3.5 and 6 kg" {
-  expect [0, 14_999, 15_000, 34_999, 35_000, 59_999, 60_000].map(load => knees_under(load).name)
+  expect [0, 14_499, 14_500, 34_499, 34_500, 59_499, 59_500].map(load => knees_under(load).name)
     == ["straight", "straight", "springy", "springy", "bent", "bent", "wobbling"]
 }
 

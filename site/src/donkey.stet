@@ -38,10 +38,11 @@ pub data Donkey {
 
 pub type Knees = straight | springy | bent | wobbling
 
+// They give way when his blanket, which is rounded, first says 1.5, 3.5 and 6.0 kg.
 pub table knees_under(load: Int) -> Knees {
-  ..15_000 => :straight
-  ..35_000 => :springy
-  ..60_000 => :bent
+  ..14_500 => :straight
+  ..34_500 => :springy
+  ..59_500 => :bent
   else     => :wobbling
 }
 
