@@ -123,6 +123,22 @@ test "a sponge can be chosen, carried and dropped with the keys alone" {
   expect chosen(tab).ends_with("red water")
 }
 
+// Chooses the sponge on top of the stack, and holds Up until it can go no higher.
+fn lift_by_keys(tab: BrowserTab) {
+  tab.focus(canvas)
+  for _ in 0..4 { tab.press("n") }
+  tab.key_down("up")
+  wait(2500ms)
+}
+
+fn is_dry_sponge(color: TestColor) -> Bool { color.r > color.b + 50 }
+
+test "the keys can lift a sponge to the top of a tower of eight" {
+  tab = open_page()
+  lift_by_keys(tab)
+  expect is_dry_sponge(color_at(tab, xy(top_of_stack.x, 70.0)))
+}
+
 test "starting again can be undone" {
   tab = open_page()
   tab.click("Wring")
