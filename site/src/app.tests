@@ -139,6 +139,19 @@ test "the keys can lift a sponge to the top of a tower of eight" {
   expect is_dry_sponge(color_at(tab, xy(top_of_stack.x, 70.0)))
 }
 
+test "in a window of any shape, the keys lift a sponge to the top of the picture and no further" {
+  (width, height) = each((1280, 800), (844, 390), (1000, 900), (390, 760))
+  tab = open_page()
+  tab.resize(width, height)
+  lift_by_keys(tab)
+
+  // It's 66 pixels high, in the scene's measure.
+  top = tabs.view_of(tab).origin().y
+  for depth in [14.0, 58.0] {
+    expect is_dry_sponge(color_at(tab, xy(top_of_stack.x, top + depth)))
+  }
+}
+
 test "starting again can be undone" {
   tab = open_page()
   tab.click("Wring")

@@ -17,9 +17,14 @@ pub fn open_page() -> BrowserTab {
   tab
 }
 
-pub fn pixel(tab: BrowserTab, point: Vector) -> Vector {
+// The view of the scene, if it hasn't been panned.
+pub fn view_of(tab: BrowserTab) -> Camera {
   box = tab.bounding_box(canvas)
-  camera = Camera { width: box.width, height: box.height }
+  Camera { width: box.width, height: box.height }
+}
+
+pub fn pixel(tab: BrowserTab, point: Vector) -> Vector {
+  camera = view_of(tab)
   (point - camera.origin()) * camera.scale()
 }
 
