@@ -16,6 +16,9 @@ const shortest_grip = 75
 // How far an arrow key carries a sponge in a tick.
 const key_step = 6.0
 
+// The keys keep a sponge's middle this far below the top of the picture, so that it stays in view.
+const headroom = 35.0
+
 pub table Arrow | key: Str     | x: F64 | y: F64 {
   left          | "ArrowLeft"  | -1.0   | 0.0
   right         | "ArrowRight" | 1.0    | 0.0
@@ -106,9 +109,10 @@ pub fn Controls.release_all(edit self, edit world: World) {
   hand.let_go(edit world)
 }
 
-pub fn Controls.tick(edit self, edit world: World) {
+// `view_top` is the y in the scene where the picture ends.
+pub fn Controls.tick(edit self, edit world: World, view_top: F64) {
   if edit @press is some(press) and press.offset is none { press.ticks_still += 1 }
-  if @press is none and not @arrows.is_empty() { @carry_by_keys(edit world) }
+  if @press is none and not @arrows.is_empty() { @carry_by_keys(edit world, view_top) }
   world.grip = @grip()
   @tap_ticks_left = max(0, @tap_ticks_left - 1)
 }
@@ -121,14 +125,12 @@ fn Controls.grip(self) -> Grip {
   if @press is some(press) and press.ticks_still >= long_press { :squeeze } else { :loose }
 }
 
-fn Controls.carry_by_keys(self, edit world: World) {
+fn Controls.carry_by_keys(self, edit world: World, view_top: F64) {
   if world.hold is none {
     hand.pick_up(edit world, world.sponges[world.chosen].center())
   }
 
-  var target = world.hold?.target else return
+  var target = world.hold?.target else panic("the hand has just taken hold")
   for arrow in @arrows { target += xy(arrow.x, arrow.y) * key_step }
-
-  // The keys can't see where the picture ends, so this keeps the sponge in view.
-  hand.carry_to(edit world, xy(target.x, max(target.y, 165.0)))
+  hand.carry_to(edit world, xy(target.x, max(target.y, view_top + headroom)))
 }

@@ -9,7 +9,7 @@ const on_stack = xy(860.0, 415.0)
 
 fn run(edit controls: Controls, edit world: World, ticks: Int) {
   for _ in 0..ticks {
-    controls.tick(edit world)
+    controls.tick(edit world, 130.0)
     world.tick()
     helpers.expect_pores_to_fit(world)
   }

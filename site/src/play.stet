@@ -116,7 +116,7 @@ task release_on_blur {
 }
 
 fn tick() {
-  @controls.tick(edit @world)
+  @controls.tick(edit @world, @camera.origin().y)
   @world.tick()
   progress.watch(@world)
   if @world.hold is some(hold) {
