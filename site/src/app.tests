@@ -308,6 +308,22 @@ test "on a phone everything fits, and the arrows look to each end of the scene" 
   expect tab.is_visible("Look right")
 }
 
+// A narrow view, which has gone with the donkey to the scene's right end.
+fn follow_donkey_to_river() -> BrowserTab {
+  tab = open_phone()
+  tab.press_in(canvas, "r")
+  wait(3500ms)
+  expect not tab.is_visible("Look right")
+  tab
+}
+
+test "in a narrow window, N shows the sponge that it chooses while the donkey's away" {
+  tab = follow_donkey_to_river()
+  tab.press("n")
+  wait(1s)
+  expect tab.is_visible("Look right")
+}
+
 test "on a phone, a sponge that's held at the edge travels on, and another finger can squeeze it" {
   tab = open_phone()
   start = tabs.pixel(tab, top_of_stack)
