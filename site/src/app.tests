@@ -324,6 +324,30 @@ test "in a narrow window, N shows the sponge that it chooses while the donkey's 
   expect tab.is_visible("Look right")
 }
 
+type Interruption = next_sponge | carry_and_drop | look_left | drag_the_sky
+
+test "once the view has been wanted for something else, it doesn't go back to the donkey" {
+  tab = follow_donkey_to_river()
+  match each(Interruption.all) {
+    :next_sponge => tab.press("n")
+    :carry_and_drop => {
+      tab.key_down("left")
+      wait(300ms)
+      tab.key_up("left")
+      tab.press("space")
+    }
+    :look_left => tab.tap("Look left")
+    :drag_the_sky => {
+      tab.finger_down(canvas, 100.0, 20.0)
+      tab.finger_move(canvas, 200.0, 20.0)
+      tab.finger_up()
+    }
+  }
+
+  wait(1500ms)
+  expect tab.is_visible("Look right")
+}
+
 test "on a phone, a sponge that's held at the edge travels on, and another finger can squeeze it" {
   tab = open_phone()
   start = tabs.pixel(tab, top_of_stack)
