@@ -78,6 +78,7 @@ pub fn put_down() { @controls.put_down(edit @world) }
 
 pub fn choose_next() {
   @controls.choose_next(edit @world)
+  @is_following_donkey = false
   @camera.keep_in_view(@world.sponges[@world.chosen].center().x)
 }
 
@@ -120,6 +121,7 @@ fn tick() {
   @world.tick()
   progress.watch(@world)
   if @world.hold is some(hold) {
+    @is_following_donkey = false
     @camera.keep_in_view(hold.target.x)
   } else if @is_following_donkey {
     @camera.look_at(@world.donkey.x + 60.0 * @world.donkey.facing)
