@@ -308,6 +308,13 @@ test "on a phone everything fits, and the arrows look to each end of the scene" 
   expect tab.is_visible("Look right")
 }
 
+test "on a small phone, the Sound button is on the screen" {
+  tab = open_phone()
+  tab.resize(320, 568)
+  box = tab.bounding_box("Sound")
+  expect box.x + box.width <= 320.0
+}
+
 // A narrow view, which has gone with the donkey to the scene's right end.
 fn follow_donkey_to_river() -> BrowserTab {
   tab = open_phone()
