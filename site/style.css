@@ -245,6 +245,11 @@ h2 {
   .census :is(th, td) { padding-inline: 0.2rem; font-size: min(0.8rem, 3vw); }
 }
 
+/* The smallest phones have no room for these on one line each. */
+@media (max-width: 23.25rem) {
+  .errands button:not(.icon) { flex: 0 1 auto; padding-block: 0; line-height: 1.15; white-space: normal; }
+}
+
 /* On a phone that's on its side, the picture and the grips need all the height. */
 @media (max-height: 32rem) {
   .toy { grid-template-rows: auto calc(100dvh - 6.75rem) auto; height: auto; }
