@@ -20,6 +20,13 @@ test "each pool is painted in its own color, and the bowl is empty" {
   expect bowl.r > 240 and bowl.g > 240 and bowl.b > 230
 }
 
+test "a very wide window has no piece of an old picture beside the scenery" {
+  tab = open_page()
+  tab.resize(1920, 380)
+  wait(500ms)
+  expect tab.color_at(canvas, 100.0, 100.0).a == 0
+}
+
 test "one click on Squeeze sends the blue water into the bowl, which can then be emptied" {
   tab = open_page()
   expect chosen(tab) == "Medium sponge, 1.5 kg: 80% full of blue water"
