@@ -151,7 +151,10 @@ pub fn animate(canvas: HTMLCanvasElement) {
     }
 
     sound.listen_to(@world)
-    scene.paint(pen, @world, @camera, fit(canvas))
+
+    // This can change the camera, so it has to come before that's read.
+    density = fit(canvas)
+    scene.paint(pen, @world, @camera, density)
   }
 }
 
