@@ -1,4 +1,4 @@
-import ./helpers { run, stacked, turned, wet }
+import ./helpers { are_tangled, run, stacked, turned, wet }
 import ./vector { heading }
 import ./world { World }
 
@@ -34,6 +34,21 @@ test "two sponges in the same place come apart" {
   var world = World([stacked(:fine, 0), stacked(:coarse, 0)])
   run(edit world, 4.0)
   expect world.sponges[0].center().distance(world.sponges[1].center()) > 60.0
+}
+
+// Two sponges that have been forced into each other, and then left for five seconds.
+fn left_overlapping(offset: Vector, angle: F64, units: (Int, Int)) -> World {
+  lower = stacked(:fine, 0)
+  var world = World([lower, turned(:fine, lower.center() + offset, angle)])
+  wet(edit world, 0, :river, units: units.0)
+  wet(edit world, 1, :river, units: units.1)
+  run(edit world, 5.0)
+  world
+}
+
+test "two wet sponges whose corners have been forced through each other come apart" {
+  world = left_overlapping(xy(70.0, -40.0), 0.0, (700, 700))
+  expect not are_tangled(world.sponges[0], world.sponges[1])
 }
 
 test "sponges with a gap between them don't touch" {

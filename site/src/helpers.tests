@@ -1,3 +1,4 @@
+import ./contact
 import ./hand
 import ./land { Pool }
 import ./pore { Grain }
@@ -57,6 +58,16 @@ pub fn is_knotted(sponge: Sponge) -> Bool {
       (a, b, c, d) = (outline[i], outline[(i + 1) % 16], outline[j], outline[j + 1])
       if straddle(a, b, c, d) and straddle(c, d, a, b) { return true }
     }
+  }
+
+  false
+}
+
+// The middle of some part of one is inside the other.
+pub fn are_tangled(first: Sponge, second: Sponge) -> Bool {
+  for part in 0..part_count {
+    if contact.encloses(first, second.part_center(part)) { return true }
+    if contact.encloses(second, first.part_center(part)) { return true }
   }
 
   false
