@@ -1,3 +1,4 @@
+import random
 import ./helpers { are_tangled, run, stacked, turned, wet }
 import ./vector { heading }
 import ./world { World }
@@ -48,6 +49,13 @@ fn left_overlapping(offset: Vector, angle: F64, units: (Int, Int)) -> World {
 
 test "two wet sponges whose corners have been forced through each other come apart" {
   world = left_overlapping(xy(70.0, -40.0), 0.0, (700, 700))
+  expect not are_tangled(world.sponges[0], world.sponges[1])
+}
+
+test "however two sponges overlap, and however wet they are, they come apart" {
+  var dice = random.new(u64(each(0..300)))
+  offset = xy(160.0 * dice.float() - 50.0, -30.0 - 75.0 * dice.float())
+  world = left_overlapping(offset, 3.2 * dice.float(), (dice.below(1001), dice.below(1001)))
   expect not are_tangled(world.sponges[0], world.sponges[1])
 }
 

@@ -132,7 +132,10 @@ test "after minutes of rough play with wet sponges, they settle apart and right 
     for i, sponge in world.sponges {
       for part in 0..15 { expect sponge.bulk(part) > 0.3 }
       expect not helpers.is_knotted(sponge)
-      for other in world.sponges[..i] { expect other.center().distance(sponge.center()) > 45.0 }
+      for other in world.sponges[..i] {
+        expect other.center().distance(sponge.center()) > 45.0
+        expect not helpers.are_tangled(sponge, other)
+      }
     }
 
     world.donkey.set_out()
