@@ -132,6 +132,17 @@ fn press(edit sponge: Sponge, edit other: Sponge, other_bounds: Bounds) {
   }
 }
 
+// Its middle is inside the other, or a corner has been hooked in. One that's gripped is so thin
+// that any bump would look like a hook.
+fn is_stuck_in(sponge: Sponge, other: Sponge, other_bounds: Bounds) -> Bool {
+  if encloses(other, sponge.center()) { return true }
+  if sponge.grip != :loose or other.grip != :loose { return false }
+  rim_parts.any(part => {
+    point = sponge.part_center(part)
+    other_bounds.has(point) and encloses(other, point)
+  })
+}
+
 // Two sponges that have been forced through each other can't be parted by their rims alone.
 fn untangle(edit first: Sponge, edit second: Sponge) {
   apart = (second.center() - first.center()).unit() * 0.5
@@ -145,7 +156,7 @@ pub fn meet_each_other(edit sponges: [Sponge]) {
     for j in 0..i {
       if not bounds[i].overlaps(bounds[j]) { continue }
       sponges.edit_two(i, j, (edit first, edit second) => {
-        if encloses(first, second.center()) or encloses(second, first.center()) {
+        if is_stuck_in(first, second, bounds[j]) or is_stuck_in(second, first, bounds[i]) {
           untangle(edit first, edit second)
         } else {
           press(edit first, edit second, bounds[j])
