@@ -78,6 +78,7 @@ pub fn flow(from: Pore, to: Pore, rise: Rise, slowness: Int) -> Int {
 // The claims about flow measure with `head`, as its code does. These say what a head must be like.
 pub proof fn head_follows_height_and_suction(pore: Pore, other: Pore, height: Rise) {
   claim pore.head(height) == pore.head(0) + height * 1000
+  claim pore.head(0) == -pore.grain.pull * (pore.space - pore.liquid.water)
   claim (pore.head(0) == 0) == (pore.liquid.water == pore.space)
   claim if pore.grain == other.grain {
     (pore.head(0) < other.head(0))

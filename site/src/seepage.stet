@@ -43,6 +43,12 @@ spec fn is_outside_untouched(world: World, before: World) -> Bool {
     and identical(world.ledger.drops, before.ledger.drops)
 }
 
+spec fn are_others_untouched(world: World, before: World, sponge: Int) -> Bool {
+  every i, pore in world.ledger.pores {
+    i / part_count == sponge or identical(pore, before.ledger.pores[i])
+  }
+}
+
 spec fn is_touching(touches: [Touch], pore: Int) -> Bool {
   any touch in touches {
     pore == touch.sponge * part_count + touch.part
@@ -88,7 +94,9 @@ fn fit_pores(edit world: World, sponge: Int, part: Int) {
 
 // A part that lies in water takes it in slowly, and one that's opening gulps it.
 fn soak(edit world: World, sponge: Int, part: Int) {
+  spec drinker = pore_of(sponge, part)
   claim is_only_water_moved(world, old world)
+  claim ledger.is_same_except(world.ledger.pores, old world.ledger.pores, drinker, drinker)
 
   at = world.sponges[sponge].part_center(part)
   is_opening = world.sponges[sponge].is_opening()
@@ -131,9 +139,7 @@ fn wick(edit world: World, sponge: Int) {
 
   // Water never wicks out of its own sponge.
   claim is_outside_untouched(world, old world)
-  claim every i, pore in world.ledger.pores {
-    i / part_count == sponge or identical(pore, old world.ledger.pores[i])
-  }
+  claim are_others_untouched(world, old world, sponge)
 
   if world.sponges[sponge].water == 0 { return }
   heights = List.filled_by(part_count, part => height_of(world.sponges[sponge].part_center(part)))
@@ -182,7 +188,7 @@ fn is_lowest(sponge: Sponge, node: Int) -> Bool {
 
 // A bead swells at each of the lowest corners, faster the less that corner sucks, until it falls.
 fn drip(edit world: World, sponge: Int) {
-  claim is_only_water_moved(world, old world)
+  claim is_only_water_moved(world, old world) and are_others_untouched(world, old world, sponge)
 
   for i, corner in corners {
     at = world.sponges[sponge].nodes[corner.node].at

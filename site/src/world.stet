@@ -6,10 +6,12 @@ import ./donkey { Donkey }
 import ./hand { Hanging, Hold }
 import ./land { Pool }
 import ./ledger { Ledger }
-import ./liquid { Liquid }
+import ./liquid { Liquid, Stuff }
 import ./rain { Splash }
 import ./seepage
-import ./sponge { Grip, Sponge, gravity, part_count, part_size, step_seconds, steps_per_tick }
+import ./sponge {
+  Grip, Sponge, dry_weight, gravity, part_count, part_size, step_seconds, steps_per_tick,
+}
 import ./vector { xy }
 
 pub data World {
@@ -38,6 +40,11 @@ pub fn World.new(sponges: List<Sponge>) -> World {
 pub fn pore_of(sponge: Int, part: Int) -> Int { sponge * part_count + part }
 
 pub fn World.in_sponge(self, sponge: Int) -> Liquid {
+  spec parts = @ledger.pores[sponge * part_count..(sponge + 1) * part_count]
+  claim every stuff: Stuff {
+    result.amount(stuff) == parts.sum(pore => pore.liquid.amount(stuff))
+  }
+
   @ledger.in_pores(pore_of(sponge, 0), pore_of(sponge, part_count))
 }
 
@@ -72,8 +79,11 @@ pub fn World.tick(edit self) {
   // Nor is any kept from holding that much.
   claim @is_fitted(@sponges.size * part_count)
 
-  // The water that gives a sponge its weight is the water that's in it.
+  // A sponge weighs what it does dry, and the water that's in its own parts.
   claim every sponge in 0..@sponges.size { @sponges[sponge].water == @in_sponge(sponge).water }
+  claim every sponge in 0..@sponges.size {
+    @sponges[sponge].weight() == dry_weight + @in_sponge(sponge).water
+  }
 
   // Wherever the water has been taken, no pool stands above the grass, and nor does the river.
   claim every pool: Pool { @surface(pool) > land.ground }
