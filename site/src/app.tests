@@ -459,6 +459,17 @@ test "S and W grip for as long as they're held" {
   expect tab.count(css(".gripping")) == 0
 }
 
+// On a Mac, S comes up as "ß" while Option is down, and isn't heard at all while Command is. A test
+// can't rename a key, so these leave it down, which is the same to the page.
+test "a squeeze ends if S is let go under Option" {
+  tab = open_page()
+  tab.key_down("s")
+  wait(1500ms)
+  tab.press("alt")
+  wait(200ms)
+  expect tab.count(css(".gripping")) == 0
+}
+
 test "the gauge fills with the chosen sponge" {
   tab = open_page()
   (gauge, water) = (css(".gauge"), css(".gauge > div"))
