@@ -470,6 +470,21 @@ test "a squeeze ends if S is let go under Option" {
   expect tab.count(css(".gripping")) == 0
 }
 
+test "no held key goes on working after a modifier that could hide its release" {
+  modifier = each("alt", "meta")
+  tab = open_page()
+  tab.focus(canvas)
+  for _ in 0..4 { tab.press("n") }
+  for key in ["s", "w", "up"] { tab.key_down(key) }
+  wait(300ms)
+  tab.press(modifier)
+  wait(2s)
+  expect tab.count(css(".gripping")) == 0
+
+  // The hand has stopped, about 110 pixels up.
+  expect is_dry_sponge(color_at(tab, top_of_stack - xy(0.0, 110.0)))
+}
+
 test "the gauge fills with the chosen sponge" {
   tab = open_page()
   (gauge, water) = (css(".gauge"), css(".gauge > div"))
