@@ -3,6 +3,7 @@
 import widgets/shortcuts { Command }
 import ./controls { Arrow }
 import ./play
+import ./sponge { Grip }
 
 pub type Shortcut = squeeze | wring | next | river
 
@@ -17,6 +18,7 @@ var listener = shortcuts.Listener()
 
 pub fn down(event: KeyEvent) {
   if event.repeat { return }
+  if event.key is "Alt" | "AltGraph" | "Meta" { release_held_keys() }
   shortcut = @listener.press(event, commands) else return
   match shortcut {
     :squeeze => play.begin_grip(:squeeze)
@@ -24,6 +26,12 @@ pub fn down(event: KeyEvent) {
     :next => play.choose_next()
     :river => play.send_donkey()
   }
+}
+
+// While one of those is down, a key may come up under another name, or not be heard at all.
+fn release_held_keys() {
+  for grip in [Grip.squeeze, Grip.wring] { play.end_grip(grip) }
+  for arrow in Arrow.all { play.arrow_up(arrow) }
 }
 
 pub fn down_on_picture(event: KeyEvent) {
