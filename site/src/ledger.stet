@@ -49,10 +49,6 @@ pub fn Ledger.new(grains: [Grain], puddle_count: Size) -> Ledger {
 pub proof fn hollow_is_within_supply(ledger: Ledger, hollow: Int) {
   require 0 <= hollow < ledger.hollows.size
   claim 0 <= ledger.hollows[hollow].water <= supply.water
-
-  prove ledger.pores.sum(pore => pore.liquid.amount(:water)) >= 0
-  prove ledger.drops.sum(drop => drop.liquid.amount(:water)) >= 0
-  prove ledger.hollows[hollow].amount(:water) <= ledger.hollows.sum(liquid => liquid.amount(:water))
 }
 
 // Nothing is different, except perhaps at `first` and `second`.
