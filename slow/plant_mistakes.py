@@ -53,6 +53,19 @@ MISTAKES = [
     ("water wicks into the next sponge", PROVE, "seepage",
      "pore, pore + columns,", "pore, pore + columns + 1,"),
     ("water comes back uphill", PROVE, "seepage", "trade(b, a, -rise,", "trade(b, a, rise,"),
+    ("a sponge's weight leaves out its last part", PROVE, "world",
+     "pore_of(sponge, part_count))", "pore_of(sponge, part_count - 1))"),
+    ("half of a sponge's water weighs nothing", PROVE, "sponge",
+     "dry_weight + @water }", "dry_weight + @water / 2 }"),
+    ("suction is a tenth too weak", PROVE, "pore",
+     "@grain.pull * @room() }", "@grain.pull * @room() * 9 / 10 }"),
+    ("a sponge drips another's water", PROVE, "seepage",
+     "ledger.drip(pore_of(sponge,", "ledger.drip(pore_of(0,"),
+    ("a sponge soaks water into another", PROVE, "seepage",
+     "ledger.soak(pore_of(sponge,", "ledger.soak(pore_of(0,"),
+    ("the river rises over its banks", PROVE, "land", "= 52_000", "= 32_000"),
+    ("a full pool keeps half of its excess", PROVE, "rain",
+     "Int(Pool.river), excess)", "Int(Pool.river), excess / 2)"),
 
     ("a shape gives too much space", tests("world"), "sponge", "- 0.3) / 0.62", "- 0.28) / 0.62"),
     ("sponges touch across a gap", tests("contact"), "contact",
@@ -63,6 +76,10 @@ MISTAKES = [
      "nodes[b].at, 0.5)", "nodes[b].at, 0.0)"),
     ("a snagged sponge stretches without limit", tests("controls", "snags"), "sponge",
      "longest_fiber = 88.0", "longest_fiber = 880.0"),
+    ("a sponge's parts can wind into a knot", tests("sponge"), "sponge",
+     "heading(1.2)", "heading(3.1)"),
+    ("hooked sponges aren't parted", tests("contact"), "contact",
+     "sponge.grip != :loose or", "sponge.grip == :loose or"),
     ("crossing ignores height", tests("seepage"), "seepage",
      "height_of(there) - height_of(here)", "0 * (height_of(there) - height_of(here))"),
     ("wicking down a sponge ignores height", tests("seepage"), "seepage",
@@ -94,6 +111,8 @@ MISTAKES = [
      ".min_by(support", ".max_by(support"),
     ("the sponge in the hand is a load", tests("basket"), "basket",
      "hand.is_held_up(world, index)", "hand.is_held_up(world, -1)"),
+    ("a propped sponge is judged by his bent knees", tests("basket"), "basket",
+     "floor.y - world.donkey.crouch", "floor.y"),
     ("his knees wobble at 5 kg", tests("basket"), "donkey", "..59_500", "..49_500"),
 ]
 
