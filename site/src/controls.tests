@@ -154,3 +154,7 @@ test "a wet sponge that snags on a pool's wall isn't drawn out" {
     :arrow(:right),
   ])
 }
+
+test "a wrung sponge that's pressed on the bowl's right rim isn't cut into by it" {
+  expect_to_survive(List.filled(4, Move.fling(2, 9, 6, :wring)))
+}
