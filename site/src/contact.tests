@@ -1,3 +1,4 @@
+import math { pi }
 import random
 import ./helpers { are_tangled, run, stacked, turned, wet }
 import ./vector { heading }
@@ -29,6 +30,20 @@ test "a sponge that falls on the wall between two pools isn't spiked on it" {
   wet(edit world, 0, :red, units: units)
   run(edit world, 2.0)
   expect not encloses(world.sponges[0], xy(wall, land.ground + 8.0))
+}
+
+test "each rim of each pool pushes out an edge that it has poked into" {
+  (pool, side) = (each(land.Pool.red, :yellow, :blue, :bowl), each(-1.0, 1.0))
+  corner = xy(if side < 0.0 { pool.left } else { pool.right }, land.ground)
+
+  // It leans into the pool, with the rim four pixels into the middle of a long side.
+  for quarter_turns in [0.0, 2.0] {
+    angle = (quarter_turns - side / 2.0) * pi / 2.0
+    var sponge = turned(:fine, corner + xy(-side, -1.0).unit() * 29.0, angle)
+    before = sponge.center()
+    meet_ground(edit sponge)
+    expect sponge.center().distance(corner) > before.distance(corner)
+  }
 }
 
 test "two sponges in the same place come apart" {
