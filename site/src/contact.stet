@@ -104,10 +104,10 @@ pub fn meet_ground(edit sponge: Sponge) {
     if land.way_out(node.at) is some(way) { push_out(edit node, way) }
   }
 
-  // The wall between two pools is thin enough to slip in between two nodes.
+  // A pool's rim, or the wall between two, can slip in between two nodes.
   for side in 0..rim.size {
     (a, b) = (rim[side], rim[(side + 1) % rim.size])
-    if sponge.nodes[a].at.x > land.Pool.bowl.right { continue }
+    if min(sponge.nodes[a].at.x, sponge.nodes[b].at.x) > land.Pool.bowl.right { continue }
     if sponge.nodes[a].at.y <= land.ground and sponge.nodes[b].at.y <= land.ground { continue }
     way = land.way_out(sponge.nodes[a].at.toward(sponge.nodes[b].at, 0.5)) else continue
     push_out(edit sponge.nodes[a], way)
