@@ -4,6 +4,7 @@ import ./donkey { crouch_under, home, knees_under }
 import ./helpers { carry, run, stacked, turned, wet }
 import ./opening
 import ./sponge { Sponge }
+import ./words
 
 test "he carries the sponges in his basket and those on top, and no others" {
   var world = opening.world()
@@ -181,4 +182,45 @@ test "as in the fable, he comes back from the river with every sponge, and far h
   expect world.donkey.load_going_in == 9000
   expect world.donkey.load == [5, 6, 7].sum(i => 3000 + world.in_sponge(i).water)
   expect knees_under(world.donkey.load) == :bent
+}
+
+test "on three trips to the river, his load never jumps, and all three sponges come home" {
+  var world = opening.world()
+  for trip in 0..3 {
+    world.donkey.set_out()
+    while world.donkey.errand != :resting {
+      before = world.donkey.load
+      world.tick()
+      expect (world.donkey.load - before).abs() <= 2000
+      if trip == 0 and world.donkey.errand == :coming_home {
+        expect words.remark(world.donkey).join(" ") == "It was only 0.9 kg when I went in!"
+      }
+    }
+
+    expect greatest_jump(edit world) <= 2000 and aboard(world) == [5, 6, 7]
+  }
+}
+
+test "one coarse sponge counts from when he starts to get up until he's home" {
+  var world = World([Sponge(:coarse, xy(home + each(-57.0, 0.0, 57.0), 357.0))])
+  world.donkey.set_out()
+  while world.donkey.errand != :coming_home { world.tick() }
+  while world.donkey.errand == :coming_home {
+    expect words.kilograms(world.donkey.load) != "0.0 kg"
+    expect words.remark(world.donkey).join(" ") != "Well, that didn’t help."
+    world.tick()
+  }
+}
+
+// The top of a tower leans on the outside of the basket, which has two sponges in it.
+fn wedged_outside() -> World {
+  in_basket = [-57.0, 57.0].map(x => Sponge(:fine, xy(home + x, 357.0)))
+  tower = List.filled_by(3, level => stacked(:coarse, level, x: 910.0))
+  World(in_basket + tower + [Sponge(:coarse, xy(930.0, 318.0))])
+}
+
+test "his load is steady when a sponge is wedged against the outside of the basket" {
+  var world = wedged_outside()
+  run(edit world, 5.0)
+  for _ in 0..3 { expect greatest_jump(edit world) == 0 }
 }
