@@ -224,3 +224,63 @@ test "his load is steady when a sponge is wedged against the outside of the bask
   run(edit world, 5.0)
   for _ in 0..3 { expect greatest_jump(edit world) == 0 }
 }
+
+// The sponges whose weight is on his blanket.
+fn counted(world: World) -> List<Int> { aboard(world) }
+
+// The sponges that are at the basket, or are linked to it by touches. It knows nothing of footings.
+fn with_him(world: World) -> Set<Int> {
+  floor = world.donkey.basket()
+  wicker = contact.Bounds { low: floor - xy(124.0, 44.0), high: floor + xy(124.0, 0.0) }
+  var found = Set<Int>()
+  for i, sponge in world.sponges {
+    if contact.bounds_of(sponge).overlaps(wicker) { found.add(i) }
+  }
+
+  for _ in world.sponges {
+    for touch in world.touches {
+      if found.has(touch.sponge) { found.add(touch.other) }
+      if found.has(touch.other) { found.add(touch.sponge) }
+    }
+  }
+
+  found
+}
+
+// He's sent to the river with a heap that may spill, and now and then the hand meddles with it.
+test "whatever happens, his load never flickers, and has nothing that left half a second ago" {
+  set_time_limit(4m)
+  seed = u64(each(0..40))
+  var world = heap(seed), dice = random.new(seed)
+  var last_counted = List.filled(8, -99), last_with_him = List.filled(8, 0)
+  world.donkey.set_out()
+  for tick in 0..1000 {
+    if seed % 2 == 1 and dice.below(40) == 0 { meddle(edit world, edit dice) }
+    world.tick()
+    expect world.donkey.load == counted(world).sum(i => world.sponges[i].weight())
+    for i in with_him(world) { last_with_him[i] = tick }
+    for i in counted(world) {
+      ticks_out = tick - last_counted[i] - 1
+      expect ticks_out == 0 or ticks_out > 30
+      expect tick - last_with_him[i] < 30
+      last_counted[i] = tick
+    }
+
+    if world.hold is not none {
+      expect not counted(world).has(world.chosen)
+      last_counted[world.chosen] = -99
+    }
+  }
+}
+
+fn meddle(edit world: World, edit dice: random.Rng) {
+  if world.hold is not none {
+    hand.let_go(edit world)
+    return
+  }
+
+  hand.choose(edit world, dice.below(8))
+  world.grip = sponge.Grip.all[dice.below(3)]
+  hand.pick_up(edit world, world.sponges[world.chosen].center())
+  hand.carry_to(edit world, world.donkey.basket() + xy(dice.float() - 0.5, -dice.float()) * 300.0)
+}
