@@ -115,6 +115,21 @@ test "the donkey's load follows what's put on him and taken off" {
   expect donkey_carries(tab) == "0.9 kg, and his knees are straight."
 }
 
+test "the page tells of all three sponges in every frame of a trip to the river" {
+  set_time_limit(2m)
+  tab = open_page()
+  tab.click("To the river!")
+  var tenths = 9
+  for _ in 0..130 {
+    wait(100ms)
+    now = donkey_carries(tab).cut(' ').0.replace(".", "").to_int() else panic("no weight")
+    expect tenths - 1 <= now <= tenths + 3
+    tenths = now
+  }
+
+  expect tenths > 30
+}
+
 test "the donkey goes to the river once, however often he's asked, and comes back heavy" {
   set_time_limit(2m)
   tab = open_page()

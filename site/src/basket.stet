@@ -2,6 +2,7 @@
 import ./contact { touching_gap }
 import ./hand
 import ./land
+import ./ride { Place }
 import ./vector { Vector, xy }
 import ./world { World }
 
@@ -60,6 +61,10 @@ fn is_on_wicker(point: Vector, center: Vector) -> Bool {
   })
 }
 
+fn is_over_basket(world: World, index: Int) -> Bool {
+  (world.sponges[index].center().x - world.donkey.x).abs() < half_width
+}
+
 fn supports_of(world: World, index: Int) -> List<Support> {
   (floor, center) = (world.donkey.basket(), world.sponges[index].center())
   var supports = List<Support>()
@@ -72,8 +77,9 @@ fn supports_of(world: World, index: Int) -> List<Support> {
     }
   }
 
-  // Over the basket, a sponge needs no balance, since it can be wedged between others.
-  is_over_basket = (center.x - floor.x).abs() < half_width
+  // Over the basket or against it, a sponge needs no balance, since it can be wedged.
+  can_be_wedged =
+    is_over_basket(world, index) or supports.any(support => support.footing == :basket)
   for touch in world.touches {
     if touch.sponge != index and touch.other != index { continue }
     other = touch.sponge + touch.other - index
@@ -81,7 +87,7 @@ fn supports_of(world: World, index: Int) -> List<Support> {
     there = world.sponges[touch.other].part_center(touch.other_part)
     offset = (here.toward(there, 0.5).x - center.x).abs()
     is_lower = world.sponges[other].center().y > center.y
-    if is_lower and (is_over_basket or offset < longest_overhang) {
+    if is_lower and (can_be_wedged or offset < longest_overhang) {
       supports.push(Support { footing: :sponge(other), offset })
     }
   }
@@ -89,11 +95,17 @@ fn supports_of(world: World, index: Int) -> List<Support> {
   supports
 }
 
-// Of all that a sponge touches, it rests on whatever is most nearly under its middle.
+// Of all that a sponge touches, it rests on whatever is most nearly under its middle. But one
+// that leans on the basket from outside goes by whatever else it stands on. If it counted, his
+// knees would give and set it down there, and then straighten and pick it up again.
 fn footing_of(world: World, index: Int) -> Footing {
   if hand.is_held_up(world, index) { return :elsewhere }
   if world.sponges[index].center().y > world.donkey.basket().y { return :elsewhere }
-  nearest = supports_of(world, index).min_by(support => support.offset.ordered_bits())
+  is_outside = not is_over_basket(world, index)
+  nearest = supports_of(world, index).min_by(support => {
+    (is_outside and support.footing == :basket, support.offset.ordered_bits())
+  })
+
   footing = nearest?.footing else :elsewhere
   if footing is :sponge(lower) and is_propped_in_basket(world, index, lower) { return :basket }
   footing
@@ -105,7 +117,7 @@ fn footing_of(world: World, index: Int) -> Footing {
 fn is_propped_in_basket(world: World, index: Int, prop: Int) -> Bool {
   (floor, sponge) = (world.donkey.basket(), world.sponges[index])
   world.sponges[prop].center().y > floor.y
-    and (sponge.center().x - floor.x).abs() < half_width
+    and is_over_basket(world, index)
     and contact.bounds_of(sponge).high.y > floor.y - world.donkey.crouch
 }
 
@@ -123,4 +135,24 @@ fn aboard(world: World) -> List<Int> {
   found
 }
 
-pub fn load(world: World) -> Int { aboard(world).sum(i => world.sponges[i].weight()) }
+fn places(world: World) -> List<Place> {
+  found = aboard(world)
+  List.filled_by(world.sponges.size, i => {
+    if hand.is_held_up(world, i) { :held_up } else if found.has(i) { :aboard } else { :away }
+  })
+}
+
+// Takes each sponge's ride on by a tick, and weighs those that count.
+pub fn weigh_load(edit world: World) {
+  claim world.donkey.load == world.weight_counted(world.sponges.size)
+  claim world.has_ridden_on_from(old world.rides)
+
+  now = places(world)
+  world.rides = List.filled_by(now.size, i => world.rides[i].next(now[i]))
+  world.donkey.load = 0
+  for i, sponge in world.sponges {
+    invariant world.donkey.load == world.weight_counted(i)
+
+    if world.rides[i].is_counted() { world.donkey.load += sponge.weight() }
+  }
+}

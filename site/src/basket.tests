@@ -77,7 +77,8 @@ test "a sponge that stands on the bank isn't a load when the rim comes up agains
   world.donkey.x = 1300.0
   world.donkey.crouch += 558.0 - world.donkey.basket().y
   expect supports_of(world, 0).any(support => support.footing == :basket)
-  expect load(world) == 0
+  weigh_load(edit world)
+  expect world.donkey.load == 0
 }
 
 // The most that his load changes in any tick of the next two seconds.
@@ -213,20 +214,56 @@ test "one coarse sponge counts from when he starts to get up until he's home" {
 }
 
 // The top of a tower leans on the outside of the basket, which has two sponges in it.
-fn wedged_outside() -> World {
-  in_basket = [-57.0, 57.0].map(x => Sponge(:fine, xy(home + x, 357.0)))
-  tower = List.filled_by(3, level => stacked(:coarse, level, x: 910.0))
-  World(in_basket + tower + [Sponge(:coarse, xy(930.0, 318.0))])
+fn wedged_outside(x: F64) -> World {
+  in_basket = [-57.0, 57.0].map(side => Sponge(:fine, xy(home + side, 357.0)))
+  tower = List.filled_by(3, level => stacked(:coarse, level, x: x))
+  World(in_basket + tower + [Sponge(:coarse, xy(x + 20.0, 318.0))])
 }
 
 test "his load is steady when a sponge is wedged against the outside of the basket" {
-  var world = wedged_outside()
+  var world = wedged_outside(each(904.0, 907.0, 910.0, 913.0))
+
+  // From a wet one, a little water seeps across to his load.
+  (units, seepage) = each((0, 0), (600, 200))
+  wet(edit world, 5, :river, units: units)
   run(edit world, 5.0)
-  for _ in 0..3 { expect greatest_jump(edit world) == 0 }
+  for _ in 0..3 { expect greatest_jump(edit world) <= seepage }
+}
+
+test "the sponge that the hand lifts stops counting at once" {
+  var world = opening.world()
+  run(edit world, 1.0)
+  hand.choose(edit world, 7)
+  hand.pick_up(edit world, world.sponges[7].center())
+  hand.carry_to(edit world, xy(home, 160.0))
+  for _ in 0..120 {
+    world.tick()
+    expect world.donkey.load == 6000
+  }
+}
+
+test "a sponge that slides off his load stops counting within half a second of its last touch" {
+  var world = World(cargo() + [Sponge(:fine, xy(1020.0, 225.0))]), last_touch = 0
+  run(edit world, 1.0)
+  expect world.donkey.load == 9000
+  for tick in 0..180 {
+    // A breeze blows it off to the left.
+    if tick < 20 {
+      for edit node in world.sponges[2].nodes { node.was.x += 0.15 }
+    }
+
+    world.tick()
+    if with_him(world).has(2) { last_touch = tick }
+    if tick >= last_touch + 30 { expect world.donkey.load == 6000 }
+  }
+
+  expect last_touch < 100 and world.sponges[2].center().y > 500.0
 }
 
 // The sponges whose weight is on his blanket.
-fn counted(world: World) -> List<Int> { aboard(world) }
+fn counted(world: World) -> List<Int> {
+  List.filled_by(world.sponges.size, i => i).filter(i => world.rides[i].is_counted())
+}
 
 // The sponges that are at the basket, or are linked to it by touches. It knows nothing of footings.
 fn with_him(world: World) -> Set<Int> {

@@ -8,6 +8,7 @@ import ./land { Pool }
 import ./ledger { Ledger }
 import ./liquid { Liquid, Stuff }
 import ./rain { Splash }
+import ./ride { Place, Ride }
 import ./seepage
 import ./sponge {
   Grip, Sponge, dry_weight, gravity, part_count, part_size, step_seconds, steps_per_tick,
@@ -19,6 +20,9 @@ pub data World {
 
   // A sponge's parts are together in the ledger's pores, in the same order as `sponges`.
   ledger: Ledger,
+
+  // Whether each of `sponges` counts toward the donkey's load.
+  rides: List<Ride>,
   donkey: Donkey = Donkey {},
   touches: List<Touch> = [],
   splashes: List<Splash> = [],
@@ -34,7 +38,8 @@ pub data World {
 
 pub fn World.new(sponges: List<Sponge>) -> World {
   grains = sponges.flat_map(sponge => List.filled(part_count, sponge.grain))
-  World { sponges, ledger: Ledger(grains, land.puddle_count) }
+  rides = List.filled(sponges.size, ride.not_begun)
+  World { sponges, ledger: Ledger(grains, land.puddle_count), rides }
 }
 
 pub fn pore_of(sponge: Int, part: Int) -> Int { sponge * part_count + part }
@@ -66,6 +71,20 @@ pub spec fn World.is_fitted(self, count: Int) -> Bool {
   }
 }
 
+// The whole weight of each that counts, among the first `count` sponges.
+pub spec fn World.weight_counted(self, count: Int) -> Int {
+  range_list(0, count).sum(i => if @rides.get(i) is some(:counted(_)) { dry_weight + @sponges[i].water } else { 0 })
+}
+
+// Each ride has gone on by just one tick, so what's proved of rides holds for every sponge.
+pub spec fn World.has_ridden_on_from(self, before: [Ride]) -> Bool {
+  @rides.size == @sponges.size <= before.size and every i in 0..@sponges.size {
+    any place: Place {
+      @rides[i] == before[i].next(place) and (place == :held_up) == hand.is_held_up(self, i)
+    }
+  }
+}
+
 pub fn World.tick(edit self) {
   require @ledger.pores.size == @sponges.size * part_count
 
@@ -85,6 +104,10 @@ pub fn World.tick(edit self) {
     @sponges[sponge].weight() == dry_weight + @in_sponge(sponge).water
   }
 
+  // The donkey's load is the weight of the sponges whose rides say that they count.
+  claim @donkey.load == @weight_counted(@sponges.size)
+  claim @has_ridden_on_from(old @rides)
+
   // Wherever the water has been taken, no pool stands above the grass, and nor does the river.
   claim every pool: Pool { @surface(pool) > land.ground }
 
@@ -98,7 +121,7 @@ pub fn World.tick(edit self) {
   rain.tick(edit self)
   proof ledger.hollow_is_within_supply(@ledger, Int(Pool.river))
   for i in 0..@sponges.size { @sponges[i].water = @in_sponge(i).water }
-  @donkey.load = basket.load(self)
+  basket.weigh_load(edit self)
   @ticks += 1
 }
 
