@@ -1,4 +1,5 @@
 import test_tabs { BrowserTab, TestColor, wait }
+import ../donkey { Donkey }
 import ../land
 import ../tabs { color_at, donkey_carries, drag, open_page, top_of_basket }
 import ../vector { xy }
@@ -39,4 +40,39 @@ test "when he lies in the river, his tail isn't in the bank or his nose at the p
   tab = three_seconds_after_kneeling(true)
   expect is_scenery(color_at(tab, xy(1660.0, 565.0)))
   expect is_water(color_at(tab, xy(bank_at(703.0) + 5.0, 703.0)))
+}
+
+fn where_he_lies() -> F64 {
+  var donkey = Donkey {}
+  donkey.set_out()
+  while donkey.errand != :kneeling { donkey.step() }
+  donkey.x
+}
+
+// The ground is painted over him, so whatever it hid would show in the water beside it.
+test "loaded or not, he lies with his legs under him, and clear of the bank and the edge" {
+  set_time_limit(4m)
+  (tab, x) = (three_seconds_after_kneeling(each(false, true)), where_he_lies())
+
+  // His tail moves.
+  for _ in 0..3 {
+    for y in 608..738 by 4 {
+      expect is_water(color_at(tab, xy(bank_at(F64(y)) + 3.0, F64(y) - 3.0)))
+    }
+
+    wait(500ms)
+  }
+
+  // His body reaches from 75 behind the basket's middle to 127 in front of it.
+  for y in [708.0, 718.0, 728.0, 736.0] {
+    for beyond in [0.0, 10.0, 20.0] {
+      expect is_water(color_at(tab, xy(x + 139.0 + beyond, y)))
+      behind = xy(x - 81.0 - beyond, y)
+      if y < land.ground_at(behind.x) - 3.0 { expect is_water(color_at(tab, behind)) }
+    }
+  }
+
+  for y in 520..580 by 6 {
+    expect is_scenery(color_at(tab, xy(land.scene_width - 40.0, F64(y))))
+  }
 }
