@@ -185,6 +185,13 @@ test "as in the fable, he comes back from the river with every sponge, and far h
   expect knees_under(world.donkey.load) == :bent
 }
 
+test "in the river, the floor of his basket dips to 42 pixels under the water" {
+  var world = World([stacked(:fine, 0)])
+  world.donkey.set_out()
+  while world.donkey.errand != :coming_home { world.tick() }
+  expect (world.donkey.basket().y - world.surface(:river)).is_near(42.0, 1.0)
+}
+
 test "on three trips to the river, his load never jumps, and all three sponges come home" {
   var world = opening.world()
   for trip in 0..3 {

@@ -4,7 +4,7 @@ import ./sponge { step_seconds, units_per_kilogram }
 import ./vector { Vector, approach, blend, xy }
 
 pub const home = 1085.0
-const ford = 1432.0
+const ford = 1405.0
 const walking_speed = 105.0
 const kneeling_seconds = 5.0
 
@@ -34,6 +34,9 @@ pub data Donkey {
   // How many pixels his knees have given.
   crouch: F64 = 0.0,
   crouch_speed: F64 = 0.0,
+
+  // This is 0 when he's on his hooves, and 1 when he lies with his legs folded under him.
+  fold: F64 = 0.0,
 }
 
 pub type Knees = straight | springy | bent | wobbling
@@ -89,6 +92,11 @@ pub fn Donkey.step(edit self) {
 
   @crouch_speed += ((goal - @crouch) * spring - @crouch_speed * 8.0) * step_seconds
   @crouch += @crouch_speed * step_seconds
+  @fold = if @errand == :kneeling {
+    approach(@fold, 1.0, 0.9 * step_seconds)
+  } else {
+    approach(@fold, 0.0, 3.0 * step_seconds)
+  }
 }
 
 fn Donkey.face(edit self, direction: F64) {

@@ -41,9 +41,9 @@ pub fn Pool.outline(self) -> List<Vector> {
   if self == :river {
     return [
       xy(@left, ground),
-      xy(@left + 40.0, ground + 16.0),
-      xy(@left + 165.0, river_bed - 14.0),
-      xy(@left + 205.0, river_bed),
+      xy(@left + 16.0, ground + 7.0),
+      xy(@left + 130.0, river_bed - 5.0),
+      xy(@left + 142.0, river_bed),
       xy(@right + 100.0, river_bed),
     ]
   }

@@ -27,7 +27,7 @@ pub fn paint(pen: Pen, donkey: Donkey, seconds: F64) {
   pen.translate(basket.x, basket.y)
   pen.scale(max(donkey.facing.abs(), 0.12).copysign(donkey.facing), 1)
   paint_legs(pen, donkey, tilt, seconds, is_near: false)
-  paint_tail(pen, body + xy(-94.0, -12.0).turned(heading(tilt)), seconds)
+  paint_tail(pen, body + xy(-94.0, -12.0).turned(heading(tilt)), donkey.fold, seconds)
   paint_neck_and_head(pen, donkey, strain, tilt, seconds)
   shape(pen, coat, body, 101.0, 48.0, tilt)
   oval(pen, pale, body + xy(2.0, 31.0).turned(heading(tilt)), 58.0, 15.0, angle: tilt)
@@ -53,8 +53,28 @@ fn paint_legs(pen: Pen, donkey: Donkey, tilt: F64, seconds: F64, is_near: Bool =
     hoof = stride(donkey, forward - setback, if is_fore == is_near { 0.0 } else { pi })
     hip = body + xy((forward - setback - body.x) * 0.92, 16.0).turned(heading(tilt))
     knee = knee_between(hip, hoof - xy(0.0, 4.0), is_fore)
-    paint_leg(pen, color, hip, knee + xy(tremble * (seconds * 34.0 + forward).sin(), 0.0), hoof)
+    standing = Leg { knee: knee + xy(tremble * (seconds * 34.0 + forward).sin(), 0.0), hoof }
+    paint_leg(pen, color, hip, standing.toward(folded(hip, hoof.y, is_fore), donkey.fold))
   }
+}
+
+// `turn` is the hoof's angle, which is 0 when it's flat on the ground.
+data Leg { knee: Vector, hoof: Vector, turn: F64 = 0.0 }
+
+fn Leg.toward(self, other: Leg, part: F64) -> Leg {
+  Leg {
+    knee: @knee.toward(other.knee, part),
+    hoof: @hoof.toward(other.hoof, part),
+    turn: blend(@turn, other.turn, part),
+  }
+}
+
+// He lies on his front knees and his hocks, with his hooves tucked toward each other under his
+// belly. `bed` is the y of the ground.
+fn folded(hip: Vector, bed: F64, is_fore: Bool) -> Leg {
+  (reach, inward) = if is_fore { (32.0, -1.0) } else { (-11.0, 1.0) }
+  knee = xy(hip.x + reach, bed - 14.0)
+  Leg { knee, hoof: xy(knee.x + 58.0 * inward, bed - 13.0), turn: -1.4 * inward }
 }
 
 // Where a hoof is in its swing, when it would stand at `forward`.
@@ -71,28 +91,31 @@ fn knee_between(hip: Vector, hoof: Vector, is_fore: Bool) -> Vector {
   hip.toward(hoof, 0.5) + (hoof - hip).unit().across() * (if is_fore { -bend } else { bend })
 }
 
-fn paint_leg(pen: Pen, color: Str, hip: Vector, knee: Vector, hoof: Vector) {
-  ankle = hoof - xy(0.0, 11.0)
+fn paint_leg(pen: Pen, color: Str, hip: Vector, leg: Leg) {
+  (knee, hoof, turn) = (leg.knee, leg.hoof, heading(leg.turn))
+  ankle = hoof - xy(0.0, 11.0).turned(turn)
   line(pen, ink, 22.0 + 2.0 * outline, [hip.toward(knee, 0.4), knee])
   line(pen, ink, 15.0 + 2.0 * outline, [knee, ankle])
   line(pen, color, 15.0, [knee, ankle])
   line(pen, color, 22.0, [hip, knee])
   oval(pen, "rgb(241 233 221 / 0.55)", knee, 7.0, 7.0)
-  trace_rounded(pen, hoof_shape.map(point => hoof + point))
+  trace_rounded(pen, hoof_shape.map(point => hoof + point.turned(turn)))
   fill(pen, ink)
 }
 
-fn paint_tail(pen: Pen, root: Vector, seconds: F64) {
+// It floats up as he lies down.
+fn paint_tail(pen: Pen, root: Vector, fold: F64, seconds: F64) {
   swish = (seconds * 1.7).sin()
   points = [
     root,
-    root + xy(-15.0, 12.0),
-    root + xy(-20.0 + 4.0 * swish, 36.0),
-    root + xy(-20.0 + 9.0 * swish, 54.0),
+    root + xy(-15.0, 12.0).toward(xy(-13.0, 4.0), fold),
+    root + xy(-20.0 + 4.0 * swish, 36.0).toward(xy(-25.0, swish), fold),
+    root + xy(-20.0 + 9.0 * swish, 54.0).toward(xy(-33.0, -7.0 + 2.0 * swish), fold),
   ]
+  angle = 2.0 * fold - 0.3 * swish * (1.0 - 0.6 * fold)
   line(pen, ink, 6.0 + 2.0 * outline, points)
   line(pen, coat, 6.0, points)
-  shape(pen, mane, points[3] + xy(2.0 * swish, 8.0), 8.0, 16.0, -0.3 * swish)
+  shape(pen, mane, points[3] + xy(0.0, 8.0).turned(heading(angle)), 8.0, 16.0, angle)
 }
 
 // His head and ears sink with the load, but he keeps his nose out of the river and the bank.
@@ -100,7 +123,8 @@ fn paint_neck_and_head(pen: Pen, donkey: Donkey, strain: F64, tilt: F64, seconds
   lift = max((donkey.basket().y - 550.0) / 70.0, -3.0 * tilt).clamp(0.0, 1.0)
   droop = strain * (1.0 - lift)
   root = body + xy(72.0, -8.0).turned(heading(tilt))
-  poll = xy(166.0, -34.0 + 26.0 * droop - 40.0 * lift + 1.5 * (seconds * 1.3).sin())
+  poll =
+    xy(166.0 - 10.0 * donkey.fold, -34.0 + 26.0 * droop - 40.0 * lift + 1.5 * (seconds * 1.3).sin())
   crest = (poll - root).unit().across() * -24.0
   line(pen, mane, 22.0, [root + crest, poll + crest])
   line(pen, ink, 50.0 + 2.0 * outline, [root, poll])
