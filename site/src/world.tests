@@ -1,4 +1,4 @@
-import ./helpers { expect_pores_to_fit, stacked, wet }
+import ./helpers { carry, expect_pores_to_fit, grip_for, run, stacked, wet }
 import ./opening
 import ./pore { Grain }
 
@@ -35,4 +35,29 @@ test "before the first tick, each part has its sponge's grain and the space of i
   expect world.ledger.pores.size == 8 * 15
   for i, pore in world.ledger.pores { expect pore.grain == world.sponges[i / 15].grain }
   expect_pores_to_fit(world)
+}
+
+fn height(sponge: Sponge) -> F64 {
+  land.ground - contact.bounds_of(sponge).low.y - contact.touching_gap
+}
+
+// How wide it is across its two lowest corners, and across the other two.
+fn foot_and_top(sponge: Sponge) -> (F64, F64) {
+  at = [0, 5, 18, 23].map(node => sponge.nodes[node].at).sorted_by(at => at.y.ordered_bits())
+  (at[2].distance(at[3]), at[0].distance(at[1]))
+}
+
+test "a full sponge lies a tenth lower than a dry one, and stands up again once it's wrung out" {
+  var world = World([stacked(:medium, 0), stacked(:medium, 0, x: 1120.0)])
+  wet(edit world, 0, :blue)
+  run(edit world, 3.0)
+  expect (height(world.sponges[0]) / height(world.sponges[1])).is_near(0.9, 0.015)
+  expect foot_and_top(world.sponges[0]).0 > 1.07 * foot_and_top(world.sponges[1]).0
+
+  carry(edit world, 0, xy(Pool.bowl.middle(), 450.0))
+  grip_for(edit world, :wring, 3.0)
+  carry(edit world, 0, xy(975.0, 540.0))
+  hand.let_go(edit world)
+  run(edit world, 3.0)
+  expect (height(world.sponges[0]) / height(world.sponges[1])).is_near(1.0, 0.03)
 }
