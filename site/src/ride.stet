@@ -38,11 +38,10 @@ spec fn after(places: [Place], ticks: Int) -> Ride {
 proof fn timers_follow_places(places: [Place], now: Int) {
   require 0 <= now <= places.size
   claim match after(places, now) {
-    :counted(ticks) =>
-      0 <= ticks < patience
-        and ticks < now
-        and places[now - 1 - ticks] == :aboard
-        and every tick in now - ticks..now { places[tick] == :away }
+    :counted(ticks) => 0 <= ticks < patience
+      and ticks < now
+      and places[now - 1 - ticks] == :aboard
+      and every tick in now - ticks..now { places[tick] == :away }
     :left_out(ticks) => 0 <= ticks <= half_second
   }
 

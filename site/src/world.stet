@@ -73,7 +73,8 @@ pub spec fn World.is_fitted(self, count: Int) -> Bool {
 
 // The whole weight of each that counts, among the first `count` sponges.
 pub spec fn World.weight_counted(self, count: Int) -> Int {
-  range_list(0, count).sum(i => if @rides.get(i) is some(:counted(_)) { dry_weight + @sponges[i].water } else { 0 })
+  range_list(0, count)
+    .sum(i => if @rides.get(i) is some(:counted(_)) { dry_weight + @sponges[i].water } else { 0 })
 }
 
 // Each ride has gone on by just one tick, so what's proved of rides holds for every sponge.

@@ -1,4 +1,5 @@
-import ./helpers { carry, expect_pores_to_fit, grip_for, run, stacked, wet }
+import math { pi }
+import ./helpers { carry, expect_pores_to_fit, grip_for, run, stacked, turned, wet }
 import ./opening
 import ./pore { Grain }
 
@@ -60,4 +61,39 @@ test "a full sponge lies a tenth lower than a dry one, and stands up again once 
   hand.let_go(edit world)
   run(edit world, 3.0)
   expect (height(world.sponges[0]) / height(world.sponges[1])).is_near(1.0, 0.03)
+}
+
+// A sponge that has lain alone on the grass for three seconds.
+fn lying(grain: Grain, quarter_turns: Int, units: Int) -> World {
+  half_height = if quarter_turns % 2 == 0 { 33.0 } else { 55.0 }
+  var world =
+    World([turned(grain, xy(830.0, land.ground - half_height), F64(quarter_turns) * pi / 2.0)])
+  wet(edit world, 0, :blue, units: units)
+  run(edit world, 3.0)
+  world
+}
+
+test "whichever way up a sponge lies, the wetter it is the more it slumps, and it keeps its room" {
+  set_time_limit(2m)
+  (grain, quarter_turns) = (each(Grain.all), each(0..4))
+  worlds = [0, 250, 500, 1000].map(units => lying(grain, quarter_turns, units))
+  sponges = worlds.map(world => world.sponges[0])
+  for i in 1..4 {
+    (foot, top) = foot_and_top(sponges[i])
+    expect height(sponges[i]) < height(sponges[i - 1]) - 1.0
+    expect foot > foot_and_top(sponges[i - 1]).0 + 1.0 and foot > top + 1.0
+    expect sponges[i].center().x.is_near(830.0, 2.0)
+    expect worlds[i].ledger.pores.sum(pore => pore.space) >= 13_500
+    expect_pores_to_fit(worlds[i])
+  }
+
+  expect (height(sponges[3]) / height(sponges[0])).is_near(0.9, 0.025)
+}
+
+test "a sponge on a slumped one rests on its outline" {
+  var world = World([stacked(:fine, 0), stacked(:coarse, 1)])
+  wet(edit world, 0, :blue)
+  run(edit world, 3.0)
+  underside = land.ground - contact.bounds_of(world.sponges[1]).high.y + contact.touching_gap
+  expect underside < 61.0 and underside.is_near(height(world.sponges[0]), 1.5)
 }
