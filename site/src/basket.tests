@@ -161,7 +161,12 @@ test "he carries the sponges that would fall without him, and none that would st
   for i in 0..8 {
     fall = without_him.sponges[i].center().y - with_him.sponges[i].center().y
     if fall > 30.0 { expect aboard(world).has(i) }
-    if fall < 4.0 { expect not aboard(world).has(i) }
+
+    // One that's just sliding off falls as far with him as without, so it's judged once it's clear.
+    is_sliding_off = with_him.sponges[i].center().y - world.sponges[i].center().y > 30.0
+    if fall < 4.0 {
+      expect not aboard(if is_sliding_off { with_him } else { world }).has(i)
+    }
   }
 }
 

@@ -55,11 +55,14 @@ pub data Sponge {
   grain: Grain,
   nodes: List<Node>,
 
-  // The shape that it's trying to take, which follows `squash` and `twist`.
+  // The shape that it's trying to take, which follows `squash`, `twist` and `slump`.
   rest: List<Vector>,
   squash: F64 = 0.0,
   twist: F64 = 0.0,
   grip: Grip = :loose,
+
+  // How far it has slumped toward its last column and toward its last row, each from -1 to 1.
+  slump: Vector = Vector {},
 
   // How far the next drip has swollen at each corner, from 0 to 1.
   beads: [F64; 4] = [0.0; 4],
@@ -69,12 +72,12 @@ pub data Sponge {
 }
 
 pub fn Sponge.new(grain: Grain, center: Vector) -> Sponge {
-  rest = rest_shape(0.0, 0.0)
+  rest = rest_shape(0.0, 0.0, Vector {})
   Sponge { grain, nodes: rest.map(spot => Node { at: center + spot, was: center + spot }), rest }
 }
 
 // A squeeze flattens a sponge, and a wring twists it into a rope. Both pinch the middle most.
-fn rest_shape(squash: F64, twist: F64) -> List<Vector> {
+fn rest_shape(squash: F64, twist: F64, slump: Vector) -> List<Vector> {
   List.filled_by(node_count, node => {
     across = F64(node % (columns + 1)) / F64(columns)
     down = F64(node / (columns + 1)) / F64(rows)
@@ -82,9 +85,21 @@ fn rest_shape(squash: F64, twist: F64) -> List<Vector> {
     squeezed = 1.0 - squash * (0.38 + 0.17 * waist)
     wrung = 1.0 - twist * (0.56 + 0.14 * waist)
     width = F64(columns) * (1.0 - 0.07 * max(squash, twist))
-    xy((across - 0.5) * width, (down - 0.5) * F64(rows) * min(squeezed, wrung)) * part_size
+    (x, y) = (2.0 * across - 1.0, 2.0 * down - 1.0)
+    xy(
+      sunk(x, slump.x) * spread(y, slump.y) * width,
+      sunk(y, slump.y) * spread(x, slump.x) * F64(rows) * min(squeezed, wrung),
+    ) * part_size / 2.0
   })
 }
+
+// A slump makes each layer thinner and wider, and most of all at the foot, so a part keeps nearly
+// all of its area. `layer` runs from -1 to 1 through the sponge, and is 1 where `slump` points.
+fn sunk(layer: F64, slump: F64) -> F64 {
+  layer * (1.0 - 0.09 * slump.abs()) + 0.0225 * slump * (1.0 - layer * layer)
+}
+
+fn spread(layer: F64, slump: F64) -> F64 { 1.0 + 0.055 * (slump.abs() + slump * layer) }
 
 // The nodes at a part's corners, clockwise from the top left.
 pub fn nodes_of(part: Int) -> (Int, Int, Int, Int) {
@@ -141,7 +156,25 @@ pub fn Sponge.yield_to(edit self, grip: Grip) {
   recovery = tick_seconds / blend(0.08, 0.9, @wetness())
   @squash = pressed(@squash, grip == :squeeze, 0.7, recovery)
   @twist = pressed(@twist, grip == :wring, 1.0, recovery)
-  @rest = rest_shape(@squash, @twist)
+  @rest = rest_shape(@squash, @twist, @slump)
+}
+
+// Slumps for one tick toward whichever side is lowest, or stands up again. `burden` is the share of
+// its weight that it bears itself. It's down all the way at nine tenths full, since it drips.
+pub fn Sponge.settle(edit self, burden: F64) {
+  axis = @axis()
+  down = xy(axis.y, axis.x)
+  depth = burden * min(1.0, @wetness() / 0.9) * (1.0 - max(@squash, @twist))
+  goal = xy(down.x * down.x.abs(), down.y * down.y.abs()) * depth
+  if goal.distance(@slump) < 0.001 { return }
+  @slump += (goal - @slump).limited_to(tick_seconds)
+  before = replace(edit @rest, rest_shape(@squash, @twist, @slump))
+
+  // The nodes creep along with the shape. Its springs alone are too limp to slide its foot.
+  for i, edit node in @nodes {
+    creep = (@rest[i] - before[i]).turned(axis)
+    node = Node { at: node.at + creep, was: node.was + creep }
+  }
 }
 
 // It's been let go, and is still filling out again.

@@ -113,6 +113,8 @@ pub fn World.tick(edit self) {
   claim every pool: Pool { @surface(pool) > land.ground }
 
   for i in 0..@sponges.size {
+    burden = @burden(i)
+    @sponges[i].settle(burden)
     @sponges[i].yield_to(if i == @chosen { @grip } else { :loose })
   }
 
@@ -124,6 +126,15 @@ pub fn World.tick(edit self) {
   for i in 0..@sponges.size { @sponges[i].water = @in_sponge(i).water }
   basket.weigh_load(edit self)
   @ticks += 1
+}
+
+// The share of a sponge's weight that presses on its own foot. The hand, a peg or a pool takes it
+// off.
+fn World.burden(self, index: Int) -> F64 {
+  if hand.is_held_up(self, index) { return 0.0 }
+  center = @sponges[index].center()
+  pool = land.pool_at(center.x) else return 1.0
+  ((@surface(pool) - center.y) / part_size).clamp(0.0, 1.0)
 }
 
 // The water holds up each node that's in it, and slows it. A sponge floats until it's nearly full.

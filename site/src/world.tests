@@ -90,6 +90,17 @@ test "whichever way up a sponge lies, the wetter it is the more it slumps, and i
   expect (height(sponges[3]) / height(sponges[0])).is_near(0.9, 0.025)
 }
 
+test "two full sponges slump side by side in the basket, and keep their room under a third" {
+  spots = [xy(-57.0, 357.0), xy(57.0, 357.0), xy(0.0, 291.0)]
+  var world = World(spots.map(spot => Sponge(:fine, spot + xy(donkey.home, 0.0))))
+  for i in 0..3 { wet(edit world, i, :river) }
+  run(edit world, 5.0)
+  for i in 0..3 {
+    expect world.sponges[i].water >= 13_500 and world.rides[i].is_counted()
+    expect world.sponges[i].nodes[20].at.y - world.sponges[i].nodes[2].at.y < 62.0
+  }
+}
+
 test "a sponge on a slumped one rests on its outline" {
   var world = World([stacked(:fine, 0), stacked(:coarse, 1)])
   wet(edit world, 0, :blue)
