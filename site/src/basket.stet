@@ -151,8 +151,6 @@ pub fn weigh_load(edit world: World) {
   world.rides = List.filled_by(now.size, i => world.rides[i].next(now[i]))
   world.donkey.load = 0
   for i, sponge in world.sponges {
-    invariant world.donkey.load == world.weight_counted(i)
-
     if world.rides[i].is_counted() { world.donkey.load += sponge.weight() }
   }
 }

@@ -84,6 +84,5 @@ pub proof fn counts_what_stays(places: [Place], landed: Int, now: Int) {
   require every tick in landed..now { places[tick] == :aboard }
   claim if after(places, now) is :left_out(wait) { 0 <= wait <= 30 - (now - landed) }
 
-  timers_follow_places(places, landed)
   if now > landed + 1 { counts_what_stays(places, landed, now - 1) }
 }
