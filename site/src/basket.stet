@@ -77,7 +77,8 @@ fn supports_of(world: World, index: Int) -> List<Support> {
     }
   }
 
-  // Over the basket or against it, a sponge needs no balance, since it can be wedged.
+  // Over the basket or against it, a sponge needs no balance, since it can be wedged. If the rim
+  // alone were taken to hold one up, his knees would keep setting it down and picking it up again.
   can_be_wedged =
     is_over_basket(world, index) or supports.any(support => support.footing == :basket)
   for touch in world.touches {
@@ -95,17 +96,11 @@ fn supports_of(world: World, index: Int) -> List<Support> {
   supports
 }
 
-// Of all that a sponge touches, it rests on whatever is most nearly under its middle. But one
-// that leans on the basket from outside goes by whatever else it stands on. If it counted, his
-// knees would give and set it down there, and then straighten and pick it up again.
+// Of all that a sponge touches, it rests on whatever is most nearly under its middle.
 fn footing_of(world: World, index: Int) -> Footing {
   if hand.is_held_up(world, index) { return :elsewhere }
   if world.sponges[index].center().y > world.donkey.basket().y { return :elsewhere }
-  is_outside = not is_over_basket(world, index)
-  nearest = supports_of(world, index).min_by(support => {
-    (is_outside and support.footing == :basket, support.offset.ordered_bits())
-  })
-
+  nearest = supports_of(world, index).min_by(support => support.offset.ordered_bits())
   footing = nearest?.footing else :elsewhere
   if footing is :sponge(lower) and is_propped_in_basket(world, index, lower) { return :basket }
   footing
