@@ -22,7 +22,7 @@ MISTAKES = [
     ("the table leaves out falling water", tests("app", "in the air"), "census",
      '"Falling", ledger.in_drops()', '"Falling", Liquid {}'),
     ("letting go of W doesn't end the wring", tests("app", "S and W"), "keys",
-     "play.end_grip(:wring)", "play.end_grip(:squeeze)"),
+     "(event)] = :wring", "(event)] = :squeeze"),
     ("the gauge shows half of the water", tests("app", "gauge"), "toolbar",
      "@held.water * 100 /", "@held.water * 50 /"),
     ("an opening sponge ignores drops", tests("rain"), "rain",
@@ -102,7 +102,7 @@ MISTAKES = [
     ("a sponge balances on what's beside it", tests("basket"), "basket",
      "longest_overhang = 30.0", "longest_overhang = 90.0"),
     ("a sponge can't be wedged between others", tests("basket"), "basket",
-     "(is_over_basket or offset <", "(is_over_basket and offset <"),
+     "(can_be_wedged or offset <", "(can_be_wedged and offset <"),
     ("a sponge can't hang from the rim", tests("basket"), "basket",
      "[0.5, touching_gap]", "[touching_gap]"),
     ("the ground holds nothing up", tests("basket"), "basket",
@@ -114,6 +114,21 @@ MISTAKES = [
     ("a propped sponge is judged by his bent knees", tests("basket"), "basket",
      "floor.y - world.donkey.crouch", "floor.y"),
     ("his knees wobble at 5 kg", tests("basket"), "donkey", "..59_500", "..49_500"),
+
+    ("a tossed sponge drops out of his load", PROVE, "ride", "patience = 24", "patience = 4"),
+    ("a sponge that dropped out counts again too soon", PROVE, "ride",
+     ":left_out(half_second)", ":left_out(half_second - 1)"),
+    ("the load is weighed twice in a tick", PROVE, "world",
+     "  basket.weigh_load(edit self)", "  basket.weigh_load(edit self)\n  basket.weigh_load(edit self)"),
+    ("a sponge that leans on the rim works his knees", tests("basket", "wedged"), "basket",
+     "support.footing == :basket)", "support.footing == :sponge(-1))"),
+    ("he lies with his legs splayed", tests("paint/animal"), "paint/animal",
+     "is_fore), donkey.fold)", "is_fore), 0.0)"),
+    ("a sponge that's upside down spreads at its top", tests("world"), "sponge",
+     "down.y * down.y.abs()", "down.y * down.y"),
+    ("a slumped sponge's foot sticks to the grass", tests("world"), "sponge",
+     "before[i]).turned(axis)", "before[i]).turned(axis) * 0.0"),
+    ("every key goes by its place", tests("keys"), "keys", "byte < 128", "byte < 1"),
 ]
 
 
