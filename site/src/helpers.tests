@@ -1,6 +1,7 @@
 import ./contact
 import ./hand
 import ./land { Pool }
+import ./liquid
 import ./pore { Grain }
 import ./sponge { Grip, Node, Sponge, part_count, rim, ticks_per_second }
 import ./vector { Vector, heading, xy }
@@ -85,8 +86,20 @@ pub fn run(edit world: World, seconds: F64) {
 // Puts `units` from a pool into each part of a sponge.
 pub fn wet(edit world: World, sponge: Int, pool: Pool, units: Int = 1000) {
   for part in 0..part_count { world.ledger.soak(pore_of(sponge, part), Int(pool), units) }
-  world.sponges[sponge].water = world.in_sponge(sponge).water
+  world.take_stock(sponge)
 }
+
+// Melts salt from the last sack into each part of a sponge, up to `percent` of its water's weight.
+pub fn salt(edit world: World, sponge: Int, percent: Int) {
+  for pore in pore_of(sponge, 0)..pore_of(sponge, part_count) {
+    units = world.ledger.pores[pore].liquid.water * liquid.salt_per_weight * percent / 100
+    world.ledger.melt_into_pore(1, pore, units)
+  }
+
+  world.take_stock(sponge)
+}
+
+pub fn grams(units_of_salt: Int) -> F64 { F64(units_of_salt) / F64(liquid.salt_per_gram) }
 
 // Picks a sponge up by its middle, and holds it at `point` for a second and a half.
 pub fn carry(edit world: World, sponge: Int, point: Vector) {

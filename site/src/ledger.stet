@@ -1,11 +1,14 @@
-// All the water in the scene. Other files can read it, but can move it only through the methods
-// here, each of which has to prove that nothing appears or vanishes.
-import ./liquid { Liquid, Stuff, is_poured }
+// All the water and salt in the scene. Other files can read it, but can move it only through the
+// methods here, each of which has to prove that nothing appears or vanishes.
+import ./liquid { Liquid, Stuff, is_poured, salt_per_gram }
 import ./pore { Grain, Pore, Rise, Space, flow }
 import ./vector { Vector }
 
+pub const full_sack = 2000 * salt_per_gram
+
 pub const supply = Liquid {
   water: 2_100_000,
+  salt: 2 * full_sack,
   red: 200_000_000,
   yellow: 200_000_000,
   blue: 200_000_000,
@@ -24,15 +27,20 @@ pub type Ledger {
   // The pools in the order of `land.Pool`, and then the puddles.
   pub readonly hollows: List<Liquid>,
   pub readonly drops: List<Drop>,
+
+  // The salt that's still in each sack.
+  pub readonly sacks: List<Int>,
 }
+  claim every salt in @sacks { 0 <= salt <= full_sack }
   claim every stuff: Stuff {
     @pores.sum(pore => pore.liquid.amount(stuff))
         + @hollows.sum(liquid => liquid.amount(stuff))
         + @drops.sum(drop => drop.liquid.amount(stuff))
+        + (if stuff == :salt { @sacks.sum() } else { 0 })
       == supply.amount(stuff)
   }
 
-// The sponges, the bowl and the meadow all start dry.
+// The sponges, the bowl and the meadow all start dry, and all the salt is in the sacks.
 pub fn Ledger.new(grains: [Grain], puddle_count: Size) -> Ledger {
   var hollows: List<Liquid> = [
     Liquid { water: 200_000, red: 200_000_000 },
@@ -43,7 +51,8 @@ pub fn Ledger.new(grains: [Grain], puddle_count: Size) -> Ledger {
   ]
 
   hollows.grow_by(puddle_count, Liquid {})
-  Ledger { pores: grains.map(grain => Pore(grain)), hollows, drops: [] }
+  pores = grains.map(grain => Pore(grain))
+  Ledger { pores, hollows, drops: [], sacks: [full_sack, full_sack] }
 }
 
 pub proof fn hollow_is_within_supply(ledger: Ledger, hollow: Int) {
@@ -208,10 +217,40 @@ pub fn Ledger.land_drop(edit self, drop: Int, hollow: Int) {
   @hollows[hollow] = @hollows[hollow].plus(landed.liquid)
 }
 
+// `units` have melted from a sack into water that was `fresh` and is now `salted`. That's as much
+// as was `asked` for, unless the sack ran out or the salt came to a quarter of the water's weight.
+spec fn is_melted(units: Int, asked: Int, sack: Int, fresh: Liquid, salted: Liquid) -> Bool {
+  units == asked.clamp(0, min(sack, fresh.water * liquid.salt_per_weight / 4 - fresh.salt))
+    and every stuff: Stuff {
+      salted.amount(stuff) == fresh.amount(stuff) + (if stuff == :salt { units } else { 0 })
+    }
+}
+
+// Melts up to `units` from a sack into a pool or a puddle, and returns how much did.
+pub fn Ledger.melt_into_hollow(edit self, sack: Int, hollow: Int, units: Int) -> ignorable Int {
+  claim is_melted(result, units, old @sacks[sack], old @hollows[hollow], @hollows[hollow])
+  claim @sacks[sack] == old @sacks[sack] - result and is_same_except(@sacks, old @sacks, sack, sack)
+  claim is_same_except(@hollows, old @hollows, hollow, hollow)
+  claim identical(@pores, old @pores) and identical(@drops, old @drops)
+
+  @hollows[hollow].dissolve(edit @sacks[sack], units)
+}
+
+// Melts up to `units` from a sack into the water in a part, and returns how much did.
+pub fn Ledger.melt_into_pore(edit self, sack: Int, pore: Int, units: Int) -> ignorable Int {
+  claim is_melted(result, units, old @sacks[sack], old @pores[pore].liquid, @pores[pore].liquid)
+  claim @sacks[sack] == old @sacks[sack] - result and is_same_except(@sacks, old @sacks, sack, sack)
+  claim is_same_except(@pores, old @pores, pore, pore) and has_same_spaces(@pores, old @pores)
+  claim identical(@hollows, old @hollows) and identical(@drops, old @drops)
+
+  @pores[pore].dissolve(edit @sacks[sack], units)
+}
+
 // All that's in `items`, where `liquid_of` says what each one holds.
 fn gather<T>(items: [T], liquid_of: fn(T) -> Liquid) -> Liquid {
   Liquid {
     water: items.sum(item => liquid_of(item).water),
+    salt: items.sum(item => liquid_of(item).salt),
     red: items.sum(item => liquid_of(item).red),
     yellow: items.sum(item => liquid_of(item).yellow),
     blue: items.sum(item => liquid_of(item).blue),
@@ -235,5 +274,6 @@ pub fn Ledger.total(self) -> Liquid {
   // The other claims all read a liquid through `amount`, so this one doesn't.
   claim result == supply
 
-  @in_pores(0, @pores.size).plus(@in_hollows(0, @hollows.size)).plus(@in_drops())
+  wet = @in_pores(0, @pores.size).plus(@in_hollows(0, @hollows.size)).plus(@in_drops())
+  Liquid { ..wet, salt: wet.salt + @sacks.sum() }
 }

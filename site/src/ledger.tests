@@ -39,3 +39,14 @@ test "trading comes to rest with most of the water in the finer part" {
   // Their suctions balance when the fine one has five sixths.
   expect ledger.pores.map(pore => pore.liquid.red) == [167_000, 833_000]
 }
+
+test "water takes a quarter of its weight in salt and no more, and a sack gives only what it has" {
+  var ledger = Ledger([:coarse], 0)
+  expect ledger.melt_into_pore(0, 0, full_sack) == 0
+
+  ledger.soak(0, red_pool, 1000)
+  expect ledger.melt_into_pore(0, 0, 10 * salt_per_gram) == 10 * salt_per_gram
+  expect ledger.melt_into_pore(0, 0, full_sack) == 15 * salt_per_gram
+  expect ledger.melt_into_hollow(0, blue_pool, full_sack) == 1975 * salt_per_gram
+  expect ledger.sacks == [0, full_sack] and ledger.total() == supply
+}

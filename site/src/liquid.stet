@@ -1,20 +1,30 @@
-// Water and the dyes in it, counted in whole units.
+// Water, and the salt and dyes in it, counted in whole units.
 
-pub type Stuff = water | red | yellow | blue
+pub type Stuff = water | salt | red | yellow | blue
 
 // The most of one dye that a unit of water carries. Water often moves a single unit at a time, and
 // dye has to be counted this much more finely for that unit to keep its color.
 pub const full_strength = 1000
 
-// Dye takes up no room. Where there's no water, there's no dye.
-pub data Liquid { water: Int = 0, red: Int = 0, yellow: Int = 0, blue: Int = 0 }
-  where 0 <= red <= water * full_strength
+// This many units of salt weigh as much as one of water. So salt is counted as finely as dye, and
+// at full strength it's a quarter of its water's weight.
+pub const salt_per_weight = 4 * full_strength
+
+// A unit of water weighs a tenth of a gram.
+pub const water_per_gram = 10
+pub const salt_per_gram = salt_per_weight * water_per_gram
+
+// Salt and dye take up no room. Where there's no water, there's none of either.
+pub data Liquid { water: Int = 0, salt: Int = 0, red: Int = 0, yellow: Int = 0, blue: Int = 0 }
+  where 0 <= salt <= water * full_strength
+    and 0 <= red <= water * full_strength
     and 0 <= yellow <= water * full_strength
     and 0 <= blue <= water * full_strength
 
 pub fn Liquid.amount(self, stuff: Stuff) -> Int {
   match stuff {
     :water => @water
+    :salt => @salt
     :red => @red
     :yellow => @yellow
     :blue => @blue
@@ -26,13 +36,24 @@ pub fn Liquid.plus(self, other: Liquid) -> Liquid {
 
   Liquid {
     water: @water + other.water,
+    salt: @salt + other.salt,
     red: @red + other.red,
     yellow: @yellow + other.yellow,
     blue: @blue + other.blue,
   }
 }
 
-// Takes out `units` of water, or all there is, along with that water's share of each dye.
+pub fn Liquid.room_for_salt(self) -> Int { @water * full_strength - @salt }
+
+// Takes up to `units` of salt from `sack`, as far as there's room, and returns how much.
+pub fn Liquid.dissolve(edit self, edit sack: Int, units: Int) -> Int {
+  melted = max(0, min(units, min(sack, @room_for_salt())))
+  sack -= melted
+  @salt += melted
+  melted
+}
+
+// Takes out `units` of water, or all there is, along with its share of the salt and of each dye.
 pub fn Liquid.draw(edit self, units: Int) -> Liquid {
   claim result.water == units.clamp(0, old @water)
   claim every stuff: Stuff { result.amount(stuff) + @amount(stuff) == old @amount(stuff) }
@@ -44,22 +65,24 @@ pub fn Liquid.draw(edit self, units: Int) -> Liquid {
 
   water = units.clamp(0, @water)
   if water == 0 { return Liquid {} }
+  salt = share(@salt, water, @water)
   red = share(@red, water, @water)
   yellow = share(@yellow, water, @water)
   blue = share(@blue, water, @water)
   self = Liquid {
     water: @water - water,
+    salt: @salt - salt,
     red: @red - red,
     yellow: @yellow - yellow,
     blue: @blue - blue,
   }
 
-  Liquid { water, red, yellow, blue }
+  Liquid { water, salt, red, yellow, blue }
 }
 
 // Says that `units` of water have left a place that held `source` and now holds `rest`, and joined
-// one that held `target` and now holds `mixed`. They took their share of each dye, to the nearest
-// unit, and nothing else came or went.
+// one that held `target` and now holds `mixed`. They took their share of the salt and of each dye,
+// to the nearest unit, and nothing else came or went.
 pub spec fn is_poured(
   units: Int,
   source: Liquid,
@@ -79,8 +102,8 @@ pub spec fn has_strength(liquid: Liquid, dye: Stuff, low: Int, high: Int) -> Boo
   low * liquid.water <= liquid.amount(dye) <= high * liquid.water
 }
 
-// Rounding never filters a dye out, or makes it stronger. What's true of the strengths before a
-// pour is true after it, and so after any number of pours, however small.
+// Rounding never filters out a dye or the salt, or makes it stronger. What's true of the strengths
+// before a pour is true after it, and so after any number of pours, however small.
 pub proof fn pouring_keeps_color(
   units: Int,
   source: Liquid,
@@ -127,6 +150,11 @@ test "a quarter of the water takes a quarter of each dye" {
 test "a single unit of faintly dyed water takes its dye along" {
   var liquid = Liquid { water: 600, red: 50 * full_strength }
   expect liquid.draw(1) == Liquid { water: 1, red: 83 }
+}
+
+test "a single unit of faintly salty water takes its salt along" {
+  var liquid = Liquid { water: 1000, salt: 100 * salt_per_gram / 1000 }
+  expect liquid.draw(1) == Liquid { water: 1, salt: 4 }
 }
 
 test "the last of the water takes the last of the dye" {

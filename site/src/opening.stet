@@ -26,7 +26,7 @@ pub fn world() -> World {
 
   hand.hang(edit world, 0, peg_over_bowl)
   for part in 0..part_count { world.ledger.soak(pore_of(0, part), Int(Pool.blue), 800) }
-  world.sponges[0].water = world.in_sponge(0).water
+  world.take_stock(0)
   world.touches = contact.find_touches(world.sponges)
   basket.weigh_load(edit world)
   world

@@ -38,6 +38,10 @@ pub fn Pore.drink(edit self, edit source: Liquid, units: Int) {
   @liquid = @liquid.plus(source.draw(min(units, @room())))
 }
 
+pub fn Pore.dissolve(edit self, edit sack: Int, units: Int) -> Int {
+  @liquid.dissolve(edit sack, units)
+}
+
 pub fn Pore.give(edit self, units: Int) -> Liquid { @liquid.draw(units) }
 
 // Opens or closes the pores, and returns what that drives out. If anything has to go, it's at

@@ -1,8 +1,11 @@
-import ./helpers { grip_for, run, stacked, wet }
+import ./donkey
+import ./helpers { carry, grams, grip_for, run, salt, stacked, wet }
 import ./land { Pool }
 import ./liquid { Liquid, full_strength }
 import ./sponge { Node }
+import ./tint
 import ./vector { heading }
+import ./words
 
 test "a dry sponge floats, drinks the pool's color and then sinks" {
   var world = World([Sponge(:medium, xy(Pool.yellow.middle(), 540.0))])
@@ -135,4 +138,49 @@ test "in one tick, water in a corner doesn't reach the sponge's other end" {
   tick(edit world)
   expect [3, 9].all(part => world.ledger.pores[part].liquid.water > 0)
   expect [0, 5, 10].all(part => world.ledger.pores[part].liquid.water == 0)
+}
+
+fn percent_salt(liquid: Liquid) -> F64 { 100.0 * grams(liquid.salt) / (F64(liquid.water) / 10.0) }
+
+test "a fine sponge that steals from a salty one gets water that's just as salty" {
+  var world = World([stacked(:coarse, 0), stacked(:fine, 1)])
+  wet(edit world, 0, :river, units: each(300, 600, 1000))
+  salt(edit world, 0, 2)
+  run(edit world, 30.0)
+  for sponge in 0..2 { expect 1.9 < percent_salt(world.in_sponge(sponge)) < 2.1 }
+}
+
+test "salt changes neither where water goes nor its color" {
+  var fresh = World([stacked(:coarse, 0), stacked(:fine, 1)])
+  wet(edit fresh, 0, :red, units: 600)
+  fresh.touches = contact.find_touches(fresh.sponges)
+  var salty = copy fresh
+  salt(edit salty, 0, 25)
+  for _ in 0..300 {
+    tick(edit fresh)
+    tick(edit salty)
+  }
+
+  for i, pore in salty.ledger.pores {
+    expect Liquid { ..pore.liquid, salt: 0 } == fresh.ledger.pores[i].liquid
+    expect tint.of_pore(pore) == tint.of_pore(fresh.ledger.pores[i])
+  }
+}
+
+test "a salty sponge weighs its salt too, and what's squeezed out of it takes its share" {
+  var world = World([Sponge(:fine, xy(donkey.home, 357.0))])
+  wet(edit world, 0, :river, units: 666)
+  world.ledger.soak(0, Int(Pool.river), 10)
+  salt(edit world, 0, 20)
+  run(edit world, 2.0)
+  expect world.sponges[0].weight() == 15_000 and world.donkey.load == 15_000
+  expect words.wetness(world.in_sponge(0)) == "67% full of salty clear water"
+
+  carry(edit world, 0, xy(Pool.bowl.middle(), 450.0))
+  world.grip = :squeeze
+  while world.sponges[0].water > 5000 { world.tick() }
+  world.grip = :loose
+  run(edit world, 2.0)
+  bowl = world.in_pool(:bowl)
+  expect bowl.water >= 5000 and grams(bowl.salt).is_near(F64(bowl.water) / 50.0, 0.01)
 }

@@ -1,5 +1,6 @@
 // The soft body of a sponge: a lattice of nodes, in which each square is one part.
 import math { pi }
+import ./liquid { salt_per_weight }
 import ./pore { Grain, Space, open_space }
 import ./vector { Vector, approach, blend, heading, xy }
 
@@ -67,8 +68,9 @@ pub data Sponge {
   // How far the next drip has swollen at each corner, from 0 to 1.
   beads: [F64; 4] = [0.0; 4],
 
-  // How much water the ledger last said was in it.
+  // How much water and salt the ledger last said was in it.
   water: Int = 0,
+  salt: Int = 0,
 }
 
 pub fn Sponge.new(grain: Grain, center: Vector) -> Sponge {
@@ -107,7 +109,11 @@ pub fn nodes_of(part: Int) -> (Int, Int, Int, Int) {
   (first, first + 1, first + columns + 2, first + columns + 1)
 }
 
-pub fn Sponge.weight(self) -> Int { dry_weight + @water }
+// Its salt is weighed to the nearest unit.
+pub fn Sponge.weight(self) -> Int {
+  dry_weight + @water + (@salt + salt_per_weight / 2) / salt_per_weight
+}
+
 pub fn Sponge.wetness(self) -> F64 { F64(@water) / F64(part_count * open_space) }
 
 pub fn Sponge.center(self) -> Vector {

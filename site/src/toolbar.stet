@@ -44,6 +44,7 @@ pub view Toolbar() {
 
 view ChosenSponge() {
   live grain = play.world.sponges[play.world.chosen].grain
+  live weight = words.kilograms(play.world.sponges[play.world.chosen].weight())
   live held = play.world.in_sponge(play.world.chosen)
   live color = tint.of_liquid(@held)
 
@@ -55,7 +56,7 @@ view ChosenSponge() {
       ></div>
     </div>
     <div>
-      <strong>"{@grain.label} sponge, {words.kilograms(sponge.dry_weight + @held.water)}"</strong>
+      <strong>"{@grain.label} sponge, {@weight}"</strong>
       <small>{words.wetness(@held)}</small>
     </div>
   </div>

@@ -1,6 +1,6 @@
 // What the page says about the scene.
 import ./donkey { Donkey, knees_under }
-import ./liquid { Liquid }
+import ./liquid { Liquid, salt_per_weight }
 import ./pore { open_space }
 import ./sponge { part_count, units_per_kilogram }
 import ./tint
@@ -16,7 +16,8 @@ pub fn wetness(held: Liquid) -> Text {
   if held.water == 0 { return "dry" }
   capacity = part_count * open_space
   percent = max(1, (held.water * 100 + capacity / 2) / capacity)
-  "{percent}% full of {tint.hue_of(held).name} water"
+  taste = if held.salt * 100 >= held.water * salt_per_weight { "salty " } else { "" }
+  "{percent}% full of {taste}{tint.hue_of(held).name} water"
 }
 
 // What the donkey says, in short lines.
@@ -64,4 +65,10 @@ test "a sponge is described by how full it is, and of what" {
   expect wetness(Liquid { water: 3 }) == "1% full of clear water"
   expect wetness(Liquid { water: 6000, red: 3_000_000, blue: 3_000_000 })
     == "40% full of purple water"
+}
+
+test "water is salty once its salt is a hundredth of its weight" {
+  kilogram = Liquid { water: 10_000, salt: 10 * liquid.salt_per_gram, blue: 10_000_000 }
+  expect wetness(kilogram) == "67% full of salty blue water"
+  expect wetness(Liquid { ..kilogram, salt: kilogram.salt - 1 }) == "67% full of blue water"
 }

@@ -53,6 +53,13 @@ pub fn World.in_sponge(self, sponge: Int) -> Liquid {
   @ledger.in_pores(pore_of(sponge, 0), pore_of(sponge, part_count))
 }
 
+// Tells a sponge what the ledger says is in it.
+pub fn World.take_stock(edit self, sponge: Int) {
+  held = @in_sponge(sponge)
+  @sponges[sponge].water = held.water
+  @sponges[sponge].salt = held.salt
+}
+
 pub fn World.in_pool(self, pool: Pool) -> Liquid { @ledger.hollows[Int(pool)] }
 pub fn World.surface(self, pool: Pool) -> F64 { pool.surface(@in_pool(pool).water) }
 
@@ -74,7 +81,7 @@ pub spec fn World.is_fitted(self, count: Int) -> Bool {
 // The whole weight of each that counts, among the first `count` sponges.
 pub spec fn World.weight_counted(self, count: Int) -> Int {
   range_list(0, count)
-    .sum(i => if @rides.get(i) is some(:counted(_)) { dry_weight + @sponges[i].water } else { 0 })
+    .sum(i => if @rides.get(i) is some(:counted(_)) { @sponges[i].weight() } else { 0 })
 }
 
 // Each ride has gone on by just one tick, so what's proved of rides holds for every sponge.
@@ -99,10 +106,12 @@ pub fn World.tick(edit self) {
   // Nor is any kept from holding that much.
   claim @is_fitted(@sponges.size * part_count)
 
-  // A sponge weighs what it does dry, and the water that's in its own parts.
+  // A sponge weighs what it does dry, and the water and salt that are in its own parts. Salt is
+  // weighed to the nearest tenth of a gram, which is 4,000 of its units.
   claim every sponge in 0..@sponges.size { @sponges[sponge].water == @in_sponge(sponge).water }
   claim every sponge in 0..@sponges.size {
-    @sponges[sponge].weight() == dry_weight + @in_sponge(sponge).water
+    held = @in_sponge(sponge)
+    ((@sponges[sponge].weight() - dry_weight - held.water) * 4000 - held.salt).abs() <= 2000
   }
 
   // The donkey's load is the weight of the sponges whose rides say that they count.
@@ -123,7 +132,7 @@ pub fn World.tick(edit self) {
   seepage.tick(edit self)
   rain.tick(edit self)
   proof ledger.hollow_is_within_supply(@ledger, Int(Pool.river))
-  for i in 0..@sponges.size { @sponges[i].water = @in_sponge(i).water }
+  for i in 0..@sponges.size { @take_stock(i) }
   basket.weigh_load(edit self)
   @ticks += 1
 }
