@@ -127,7 +127,9 @@ canvas.grabbing { cursor: grabbing; }
 .gauge.coarse { --hole: 19px; background: #e9c894; }
 .gauge.medium { --hole: 12px; background: #f5e0b4; }
 .gauge.fine { --hole: 6px; background: #fdf5e0; }
+.gauge.sack { --hole: 3px; background: #b99b6e; }
 .gauge > div { width: 100%; }
+.gauge.sack > div { background: white; }
 
 .gauge::after {
   content: "";

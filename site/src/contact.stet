@@ -1,6 +1,6 @@
 // How sponges meet the ground and each other.
 import ./land
-import ./sponge { Node, Sponge, rim, rim_parts }
+import ./sponge { Node, Sponge, dry_weight, rim, rim_parts }
 import ./vector { Vector, xy }
 
 const friction = 0.9
@@ -115,9 +115,15 @@ pub fn meet_ground(edit sponge: Sponge) {
   }
 }
 
+// How hard it is to push aside. If an empty sack went by its weight, a full one would sink into it
+// and creep off.
+fn heft(sponge: Sponge) -> Int {
+  if sponge.is_sack() { max(sponge.weight(), 3 * dry_weight) } else { sponge.weight() }
+}
+
 // Pushes the rim of `sponge` out of `other`. The lighter of the two gives way more.
 fn press(edit sponge: Sponge, edit other: Sponge, other_bounds: Bounds) {
-  share = F64(other.weight()) / F64(sponge.weight() + other.weight())
+  share = F64(heft(other)) / F64(heft(sponge) + heft(other))
   for side, index in rim {
     point = sponge.nodes[index].at
     if not other_bounds.has(point) or not encloses(other, point) { continue }

@@ -12,6 +12,18 @@ pub fn stacked(grain: Grain, level: Int, x: F64 = 830.0) -> Sponge {
   Sponge(grain, xy(x, land.ground - 33.0 - 66.0 * F64(level)))
 }
 
+pub fn sack_on_grass(number: Int = 0, level: Int = 0, x: F64 = 830.0) -> Sponge {
+  sponge.sack(number, stacked(:fine, level, x: x).center())
+}
+
+// Melts a sack's salt into the river, all but `grams_left`.
+pub fn empty_sack(edit world: World, index: Int, grams_left: Int = 0) {
+  :sack(sack) = world.sponges[index].kind else panic("not a sack")
+  units = world.ledger.sacks[sack] - grams_left * liquid.salt_per_gram
+  world.ledger.melt_into_hollow(sack, Int(Pool.river), units)
+  world.take_stock(index)
+}
+
 // A sponge at rest in the air, turned clockwise by `angle`.
 pub fn turned(grain: Grain, center: Vector, angle: F64) -> Sponge {
   var sponge = Sponge(grain, Vector {})
@@ -24,8 +36,9 @@ pub fn turned(grain: Grain, center: Vector, angle: F64) -> Sponge {
 }
 
 // The pore space that a part's shape gives it, worked out apart from `Sponge.space`. A part of 484
-// square pixels has all 1,000 units down to 92% of that, and none at 30%.
+// square pixels has all 1,000 units down to 92% of that, and none at 30%. A sack has none.
 fn space_by_outline(sponge: Sponge, part: Int) -> F64 {
+  if sponge.kind is :sack(_) { return 0.0 }
   top_left = part / 5 * 6 + part % 5
   outline = [top_left, top_left + 1, top_left + 7, top_left + 6].map(node => sponge.nodes[node].at)
   var area = 0.0

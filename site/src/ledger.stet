@@ -40,8 +40,9 @@ pub type Ledger {
       == supply.amount(stuff)
   }
 
-// The sponges, the bowl and the meadow all start dry, and all the salt is in the sacks.
-pub fn Ledger.new(grains: [Grain], puddle_count: Size) -> Ledger {
+// The sponges, the bowl and the meadow all start dry, and all the salt is in the sacks. A part
+// that has no grain is a sack's.
+pub fn Ledger.new(grains: [Grain?], puddle_count: Size) -> Ledger {
   var hollows: List<Liquid> = [
     Liquid { water: 200_000, red: 200_000_000 },
     Liquid { water: 200_000, yellow: 200_000_000 },
@@ -51,7 +52,7 @@ pub fn Ledger.new(grains: [Grain], puddle_count: Size) -> Ledger {
   ]
 
   hollows.grow_by(puddle_count, Liquid {})
-  pores = grains.map(grain => Pore(grain))
+  pores = grains.map(grain => if grain is some(porous) { Pore(porous) } else { pore.shut })
   Ledger { pores, hollows, drops: [], sacks: [full_sack, full_sack] }
 }
 

@@ -31,6 +31,9 @@ pub type Pore {
 
 pub fn Pore.new(grain: Grain) -> Pore { Pore { grain } }
 
+// A part of a sack. With no space, it makes no difference what its grain is.
+pub const shut = Pore { grain: :coarse, space: 0 }
+
 pub fn Pore.room(self) -> Int { @space - @liquid.water }
 
 // Takes up to `units` of water from `source`, as far as there's room.

@@ -60,11 +60,12 @@ fn fly(edit world: World, drop: Int, bounds: [Bounds]) {
   }
 }
 
-// The sponge that a drop has hit, or that's opening close enough to suck it in.
+// The sponge that a drop has hit, or that's opening close enough to suck it in. It passes a sack
+// by.
 fn catcher(world: World, drop: Int, bounds: [Bounds]) -> Int? {
   flight = world.ledger.drops[drop].flight
   for i, sponge in world.sponges {
-    if i == flight.source { continue }
+    if i == flight.source or sponge.is_sack() { continue }
     if sponge.is_opening() and contact.distance_to(sponge, flight.at) < seepage.gulp_reach {
       return i
     }

@@ -1,4 +1,4 @@
-import ./helpers { run, stacked, wet }
+import ./helpers { run, sack_on_grass, stacked, wet }
 
 // Lets a drop of red fall from high above `x`. The first sponge only supplies it.
 fn drop_over(edit world: World, x: F64) {
@@ -84,4 +84,12 @@ test "a puddle spreads both ways" {
   world.ledger.drain(Int(Pool.red), first_puddle + 4, 9000)
   run(edit world, 3.0)
   expect [3, 5].all(strip => world.ledger.hollows[first_puddle + strip].water > 1500)
+}
+
+test "a drop passes a sack by, and takes no salt from it" {
+  var world = World([stacked(:fine, 0, x: 1100.0), sack_on_grass(level: 2)])
+  drop_over(edit world, 830.0)
+  for _ in 0..60 { tick(edit world) }
+  expect world.ledger.hollows[land.hollow_at(830.0)].red > 0
+  expect world.in_sponge(1).water == 0 and world.ledger.sacks[0] == ledger.full_sack
 }

@@ -141,9 +141,10 @@ fn wick(edit world: World, sponge: Int) {
   claim is_outside_untouched(world, old world)
   claim are_others_untouched(world, old world, sponge)
 
+  :sponge(grain) = world.sponges[sponge].kind else return
   if world.sponges[sponge].water == 0 { return }
   heights = List.filled_by(part_count, part => height_of(world.sponges[sponge].part_center(part)))
-  pace = slowness(world.sponges[sponge].grain)
+  pace = slowness(grain)
   for part in 0..part_count {
     pore = pore_of(sponge, part)
     if part % columns < columns - 1 {
@@ -171,9 +172,9 @@ fn cross(edit world: World) {
     (a, b) = (pore_of(touch.sponge, touch.part), pore_of(touch.other, touch.other_part))
     gained = exchange(edit world, a, b, height_of(there) - height_of(here), crossing_slowness)
     if world.chosen != touch.sponge and world.chosen != touch.other { continue }
-    stolen = match (world.sponges[touch.sponge].grain, world.sponges[touch.other].grain) {
-      (:coarse, :fine) => gained
-      (:fine, :coarse) => -gained
+    stolen = match (world.sponges[touch.sponge].kind, world.sponges[touch.other].kind) {
+      (:sponge(:coarse), :sponge(:fine)) => gained
+      (:sponge(:fine), :sponge(:coarse)) => -gained
       else => continue
     }
 

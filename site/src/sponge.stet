@@ -1,5 +1,7 @@
-// The soft body of a sponge: a lattice of nodes, in which each square is one part.
+// The soft body of a sponge: a lattice of nodes, in which each square is one part. A sack has the
+// same body, but no pore space.
 import math { pi }
+import ./ledger { full_sack }
 import ./liquid { salt_per_weight }
 import ./pore { Grain, Space, open_space }
 import ./vector { Vector, approach, blend, heading, xy }
@@ -20,6 +22,10 @@ pub const gravity = 1400.0
 // A unit of water weighs a tenth of a gram, and all weights are in those units.
 pub const units_per_kilogram = 10_000
 pub const dry_weight = 3000
+const empty_sack_weight = 1000
+
+// An empty sack is this much of a full one's thickness.
+const flattest = 0.4
 
 // The nodes round the outside, clockwise from the top left.
 pub const rim = [0, 1, 2, 3, 4, 5, 11, 17, 23, 22, 21, 20, 19, 18, 12, 6]
@@ -52,11 +58,15 @@ pub type Grip = loose | squeeze | wring
 // A node's velocity is the difference between where it is and where it was a step ago.
 pub data Node { at: Vector, was: Vector }
 
+// A sack has its place in the ledger's sacks.
+pub type Kind = sponge(Grain) | sack(Int)
+
 pub data Sponge {
-  grain: Grain,
+  kind: Kind,
   nodes: List<Node>,
 
-  // The shape that it's trying to take, which follows `squash`, `twist` and `slump`.
+  // The shape that it's trying to take, which follows `squash`, `twist` and `slump`, or in a sack
+  // the salt that's left.
   rest: List<Vector>,
   squash: F64 = 0.0,
   twist: F64 = 0.0,
@@ -73,10 +83,18 @@ pub data Sponge {
   salt: Int = 0,
 }
 
+const full_shape: List<Vector> = rest_shape(0.0, 0.0, Vector {})
+
 pub fn Sponge.new(grain: Grain, center: Vector) -> Sponge {
-  rest = rest_shape(0.0, 0.0, Vector {})
-  Sponge { grain, nodes: rest.map(spot => Node { at: center + spot, was: center + spot }), rest }
+  nodes = full_shape.map(spot => Node { at: center + spot, was: center + spot })
+  Sponge { kind: :sponge(grain), nodes, rest: full_shape }
 }
+
+pub fn sack(number: Int, center: Vector) -> Sponge {
+  Sponge { ..Sponge(:coarse, center), kind: :sack(number), salt: full_sack }
+}
+
+pub fn Sponge.is_sack(self) -> Bool { @kind is :sack(_) }
 
 // A squeeze flattens a sponge, and a wring twists it into a rope. Both pinch the middle most.
 fn rest_shape(squash: F64, twist: F64, slump: Vector) -> List<Vector> {
@@ -111,7 +129,8 @@ pub fn nodes_of(part: Int) -> (Int, Int, Int, Int) {
 
 // Its salt is weighed to the nearest unit.
 pub fn Sponge.weight(self) -> Int {
-  dry_weight + @water + (@salt + salt_per_weight / 2) / salt_per_weight
+  own = if @is_sack() { empty_sack_weight } else { dry_weight }
+  own + @water + (@salt + salt_per_weight / 2) / salt_per_weight
 }
 
 pub fn Sponge.wetness(self) -> F64 { F64(@water) / F64(part_count * open_space) }
@@ -142,6 +161,7 @@ pub fn Sponge.bulk(self, part: Int) -> F64 {
 // The pores begin to close once a part has lost a twelfth of its area, so that a tremble doesn't
 // pump water, and they're shut when only its fibers are left.
 pub fn Sponge.space(self, part: Int) -> Space {
+  if @is_sack() { return 0 }
   (F64(open_space) * (@bulk(part) - 0.3) / 0.62).to_int_clamped(0, open_space)
 }
 
@@ -181,6 +201,12 @@ pub fn Sponge.settle(edit self, burden: F64) {
     creep = (@rest[i] - before[i]).turned(axis)
     node = Node { at: node.at + creep, was: node.was + creep }
   }
+}
+
+// Makes a sack as thick as the salt that's left in it.
+pub fn Sponge.flatten(edit self) {
+  thickness = blend(flattest, 1.0, F64(@salt) / F64(full_sack))
+  @rest = full_shape.map(spot => xy(spot.x, spot.y * thickness))
 }
 
 // It's been let go, and is still filling out again.

@@ -1,8 +1,9 @@
 // The buttons under the picture, and what they'd act on.
 import icons { Icon }
 import widgets/shortcuts { KeyCaps }
+import ./ledger { full_sack }
 import ./play
-import ./pore { open_space }
+import ./pore { Grain, open_space }
 import ./sound
 import ./sponge { Grip, part_count }
 import ./tint
@@ -10,7 +11,7 @@ import ./words
 
 pub view Toolbar() {
   <div class="toolbar">
-    <ChosenSponge/>
+    <Chosen/>
     <div class="grips">
       <GripButton grip={:squeeze} label="Squeeze" keys="s">
         <Icon name={icons.fold_vertical}/>
@@ -42,23 +43,41 @@ pub view Toolbar() {
   </div>
 }
 
-view ChosenSponge() {
-  live grain = play.world.sponges[play.world.chosen].grain
-  live weight = words.kilograms(play.world.sponges[play.world.chosen].weight())
+view Chosen() {
+  live chosen = play.world.sponges[play.world.chosen]
+  live weight = words.kilograms(@chosen.weight())
+
+  <div class="chosen">
+    match @chosen.kind {
+      :sponge(grain) => <ChosenSponge grain={grain} weight={@weight}/>
+      :sack(_) => <ChosenSack salt={@chosen.salt} weight={@weight}/>
+    }
+  </div>
+}
+
+view ChosenSponge(grain: Grain, weight: Str) {
   live held = play.world.in_sponge(play.world.chosen)
   live color = tint.of_liquid(@held)
 
-  <div class="chosen">
-    <div class="gauge {@grain.name}" aria-hidden="true">
-      <div
-        style.height="{@held.water * 100 / (part_count * open_space)}%"
-        style.background-color="rgb({@color.red.round()} {@color.green.round()} {@color.blue.round()})"
-      ></div>
-    </div>
-    <div>
-      <strong>"{@grain.label} sponge, {@weight}"</strong>
-      <small>{words.wetness(@held)}</small>
-    </div>
+  <div class="gauge {grain.name}" aria-hidden="true">
+    <div
+      style.height="{@held.water * 100 / (part_count * open_space)}%"
+      style.background-color="rgb({@color.red.round()} {@color.green.round()} {@color.blue.round()})"
+    ></div>
+  </div>
+  <div>
+    <strong>"{grain.label} sponge, {weight}"</strong>
+    <small>{words.wetness(@held)}</small>
+  </div>
+}
+
+view ChosenSack(salt: Int, weight: Str) {
+  <div class="gauge sack" aria-hidden="true">
+    <div style.height="{salt * 100 / full_sack}%"></div>
+  </div>
+  <div>
+    <strong>"Salt sack, {weight}"</strong>
+    <small>{words.fullness(salt)}</small>
   </div>
 }
 

@@ -1,5 +1,6 @@
 // What the page says about the scene.
 import ./donkey { Donkey, knees_under }
+import ./ledger { full_sack }
 import ./liquid { Liquid, salt_per_weight }
 import ./pore { open_space }
 import ./sponge { part_count, units_per_kilogram }
@@ -11,14 +12,23 @@ pub fn kilograms(weight: Int) -> Text {
   "{tenths / 10}.{tenths % 10} kg"
 }
 
+fn percent_of(held: Int, capacity: Int) -> Int { max(1, (held * 100 + capacity / 2) / capacity) }
+
 // A sponge with any water in it isn't called dry, however little there is.
 pub fn wetness(held: Liquid) -> Text {
   if held.water == 0 { return "dry" }
-  capacity = part_count * open_space
-  percent = max(1, (held.water * 100 + capacity / 2) / capacity)
+  percent = percent_of(held.water, part_count * open_space)
   taste = if held.salt * 100 >= held.water * salt_per_weight { "salty " } else { "" }
   "{percent}% full of {taste}{tint.hue_of(held).name} water"
 }
+
+// Nor is a sack with any salt in it called empty.
+pub fn fullness(salt: Int) -> Text {
+  if salt == 0 { "empty" } else { "{percent_of(salt, full_sack)}% full of salt" }
+}
+
+expect [0, 1, 60_000_000, full_sack].map(salt => fullness(salt))
+  == ["empty", "1% full of salt", "75% full of salt", "100% full of salt"]
 
 // What the donkey says, in short lines.
 pub fn remark(donkey: Donkey) -> List<Text> {

@@ -16,6 +16,7 @@ import ./sponge {
 import ./vector { xy }
 
 pub data World {
+  // The sacks are among these.
   sponges: List<Sponge>,
 
   // A sponge's parts are together in the ledger's pores, in the same order as `sponges`.
@@ -37,7 +38,10 @@ pub data World {
 }
 
 pub fn World.new(sponges: List<Sponge>) -> World {
-  grains = sponges.flat_map(sponge => List.filled(part_count, sponge.grain))
+  grains = sponges.flat_map(sponge => {
+    List.filled(part_count, if sponge.kind is :sponge(grain) { some(grain) } else { none })
+  })
+
   rides = List.filled(sponges.size, ride.not_begun)
   World { sponges, ledger: Ledger(grains, land.puddle_count), rides }
 }
@@ -53,11 +57,12 @@ pub fn World.in_sponge(self, sponge: Int) -> Liquid {
   @ledger.in_pores(pore_of(sponge, 0), pore_of(sponge, part_count))
 }
 
-// Tells a sponge what the ledger says is in it.
+// Tells a sponge or a sack what the ledger says is in it.
 pub fn World.take_stock(edit self, sponge: Int) {
   held = @in_sponge(sponge)
-  @sponges[sponge].water = held.water
-  @sponges[sponge].salt = held.salt
+  edit body = @sponges[sponge]
+  body.water = held.water
+  body.salt = if body.kind is :sack(sack) { @ledger.sacks[sack] } else { held.salt }
 }
 
 pub fn World.in_pool(self, pool: Pool) -> Liquid { @ledger.hollows[Int(pool)] }
@@ -106,12 +111,17 @@ pub fn World.tick(edit self) {
   // Nor is any kept from holding that much.
   claim @is_fitted(@sponges.size * part_count)
 
-  // A sponge weighs what it does dry, and the water and salt that are in its own parts. Salt is
-  // weighed to the nearest tenth of a gram, which is 4,000 of its units.
+  // A sponge weighs what it does dry, and the water and salt that are in its own parts. A sack
+  // holds no water or dye, and weighs 100 g and its salt. Salt is weighed to the nearest tenth of a
+  // gram, which is 4,000 of its units.
   claim every sponge in 0..@sponges.size { @sponges[sponge].water == @in_sponge(sponge).water }
   claim every sponge in 0..@sponges.size {
-    held = @in_sponge(sponge)
-    ((@sponges[sponge].weight() - dry_weight - held.water) * 4000 - held.salt).abs() <= 2000
+    (held, weight) = (@in_sponge(sponge), @sponges[sponge].weight())
+    match @sponges[sponge].kind {
+      :sponge(_) => ((weight - dry_weight - held.water) * 4000 - held.salt).abs() <= 2000
+      :sack(sack) =>
+        held.water == 0 and ((weight - 1000) * 4000 - @ledger.sacks[sack]).abs() <= 2000
+    }
   }
 
   // The donkey's load is the weight of the sponges whose rides say that they count.
@@ -122,6 +132,11 @@ pub fn World.tick(edit self) {
   claim every pool: Pool { @surface(pool) > land.ground }
 
   for i in 0..@sponges.size {
+    if @sponges[i].is_sack() {
+      @sponges[i].flatten()
+      continue
+    }
+
     burden = @burden(i)
     @sponges[i].settle(burden)
     @sponges[i].yield_to(if i == @chosen { @grip } else { :loose })
@@ -146,12 +161,18 @@ fn World.burden(self, index: Int) -> F64 {
   ((@surface(pool) - center.y) / part_size).clamp(0.0, 1.0)
 }
 
-// The water holds up each node that's in it, and slows it. A sponge floats until it's nearly full.
+// The water holds up each node that's in it, and slows it. A sponge floats until it's nearly full,
+// and a sack always sinks.
 fn World.float(edit self, index: Int) {
   pool = land.pool_at(@sponges[index].nodes[8].at.x) else return
   surface = @surface(pool)
   edit sponge = @sponges[index]
-  displaced = 16_500.0 * (1.0 - 0.55 * max(sponge.squash, sponge.twist))
+  displaced = if sponge.is_sack() {
+    0.4 * F64(sponge.weight())
+  } else {
+    16_500.0 * (1.0 - 0.55 * max(sponge.squash, sponge.twist))
+  }
+
   lift = xy(0.0, -gravity * step_seconds * step_seconds * displaced / F64(sponge.weight()))
   for edit node in sponge.nodes {
     if surface >= pool.floor or not (pool.left < node.at.x < pool.right) { continue }

@@ -1,5 +1,7 @@
 import math { pi }
-import ./helpers { carry, expect_pores_to_fit, grip_for, run, stacked, turned, wet }
+import ./helpers {
+  carry, empty_sack, expect_pores_to_fit, grip_for, run, sack_on_grass, stacked, turned, wet,
+}
 import ./opening
 import ./pore { Grain }
 
@@ -34,7 +36,10 @@ test "no part holds more than its shape allows, in any tick under a pile of full
 test "before the first tick, each part has its sponge's grain and the space of its shape" {
   world = opening.world()
   expect world.ledger.pores.size == 8 * 15
-  for i, pore in world.ledger.pores { expect pore.grain == world.sponges[i / 15].grain }
+  for i, pore in world.ledger.pores {
+    if world.sponges[i / 15].kind is :sponge(grain) { expect pore.grain == grain }
+  }
+
   expect_pores_to_fit(world)
 }
 
@@ -107,4 +112,45 @@ test "a sponge on a slumped one rests on its outline" {
   run(edit world, 3.0)
   underside = land.ground - contact.bounds_of(world.sponges[1]).high.y + contact.touching_gap
   expect underside < 61.0 and underside.is_near(height(world.sponges[0]), 1.5)
+}
+
+test "a sack flattens as it empties, to less than half its height, and what's on it comes down too" {
+  var world = World([sack_on_grass(), stacked(:fine, 1)]), heights = List<F64>()
+  for grams_left in [2000, 1500, 1000, 500, 0] {
+    empty_sack(edit world, 0, grams_left: grams_left)
+    run(edit world, 2.0)
+    expect world.sponges[0].weight() == (100 + grams_left) * 10
+    expect height(world.sponges[1]).is_near(height(world.sponges[0]) + 66.0, 2.0)
+    heights.push(height(world.sponges[0]))
+  }
+
+  expect heights[0].is_near(66.0, 1.5) and heights[4] < 30.0
+  for i in 1..5 { expect heights[i] < heights[i - 1] - 8.0 }
+}
+
+test "a sack sinks, full or empty, and takes no water or dye" {
+  pool = each(Pool.red, Pool.river)
+  var world = World([sponge.sack(0, xy(pool.middle(), 500.0))])
+  if each(false, true) { empty_sack(edit world, 0) }
+  run(edit world, 3.0)
+  expect contact.bounds_of(world.sponges[0]).high.y > pool.floor
+  expect world.in_sponge(0) == Liquid {}
+}
+
+test "a squeeze or a wring does nothing to a sack" {
+  var gripped = World([sack_on_grass()]), left_alone = copy gripped
+  grip_for(edit gripped, each(Grip.squeeze, Grip.wring), 2.0)
+  run(edit left_alone, 2.0)
+  expect gripped.sponges == left_alone.sponges and gripped.ledger == left_alone.ledger
+}
+
+test "a full sack rests on an empty one or on a dry sponge, and an empty one on either" {
+  lower = each(sack_on_grass(number: 1), stacked(:coarse, 0))
+  var world = World([lower, sack_on_grass(level: each(1, 4))])
+  if lower.is_sack() { empty_sack(edit world, 0) }
+  if each(false, true) { empty_sack(edit world, 1) }
+  run(edit world, 5.0)
+  expect not helpers.are_tangled(world.sponges[0], world.sponges[1])
+  expect world.sponges[1].center().x.is_near(830.0, 5.0)
+  expect height(world.sponges[0]) > (if lower.is_sack() { 22.0 } else { 60.0 })
 }

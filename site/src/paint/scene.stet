@@ -3,6 +3,7 @@ import browser
 import ./animal
 import ./brush { Pen }
 import ./props
+import ./sacks
 import ./scenery
 import ./sponges
 import ./water
@@ -25,7 +26,13 @@ pub fn paint(pen: Pen, world: World, camera: Camera, density: F64) {
   props.paint_basket_back(pen, world.donkey.basket())
   water.paint_drops(pen, world)
   props.paint_choice(pen, world)
-  for index in 0..world.sponges.size { sponges.paint(pen, world, index) }
+  for index, sponge in world.sponges {
+    match sponge.kind {
+      :sponge(grain) => sponges.paint(pen, world, index, grain)
+      :sack(_) => sacks.paint(pen, sponge)
+    }
+  }
+
   props.paint_basket_frame(pen, world.donkey.basket())
   props.paint_pegs(pen, world)
   props.paint_hands(pen, world)

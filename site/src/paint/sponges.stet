@@ -33,7 +33,7 @@ pub fn trace_outline(pen: Pen, sponge: Sponge) {
   trace_rounded(pen, rim.map(node => sponge.nodes[node].at))
 }
 
-pub fn paint(pen: Pen, world: World, index: Int) {
+pub fn paint(pen: Pen, world: World, index: Int, grain: Grain) {
   sponge = world.sponges[index]
   colors =
     List.filled_by(part_count, part => tint.of_pore(world.ledger.pores[pore_of(index, part)]))
@@ -41,7 +41,7 @@ pub fn paint(pen: Pen, world: World, index: Int) {
   trace_outline(pen, sponge)
   pen.clip()
   for band in 0..bands { paint_band(pen, sponge, colors, band) }
-  paint_holes(pen, sponge, index)
+  paint_holes(pen, sponge, index, grain)
   if sponge.twist > 0.05 { paint_creases(pen, sponge) }
   trace_outline(pen, sponge)
   stroke(pen, "rgb(90 50 20 / 0.12)", 11.0)
@@ -75,8 +75,8 @@ fn paint_band(pen: Pen, sponge: Sponge, colors: [Color], band: Int) {
 }
 
 // The holes flatten as the pores close.
-fn paint_holes(pen: Pen, sponge: Sponge, index: Int) {
-  (count, size) = holes(sponge.grain)
+fn paint_holes(pen: Pen, sponge: Sponge, index: Int, grain: Grain) {
+  (count, size) = holes(grain)
   angle = sponge.axis().angle()
   pen.begin_path()
   for part in 0..part_count {

@@ -103,7 +103,7 @@ pub fn paint_bubbles(pen: Pen, world: World, seconds: F64) {
   for i, sponge in world.sponges {
     center = sponge.center()
     surface = world.surface_at(center.x) else continue
-    if center.y < surface + 12.0 { continue }
+    if sponge.is_sack() or center.y < surface + 12.0 { continue }
     for bubble in 0..((0.97 - sponge.wetness()) * 16.0).to_int_clamped(0, 12) {
       seed = i * 40 + bubble * 3
       rise = (seconds * (1.0 + scatter(seed)) + scatter(seed + 1)).floor_mod(1.0)
