@@ -36,7 +36,7 @@ view Stage() {
   <div class="stage">
     <canvas
       role="img"
-      aria-label="Sponges, pools and a river. The donkey carries {@load}, and his knees are {@knees}."
+      aria-label="Sponges, sacks of salt, pools and a river. The donkey carries {@load}, and his knees are {@knees}."
       tabindex="0"
       class.can-grab={play.is_over_sponge}
       class.grabbing={play.is_pressing}
@@ -71,10 +71,11 @@ view Fable() {
     </p>
     <h2>"How to play"</h2>
     <p>
-      "Drag a sponge to carry it, and let go at a peg to hang it up. Squeeze and Wring work on the "
-      "one that you touched last. Sponges with small holes suck hardest."
+      "Drag a sponge or a sack to carry it, and let go at a peg to hang it up. Squeeze and Wring "
+      "work on the sponge that you touched last. Sponges with small holes suck hardest. The sacks "
+      "hang on the tree over the river, and their salt melts in any water that they touch."
     </p>
     <shortcuts.Sheet commands={keys.commands}/>
-    <p>"While the picture has the focus, the arrow keys carry the sponge and Space lets go."</p>
+    <p>"While the picture has the focus, the arrow keys carry the chosen one and Space lets go."</p>
   </section>
 }

@@ -533,3 +533,19 @@ test "the gauge fills with the chosen sponge" {
   tab.press("n")
   expect tab.attribute(water, "style") is some(style) and style.contains("height: 0%")
 }
+
+test "N chooses each sack, which weighs 2.1 kg whether or not it's squeezed or wrung" {
+  tab = open_page()
+  for _ in 0..7 { tab.press("n") }
+  for grip in ["s", "w"] {
+    tab.press("n")
+    expect chosen(tab) == "Salt sack, 2.1 kg: 100% full of salt"
+    tab.key_down(grip)
+    wait(1s)
+    expect chosen(tab) == "Salt sack, 2.1 kg: 100% full of salt"
+    tab.key_up(grip)
+  }
+
+  tab.press("n")
+  expect chosen(tab).starts_with("Medium sponge")
+}

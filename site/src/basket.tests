@@ -333,3 +333,18 @@ fn meddle(edit world: World, edit dice: random.Rng) {
   hand.pick_up(edit world, world.sponges[world.chosen].center())
   hand.carry_to(edit world, world.donkey.basket() + xy(dice.float() - 0.5, -dice.float()) * 300.0)
 }
+
+test "the sacks hang clear of him, even when he takes all eight sponges to the river" {
+  var world = opening.world()
+  for i in 0..8 {
+    side = if i % 2 == 0 { -57.0 } else { 57.0 }
+    world.sponges[i].nodes = Sponge(:fine, xy(home + side, 357.0 - 66.0 * F64(i / 2))).nodes
+  }
+
+  world.hangings.retain(hanging => hanging.sponge != 0)
+  world.donkey.set_out()
+  while world.donkey.errand != :resting {
+    world.tick()
+    expect not world.touches.any(touch => (touch.sponge < 8) != (touch.other < 8))
+  }
+}

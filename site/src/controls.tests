@@ -25,7 +25,7 @@ test "a long press squeezes a sponge without taking it off its peg" {
   expect world.grip == :squeeze
   controls.pointer_up(edit world, 1)
   run(edit controls, edit world, 1)
-  expect world.grip == :loose and world.hangings.size == 1
+  expect world.grip == :loose and world.hangings == opening.world().hangings
 }
 
 test "a drag never turns into a squeeze, but a squeeze lasts through a drag" {

@@ -1,4 +1,4 @@
-// What holds sponges up: the hand that carries one, and the pegs on the washing line.
+// What holds sponges up: the hand that carries one, and the pegs on the washing line and the tree.
 import ./contact
 import ./land { Pool, ground, scene_width }
 import ./sponge { Sponge, corners, nodes_of, step_seconds }
@@ -18,10 +18,13 @@ pub fn line_at(x: F64) -> Vector {
   xy(x, line_ends.0.y + 150.0 * along * (1.0 - along))
 }
 
-// There's a peg over each of the small pools.
+// These are high over the river, where no water falls and the donkey's load passes under them.
+pub const tree_pegs = [xy(1514.0, 168.0), xy(1622.0, 168.0)]
+
+// There's a peg over each of the small pools, and then those on the tree.
 pub const pegs = [Pool.red, Pool.yellow, Pool.blue, Pool.bowl].map(pool => {
   line_at(pool.middle()) + xy(0.0, 12.0)
-})
+}) + tree_pegs
 
 const peg_reach = 20.0
 

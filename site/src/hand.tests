@@ -1,4 +1,5 @@
 import ./helpers { grip_for, run, stacked, wet }
+import ./opening
 import ./sponge { Grip }
 
 const over_bowl = xy(Pool.bowl.middle(), 450.0)
@@ -92,4 +93,19 @@ test "a wet sponge that's dragged along the grass isn't tied in a knot" {
   let_go(edit world)
   run(edit world, 20.0)
   expect not helpers.is_knotted(world.sponges[0])
+}
+
+test "either sack can be dragged straight from the tree to his basket, and hung up again" {
+  (sack, y) = (each(8, 9), each(170.0, 230.0))
+  var world = opening.world()
+  helpers.carry(edit world, sack, xy(1085.0, y))
+  run(edit world, 0.5)
+  let_go(edit world)
+  run(edit world, 2.0)
+  expect world.donkey.load == 9000 + 21_000
+
+  for point in [xy(1085.0, 100.0), pegs[1]] { helpers.carry(edit world, sack, point) }
+  let_go(edit world)
+  run(edit world, 3.0)
+  expect world.hangings.size == 3 and world.donkey.load == 9000
 }

@@ -10,7 +10,7 @@ pub type Shortcut = squeeze | wring | next | river
 pub const commands: List<Command<Shortcut>> = [
   Command { id: Shortcut.squeeze, label: "Squeeze, for as long as it’s held", keys: "s" },
   Command { id: Shortcut.wring, label: "Wring, for as long as it’s held", keys: "w" },
-  Command { id: Shortcut.next, label: "Choose the next sponge", keys: "n" },
+  Command { id: Shortcut.next, label: "Choose the next sponge or sack", keys: "n" },
   Command { id: Shortcut.river, label: "Send the donkey to the river", keys: "r" },
 ]
 

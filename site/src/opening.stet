@@ -5,16 +5,18 @@ import ./donkey
 import ./hand
 import ./land { Pool, ground }
 import ./sponge { Sponge, part_count }
-import ./vector { heading, xy }
+import ./vector { Vector, heading, xy }
 import ./world { World, pore_of }
 
 const peg_over_bowl = 3
+const first_tree_peg = 4
 const basket_floor = ground - donkey.basket_height
 
-// A blue sponge drips over the bowl, ready to squeeze, and the donkey has three dry ones.
+// A blue sponge drips over the bowl, ready to squeeze, and the donkey has three dry ones. The
+// sacks hang on the tree.
 pub fn world() -> World {
   var world = World([
-    hanging_sponge(),
+    hanging(Sponge(:medium, Vector {}), peg_over_bowl),
     Sponge(:fine, xy(808.0, ground - 33.0)),
     Sponge(:coarse, xy(924.0, ground - 33.0)),
     Sponge(:medium, xy(868.0, ground - 99.0)),
@@ -22,9 +24,12 @@ pub fn world() -> World {
     Sponge(:medium, xy(donkey.home - 57.0, basket_floor - 33.0)),
     Sponge(:coarse, xy(donkey.home + 57.0, basket_floor - 33.0)),
     Sponge(:fine, xy(donkey.home, basket_floor - 99.0)),
+    hanging(sponge.sack(0, Vector {}), first_tree_peg),
+    hanging(sponge.sack(1, Vector {}), first_tree_peg + 1),
   ])
 
   hand.hang(edit world, 0, peg_over_bowl)
+  for sack in 0..2 { hand.hang(edit world, 8 + sack, first_tree_peg + sack) }
   for part in 0..part_count { world.ledger.soak(pore_of(0, part), Int(Pool.blue), 800) }
   world.take_stock(0)
   world.touches = contact.find_touches(world.sponges)
@@ -32,10 +37,10 @@ pub fn world() -> World {
   world
 }
 
-fn hanging_sponge() -> Sponge {
-  var sponge = Sponge(:medium, xy(55.0, 33.0))
+// Moves one that lies at the origin so that its first corner is at a peg.
+fn hanging(take sponge: Sponge, peg: Int) -> Sponge {
   for edit node in sponge.nodes {
-    node.at = node.at.turned(heading(0.9)) + hand.pegs[peg_over_bowl]
+    node.at = (node.at + xy(55.0, 33.0)).turned(heading(0.9)) + hand.pegs[peg]
     node.was = node.at
   }
 

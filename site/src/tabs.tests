@@ -9,6 +9,7 @@ pub const canvas = css("canvas")
 pub const on_peg = xy(662.0, 350.0)
 pub const top_of_stack = xy(860.0, 415.0)
 pub const top_of_basket = xy(1085.0, 298.0)
+pub const on_tree = [xy(1514.0, 232.0), xy(1622.0, 232.0)]
 
 pub fn open_page() -> BrowserTab {
   tab = open_tab("/")

@@ -35,7 +35,7 @@ test "no part holds more than its shape allows, in any tick under a pile of full
 
 test "before the first tick, each part has its sponge's grain and the space of its shape" {
   world = opening.world()
-  expect world.ledger.pores.size == 8 * 15
+  expect world.ledger.pores.size == 10 * 15
   for i, pore in world.ledger.pores {
     if world.sponges[i / 15].kind is :sponge(grain) { expect pore.grain == grain }
   }

@@ -1,11 +1,11 @@
-// The basket, the washing line, and the hands that hold the chosen sponge.
+// The basket, the washing line, the tree, and the hands that hold the chosen sponge.
 import browser
 import math { pi }
-import ./brush { Pen, fill, ink, line, oval, stroke }
+import ./brush { Pen, fill, ink, line, oval, scatter, stroke }
 import ./sponges { spot }
 import ../basket { half_width, side_height }
-import ../hand { line_ends, pegs }
-import ../land { ground }
+import ../hand { line_ends, pegs, tree_pegs }
+import ../land { ground, scene_width }
 import ../sponge { columns, rows }
 import ../vector { Vector, xy }
 import ../world { World }
@@ -48,6 +48,18 @@ pub fn paint_washing_line(pen: Pen) {
 
   points = List.filled_by(21, i => hand.line_at(line_ends.0.toward(line_ends.1, F64(i) / 20.0).x))
   line(pen, wood, 2.5, points)
+}
+
+// It stands on the far bank at the scene's edge, and one bough reaches out over the river.
+pub fn paint_tree(pen: Pen) {
+  (trunk, bough) = (scene_width + 2.0, tree_pegs[0].y - 20.0)
+  line(pen, wood, 44.0, [xy(trunk + 8.0, ground - 6.0), xy(trunk, bough - 40.0)])
+  line(pen, wood, 13.0, [xy(trunk, bough + 4.0), xy(tree_pegs[0].x - 50.0, bough - 2.0)])
+  for i in 0..12 {
+    at = xy(tree_pegs[0].x - 30.0 + 30.0 * F64(i), bough - 22.0 - 6.0 * F64(i) * scatter(i + 7))
+    size = 22.0 + 3.0 * F64(min(i, 9))
+    oval(pen, if i % 2 == 0 { "#7fae63" } else { "#6fa04e" }, at, 1.3 * size, size)
+  }
 }
 
 // The peg that would catch the sponge in the hand lights up.

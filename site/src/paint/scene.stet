@@ -19,6 +19,7 @@ pub fn paint(pen: Pen, world: World, camera: Camera, density: F64) {
   pen.line_cap = :round
   pen.line_join = :round
   scenery.paint_distance(pen, origin.y, seconds)
+  props.paint_tree(pen)
   scenery.paint_pool_walls(pen)
   water.paint_pools(pen, world, seconds, 1.0)
   props.paint_washing_line(pen)

@@ -15,7 +15,7 @@ pub fn paint_distance(pen: Pen, top: F64, seconds: F64) {
   sky.add_color_stop(1, "#fdf0cf")
   pen.fill_style = sky
   pen.fill_rect(far_left, top, far_right - far_left, ground - top)
-  sun = xy(1500.0, max(top, -150.0) + 120.0)
+  sun = xy(1290.0, max(top, -150.0) + 120.0)
   oval(pen, "rgb(255 246 205 / 0.45)", sun, 78.0, 78.0)
   oval(pen, "#ffeaa0", sun, 48.0, 48.0)
   for i in 0..5 {
