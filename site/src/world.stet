@@ -7,6 +7,7 @@ import ./hand { Hanging, Hold }
 import ./land { Pool }
 import ./ledger { Ledger }
 import ./liquid { Liquid, Stuff }
+import ./melting { Speck }
 import ./rain { Splash }
 import ./ride { Place, Ride }
 import ./seepage
@@ -27,6 +28,7 @@ pub data World {
   donkey: Donkey = Donkey {},
   touches: List<Touch> = [],
   splashes: List<Splash> = [],
+  specks: List<Speck> = [],
   tally: Tally = Tally {},
   ticks: Int = 0,
 
@@ -146,6 +148,7 @@ pub fn World.tick(edit self) {
   @touches = contact.find_touches(@sponges)
   seepage.tick(edit self)
   rain.tick(edit self)
+  melting.tick(edit self)
   proof ledger.hollow_is_within_supply(@ledger, Int(Pool.river))
   for i in 0..@sponges.size { @take_stock(i) }
   basket.weigh_load(edit self)

@@ -1,10 +1,13 @@
-// Sacks of salt.
+// Sacks of salt, and the specks that show them melting.
 import browser
 import math { pi }
-import ./brush { Pen, fill, ink, line, stroke, trace_rounded, write }
+import ./brush { Pen, add_oval, fill, ink, line, scatter, stroke, write }
 import ./sponges { spot, trace_outline }
+import ../land
+import ../melting { speck_ticks }
 import ../sponge { Sponge, columns, rows }
-import ../vector { Vector, xy }
+import ../vector { heading, xy }
+import ../world { World }
 
 const sacking = "#b99b6e"
 
@@ -39,4 +42,21 @@ fn paint_label(pen: Pen, sack: Sponge) {
   fill(pen, "white")
   write(pen, "#27477d", 29, xy(0.0, 1.0), "Salt")
   pen.restore()
+}
+
+// Each drifts away from its sack and dwindles. One that starts under water stays there.
+pub fn paint_specks(pen: Pen, world: World) {
+  pen.begin_path()
+  for speck in world.specks {
+    age = F64(world.ticks - speck.tick) / F64(speck_ticks)
+    way = speck.way.turned(heading(2.0 * scatter(speck.tick) - 1.0))
+    at = speck.at + way * (6.0 + 22.0 * scatter(speck.tick + 1)) * age.sqrt()
+    surface = world.surface_at(at.x) else land.scene_height
+    y = if speck.at.y > surface { max(at.y, surface) } else { at.y }
+    size = 4.0 * (1.0 - age * age)
+    add_oval(pen, xy(at.x, min(y, land.ground_at(at.x) - size)), size, size)
+  }
+
+  stroke(pen, "rgb(60 80 110 / 0.5)", 1.6)
+  fill(pen, "white")
 }

@@ -42,5 +42,6 @@ pub fn paint(pen: Pen, world: World, camera: Camera, density: F64) {
   water.paint_bubbles(pen, world, seconds)
   scenery.paint_ground(pen)
   water.paint_puddles(pen, world)
+  sacks.paint_specks(pen, world)
   animal.paint_remark(pen, world.donkey, origin.x, origin.x + camera.span())
 }
