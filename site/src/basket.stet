@@ -1,4 +1,4 @@
-// How the donkey's basket holds sponges, and which of them he's carrying.
+// How the donkey's basket holds sponges and sacks, and which of them he's carrying.
 import ./contact { touching_gap }
 import ./hand
 import ./land
@@ -145,7 +145,10 @@ pub fn weigh_load(edit world: World) {
   now = places(world)
   world.rides = List.filled_by(now.size, i => world.rides[i].next(now[i]))
   world.donkey.load = 0
+  world.donkey.has_sponge = false
   for i, sponge in world.sponges {
-    if world.rides[i].is_counted() { world.donkey.load += sponge.weight() }
+    if not world.rides[i].is_counted() { continue }
+    world.donkey.load += sponge.weight()
+    if not sponge.is_sack() { world.donkey.has_sponge = true }
   }
 }

@@ -1,7 +1,8 @@
 import math { pi }
 import random
 import ./donkey { crouch_under, home, knees_under }
-import ./helpers { carry, run, stacked, turned, wet }
+import ./helpers { carry, run, sacks_in_basket, stacked, turned, wet }
+import ./ledger
 import ./opening
 import ./sponge { Sponge }
 import ./words
@@ -347,4 +348,39 @@ test "the sacks hang clear of him, even when he takes all eight sponges to the r
     world.tick()
     expect not world.touches.any(touch => (touch.sponge < 8) != (touch.other < 8))
   }
+}
+
+fn said(world: World) -> Text { words.remark(world.donkey).join(" ") }
+
+test "as in the fable, he takes two sacks to the river, and comes home with both and far lighter" {
+  var world = World(sacks_in_basket() + [stacked(:fine, 0)])
+  run(edit world, 2.0)
+  expect world.donkey.load == 42_000 and knees_under(world.donkey.load) == :bent
+  expect said(world) == "Oof. Salt is heavy stuff."
+
+  world.donkey.set_out()
+  while world.donkey.errand != :resting {
+    world.tick()
+    expect counted(world) == [0, 1]
+    if world.donkey.errand == :coming_home {
+      expect said(world) == "It worked! It was 4.2 kg when I went in!"
+    }
+  }
+
+  expect world.donkey.load <= 12_000 and said(world) == "Light as a feather."
+  expect world.in_pool(:river).salt + world.ledger.sacks.sum() == ledger.supply.salt
+}
+
+test "a mixed load goes by its whole change" {
+  (grams_left, words_home) = each(
+    (2000, "It worked! It was 2.4 kg when I went in!"),
+    (200, "It was only 0.6 kg when I went in!"),
+  )
+  var world = World([sacks_in_basket()[0], Sponge(:coarse, xy(home + 57.0, 357.0))])
+  helpers.empty_sack(edit world, 0, grams_left: grams_left)
+  run(edit world, 1.0)
+  world.donkey.set_out()
+  while world.donkey.errand != :coming_home { world.tick() }
+  run(edit world, 2.0)
+  expect said(world) == words_home and world.donkey.has_sponge
 }

@@ -27,9 +27,11 @@ pub data Donkey {
   errand: Errand = :resting,
   seconds_knelt: F64 = 0.0,
 
-  // The weight of the sponges that he carries, and what it was when he last knelt in the river.
+  // The weight of the sponges and sacks that he carries, and what it was when he last knelt in the
+  // river.
   load: Int = 0,
   load_going_in: Int = 0,
+  has_sponge: Bool = false,
 
   // How many pixels his knees have given.
   crouch: F64 = 0.0,
@@ -62,6 +64,11 @@ pub fn Donkey.hoof(self, forward: F64) -> Vector {
 // The middle of the basket's floor.
 pub fn Donkey.basket(self) -> Vector {
   xy(@x, blend(@hoof(hind_hoof).y, @hoof(fore_hoof).y, 0.5) - basket_height + @crouch)
+}
+
+// By more than 0.2 kg.
+pub fn Donkey.is_coming_home_lighter(self) -> Bool {
+  @errand == :coming_home and @load < @load_going_in - 2000
 }
 
 pub fn Donkey.set_out(edit self) {

@@ -1,4 +1,5 @@
 import ./contact
+import ./donkey
 import ./hand
 import ./land { Pool }
 import ./liquid
@@ -14,6 +15,11 @@ pub fn stacked(grain: Grain, level: Int, x: F64 = 830.0) -> Sponge {
 
 pub fn sack_on_grass(number: Int = 0, level: Int = 0, x: F64 = 830.0) -> Sponge {
   sponge.sack(number, stacked(:fine, level, x: x).center())
+}
+
+// Both sacks, side by side on the floor of his basket.
+pub fn sacks_in_basket() -> List<Sponge> {
+  [sponge.sack(0, xy(donkey.home - 57.0, 357.0)), sponge.sack(1, xy(donkey.home + 57.0, 357.0))]
 }
 
 // Melts a sack's salt into the river, all but `grams_left`.

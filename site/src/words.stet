@@ -40,12 +40,19 @@ pub fn remark(donkey: Donkey) -> List<Text> {
       "It was only {kilograms(donkey.load_going_in)}",
       "when I went in!",
     ]
+    :coming_home if donkey.is_coming_home_lighter() => [
+      "It worked!",
+      "It was {kilograms(donkey.load_going_in)}",
+      "when I went in!",
+    ]
     :coming_home => ["Well, that", "didn’t help."]
     :resting if donkey.load == 0 => ["Nothing to carry.", "What a day!"]
     :resting => match knees_under(donkey.load) {
-      :straight => ["Sponges? Light", "as a feather."]
+      :straight if donkey.has_sponge => ["Sponges? Light", "as a feather."]
+      :straight => ["Light as", "a feather."]
       :springy => ["Hm. Were they", "always this heavy?"]
-      :bent => ["Oof. Could you", "wring one out?"]
+      :bent if donkey.has_sponge => ["Oof. Could you", "wring one out?"]
+      :bent => ["Oof. Salt is", "heavy stuff."]
       :wobbling => ["My poor knees!"]
     }
   }
@@ -58,6 +65,20 @@ test "he complains of the river only if it made his load heavier" {
   wetter = Donkey { errand: :coming_home, load: 40_000, load_going_in: 9000 }
   expect remark(wetter).join(" ") == "It was only 0.9 kg when I went in!"
   expect remark(Donkey { ..wetter, load: 9000 }).join(" ") == "Well, that didn’t help."
+}
+
+test "he says that it worked only if his load is more than 0.2 kg lighter" {
+  lighter = Donkey { errand: :coming_home, load: 39_999, load_going_in: 42_000 }
+  expect remark(lighter).join(" ") == "It worked! It was 4.2 kg when I went in!"
+  expect remark(Donkey { ..lighter, load: 40_000 }).join(" ") == "Well, that didn’t help."
+}
+
+test "he talks of sponges and wringing only when he carries a sponge" {
+  (errand, load) = (each(donkey.Errand.all), each(0, 1000, 21_000, 42_000, 60_000))
+  said = remark(Donkey { errand, load, load_going_in: each(0, 9000, 42_000) }).join(" ")
+  expect not said.lower_ascii().contains("sponge") and not said.contains("wring")
+  expect remark(Donkey { load: 9000, has_sponge: true })[0] == "Sponges? Light"
+  expect remark(Donkey { load: 42_000, has_sponge: true })[1] == "wring one out?"
 }
 
 test "when his blanket says 6.0 kg, his knees wobble" {
