@@ -253,14 +253,14 @@ test "the sound starts off, and can be turned on and off while water falls" {
 
 test "doing what the hint says earns a star once, and brings the next hint" {
   tab = open_page()
-  expect tab.has_text(css(".hint"), "Press Squeeze") and tab.texts(css(".score")) == ["0 of 9"]
+  expect tab.has_text(css(".hint"), "Press Squeeze") and tab.texts(css(".score")) == ["0 of 12"]
   tab.click("Squeeze")
   wait(1s)
   expect tab.is_visible("You did it: Squeeze it out!")
   tab.click("Start again")
   tab.click("Squeeze")
   wait(1s)
-  expect tab.has_text(css(".hint"), "Take a big gulp") and tab.texts(css(".score")) == ["1 of 9"]
+  expect tab.has_text(css(".hint"), "Take a big gulp") and tab.texts(css(".score")) == ["1 of 12"]
   expect tab.texts(css(".found strong")) == ["Squeeze it out"]
 }
 

@@ -1,23 +1,36 @@
 // Things for a child to try, and how to tell that each has happened.
 import ./donkey { knees_under }
+import ./land
+import ./liquid { salt_per_gram, water_per_gram }
+import ./melting
 import ./tint { Hue }
 import ./world { World }
 
-pub table Discovery | title: Str        | hint: Str {
-  squeeze           | "Squeeze it out"  | "Press Squeeze, or hold still on a wet sponge."
-  gulp              | "Take a big gulp" | "Drag a sponge into a pool, and squeeze it there. It drinks as it opens."
-  wring             | "Wring it dry"    | "Hang a wet sponge on a peg, and press Wring."
-  green             | "Make green"      | "Squeeze blue water and yellow water into the mixing bowl."
-  steal             | "Catch a thief"   | "Put a fine, pale sponge on a wet one that has big holes."
-  fable             | "Play the fable"  | "Send the donkey to the river with dry sponges in his basket."
-  mop               | "Mop up"          | "Squeeze some water onto the grass, and wipe it up with a dry sponge."
-  purple            | "Make purple"     | "Empty the bowl, and then mix red with blue."
-  wobble            | "Wobbly knees"    | "Pile 6 kg of wet sponges on the donkey. Then be kind, and wring them."
+pub table Discovery | title: Str          | hint: Str {
+  squeeze           | "Squeeze it out"    | "Press Squeeze, or hold still on a wet sponge."
+  gulp              | "Take a big gulp"   | "Drag a sponge into a pool, and squeeze it there. It drinks as it opens."
+  wring             | "Wring it dry"      | "Hang a wet sponge on a peg, and press Wring."
+  green             | "Make green"        | "Squeeze blue water and yellow water into the mixing bowl."
+  steal             | "Catch a thief"     | "Put a fine, pale sponge on a wet one that has big holes."
+  melt              | "Melt the salt"     | "Put the sacks from the tree in the donkey’s basket, and send him to the river."
+  fable             | "Play the fable"    | "Send the donkey to the river with dry sponges in his basket."
+  mop               | "Mop up"            | "Squeeze some water onto the grass, and wipe it up with a dry sponge."
+  purple            | "Make purple"       | "Empty the bowl, and then mix red with blue."
+  wobble            | "Wobbly knees"      | "Pile 6 kg of wet sponges on the donkey. Then be kind, and wring them."
+  salt              | "Salt a sponge"     | "Lay a sack of salt on the grass, and put a very wet sponge on top of it."
+  saturate          | "Too salty to melt" | "Squeeze a wet sponge into the mixing bowl, and lay a sack of salt in the water."
 }
 
 // How much water has moved in the ways that a discovery waits for. Mopping and stealing count
 // only for the chosen sponge, so that they aren't discovered while nobody's looking.
-pub data Tally { gulped: Progress = 0, mopped: Progress = 0, stolen: Progress = 0 }
+pub data Tally {
+  gulped: Progress = 0,
+  mopped: Progress = 0,
+  stolen: Progress = 0,
+
+  // The salt that each sponge has taken straight from sacks.
+  salted: Map<Int, Progress> = Map(),
+}
 
 // Whatever has happened, no discovery is further off than it was at the start.
 pub type Progress = Int where it >= 0
@@ -31,14 +44,29 @@ pub fn is_shown(discovery: Discovery, world: World) -> Bool {
     :wring => sponge.grip == :wring and sponge.twist > 0.9 and is_streaming
     :green => is_in_bowl(:green, world)
     :steal => world.tally.stolen >= 2000
+    :melt =>
+      world.donkey.is_coming_home_lighter() and world.donkey.salt_melted >= 1000 * salt_per_gram
     :fable =>
       world.donkey.errand == :coming_home and 0 < 2 * world.donkey.load_going_in < world.donkey.load
     :mop => world.tally.mopped >= 500
     :purple => is_in_bowl(:purple, world)
     :wobble => knees_under(world.donkey.load) == :wobbling
+    :salt => (world.tally.salted.get(world.chosen) else 0) >= 50 * salt_per_gram
+    :saturate => is_bowl_too_salty(world)
   }
 }
 
 fn is_in_bowl(hue: Hue, world: World) -> Bool {
   world.in_pool(:bowl).water >= 2000 and tint.hue_of(world.in_pool(:bowl)) == hue
+}
+
+fn is_bowl_too_salty(world: World) -> Bool {
+  bowl = world.in_pool(:bowl)
+  if bowl.water < 200 * water_per_gram or bowl.room_for_salt() > 0 { return false }
+  for i, sack in world.sponges {
+    if not sack.is_sack() or sack.salt == 0 { continue }
+    if melting.wet_points(world, i).any(at => land.pool_at(at.x) == :bowl) { return true }
+  }
+
+  false
 }

@@ -1,6 +1,6 @@
 import ./donkey { home }
 import ./hand
-import ./helpers { carry, run, stacked, wet }
+import ./helpers { carry, empty_sack, run, sack_on_grass, sacks_in_basket, salt, stacked, wet }
 import ./land { Pool }
 import ./ledger { Flight }
 import ./opening
@@ -134,4 +134,105 @@ test "whenever he's loaded, the star and his complaint go by what he took into t
   expect was_dunked == (loaded_at < 240) and has_star == was_dunked
   expect remarks.has("It was only 0.3 kg when I went in!") == was_dunked
   expect not remarks.has("It was only 0.0 kg when I went in!")
+}
+
+expect Int(Discovery.melt) + 1 == Int(Discovery.fable)
+
+test "a trip with both sacks melts the salt and doesn't play the fable, and a second trip is neither" {
+  var world = World(sacks_in_basket())
+  run(edit world, 1.0)
+  world.donkey.set_out()
+  expect watch(edit world, 8).is_empty()
+  expect watch(edit world, 12) == Set.of([Discovery.melt])
+
+  world.donkey.set_out()
+  expect watch(edit world, 20).is_empty()
+}
+
+test "a trip has to melt a kilogram, and what melted on the last doesn't count" {
+  (grams_left, has_star) = each((999, false), (1000, true))
+  var world = World([sacks_in_basket()[0]])
+  world.donkey.salt_melted = ledger.full_sack
+  empty_sack(edit world, 0, grams_left: grams_left)
+  run(edit world, 1.0)
+  world.donkey.set_out()
+  expect watch(edit world, 20).has(:melt) == has_star
+}
+
+test "lifting the sacks off him doesn't melt the salt, even if one is then held in the river" {
+  var world = World(sacks_in_basket())
+  run(edit world, 1.0)
+  hand.pick_up(edit world, world.sponges[0].center())
+  world.tick()
+  expect world.donkey.load == 21_000
+  for point in [xy(1028.0, 250.0), xy(830.0, 250.0), xy(830.0, 540.0)] {
+    carry(edit world, 0, point)
+  }
+
+  hand.let_go(edit world)
+  world.donkey.set_out()
+  while world.donkey.errand != :kneeling { world.tick() }
+  carry(edit world, 1, xy(1600.0, 400.0))
+  expect world.ledger.sacks[1] == ledger.full_sack
+  hand.carry_to(edit world, xy(1610.0, each(400.0, 680.0)))
+  expect watch(edit world, 7).is_empty() and world.donkey.is_coming_home_lighter()
+}
+
+test "a kilogram that melts earns no star if his sponges gain more than that" {
+  spots = [xy(57.0, 357.0), xy(57.0, 291.0), xy(-57.0, 291.0)]
+  var world = World([sacks_in_basket()[0]] + spots.map(at => Sponge(:coarse, at + xy(home, 0.0))))
+  empty_sack(edit world, 0, grams_left: 1000)
+  run(edit world, 1.0)
+  world.donkey.set_out()
+  expect not watch(edit world, 20).has(:melt) and world.ledger.sacks[0] == 0
+}
+
+test "a full fine sponge that's laid on a sack is salted, and a dry one isn't" {
+  (units, has_star) = each((0, false), (1000, true))
+  var world = World([sack_on_grass(), stacked(:fine, 2)])
+  wet(edit world, 1, :river, units: units)
+  carry(edit world, 1, xy(830.0 + each(-15.0, 0.0, 25.0), 470.0))
+  hand.let_go(edit world)
+  expect watch(edit world, 15).has(:salt) == has_star
+}
+
+test "a sponge is salted only by what it took from a sack itself, and only while it's chosen" {
+  var world = World([sack_on_grass(), stacked(:fine, 1), stacked(:fine, 0, x: 1000.0)])
+  for sponge in 1..3 { wet(edit world, sponge, :river, units: 800) }
+  salt(edit world, 2, 20)
+  for sponge in [0, 2] {
+    hand.choose(edit world, sponge)
+    expect watch(edit world, 5).is_empty()
+  }
+
+  hand.choose(edit world, 1)
+  expect watch(edit world, 1) == Set.of([Discovery.salt])
+}
+
+test "49 g of salt isn't enough for a sponge, and 50 g is" {
+  (grams_left, has_star) = each((49, false), (50, true))
+  var world = World([stacked(:fine, 1), sack_on_grass()])
+  empty_sack(edit world, 1, grams_left: grams_left)
+  wet(edit world, 0, :river, units: 800)
+  expect watch(edit world, 15).has(:salt) == has_star
+}
+
+test "the bowl is too salty with 200 g of water that's had its fill, and salt left in the sack" {
+  (water, grams_left, has_star) = each(
+    (20_000, 2000, true),
+    (2000, 2000, true),
+    (1999, 2000, false),
+    (20_000, 501, true),
+    (20_000, 500, false),
+    (20_000, 400, false),
+  )
+  var world = World([sack_on_grass()])
+  empty_sack(edit world, 0, grams_left: grams_left)
+  world.ledger.drain(Int(Pool.red), Int(Pool.bowl), water)
+  carry(edit world, 0, xy(Pool.bowl.middle() + each(-30.0, 0.0, 30.0), 640.0))
+  hand.let_go(edit world)
+  expect watch(edit world, 28).has(:saturate) == has_star
+
+  carry(edit world, 0, xy(Pool.blue.middle(), 640.0))
+  expect not is_shown(:saturate, world)
 }

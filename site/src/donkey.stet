@@ -33,6 +33,9 @@ pub data Donkey {
   load_going_in: Int = 0,
   has_sponge: Bool = false,
 
+  // How much salt has melted from sacks in his load since he last set out.
+  salt_melted: Int = 0,
+
   // How many pixels his knees have given.
   crouch: F64 = 0.0,
   crouch_speed: F64 = 0.0,
@@ -75,6 +78,7 @@ pub fn Donkey.set_out(edit self) {
   if @errand != :resting { return }
   @errand = :setting_out
   @seconds_knelt = 0.0
+  @salt_melted = 0
 }
 
 pub fn Donkey.step(edit self) {

@@ -29,13 +29,17 @@ pub fn tick(edit world: World) {
   world.specks.retain(speck => now - speck.tick < speck_ticks)
   for index in 0..world.sponges.size {
     :sack(sack) = world.sponges[index].kind else continue
+    before = copy world.ledger.sacks[sack]
     melt_into_hollows(edit world, index, sack)
     melt_into_sponges(edit world, index, sack)
+    if world.rides[index].is_counted() {
+      world.donkey.salt_melted += before - world.ledger.sacks[sack]
+    }
   }
 }
 
 // The points on a sack's rim that lie in a pool or a puddle.
-fn wet_points(world: World, index: Int) -> List<Vector> {
+pub fn wet_points(world: World, index: Int) -> List<Vector> {
   rim
     .map(node => world.sponges[index].nodes[node].at)
     .filter(at => world.surface_at(at.x) is some(surface) and at.y + touching_gap >= surface)
@@ -57,7 +61,9 @@ fn melt_into_sponges(edit world: World, index: Int, sack: Int) {
     other = touch.sponge + touch.other - index
     part = if touch.sponge == index { touch.other_part } else { touch.part }
     melted = world.ledger.melt_into_pore(sack, pore_of(other, part), pore_pace)
-    if melted > 0 and (world.ticks + i) % 16 == 0 {
+    if melted == 0 { continue }
+    world.tally.salted.get_or_insert(other, 0) += melted
+    if (world.ticks + i) % 16 == 0 {
       shed_speck(edit world, index, world.sponges[other].part_center(part))
     }
   }
