@@ -109,6 +109,7 @@ canvas.grabbing { cursor: grabbing; }
 .chosen small {
   display: block;
   font-size: 0.875rem;
+  white-space: nowrap;
 }
 
 /* A small sponge that fills from the bottom, with holes to match its grain. */
@@ -215,8 +216,9 @@ h2 {
 
 .fable dl { margin-bottom: 1rem; }
 .census { container-type: inline-size; font-variant-numeric: tabular-nums; }
-.census table { table-layout: fixed; width: 100%; }
-.census :is(th, td) { padding-inline: 1.2cqi; font-size: min(1em, 2.7cqi); background: #fffdf6; }
+.census table { table-layout: auto; width: 100%; }
+.census :is(th, td) { padding-inline: 1.2cqi; font-size: clamp(0.75rem, 3.3cqi, 1em); background: #fffdf6; }
+.census td:first-child { white-space: normal; }
 .census tbody tr:last-child { font-weight: 700; }
 
 @media (hover: none), (max-width: 40rem) {
@@ -243,13 +245,13 @@ h2 {
   .toolbar { gap: 0.5rem; padding-block: 0.5rem; }
   .errands { gap: 0; }
   .errands button { min-height: 2.6rem; padding-inline: 0.5rem; font-size: 0.875rem; }
-  .census table { table-layout: auto; }
-  .census :is(th, td) { padding-inline: 0.2rem; font-size: min(0.8rem, 3vw); }
+  .census :is(th, td) { padding-inline: 0.2rem; }
 }
 
 /* The smallest phones have no room for these on one line each. */
 @media (max-width: 23.25rem) {
   .errands button:not(.icon) { flex: 0 1 auto; padding-block: 0; line-height: 1.15; white-space: normal; }
+  .census :is(th, td) { padding-inline: 0.12rem; }
 }
 
 /* On a phone that's on its side, the picture and the grips need all the height. */

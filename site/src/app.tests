@@ -1,9 +1,10 @@
 import test_tabs { BrowserTab, TestColor, css, wait }
+import ./figures { Place }
 import ./land { Pool }
 import ./paint/scenery { far_left, far_right }
 import ./tabs {
-  canvas, chosen, color_at, donkey_carries, drag, move_to, on_peg, open_page, percent_full,
-  top_of_basket, top_of_stack,
+  canvas, census, chosen, color_at, donkey_carries, drag, expect_columns_to_add_up, figure, move_to,
+  on_peg, open_page, open_phone, percent_full, top_of_basket, top_of_stack,
 }
 import ./vector { xy }
 
@@ -264,51 +265,45 @@ test "doing what the hint says earns a star once, and brings the next hint" {
   expect tab.texts(css(".found strong")) == ["Squeeze it out"]
 }
 
-// The table's water, red, yellow and blue, for each of its lines.
-fn census(tab: BrowserTab) -> List<List<Int>> {
-  cells = tab.texts(css(".census tbody td")).filter_map(text => text.replace(",", "").to_int())
-  List.filled_by(cells.size / 4, line => cells[line * 4..line * 4 + 4].map(units => units))
-}
-
-test "the table says where the water is, and its lines add up to a total that never changes" {
+test "the table says where everything is, and its lines add up to a total that never changes" {
   tab = open_page()
-  total: List<Int> = [2_100_000, 200_000_000, 200_000_000, 200_000_000]
-  expect census(tab) == [
-    [12_000, 0, 0, 12_000_000],
-    [0, 0, 0, 0],
-    [0, 0, 0, 0],
-    [0, 0, 0, 0],
-    [588_000, 200_000_000, 200_000_000, 188_000_000],
-    [1_500_000, 0, 0, 0],
-    total,
+  expect tab.texts(css(".census th")) == ["Where", "Water", "Salt", "Red", "Yellow", "Blue"]
+  expect tab.texts(css(".census tbody td")).chunks(6).map(line => line.join(" | ")) == [
+    "Sponges | 1,200 g | 0 g | 0.0% | 0.0% | 6.0%",
+    "Sacks | 0 g | 4,000 g | 0.0% | 0.0% | 0.0%",
+    "Falling | 0 g | 0 g | 0.0% | 0.0% | 0.0%",
+    "Puddles | 0 g | 0 g | 0.0% | 0.0% | 0.0%",
+    "Mixing bowl | 0 g | 0 g | 0.0% | 0.0% | 0.0%",
+    "Three pools | 58,800 g | 0 g | 100.0% | 100.0% | 94.0%",
+    "River | 150,000 g | 0 g | 0.0% | 0.0% | 0.0%",
+    "All together | 210,000 g | 4,000 g | 100.0% | 100.0% | 100.0%",
   ]
 
   // This wrings it while it's carried from the bowl to the meadow, so that both get some.
   tab.click("Wring")
   wait(400ms)
   drag(tab, on_peg, xy(1085.0, 480.0))
-  lines = census(tab)
-  expect lines[2][3] > 0 and lines[3][3] > 0 and lines[6] == total
-  for column in 0..4 { expect lines[..6].sum(line => line[column]) == total[column] }
+  expect figure(tab, :puddles, :blue) > 0 and figure(tab, :bowl, :blue) > 0
+  expect_columns_to_add_up(tab)
 }
 
 test "an emptied bowl ends up in the river, with its dye" {
   tab = open_page()
   tab.click("Wring")
   wait(4s)
-  bowl = census(tab)[3]
+  bowl = census(tab)[Int(Place.bowl)]
   tab.click("Empty the bowl")
   wait(400ms)
-  expect bowl[0] > 10_000 and census(tab)[3] == [0, 0, 0, 0]
-  expect census(tab)[5] == [1_500_000 + bowl[0], 0, 0, bowl[3]]
+  expect bowl[0] > 1000 and census(tab)[Int(Place.bowl)] == [0, 0, 0, 0, 0]
+  expect census(tab)[Int(Place.river)] == [150_000 + bowl[0], 0, 0, 0, bowl[4]]
 }
 
 test "water that's in the air is counted too" {
   tab = open_page()
   tab.click("Wring")
   wait(800ms)
-  lines = census(tab)
-  expect lines[1][3] > 3_000_000 and lines[0][3] + lines[1][3] + lines[3][3] == 12_000_000
+  expect figure(tab, :falling, :blue) > 15
+  expect [Place.sponges, :falling, :bowl].sum(place => figure(tab, place, :blue)) == 60
 }
 
 test "the table's longest figures fit in their cells, and the table in its place" {
@@ -317,17 +312,10 @@ test "the table's longest figures fit in their cells, and the table in its place
     tab.resize(width, 800)
     expect not tab.overflows_horizontally(css(".census tbody tr:last-child td:last-child"))
     expect tab.bounding_box(css(".census table")).width <= tab.bounding_box(css(".census")).width
-  }
-}
 
-fn open_phone() -> BrowserTab {
-  tab = test_tabs.open_blank_tab()
-  tab.add_touch_screen()
-  tab.resize(390, 760)
-  tab.visit("/")
-  tab.set_frame_rate(10)
-  wait(300ms)
-  tab
+    // A line of 12-pixel text is 14 high. The figures are the same size as these headings.
+    expect tab.bounding_boxes(css(".census th > *")).count(box => box.height >= 14.0) == 6
+  }
 }
 
 test "on a phone everything fits, and the arrows look to each end of the scene" {
@@ -425,7 +413,7 @@ test "the bowl's water is painted as high as the table says" {
   tab = open_page()
   tab.click("Wring")
   wait(4s)
-  level = Pool.bowl.floor - F64(census(tab)[3][0]) / 550.0
+  level = Pool.bowl.floor - F64(figure(tab, :bowl, :water)) / 55.0
   expect level < Pool.bowl.floor - 18.0
   expect color_at(tab, xy(bowl_floor.x, level + 5.0)).r < 90
   expect color_at(tab, xy(bowl_floor.x, level - 5.0)).r > 240
@@ -485,7 +473,7 @@ test "clicking and typing at random breaks nothing" {
   tab = open_page()
   tab.run_random_steps(40)
   wait(500ms)
-  expect census(tab)[6] == [2_100_000, 200_000_000, 200_000_000, 200_000_000]
+  expect_columns_to_add_up(tab)
 }
 
 test "S and W grip for as long as they're held" {

@@ -1,37 +1,28 @@
-// A count of where all the water and dye is, as a table under the picture.
+// A count of where all the water, salt and dye is, as a table under the picture.
+import arrays
 import fields { Fields }
 import extra/data_table
-import ./land { Pool, first_puddle }
+import ./figures { Place }
 import ./ledger { Ledger }
-import ./liquid { Liquid }
+import ./liquid { Stuff }
 import ./play
 
-data Line { place: Text, water: Text, red: Text, yellow: Text, blue: Text }
+data Line { place: Text, water: Text, salt: Text, red: Text, yellow: Text, blue: Text }
 Line is Fields
 
-fn line(place: Str, liquid: Liquid) -> Line {
-  Line {
-    place,
-    water: liquid.water.with_commas(),
-    red: liquid.red.with_commas(),
-    yellow: liquid.yellow.with_commas(),
-    blue: liquid.blue.with_commas(),
-  }
+fn line(place: Str, figure: fn(Stuff) -> Int) -> Line {
+  [water, salt, red, yellow, blue] =
+    arrays.map(Stuff.all, stuff => figures.written(figure(stuff), stuff))
+  Line { place, water, salt, red, yellow, blue }
 }
 
 fn count(ledger: Ledger) -> List<Line> {
-  [
-    line("Sponges", ledger.in_pores(0, ledger.pores.size)),
-    line("Falling", ledger.in_drops()),
-    line("Puddles", ledger.in_hollows(first_puddle, ledger.hollows.size)),
-    line("Mixing bowl", ledger.hollows[Int(Pool.bowl)]),
-    line("Three pools", ledger.in_hollows(0, Int(Pool.bowl))),
-    line("River", ledger.hollows[Int(Pool.river)]),
-    line("All together", ledger.total()),
-  ]
+  (columns, total) = (Stuff.all.map(stuff => figures.column(ledger, stuff)), ledger.total())
+  Place.all.map(place => line(place.label, stuff => columns[Int(stuff)][Int(place)]))
+    + [line("All together", stuff => total.amount(stuff) / figures.step_of(stuff))]
 }
 
-fn units_column(field: Str, label: Str) -> data_table.Column {
+fn figure_column(field: Str, label: Str) -> data_table.Column {
   data_table.column(field, label, sortable: false, numeric: true)
 }
 
@@ -48,19 +39,20 @@ pub view Census() {
 
   live columns = [
     data_table.column("place", "Where", sortable: false),
-    units_column("water", "Water"),
-    units_column("red", "Red"),
-    units_column("yellow", "Yellow"),
-    units_column("blue", "Blue"),
+    figure_column("water", "Water"),
+    figure_column("salt", "Salt"),
+    figure_column("red", "Red"),
+    figure_column("yellow", "Yellow"),
+    figure_column("blue", "Blue"),
   ]
   live table = data_table.table(@lines, row => row.place, @columns)
 
   <section class="census">
-    <h2>"Where is the water?"</h2>
+    <h2>"Where has it all gone?"</h2>
     <p>
-      "Every unit of water and dye is somewhere. Whatever you do, the last line stays the same. "
-      "Dye is so fine that one unit of water can carry a thousand."
+      "All the water, salt and dye is somewhere, even the salt that has melted. Whatever you do, "
+      "the last line stays the same."
     </p>
-    <data_table.Table table={@table} label="Units of water and dye" cards={false}/>
+    <data_table.Table table={@table} label="Water, salt and dye" cards={false}/>
   </section>
 }

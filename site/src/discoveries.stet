@@ -12,13 +12,13 @@ pub table Discovery | title: Str          | hint: Str {
   wring             | "Wring it dry"      | "Hang a wet sponge on a peg, and press Wring."
   green             | "Make green"        | "Squeeze blue water and yellow water into the mixing bowl."
   steal             | "Catch a thief"     | "Put a fine, pale sponge on a wet one that has big holes."
-  melt              | "Melt the salt"     | "Put the sacks from the tree in the donkey’s basket, and send him to the river."
+  melt              | "Melt the salt"     | "Swap the donkey’s sponges for sacks from the tree. Send him to the river."
   fable             | "Play the fable"    | "Send the donkey to the river with dry sponges in his basket."
   mop               | "Mop up"            | "Squeeze some water onto the grass, and wipe it up with a dry sponge."
   purple            | "Make purple"       | "Empty the bowl, and then mix red with blue."
   wobble            | "Wobbly knees"      | "Pile 6 kg of wet sponges on the donkey. Then be kind, and wring them."
   salt              | "Salt a sponge"     | "Lay a sack of salt on the grass, and put a very wet sponge on top of it."
-  saturate          | "Too salty to melt" | "Squeeze a wet sponge into the mixing bowl, and lay a sack of salt in the water."
+  saturate          | "Too salty to melt" | "Wring a wet sponge over the bowl, and lay a sack in the water."
 }
 
 // How much water has moved in the ways that a discovery waits for. Mopping and stealing count

@@ -1,6 +1,8 @@
 // Steps that the page tests share. They take points in the scene, and not on the screen.
 import test_tabs { BrowserTab, TestColor, css, open_tab, wait }
 import ./camera { Camera }
+import ./figures { Place }
+import ./liquid { Stuff }
 import ./vector { Vector, xy }
 
 pub const canvas = css("canvas")
@@ -64,4 +66,33 @@ pub fn percent_full(tab: BrowserTab) -> Int {
 pub fn donkey_carries(tab: BrowserTab) -> Text {
   label = tab.attribute(canvas, "aria-label") else ""
   label.cut_text("carries ").1 else ""
+}
+
+pub fn open_phone() -> BrowserTab {
+  tab = test_tabs.open_blank_tab()
+  tab.add_touch_screen()
+  tab.resize(390, 760)
+  tab.visit("/")
+  tab.set_frame_rate(10)
+  wait(300ms)
+  tab
+}
+
+// The table's water, salt, red, yellow and blue for each of its lines, in grams and in tenths of a
+// percent.
+pub fn census(tab: BrowserTab) -> List<List<Int>> {
+  cells = tab
+    .texts(css(".census tbody td"))
+    .filter_map(text => text.bytes.filter(byte => byte.is_digit()).utf8_lossy().to_int())
+  List.filled_by(cells.size / 5, line => cells[line * 5..line * 5 + 5].map(steps => steps))
+}
+
+pub fn figure(tab: BrowserTab, place: Place, stuff: Stuff) -> Int {
+  census(tab)[Int(place)][Int(stuff)]
+}
+
+pub fn expect_columns_to_add_up(tab: BrowserTab) {
+  lines = census(tab)
+  expect lines.size == 8 and lines[7] == [210_000, 4000, 1000, 1000, 1000]
+  for column in 0..5 { expect lines[..7].sum(line => line[column]) == lines[7][column] }
 }
