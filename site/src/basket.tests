@@ -129,8 +129,9 @@ test "once all is at rest his load is steady, whatever stands under his basket" 
   expect greatest_jump(edit world) < 1000
 }
 
-// Eight sponges, some wet, that have been dropped anyhow over the basket or stacked beside it.
-fn heap(seed: u64) -> World {
+// Eight sponges, some wet, that have been dropped anyhow over the basket or stacked beside it. The
+// last two may be sacks.
+fn heap(seed: u64, has_sacks: Bool = false) -> World {
   var dice = random.new(seed)
   tower_height = if dice.below(2) == 0 { 0 } else { 3 + dice.below(3) }
   tower_x = 895.0 + 14.0 * dice.float()
@@ -139,6 +140,10 @@ fn heap(seed: u64) -> World {
     angle = if dice.below(2) == 0 { 0.0 } else { dice.float() * 3.2 }
     center = xy(home - 90.0 + 170.0 * dice.float(), 300.0 - 130.0 * F64(level))
     sponges.push(turned(:medium, center, angle))
+  }
+
+  if has_sacks {
+    for sack in 0..2 { sponges[6 + sack].kind = :sack(sack) }
   }
 
   var world = World(sponges)
@@ -300,14 +305,15 @@ fn with_him(world: World) -> Set<Int> {
 // He's sent to the river with a heap that may spill, and now and then the hand meddles with it.
 test "whatever happens, his load never flickers, and has nothing that left half a second ago" {
   set_time_limit(4m)
-  seed = u64(each(0..40))
-  var world = heap(seed), dice = random.new(seed)
+  seed = u64(each(0..56))
+  var world = heap(seed, has_sacks: seed >= 40), dice = random.new(seed)
   var last_counted = List.filled(8, -99), last_with_him = List.filled(8, 0)
   world.donkey.set_out()
   for tick in 0..1000 {
     if seed % 2 == 1 and dice.below(40) == 0 { meddle(edit world, edit dice) }
     world.tick()
     expect world.donkey.load == counted(world).sum(i => world.sponges[i].weight())
+    expect world.donkey.has_sponge == counted(world).any(i => seed < 40 or i < 6)
     for i in with_him(world) { last_with_him[i] = tick }
     for i in counted(world) {
       ticks_out = tick - last_counted[i] - 1

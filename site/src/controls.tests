@@ -75,7 +75,7 @@ type Move = fling(sponge: u8, x: u8, y: u8, grip: Grip) | send_donkey | arrow(Ar
 fn make(edit controls: Controls, edit world: World, move: Move) {
   match move {
     :fling(sponge, x, y, grip) => {
-      _ = controls.pointer_down(edit world, 1, world.sponges[sponge % 8].center())
+      _ = controls.pointer_down(edit world, 1, world.sponges[sponge % 10].center())
       controls.pointer_move(edit world, 1, xy(F64(x % 21) * 90.0 - 60.0, F64(y % 11) * 90.0))
       controls.tap(grip)
     }
@@ -157,4 +157,26 @@ test "a wet sponge that snags on a pool's wall isn't drawn out" {
 
 test "a wrung sponge that's pressed on the bowl's right rim isn't cut into by it" {
   expect_to_survive(List.filled(4, Move.fling(2, 9, 6, :wring)))
+}
+
+test "in rough play with the sacks, salt never comes back to one, or overfills any water" {
+  set_time_limit(4m)
+  var world = opening.world(), controls = Controls(), dice = random.new(each(0..4))
+  for sponge in 0..8 { helpers.wet(edit world, sponge, :river, units: 700) }
+  for _ in 0..60 {
+    before = copy world.ledger.sacks
+    (body, x, y) = (u8(4 + dice.below(6)), u8(6 + dice.below(10)), u8(dice.below(11)))
+    make(edit controls, edit world, :fling(body, x, y, Grip.all[dice.below(3)]))
+    expect world.ledger.total() == ledger.supply
+    for sack in 0..2 { expect world.ledger.sacks[sack] <= before[sack] }
+
+    waters = world.ledger.pores.map(pore => pore.liquid)
+      + world.ledger.drops.map(drop => drop.liquid)
+      + world.ledger.hollows
+    for liquid in waters {
+      expect helpers.grams(liquid.salt) <= F64(liquid.water) / 40.0
+    }
+  }
+
+  expect world.ledger.sacks.all(salt => salt < ledger.full_sack)
 }

@@ -83,6 +83,23 @@ test "however it's been crumpled, a sponge that's left alone takes its own shape
   expect total_space(sponge) == soaked
 }
 
+test "however it's been crumpled, a sack takes its own shape again, full or flat" (seed: u64) {
+  var fresh = Sponge { ..sack(0, Vector {}), salt: each(0, full_sack / 3, full_sack) }
+  fresh.flatten()
+  var crumpled = copy fresh, dice = random.new(seed)
+  for edit node in crumpled.nodes {
+    at = xy(dice.float(), dice.float()) * 100.0
+    node = Node { at, was: at }
+  }
+
+  for _ in 0..120 { run_tick(edit crumpled, :loose) }
+  for i, a in crumpled.nodes {
+    for j, b in crumpled.nodes {
+      expect a.at.distance(b.at).is_near(fresh.rest[i].distance(fresh.rest[j]), 1.0)
+    }
+  }
+}
+
 test "each edge of the rim belongs to the part that's listed for it" {
   side = each(0..16)
   (a, b, c, d) = nodes_of(rim_parts[side])
