@@ -39,6 +39,26 @@ fn amount_in(ledger: Ledger, place: Place, stuff: Stuff) -> Int {
   }
 }
 
+fn amounts_of(ledger: Ledger, stuff: Stuff) -> List<Int> {
+  claim result.size == Place.all.size and result.sum() == supply.amount(stuff)
+  claim every place: Place { result[Int(place)] == amount_in(ledger, place, stuff) }
+
+  spec hollows = ledger.hollows
+  prove hollows.sum(liquid => liquid.amount(stuff))
+    == hollows[..3].sum(liquid => liquid.amount(stuff))
+      + hollows[3].amount(stuff)
+      + hollows[4].amount(stuff)
+      + hollows[5..].sum(liquid => liquid.amount(stuff))
+  amounts = Place.all.map(place => amount_in(ledger, place, stuff))
+  prove amounts.sum()
+    == amounts[0] + amounts[1] + amounts[2] + amounts[3] + amounts[4] + amounts[5] + amounts[6]
+  prove amounts[0] == ledger.pores.sum(pore => pore.liquid.amount(stuff))
+  prove amounts[2] == ledger.drops.sum(drop => drop.liquid.amount(stuff))
+  prove amounts[3] == hollows[5..].sum(liquid => liquid.amount(stuff))
+  prove amounts[5] == hollows[..3].sum(liquid => liquid.amount(stuff))
+  amounts
+}
+
 // A figure for each place, in steps.
 pub fn column(ledger: Ledger, stuff: Stuff) -> List<Int> {
   claim result.size == Place.all.size
@@ -52,7 +72,7 @@ pub fn column(ledger: Ledger, stuff: Stuff) -> List<Int> {
     (result[Int(place)] * step_of(stuff) - amount_in(ledger, place, stuff)).abs() < step_of(stuff)
   }
 
-  rounded(Place.all.map(place => amount_in(ledger, place, stuff)), step_of(stuff))
+  rounded(amounts_of(ledger, stuff), step_of(stuff))
 }
 
 // Rounds each amount to whole steps, and keeps their sum. All go down, and then those that lost the
@@ -63,16 +83,29 @@ fn rounded(amounts: [Int], step: Int) -> List<Int> {
   claim every i, amount in amounts { (result[i] * step - amount).abs() < step }
   claim every i, amount in amounts { amount != 0 or result[i] == 0 }
 
-  var figures = amounts.map(amount => amount.floor_div(step))
-  while figures.sum() * step < amounts.sum() {
-    var neediest = 0
-    for i in 1..amounts.size {
-      if amounts[i] - figures[i] * step > amounts[neediest] - figures[neediest] * step {
-        neediest = i
-      }
+  var figures = List<Int>(), lost = List<Int>()
+  for at, amount in amounts {
+    invariant figures.size == at and lost.size == at
+    invariant figures.sum() * step + lost.sum() == amounts[..at].sum() and lost.sum() >= 0
+    invariant every i in 0..at {
+      figures[i] * step + lost[i] == amounts[i] and lost[i].abs() < step
     }
 
+    figures.push(amount.floor_div(step))
+    lost.push(amount.floor_mod(step))
+  }
+
+  while lost.sum() > 0 {
+    invariant figures.size == amounts.size and lost.size == amounts.size
+    invariant figures.sum() * step + lost.sum() == amounts.sum() and lost.sum() > -step
+    invariant every i, amount in amounts {
+      figures[i] * step + lost[i] == amount and lost[i].abs() < step
+    }
+
+    most = lost.max() else panic("something was lost")
+    neediest = lost.find(most) else panic("the most is one of them")
     figures[neediest] += 1
+    lost[neediest] -= step
   }
 
   figures

@@ -13,7 +13,7 @@ pub fn stacked(grain: Grain, level: Int, x: F64 = 830.0) -> Sponge {
   Sponge(grain, xy(x, land.ground - 33.0 - 66.0 * F64(level)))
 }
 
-pub fn sack_on_grass(number: Int = 0, level: Int = 0, x: F64 = 830.0) -> Sponge {
+pub fn sack_on_grass(number: sponge.SackNumber = 0, level: Int = 0, x: F64 = 830.0) -> Sponge {
   sponge.sack(number, stacked(:fine, level, x: x).center())
 }
 

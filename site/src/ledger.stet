@@ -31,6 +31,7 @@ pub type Ledger {
   // The salt that's still in each sack.
   pub readonly sacks: List<Int>,
 }
+  claim @hollows.size >= 5 and @sacks.size == 2
   claim every salt in @sacks { 0 <= salt <= full_sack }
   claim every stuff: Stuff {
     @pores.sum(pore => pore.liquid.amount(stuff))
@@ -59,6 +60,18 @@ pub fn Ledger.new(grains: [Grain?], puddle_count: Size) -> Ledger {
 pub proof fn hollow_is_within_supply(ledger: Ledger, hollow: Int) {
   require 0 <= hollow < ledger.hollows.size
   claim 0 <= ledger.hollows[hollow].water <= supply.water
+}
+
+// No water anywhere holds more than a quarter of its weight in salt. A gram is 10 units of water,
+// and 40,000 of salt.
+pub proof fn no_water_is_too_salty(ledger: Ledger) {
+  claim every pore in ledger.pores { is_within_a_quarter(pore.liquid) }
+  claim every hollow in ledger.hollows { is_within_a_quarter(hollow) }
+  claim every drop in ledger.drops { is_within_a_quarter(drop.liquid) }
+}
+
+spec fn is_within_a_quarter(liquid: Liquid) -> Bool {
+  0 <= 4 * liquid.salt * 10 <= liquid.water * 40_000
 }
 
 // Nothing is different, except perhaps at `first` and `second`.

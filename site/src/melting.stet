@@ -1,6 +1,6 @@
 // How salt gets out of the sacks, and into the water that they touch.
 import ./contact { touching_gap }
-import ./land { Pool }
+import ./land
 import ./ledger { has_same_spaces }
 import ./liquid { salt_per_gram }
 import ./sponge { rim }
@@ -19,11 +19,20 @@ pub const speck_ticks = 50
 // The mark that melting leaves for a moment, which drifts along `way`. It holds no salt.
 pub data Speck { at: Vector, way: Vector, tick: Int }
 
+// No water has come or gone anywhere, falling drops are just as they were, and no sack has gained.
+spec fn is_only_salt_moved(world: World, before: World) -> Bool {
+  (now, was) = (world.ledger, before.ledger)
+  identical(world.sponges, before.sponges)
+    and has_same_spaces(now.pores, was.pores)
+    and identical(now.drops, was.drops)
+    and now.hollows.size == was.hollows.size
+    and (every i, hollow in now.hollows { hollow.water == was.hollows[i].water })
+    and (every i, pore in now.pores { pore.liquid.water == was.pores[i].liquid.water })
+    and every i, salt in now.sacks { salt <= was.sacks[i] }
+}
+
 pub fn tick(edit world: World) {
-  claim identical(world.sponges, old world.sponges)
-  claim has_same_spaces(world.ledger.pores, old world.ledger.pores)
-  claim identical(world.ledger.drops, old world.ledger.drops)
-  claim every pool: Pool { world.in_pool(pool).water == old world.in_pool(pool).water }
+  claim is_only_salt_moved(world, old world)
 
   now = world.ticks
   world.specks.retain(speck => now - speck.tick < speck_ticks)
@@ -46,6 +55,8 @@ pub fn wet_points(world: World, index: Int) -> List<Vector> {
 }
 
 fn melt_into_hollows(edit world: World, index: Int, sack: Int) {
+  claim is_only_salt_moved(world, old world)
+
   points = wet_points(world, index)
   for hollow in Set.of(points.map(at => land.hollow_at(at.x))) {
     melted = world.ledger.melt_into_hollow(sack, hollow, hollow_pace)
@@ -56,6 +67,8 @@ fn melt_into_hollows(edit world: World, index: Int, sack: Int) {
 }
 
 fn melt_into_sponges(edit world: World, index: Int, sack: Int) {
+  claim is_only_salt_moved(world, old world)
+
   for i, touch in copy world.touches {
     if touch.sponge != index and touch.other != index { continue }
     other = touch.sponge + touch.other - index

@@ -2,6 +2,7 @@ import math { pi }
 import ./donkey { home }
 import ./hand
 import ./helpers { carry, grams, run, sack_on_grass, stacked, wet }
+import ./land { Pool }
 import ./ledger { full_sack }
 import ./liquid { Liquid }
 import ./opening

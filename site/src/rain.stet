@@ -22,6 +22,7 @@ pub data Splash { at: Vector, color: Color, tick: Int, is_under_water: Bool }
 pub fn tick(edit world: World) {
   claim identical(world.sponges, old world.sponges)
   claim ledger.has_same_spaces(world.ledger.pores, old world.ledger.pores)
+  claim identical(world.ledger.sacks, old world.ledger.sacks)
   claim every pool: Pool {
     pool == :river or world.in_pool(pool).water <= pool.brimful()
   }

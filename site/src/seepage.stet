@@ -28,8 +28,9 @@ table slowness(grain: Grain) -> Int {
 }
 
 spec fn has_same_shapes(sponges: [Sponge], before: [Sponge]) -> Bool {
-  sponges.size == before.size
-    and every i in 0..sponges.size { identical(sponges[i].nodes, before[i].nodes) }
+  sponges.size == before.size and every i in 0..sponges.size {
+    identical(sponges[i].nodes, before[i].nodes) and sponges[i].kind == before[i].kind
+  }
 }
 
 // No sponge has changed its shape, and no part its pore space.
@@ -59,6 +60,7 @@ spec fn is_touching(touches: [Touch], pore: Int) -> Bool {
 pub fn tick(edit world: World) {
   require world.ledger.pores.size == world.sponges.size * part_count
   claim world.is_fitted(world.ledger.pores.size)
+  claim identical(world.ledger.sacks, old world.ledger.sacks)
 
   for sponge in 0..world.sponges.size {
     for part in 0..part_count {

@@ -58,8 +58,10 @@ pub type Grip = loose | squeeze | wring
 // A node's velocity is the difference between where it is and where it was a step ago.
 pub data Node { at: Vector, was: Vector }
 
-// A sack has its place in the ledger's sacks.
-pub type Kind = sponge(Grain) | sack(Int)
+// A sack's place in the ledger's sacks.
+pub type SackNumber = Int where 0 <= it < 2
+
+pub type Kind = sponge(Grain) | sack(SackNumber)
 
 pub data Sponge {
   kind: Kind,
@@ -80,7 +82,7 @@ pub data Sponge {
 
   // How much water and salt the ledger last said was in it.
   water: Int = 0,
-  salt: Int = 0,
+  salt: Size = 0,
 }
 
 const full_shape: List<Vector> = rest_shape(0.0, 0.0, Vector {})
@@ -90,7 +92,7 @@ pub fn Sponge.new(grain: Grain, center: Vector) -> Sponge {
   Sponge { kind: :sponge(grain), nodes, rest: full_shape }
 }
 
-pub fn sack(number: Int, center: Vector) -> Sponge {
+pub fn sack(number: SackNumber, center: Vector) -> Sponge {
   Sponge { ..Sponge(:coarse, center), kind: :sack(number), salt: full_sack }
 }
 
@@ -127,8 +129,12 @@ pub fn nodes_of(part: Int) -> (Int, Int, Int, Int) {
   (first, first + 1, first + columns + 2, first + columns + 1)
 }
 
-// Its salt is weighed to the nearest unit.
 pub fn Sponge.weight(self) -> Int {
+  // It's 300 g, or 100 g for a sack, and all that's in it. The salt is weighed to the nearest tenth
+  // of a gram, which is 4,000 of its units.
+  spec when_empty = if @kind is :sack(_) { 1000 } else { 3000 }
+  claim ((result - when_empty - @water) * 4000 - @salt).abs() <= 2000
+
   own = if @is_sack() { empty_sack_weight } else { dry_weight }
   own + @water + (@salt + salt_per_weight / 2) / salt_per_weight
 }

@@ -81,8 +81,7 @@ pub fn open_phone() -> BrowserTab {
 // The table's water, salt, red, yellow and blue for each of its lines, in grams and in tenths of a
 // percent.
 pub fn census(tab: BrowserTab) -> List<List<Int>> {
-  cells = tab
-    .texts(css(".census tbody td"))
+  cells = tab.texts(css(".census tbody td"))
     .filter_map(text => text.bytes.filter(byte => byte.is_digit()).utf8_lossy().to_int())
   List.filled_by(cells.size / 5, line => cells[line * 5..line * 5 + 5].map(steps => steps))
 }
@@ -94,5 +93,7 @@ pub fn figure(tab: BrowserTab, place: Place, stuff: Stuff) -> Int {
 pub fn expect_columns_to_add_up(tab: BrowserTab) {
   lines = census(tab)
   expect lines.size == 8 and lines[7] == [210_000, 4000, 1000, 1000, 1000]
-  for column in 0..5 { expect lines[..7].sum(line => line[column]) == lines[7][column] }
+  for column in 0..5 {
+    expect lines[..7].sum(line => line[column]) == lines[7][column]
+  }
 }

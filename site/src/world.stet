@@ -11,9 +11,7 @@ import ./melting { Speck }
 import ./rain { Splash }
 import ./ride { Place, Ride }
 import ./seepage
-import ./sponge {
-  Grip, Sponge, dry_weight, gravity, part_count, part_size, step_seconds, steps_per_tick,
-}
+import ./sponge { Grip, Sponge, gravity, part_count, part_size, step_seconds, steps_per_tick }
 import ./vector { xy }
 
 pub data World {
@@ -57,6 +55,13 @@ pub fn World.in_sponge(self, sponge: Int) -> Liquid {
   }
 
   @ledger.in_pores(pore_of(sponge, 0), pore_of(sponge, part_count))
+}
+
+// A sponge or a sack knows just what the ledger says is in it.
+spec fn World.is_stocked(self, sponge: Int) -> Bool {
+  (held, body) = (@in_sponge(sponge), @sponges[sponge])
+  body.water == held.water
+    and body.salt == (if body.kind is :sack(sack) { @ledger.sacks[sack] } else { held.salt })
 }
 
 // Tells a sponge or a sack what the ledger says is in it.
@@ -113,22 +118,23 @@ pub fn World.tick(edit self) {
   // Nor is any kept from holding that much.
   claim @is_fitted(@sponges.size * part_count)
 
-  // A sponge weighs what it does dry, and the water and salt that are in its own parts. A sack
-  // holds no water or dye, and weighs 100 g and its salt. Salt is weighed to the nearest tenth of a
-  // gram, which is 4,000 of its units.
-  claim every sponge in 0..@sponges.size { @sponges[sponge].water == @in_sponge(sponge).water }
+  // A sack holds no water, and so no dye.
   claim every sponge in 0..@sponges.size {
-    (held, weight) = (@in_sponge(sponge), @sponges[sponge].weight())
-    match @sponges[sponge].kind {
-      :sponge(_) => ((weight - dry_weight - held.water) * 4000 - held.salt).abs() <= 2000
-      :sack(sack) =>
-        held.water == 0 and ((weight - 1000) * 4000 - @ledger.sacks[sack]).abs() <= 2000
+    every part in 0..part_count {
+      not @sponges[sponge].is_sack() or @ledger.pores[pore_of(sponge, part)].liquid.water == 0
     }
   }
+
+  // A sponge is weighed with the water and salt that are in its own parts, and a sack with the salt
+  // that's left in it.
+  claim every sponge in 0..@sponges.size { @is_stocked(sponge) }
 
   // The donkey's load is the weight of the sponges whose rides say that they count.
   claim @donkey.load == @weight_counted(@sponges.size)
   claim @has_ridden_on_from(old @rides)
+
+  // Salt never returns to a sack.
+  claim every sack, salt in @ledger.sacks { salt <= old @ledger.sacks[sack] }
 
   // Wherever the water has been taken, no pool stands above the grass, and nor does the river.
   claim every pool: Pool { @surface(pool) > land.ground }
@@ -150,7 +156,12 @@ pub fn World.tick(edit self) {
   rain.tick(edit self)
   melting.tick(edit self)
   proof ledger.hollow_is_within_supply(@ledger, Int(Pool.river))
-  for i in 0..@sponges.size { @take_stock(i) }
+  for i in 0..@sponges.size {
+    invariant every done in 0..i { @is_stocked(done) }
+
+    @take_stock(i)
+  }
+
   basket.weigh_load(edit self)
   @ticks += 1
 }
