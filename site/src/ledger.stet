@@ -128,6 +128,7 @@ pub fn Ledger.trade(edit self, from: Int, to: Int, rise: Rise, slowness: Int) ->
   )
   claim is_same_except(@pores, old @pores, from, to) and has_same_spaces(@pores, old @pores)
   claim identical(@hollows, old @hollows) and identical(@drops, old @drops)
+  claim identical(@sacks, old @sacks)
 
   // Water goes only from a higher head to a lower one, and never so much as to reverse them.
   claim if result > 0 { old @pores[from].head(0) > old @pores[to].head(rise) }
@@ -148,6 +149,7 @@ pub fn Ledger.resize(edit self, pore: Int, space: Space, flight: Flight) {
   claim (@drops.size > old @drops.size) == (held > space)
   claim is_shed(shed, self, old self, pore, flight)
   claim is_same_except(@pores, old @pores, pore, pore) and identical(@hollows, old @hollows)
+  claim identical(@sacks, old @sacks)
 
   liquid = @pores[pore].resize(space, drop_size)
   if liquid.water > 0 { @drops.push(Drop { liquid, flight }) }
@@ -158,6 +160,7 @@ pub fn Ledger.drip(edit self, pore: Int, units: Int, flight: Flight) {
   claim is_shed(units.clamp(0, old @pores[pore].liquid.water), self, old self, pore, flight)
   claim is_same_except(@pores, old @pores, pore, pore) and has_same_spaces(@pores, old @pores)
   claim identical(@hollows, old @hollows)
+  claim identical(@sacks, old @sacks)
 
   liquid = @pores[pore].give(units)
   if liquid.water > 0 { @drops.push(Drop { liquid, flight }) }
@@ -170,6 +173,7 @@ pub fn Ledger.soak(edit self, pore: Int, hollow: Int, units: Int) {
   claim is_poured(drunk, old @hollows[hollow], @hollows[hollow], part.liquid, @pores[pore].liquid)
   claim is_same_except(@pores, old @pores, pore, pore) and has_same_spaces(@pores, old @pores)
   claim is_same_except(@hollows, old @hollows, hollow, hollow) and identical(@drops, old @drops)
+  claim identical(@sacks, old @sacks)
 
   @pores[pore].drink(edit @hollows[hollow], units)
 }
@@ -185,6 +189,7 @@ pub fn Ledger.drain(edit self, from: Int, to: Int, units: Int) {
 
   claim is_same_except(@hollows, old @hollows, from, to)
   claim identical(@pores, old @pores) and identical(@drops, old @drops)
+  claim identical(@sacks, old @sacks)
 
   liquid = @hollows[from].draw(units)
   @hollows[to] = @hollows[to].plus(liquid)
@@ -194,6 +199,7 @@ pub fn Ledger.move_drop(edit self, drop: Int, flight: Flight) {
   claim identical(@drops[drop], Drop { ..old @drops[drop], flight })
   claim is_same_except(@drops, old @drops, drop, drop)
   claim identical(@pores, old @pores) and identical(@hollows, old @hollows)
+  claim identical(@sacks, old @sacks)
 
   @drops[drop].flight = flight
 }
@@ -214,6 +220,7 @@ pub fn Ledger.catch_drop(edit self, drop: Int, pore: Int) {
 
   claim is_same_except(@pores, old @pores, pore, pore) and has_same_spaces(@pores, old @pores)
   claim identical(@hollows, old @hollows)
+  claim identical(@sacks, old @sacks)
 
   units = @drops[drop].liquid.water
   @pores[pore].drink(edit @drops[drop].liquid, units)
@@ -226,6 +233,7 @@ pub fn Ledger.land_drop(edit self, drop: Int, hollow: Int) {
   claim is_poured(falling.water, falling, Liquid {}, old @hollows[hollow], @hollows[hollow])
   claim is_without(@drops, old @drops, drop)
   claim is_same_except(@hollows, old @hollows, hollow, hollow) and identical(@pores, old @pores)
+  claim identical(@sacks, old @sacks)
 
   landed = @drops.swap_remove(drop)
   @hollows[hollow] = @hollows[hollow].plus(landed.liquid)
