@@ -19,8 +19,8 @@ def tests(module, only=None):
 # Each has a name, the check that should catch it, its module, the right code and the wrong code.
 MISTAKES = [
     # These six stand for the ones that got past the first tests.
-    ("the table leaves out falling water", tests("app", "in the air"), "census",
-     '"Falling", ledger.in_drops()', '"Falling", Liquid {}'),
+    ("the table leaves out falling water", tests("app", "in the air"), "figures",
+     "ledger.in_drops().amount(stuff)", "0"),
     ("letting go of W doesn't end the wring", tests("app", "S and W"), "keys",
      "(event)] = :wring", "(event)] = :squeeze"),
     ("the gauge shows half of the water", tests("app", "gauge"), "toolbar",
@@ -56,7 +56,7 @@ MISTAKES = [
     ("a sponge's weight leaves out its last part", PROVE, "world",
      "pore_of(sponge, part_count))", "pore_of(sponge, part_count - 1))"),
     ("half of a sponge's water weighs nothing", PROVE, "sponge",
-     "dry_weight + @water }", "dry_weight + @water / 2 }"),
+     "own + @water +", "own + @water / 2 +"),
     ("suction is a tenth too weak", PROVE, "pore",
      "@grain.pull * @room() }", "@grain.pull * @room() * 9 / 10 }"),
     ("a sponge drips another's water", PROVE, "seepage",
@@ -93,7 +93,7 @@ MISTAKES = [
     ("a drop always goes to a sponge's first part", tests("rain"), "rain",
      "world.sponges[sponge].nearest_part(at)", "0"),
     ("a sponge catches its own drops", tests("rain"), "rain",
-     "if i == flight.source { continue }", ""),
+     "i == flight.source or ", ""),
     ("puddles spread only to the right", tests("rain"), "rain",
      "[puddle - 1, puddle + 1]", "[puddle + 1]"),
     ("the bowl is emptied into the red pool", tests("app", "emptied"), "play",
@@ -129,6 +129,26 @@ MISTAKES = [
     ("a slumped sponge's foot sticks to the grass", tests("world"), "sponge",
      "before[i]).turned(axis)", "before[i]).turned(axis) * 0.0"),
     ("every key goes by its place", tests("keys"), "keys", "byte < 128", "byte < 1"),
+
+    ("salt stays behind when its water leaves", PROVE, "liquid",
+     "share(@salt, water, @water)", "max(0, @salt - (@water - water) * full_strength)"),
+    ("water stops at a fifth of its weight in salt", PROVE, "liquid",
+     "{ @water * full_strength - @salt }", "{ @water * 800 - @salt }"),
+    ("salt weighs nothing in a sponge", PROVE, "world",
+     "{ @ledger.sacks[sack] } else { held.salt }\n}", "{ @ledger.sacks[sack] } else { 0 }\n}"),
+    ("a sack has pore space", PROVE, "sponge", "{ return 0 }", "{ return 1 }"),
+    ("the table rounds salt up where there's least", PROVE, "figures", "lost.max()", "lost.min()"),
+    ("an empty sack floats", tests("world", "sinks"), "world", "0.4 * F64(sponge", "1.4 * F64(sponge"),
+    ("salt melts too slowly for one trip", tests("melting"), "melting", "= 7 *", "= 4 *"),
+    ("salt melts into the wrong part", tests("melting"), "melting",
+     "{ touch.other_part } else { touch.part }", "{ touch.part } else { touch.other_part }"),
+    ("salt that melts in the hand earns his star", tests("discoveries"), "melting",
+     "world.rides[index].is_counted()", "world.rides[index].is_counted() or index >= 0"),
+    ("salt from his last trip counts", tests("discoveries"), "donkey", "  @salt_melted = 0\n", ""),
+    ("he takes a sack of salt for a sponge", tests("basket", "fable"), "basket",
+     "if not sponge.is_sack() {", "if sponge.weight() > 0 {"),
+    ("melting salt can't be seen", tests("paint/sacks", "seen"), "paint/sacks",
+     "size = 4.0 *", "size = 0.0 *"),
 ]
 
 
