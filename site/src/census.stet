@@ -1,5 +1,4 @@
 // A count of where all the water, salt and dye is, as a table under the picture.
-import arrays
 import fields { Fields }
 import extra/data_table
 import ./figures { Place }
@@ -11,9 +10,14 @@ data Line { place: Text, water: Text, salt: Text, red: Text, yellow: Text, blue:
 Line is Fields
 
 fn line(place: Str, figure: fn(Stuff) -> Int) -> Line {
-  [water, salt, red, yellow, blue] =
-    arrays.map(Stuff.all, stuff => figures.written(figure(stuff), stuff))
-  Line { place, water, salt, red, yellow, blue }
+  Line {
+    place,
+    water: figures.written(figure(:water), :water),
+    salt: figures.written(figure(:salt), :salt),
+    red: figures.written(figure(:red), :red),
+    yellow: figures.written(figure(:yellow), :yellow),
+    blue: figures.written(figure(:blue), :blue),
+  }
 }
 
 fn count(ledger: Ledger) -> List<Line> {
