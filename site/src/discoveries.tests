@@ -236,3 +236,41 @@ test "the bowl is too salty with 200 g of water that's had its fill, and salt le
   carry(edit world, 0, xy(Pool.blue.middle(), 640.0))
   expect not is_shown(:saturate, world)
 }
+
+test "filling sacks that he brought home empty earns nothing, and the next trip melts the salt again" {
+  var world = World(sacks_in_basket())
+  for _ in 0..2 {
+    expect watch(edit world, 2).is_empty()
+    world.donkey.set_out()
+    expect watch(edit world, 20) == Set.of([Discovery.melt])
+    world.fill_sacks()
+  }
+}
+
+test "filling a sack in a bowl that's had its fill earns nothing, until the salt has melted again" {
+  var world = World([sponge.sack(0, xy(Pool.bowl.middle(), 650.0))])
+  empty_sack(edit world, 0, grams_left: 500)
+  world.ledger.drain(Int(Pool.red), Int(Pool.bowl), 20_000)
+  expect watch(edit world, 3).is_empty() and world.in_pool(:bowl).room_for_salt() == 0
+  world.fill_sacks()
+  expect watch(edit world, 1).is_empty()
+  expect watch(edit world, 1) == Set.of([Discovery.saturate])
+}
+
+test "after a trip and a filling, a sponge can still be salted" {
+  var world = World(sacks_in_basket() + [stacked(:fine, 0, x: 800.0)])
+  world.donkey.set_out()
+  run(edit world, 20.0)
+  expect world.ledger.sacks == [0, 0]
+  world.fill_sacks()
+  for point in [xy(1028.0, 250.0), xy(930.0, 250.0), xy(930.0, 540.0)] {
+    carry(edit world, 0, point)
+  }
+
+  carry(edit world, 2, xy(800.0, 450.0))
+  wet(edit world, 2, :red)
+  carry(edit world, 2, xy(930.0, 470.0))
+  expect not is_shown(:salt, world)
+  hand.let_go(edit world)
+  expect watch(edit world, 15).has(:salt)
+}

@@ -268,6 +268,14 @@ pub fn Ledger.melt_into_pore(edit self, sack: Int, pore: Int, units: Int) -> ign
   @pores[pore].dissolve(edit @sacks[sack], units)
 }
 
+// Puts all the melted salt back in the sacks. The river's alone might not fill them.
+pub fn Ledger.fill_sacks(edit self) {
+  for edit pore in @pores { pore.freshen() }
+  for edit hollow in @hollows { hollow.salt = 0 }
+  for edit drop in @drops { drop.liquid.salt = 0 }
+  @sacks = [full_sack, full_sack]
+}
+
 // All that's in `items`, where `liquid_of` says what each one holds.
 fn gather<T>(items: [T], liquid_of: fn(T) -> Liquid) -> Liquid {
   Liquid {

@@ -50,3 +50,23 @@ test "water takes a quarter of its weight in salt and no more, and a sack gives 
   expect ledger.melt_into_hollow(0, blue_pool, full_sack) == 1975 * salt_per_gram
   expect ledger.sacks == [0, full_sack] and ledger.total() == supply
 }
+
+test "filling the sacks gets the salt back from wherever it went, and leaves the water and dye" {
+  (river, puddle) = (4, 5)
+  var fresh = Ledger([:coarse], 1)
+  fresh.soak(0, red_pool, 1000)
+  fresh.drain(blue_pool, bowl, 4000)
+  fresh.drain(red_pool, puddle, 400)
+
+  var salted = copy fresh
+  salted.melt_into_pore(0, 0, 20 * salt_per_gram)
+  for hollow in [blue_pool, bowl, river, puddle] {
+    expect salted.melt_into_hollow(hollow % 2, hollow, 10 * salt_per_gram) > 0
+  }
+
+  salted.drip(0, 60, flight)
+  fresh.drip(0, 60, flight)
+  expect salted.in_drops().salt > 0
+  salted.fill_sacks()
+  expect salted == fresh
+}

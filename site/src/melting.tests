@@ -113,3 +113,15 @@ test "one trip melts three quarters of a sack on the basket's floor, however it 
   expect world.donkey.load_going_in == 21_000 and world.ledger.sacks[0] <= full_sack / 4
   expect world.donkey.load == world.sponges[0].weight()
 }
+
+test "a sack that's filled in the water melts again" {
+  pool = each(Pool.red, Pool.river)
+  var world = World([sponge.sack(0, xy(pool.middle(), 530.0))])
+  run(edit world, 7.0)
+  expect world.ledger.sacks[0] == 0 and world.specks.is_empty()
+  world.fill_sacks()
+  run(edit world, 1.0)
+  expect grams(world.ledger.sacks[0]) == 1580.0 and not world.specks.is_empty()
+  run(edit world, 9.0)
+  expect world.ledger.sacks == [0, full_sack] and grams(world.in_pool(pool).salt) == 2000.0
+}

@@ -45,6 +45,8 @@ pub fn Pore.dissolve(edit self, edit sack: Int, units: Int) -> Int {
   @liquid.dissolve(edit sack, units)
 }
 
+pub fn Pore.freshen(edit self) { @liquid.salt = 0 }
+
 pub fn Pore.give(edit self, units: Int) -> Liquid { @liquid.draw(units) }
 
 // Opens or closes the pores, and returns what that drives out. If anything has to go, it's at

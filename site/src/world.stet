@@ -5,7 +5,7 @@ import ./discoveries { Tally }
 import ./donkey { Donkey }
 import ./hand { Hanging, Hold }
 import ./land { Pool }
-import ./ledger { Ledger }
+import ./ledger { Ledger, full_sack }
 import ./liquid { Liquid, Stuff }
 import ./melting { Speck }
 import ./rain { Splash }
@@ -83,6 +83,15 @@ pub fn World.surface_at(self, x: F64) -> F64? {
   pool.surface(water)
 }
 
+pub fn World.can_fill_sacks(self) -> Bool {
+  @donkey.errand == :resting and @ledger.sacks.any(salt => salt < full_sack)
+}
+
+// The bodies and the donkey feel their new weights in the next tick, as after any other change.
+pub fn World.fill_sacks(edit self) {
+  if @can_fill_sacks() { @ledger.fill_sacks() }
+}
+
 // The ledger's first `count` parts have just the pore space that their shapes give them.
 pub spec fn World.is_fitted(self, count: Int) -> Bool {
   count <= @ledger.pores.size and count <= @sponges.size * part_count and every pore in 0..count {
@@ -133,7 +142,7 @@ pub fn World.tick(edit self) {
   claim @donkey.load == @weight_counted(@sponges.size)
   claim @has_ridden_on_from(old @rides)
 
-  // Salt never returns to a sack.
+  // Salt never returns to a sack by itself.
   claim every sack, salt in @ledger.sacks { salt <= old @ledger.sacks[sack] }
 
   // Wherever the water has been taken, no pool stands above the grass, and nor does the river.

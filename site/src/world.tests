@@ -154,3 +154,26 @@ test "a full sack rests on an empty one or on a dry sponge, and an empty one on 
   expect world.sponges[1].center().x.is_near(830.0, 5.0)
   expect height(world.sponges[0]) > (if lower.is_sack() { 22.0 } else { 60.0 })
 }
+
+test "the sacks can be filled once either has lost any salt, but not while he's on a trip" {
+  var world = opening.world()
+  expect not world.can_fill_sacks()
+  world.ledger.melt_into_hollow(each(0, 1), Int(Pool.river), 1)
+  world.donkey.errand = each(donkey.Errand.all)
+  is_home = world.donkey.errand == :resting
+  expect world.can_fill_sacks() == is_home
+  world.fill_sacks()
+  expect world.in_pool(:river).salt == (if is_home { 0 } else { 1 })
+  expect not world.can_fill_sacks()
+}
+
+test "a salty sponge gives its salt back to the sacks, and gets lighter by that much" {
+  var world = World([Sponge(:fine, xy(donkey.home, 357.0)), sack_on_grass(number: 1)])
+  wet(edit world, 0, :red, units: 400)
+  helpers.salt(edit world, 0, 20)
+  run(edit world, 1.0)
+  expect world.donkey.load == 10_200 and world.sponges[1].weight() == 19_800
+  world.fill_sacks()
+  world.tick()
+  expect world.donkey.load == 9000 and world.sponges[1].weight() == 21_000
+}
