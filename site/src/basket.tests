@@ -390,3 +390,41 @@ test "a mixed load goes by its whole change" {
   run(edit world, 2.0)
   expect said(world) == words_home and world.donkey.has_sponge
 }
+
+test "sacks that are filled in his basket lift the sponges on them, and his load changes just once" {
+  (count, x) = (each(1, 3), home + each(0.0, 30.0, 57.0))
+  pile = List.filled_by(count, level => Sponge(:fine, xy(x, 291.0 - 66.0 * F64(level))))
+  var world = World(sacks_in_basket() + pile)
+  for sack in 0..2 { helpers.empty_sack(edit world, sack) }
+  run(edit world, 4.0)
+  expect world.donkey.load == 2000 + count * 3000
+  expect (world.donkey.basket().y - world.sponges[2].center().y).is_near(26.0 + 33.0, 2.0)
+
+  world.fill_sacks()
+  for tick in 0..600 {
+    world.tick()
+    expect world.donkey.load == 42_000 + count * 3000
+    expect world.touches.any(touch => touch.sponge == 2 and touch.other < 2)
+    if tick < 120 { continue }
+    on_top = world.donkey.basket() + xy(x - home, -66.0 - 33.0)
+    expect world.sponges[2].center().distance(on_top) < 3.0
+  }
+}
+
+test "the fable can be played over and over, even if he's sent off while the sacks still swell" {
+  var world = World(sacks_in_basket())
+  for seconds in [1.0, 2.0, 0.0, 0.5] {
+    world.fill_sacks()
+    run(edit world, seconds)
+    world.donkey.set_out()
+    while world.donkey.errand != :resting {
+      world.tick()
+      expect counted(world) == [0, 1]
+      if world.donkey.errand == :coming_home {
+        expect said(world) == "It worked! It was 4.2 kg when I went in!"
+      }
+    }
+
+    expect world.donkey.load == 2000
+  }
+}

@@ -180,3 +180,28 @@ test "in rough play with the sacks, salt never comes back to one, or overfills a
 
   expect world.ledger.sacks.all(salt => salt < ledger.full_sack)
 }
+
+test "wherever rough play has left the sacks and the salt, a filling loses none and tangles nothing" {
+  set_time_limit(4m)
+  var world = opening.world(), controls = Controls(), dice = random.new(each(0..4))
+  for sponge in 0..8 { helpers.wet(edit world, sponge, :river, units: 700) }
+  for _ in 0..4 {
+    for sack in 8..10 {
+      helpers.empty_sack(edit world, sack, grams_left: dice.below(1000))
+    }
+
+    for _ in 0..12 {
+      (body, x, y) = (u8(4 + dice.below(6)), u8(6 + dice.below(10)), u8(dice.below(11)))
+      make(edit controls, edit world, :fling(body, x, y, Grip.all[dice.below(3)]))
+    }
+
+    world.fill_sacks()
+    expect world.ledger.sacks.map(helpers.grams) == [2000.0, 2000.0]
+    expect world.ledger.total() == ledger.supply
+    run(edit controls, edit world, 120)
+    for i in 8..10 {
+      expect not helpers.is_knotted(world.sponges[i])
+      for other in world.sponges[..i] { expect not helpers.are_tangled(world.sponges[i], other) }
+    }
+  }
+}

@@ -27,6 +27,9 @@ const empty_sack_weight = 1000
 // An empty sack is this much of a full one's thickness.
 const flattest = 0.4
 
+// A flat sack that's been filled takes this long to swell, so that it doesn't toss what lies on it.
+const swelling_seconds = 1.5
+
 // The nodes round the outside, clockwise from the top left.
 pub const rim = [0, 1, 2, 3, 4, 5, 11, 17, 23, 22, 21, 20, 19, 18, 12, 6]
 
@@ -68,7 +71,7 @@ pub data Sponge {
   nodes: List<Node>,
 
   // The shape that it's trying to take, which follows `squash`, `twist` and `slump`, or in a sack
-  // the salt that's left.
+  // `plumpness`.
   rest: List<Vector>,
   squash: F64 = 0.0,
   twist: F64 = 0.0,
@@ -76,6 +79,9 @@ pub data Sponge {
 
   // How far it has slumped toward its last column and toward its last row, each from -1 to 1.
   slump: Vector = Vector {},
+
+  // A sack's is 0 when it's flat, and 1 when it's as thick as a full one.
+  plumpness: F64 = 1.0,
 
   // How far the next drip has swollen at each corner, from 0 to 1.
   beads: [F64; 4] = [0.0; 4],
@@ -209,9 +215,10 @@ pub fn Sponge.settle(edit self, burden: F64) {
   }
 }
 
-// Makes a sack as thick as the salt that's left in it.
-pub fn Sponge.flatten(edit self) {
-  thickness = blend(flattest, 1.0, F64(@salt) / F64(full_sack))
+// Makes a sack as thick as the salt that's in it, or lets it swell toward that for one tick.
+pub fn Sponge.fit_salt(edit self) {
+  @plumpness = min(F64(@salt) / F64(full_sack), @plumpness + tick_seconds / swelling_seconds)
+  thickness = blend(flattest, 1.0, @plumpness)
   @rest = full_shape.map(spot => xy(spot.x, spot.y * thickness))
 }
 

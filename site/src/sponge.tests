@@ -85,7 +85,7 @@ test "however it's been crumpled, a sponge that's left alone takes its own shape
 
 test "however it's been crumpled, a sack takes its own shape again, full or flat" (seed: u64) {
   var fresh = Sponge { ..sack(0, Vector {}), salt: each(0, full_sack / 3, full_sack) }
-  fresh.flatten()
+  fresh.fit_salt()
   var crumpled = copy fresh, dice = random.new(seed)
   for edit node in crumpled.nodes {
     at = xy(dice.float(), dice.float()) * 100.0

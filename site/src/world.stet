@@ -150,7 +150,7 @@ pub fn World.tick(edit self) {
 
   for i in 0..@sponges.size {
     if @sponges[i].is_sack() {
-      @sponges[i].flatten()
+      @sponges[i].fit_salt()
       continue
     }
 

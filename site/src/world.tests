@@ -177,3 +177,63 @@ test "a salty sponge gives its salt back to the sacks, and gets lighter by that 
   world.tick()
   expect world.donkey.load == 9000 and world.sponges[1].weight() == 21_000
 }
+
+// A pile of `count` sponges that has come to rest on two sacks, one on the other.
+fn pile_on_sacks(count: Int, units: Int, grams_left: Int) -> World {
+  pile = List.filled_by(count, level => stacked(:fine, level + 2))
+  var world = World([sack_on_grass(), sack_on_grass(number: 1, level: 1)] + pile)
+  for sack in 0..2 { empty_sack(edit world, sack, grams_left: grams_left) }
+  run(edit world, 3.0)
+  for i in 2..2 + count { wet(edit world, i, :river, units: units) }
+  run(edit world, 3.0)
+  world
+}
+
+test "two sacks that are filled under a pile lift it smoothly, and press no water out of it" {
+  (count, units) = (each(1, 3), each(0, 600))
+  var world = pile_on_sacks(count, units, 0)
+  expect height(world.sponges[1]) < 60.0
+
+  world.fill_sacks()
+  for _ in 0..120 {
+    before = height(world.sponges[2])
+    world.tick()
+    expect -0.5 < height(world.sponges[2]) - before < 2.0 and world.ledger.drops.is_empty()
+  }
+
+  for i, never_lowered in pile_on_sacks(count, units, 2000).sponges {
+    expect world.sponges[i].center().distance(never_lowered.center()) < 3.0
+  }
+}
+
+// How far it is across its middle, whichever way it lies.
+fn thickness(sack: Sponge) -> F64 { sack.nodes[2].at.distance(sack.nodes[20].at) }
+
+test "a sack swells where it is, on its peg or in the hand, and the chosen one stays chosen" {
+  var world = opening.world()
+  empty_sack(edit world, 8, grams_left: each(0, 1000))
+  empty_sack(edit world, 9)
+  if each(false, true) { carry(edit world, 9, xy(1300.0, 200.0)) }
+  run(edit world, 3.0)
+  before = copy world
+  world.fill_sacks()
+  run(edit world, 2.0)
+  for i in 8..10 {
+    expect thickness(before.sponges[i]) < 48.0 and thickness(world.sponges[i]).is_near(66.0, 1.5)
+    expect world.sponges[i].weight() == 21_000 and hand.is_held_up(world, i)
+    expect world.sponges[i].center().distance(before.sponges[i].center()) < 15.0
+  }
+
+  expect world.chosen == before.chosen and world.hangings == before.hangings
+}
+
+test "a sack that's filled in the river is seen to swell before it's flat again" {
+  var world = World([sponge.sack(0, xy(1500.0, 530.0))])
+  run(edit world, 7.0)
+  flat = thickness(world.sponges[0])
+  world.fill_sacks()
+  run(edit world, 1.2)
+  expect thickness(world.sponges[0]) > 2.0 * flat
+  run(edit world, 8.8)
+  expect thickness(world.sponges[0]).is_near(flat, 1.0)
+}
