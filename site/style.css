@@ -248,9 +248,13 @@ h2 {
   .census :is(th, td) { padding-inline: 0.2rem; }
 }
 
-/* The smallest phones have no room for these on one line each. */
-@media (max-width: 23.25rem) {
+/* A phone has no room for these on one line each. */
+@media (max-width: 31rem) {
   .errands button:not(.icon) { flex: 0 1 auto; padding-block: 0; line-height: 1.15; white-space: normal; }
+}
+
+@media (max-width: 23.25rem) {
+  .errands button:not(.icon) { padding-inline: 0.3rem; }
   .census :is(th, td) { padding-inline: 0.12rem; }
 }
 

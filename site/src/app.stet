@@ -73,7 +73,8 @@ view Fable() {
     <p>
       "Drag a sponge or a sack to carry it, and let go at a peg to hang it up. Squeeze and Wring "
       "work on the sponge that you touched last. Sponges with small holes suck hardest. The sacks "
-      "hang on the tree over the river, and their salt melts in any water that they touch."
+      "hang on the tree over the river, and their salt melts in any water that they touch. "
+      "While the donkey is home, Fill the sacks gets all the salt back, and keeps your colors."
     </p>
     <shortcuts.Sheet commands={keys.commands}/>
     <p>"While the picture has the focus, the arrow keys carry the chosen one and Space lets go."</p>

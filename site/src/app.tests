@@ -342,7 +342,7 @@ test "on a small phone, the Sound button is on the screen" {
 
 test "at any width from 320 pixels, the page and each of its buttons' labels fit" {
   tab = open_phone()
-  for width in [320, 340, 360, 375, 412, 640, 704, 705, 820, 1088, 1089, 1600] {
+  for width in [320, 340, 360, 375, 412, 496, 497, 640, 704, 705, 820, 1088, 1089, 1600] {
     tab.resize(width, 700)
     expect not tab.overflows_horizontally(css("html"))
     expect not tab.overflows_horizontally(css(".toolbar button"))

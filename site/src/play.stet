@@ -92,6 +92,8 @@ pub fn empty_bowl() {
   @world.ledger.drain(Int(Pool.bowl), Int(Pool.river), units)
 }
 
+pub fn fill_sacks() { @world.fill_sacks() }
+
 // Starting again throws away a child's colors, so it can be undone. If it's pressed again while
 // Undo is showing, that still leads back to the scene from before the first press.
 pub action start_again() {

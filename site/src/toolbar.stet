@@ -30,6 +30,15 @@ pub view Toolbar() {
       >
         "Empty the bowl"
       </button>
+      // There's no click from a finger while another is holding a sack.
+      <button
+        class="ghost"
+        disabled={not play.world.can_fill_sacks()}
+        on.click={play.fill_sacks()}
+        on.pointerup={if event.touch and play.is_pressing { play.fill_sacks() }}
+      >
+        "Fill the sacks"
+      </button>
       <button class="ghost" on.click={play.start_again()}>"Start again"</button>
       <button
         class="ghost icon"
