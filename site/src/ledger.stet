@@ -74,6 +74,10 @@ spec fn is_within_a_quarter(liquid: Liquid) -> Bool {
   0 <= 4 * liquid.salt * 10 <= liquid.water * 40_000
 }
 
+pub proof fn no_sack_holds_over_2000_grams(ledger: Ledger) {
+  claim every salt in ledger.sacks { salt <= 2000 * 40_000 }
+}
+
 // Nothing is different, except perhaps at `first` and `second`.
 pub spec fn is_same_except<T>(items: [T], before: [T], first: Int, second: Int) -> Bool {
   items.size == before.size
@@ -268,11 +272,34 @@ pub fn Ledger.melt_into_pore(edit self, sack: Int, pore: Int, units: Int) -> ign
   @pores[pore].dissolve(edit @sacks[sack], units)
 }
 
+// It has the water and the dye that it had, and no salt.
+spec fn is_freshened(liquid: Liquid, before: Liquid) -> Bool {
+  liquid.salt == 0
+    and (liquid.water, liquid.red, liquid.yellow, liquid.blue)
+      == (before.water, before.red, before.yellow, before.blue)
+}
+
+// Each sack has 2,000 g, and no water or dye has moved.
+pub spec fn Ledger.is_filled_from(self, before: Ledger) -> Bool {
+  (every salt in @sacks { salt == 2000 * 40_000 })
+    and has_same_spaces(@pores, before.pores)
+    and @hollows.size == before.hollows.size
+    and @drops.size == before.drops.size
+    and (every i, pore in @pores { is_freshened(pore.liquid, before.pores[i].liquid) })
+    and (every i, hollow in @hollows { is_freshened(hollow, before.hollows[i]) })
+    and every i, drop in @drops {
+      is_freshened(drop.liquid, before.drops[i].liquid)
+        and identical(drop.flight, before.drops[i].flight)
+    }
+}
+
 // Puts all the melted salt back in the sacks. The river's alone might not fill them.
 pub fn Ledger.fill_sacks(edit self) {
-  for edit pore in @pores { pore.freshen() }
-  for edit hollow in @hollows { hollow.salt = 0 }
-  for edit drop in @drops { drop.liquid.salt = 0 }
+  claim @is_filled_from(old self)
+
+  @pores = @pores.map(pore => pore.without_salt())
+  @hollows = @hollows.map(hollow => hollow.without_salt())
+  @drops = @drops.map(drop => Drop { ..drop, liquid: drop.liquid.without_salt() })
   @sacks = [full_sack, full_sack]
 }
 

@@ -43,6 +43,8 @@ pub fn Liquid.plus(self, other: Liquid) -> Liquid {
   }
 }
 
+pub fn Liquid.without_salt(self) -> Liquid { Liquid { ..self, salt: 0 } }
+
 pub fn Liquid.room_for_salt(self) -> Int { @water * full_strength - @salt }
 
 // Takes up to `units` of salt from `sack`, as far as there's room, and returns how much.

@@ -45,7 +45,7 @@ pub fn Pore.dissolve(edit self, edit sack: Int, units: Int) -> Int {
   @liquid.dissolve(edit sack, units)
 }
 
-pub fn Pore.freshen(edit self) { @liquid.salt = 0 }
+pub fn Pore.without_salt(self) -> Pore { Pore { ..self, liquid: @liquid.without_salt() } }
 
 pub fn Pore.give(edit self, units: Int) -> Liquid { @liquid.draw(units) }
 

@@ -84,11 +84,22 @@ pub fn World.surface_at(self, x: F64) -> F64? {
 }
 
 pub fn World.can_fill_sacks(self) -> Bool {
+  claim result == (@donkey.errand == :resting and @ledger.sacks.sum() < ledger.supply.salt)
+
   @donkey.errand == :resting and @ledger.sacks.any(salt => salt < full_sack)
 }
 
 // The bodies and the donkey feel their new weights in the next tick, as after any other change.
 pub fn World.fill_sacks(edit self) {
+  claim if @donkey.errand == :resting {
+    @ledger.is_filled_from(old @ledger)
+  } else {
+    identical(@ledger, old @ledger)
+  }
+
+  // Nothing is moved, chosen, let go or counted toward a star.
+  claim identical(self, World { ..old self, ledger: @ledger })
+
   if @can_fill_sacks() { @ledger.fill_sacks() }
 }
 
