@@ -149,6 +149,18 @@ MISTAKES = [
      "if not sponge.is_sack() {", "if sponge.weight() > 0 {"),
     ("melting salt can't be seen", tests("paint/sacks", "seen"), "paint/sacks",
      "size = 4.0 *", "size = 0.0 *"),
+
+    ("filling leaves the salt in the sponges too", PROVE, "ledger",
+     "pore => pore.without_salt()", "pore => pore"),
+    ("filling works while he's on his way home", PROVE, "world",
+     "  @donkey.errand == :resting and", "  @donkey.errand != :kneeling and"),
+    ("filling waits until both sacks have lost salt", PROVE, "world", "sacks.any(", "sacks.all("),
+    ("filling tosses what's on a sack", tests("basket", "filled"), "sponge",
+     "swelling_seconds = 1.5", "swelling_seconds = 0.1"),
+    ("filling takes three seconds to show", tests("world", "swells"), "sponge",
+     "swelling_seconds = 1.5", "swelling_seconds = 3.0"),
+    ("filling can't be done by a second finger", tests("paint/sacks", "second"), "toolbar",
+     "event.touch and", "event.pen and"),
 ]
 
 
