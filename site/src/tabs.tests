@@ -68,10 +68,10 @@ pub fn donkey_carries(tab: BrowserTab) -> Text {
   label.cut_text("carries ").1 else ""
 }
 
-pub fn open_phone() -> BrowserTab {
+pub fn open_phone(width: Int = 390) -> BrowserTab {
   tab = test_tabs.open_blank_tab()
   tab.add_touch_screen()
-  tab.resize(390, 760)
+  tab.resize(width, 760)
   tab.visit("/")
   tab.set_frame_rate(10)
   wait(300ms)

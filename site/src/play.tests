@@ -1,0 +1,65 @@
+// Where a pointer takes what it carries, and what the view does meanwhile.
+import test_tabs { BrowserTab, TestColor, wait }
+import ./land { Pool }
+import ./tabs { canvas, chosen, color_at, on_peg, open_phone, pixel, top_of_stack }
+import ./vector { Vector, xy }
+
+with test_tabs
+
+// A line across the picture, through the pools' linings and the river's bank. Nothing is carried
+// that low, so it changes only if the view moves.
+fn landmarks(tab: BrowserTab) -> List<TestColor> {
+  (width, y) = (tabs.view_of(tab).width, pixel(tab, xy(0.0, 694.0)).y)
+  List.filled_by(30, i => tab.color_at(canvas, width * (F64(i) + 0.5) / 30.0, y))
+}
+
+// Takes a second over it. These points are on the canvas.
+fn slide_finger(tab: BrowserTab, from: Vector, to: Vector) {
+  for step in 1..=10 {
+    at = from.toward(to, F64(step) / 10.0)
+    tab.finger_move(canvas, at.x, at.y)
+    wait(100ms)
+  }
+}
+
+// The empty bowl is almost white.
+fn is_in_bowl(color: TestColor) -> Bool { color.b < 210 or color.r < 150 }
+
+test "on a phone, the blue sponge can be slid straight down into the bowl" {
+  set_time_limit(2m)
+  tab = open_phone(width: each(360, 390, 412, 430))
+  (before, start) = (landmarks(tab), pixel(tab, on_peg))
+  tab.finger_down(canvas, start.x, start.y)
+  slide_finger(tab, start, start + xy(0.0, 148.0))
+  wait(500ms)
+  tab.finger_up()
+  wait(1s)
+  expect landmarks(tab) == before
+  expect is_in_bowl(color_at(tab, xy(Pool.bowl.middle(), 640.0)))
+}
+
+test "on a phone, a finger that slips on the blue sponge doesn't move the view" {
+  tab = open_phone()
+  (before, start) = (landmarks(tab), pixel(tab, on_peg))
+  tab.finger_down(canvas, start.x, start.y)
+  tab.finger_move(canvas, start.x, start.y + 6.0)
+  wait(2s)
+  expect landmarks(tab) == before
+}
+
+test "on a phone, a sponge can be taken to the left end, dipped in yellow and dropped in the bowl" {
+  set_time_limit(2m)
+  tab = open_phone()
+  (start, top) = (pixel(tab, top_of_stack), tab.bounding_box(canvas).y)
+  tab.finger_down(canvas, start.x, start.y)
+  for (x, y) in [(start.x, 250.0), (12.0, 250.0), (153.0, 524.0), (344.0, 460.0)] {
+    tab.finger_move(canvas, x, y - top)
+    wait(2s)
+    expect tab.is_visible("Look left") == (x == start.x)
+  }
+
+  tab.finger_up()
+  wait(1s)
+  expect not tab.is_visible("Look left") and chosen(tab).ends_with("yellow water")
+  expect is_in_bowl(tab.color_at(canvas, 344.0, 524.0 - top))
+}
