@@ -1,5 +1,6 @@
 // Where a pointer takes what it carries, and what the view does meanwhile.
-import test_tabs { BrowserTab, TestColor, wait }
+import random
+import test_tabs { BrowserTab, TestColor, css, wait }
 import ./land { Pool }
 import ./tabs { canvas, chosen, color_at, on_peg, open_phone, pixel, top_of_stack }
 import ./vector { Vector, xy }
@@ -62,4 +63,59 @@ test "on a phone, a sponge can be taken to the left end, dipped in yellow and dr
   wait(1s)
   expect not tab.is_visible("Look left") and chosen(tab).ends_with("yellow water")
   expect is_in_bowl(tab.color_at(canvas, 344.0, 524.0 - top))
+}
+
+// What else may be done in the middle of a drag.
+type Meddling = nothing | next_sponge | send_donkey | second_finger
+
+fn meddle(tab: BrowserTab, meddling: Meddling) {
+  match meddling {
+    :nothing => return
+    :next_sponge => tab.press("n")
+    :send_donkey => tab.press("r")
+    :second_finger => {
+      tab.finger_down(canvas, 100.0, 10.0, finger: 2)
+      tab.finger_move(canvas, 5.0, 10.0, finger: 2)
+      tab.finger_up(finger: 2)
+    }
+  }
+}
+
+// In the narrowest window, the blue sponge begins at the picture's left side.
+test "wherever a finger carries a sponge, the view slides just while it's been taken to a side" {
+  set_time_limit(4m)
+  seed = each(0..8)
+  var dice = random.new(u64(seed))
+  width = [320, 390, 600, 320][seed % 4]
+  tab = open_phone(width: width)
+  (right, start) = (F64(width), pixel(tab, if seed % 4 == 2 { top_of_stack } else { on_peg }))
+  stops = [-30.0, 3.0, 23.0, 25.0, 70.0, right / 2.0]
+  tab.finger_down(canvas, start.x, start.y)
+  var x = start.x, has_been_clear_of_left = x > 24.0
+  for _ in 0..10 {
+    tab.finger_move(canvas, x, 40.0 + 60.0 * dice.float())
+    has_been_clear_of_left = has_been_clear_of_left or x > 24.0
+    should_slide = (x <= 24.0 and has_been_clear_of_left and tab.is_visible("Look left"))
+      or (x >= right - 24.0 and tab.is_visible("Look right"))
+    before = landmarks(tab)
+    meddle(tab, Meddling.all[dice.below(4)])
+    wait(200ms)
+    expect (landmarks(tab) != before) == should_slide
+
+    from_side = stops[dice.below(stops.size)]
+    x = if dice.below(2) == 0 { from_side } else { right - from_side }
+  }
+}
+
+test "a view that's still on its way somewhere stops when a finger takes a sponge" {
+  tab = open_phone()
+  tab.tap(each("Look right", "To the river!"))
+  wait(100ms)
+
+  // Wherever the view has got to, this is on his load.
+  tab.finger_down(canvas, 190.0, pixel(tab, xy(0.0, 362.0)).y)
+  tab.finger_move(canvas, 190.0, 40.0)
+  before = landmarks(tab)
+  wait(1s)
+  expect tab.count(css(".grabbing")) == 1 and landmarks(tab) == before
 }
