@@ -395,7 +395,7 @@ test "on a phone, a sponge that's held at the edge travels on, and another finge
   tab.finger_down(canvas, start.x, start.y)
   tab.finger_move(canvas, start.x, 40.0)
   wait(500ms)
-  tab.finger_move(canvas, 50.0, 40.0)
+  tab.finger_move(canvas, 12.0, 40.0)
   wait(3s)
   expect not tab.is_visible("Look left")
   tab.finger_move(canvas, 70.0, tabs.pixel(tab, xy(0.0, 650.0)).y)

@@ -12,6 +12,14 @@ const close_up_scale = 0.52
 // A phone begins with both the dripping sponge and the donkey in view.
 const opening_focus = 950.0
 
+// A pointer that's within this many of the screen's pixels of a side, or past it, is at that side.
+const side_strip = 24.0
+
+// How far the view slides in a tick, in the scene's measure.
+const slide_step = 10.0
+
+pub table Side | direction: F64 { left | -1.0; right | 1.0 }
+
 // `width` and `height` are the canvas's, in the screen's pixels. `focus` is the x in the scene
 // that's at its middle, and glides toward `goal`.
 pub data Camera {
@@ -57,6 +65,13 @@ pub fn Camera.keep_in_view(edit self, x: F64) {
 }
 
 pub fn Camera.glide(edit self) { @focus += (@goal - @focus) * 0.12 }
+pub fn Camera.stop(edit self) { @goal = @focus }
+
+pub fn Camera.side_at(self, pixel: Vector) -> Side? {
+  if pixel.x <= side_strip { :left } else if pixel.x >= @width - side_strip { :right } else { none }
+}
+
+pub fn Camera.slide(edit self, side: Side) { @drag(-side.direction * slide_step * @scale()) }
 
 test "a wide canvas shows the whole scene, standing on its bottom edge" {
   camera = Camera { width: 840.0, height: 500.0 }

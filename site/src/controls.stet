@@ -42,6 +42,7 @@ pub type Controls {
 pub fn Controls.new() -> Controls { Controls {} }
 
 pub fn Controls.is_pressing(self) -> Bool { @press is not none }
+pub fn Controls.is_dragging(self) -> Bool { @press is some(press) and press.offset is not none }
 
 // Returns false if there's no sponge there. There's one hand, so a second finger gets nothing.
 pub fn Controls.pointer_down(edit self, edit world: World, pointer: Int, at: Vector) -> Bool {

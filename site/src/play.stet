@@ -1,7 +1,7 @@
 // The page's state, and the loop that keeps it moving.
 import browser
 import widgets/toasts
-import ./camera { Camera }
+import ./camera { Camera, Side }
 import ./controls { Arrow, Controls }
 import ./hand
 import ./land { Pool }
@@ -28,6 +28,11 @@ data Pointer { id: Int, pixel: Vector }
 
 var last_moved: Pointer? = none
 
+// The pointer that last went down on a sponge, and the side of the picture that it has come to
+// since then, if it's still there.
+var pressing: Pointer? = none
+var taken_to: Side? = none
+
 // The pointer that went down beside the sponges, and so drags the view.
 var panning: Pointer? = none
 
@@ -46,12 +51,22 @@ pub fn pointer_down(event: PointerEvent) {
   @is_following_donkey = false
   is_on_sponge = @controls.pointer_down(edit @world, pointer.id, @camera.to_scene(pointer.pixel))
   @panning = if is_on_sponge or @controls.is_pressing() { none } else { pointer }
+  if is_on_sponge {
+    @pressing = pointer
+    @taken_to = none
+  }
 }
 
 pub fn pointer_move(event: PointerEvent) {
   pointer = Pointer { id: event.id, pixel: xy(event.x, event.y) }
   @last_moved = pointer
   @controls.pointer_move(edit @world, pointer.id, @camera.to_scene(pointer.pixel))
+  if @pressing is some(before) and before.id == pointer.id {
+    side = @camera.side_at(pointer.pixel)
+    if side != @camera.side_at(before.pixel) { @taken_to = side }
+    @pressing = pointer
+  }
+
   if @panning is some(before) and before.id == pointer.id {
     @camera.drag(pointer.pixel.x - before.pixel.x)
     @panning = pointer
@@ -122,7 +137,9 @@ fn tick() {
   @controls.tick(edit @world, @camera.origin().y)
   @world.tick()
   progress.watch(@world)
-  if @world.hold is some(hold) {
+  if @controls.is_pressing() {
+    follow_pointer()
+  } else if @world.hold is some(hold) {
     @is_following_donkey = false
     @camera.keep_in_view(hold.target.x)
   } else if @is_following_donkey {
@@ -130,11 +147,18 @@ fn tick() {
     @is_following_donkey = @world.donkey.errand != :resting or @world.donkey.facing < 1.0
   }
 
-  // A finger that rests at the edge is over a new part of the scene once the view has moved.
   @camera.glide()
-  if @world.hold is not none and @last_moved is some(pointer) {
-    @controls.pointer_move(edit @world, pointer.id, @camera.to_scene(pointer.pixel))
-  }
+}
+
+// A child aims at what she can see, so the view holds still unless she takes a sponge to its side.
+fn follow_pointer() {
+  @camera.stop()
+  if not @controls.is_dragging() { return }
+  if @taken_to is some(side) { @camera.slide(side) }
+
+  // A finger that rests at the side is over a new part of the scene once the view has moved.
+  pointer = @pressing else panic("a drag begins with a press")
+  @controls.pointer_move(edit @world, pointer.id, @camera.to_scene(pointer.pixel))
 }
 
 pub fn animate(canvas: HTMLCanvasElement) {

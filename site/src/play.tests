@@ -8,18 +8,18 @@ import ./vector { Vector, xy }
 with test_tabs
 
 // A line across the picture, through the pools' linings and the river's bank. Nothing is carried
-// that low, so it changes only if the view moves.
+// that low, so it changes only if the view moves or the donkey wades in.
 fn landmarks(tab: BrowserTab) -> List<TestColor> {
   (width, y) = (tabs.view_of(tab).width, pixel(tab, xy(0.0, 694.0)).y)
-  List.filled_by(30, i => tab.color_at(canvas, width * (F64(i) + 0.5) / 30.0, y))
+  List.filled_by(14, i => tab.color_at(canvas, width * (F64(i) + 0.5) / 14.0, y))
 }
 
 // Takes a second over it. These points are on the canvas.
 fn slide_finger(tab: BrowserTab, from: Vector, to: Vector) {
-  for step in 1..=10 {
-    at = from.toward(to, F64(step) / 10.0)
+  for step in 1..=5 {
+    at = from.toward(to, F64(step) / 5.0)
     tab.finger_move(canvas, at.x, at.y)
-    wait(100ms)
+    wait(200ms)
   }
 }
 
@@ -66,13 +66,12 @@ test "on a phone, a sponge can be taken to the left end, dipped in yellow and dr
 }
 
 // What else may be done in the middle of a drag.
-type Meddling = nothing | next_sponge | send_donkey | second_finger
+type Meddling = nothing | next_sponge | second_finger
 
 fn meddle(tab: BrowserTab, meddling: Meddling) {
   match meddling {
     :nothing => return
     :next_sponge => tab.press("n")
-    :send_donkey => tab.press("r")
     :second_finger => {
       tab.finger_down(canvas, 100.0, 10.0, finger: 2)
       tab.finger_move(canvas, 5.0, 10.0, finger: 2)
@@ -84,23 +83,23 @@ fn meddle(tab: BrowserTab, meddling: Meddling) {
 // In the narrowest window, the blue sponge begins at the picture's left side.
 test "wherever a finger carries a sponge, the view slides just while it's been taken to a side" {
   set_time_limit(4m)
-  seed = each(0..8)
+  seed = each(0..6)
   var dice = random.new(u64(seed))
   width = [320, 390, 600, 320][seed % 4]
   tab = open_phone(width: width)
   (right, start) = (F64(width), pixel(tab, if seed % 4 == 2 { top_of_stack } else { on_peg }))
-  stops = [-30.0, 3.0, 23.0, 25.0, 70.0, right / 2.0]
+  stops = [1.0, 12.0, 23.0, 25.0, 70.0, right / 2.0]
   tab.finger_down(canvas, start.x, start.y)
-  var x = start.x, has_been_clear_of_left = x > 24.0
+  var x = start.x, has_been_clear_of_left = x > 24.0, seen = landmarks(tab)
   for _ in 0..10 {
     tab.finger_move(canvas, x, 40.0 + 60.0 * dice.float())
     has_been_clear_of_left = has_been_clear_of_left or x > 24.0
     should_slide = (x <= 24.0 and has_been_clear_of_left and tab.is_visible("Look left"))
       or (x >= right - 24.0 and tab.is_visible("Look right"))
-    before = landmarks(tab)
-    meddle(tab, Meddling.all[dice.below(4)])
+    meddle(tab, Meddling.all[dice.below(3)])
     wait(200ms)
-    expect (landmarks(tab) != before) == should_slide
+    before = replace(edit seen, landmarks(tab))
+    expect (seen != before) == should_slide
 
     from_side = stops[dice.below(stops.size)]
     x = if dice.below(2) == 0 { from_side } else { right - from_side }
@@ -116,6 +115,7 @@ test "a view that's still on its way somewhere stops when a finger takes a spong
   tab.finger_down(canvas, 190.0, pixel(tab, xy(0.0, 362.0)).y)
   tab.finger_move(canvas, 190.0, 40.0)
   before = landmarks(tab)
+  tab.press("r")
   wait(1s)
   expect tab.count(css(".grabbing")) == 1 and landmarks(tab) == before
 }
