@@ -2,7 +2,9 @@
 import random
 import test_tabs { BrowserTab, TestColor, css, wait }
 import ./land { Pool }
-import ./tabs { canvas, chosen, color_at, on_peg, open_phone, pixel, top_of_stack }
+import ./tabs {
+  canvas, chosen, color_at, move_to, on_peg, open_page, open_phone, pixel, top_of_stack,
+}
 import ./vector { Vector, xy }
 
 with test_tabs
@@ -118,4 +120,19 @@ test "a view that's still on its way somewhere stops when a finger takes a spong
   tab.press("r")
   wait(1s)
   expect tab.count(css(".grabbing")) == 1 and landmarks(tab) == before
+}
+
+// A dry fine sponge is cream, and the sky is blue.
+test "a sponge that's held still as he walks off comes to the pointer, and is still squeezed" {
+  set_time_limit(2m)
+  tab = open_page()
+  tab.resize(1280, 800)
+  tab.click("To the river!")
+  move_to(tab, xy(1100.0, 300.0))
+  tab.pointer_down()
+  wait(2s)
+  move_to(tab, xy(1100.0, 150.0))
+  wait(2s)
+  color = color_at(tab, xy(1100.0, 150.0))
+  expect color.r > color.b + 15 and tab.attribute(css(".gripping"), "aria-label") == "Squeeze"
 }
