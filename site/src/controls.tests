@@ -1,4 +1,5 @@
 import random
+import ./contact
 import ./helpers
 import ./land
 import ./ledger
@@ -37,6 +38,33 @@ test "a drag never turns into a squeeze, but a squeeze lasts through a drag" {
   run(edit controls, edit world, 60)
   expect (world.grip == :squeeze) == (ticks_first == 40)
   expect world.sponges[4].center().distance(xy(860.0, 200.0)) < 8.0
+}
+
+// Anywhere on a sponge, or a near miss.
+fn somewhere_on(world: World, sponge: Int, edit dice: random.Rng) -> Vector {
+  loop {
+    at = world.sponges[sponge].center() + xy(dice.float() - 0.5, dice.float() - 0.5) * 160.0
+    if hand.sponge_at(world, at) == sponge { return at }
+  }
+}
+
+// The presses come at any time on his way there and back, or on a sponge that's falling.
+test "however far a sponge has moved since the press, a drag brings it under the pointer" {
+  set_time_limit(4m)
+  var world = opening.world(), controls = Controls(), dice = random.new(each(0..40))
+  sponge = [7, 7, 7, 0][dice.below(4)]
+  world.donkey.set_out()
+  helpers.run(edit world, 14.0 * dice.float())
+  world.hangings.retain(hanging => hanging.sponge != 0)
+  expect controls.pointer_down(edit world, 1, somewhere_on(world, sponge, edit dice))
+  ticks_still = dice.below(200)
+  run(edit controls, edit world, ticks_still)
+
+  pointer = xy(700.0 + 600.0 * dice.float(), 120.0)
+  controls.pointer_move(edit world, 1, pointer)
+  run(edit controls, edit world, 120)
+  expect contact.encloses(world.sponges[sponge], pointer)
+  expect (world.sponges[sponge].grip == :squeeze) == (ticks_still >= 27)
 }
 
 test "a second finger can't take over the first one's sponge, or drop it" {
