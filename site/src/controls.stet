@@ -26,8 +26,8 @@ pub table Arrow | key: Str     | x: F64 | y: F64 {
   down          | "ArrowDown"  | 0.0    | 1.0
 }
 
-// A pointer that went down on a sponge. `offset` leads from it to the part that it's dragging.
-data Press { pointer: Int, start: Vector, offset: Vector? = none, ticks_still: Int = 0 }
+// A pointer that went down on a sponge. A drag brings `part` to it, wherever that has gone since.
+data Press { pointer: Int, start: Vector, part: Int, is_drag: Bool = false, ticks_still: Int = 0 }
 
 pub type Controls {
   press: Press? = none,
@@ -42,25 +42,25 @@ pub type Controls {
 pub fn Controls.new() -> Controls { Controls {} }
 
 pub fn Controls.is_pressing(self) -> Bool { @press is not none }
-pub fn Controls.is_dragging(self) -> Bool { @press is some(press) and press.offset is not none }
+pub fn Controls.is_dragging(self) -> Bool { @press is some(press) and press.is_drag }
 
 // Returns false if there's no sponge there. There's one hand, so a second finger gets nothing.
 pub fn Controls.pointer_down(edit self, edit world: World, pointer: Int, at: Vector) -> Bool {
   if @press is some(press) and press.pointer != pointer { return false }
   sponge = hand.sponge_at(world, at) else return false
   @choose(edit world, sponge)
-  @press = Press { pointer, start: at }
+  @press = Press { pointer, start: at, part: world.sponges[sponge].nearest_part(at) }
   true
 }
 
 pub fn Controls.pointer_move(edit self, edit world: World, pointer: Int, at: Vector) {
   if edit @press is some(press) and press.pointer == pointer {
-    if press.offset is none and at.distance(press.start) > slop {
-      hand.pick_up(edit world, press.start)
-      press.offset = world.hold.map(hold => hold.target - press.start)
+    if not press.is_drag and at.distance(press.start) > slop {
+      hand.pick_up(edit world, world.sponges[world.chosen].part_center(press.part))
+      press.is_drag = true
     }
 
-    if press.offset is some(offset) { hand.carry_to(edit world, at + offset) }
+    if press.is_drag { hand.carry_to(edit world, at) }
   }
 }
 
@@ -112,7 +112,7 @@ pub fn Controls.release_all(edit self, edit world: World) {
 
 // `view_top` is the y in the scene where the picture ends.
 pub fn Controls.tick(edit self, edit world: World, view_top: F64) {
-  if edit @press is some(press) and press.offset is none { press.ticks_still += 1 }
+  if edit @press is some(press) and not press.is_drag { press.ticks_still += 1 }
   if @press is none and not @arrows.is_empty() { @carry_by_keys(edit world, view_top) }
   world.grip = @grip()
   @tap_ticks_left = max(0, @tap_ticks_left - 1)
