@@ -109,3 +109,39 @@ test "either sack can be dragged straight from the tree to his basket, and hung 
   run(edit world, 3.0)
   expect world.hangings.size == 3 and world.donkey.load == 9000
 }
+
+// Takes a sponge by its part that's at `from`, and goes straight to `to` in `ticks`. It's still
+// held there three seconds after the start.
+fn drag(edit world: World, from: Vector, to: Vector, ticks: Int = 1) {
+  sponge = sponge_at(world, from) else panic("there's nothing at {from.x}, {from.y}")
+  choose(edit world, sponge)
+  pick_up(edit world, from)
+  for tick in 1..=180 {
+    carry_to(edit world, from.toward(to, min(1.0, F64(tick) / F64(ticks))))
+    world.tick()
+  }
+}
+
+fn is_in_pool(sponge: Sponge, pool: Pool) -> Bool {
+  pool.left < sponge.center().x < pool.right and sponge.center().y > ground + 20.0
+}
+
+test "a lower sponge can be dragged straight across its neighbor, and he carries what's left" {
+  (from, pool) = each(
+    (1142.0, Pool.blue),
+    (1142.0, Pool.red),
+    (1142.0, Pool.yellow),
+    (1142.0, Pool.bowl),
+    (1028.0, Pool.river),
+  )
+  var world = opening.world()
+  run(edit world, 1.0)
+  drag(edit world, xy(from, 362.0), xy(pool.middle(), 640.0), ticks: each(1, 20, 60))
+  expect is_in_pool(world.sponges[world.chosen], pool)
+  let_go(edit world)
+  run(edit world, 3.0)
+  left = world.sponges
+    .filter(sponge => sponge.center().distance(world.donkey.basket()) < 140.0)
+    .filter(sponge => sponge.center().y < world.donkey.basket().y)
+  expect not left.is_empty() and world.donkey.load == left.sum(sponge => sponge.weight())
+}
