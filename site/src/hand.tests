@@ -1,3 +1,5 @@
+import random
+import ./donkey
 import ./helpers { grip_for, run, stacked, wet }
 import ./opening
 import ./sponge { Grip }
@@ -144,4 +146,54 @@ test "a lower sponge can be dragged straight across its neighbor, and he carries
     .filter(sponge => sponge.center().distance(world.donkey.basket()) < 140.0)
     .filter(sponge => sponge.center().y < world.donkey.basket().y)
   expect not left.is_empty() and world.donkey.load == left.sum(sponge => sponge.weight())
+}
+
+// The opening scene, with up to six sponges and sacks in rows in his basket, some of them wet. He
+// may be anywhere on a trip.
+fn loaded(edit dice: random.Rng) -> World {
+  var world = opening.world(), cargo: List<Int> = [5, 6, 7]
+  for extra in [0, 8, 9] {
+    if dice.below(2) == 0 { cargo.push(extra) }
+  }
+
+  dice.shuffle(edit cargo)
+  world.hangings.retain(hanging => not cargo.has(hanging.sponge))
+  for slot, i in cargo {
+    x = donkey.home + (if slot % 2 == 0 { -57.0 } else { 57.0 })
+    world.sponges[i].nodes = Sponge(:fine, xy(x, 357.0 - 66.0 * F64(slot / 2))).nodes
+    if dice.below(3) > 0 { continue }
+    if i < 8 { wet(edit world, i, :river) } else { helpers.empty_sack(edit world, i) }
+  }
+
+  run(edit world, 2.0)
+  if dice.below(4) == 0 {
+    world.donkey.set_out()
+    run(edit world, 14.0 * dice.float())
+  }
+
+  world
+}
+
+// The only clear grass is under him.
+test "whatever he carries, any of it can be dragged straight to any pool or to the grass" {
+  set_time_limit(4m)
+  var dice = random.new(each(0..120)), world = loaded(edit dice)
+  aboard = List.filled_by(10, i => i).filter(i => world.rides[i].is_counted())
+  sponge = aboard[dice.below(aboard.size)]
+  from = world.sponges[sponge].part_center(dice.below(15))
+  goal = Pool.all.get(dice.below(6))
+  to = xy((goal?.middle() else 1110.0) + 60.0 * dice.float() - 30.0, 640.0)
+  drag(edit world, from, to, ticks: [1, 20, 60][dice.below(3)])
+  if goal is some(pool) {
+    expect is_in_pool(world.sponges[sponge], pool)
+  } else {
+    expect world.sponges[sponge].center().distance(xy(to.x, ground - 33.0)) < 60.0
+  }
+
+  let_go(edit world)
+  run(edit world, 3.0)
+  for i, body in world.sponges {
+    expect not helpers.is_knotted(body)
+    for other in world.sponges[..i] { expect not helpers.are_tangled(body, other) }
+  }
 }
