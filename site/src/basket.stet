@@ -11,6 +11,9 @@ pub const half_width = 120.0
 pub const side_height = 44.0
 const half_thickness = 4.0
 
+// A pointer that's up to this far under the floor is on his blanket, and still means the basket.
+const blanket_depth = 60.0
+
 // A sponge can't balance on anything that's further than this to the side of its middle.
 const longest_overhang = 30.0
 
@@ -32,13 +35,18 @@ fn way_out(point: Vector, center: Vector, has_sides: Bool) -> Vector? {
   if over < depth { xy(0.0, -over) } else { xy(depth * away, -up) }
 }
 
+pub fn is_hand_aimed_under(world: World) -> Bool {
+  world.hold is some(hold) and hold.target.y > world.donkey.basket().y + blanket_depth
+}
+
 // `carried` is how far the basket moved in this step. The sponge in the hand goes through the
-// sides, so that it doesn't snag on the way in.
+// sides, so that it doesn't snag on the way in, and through the floor if it's wanted below.
 pub fn hold_sponges(edit world: World, carried: Vector) {
   floor = world.donkey.basket()
   for i in 0..world.sponges.size {
     center = world.sponges[i].center() - floor
     has_sides = world.hold is none or i != world.chosen
+    if not has_sides and is_hand_aimed_under(world) { continue }
     for edit node in world.sponges[i].nodes {
       if way_out(node.at - floor, center, has_sides) is some(way) {
         contact.push_out(edit node, way, carried: carried)
@@ -61,7 +69,7 @@ fn is_on_wicker(point: Vector, center: Vector) -> Bool {
   })
 }
 
-fn is_over_basket(world: World, index: Int) -> Bool {
+pub fn is_over_basket(world: World, index: Int) -> Bool {
   (world.sponges[index].center().x - world.donkey.x).abs() < half_width
 }
 

@@ -149,6 +149,10 @@ fn is_stuck_in(sponge: Sponge, other: Sponge, other_bounds: Bounds) -> Bool {
   })
 }
 
+pub fn are_hooked(first: Sponge, second: Sponge) -> Bool {
+  is_stuck_in(first, second, bounds_of(second)) or is_stuck_in(second, first, bounds_of(first))
+}
+
 // Two sponges that have been forced through each other can't be parted by their rims alone.
 fn untangle(edit first: Sponge, edit second: Sponge) {
   apart = (second.center() - first.center()).unit() * 0.5
@@ -156,11 +160,13 @@ fn untangle(edit first: Sponge, edit second: Sponge) {
   for edit node in second.nodes { node = Node { at: node.at + apart, was: node.was + apart } }
 }
 
+fn are_passing(first: Sponge, second: Sponge) -> Bool { first.is_in_front or second.is_in_front }
+
 pub fn meet_each_other(edit sponges: [Sponge]) {
   bounds = sponges.map(sponge => bounds_of(sponge))
   for i in 0..sponges.size {
     for j in 0..i {
-      if not bounds[i].overlaps(bounds[j]) { continue }
+      if not bounds[i].overlaps(bounds[j]) or are_passing(sponges[i], sponges[j]) { continue }
       sponges.edit_two(i, j, (edit first, edit second) => {
         if is_stuck_in(first, second, bounds[j]) or is_stuck_in(second, first, bounds[i]) {
           untangle(edit first, edit second)
@@ -181,7 +187,7 @@ pub fn find_touches(sponges: [Sponge]) -> List<Touch> {
   var touches = List<Touch>()
   for i, sponge in sponges {
     for j, other in sponges {
-      if i == j or not bounds[i].overlaps(bounds[j]) { continue }
+      if i == j or not bounds[i].overlaps(bounds[j]) or are_passing(sponge, other) { continue }
       for side, index in rim {
         point = sponge.nodes[index].at
         if not bounds[j].has(point) or distance_to(other, point) > touching_gap { continue }

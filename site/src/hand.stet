@@ -6,7 +6,18 @@ import ./vector { Vector, xy }
 import ./world { World }
 
 // `target` is where the hand wants the part that it holds, and `turn` is the angle of its wrist.
-pub data Hold { part: Int, target: Vector, turn: Vector }
+pub data Hold {
+  part: Int,
+  target: Vector,
+  turn: Vector,
+
+  // It took this from the donkey's load, and hasn't paused since.
+  is_unloading: Bool,
+
+  // How long it's been since it last pulled sideways, and how long it's been getting nowhere.
+  ticks_paused: Int = 0,
+  ticks_stuck: Int = 0,
+}
 
 // A sponge that hangs by one of its corner nodes.
 pub data Hanging { peg: Int, sponge: Int, node: Int }
@@ -34,6 +45,9 @@ const finger_reach = 16.0
 // The hand closes this share of the distance to its target in a step.
 const eagerness = 22.0 * step_seconds
 
+// A sponge's middle is carried over the pools' rims at this height.
+const clearance = ground - 62.0
+
 pub fn sponge_at(world: World, point: Vector) -> Int? {
   distances = world.sponges.map(sponge => contact.distance_to(sponge, point))
   nearest = try distances.min()
@@ -55,6 +69,7 @@ pub fn pick_up(edit world: World, point: Vector) {
     part,
     target: world.sponges[chosen].part_center(part),
     turn: world.sponges[chosen].axis(),
+    is_unloading: world.rides[chosen].is_counted(),
   }
 }
 
@@ -128,12 +143,25 @@ fn carry(edit sponge: Sponge, edit hold: Hold) {
   }
 }
 
+// Where a sponge's middle would end up, if only the land were in its way.
+pub fn destination(sponge: Sponge, hold: Hold) -> Vector {
+  goal = sponge.center() + hold.target - sponge.part_center(hold.part)
+  x = if land.pool_at(goal.x) is some(pool) and pool != :river and goal.y >= clearance {
+    between_walls(pool, goal.x)
+  } else {
+    goal.x.clamp(55.0, scene_width - 55.0)
+  }
+
+  xy(x, min(goal.y, land.ground_at(x) - 33.0))
+}
+
+fn between_walls(pool: Pool, x: F64) -> F64 { x.clamp(pool.left + 68.0, pool.right - 68.0) }
+
 // Bends a sponge's way so that it goes over the pools' rims and down between their walls, since
 // people drag in straight lines.
 fn steer(center: Vector, way: Vector) -> Vector {
   goal = center + way
   (here, there) = (land.pool_at(center.x), land.pool_at(goal.x))
-  clearance = ground - 62.0
   if here != there {
     is_walled_in = here is some(pool) and pool != :river and center.y > ground - 36.0
     return xy(if is_walled_in { 0.0 } else { way.x }, min(goal.y, clearance) - center.y)
@@ -141,7 +169,7 @@ fn steer(center: Vector, way: Vector) -> Vector {
 
   pool = here else return way
   if pool == :river or goal.y < clearance { return way }
-  x = goal.x.clamp(pool.left + 68.0, pool.right - 68.0)
+  x = between_walls(pool, goal.x)
   is_over_rim = (center.x - pool.middle()).abs() > 22.0 and center.y < ground - 20.0
   xy(x, if is_over_rim { clearance } else { goal.y }) - center
 }

@@ -174,26 +174,77 @@ fn loaded(edit dice: random.Rng) -> World {
   world
 }
 
-// The only clear grass is under him.
+fn any_aboard(world: World, edit dice: random.Rng) -> Vector {
+  aboard = List.filled_by(10, i => i).filter(i => world.rides[i].is_counted())
+  world.sponges[aboard[dice.below(aboard.size)]].part_center(dice.below(15))
+}
+
+fn expect_to_settle_apart(edit world: World) {
+  let_go(edit world)
+  run(edit world, 3.0)
+  for i, sponge in world.sponges {
+    expect not helpers.is_knotted(sponge)
+    for other in world.sponges[..i] { expect not helpers.are_tangled(sponge, other) }
+  }
+}
+
+// The only clear grass is under him, and in the river he leaves room only at the far end.
 test "whatever he carries, any of it can be dragged straight to any pool or to the grass" {
   set_time_limit(4m)
   var dice = random.new(each(0..120)), world = loaded(edit dice)
-  aboard = List.filled_by(10, i => i).filter(i => world.rides[i].is_counted())
-  sponge = aboard[dice.below(aboard.size)]
-  from = world.sponges[sponge].part_center(dice.below(15))
+  from = any_aboard(world, edit dice)
   goal = Pool.all.get(dice.below(6))
-  to = xy((goal?.middle() else 1110.0) + 60.0 * dice.float() - 30.0, 640.0)
-  drag(edit world, from, to, ticks: [1, 20, 60][dice.below(3)])
-  if goal is some(pool) {
-    expect is_in_pool(world.sponges[sponge], pool)
+  x = if goal == :river and world.donkey.errand != :resting {
+    1620.0
   } else {
-    expect world.sponges[sponge].center().distance(xy(to.x, ground - 33.0)) < 60.0
+    goal?.middle() else 1110.0
   }
 
-  let_go(edit world)
-  run(edit world, 3.0)
-  for i, body in world.sponges {
-    expect not helpers.is_knotted(body)
-    for other in world.sponges[..i] { expect not helpers.are_tangled(body, other) }
+  to = xy(x + 60.0 * dice.float() - 30.0, if goal is none { 550.0 } else { 640.0 })
+  drag(edit world, from, to, ticks: [1, 20, 60][dice.below(3)])
+  expect contact.distance_to(world.sponges[world.chosen], to) < 10.0
+  expect goal is none or world.sponges[world.chosen].center().y > ground
+  expect_to_settle_apart(edit world)
+}
+
+test "one that's let go in front of another, even in the basket, doesn't stay there" {
+  set_time_limit(4m)
+  var dice = random.new(each(0..40)), world = loaded(edit dice)
+  from = any_aboard(world, edit dice)
+  to = world.sponges[dice.below(10)].center() + xy(dice.float() - 0.5, dice.float() - 0.5) * 80.0
+  drag(edit world, from, to, ticks: 20)
+  expect_to_settle_apart(edit world)
+  expect not world.sponges.any(sponge => sponge.is_in_front)
+}
+
+test "a sweep from the basket leaves its neighbor aboard and the stack standing, and wets neither" {
+  var world = opening.world()
+  run(edit world, 1.0)
+  wet(edit world, 6, :river, units: 300)
+  stack = world.sponges[1..5].map(sponge => sponge.center())
+  drag(edit world, xy(1142.0, 362.0), xy(Pool.bowl.middle(), 640.0), ticks: each(1, 60, 150))
+  expect world.rides[5].is_counted()
+  for i in 1..5 {
+    expect world.sponges[i].center().distance(stack[i - 1]) < 1.0 and world.sponges[i].water == 0
   }
+}
+
+test "a sponge comes out of the basket after a pause too, and from under a heavy pile on the grass" {
+  var world = opening.world()
+  run(edit world, 1.0)
+  for sponge in 1..8 { wet(edit world, sponge, :river) }
+  from = each(xy(1142.0, 362.0), xy(924.0, 560.0))
+  helpers.carry(edit world, sponge_at(world, from) else panic("no sponge"), from)
+  carry_to(edit world, xy(Pool.yellow.middle(), 640.0))
+  run(edit world, 3.0)
+  expect is_in_pool(world.sponges[world.chosen], :yellow)
+}
+
+test "one that's pressed down on another, on his load or on his blanket stays on top" {
+  (x, y) = each((830.0, 560.0), (1085.0, 370.0), (1085.0, 440.0))
+  under = if y == 440.0 { stacked(:fine, 0) } else { Sponge(:fine, xy(x, 357.0)) }
+  var world = World([Sponge(:fine, xy(x, 150.0)), under])
+  for point in [xy(x, 150.0), xy(x, y - 80.0), xy(x, y)] { helpers.carry(edit world, 0, point) }
+
+  expect not world.sponges[0].is_in_front and world.sponges[0].center().y < y - 40.0
 }

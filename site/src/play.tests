@@ -136,3 +136,14 @@ test "a sponge that's held still as he walks off comes to the pointer, and is st
   color = color_at(tab, xy(1100.0, 150.0))
   expect color.r > color.b + 15 and tab.attribute(css(".gripping"), "aria-label") == "Squeeze"
 }
+
+test "the lower right sponge can be dragged straight to the blue pool, and two are left on him" {
+  set_time_limit(2m)
+  tab = open_page()
+  tab.resize(1280, 800)
+  wait(300ms)
+  tabs.drag(tab, xy(1142.0, 362.0), xy(478.0, 640.0))
+  wait(1500ms)
+  expect chosen(tab).starts_with("Coarse") and chosen(tab).ends_with("blue water")
+  expect tabs.donkey_carries(tab) == "0.6 kg, and his knees are straight."
+}

@@ -83,6 +83,9 @@ pub data Sponge {
   // A sack's is 0 when it's flat, and 1 when it's as thick as a full one.
   plumpness: F64 = 1.0,
 
+  // One that's in front passes the others without touching them.
+  is_in_front: Bool = false,
+
   // How far the next drip has swollen at each corner, from 0 to 1.
   beads: [F64; 4] = [0.0; 4],
 
@@ -152,6 +155,14 @@ pub fn Sponge.center(self) -> Vector {
   for node in @nodes { total += node.at }
 
   total / F64(node_count)
+}
+
+// How far its middle is going in a tick.
+pub fn Sponge.speed(self) -> F64 {
+  var travel = Vector {}
+  for node in @nodes { travel += node.at - node.was }
+
+  travel.length() * F64(steps_per_tick) / F64(node_count)
 }
 
 // The direction of its long side.

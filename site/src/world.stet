@@ -8,6 +8,7 @@ import ./land { Pool }
 import ./ledger { Ledger, full_sack }
 import ./liquid { Liquid, Stuff }
 import ./melting { Speck }
+import ./passing
 import ./rain { Splash }
 import ./ride { Place, Ride }
 import ./seepage
@@ -170,6 +171,7 @@ pub fn World.tick(edit self) {
     @sponges[i].yield_to(if i == @chosen { @grip } else { :loose })
   }
 
+  passing.tick(edit self)
   for _ in 0..steps_per_tick { @move_bodies() }
   @touches = contact.find_touches(@sponges)
   seepage.tick(edit self)

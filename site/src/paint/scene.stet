@@ -27,10 +27,13 @@ pub fn paint(pen: Pen, world: World, camera: Camera, density: F64) {
   props.paint_basket_back(pen, world.donkey.basket())
   water.paint_drops(pen, world)
   props.paint_choice(pen, world)
-  for index, sponge in world.sponges {
-    match sponge.kind {
-      :sponge(grain) => sponges.paint(pen, world, index, grain)
-      :sack(_) => sacks.paint(pen, sponge)
+  for is_in_front in [false, true] {
+    for index, sponge in world.sponges {
+      if sponge.is_in_front != is_in_front { continue }
+      match sponge.kind {
+        :sponge(grain) => sponges.paint(pen, world, index, grain)
+        :sack(_) => sacks.paint(pen, sponge)
+      }
     }
   }
 

@@ -1,0 +1,82 @@
+// What's carried can come to the front of the picture, and pass whatever is in its way. Pulling
+// harder would only crush things, or shove them into the place that it's going to.
+import ./basket
+import ./contact
+import ./hand
+import ./vector { Vector, xy }
+import ./world { World }
+
+// The hand is stuck once it has been this far from its place, and has gone less than `crawl` in
+// each of this many ticks.
+const near_enough = 25.0
+const crawl = 4.0
+const hand_patience = 10
+
+// What stops it this far to the side of its place isn't what it's being put against.
+const far_aside = 150.0
+
+// A pause of this many ticks ends the sweep that takes something off him.
+const longest_pause = 30
+
+// One that's been let go in front of another climbs off it this far in a step.
+const climb = 0.5
+
+pub fn tick(edit world: World) {
+  for i in 0..world.sponges.size {
+    is_in_hand = i == world.chosen and world.hold is not none
+    if is_in_hand and hand_must_pass(edit world) {
+      world.sponges[i].is_in_front = true
+    } else if world.sponges[i].is_in_front {
+      rejoin(edit world, i)
+    }
+  }
+}
+
+// It goes back among the others only where it's clear of them. In the basket or a pool, they'd have
+// no room to come apart.
+fn rejoin(edit world: World, index: Int) {
+  for i in 0..world.sponges.size {
+    if i == index or not contact.are_hooked(world.sponges[index], world.sponges[i]) { continue }
+    if hand.is_held_up(world, index) { return }
+    away = (world.sponges[index].center() - world.sponges[i].center()).unit()
+    for edit node in world.sponges[index].nodes { node.was = node.at - xy(away.x, -1.0) * climb }
+    return
+  }
+
+  world.sponges[index].is_in_front = false
+}
+
+fn hand_must_pass(edit world: World) -> Bool {
+  sponge = world.sponges[world.chosen]
+  var hold = world.hold else panic("it's in the hand")
+  place = hand.destination(sponge, hold)
+  way = place - sponge.center()
+  is_short = way.length() > near_enough
+  is_sideways = way.x.abs() > max(2.0, -way.y)
+  hold.ticks_stuck = if is_short and sponge.speed() < crawl { hold.ticks_stuck + 1 } else { 0 }
+  hold.ticks_paused = if is_sideways { 0 } else { hold.ticks_paused + 1 }
+  if hold.ticks_paused > longest_pause { hold.is_unloading = false }
+  world.hold = hold
+
+  if hold.is_unloading and is_sideways { return true }
+  is_short and (sponge.is_in_front or hold.ticks_stuck >= hand_patience) and is_beyond(world, place)
+}
+
+// Its place is beyond what's in its way. Otherwise it's being pressed on something, such as a stack
+// or the basket's floor.
+fn is_beyond(world: World, place: Vector) -> Bool {
+  (sponge, floor) = (world.sponges[world.chosen], world.donkey.basket())
+  if (place.x - sponge.center().x).abs() > far_aside { return true }
+  if basket.is_over_basket(world, world.chosen) and sponge.center().y < floor.y {
+    if basket.is_hand_aimed_under(world) { return true }
+    if (place.x - floor.x).abs() < basket.half_width and place.y > floor.y - 33.0 { return false }
+  }
+
+  for i, other in world.sponges {
+    if i != world.chosen and sponge.rest.any(spot => contact.encloses(other, place + spot * 0.8)) {
+      return false
+    }
+  }
+
+  true
+}
