@@ -1,6 +1,6 @@
 import random
 import ./donkey
-import ./helpers { grip_for, run, stacked, wet }
+import ./helpers { grip_for, hangs_under, run, stacked, wet }
 import ./opening
 import ./sponge { Grip }
 
@@ -247,4 +247,26 @@ test "one that's pressed down on another, on his load or on his blanket stays on
   for point in [xy(x, 150.0), xy(x, y - 80.0), xy(x, y)] { helpers.carry(edit world, 0, point) }
 
   expect not world.sponges[0].is_in_front and world.sponges[0].center().y < y - 40.0
+}
+
+test "a sack that's hung back on the tree's right-hand peg hangs there, full, empty or filled" {
+  (y, is_empty) = (each(168.0, 158.0), each(false, true))
+  var world = opening.world()
+  if is_empty { helpers.empty_sack(edit world, 9) }
+  for point in [xy(1622.0, 400.0), xy(1622.0, y)] { helpers.carry(edit world, 9, point) }
+  let_go(edit world)
+  for _ in 0..2 {
+    run(edit world, 5.0)
+    expect hangs_under(world.sponges[8], 4) and hangs_under(world.sponges[9], 5)
+    world.fill_sacks()
+  }
+}
+
+test "a sponge that's let go above and to the left of a pool's peg hangs under it" {
+  peg = each(1, 0)
+  var world = opening.world()
+  drag(edit world, xy(860.0, 415.0), pegs[peg] - xy(30.0, 20.0))
+  let_go(edit world)
+  run(edit world, 5.0)
+  expect hangs_under(world.sponges[4], peg)
 }

@@ -133,3 +133,18 @@ pub fn grip_for(edit world: World, grip: Grip, seconds: F64) {
   run(edit world, seconds)
   world.grip = :loose
 }
+
+// It has a corner at the peg, its middle below that, and the shape that it would have in the air. A
+// wet one sags, so it's allowed more.
+pub fn hangs_under(sponge: Sponge, peg: Int) -> Bool {
+  (at, center, axis) = (hand.pegs[peg], sponge.center(), sponge.axis())
+  leeway = 6.0 + 24.0 * sponge.wetness().sqrt()
+  for i, node in sponge.nodes {
+    if node.at.distance(center + sponge.rest[i].turned(axis)) > leeway { return false }
+  }
+
+  [0, 5, 18, 23].any(corner => sponge.nodes[corner].at.distance(at) < 3.0)
+    and (center.x - at.x).abs() < 12.0
+    and center.y > at.y + 50.0
+    and not is_knotted(sponge)
+}
