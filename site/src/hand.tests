@@ -270,3 +270,79 @@ test "a sponge that's let go above and to the left of a pool's peg hangs under i
   run(edit world, 5.0)
   expect hangs_under(world.sponges[4], peg)
 }
+
+// A sponge of any wetness or a sack of any fullness, at any angle.
+fn add_any(edit sponges: List<Sponge>, center: Vector, edit dice: random.Rng) {
+  var body = helpers.turned(:medium, center, 6.3 * dice.float())
+  sacks = sponges.count(other => other.is_sack())
+  if sponge.SackNumber.of(sacks) is some(number) and dice.below(2) == 0 {
+    body.kind = :sack(number)
+  }
+
+  sponges.push(body)
+}
+
+// The first has just been caught by `peg`, from anywhere in its reach. The others hang on the pegs
+// nearby, some of which are free.
+fn just_caught(peg: Int, edit dice: random.Rng) -> World {
+  var sponges = List<Sponge>()
+  taken = List.filled_by(pegs.size, i => i).filter(i => (i - peg).abs() == 1 and dice.below(4) > 0)
+  add_any(edit sponges, xy(900.0, 100.0), edit dice)
+  for other in taken {
+    add_any(edit sponges, pegs[other] + xy(0.0, 60.0), edit dice)
+  }
+
+  var world = World(sponges)
+  for i, body in sponges {
+    amount = [0, 1000, dice.below(1000)][dice.below(3)]
+    if body.is_sack() {
+      helpers.empty_sack(edit world, i, grams_left: 2 * amount)
+    } else {
+      wet(edit world, i, :river, units: amount)
+    }
+  }
+
+  for i, other in taken { hang(edit world, i + 1, other) }
+  pick_up(edit world, world.sponges[0].part_center(dice.below(15)))
+  helpers.carry(edit world, 0, xy(pegs[peg].x, 20.0))
+  while world.hold is not none {
+    carry_to(edit world, pegs[peg] + xy(dice.float() - 0.5, dice.float() - 0.5) * 160.0)
+    run(edit world, dice.float())
+    if peg_in_reach(world) == peg { let_go(edit world) }
+  }
+
+  world
+}
+
+fn expect_all_to_hang(world: World) {
+  for hanging in world.hangings {
+    expect hangs_under(world.sponges[hanging.sponge], hanging.peg)
+  }
+}
+
+test "whatever any peg catches hangs under it within five seconds, and so do its neighbors" {
+  set_time_limit(4m)
+  seed = each(0..180)
+  var dice = random.new(u64(seed))
+  var world = just_caught([0, 1, 2, 3, 4, 4, 5, 5, 5][seed % 9], edit dice)
+  run(edit world, 5.0)
+  expect_all_to_hang(world)
+}
+
+test "what's been knocked about on a peg comes back to hang under it" {
+  set_time_limit(4m)
+  seed = each(0..60)
+  peg = [0, 4, 5][seed % 3]
+  var dice = random.new(u64(seed)), world = just_caught(peg, edit dice)
+  run(edit world, 2.0)
+
+  // A blow from any side, which can throw it right over the peg.
+  blow = vector.heading(6.3 * dice.float()) * 0.4
+  for _ in 0..30 {
+    for edit node in world.sponges[0].nodes { node.was -= blow }
+    world.tick()
+  }
+
+  run(edit world, 5.0)
+  expect_all_to_hang(world)
+}
