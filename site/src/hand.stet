@@ -20,7 +20,7 @@ pub data Hold {
 }
 
 // A sponge that hangs by one of its corner nodes.
-pub data Hanging { peg: Int, sponge: Int, node: Int }
+pub data Hanging { peg: Int, sponge: Int, node: Int, ticks_astray: Int = 0 }
 
 pub const line_ends = (xy(6.0, 252.0), xy(766.0, 252.0))
 
@@ -92,7 +92,11 @@ pub fn peg_in_reach(world: World) -> Int? {
 }
 
 pub fn let_go(edit world: World) {
-  if peg_in_reach(world) is some(peg) { hang(edit world, world.chosen, peg) }
+  if peg_in_reach(world) is some(peg) {
+    hang(edit world, world.chosen, peg)
+    world.sponges[world.chosen].is_in_front = true
+  }
+
   world.hold = none
 }
 
@@ -115,11 +119,34 @@ pub fn is_held_up(world: World, sponge: Int) -> Bool {
 // Pulls on whatever is held or hung, for one step.
 pub fn pull(edit world: World) {
   for hanging in world.hangings {
-    edit node = world.sponges[hanging.sponge].nodes[hanging.node]
-    node.at = node.was + (pegs[hanging.peg] - node.was).limited_to(1.0)
+    edit sponge = world.sponges[hanging.sponge]
+    if sponge.is_in_front and hanging.is_astray(sponge) {
+      bring_under(edit sponge, hanging)
+    } else {
+      edit node = sponge.nodes[hanging.node]
+      node.at = node.was + (pegs[hanging.peg] - node.was).limited_to(1.0)
+    }
   }
 
   if edit world.hold is some(hold) { carry(edit world.sponges[world.chosen], edit hold) }
+}
+
+// Its corner isn't at the peg, or its middle isn't under that, or the corner has been folded in.
+pub fn Hanging.is_astray(self, sponge: Sponge) -> Bool {
+  (corner, center) = (sponge.nodes[@node].at - pegs[@peg], sponge.center() - pegs[@peg])
+  corner.length() > 6.0 or center.x.abs() > 10.0 or center.y < sponge.rest[@node].length() - 5.0
+}
+
+// It's carried down and turned about its own middle, since there may be no room for it to swing.
+fn bring_under(edit sponge: Sponge, hanging: Hanging) {
+  center = sponge.center()
+  arm = sponge.nodes[hanging.node].at - center
+  way = pegs[hanging.peg] + xy(0.0, arm.length()) - center
+  turn = (-arm.x).atan2(-arm.y)
+  for edit node in sponge.nodes {
+    wanted = (way + (node.at - center).across() * turn) * eagerness / 2.0
+    node.at += (wanted.limited_to(1.5) - (node.at - node.was)) * 0.2
+  }
 }
 
 // Most of the pull is on the part that's held, so the rest droops from there. It's limited, so a

@@ -1,5 +1,5 @@
-// What's carried can come to the front of the picture, and pass whatever is in its way. Pulling
-// harder would only crush things, or shove them into the place that it's going to.
+// What's carried or hung can come to the front of the picture, and pass whatever is in its way.
+// Pulling harder would only crush things, or shove them into the place that it's going to.
 import ./basket
 import ./contact
 import ./hand
@@ -18,13 +18,17 @@ const far_aside = 150.0
 // A pause of this many ticks ends the sweep that takes something off him.
 const longest_pause = 30
 
+// One that's been knocked on its peg has this many ticks to swing back by itself.
+const peg_patience = 60
+
 // One that's been let go in front of another climbs off it this far in a step.
 const climb = 0.5
 
 pub fn tick(edit world: World) {
   for i in 0..world.sponges.size {
     is_in_hand = i == world.chosen and world.hold is not none
-    if is_in_hand and hand_must_pass(edit world) {
+    must_pass = if is_in_hand { hand_must_pass(edit world) } else { peg_must_pass(edit world, i) }
+    if must_pass {
       world.sponges[i].is_in_front = true
     } else if world.sponges[i].is_in_front {
       rejoin(edit world, i)
@@ -44,6 +48,14 @@ fn rejoin(edit world: World, index: Int) {
   }
 
   world.sponges[index].is_in_front = false
+}
+
+fn peg_must_pass(edit world: World, index: Int) -> Bool {
+  found = world.hangings.find_where(hanging => hanging.sponge == index) else return false
+  edit hanging = world.hangings[found]
+  is_astray = hanging.is_astray(world.sponges[index])
+  hanging.ticks_astray = if is_astray { hanging.ticks_astray + 1 } else { 0 }
+  is_astray and (world.sponges[index].is_in_front or hanging.ticks_astray >= peg_patience)
 }
 
 fn hand_must_pass(edit world: World) -> Bool {
