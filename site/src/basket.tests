@@ -377,6 +377,17 @@ test "as in the fable, he takes two sacks to the river, and comes home with both
   expect world.in_pool(:river).salt + world.ledger.sacks.sum() == ledger.supply.salt
 }
 
+test "with a sponge on two full sacks, he asks for it to be wrung only if it's wet" {
+  (units, weight, words_home) = each(
+    (480, "5.2 kg", "Oof. Could you wring one out?"),
+    (0, "4.5 kg", "Oof. Salt is heavy stuff."),
+  )
+  var world = World(sacks_in_basket() + [Sponge(:fine, xy(home, 291.0))])
+  wet(edit world, 2, :river, units: units)
+  run(edit world, 3.0)
+  expect words.kilograms(world.donkey.load) == weight and said(world) == words_home
+}
+
 test "a mixed load goes by its whole change" {
   (grams_left, words_home) = each(
     (2000, "It worked! It was 2.4 kg when I went in!"),
