@@ -14,6 +14,7 @@ import ./ride { Place, Ride }
 import ./seepage
 import ./sponge { Grip, Sponge, gravity, part_count, part_size, step_seconds, steps_per_tick }
 import ./vector { xy }
+import ./words
 
 pub data World {
   // The sacks are among these.
@@ -117,6 +118,13 @@ pub spec fn World.weight_counted(self, count: Int) -> Int {
     .sum(i => if @rides.get(i) is some(:counted(_)) { @sponges[i].weight() } else { 0 })
 }
 
+// Some sponge that counts holds at least 100 g of water.
+pub spec fn World.is_load_worth_wringing(self) -> Bool {
+  any i in 0..@sponges.size {
+    @rides.get(i) is some(:counted(_)) and not @sponges[i].is_sack() and @sponges[i].water >= 1000
+  }
+}
+
 // Each ride has gone on by just one tick, so what's proved of rides holds for every sponge.
 pub spec fn World.has_ridden_on_from(self, before: [Ride]) -> Bool {
   @rides.size == @sponges.size <= before.size and every i in 0..@sponges.size {
@@ -153,6 +161,16 @@ pub fn World.tick(edit self) {
   // The donkey's load is the weight of the sponges whose rides say that they count.
   claim @donkey.load == @weight_counted(@sponges.size)
   claim @has_ridden_on_from(old @rides)
+
+  // At home with bent knees, he asks for a wringing if that would help, and else blames the salt.
+  claim if @donkey.errand == :resting and donkey.knees_under(@donkey.load) == :bent {
+    words.remark(@donkey)
+      == if @is_load_worth_wringing() {
+        ["Oof. Could you", "wring one out?"]
+      } else {
+        ["Oof. Salt is", "heavy stuff."]
+      }
+  }
 
   // Salt never returns to a sack by itself.
   claim every sack, salt in @ledger.sacks { salt <= old @ledger.sacks[sack] }
