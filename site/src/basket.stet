@@ -2,6 +2,7 @@
 import ./contact { touching_gap }
 import ./hand
 import ./land
+import ./liquid { water_per_gram }
 import ./ride { Place }
 import ./vector { Vector, xy }
 import ./world { World }
@@ -13,6 +14,8 @@ const half_thickness = 4.0
 
 // A pointer that's up to this far under the floor is on his blanket, and still means the basket.
 const blanket_depth = 60.0
+
+const worth_wringing = 100 * water_per_gram
 
 // A sponge can't balance on anything that's further than this to the side of its middle.
 const longest_overhang = 30.0
@@ -148,15 +151,19 @@ fn places(world: World) -> List<Place> {
 // Takes each sponge's ride on by a tick, and weighs those that count.
 pub fn weigh_load(edit world: World) {
   claim world.donkey.load == world.weight_counted(world.sponges.size)
+  claim world.donkey.has_wet_sponge == world.is_load_worth_wringing()
   claim world.has_ridden_on_from(old world.rides)
 
   now = places(world)
   world.rides = List.filled_by(now.size, i => world.rides[i].next(now[i]))
   world.donkey.load = 0
   world.donkey.has_sponge = false
+  world.donkey.has_wet_sponge = false
   for i, sponge in world.sponges {
     if not world.rides[i].is_counted() { continue }
     world.donkey.load += sponge.weight()
-    if not sponge.is_sack() { world.donkey.has_sponge = true }
+    if sponge.is_sack() { continue }
+    world.donkey.has_sponge = true
+    if sponge.water >= worth_wringing { world.donkey.has_wet_sponge = true }
   }
 }

@@ -18,7 +18,10 @@ const side_strip = 24.0
 // How far the view slides in a tick, in the scene's measure.
 const slide_step = 10.0
 
-pub table Side | direction: F64 { left | -1.0; right | 1.0 }
+pub table Side | direction: F64 {
+  left         | -1.0
+  right        | 1.0
+}
 
 // `width` and `height` are the canvas's, in the screen's pixels. `focus` is the x in the scene
 // that's at its middle, and glides toward `goal`.

@@ -32,6 +32,7 @@ pub data Donkey {
   load: Int = 0,
   load_going_in: Int = 0,
   has_sponge: Bool = false,
+  has_wet_sponge: Bool = false,
 
   // How much salt has melted from sacks in his load since he last set out.
   salt_melted: Int = 0,

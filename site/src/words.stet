@@ -51,7 +51,7 @@ pub fn remark(donkey: Donkey) -> List<Text> {
       :straight if donkey.has_sponge => ["Sponges? Light", "as a feather."]
       :straight => ["Light as", "a feather."]
       :springy => ["Hm. Were they", "always this heavy?"]
-      :bent if donkey.has_sponge => ["Oof. Could you", "wring one out?"]
+      :bent if donkey.has_wet_sponge => ["Oof. Could you", "wring one out?"]
       :bent => ["Oof. Salt is", "heavy stuff."]
       :wobbling => ["My poor knees!"]
     }
@@ -78,7 +78,8 @@ test "he talks of sponges and wringing only when he carries a sponge" {
   said = remark(Donkey { errand, load, load_going_in: each(0, 9000, 42_000) }).join(" ")
   expect not said.lower_ascii().contains("sponge") and not said.contains("wring")
   expect remark(Donkey { load: 9000, has_sponge: true })[0] == "Sponges? Light"
-  expect remark(Donkey { load: 42_000, has_sponge: true })[1] == "wring one out?"
+  expect remark(Donkey { load: 42_000, has_sponge: true, has_wet_sponge: true })[1]
+    == "wring one out?"
 }
 
 test "when his blanket says 6.0 kg, his knees wobble" {
