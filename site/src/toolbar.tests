@@ -1,5 +1,6 @@
 // How the hint, the picture and the toolbar share the window.
-import test_tabs { BoundingBox, BrowserTab, css }
+import test_tabs { BoundingBox, BrowserTab, css, wait }
+import ./discoveries { Discovery }
 import ./tabs { canvas, open_page }
 
 with test_tabs
@@ -43,4 +44,43 @@ test "at 1,200 pixels wide, the toolbar's rows line up" {
   tab = open_page()
   tab.resize(1200, 700)
   expect_rows_to_line_up(tab)
+}
+
+fn length_of(discovery: Discovery) -> Int {
+  discovery.title.char_count() + discovery.hint.char_count()
+}
+
+// The sizes are the least that's promised, and those on either side of each change of layout.
+test "in every window that's large enough, they all show with the first hint or the longest" {
+  set_time_limit(4m)
+  expect Discovery.all.all(discovery => length_of(discovery) <= length_of(:gulp))
+  height = each(320, 400, 454, 512, 513, 700)
+  widths = [
+    320, 372, 373, 496, 497, 567, 568, 640, 704, 705, 1088, 1089, 1200, 1248, 1249, 1920,
+  ].filter(width => width >= 568 or height >= 400)
+  tab = open_page()
+  pictures = widths.map(width => {
+    expect_to_fit(tab, width, height)
+    expect_rows_to_line_up(tab)
+    tab.bounding_box(canvas)
+  })
+
+  tab.press("s")
+  wait(1s)
+  expect tab.has_text(css(".hint"), Discovery.gulp.hint)
+  for i, width in widths {
+    expect_to_fit(tab, width, height)
+
+    // A star can come in the middle of a drag, so the picture mustn't jump.
+    expect tab.bounding_box(canvas) == pictures[i]
+  }
+}
+
+test "the news of a star doesn't cover the next hint" {
+  (width, height) = each((320, 400), (412, 400), (568, 320), (844, 390), (320, 568), (390, 760))
+  tab = open_page()
+  tab.resize(width, height)
+  tab.press("s")
+  wait(1s)
+  expect not tab.bounding_box(css(".toasts > *")).overlaps(tab.bounding_box(css(".hint")))
 }
