@@ -20,7 +20,7 @@ main {
 /* The title, the picture and its controls fill the window, and the rest of the page is below. */
 .toy {
   display: grid;
-  grid-template: auto minmax(16rem, 1fr) auto / minmax(0, 1fr);
+  grid-template: auto minmax(0, 1fr) auto / minmax(0, 1fr);
   height: min(100dvh, max(44rem, 42vw + 10rem));
 }
 
@@ -225,18 +225,31 @@ h2 {
   .grips kbd { display: none; }
 }
 
+/* The toolbar is still one row here, if the errands close up. */
+@media (72rem < width <= 78rem) {
+  .toolbar { column-gap: 0.75rem; }
+  .errands { gap: 0; }
+  .errands button { padding-inline: 0.55rem; font-size: 0.9rem; }
+}
+
+/* The toolbar has a second row, and both reach right across. */
+@media (max-width: 72rem) {
+  .toy { --errands-row: 3.5rem; }
+  .grips { flex: 1; }
+  .grips button { flex: 1; min-width: 0; }
+  .errands { flex-basis: 100%; justify-content: space-between; }
+}
+
 @media (max-width: 68rem) {
   .toy { height: min(100dvh, 50rem); }
 
   .toy > header { flex-wrap: wrap; justify-content: space-between; padding-block: 0.5rem 0.25rem; }
   .hint { order: 1; flex-basis: 100%; font-size: 0.95rem; line-height: 1.3; }
-  .grips { flex: 1; }
-  .grips button { flex: 1; min-width: 0; }
-  .errands { flex-basis: 100%; justify-content: space-between; }
   .toasts { --toasts-inset: 5.75rem auto auto 1rem; }
 }
 
 @media (max-width: 44rem) {
+  .toy { --errands-row: 3.1rem; }
   h1 { font-size: 1.35rem; }
 
   /* The hint keeps one height, so that the picture doesn't jump when it changes. */
@@ -254,15 +267,25 @@ h2 {
 }
 
 @media (max-width: 23.25rem) {
+  .hint { min-height: 3lh; }
+  .toasts { --toasts-inset: 6.75rem auto auto 1rem; }
   .errands button:not(.icon) { padding-inline: 0.3rem; }
   .census :is(th, td) { padding-inline: 0.12rem; }
 }
 
-/* On a phone that's on its side, the picture and the grips need all the height. */
+/* In a short window, the errands go below the screen before the picture gets too small. */
 @media (max-height: 32rem) {
-  .toy { grid-template-rows: auto calc(100dvh - 6.75rem) auto; height: auto; }
-  .toy > header { flex-wrap: nowrap; height: 2.75rem; padding-block: 0; }
-  .toasts { --toasts-inset: 0 auto auto 0.5rem; }
+  .toy { height: clamp(100dvh, 28rem, 100dvh + var(--errands-row, 0rem)); }
+  .toy > header { row-gap: 0; padding-block: 0.25rem; }
   h1 { font-size: 1.2rem; }
-  .hint { order: 0; flex-basis: 0; min-height: 0; font-size: 0.85rem; }
+  .hint { min-height: 2lh; font-size: 0.85rem; line-height: 1.3; }
+  .toasts { --toasts-inset: 3.75rem auto auto 0.5rem; }
+}
+
+/* On a phone that's on its side, the picture and the grips need all the height. */
+@media (max-height: 32rem) and (min-width: 35.5rem) {
+  .toy { height: calc(100dvh + var(--errands-row, 0rem)); }
+  .toy > header { flex-wrap: nowrap; column-gap: 1rem; }
+  .hint { order: 0; flex-basis: 0; align-content: center; }
+  .toasts { --toasts-inset: 2.25rem auto auto 0.5rem; }
 }
