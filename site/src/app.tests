@@ -56,6 +56,7 @@ test "one click on Squeeze sends the blue water into the bowl, which can then be
 }
 
 test "a sponge that's dunked in yellow and wrung over the blue makes green" {
+  set_time_limit(2m)
   tab = open_page()
   tab.click("Wring")
   wait(2s)

@@ -28,9 +28,10 @@ fn expect_rows_to_line_up(tab: BrowserTab) {
   [chosen, wring, first, last] = [css(".chosen"), "Wring", "To the river!", "Sound"].map(
     part => tab.bounding_box(part)
   ) else panic("four boxes")
-  if first.y < wring.y + wring.height { return }
-  expect first.x.is_near(chosen.x, 1.0)
-    and (last.x + last.width).is_near(wring.x + wring.width, 1.0)
+  is_one_row = first.y.is_near(wring.y, 1.0)
+  expect is_one_row
+    or (first.x.is_near(chosen.x, 1.0)
+      and (last.x + last.width).is_near(wring.x + wring.width, 1.0))
 }
 
 test "in a short window, the hint, the count, the picture, Squeeze and Wring all show" {
