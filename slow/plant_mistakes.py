@@ -146,7 +146,7 @@ MISTAKES = [
      "world.rides[index].is_counted()", "world.rides[index].is_counted() or index >= 0"),
     ("salt from his last trip counts", tests("discoveries"), "donkey", "  @salt_melted = 0\n", ""),
     ("he takes a sack of salt for a sponge", tests("basket", "fable"), "basket",
-     "if not sponge.is_sack() {", "if sponge.weight() > 0 {"),
+     "if sponge.is_sack() { continue }", "if sponge.weight() < 0 { continue }"),
     ("melting salt can't be seen", tests("paint/sacks", "seen"), "paint/sacks",
      "size = 4.0 *", "size = 0.0 *"),
 
@@ -161,6 +161,26 @@ MISTAKES = [
      "swelling_seconds = 1.5", "swelling_seconds = 3.0"),
     ("filling can't be done by a second finger", tests("paint/sacks", "second"), "toolbar",
      "event.touch and", "event.pen and"),
+
+    ("the view slides from further in than the strip", tests("play", "wherever"), "camera",
+     "side_strip = 24.0", "side_strip = 26.0"),
+    ("the view slides for a drag that began in the strip", tests("play", "wherever"), "play",
+     "side != @camera.side_at(before.pixel)", "side != @taken_to"),
+    ("the view glides on under a drag", tests("play", "on its way"), "play", "  @camera.stop()\n", ""),
+    ("a drag leaves a gap beside the pointer", tests("controls", "however far"),
+     "controls", "hand.carry_to(edit world, at)", "hand.carry_to(edit world, at + xy(60.0, 0.0))"),
+    ("a sweep from the basket shoves the stack", tests("hand", "sweep"), "hand",
+     "world.rides[chosen].is_counted()", "false"),
+    ("a hand that's stuck stays stuck", tests("hand", "after a pause"), "passing",
+     "hand_patience = 10", "hand_patience = 1000"),
+    ("the basket's floor holds back what's wanted on the grass", tests("hand", "whatever he"),
+     "basket", "blanket_depth = 60.0", "blanket_depth = 600.0"),
+    ("what's let go in front is left inside another", tests("hand", "in front"), "passing",
+     "    if hand.is_held_up(world, index) { return }", "    if not hand.is_held_up(world, index) { continue }"),
+    ("a peg leaves a knocked sponge jammed", tests("hand", "knocked"), "passing",
+     "peg_patience = 60", "peg_patience = 6000"),
+    ("he asks for a sponge with 10 g in it to be wrung", PROVE, "basket",
+     "worth_wringing = 100", "worth_wringing = 10"),
 ]
 
 

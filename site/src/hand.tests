@@ -240,6 +240,20 @@ test "a sponge comes out of the basket after a pause too, and from under a heavy
   expect is_in_pool(world.sponges[world.chosen], :yellow)
 }
 
+test "a sack that's dragged straight from the river's bed climbs the bank" {
+  var world = World([sponge.sack(0, xy(1400.0, 700.0))])
+  run(edit world, 1.0)
+  drag(edit world, world.sponges[0].part_center(each(0..15)), xy(Pool.blue.middle(), 640.0))
+  expect is_in_pool(world.sponges[0], :blue)
+}
+
+test "a sponge that's held by its end goes into the pool that the pointer is in" {
+  (from, x) = each((786.0, Pool.red.right - 20.0), (874.0, Pool.yellow.left + 20.0))
+  var world = World([stacked(:fine, 0)])
+  drag(edit world, xy(from, 547.0), xy(x, 640.0))
+  expect is_in_pool(world.sponges[0], land.pool_at(x) else panic("no pool"))
+}
+
 test "one that's pressed down on another, on his load or on his blanket stays on top" {
   (x, y) = each((830.0, 560.0), (1085.0, 370.0), (1085.0, 440.0))
   under = if y == 440.0 { stacked(:fine, 0) } else { Sponge(:fine, xy(x, 357.0)) }
