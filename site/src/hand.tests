@@ -254,6 +254,50 @@ test "a sponge that's held by its end goes into the pool that the pointer is in"
   expect is_in_pool(world.sponges[0], land.pool_at(x) else panic("no pool"))
 }
 
+// Somewhere in the air, on the grass or in a pool, right up to its walls.
+fn any_place(edit dice: random.Rng) -> Vector {
+  match dice.below(4) {
+    0 => xy(60.0 + 1560.0 * dice.float(), 150.0 + 300.0 * dice.float())
+    1 => xy(800.0 + 330.0 * dice.float(), 550.0)
+    else => {
+      pool = Pool.all[dice.below(5)]
+      x = vector.blend(pool.left + 10.0, pool.right - 10.0, dice.float())
+      xy(x, min(650.0, land.ground_at(x) - 10.0))
+    }
+  }
+}
+
+fn has_room_at(world: World, point: Vector) -> Bool {
+  for i, other in world.sponges {
+    if i != world.chosen and contact.distance_to(other, point) < 110.0 { return false }
+  }
+
+  point.distance(world.donkey.basket()) > 140.0
+}
+
+test "wherever things have been left, whatever is dragged comes to the pointer if there's room" {
+  set_time_limit(4m)
+  var dice = random.new(each(0..16)), world = opening.world()
+  for sponge in 0..8 {
+    if dice.below(2) == 0 { wet(edit world, sponge, :river) }
+  }
+
+  for _ in 0..20 {
+    (from, to) = (world.sponges[dice.below(10)].part_center(dice.below(15)), any_place(edit dice))
+    drag(edit world, from, to, ticks: [1, 20, 60][dice.below(3)])
+    carried = world.sponges[world.chosen]
+    if has_room_at(world, to) {
+      expect contact.distance_to(carried, to) < 25.0
+      if to.y > ground and to.x < Pool.bowl.right {
+        expect land.pool_at(carried.center().x) == land.pool_at(to.x)
+      }
+    }
+
+    let_go(edit world)
+    run(edit world, 1.0)
+  }
+}
+
 test "one that's pressed down on another, on his load or on his blanket stays on top" {
   (x, y) = each((830.0, 560.0), (1085.0, 370.0), (1085.0, 440.0))
   under = if y == 440.0 { stacked(:fine, 0) } else { Sponge(:fine, xy(x, 357.0)) }
