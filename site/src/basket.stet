@@ -50,9 +50,9 @@ pub fn hold_sponges(edit world: World, carried: Vector) {
     center = world.sponges[i].center() - floor
     has_sides = world.hold is none or i != world.chosen
     if not has_sides and is_hand_aimed_under(world) { continue }
-    for edit node in world.sponges[i].nodes {
-      if way_out(node.at - floor, center, has_sides) is some(way) {
-        contact.push_out(edit node, way, carried: carried)
+    for node in 0..world.sponges[i].nodes.size {
+      if way_out(world.sponges[i].nodes[node].at - floor, center, has_sides) is some(way) {
+        contact.push_out(edit world.sponges[i], node, way, carried: carried)
       }
     }
   }

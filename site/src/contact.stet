@@ -3,7 +3,7 @@ import ./land
 import ./sponge { Node, Sponge, dry_weight, rim, rim_parts }
 import ./vector { Vector, xy }
 
-const friction = 0.9
+const usual_friction = 0.9
 
 // An overlap is undone by no more than this in each step.
 const longest_slide = 1.0
@@ -81,7 +81,7 @@ fn outward(sponge: Sponge, side: Int) -> Vector {
 // up the rest. Only the brake changes a node's speed, or an overlap would fling things apart.
 data Push { brake: Vector, slide: Vector }
 
-fn push_along(way: Vector, slip: Vector) -> Push {
+fn push_along(way: Vector, slip: Vector, friction: F64) -> Push {
   (depth, normal) = (way.length(), way.unit())
   stop = (-slip.dot(normal)).clamp(0.0, depth)
   grip = (slip - normal * slip.dot(normal)).limited_to(friction * min(depth, stop + 0.05))
@@ -93,15 +93,18 @@ fn apply(edit node: Node, push: Push, share: F64) {
   node.was += push.slide * share
 }
 
-// Moves a node out of something solid, which itself moved by `carried` in this step.
-pub fn push_out(edit node: Node, way: Vector, carried: Vector = Vector {}) {
-  push = push_along(way, node.at - node.was - carried)
-  apply(edit node, push, 1.0)
+// Moves a node out of something solid, which itself moved by `carried` in this step. A sponge
+// that's in front slips freely, or the hand could wedge it against a bank.
+pub fn push_out(edit sponge: Sponge, node: Int, way: Vector, carried: Vector = Vector {}) {
+  friction = if sponge.is_in_front { 0.0 } else { usual_friction }
+  edit pushed = sponge.nodes[node]
+  push = push_along(way, pushed.at - pushed.was - carried, friction)
+  apply(edit pushed, push, 1.0)
 }
 
 pub fn meet_ground(edit sponge: Sponge) {
-  for edit node in sponge.nodes {
-    if land.way_out(node.at) is some(way) { push_out(edit node, way) }
+  for node in 0..sponge.nodes.size {
+    if land.way_out(sponge.nodes[node].at) is some(way) { push_out(edit sponge, node, way) }
   }
 
   // A pool's rim, or the wall between two, can slip in between two nodes.
@@ -110,8 +113,8 @@ pub fn meet_ground(edit sponge: Sponge) {
     if min(sponge.nodes[a].at.x, sponge.nodes[b].at.x) > land.Pool.bowl.right { continue }
     if sponge.nodes[a].at.y <= land.ground and sponge.nodes[b].at.y <= land.ground { continue }
     way = land.way_out(sponge.nodes[a].at.toward(sponge.nodes[b].at, 0.5)) else continue
-    push_out(edit sponge.nodes[a], way)
-    push_out(edit sponge.nodes[b], way)
+    push_out(edit sponge, a, way)
+    push_out(edit sponge, b, way)
   }
 }
 
@@ -131,7 +134,7 @@ fn press(edit sponge: Sponge, edit other: Sponge, other_bounds: Bounds) {
     (a, b) = (rim[hit], rim[(hit + 1) % rim.size])
     carried =
       (other.nodes[a].at - other.nodes[a].was).toward(other.nodes[b].at - other.nodes[b].was, along)
-    push = push_along(way, point - sponge.nodes[index].was - carried)
+    push = push_along(way, point - sponge.nodes[index].was - carried, usual_friction)
     apply(edit sponge.nodes[index], push, share)
     apply(edit other.nodes[a], push, (share - 1.0) * (1.0 - along))
     apply(edit other.nodes[b], push, (share - 1.0) * along)

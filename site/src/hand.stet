@@ -155,8 +155,7 @@ fn carry(edit sponge: Sponge, edit hold: Hold) {
   level = xy(if hold.turn.x < 0.0 { -1.0 } else { 1.0 }, 0.0)
   hold.turn = hold.turn.toward(level, 0.02).unit()
   held = sponge.part_center(hold.part)
-  goal = held + steer(sponge.center(), hold.target - held)
-  wanted = ((goal - held) * eagerness).limited_to(4.0)
+  wanted = (steer(sponge.center(), aim(sponge, hold)) * eagerness).limited_to(4.0)
   for edit node in sponge.nodes {
     node.at += ((wanted - (node.at - node.was)) * 0.05).limited_to(0.07)
   }
@@ -170,24 +169,29 @@ fn carry(edit sponge: Sponge, edit hold: Hold) {
   }
 }
 
-// Where a sponge's middle would end up, if only the land were in its way.
-pub fn destination(sponge: Sponge, hold: Hold) -> Vector {
+// Where the hand wants a sponge's middle. Low down, that's in the pool that the pointer is in, or
+// else out of the small pools, whichever end of the sponge is held.
+fn aim(sponge: Sponge, hold: Hold) -> Vector {
   goal = sponge.center() + hold.target - sponge.part_center(hold.part)
-  x = if land.pool_at(goal.x) is some(pool) and pool != :river and goal.y >= clearance {
-    between_walls(pool, goal.x)
-  } else {
-    goal.x.clamp(55.0, scene_width - 55.0)
+  if goal.y < clearance { return goal }
+  if land.pool_at(hold.target.x) is some(pool) and pool != :river {
+    return xy(goal.x.clamp(pool.left + 68.0, pool.right - 68.0), goal.y)
   }
 
+  xy(max(goal.x, Pool.bowl.right + 12.0), goal.y)
+}
+
+// Where its middle would end up, if only the land were in its way.
+pub fn destination(sponge: Sponge, hold: Hold) -> Vector {
+  goal = aim(sponge, hold)
+  x = goal.x.clamp(55.0, scene_width - 55.0)
   xy(x, min(goal.y, land.ground_at(x) - 33.0))
 }
 
-fn between_walls(pool: Pool, x: F64) -> F64 { x.clamp(pool.left + 68.0, pool.right - 68.0) }
-
 // Bends a sponge's way so that it goes over the pools' rims and down between their walls, since
 // people drag in straight lines.
-fn steer(center: Vector, way: Vector) -> Vector {
-  goal = center + way
+fn steer(center: Vector, goal: Vector) -> Vector {
+  way = goal - center
   (here, there) = (land.pool_at(center.x), land.pool_at(goal.x))
   if here != there {
     is_walled_in = here is some(pool) and pool != :river and center.y > ground - 36.0
@@ -196,7 +200,6 @@ fn steer(center: Vector, way: Vector) -> Vector {
 
   pool = here else return way
   if pool == :river or goal.y < clearance { return way }
-  x = between_walls(pool, goal.x)
   is_over_rim = (center.x - pool.middle()).abs() > 22.0 and center.y < ground - 20.0
-  xy(x, if is_over_rim { clearance } else { goal.y }) - center
+  xy(goal.x, if is_over_rim { clearance } else { goal.y }) - center
 }
