@@ -177,6 +177,10 @@ MISTAKES = [
      "basket", "blanket_depth = 60.0", "blanket_depth = 600.0"),
     ("what's let go in front is left inside another", tests("hand", "in front"), "passing",
      "    if hand.is_held_up(world, index) { return }", "    if not hand.is_held_up(world, index) { continue }"),
+    ("a sack sticks on the river's bank", tests("hand", "bank"), "contact",
+     "{ 0.0 } else { usual_friction }", "{ 0.9 } else { usual_friction }"),
+    ("a sponge's middle chooses its pool", tests("hand", "by its end"), "hand",
+     "land.pool_at(hold.target.x)", "land.pool_at(goal.x)"),
     ("a peg leaves a knocked sponge jammed", tests("hand", "knocked"), "passing",
      "peg_patience = 60", "peg_patience = 6000"),
     ("he asks for a sponge with 10 g in it to be wrung", PROVE, "basket",

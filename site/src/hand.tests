@@ -235,9 +235,10 @@ test "a sponge comes out of the basket after a pause too, and from under a heavy
   for sponge in 1..8 { wet(edit world, sponge, :river) }
   from = each(xy(1142.0, 362.0), xy(924.0, 560.0))
   helpers.carry(edit world, sponge_at(world, from) else panic("no sponge"), from)
-  carry_to(edit world, xy(Pool.yellow.middle(), 640.0))
+  to = xy(Pool.yellow.middle(), each(640.0, 430.0))
+  carry_to(edit world, to)
   run(edit world, 3.0)
-  expect is_in_pool(world.sponges[world.chosen], :yellow)
+  expect contact.encloses(world.sponges[world.chosen], to)
 }
 
 test "a sack that's dragged straight from the river's bed climbs the bank" {
