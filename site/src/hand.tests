@@ -232,7 +232,8 @@ test "a sweep from the basket leaves its neighbor aboard and the stack standing,
 test "a sponge comes out of the basket after a pause too, and from under a heavy pile on the grass" {
   var world = opening.world()
   run(edit world, 1.0)
-  for sponge in 1..8 { wet(edit world, sponge, :river) }
+  units = each(0, 1000)
+  for sponge in 1..8 { wet(edit world, sponge, :river, units: units) }
   from = each(xy(1142.0, 362.0), xy(924.0, 560.0))
   helpers.carry(edit world, sponge_at(world, from) else panic("no sponge"), from)
   to = xy(Pool.yellow.middle(), each(640.0, 430.0))
