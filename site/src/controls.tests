@@ -183,6 +183,10 @@ test "a wet sponge that snags on a pool's wall isn't drawn out" {
   ])
 }
 
+test "a sack that snags as it's flung about isn't drawn out" {
+  expect_to_survive([:fling(8, 1, 4, :loose), :fling(8, 3, 7, :squeeze)])
+}
+
 test "a wrung sponge that's pressed on the bowl's right rim isn't cut into by it" {
   expect_to_survive(List.filled(4, Move.fling(2, 9, 6, :wring)))
 }
