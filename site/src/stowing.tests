@@ -1,8 +1,11 @@
 // What's moved about in his basket, by a pointer or by the keys, and let go there.
-import ./controls { Controls }
+import random
+import ./controls { Arrow, Controls }
 import ./donkey { home }
+import ./hand
 import ./helpers
 import ./opening
+import ./pore { Grain }
 import ./sponge { Sponge }
 import ./vector { Vector, xy }
 import ./words
@@ -40,12 +43,17 @@ fn expect_apart(world: World) {
   }
 }
 
-// Each counts, and is seen to be in the basket too.
+fn is_in_basket(world: World, index: Int) -> Bool {
+  center = world.sponges[index].center() - world.donkey.basket()
+  center.x.abs() < 120.0 and center.y < 0.0
+}
+
+fn is_aboard(world: World, index: Int) -> Bool {
+  is_in_basket(world, index) and world.rides[index].is_counted()
+}
+
 fn expect_aboard(world: World, load: [Int]) {
-  for i in load {
-    center = world.sponges[i].center() - world.donkey.basket()
-    expect center.x.abs() < 120.0 and center.y < 0.0 and world.rides[i].is_counted()
-  }
+  expect load.filter(i => not is_aboard(world, i)) == []
 }
 
 fn expect_to_stay(edit world: World, load: [Int]) {
@@ -82,4 +90,140 @@ test "a sack that's slid toward the other stays aboard, with the sponge that lay
   slide(edit world, world.sponges[sack].center(), xy(direction * 30.0, 0.0))
   expect_to_stay(edit world, [0, 1, 2])
   expect words.kilograms(world.donkey.load) == "4.5 kg"
+}
+
+// `count` sponges of any wetness and sacks of any fullness, laid in rows or dropped in anyhow. They
+// come first in the world. A load that spills by itself is drawn again.
+fn any_load(count: Int, edit dice: random.Rng, others: List<Sponge> = []) -> World {
+  loop {
+    is_heap = count <= 3 and dice.below(3) == 0
+    var load = List<Sponge>()
+    for i in 0..count {
+      is_across = i == count - 1 and i % 2 == 0
+      x = if is_heap or is_across { 114.0 * dice.float() } else { 114.0 * F64(i % 2) }
+      y = if is_heap { 330.0 - 100.0 * F64(i) } else { 340.0 - 66.0 * F64(i / 2) }
+      angle = if is_heap and dice.below(4) == 0 { 3.2 * dice.float() } else { 0.0 }
+      var body = helpers.turned(Grain.all[dice.below(3)], xy(home - 57.0 + x, y), angle)
+      sacks = load.count(other => other.is_sack())
+      if sponge.SackNumber.of(sacks) is some(number) and dice.below(3) == 0 {
+        body.kind = :sack(number)
+      }
+
+      load.push(body)
+    }
+
+    var world = World(load + others)
+    for i, body in load {
+      amount = [0, 1000, dice.below(1000)][dice.below(3)]
+      if body.is_sack() {
+        helpers.empty_sack(edit world, i, grams_left: 2 * amount)
+      } else {
+        helpers.wet(edit world, i, :river, units: amount)
+      }
+    }
+
+    helpers.run(edit world, 5.0)
+    if all_of(count).all(i => is_aboard(world, i)) { return world }
+  }
+}
+
+fn all_of(count: Int) -> List<Int> { List.filled_by(count, i => i) }
+fn any_count(edit dice: random.Rng) -> Int { [1, 2, 3, 3, 3, 3][dice.below(6)] }
+
+fn any_timing(edit dice: random.Rng) -> Timing {
+  Timing {
+    wait: [0, 0, 70][dice.below(3)],
+    slide: [1, 6, 20, 60][dice.below(4)],
+    pause: [0, 0, 5, 20, 90, 240][dice.below(6)],
+  }
+}
+
+// Slides one up to 80 pixels toward the basket's other end.
+fn nudge(edit world: World, index: Int, edit dice: random.Rng) {
+  arrow = if world.sponges[index].center().x < world.donkey.x { Arrow.right } else { Arrow.left }
+  timing = any_timing(edit dice)
+  if dice.below(4) > 0 {
+    way = xy(arrow.x * (10.0 + 70.0 * dice.float()), 12.0 * dice.float() - 6.0)
+    slide(edit world, world.sponges[index].part_center(dice.below(15)), way, timing: timing)
+    return
+  }
+
+  var controls = Controls()
+  hand.choose(edit world, index)
+  if timing.wait > 0 { controls.begin_grip(:squeeze) }
+  run(edit controls, edit world, timing.wait)
+  controls.arrow_down(arrow)
+  run(edit controls, edit world, 1 + dice.below(13))
+  controls.arrow_up(arrow)
+  run(edit controls, edit world, timing.pause)
+  controls.release_all(edit world)
+  run(edit controls, edit world, 1)
+}
+
+test "however often and however a load of up to three is nudged, all of it stays aboard" {
+  set_time_limit(4m)
+  var dice = random.new(each(0..100))
+  count = any_count(edit dice)
+  var world = any_load(count, edit dice)
+  for _ in 0..3 {
+    nudge(edit world, dice.below(count), edit dice)
+    expect_to_stay(edit world, all_of(count))
+  }
+
+  helpers.run(edit world, 10.0)
+  expect_aboard(world, all_of(count))
+}
+
+// Takes any of the first `count` to `place`, which is measured from the middle of the floor.
+// Returns where its middle is let go, which may be short of there.
+fn move_any(edit world: World, count: Int, place: Vector, edit dice: random.Rng) -> Vector {
+  moved = world.sponges[dice.below(count)]
+  (from, way) = (moved.part_center(dice.below(15)), world.donkey.basket() + place - moved.center())
+  slide(edit world, from, way, timing: any_timing(edit dice))
+  world.sponges[world.chosen].center() - world.donkey.basket()
+}
+
+test "what's let go anywhere on a load of up to three, well inside the sides, stays aboard" {
+  set_time_limit(4m)
+  var dice = random.new(each(0..200))
+  count = any_count(edit dice)
+  var world = any_load(count, edit dice)
+  place = xy(120.0 * dice.float() - 60.0, -20.0 - 200.0 * dice.float())
+  if move_any(edit world, count, place, edit dice).x.abs() <= 60.0 {
+    expect_to_stay(edit world, [world.chosen])
+  }
+}
+
+test "what's let go down in the basket stays aboard, even against a side or under a tall pile" {
+  set_time_limit(4m)
+  var dice = random.new(each(0..150))
+  count = 1 + dice.below(6)
+  var world = any_load(count, edit dice)
+  _ = move_any(edit world, count, xy(200.0 * dice.float() - 100.0, -33.0), edit dice)
+  expect_to_stay(edit world, [world.chosen])
+}
+
+// A stack that pokes up through the floor may hold one clear of it, and then that doesn't count.
+test "with a stack under him, a nudge leaves his load in the basket, and nothing inside another" {
+  set_time_limit(4m)
+  var dice = random.new(each(0..150))
+  x = home + 200.0 * dice.float() - 100.0
+  var world =
+    any_load(3, edit dice, others: all_of(3).map(level => helpers.stacked(:coarse, level, x: x)))
+  nudge(edit world, dice.below(3), edit dice)
+  helpers.run(edit world, 4.0)
+  expect all_of(3).all(i => is_in_basket(world, i))
+  expect_apart(world)
+}
+
+test "a load that's nudged as he walks stays aboard" {
+  set_time_limit(4m)
+  var dice = random.new(each(0..20)), world = opening.world()
+  world.donkey.set_out()
+  while world.donkey.errand != :coming_home { world.tick() }
+  helpers.run(edit world, 3.0 * dice.float())
+  (index, direction) = [(5, 1.0), (6, -1.0)][dice.below(2)]
+  way = xy(direction * (10.0 + 50.0 * dice.float()), 0.0)
+  slide(edit world, world.sponges[index].center(), way, timing: Timing { slide: 10 })
+  expect_to_stay(edit world, [5, 6, 7])
 }
