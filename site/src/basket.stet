@@ -43,13 +43,15 @@ pub fn is_hand_aimed_under(world: World) -> Bool {
 }
 
 // `carried` is how far the basket moved in this step. The sponge in the hand goes through the
-// sides, so that it doesn't snag on the way in, and through the floor if it's wanted below.
+// sides, so that it doesn't snag on the way in, and through the floor if it's wanted below. One
+// that's being packed goes through the sides too.
 pub fn hold_sponges(edit world: World, carried: Vector) {
   floor = world.donkey.basket()
   for i in 0..world.sponges.size {
     center = world.sponges[i].center() - floor
-    has_sides = world.hold is none or i != world.chosen
-    if not has_sides and is_hand_aimed_under(world) { continue }
+    is_in_hand = world.hold is not none and i == world.chosen
+    has_sides = not is_in_hand and not world.stowage.is_packing(i)
+    if is_in_hand and is_hand_aimed_under(world) { continue }
     for node in 0..world.sponges[i].nodes.size {
       if way_out(world.sponges[i].nodes[node].at - floor, center, has_sides) is some(way) {
         contact.push_out(edit world.sponges[i], node, way, carried: carried)
@@ -74,6 +76,11 @@ fn is_on_wicker(point: Vector, center: Vector) -> Bool {
 
 pub fn is_over_basket(world: World, index: Int) -> Bool {
   (world.sponges[index].center().x - world.donkey.x).abs() < half_width
+}
+
+// Its middle is in the basket, or anywhere above it.
+pub fn is_above_floor(world: World, index: Int) -> Bool {
+  is_over_basket(world, index) and world.sponges[index].center().y < world.donkey.basket().y
 }
 
 fn supports_of(world: World, index: Int) -> List<Support> {
@@ -110,6 +117,7 @@ fn supports_of(world: World, index: Int) -> List<Support> {
 // Of all that a sponge touches, it rests on whatever is most nearly under its middle.
 fn footing_of(world: World, index: Int) -> Footing {
   if hand.is_held_up(world, index) { return :elsewhere }
+  if world.stowage.is_packing(index) { return :basket }
   if world.sponges[index].center().y > world.donkey.basket().y { return :elsewhere }
   nearest = supports_of(world, index).min_by(support => support.offset.ordered_bits())
   footing = nearest?.footing else :elsewhere

@@ -283,13 +283,15 @@ fn counted(world: World) -> List<Int> {
   List.filled_by(world.sponges.size, i => i).filter(i => world.rides[i].is_counted())
 }
 
-// The sponges that are at the basket, or are linked to it by touches. It knows nothing of footings.
+// The sponges that are at the basket or being packed over it, or are linked to those by touches. It
+// knows nothing of footings.
 fn with_him(world: World) -> Set<Int> {
   floor = world.donkey.basket()
   wicker = contact.Bounds { low: floor - xy(124.0, 44.0), high: floor + xy(124.0, 0.0) }
   var found = Set<Int>()
   for i, sponge in world.sponges {
     if contact.bounds_of(sponge).overlaps(wicker) { found.add(i) }
+    if world.stowage.is_packing(i) and (sponge.center().x - floor.x).abs() < 120.0 { found.add(i) }
   }
 
   for _ in world.sponges {

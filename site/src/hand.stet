@@ -1,7 +1,9 @@
 // What holds sponges up: the hand that carries one, and the pegs on the washing line and the tree.
+import ./basket
 import ./contact
 import ./land { Pool, ground, scene_width }
 import ./sponge { Sponge, corners, nodes_of, step_seconds }
+import ./stowing
 import ./vector { Vector, xy }
 import ./world { World }
 
@@ -10,6 +12,9 @@ pub data Hold {
   part: Int,
   target: Vector,
   turn: Vector,
+
+  // Where it took hold, measured from the middle of the basket's floor, if this was in the basket.
+  start_in_basket: Vector?,
 
   // It took this from the donkey's load, and hasn't paused since.
   is_unloading: Bool,
@@ -65,12 +70,17 @@ pub fn pick_up(edit world: World, point: Vector) {
   chosen = world.chosen
   world.hangings.retain(hanging => hanging.sponge != chosen)
   part = world.sponges[chosen].nearest_part(point)
+  target = world.sponges[chosen].part_center(part)
+  is_in_basket = basket.is_above_floor(world, chosen)
   world.hold = Hold {
     part,
-    target: world.sponges[chosen].part_center(part),
+    target,
     turn: world.sponges[chosen].axis(),
+    start_in_basket: if is_in_basket { some(target - world.donkey.basket()) } else { none },
     is_unloading: world.rides[chosen].is_counted(),
   }
+
+  stowing.note_pick_up(edit world)
 }
 
 pub fn carry_to(edit world: World, point: Vector) {
@@ -95,6 +105,8 @@ pub fn let_go(edit world: World) {
   if peg_in_reach(world) is some(peg) {
     hang(edit world, world.chosen, peg)
     world.sponges[world.chosen].is_in_front = true
+  } else if world.hold is some(hold) {
+    stowing.note_letting_go(edit world, hold)
   }
 
   world.hold = none
@@ -142,11 +154,7 @@ fn bring_under(edit sponge: Sponge, hanging: Hanging) {
   center = sponge.center()
   arm = sponge.nodes[hanging.node].at - center
   way = pegs[hanging.peg] + xy(0.0, arm.length()) - center
-  turn = (-arm.x).atan2(-arm.y)
-  for edit node in sponge.nodes {
-    wanted = (way + (node.at - center).across() * turn) * eagerness / 2.0
-    node.at += (wanted.limited_to(1.5) - (node.at - node.was)) * 0.2
-  }
+  sponge.glide(way, (-arm.x).atan2(-arm.y))
 }
 
 // Most of the pull is on the part that's held, so the rest droops from there. It's limited, so a

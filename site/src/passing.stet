@@ -21,14 +21,15 @@ const longest_pause = 30
 // One that's been knocked on its peg has this many ticks to swing back by itself.
 const peg_patience = 60
 
-// One that's been let go in front of another climbs off it this far in a step.
+// One that's been let go in front of another climbs off it this far in a step, unless they're in
+// the basket and get packed.
 const climb = 0.5
 
 pub fn tick(edit world: World) {
   for i in 0..world.sponges.size {
     is_in_hand = i == world.chosen and world.hold is not none
     must_pass = if is_in_hand { hand_must_pass(edit world) } else { peg_must_pass(edit world, i) }
-    if must_pass {
+    if must_pass or world.stowage.is_packing(i) {
       world.sponges[i].is_in_front = true
     } else if world.sponges[i].is_in_front {
       rejoin(edit world, i)
@@ -70,6 +71,8 @@ fn hand_must_pass(edit world: World) -> Bool {
   if hold.ticks_paused > longest_pause { hold.is_unloading = false }
   world.hold = hold
 
+  // A load that's being packed may come to rest where this is.
+  if not world.stowage.berths.is_empty() { return true }
   if hold.is_unloading and is_sideways { return true }
   is_short and (sponge.is_in_front or hold.ticks_stuck >= hand_patience) and is_beyond(world, place)
 }
@@ -79,7 +82,7 @@ fn hand_must_pass(edit world: World) -> Bool {
 fn is_beyond(world: World, place: Vector) -> Bool {
   (sponge, floor) = (world.sponges[world.chosen], world.donkey.basket())
   if (place.x - sponge.center().x).abs() > far_aside { return true }
-  if basket.is_over_basket(world, world.chosen) and sponge.center().y < floor.y {
+  if basket.is_above_floor(world, world.chosen) {
     if basket.is_hand_aimed_under(world) { return true }
     if (place.x - floor.x).abs() < basket.half_width and place.y > floor.y - 33.0 { return false }
   }

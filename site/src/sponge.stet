@@ -48,6 +48,9 @@ pub const corners = [
 // Nothing moves further than this in a step, so that nothing passes through anything else.
 const longest_step = 4.5
 
+// One that glides closes this share of the distance to its goal in a step.
+const glide_share = 11.0 * step_seconds
+
 // However limp a sponge is, its fibers keep each corner within this of its middle. At rest, they
 // are 64 pixels from there.
 const longest_fiber = 88.0
@@ -165,6 +168,9 @@ pub fn Sponge.speed(self) -> F64 {
   travel.length() * F64(steps_per_tick) / F64(node_count)
 }
 
+// How thick it is with no grip on it and no slump.
+pub fn Sponge.thickness(self) -> F64 { F64(rows) * part_size * blend(flattest, 1.0, @plumpness) }
+
 // The direction of its long side.
 pub fn Sponge.axis(self) -> Vector {
   (@nodes[11].at + @nodes[17].at - @nodes[6].at - @nodes[12].at).unit()
@@ -247,6 +253,16 @@ pub fn Sponge.fall(edit self) {
     travel = (node.at - node.was).limited_to(longest_step)
     node.was = node.at
     node.at += travel + xy(0.0, gravity * step_seconds * step_seconds)
+  }
+}
+
+// Carries it along `way` and turns it by `turn` about its middle, a little in each step. Its goal
+// itself moved by `carried` in this one.
+pub fn Sponge.glide(edit self, way: Vector, turn: F64, carried: Vector = Vector {}) {
+  center = @center()
+  for edit node in @nodes {
+    wanted = (way + (node.at - center).across() * turn) * glide_share
+    node.at += (wanted.limited_to(1.5) + carried - (node.at - node.was)) * 0.2
   }
 }
 

@@ -4,6 +4,7 @@ import ./controls { Arrow, Controls }
 import ./donkey { home }
 import ./hand
 import ./helpers
+import ./land
 import ./opening
 import ./pore { Grain }
 import ./sponge { Sponge }
@@ -56,8 +57,16 @@ fn expect_aboard(world: World, load: [Int]) {
   expect load.filter(i => not is_aboard(world, i)) == []
 }
 
+// None falls out meanwhile and is fetched back, though one may lean out over the side.
 fn expect_to_stay(edit world: World, load: [Int]) {
-  helpers.run(edit world, 4.0)
+  for _ in 0..240 {
+    world.tick()
+    for i in load {
+      center = world.sponges[i].center() - world.donkey.basket()
+      expect center.x.abs() < 150.0 and center.y < 0.0
+    }
+  }
+
   expect_aboard(world, load)
   expect_apart(world)
 }
@@ -226,4 +235,122 @@ test "a load that's nudged as he walks stays aboard" {
   way = xy(direction * (10.0 + 50.0 * dice.float()), 0.0)
   slide(edit world, world.sponges[index].center(), way, timing: Timing { slide: 10 })
   expect_to_stay(edit world, [5, 6, 7])
+}
+
+test "a nudged load goes back as it was within a second, and the rest of it counts throughout" {
+  var world = opening.world()
+  helpers.run(edit world, 3.0)
+  before = world.sponges.map(sponge => sponge.center())
+  slide(edit world, xy(1028.0, 362.0), xy(30.0, 0.0), timing: Timing { pause: each(0, 90) })
+  for _ in 0..60 {
+    world.tick()
+    expect world.donkey.load == 9000
+  }
+
+  for i in 1..8 { expect world.sponges[i].center().distance(before[i]) < 4.0 }
+}
+
+test "one that's let go where it can lie is left there, and so are the others" {
+  var world = opening.world()
+  helpers.run(edit world, 1.0)
+  slide(edit world, world.sponges[7].center(), xy(each(-50.0, 50.0), 0.0))
+  let_go_at = world.sponges[7].center().x
+  expect_to_stay(edit world, [5, 6, 7])
+  expect (let_go_at - home).abs() > 40.0 and world.sponges[7].center().x.is_near(let_go_at, 10.0)
+}
+
+test "one that's let go wedged above the floor, between the side and its neighbor, counts again" {
+  lower = [-57.0, 57.0].map(side => Sponge(:fine, xy(home + side, 357.0)))
+  var world = World(lower + [sponge.sack(0, xy(home - 40.0, 291.0))])
+  helpers.run(edit world, 3.0)
+  way = xy(each(12.0, 16.0, 20.0), each(-8.0, -11.0, -14.0))
+  slide(edit world, world.sponges[1].center(), way, timing: Timing { slide: 6, pause: 5 })
+  expect_to_stay(edit world, [0, 1, 2])
+}
+
+test "a squeezed one that's wedged under its neighbor doesn't tip off what lies on that" {
+  var world = opening.world()
+  helpers.run(edit world, 1.0)
+  slide(edit world, world.sponges[7].center(), xy(-each(60.0, 70.0, 80.0), 0.0))
+  helpers.run(edit world, 1.0)
+  way = xy(-each(20.0, 25.0, 30.0, 35.0), 2.0)
+  slide(edit world, world.sponges[6].center(), way, timing: Timing { wait: 70, pause: 240 })
+  expect_to_stay(edit world, [5, 6, 7])
+}
+
+test "a load that's packed round the one in the hand doesn't close on it" {
+  var world = opening.world()
+  helpers.run(edit world, 1.0)
+  helpers.carry(edit world, 6, world.sponges[6].center())
+
+  // A breeze blows the top one off to the left.
+  for tick in 0..120 {
+    if tick < 20 {
+      for edit node in world.sponges[7].nodes { node.was.x += 0.3 }
+    }
+
+    world.tick()
+  }
+
+  (held, neighbor) = (world.sponges[6], world.sponges[5])
+  expect neighbor.center().distance(world.donkey.basket() + xy(57.0, -33.0)) < 4.0
+  expect held.is_in_front and held.center().distance(xy(1142.0, 364.0)) < 10.0
+}
+
+test "one that leans on the rim doesn't snag there as the load is packed" {
+  leaning = helpers.turned(:fine, xy(home + each(75.0, 80.0, 85.0), 330.0), -0.55)
+  var world =
+    World([Sponge(:fine, xy(home - 40.0, 357.0)), leaning, sponge.sack(0, xy(home - 40.0, 291.0))])
+  helpers.empty_sack(edit world, 2)
+  helpers.run(edit world, 3.0)
+  expect world.sponges[1].axis().y < -0.3
+  slide(edit world, world.sponges[2].center(), xy(80.0, 0.0), timing: Timing { pause: 20 })
+  expect_to_stay(edit world, [0, 1, 2])
+  expect world.sponges[1].axis().y.abs() < 0.05
+}
+
+test "one can be taken again while the load is being packed, and nudged or dragged out" {
+  (index, way) = (each(5, 6, 7), each(xy(-20.0, 0.0), xy(-600.0, 250.0)))
+  var world = opening.world()
+  helpers.run(edit world, 1.0)
+  slide(edit world, xy(1028.0, 362.0), xy(45.0, 0.0))
+  helpers.run(edit world, each(0.1, 0.3))
+  from = world.sponges[index].center()
+  slide(edit world, from, way, timing: Timing { slide: 6, pause: 60 })
+  is_nudge = way.y == 0.0
+  expect_to_stay(edit world, [5, 6, 7].filter(i => is_nudge or i != world.chosen))
+  expect is_nudge or land.pool_at(world.sponges[world.chosen].center().x) is not none
+}
+
+test "one that's taken while the load is being packed follows the hand at once" {
+  var world = opening.world()
+  helpers.run(edit world, 1.0)
+  slide(edit world, xy(1028.0, 362.0), xy(45.0, 0.0))
+  from = world.sponges[7].center()
+  slide(edit world, from, xy(0.0, -150.0), timing: Timing { slide: 1, pause: 18 })
+  expect world.sponges[7].center().distance(from + xy(0.0, -150.0)) < 25.0
+}
+
+test "one can still be thrown out of the basket, or carried out on top of another" {
+  (index, way, timing, load_left) = each(
+    (0, xy(-300.0, 0.0), Timing { slide: 4 }, 6000),
+    (1, xy(-200.0, -260.0), Timing { slide: 60, pause: 120 }, 3000),
+  )
+  var world = World([
+    Sponge(:fine, xy(home - 57.0, 291.0)),
+    Sponge(:fine, xy(home - 57.0, 357.0)),
+    Sponge(:fine, xy(home + 57.0, 357.0)),
+  ])
+  helpers.run(edit world, 1.0)
+  slide(edit world, world.sponges[index].center(), way, timing: timing)
+  helpers.run(edit world, 4.0)
+  expect world.donkey.load == load_left
+}
+
+test "one that's brought from elsewhere and dropped on the edge of his load still falls off" {
+  var world = opening.world()
+  for point in [xy(860.0, 150.0), xy(home - 80.0, 200.0)] { helpers.carry(edit world, 4, point) }
+  hand.let_go(edit world)
+  helpers.run(edit world, 4.0)
+  expect not is_in_basket(world, 4)
 }

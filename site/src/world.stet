@@ -13,6 +13,7 @@ import ./rain { Splash }
 import ./ride { Place, Ride }
 import ./seepage
 import ./sponge { Grip, Sponge, gravity, part_count, part_size, step_seconds, steps_per_tick }
+import ./stowing { Stowage }
 import ./vector { xy }
 import ./words
 
@@ -37,6 +38,7 @@ pub data World {
   grip: Grip = :loose,
   hold: Hold? = none,
   hangings: List<Hanging> = [],
+  stowage: Stowage = Stowage {},
 }
 
 pub fn World.new(sponges: List<Sponge>) -> World {
@@ -189,6 +191,7 @@ pub fn World.tick(edit self) {
     @sponges[i].yield_to(if i == @chosen { @grip } else { :loose })
   }
 
+  stowing.tick(edit self)
   passing.tick(edit self)
   for _ in 0..steps_per_tick { @move_bodies() }
   @touches = contact.find_touches(@sponges)
@@ -247,6 +250,7 @@ fn World.move_bodies(edit self) {
 
   for i in 0..@sponges.size { @float(i) }
   hand.pull(edit self)
+  stowing.pull(edit self, @donkey.basket() - basket_was)
   contact.meet_each_other(edit @sponges)
   basket.hold_sponges(edit self, @donkey.basket() - basket_was)
   for edit sponge in @sponges { contact.meet_ground(edit sponge) }
