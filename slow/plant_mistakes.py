@@ -185,6 +185,31 @@ MISTAKES = [
      "peg_patience = 60", "peg_patience = 6000"),
     ("he asks for a sponge with 10 g in it to be wrung", PROVE, "basket",
      "worth_wringing = 100", "worth_wringing = 10"),
+
+    ("packing leaves what's let go inside another", tests("stowing", "goes back"), "stowing",
+     "i != index and contact", "i < 0 and contact"),
+    ("packing lets what's moved topple out", tests("stowing", "anywhere on"), "stowing",
+     "brink = half_width - 10.0", "brink = half_width + 1000.0"),
+    ("packing leaves one wedged and uncounted", tests("stowing", "wedged above"), "stowing",
+     "landing_ticks = 2 *", "landing_ticks = 20 *"),
+    ("packing waits until a nudge is over", tests("stowing", "tip off"), "stowing",
+     "steady_load = 3", "steady_load = 0"),
+    ("packing takes back what's carried out", tests("stowing", "thrown"), "stowing",
+     "longest_nudge = 100.0", "longest_nudge = 900.0"),
+    ("packing takes back what's thrown", tests("stowing", "thrown"), "stowing",
+     "well_inside = 60.0", "well_inside = 0.0"),
+    ("packing catches what's dropped from elsewhere", tests("stowing", "elsewhere"), "stowing",
+     "is none and not sponge.is_in_front", "is none and not sponge.is_in_front and x < 0.0"),
+    ("packing pulls on the one in the hand", tests("stowing", "follows the hand"), "stowing",
+     "berth.sponge != chosen", "berth.sponge != -1"),
+    ("packing puts one inside a stack under him", tests("stowing", "stack under"), "stowing",
+     "xy(floor.x, top)", "xy(floor.x, max(top, floor.y))"),
+    ("packing ends inside the one in the hand", tests("stowing", "packed round"), "passing",
+     "  if not world.stowage.berths.is_empty() { return true }\n", ""),
+    ("packing is stopped by the basket's side", tests("stowing", "leans on the rim"), "basket",
+     " and not world.stowage.is_packing(i)", ""),
+    ("packing drops his load for a moment", tests("stowing", "goes back"), "basket",
+     "  if world.stowage.is_packing(index) { return :basket }\n", ""),
 ]
 
 
