@@ -354,3 +354,34 @@ test "one that's brought from elsewhere and dropped on the edge of his load stil
   helpers.run(edit world, 4.0)
   expect not is_in_basket(world, 4)
 }
+
+test "one that's dragged straight out to the blue pool gets there, and leaves the stack standing" {
+  var world = opening.world()
+  helpers.run(edit world, 1.0)
+  stack = world.sponges[1..5].map(sponge => sponge.center())
+  ticks = each(1, 20, 60)
+  timing = Timing { slide: ticks, pause: 179 - ticks }
+  slide(edit world, xy(1142.0, 362.0), xy(478.0 - 1142.0, 640.0 - 362.0), timing: timing)
+  center = world.sponges[6].center()
+  expect land.pool_at(center.x) == :blue and center.y > land.ground
+  for i in 1..5 {
+    expect world.sponges[i].center().distance(stack[i - 1]) < 1.0
+  }
+
+  expect words.kilograms(world.donkey.load) == "0.6 kg"
+}
+
+test "with every sponge and sack in his basket, a nudge leaves nothing inside another" {
+  set_time_limit(2m)
+  var dice = random.new(each(0..10)), world = opening.world()
+  world.hangings.clear()
+  for i in 0..10 {
+    x = home + (if i % 2 == 0 { -57.0 } else { 57.0 })
+    world.sponges[i].nodes = Sponge(:fine, xy(x, 357.0 - 66.0 * F64(i / 2))).nodes
+  }
+
+  helpers.run(edit world, 1.0)
+  nudge(edit world, dice.below(10), edit dice)
+  helpers.run(edit world, 14.0)
+  expect_apart(world)
+}
