@@ -385,3 +385,15 @@ test "with every sponge and sack in his basket, a nudge leaves nothing inside an
   helpers.run(edit world, 14.0)
   expect_apart(world)
 }
+
+test "one that's perched with its middle out past the side stays aboard when another is nudged" {
+  var world = World([
+    Sponge(:fine, xy(home - 57.0, 357.0)),
+    sponge.sack(0, xy(home - 90.0, 291.0)),
+    Sponge(:fine, xy(home - 116.0, 225.0)),
+  ])
+  helpers.run(edit world, 4.0)
+  expect world.rides[2].is_counted() and not is_in_basket(world, 2)
+  slide(edit world, world.sponges[1].center(), xy(60.0, 0.0))
+  expect_to_stay(edit world, [0, 1, 2])
+}
