@@ -208,6 +208,8 @@ MISTAKES = [
      "  if not world.stowage.berths.is_empty() { return true }\n", ""),
     ("packing is stopped by the basket's side", tests("stowing", "leans on the rim"), "basket",
      " and not world.stowage.is_packing(i)", ""),
+    ("packing leaves out what's perched past the side", tests("stowing", "perched"), "stowing",
+     " or world.rides[i] == :counted(0)", ""),
     ("packing drops his load for a moment", tests("stowing", "goes back"), "basket",
      "  if world.stowage.is_packing(index) { return :basket }\n", ""),
 ]

@@ -53,14 +53,14 @@ pub fn note_pick_up(edit world: World) {
   world.stowage.berths.retain(berth => berth.sponge != chosen)
   world.stowage.watched.retain(i => i != chosen)
   if not basket.is_above_floor(world, chosen) { return }
-  rest = loose_in_basket(world)
+  rest = cargo(world)
   world.stowage.watched = if rest.size < steady_load { rest } else { [] }
 }
 
 // The hand is letting go of the chosen one, and no peg has caught it.
 pub fn note_letting_go(edit world: World, hold: Hold) {
   if is_put_on_load(world, hold) {
-    world.stowage = Stowage { watched: loose_in_basket(world) + [world.chosen] }
+    world.stowage = Stowage { watched: cargo(world) + [world.chosen] }
   }
 }
 
@@ -75,9 +75,13 @@ fn is_put_on_load(world: World, hold: Hold) -> Bool {
   not is_leaving or (sponge.center().x - x).abs() <= half_width - well_inside
 }
 
-fn loose_in_basket(world: World) -> List<Int> {
+// What's in the basket or falling into it, and what's perched on that with its middle outside.
+fn cargo(world: World) -> List<Int> {
   all = List.filled_by(world.sponges.size, i => i)
-  all.filter(i => basket.is_above_floor(world, i) and not hand.is_held_up(world, i))
+  all.filter(i => {
+    is_with_him = basket.is_above_floor(world, i) or world.rides[i] == :counted(0)
+    is_with_him and not hand.is_held_up(world, i)
+  })
 }
 
 pub fn tick(edit world: World) {
@@ -114,14 +118,14 @@ fn is_in_trouble(world: World, index: Int) -> Bool {
     return true
   }
 
-  loose_in_basket(world).any(i => i != index and contact.are_hooked(sponge, world.sponges[i]))
+  cargo(world).any(i => i != index and contact.are_hooked(sponge, world.sponges[i]))
 }
 
 // They go two by two from the floor up, in the order that they're in, and an odd one lies across
 // the top.
 fn plan(world: World) -> List<Berth> {
   watched = world.stowage.watched
-  var load = watched + loose_in_basket(world).filter(i => not watched.has(i))
+  var load = watched + cargo(world).filter(i => not watched.has(i))
   load.sort_by(i => (-world.sponges[i].center().y).ordered_bits())
   var berths = List<Berth>(), heights = [0.0, 0.0]
   for row in load.chunks(2) {
