@@ -175,7 +175,7 @@ MISTAKES = [
      "hand_patience = 10", "hand_patience = 1000"),
     ("the basket's floor holds back what's wanted on the grass", tests("hand", "whatever he"),
      "basket", "blanket_depth = 60.0", "blanket_depth = 600.0"),
-    ("what's let go in front is left inside another", tests("hand", "in front"), "passing",
+    ("what's let go in front shoves what's behind it", tests("hand", "in front"), "passing",
      "    if hand.is_held_up(world, index) { return }", "    if not hand.is_held_up(world, index) { continue }"),
     ("a sack sticks on the river's bank", tests("hand", "bank"), "contact",
      "{ 0.0 } else { usual_friction }", "{ 0.9 } else { usual_friction }"),

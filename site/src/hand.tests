@@ -217,6 +217,13 @@ test "one that's let go in front of another, even in the basket, doesn't stay th
   expect not world.sponges.any(sponge => sponge.is_in_front)
 }
 
+test "one that's let go in front of another on the grass climbs off it, and doesn't shove it" {
+  var world = World([stacked(:fine, 0, x: 870.0), stacked(:fine, 0, x: each(855.0, 875.0))])
+  world.sponges[1].is_in_front = true
+  expect_to_settle_apart(edit world)
+  expect not world.sponges[1].is_in_front and world.sponges[0].center().x.is_near(870.0, 5.0)
+}
+
 test "a sweep from the basket leaves its neighbor aboard and the stack standing, and wets neither" {
   var world = opening.world()
   run(edit world, 1.0)
