@@ -19,11 +19,11 @@ def tests(module, only=None):
 # Each has a name, the check that should catch it, its module, the right code and the wrong code.
 MISTAKES = [
     # These six stand for the ones that got past the first tests.
-    ("the table leaves out falling water", tests("app", "in the air"), "figures",
+    ("the table leaves out falling water", tests("page/table", "in the air"), "figures",
      "ledger.in_drops().amount(stuff)", "0"),
-    ("letting go of W doesn't end the wring", tests("app", "S and W"), "keys",
+    ("letting go of W doesn't end the wring", tests("page/gripping", "S and W"), "keys",
      "(event)] = :wring", "(event)] = :squeeze"),
-    ("the gauge shows half of the water", tests("app", "gauge"), "toolbar",
+    ("the gauge shows half of the water", tests("page/gripping", "gauge"), "toolbar",
      "@held.water * 100 /", "@held.water * 50 /"),
     ("an opening sponge ignores drops", tests("rain"), "rain",
      "< seepage.gulp_reach", "< 0.0 * seepage.gulp_reach"),
@@ -96,7 +96,7 @@ MISTAKES = [
      "i == flight.source or ", ""),
     ("puddles spread only to the right", tests("rain"), "rain",
      "[puddle - 1, puddle + 1]", "[puddle + 1]"),
-    ("the bowl is emptied into the red pool", tests("app", "emptied"), "play",
+    ("the bowl is emptied into the red pool", tests("page/table", "emptied"), "play",
      "Int(Pool.river), units", "Int(Pool.red), units"),
 
     ("a sponge balances on what's beside it", tests("basket"), "basket",
@@ -147,7 +147,7 @@ MISTAKES = [
     ("salt from his last trip counts", tests("discoveries"), "donkey", "  @salt_melted = 0\n", ""),
     ("he takes a sack of salt for a sponge", tests("basket", "fable"), "basket",
      "if sponge.is_sack() { continue }", "if sponge.weight() < 0 { continue }"),
-    ("melting salt can't be seen", tests("paint/sacks", "seen"), "paint/sacks",
+    ("melting salt can't be seen", tests("page/salt", "seen"), "paint/sacks",
      "size = 4.0 *", "size = 0.0 *"),
 
     ("filling leaves the salt in the sponges too", PROVE, "ledger",
@@ -159,14 +159,14 @@ MISTAKES = [
      "swelling_seconds = 1.5", "swelling_seconds = 0.1"),
     ("filling takes three seconds to show", tests("world", "swells"), "sponge",
      "swelling_seconds = 1.5", "swelling_seconds = 3.0"),
-    ("filling can't be done by a second finger", tests("paint/sacks", "second"), "toolbar",
+    ("filling can't be done by a second finger", tests("page/filling", "second"), "toolbar",
      "event.touch and", "event.pen and"),
 
-    ("the view slides from further in than the strip", tests("play", "wherever"), "camera",
+    ("the view slides from further in than the strip", tests("page/panning", "wherever"), "camera",
      "side_strip = 24.0", "side_strip = 26.0"),
-    ("the view slides for a drag that began in the strip", tests("play", "wherever"), "play",
+    ("the view slides for a drag that began in the strip", tests("page/panning", "wherever"), "play",
      "side != @camera.side_at(before.pixel)", "side != @taken_to"),
-    ("the view glides on under a drag", tests("play", "on its way"), "play", "  @camera.stop()\n", ""),
+    ("the view glides on under a drag", tests("page/panning", "on its way"), "play", "  @camera.stop()\n", ""),
     ("a drag leaves a gap beside the pointer", tests("controls", "however far"),
      "controls", "hand.carry_to(edit world, at)", "hand.carry_to(edit world, at + xy(60.0, 0.0))"),
     ("a sweep from the basket shoves the stack", tests("hand", "sweep"), "hand",

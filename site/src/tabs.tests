@@ -2,6 +2,7 @@
 import test_tabs { BrowserTab, TestColor, css, open_tab, wait }
 import ./camera { Camera }
 import ./figures { Place }
+import ./land { Pool }
 import ./liquid { Stuff }
 import ./vector { Vector, xy }
 
@@ -12,6 +13,8 @@ pub const on_peg = xy(662.0, 350.0)
 pub const top_of_stack = xy(860.0, 415.0)
 pub const top_of_basket = xy(1085.0, 298.0)
 pub const on_tree = [xy(1514.0, 232.0), xy(1622.0, 232.0)]
+
+pub const bowl_floor = xy(Pool.bowl.middle() + 30.0, 684.0)
 
 pub fn open_page() -> BrowserTab {
   tab = open_tab("/")
@@ -96,4 +99,40 @@ pub fn expect_columns_to_add_up(tab: BrowserTab) {
   for column in 0..5 {
     expect lines[..7].sum(line => line[column]) == lines[7][column]
   }
+}
+
+pub fn is_dry_sponge(color: TestColor) -> Bool { color.r > color.b + 50 }
+pub fn is_sacking(color: TestColor) -> Bool { (color.r, color.g, color.b) == (185, 155, 110) }
+
+pub fn stars(tab: BrowserTab) -> List<Text> { tab.texts(css(".found strong")) }
+
+// Drops his three sponges over the pools.
+pub fn unload_donkey(tab: BrowserTab) {
+  for from in [top_of_basket, xy(1028.0, 362.0), xy(1142.0, 362.0)] {
+    drag(tab, from, xy(from.x - 900.0, 100.0))
+    tab.pointer_up()
+  }
+}
+
+pub fn swap_sponges_for_sacks(tab: BrowserTab) {
+  unload_donkey(tab)
+  for i, x in [1028.0, 1142.0] {
+    drag(tab, on_tree[i], xy(x, 340.0))
+    tab.pointer_up()
+  }
+
+  wait(1s)
+}
+
+// The keys dip the first sack in the river, and are still holding it in the air.
+pub fn dip_by_keys(tab: BrowserTab) {
+  tab.focus(canvas)
+  for _ in 0..8 { tab.press("n") }
+  for (key, held) in [("down", 1500ms), ("up", 1s)] {
+    tab.key_down(key)
+    wait(held)
+    tab.key_up(key)
+  }
+
+  expect percent_full(tab) < 95
 }

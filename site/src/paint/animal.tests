@@ -1,7 +1,7 @@
 import test_tabs { BrowserTab, TestColor, wait }
 import ../donkey { Donkey }
 import ../land
-import ../tabs { color_at, donkey_carries, drag, open_page, top_of_basket }
+import ../tabs { color_at, donkey_carries, open_page, unload_donkey }
 import ../vector { xy }
 
 with test_tabs
@@ -22,11 +22,7 @@ fn three_seconds_after_kneeling(is_loaded: Bool) -> BrowserTab {
   tab = open_page()
   tab.resize(1280, 800)
   if not is_loaded {
-    for from in [top_of_basket, xy(1028.0, 362.0), xy(1142.0, 362.0)] {
-      drag(tab, from, xy(from.x - 900.0, 100.0))
-      tab.pointer_up()
-    }
-
+    unload_donkey(tab)
     expect donkey_carries(tab).starts_with("0.0 kg")
   }
 
@@ -75,4 +71,17 @@ test "loaded or not, he lies with his legs under him, and clear of the bank and 
   for y in 520..580 by 6 {
     expect is_scenery(color_at(tab, xy(land.scene_width - 40.0, F64(y))))
   }
+}
+
+fn is_blanket(color: TestColor) -> Bool { color.r > 150 and color.g < 90 and color.b < 70 }
+
+test "the donkey is painted lower under a heavier load" {
+  set_time_limit(2m)
+  tab = open_page()
+  wait(1s)
+  (high, low) = (xy(1060.0, 420.0), xy(1060.0, 474.0))
+  expect is_blanket(color_at(tab, high)) and not is_blanket(color_at(tab, low))
+  tab.press("r")
+  wait(18s)
+  expect is_blanket(color_at(tab, low)) and not is_blanket(color_at(tab, high))
 }

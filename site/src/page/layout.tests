@@ -1,7 +1,7 @@
-// How the hint, the picture and the toolbar share the window.
+// How the hint, the picture, the toolbar and the table share the window.
 import test_tabs { BoundingBox, BrowserTab, css, wait }
-import ./discoveries { Discovery }
-import ./tabs { canvas, open_page }
+import ../discoveries { Discovery }
+import ../tabs { canvas, dip_by_keys, open_page, open_phone }
 
 with test_tabs
 
@@ -86,5 +86,53 @@ test "the news of a star doesn't cover the next hint, the count or Squeeze" {
   toast = tab.bounding_box(css(".toasts > *"))
   for part in [css(".hint"), css(".score"), "Squeeze"] {
     expect not toast.overlaps(tab.bounding_box(part))
+  }
+}
+
+test "on a phone everything fits" {
+  tab = open_phone()
+  expect not tab.overflows_horizontally(css("html"))
+  expect tab.bounding_box("Start again").y < 730.0
+}
+
+test "on a small phone, the Sound button is on the screen" {
+  tab = open_phone()
+  tab.resize(320, 568)
+  box = tab.bounding_box("Sound")
+  expect box.x + box.width <= 320.0
+}
+
+test "at any width from 320 pixels, the page and each of its buttons' labels fit" {
+  tab = open_phone()
+  for width in [320, 340, 360, 375, 412, 496, 497, 640, 704, 705, 820, 1088, 1089, 1600] {
+    tab.resize(width, 700)
+    expect not tab.overflows_horizontally(css("html"))
+    expect not tab.overflows_horizontally(css(".toolbar button"))
+  }
+}
+
+test "on a phone, every button can be read and tapped" {
+  set_time_limit(2m)
+  tab = open_phone()
+  dip_by_keys(tab)
+  expect not tab.overflows_horizontally(css("html"))
+  expect not tab.overflows_horizontally(css(".toolbar button"))
+  boxes = tab.bounding_boxes(css(".toolbar button"))
+  expect boxes.size == 7
+  for box in boxes {
+    expect box.width >= 32.0 and box.height >= 40.0
+    expect box.x >= 0.0 and box.x + box.width <= 390.0 and box.y + box.height <= 760.0
+  }
+}
+
+test "the table's longest figures fit in their cells, and the table in its place" {
+  tab = open_page()
+  for width in [320, 390, 720, 1000, 1600] {
+    tab.resize(width, 800)
+    expect not tab.overflows_horizontally(css(".census tbody tr:last-child td:last-child"))
+    expect tab.bounding_box(css(".census table")).width <= tab.bounding_box(css(".census")).width
+
+    // A line of 12-pixel text is 14 high. The figures are the same size as these headings.
+    expect tab.bounding_boxes(css(".census th > *")).count(box => box.height >= 14.0) == 6
   }
 }

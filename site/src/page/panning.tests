@@ -1,13 +1,64 @@
-// Where a pointer takes what it carries, and what the view does meanwhile.
+// Which part of the scene a narrow window shows, and what moves that view.
 import random
 import test_tabs { BrowserTab, TestColor, css, wait }
-import ./land { Pool }
-import ./tabs {
-  canvas, chosen, color_at, move_to, on_peg, open_page, open_phone, pixel, top_of_stack,
-}
-import ./vector { Vector, xy }
+import ../land { Pool }
+import ../tabs { canvas, chosen, color_at, on_peg, open_phone, percent_full, pixel, top_of_stack }
+import ../vector { Vector, xy }
 
 with test_tabs
+
+test "on a phone, the arrows look to each end of the scene" {
+  tab = open_phone()
+  for _ in 0..2 { tab.tap("Look right") }
+  wait(1s)
+  expect tab.is_visible("Look left") and not tab.is_visible("Look right")
+
+  // A drag across the sky brings the view back.
+  tab.finger_down(canvas, 100.0, 20.0)
+  tab.finger_move(canvas, 200.0, 20.0)
+  tab.finger_up()
+  expect tab.is_visible("Look right")
+}
+
+// A narrow view, which has gone with the donkey to the scene's right end.
+fn follow_donkey_to_river() -> BrowserTab {
+  tab = open_phone()
+  tab.press_in(canvas, "r")
+  wait(3500ms)
+  expect not tab.is_visible("Look right")
+  tab
+}
+
+test "in a narrow window, N shows the sponge that it chooses while the donkey's away" {
+  tab = follow_donkey_to_river()
+  tab.press("n")
+  wait(1s)
+  expect tab.is_visible("Look right")
+}
+
+type Interruption = next_sponge | carry_and_drop | look_left | drag_the_sky
+
+test "once the view has been wanted for something else, it doesn't go back to the donkey" {
+  tab = follow_donkey_to_river()
+  match each(Interruption.all) {
+    :next_sponge => tab.press("n")
+    :carry_and_drop => {
+      tab.key_down("left")
+      wait(300ms)
+      tab.key_up("left")
+      tab.press("space")
+    }
+    :look_left => tab.tap("Look left")
+    :drag_the_sky => {
+      tab.finger_down(canvas, 100.0, 20.0)
+      tab.finger_move(canvas, 200.0, 20.0)
+      tab.finger_up()
+    }
+  }
+
+  wait(1500ms)
+  expect tab.is_visible("Look right")
+}
 
 // A line across the picture, through the pools' linings and the river's bank. Nothing is carried
 // that low, so it changes only if the view moves or the donkey wades in.
@@ -67,6 +118,26 @@ test "on a phone, a sponge can be taken to the left end, dipped in yellow and dr
   expect is_in_bowl(tab.color_at(canvas, 344.0, 524.0 - top))
 }
 
+test "on a phone, a sponge that's held at the edge travels on, and another finger can squeeze it" {
+  tab = open_phone()
+  start = tabs.pixel(tab, top_of_stack)
+  tab.finger_down(canvas, start.x, start.y)
+  tab.finger_move(canvas, start.x, 40.0)
+  wait(500ms)
+  tab.finger_move(canvas, 12.0, 40.0)
+  wait(3s)
+  expect not tab.is_visible("Look left")
+  tab.finger_move(canvas, 70.0, tabs.pixel(tab, xy(0.0, 650.0)).y)
+  wait(1s)
+  tab.finger_down("Squeeze", 20.0, 20.0, finger: 2)
+  wait(1500ms)
+  expect tab.count(css(".gripping")) == 1 and tab.count(css(".grabbing")) == 1
+  tab.cancel_touch()
+  wait(2s)
+  expect tab.count(css(".gripping")) == 0 and tab.count(css(".grabbing")) == 0
+  expect chosen(tab).ends_with("red water") and percent_full(tab) > 80
+}
+
 // What else may be done in the middle of a drag.
 type Meddling = nothing | next_sponge | second_finger
 
@@ -120,80 +191,4 @@ test "a view that's still on its way somewhere stops when a finger takes a spong
   tab.press("r")
   wait(1s)
   expect tab.count(css(".grabbing")) == 1 and landmarks(tab) == before
-}
-
-// A dry fine sponge is cream, and the sky is blue.
-test "a sponge that's held still as he walks off comes to the pointer, and is still squeezed" {
-  set_time_limit(2m)
-  tab = open_page()
-  tab.resize(1280, 800)
-  tab.click("To the river!")
-  move_to(tab, xy(1100.0, 300.0))
-  tab.pointer_down()
-  wait(2s)
-  move_to(tab, xy(1100.0, 150.0))
-  wait(2s)
-  color = color_at(tab, xy(1100.0, 150.0))
-  expect color.r > color.b + 15 and tab.attribute(css(".gripping"), "aria-label") == "Squeeze"
-}
-
-test "the lower right sponge can be dragged straight to the blue pool, and two are left on him" {
-  set_time_limit(2m)
-  tab = open_page()
-  tab.resize(1280, 800)
-  wait(300ms)
-  tabs.drag(tab, xy(1142.0, 362.0), xy(478.0, 640.0))
-  wait(1500ms)
-  expect chosen(tab).starts_with("Coarse") and chosen(tab).ends_with("blue water")
-  expect tabs.donkey_carries(tab) == "0.6 kg, and his knees are straight."
-}
-
-const all_three = "0.9 kg, and his knees are straight."
-
-test "a lower sponge that's slid 30 pixels toward its neighbor stays in the basket, and stays dry" {
-  set_time_limit(2m)
-  (from, to, grain) = each((1028.0, 1058.0, "Medium"), (1142.0, 1112.0, "Coarse"))
-  tab = open_page()
-  tab.resize(1280, 800)
-  wait(1s)
-  move_to(tab, xy(from, 362.0))
-  tab.pointer_down()
-  for step in 1..=3 {
-    move_to(tab, xy(vector.blend(from, to, F64(step) / 3.0), 362.0))
-    wait(111ms)
-  }
-
-  tab.pointer_up()
-  wait(4s)
-  expect tabs.donkey_carries(tab) == all_three and chosen(tab) == "{grain} sponge, 0.3 kg: dry"
-}
-
-test "on a phone, a finger that slips on a lower sponge leaves it in the basket" {
-  set_time_limit(2m)
-  tab = open_phone()
-  wait(1s)
-  box = tab.bounding_box(canvas)
-  tab.finger_down(canvas, 236.0 - box.x, 380.0 - box.y)
-  tab.finger_move(canvas, 248.0 - box.x, 380.0 - box.y)
-  wait(200ms)
-  expect tabs.donkey_carries(tab).starts_with("0.6 kg")
-  tab.finger_up()
-  wait(4s)
-  expect tabs.donkey_carries(tab) == all_three
-}
-
-test "a lower sponge that an arrow key nudges stays in the basket" {
-  set_time_limit(2m)
-  tab = open_page()
-  tab.resize(1280, 800)
-  tab.set_frame_rate(20)
-  for _ in 0..5 { tab.press_in(canvas, "n") }
-  tab.key_down("ArrowRight")
-  wait(100ms)
-  tab.key_up("ArrowRight")
-  wait(200ms)
-  expect tabs.donkey_carries(tab).starts_with("0.6 kg")
-  tab.press("space")
-  wait(4s)
-  expect tabs.donkey_carries(tab) == all_three
 }
