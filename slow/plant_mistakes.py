@@ -18,24 +18,9 @@ def tests(module, only=None):
 
 # Each has a name, the check that should catch it, its module, the right code and the wrong code.
 MISTAKES = [
-    # These six stand for the ones that got past the first tests.
-    ("the table leaves out falling water", tests("page/table", "in the air"), "figures",
-     "ledger.in_drops().amount(stuff)", "0"),
-    ("letting go of W doesn't end the wring", tests("page/gripping", "S and W"), "keys",
-     "(event)] = :wring", "(event)] = :squeeze"),
-    ("the gauge shows half of the water", tests("page/gripping", "gauge"), "toolbar",
-     "@held.water * 100 /", "@held.water * 50 /"),
-    ("an opening sponge ignores drops", tests("rain"), "rain",
-     "< seepage.gulp_reach", "< 0.0 * seepage.gulp_reach"),
-    ("puddles don't spread", tests("rain"), "rain", "lead / 40", "0"),
-    ("wicking along a sponge ignores height", tests("seepage"), "seepage",
-     "heights[part + 1] - heights[part]", "0"),
-
+    # Counting and moving water and dye.
     ("dye is rounded down", PROVE, "liquid", "2 * dye * part + whole", "2 * dye * part"),
     ("blue is counted as red", PROVE, "liquid", ":blue => @blue", ":blue => @red"),
-    ("a higher part has a lower head", PROVE, "pore",
-     "height * head_per_pixel - @suction()", "-height * head_per_pixel - @suction()"),
-    ("medium pulls less than coarse", PROVE, "pore", '"Medium"   | 260', '"Medium"   | 100'),
     ("soaking moves nothing", PROVE, "ledger",
      "@hollows[hollow], units)", "@hollows[hollow], min(units, 0))"),
     ("a drip comes from the first part", PROVE, "ledger", "@pores[pore].give", "@pores[0].give"),
@@ -45,60 +30,86 @@ MISTAKES = [
      "units = @drops[drop].liquid.water", "units = @drops[drop].liquid.water / 2"),
     ("the first drop lands in place of another", PROVE, "ledger",
      "landed = @drops.swap_remove(drop)", "landed = @drops.swap_remove(0)"),
+
+    # Pore space and suction.
+    ("a shape gives too much space", tests("world"), "sponge", "- 0.3) / 0.62", "- 0.28) / 0.62"),
     ("pores are fitted in every other tick", PROVE, "seepage",
      "      fit_pores(edit world, sponge, part)",
      "      if world.ticks % 2 == 0 { fit_pores(edit world, sponge, part) }"),
     ("bodies move after the pores are fitted", PROVE, "world",
      "  rain.tick(edit self)", "  rain.tick(edit self)\n  @move_bodies()"),
-    ("water wicks into the next sponge", PROVE, "seepage",
-     "pore, pore + columns,", "pore, pore + columns + 1,"),
-    ("water comes back uphill", PROVE, "seepage", "trade(b, a, -rise,", "trade(b, a, rise,"),
-    ("a sponge's weight leaves out its last part", PROVE, "world",
-     "pore_of(sponge, part_count))", "pore_of(sponge, part_count - 1))"),
-    ("half of a sponge's water weighs nothing", PROVE, "sponge",
-     "own + @water +", "own + @water / 2 +"),
+    ("a sack has pore space", PROVE, "sponge", "{ return 0 }", "{ return 1 }"),
+    ("a higher part has a lower head", PROVE, "pore",
+     "height * head_per_pixel - @suction()", "-height * head_per_pixel - @suction()"),
+    ("medium pulls less than coarse", PROVE, "pore", '"Medium"   | 260', '"Medium"   | 100'),
     ("suction is a tenth too weak", PROVE, "pore",
      "@grain.pull * @room() }", "@grain.pull * @room() * 9 / 10 }"),
-    ("a sponge drips another's water", PROVE, "seepage",
-     "ledger.drip(pore_of(sponge,", "ledger.drip(pore_of(0,"),
+
+    # Water in the sponges: soaking, wicking, crossing and dripping.
     ("a sponge soaks water into another", PROVE, "seepage",
      "ledger.soak(pore_of(sponge,", "ledger.soak(pore_of(0,"),
-    ("the river rises over its banks", PROVE, "land", "= 52_000", "= 32_000"),
+    ("a sponge soaks far above a pool", tests("hand"), "seepage",
+     "part_size * 0.6", "part_size * 1.6"),
+    ("water wicks into the next sponge", PROVE, "seepage",
+     "pore, pore + columns,", "pore, pore + columns + 1,"),
+    ("water wicks from the end of a row to the start of the next", tests("seepage"), "seepage",
+     "part % columns < columns - 1", "part < part_count - 1"),
+    ("wicking along a sponge ignores height", tests("seepage"), "seepage",
+     "heights[part + 1] - heights[part]", "0"),
+    ("wicking down a sponge ignores height", tests("seepage"), "seepage",
+     "heights[part + columns] - heights[part]", "0"),
+    ("water comes back uphill", PROVE, "seepage", "trade(b, a, -rise,", "trade(b, a, rise,"),
+    ("crossing ignores height", tests("seepage"), "seepage",
+     "height_of(there) - height_of(here)", "0 * (height_of(there) - height_of(here))"),
+    ("a sponge drips another's water", PROVE, "seepage",
+     "ledger.drip(pore_of(sponge,", "ledger.drip(pore_of(0,"),
+    ("a sponge drips under water", tests("seepage"), "seepage",
+     "and is_in_air", "and (is_in_air or slack > 0.0)"),
+
+    # Drops, puddles and pools.
+    ("an opening sponge ignores drops", tests("rain"), "rain",
+     "< seepage.gulp_reach", "< 0.0 * seepage.gulp_reach"),
+    ("a drop always goes to a sponge's first part", tests("rain"), "rain",
+     "world.sponges[sponge].nearest_part(at)", "0"),
+    ("a sponge catches its own drops", tests("rain"), "rain",
+     "i == flight.source or ", ""),
+    ("puddles don't spread", tests("rain"), "rain", "lead / 40", "0"),
+    ("puddles spread only to the right", tests("rain"), "rain",
+     "[puddle - 1, puddle + 1]", "[puddle + 1]"),
     ("a full pool keeps half of its excess", PROVE, "rain",
      "Int(Pool.river), excess)", "Int(Pool.river), excess / 2)"),
+    ("the river rises over its banks", PROVE, "land", "= 52_000", "= 32_000"),
+    ("the bowl is emptied into the red pool", tests("page/table", "emptied"), "play",
+     "Int(Pool.river), units", "Int(Pool.red), units"),
 
-    ("a shape gives too much space", tests("world"), "sponge", "- 0.3) / 0.62", "- 0.28) / 0.62"),
+    # The bodies' shapes, and how they meet.
+    ("a snagged sponge stretches without limit", tests("controls", "snags"), "sponge",
+     "longest_fiber = 88.0", "longest_fiber = 880.0"),
+    ("a sponge's parts can wind into a knot", tests("sponge"), "sponge",
+     "heading(1.2)", "heading(3.1)"),
+    ("a sponge that's upside down spreads at its top", tests("world"), "sponge",
+     "down.y * down.y.abs()", "down.y * down.y"),
+    ("a slumped sponge's foot sticks to the grass", tests("world"), "sponge",
+     "before[i]).turned(axis)", "before[i]).turned(axis) * 0.0"),
+    ("an empty sack floats", tests("world", "sinks"), "world", "0.4 * F64(sponge", "1.4 * F64(sponge"),
     ("sponges touch across a gap", tests("contact"), "contact",
      "distance_to(other, point) > touching_gap", "distance_to(other, point) > 2.0 * touching_gap"),
     ("a touch names the wrong part", tests("contact"), "contact",
      "other.nearest_part(sponge.part_center(rim_parts[side]))", "rim_parts[side]"),
     ("a wall slips in between two nodes", tests("contact"), "contact",
      "nodes[b].at, 0.5)", "nodes[b].at, 0.0)"),
-    ("a snagged sponge stretches without limit", tests("controls", "snags"), "sponge",
-     "longest_fiber = 88.0", "longest_fiber = 880.0"),
-    ("a sponge's parts can wind into a knot", tests("sponge"), "sponge",
-     "heading(1.2)", "heading(3.1)"),
     ("hooked sponges aren't parted", tests("contact"), "contact",
      "sponge.grip != :loose or", "sponge.grip == :loose or"),
-    ("crossing ignores height", tests("seepage"), "seepage",
-     "height_of(there) - height_of(here)", "0 * (height_of(there) - height_of(here))"),
-    ("wicking down a sponge ignores height", tests("seepage"), "seepage",
-     "heights[part + columns] - heights[part]", "0"),
-    ("water wicks from the end of a row to the start of the next", tests("seepage"), "seepage",
-     "part % columns < columns - 1", "part < part_count - 1"),
-    ("a sponge soaks far above a pool", tests("hand"), "seepage",
-     "part_size * 0.6", "part_size * 1.6"),
-    ("a sponge drips under water", tests("seepage"), "seepage",
-     "and is_in_air", "and (is_in_air or slack > 0.0)"),
-    ("a drop always goes to a sponge's first part", tests("rain"), "rain",
-     "world.sponges[sponge].nearest_part(at)", "0"),
-    ("a sponge catches its own drops", tests("rain"), "rain",
-     "i == flight.source or ", ""),
-    ("puddles spread only to the right", tests("rain"), "rain",
-     "[puddle - 1, puddle + 1]", "[puddle + 1]"),
-    ("the bowl is emptied into the red pool", tests("page/table", "emptied"), "play",
-     "Int(Pool.river), units", "Int(Pool.red), units"),
 
+    # What a body weighs.
+    ("a sponge's weight leaves out its last part", PROVE, "world",
+     "pore_of(sponge, part_count))", "pore_of(sponge, part_count - 1))"),
+    ("half of a sponge's water weighs nothing", PROVE, "sponge",
+     "own + @water +", "own + @water / 2 +"),
+    ("salt weighs nothing in a sponge", PROVE, "world",
+     "{ @ledger.sacks[sack] } else { held.salt }\n}", "{ @ledger.sacks[sack] } else { 0 }\n}"),
+
+    # What counts as his load.
     ("a sponge balances on what's beside it", tests("basket"), "basket",
      "longest_overhang = 30.0", "longest_overhang = 90.0"),
     ("a sponge can't be wedged between others", tests("basket"), "basket",
@@ -113,60 +124,24 @@ MISTAKES = [
      "hand.is_held_up(world, index)", "hand.is_held_up(world, -1)"),
     ("a propped sponge is judged by his bent knees", tests("basket"), "basket",
      "floor.y - world.donkey.crouch", "floor.y"),
-    ("his knees wobble at 5 kg", tests("basket"), "donkey", "..59_500", "..49_500"),
-
+    ("a sponge that leans on the rim works his knees", tests("basket", "wedged"), "basket",
+     "support.footing == :basket)", "support.footing == :sponge(-1))"),
     ("a tossed sponge drops out of his load", PROVE, "ride", "patience = 24", "patience = 4"),
     ("a sponge that dropped out counts again too soon", PROVE, "ride",
      ":left_out(half_second)", ":left_out(half_second - 1)"),
     ("the load is weighed twice in a tick", PROVE, "world",
      "  basket.weigh_load(edit self)", "  basket.weigh_load(edit self)\n  basket.weigh_load(edit self)"),
-    ("a sponge that leans on the rim works his knees", tests("basket", "wedged"), "basket",
-     "support.footing == :basket)", "support.footing == :sponge(-1))"),
+
+    # His knees, his legs and his words.
+    ("his knees wobble at 5 kg", tests("basket"), "donkey", "..59_500", "..49_500"),
     ("he lies with his legs splayed", tests("paint/animal"), "paint/animal",
      "is_fore), donkey.fold)", "is_fore), 0.0)"),
-    ("a sponge that's upside down spreads at its top", tests("world"), "sponge",
-     "down.y * down.y.abs()", "down.y * down.y"),
-    ("a slumped sponge's foot sticks to the grass", tests("world"), "sponge",
-     "before[i]).turned(axis)", "before[i]).turned(axis) * 0.0"),
-    ("every key goes by its place", tests("keys"), "keys", "byte < 128", "byte < 1"),
-
-    ("salt stays behind when its water leaves", PROVE, "liquid",
-     "share(@salt, water, @water)", "max(0, @salt - (@water - water) * full_strength)"),
-    ("water stops at a fifth of its weight in salt", PROVE, "liquid",
-     "{ @water * full_strength - @salt }", "{ @water * 800 - @salt }"),
-    ("salt weighs nothing in a sponge", PROVE, "world",
-     "{ @ledger.sacks[sack] } else { held.salt }\n}", "{ @ledger.sacks[sack] } else { 0 }\n}"),
-    ("a sack has pore space", PROVE, "sponge", "{ return 0 }", "{ return 1 }"),
-    ("the table rounds salt up where there's least", PROVE, "figures", "lost.max()", "lost.min()"),
-    ("an empty sack floats", tests("world", "sinks"), "world", "0.4 * F64(sponge", "1.4 * F64(sponge"),
-    ("salt melts too slowly for one trip", tests("melting"), "melting", "= 7 *", "= 4 *"),
-    ("salt melts into the wrong part", tests("melting"), "melting",
-     "{ touch.other_part } else { touch.part }", "{ touch.part } else { touch.other_part }"),
-    ("salt that melts in the hand earns his star", tests("discoveries"), "melting",
-     "world.rides[index].is_counted()", "world.rides[index].is_counted() or index >= 0"),
-    ("salt from his last trip counts", tests("discoveries"), "donkey", "  @salt_melted = 0\n", ""),
     ("he takes a sack of salt for a sponge", tests("basket", "fable"), "basket",
      "if sponge.is_sack() { continue }", "if sponge.weight() < 0 { continue }"),
-    ("melting salt can't be seen", tests("page/salt", "seen"), "paint/sacks",
-     "size = 4.0 *", "size = 0.0 *"),
+    ("he asks for a sponge with 10 g in it to be wrung", PROVE, "basket",
+     "worth_wringing = 100", "worth_wringing = 10"),
 
-    ("filling leaves the salt in the sponges too", PROVE, "ledger",
-     "pore => pore.without_salt()", "pore => pore"),
-    ("filling works while he's on his way home", PROVE, "world",
-     "  @donkey.errand == :resting and", "  @donkey.errand != :kneeling and"),
-    ("filling waits until both sacks have lost salt", PROVE, "world", "sacks.any(", "sacks.all("),
-    ("filling tosses what's on a sack", tests("basket", "filled"), "sponge",
-     "swelling_seconds = 1.5", "swelling_seconds = 0.1"),
-    ("filling takes three seconds to show", tests("world", "swells"), "sponge",
-     "swelling_seconds = 1.5", "swelling_seconds = 3.0"),
-    ("filling can't be done by a second finger", tests("page/filling", "second"), "toolbar",
-     "event.touch and", "event.pen and"),
-
-    ("the view slides from further in than the strip", tests("page/panning", "wherever"), "camera",
-     "side_strip = 24.0", "side_strip = 26.0"),
-    ("the view slides for a drag that began in the strip", tests("page/panning", "wherever"), "play",
-     "side != @camera.side_at(before.pixel)", "side != @taken_to"),
-    ("the view glides on under a drag", tests("page/panning", "on its way"), "play", "  @camera.stop()\n", ""),
+    # Carrying, and the pegs.
     ("a drag leaves a gap beside the pointer", tests("controls", "however far"),
      "controls", "hand.carry_to(edit world, at)", "hand.carry_to(edit world, at + xy(60.0, 0.0))"),
     ("a sweep from the basket shoves the stack", tests("hand", "sweep"), "hand",
@@ -183,9 +158,8 @@ MISTAKES = [
      "land.pool_at(hold.target.x)", "land.pool_at(goal.x)"),
     ("a peg leaves a knocked sponge jammed", tests("hand", "knocked"), "passing",
      "peg_patience = 60", "peg_patience = 6000"),
-    ("he asks for a sponge with 10 g in it to be wrung", PROVE, "basket",
-     "worth_wringing = 100", "worth_wringing = 10"),
 
+    # Packing his load.
     ("packing leaves what's let go inside another", tests("stowing", "goes back"), "stowing",
      "i != index and contact", "i < 0 and contact"),
     ("packing lets what's moved topple out", tests("stowing", "anywhere on"), "stowing",
@@ -212,6 +186,54 @@ MISTAKES = [
      " or world.rides[i] == :counted(0)", ""),
     ("packing drops his load for a moment", tests("stowing", "goes back"), "basket",
      "  if world.stowage.is_packing(index) { return :basket }\n", ""),
+
+    # Melting the salt.
+    ("salt stays behind when its water leaves", PROVE, "liquid",
+     "share(@salt, water, @water)", "max(0, @salt - (@water - water) * full_strength)"),
+    ("water stops at a fifth of its weight in salt", PROVE, "liquid",
+     "{ @water * full_strength - @salt }", "{ @water * 800 - @salt }"),
+    ("salt melts too slowly for one trip", tests("melting"), "melting", "= 7 *", "= 4 *"),
+    ("salt melts into the wrong part", tests("melting"), "melting",
+     "{ touch.other_part } else { touch.part }", "{ touch.part } else { touch.other_part }"),
+    ("melting salt can't be seen", tests("page/salt", "seen"), "paint/sacks",
+     "size = 4.0 *", "size = 0.0 *"),
+
+    # Filling the sacks.
+    ("filling leaves the salt in the sponges too", PROVE, "ledger",
+     "pore => pore.without_salt()", "pore => pore"),
+    ("filling works while he's on his way home", PROVE, "world",
+     "  @donkey.errand == :resting and", "  @donkey.errand != :kneeling and"),
+    ("filling waits until both sacks have lost salt", PROVE, "world", "sacks.any(", "sacks.all("),
+    ("filling tosses what's on a sack", tests("basket", "filled"), "sponge",
+     "swelling_seconds = 1.5", "swelling_seconds = 0.1"),
+    ("filling takes three seconds to show", tests("world", "swells"), "sponge",
+     "swelling_seconds = 1.5", "swelling_seconds = 3.0"),
+    ("filling can't be done by a second finger", tests("page/filling", "second"), "toolbar",
+     "event.touch and", "event.pen and"),
+
+    # The stars.
+    ("salt that melts in the hand earns his star", tests("discoveries"), "melting",
+     "world.rides[index].is_counted()", "world.rides[index].is_counted() or index >= 0"),
+    ("salt from his last trip counts", tests("discoveries"), "donkey", "  @salt_melted = 0\n", ""),
+
+    # The keys.
+    ("letting go of W doesn't end the wring", tests("page/gripping", "S and W"), "keys",
+     "(event)] = :wring", "(event)] = :squeeze"),
+    ("every key goes by its place", tests("keys"), "keys", "byte < 128", "byte < 1"),
+
+    # The view.
+    ("the view slides from further in than the strip", tests("page/panning", "wherever"), "camera",
+     "side_strip = 24.0", "side_strip = 26.0"),
+    ("the view slides for a drag that began in the strip", tests("page/panning", "wherever"), "play",
+     "side != @camera.side_at(before.pixel)", "side != @taken_to"),
+    ("the view glides on under a drag", tests("page/panning", "on its way"), "play", "  @camera.stop()\n", ""),
+
+    # The table and the gauge.
+    ("the table leaves out falling water", tests("page/table", "in the air"), "figures",
+     "ledger.in_drops().amount(stuff)", "0"),
+    ("the table rounds salt up where there's least", PROVE, "figures", "lost.max()", "lost.min()"),
+    ("the gauge shows half of the water", tests("page/gripping", "gauge"), "toolbar",
+     "@held.water * 100 /", "@held.water * 50 /"),
 ]
 
 
