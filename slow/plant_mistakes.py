@@ -144,6 +144,9 @@ MISTAKES = [
     # Carrying, and the pegs.
     ("a drag leaves a gap beside the pointer", tests("controls", "however far"),
      "controls", "hand.carry_to(edit world, at)", "hand.carry_to(edit world, at + xy(60.0, 0.0))"),
+    ("a right click takes a sponge", tests("page/carrying", "right click"), "play",
+     "event.button != 0", "event.button < 0"),
+    ("a peg glows from far off", tests("paint/props"), "hand", "peg_reach = 20.0", "peg_reach = 120.0"),
     ("a sweep from the basket shoves the stack", tests("hand", "sweep"), "hand",
      "world.rides[chosen].is_counted()", "false"),
     ("a hand that's stuck stays stuck", tests("hand", "after a pause"), "passing",
@@ -219,6 +222,8 @@ MISTAKES = [
     # The keys.
     ("letting go of W doesn't end the wring", tests("page/gripping", "S and W"), "keys",
      "(event)] = :wring", "(event)] = :squeeze"),
+    ("a key scrolls the page as it carries", tests("page/carrying", "scroll"), "keys",
+     "  event.prevent_default()\n", ""),
     ("every key goes by its place", tests("keys"), "keys", "byte < 128", "byte < 1"),
 
     # The view.

@@ -360,6 +360,51 @@ test "the sacks hang clear of him, even when he takes all eight sponges to the r
 
 fn said(world: World) -> Text { words.remark(world.donkey).join(" ") }
 
+// All that he says on a trip, in order, with what he's doing as he says it.
+fn said_on_trip(edit world: World) -> List<(donkey.Errand, Text)> {
+  var remarks = List<(donkey.Errand, Text)>()
+  world.donkey.set_out()
+  while world.donkey.errand != :resting {
+    remark = (world.donkey.errand, said(world))
+    if remarks.last() != remark { remarks.push(remark) }
+    world.tick()
+  }
+
+  remarks
+}
+
+test "with his basket empty he's glad of a swim, and then says that it didn't help" {
+  var world = opening.world()
+  for i in [7, 5, 6] {
+    carry(edit world, i, xy(world.sponges[i].center().x - 900.0, 100.0))
+    hand.let_go(edit world)
+  }
+
+  expect said(world) == "Nothing to carry. What a day!"
+  expect said_on_trip(edit world) == [
+    (:setting_out, "A swim? Gladly."),
+    (:kneeling, "Ahh. Lovely."),
+    (:coming_home, "Well, that didn’t help."),
+  ]
+}
+
+test "with the opening load, he sets out hoping that it will get lighter" {
+  var world = opening.world()
+  expect said_on_trip(edit world)[0] == (:setting_out, "A dip will make this lighter…")
+}
+
+test "one full sponge makes him wonder at its weight, and four make him fear for his knees" {
+  (count, weight, remark) =
+    each((1, "1.7 kg", "Hm. Were they always this heavy?"), (4, "7.0 kg", "My poor knees!"))
+  var world = World(List.filled_by(count, i => {
+    Sponge(:fine, xy(home + (if i % 2 == 0 { -57.0 } else { 57.0 }), 357.0 - 66.0 * F64(i / 2)))
+  }))
+
+  for i in 0..count { wet(edit world, i, :river) }
+  run(edit world, 3.0)
+  expect words.kilograms(world.donkey.load) == weight and said(world) == remark
+}
+
 test "as in the fable, he takes two sacks to the river, and comes home with both and far lighter" {
   var world = World(sacks_in_basket() + [stacked(:fine, 0)])
   run(edit world, 2.0)

@@ -217,6 +217,21 @@ test "49 g of salt isn't enough for a sponge, and 50 g is" {
   expect watch(edit world, 15).has(:salt) == has_star
 }
 
+test "the salt that a sponge took before a filling still counts toward its star" {
+  var world = World([stacked(:fine, 1), sack_on_grass()])
+  empty_sack(edit world, 1, grams_left: 30)
+  wet(edit world, 0, :river, units: 800)
+  expect not watch(edit world, 15).has(:salt) and world.ledger.sacks[0] == 0
+
+  world.fill_sacks()
+  for _ in 0..60 {
+    world.tick()
+    expect is_shown(:salt, world) == (helpers.grams(world.ledger.sacks[0]) <= 1980.0)
+  }
+
+  expect is_shown(:salt, world)
+}
+
 test "the bowl is too salty with 200 g of water that's had its fill, and salt left in the sack" {
   (water, grams_left, has_star) = each(
     (20_000, 2000, true),

@@ -10,6 +10,34 @@ import ../vector { xy }
 
 with test_tabs
 
+test "the cursor offers to grab a sponge, and not the sky" {
+  tab = open_page()
+  move_to(tab, top_of_stack)
+  expect tab.count(css(".can-grab")) == 1
+  move_to(tab, xy(400.0, 150.0))
+  expect tab.count(css(".can-grab")) == 0
+}
+
+// A test can right-click only in the middle of the canvas. At this size, that's on the top sponge
+// of the stack, as the left click shows.
+test "a right click doesn't choose a sponge or pick it up" {
+  tab = open_page()
+  tab.resize(1280, 720)
+  wait(300ms)
+  always(() => tab.count(css(".grabbing")) == 0, () => tab.right_click(canvas))
+  expect chosen(tab).starts_with("Medium sponge, 1.5 kg")
+  tab.click(canvas)
+  expect chosen(tab) == "Coarse sponge, 0.3 kg: dry"
+}
+
+test "a press that just misses a sponge chooses it, and one that's further off doesn't" {
+  (y, name) = each((374.0, "Coarse sponge, 0.3 kg"), (358.0, "Medium sponge, 1.5 kg"))
+  tab = open_page()
+  move_to(tab, xy(860.0, y))
+  tab.pointer_down()
+  expect chosen(tab).starts_with(name)
+}
+
 // A dry fine sponge is cream, and the sky is blue.
 test "a sponge that's held still as he walks off comes to the pointer, and is still squeezed" {
   set_time_limit(2m)
@@ -138,6 +166,20 @@ test "on a phone, the keys alone can take both sacks to his basket" {
   }
 
   expect donkey_carries(tab).starts_with("5.1 kg")
+}
+
+test "the down arrow and Space don't scroll the page while the picture has the focus" {
+  tab = open_page()
+  top = tab.bounding_box(canvas).y
+  for key in ["down", "space"] {
+    tab.press_in(canvas, key)
+    wait(500ms)
+    expect tab.bounding_box(canvas).y == top
+  }
+
+  tab.press_in("Start again", "down")
+  wait(500ms)
+  expect tab.bounding_box(canvas).y < top
 }
 
 test "leaving the tab lets go of the sponge and of the keys" {

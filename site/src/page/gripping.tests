@@ -60,6 +60,13 @@ test "Enter on Squeeze squeezes for a moment" {
   expect tab.count(css(".gripping")) == 0 and percent_full(tab) < 40
 }
 
+test "a right click on Squeeze squeezes nothing" {
+  tab = open_page()
+  tab.right_click("Squeeze")
+  wait(1s)
+  expect tab.count(css(".gripping")) == 0 and percent_full(tab) > 75
+}
+
 test "S and W grip for as long as they're held" {
   (key, label) = each(("s", "Squeeze"), ("w", "Wring"))
   tab = open_page()

@@ -1,6 +1,6 @@
 // The Start again button, and its Undo.
 import test_tabs { css, wait }
-import ../tabs { open_page, percent_full }
+import ../tabs { donkey_carries, open_page, percent_full }
 
 with test_tabs
 
@@ -53,4 +53,18 @@ test "an Undo that's been used or dismissed has no say in the next" {
   tab.click("Start again")
   tab.click("Undo")
   expect percent_full(tab) == 0
+}
+
+test "starting again brings him home from a trip, and Undo puts him back on it" {
+  set_time_limit(2m)
+  tab = open_page()
+  tab.click("To the river!")
+  wait(6s)
+  tab.click("Start again")
+  expect donkey_carries(tab).starts_with("0.9 kg") and tab.is_enabled("To the river!")
+  wait(500ms)
+  tab.click("Undo")
+  expect tab.is_disabled("To the river!")
+  wait(11s)
+  expect donkey_carries(tab).starts_with("3.8 kg") and tab.is_enabled("To the river!")
 }
