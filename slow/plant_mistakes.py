@@ -32,13 +32,13 @@ MISTAKES = [
      "landed = @drops.swap_remove(drop)", "landed = @drops.swap_remove(0)"),
 
     # Pore space and suction.
-    ("a shape gives too much space", tests("world"), "sponge", "- 0.3) / 0.62", "- 0.28) / 0.62"),
+    ("a shape gives too much space", tests("world"), "body", "- 0.3) / 0.62", "- 0.28) / 0.62"),
     ("pores are fitted in every other tick", PROVE, "seepage",
-     "      fit_pores(edit world, sponge, part)",
-     "      if world.ticks % 2 == 0 { fit_pores(edit world, sponge, part) }"),
+     "      fit_pores(edit world, body, part)",
+     "      if world.ticks % 2 == 0 { fit_pores(edit world, body, part) }"),
     ("bodies move after the pores are fitted", PROVE, "world",
      "  rain.tick(edit self)", "  rain.tick(edit self)\n  @move_bodies()"),
-    ("a sack has pore space", PROVE, "sponge", "{ return 0 }", "{ return 1 }"),
+    ("a sack has pore space", PROVE, "body", "{ return 0 }", "{ return 1 }"),
     ("a higher part has a lower head", PROVE, "pore",
      "height * head_per_pixel - @suction()", "-height * head_per_pixel - @suction()"),
     ("medium pulls less than coarse", PROVE, "pore", '"Medium"   | 260', '"Medium"   | 100'),
@@ -47,7 +47,7 @@ MISTAKES = [
 
     # Water in the sponges: soaking, wicking, crossing and dripping.
     ("a sponge soaks water into another", PROVE, "seepage",
-     "ledger.soak(pore_of(sponge,", "ledger.soak(pore_of(0,"),
+     "ledger.soak(pore_of(body,", "ledger.soak(pore_of(0,"),
     ("a sponge soaks far above a pool", tests("hand"), "seepage",
      "part_size * 0.6", "part_size * 1.6"),
     ("water wicks into the next sponge", PROVE, "seepage",
@@ -70,7 +70,7 @@ MISTAKES = [
     ("an opening sponge ignores drops", tests("rain"), "rain",
      "< seepage.gulp_reach", "< 0.0 * seepage.gulp_reach"),
     ("a drop always goes to a sponge's first part", tests("rain"), "rain",
-     "world.sponges[sponge].nearest_part(at)", "0"),
+     "world.bodies[sponge].nearest_part(at)", "0"),
     ("a sponge catches its own drops", tests("rain"), "rain",
      "i == flight.source or ", ""),
     ("puddles don't spread", tests("rain"), "rain", "lead / 40", "0"),
@@ -83,28 +83,28 @@ MISTAKES = [
      "Int(Pool.river), units", "Int(Pool.red), units"),
 
     # The bodies' shapes, and how they meet.
-    ("a snagged sponge stretches without limit", tests("controls", "snags"), "sponge",
+    ("a snagged sponge stretches without limit", tests("controls", "snags"), "body",
      "longest_fiber = 88.0", "longest_fiber = 880.0"),
-    ("a sponge's parts can wind into a knot", tests("sponge"), "sponge",
+    ("a sponge's parts can wind into a knot", tests("body"), "body",
      "heading(1.2)", "heading(3.1)"),
-    ("a sponge that's upside down spreads at its top", tests("world"), "sponge",
+    ("a sponge that's upside down spreads at its top", tests("world"), "body",
      "down.y * down.y.abs()", "down.y * down.y"),
-    ("a slumped sponge's foot sticks to the grass", tests("world"), "sponge",
+    ("a slumped sponge's foot sticks to the grass", tests("world"), "body",
      "before[i]).turned(axis)", "before[i]).turned(axis) * 0.0"),
-    ("an empty sack floats", tests("world", "sinks"), "world", "0.4 * F64(sponge", "1.4 * F64(sponge"),
+    ("an empty sack floats", tests("world", "sinks"), "world", "0.4 * F64(body", "1.4 * F64(body"),
     ("sponges touch across a gap", tests("contact"), "contact",
      "distance_to(other, point) > touching_gap", "distance_to(other, point) > 2.0 * touching_gap"),
     ("a touch names the wrong part", tests("contact"), "contact",
-     "other.nearest_part(sponge.part_center(rim_parts[side]))", "rim_parts[side]"),
+     "other.nearest_part(body.part_center(rim_parts[side]))", "rim_parts[side]"),
     ("a wall slips in between two nodes", tests("contact"), "contact",
      "nodes[b].at, 0.5)", "nodes[b].at, 0.0)"),
     ("hooked sponges aren't parted", tests("contact"), "contact",
-     "sponge.grip != :loose or", "sponge.grip == :loose or"),
+     "body.grip != :loose or", "body.grip == :loose or"),
 
     # What a body weighs.
     ("a sponge's weight leaves out its last part", PROVE, "world",
-     "pore_of(sponge, part_count))", "pore_of(sponge, part_count - 1))"),
-    ("half of a sponge's water weighs nothing", PROVE, "sponge",
+     "pore_of(body, part_count))", "pore_of(body, part_count - 1))"),
+    ("half of a sponge's water weighs nothing", PROVE, "body",
      "own + @water +", "own + @water / 2 +"),
     ("salt weighs nothing in a sponge", PROVE, "world",
      "{ @ledger.sacks[sack] } else { held.salt }\n}", "{ @ledger.sacks[sack] } else { 0 }\n}"),
@@ -125,7 +125,7 @@ MISTAKES = [
     ("a propped sponge is judged by his bent knees", tests("basket"), "basket",
      "floor.y - world.donkey.crouch", "floor.y"),
     ("a sponge that leans on the rim works his knees", tests("basket", "wedged"), "basket",
-     "support.footing == :basket)", "support.footing == :sponge(-1))"),
+     "support.footing == :basket)", "support.footing == :body(-1))"),
     ("a tossed sponge drops out of his load", PROVE, "ride", "patience = 24", "patience = 4"),
     ("a sponge that dropped out counts again too soon", PROVE, "ride",
      ":left_out(half_second)", ":left_out(half_second - 1)"),
@@ -137,7 +137,7 @@ MISTAKES = [
     ("he lies with his legs splayed", tests("paint/animal"), "paint/animal",
      "is_fore), donkey.fold)", "is_fore), 0.0)"),
     ("he takes a sack of salt for a sponge", tests("basket", "fable"), "basket",
-     "if sponge.is_sack() { continue }", "if sponge.weight() < 0 { continue }"),
+     "if body.is_sack() { continue }", "if body.weight() < 0 { continue }"),
     ("he asks for a sponge with 10 g in it to be wrung", PROVE, "basket",
      "worth_wringing = 100", "worth_wringing = 10"),
 
@@ -176,9 +176,9 @@ MISTAKES = [
     ("packing takes back what's thrown", tests("stowing", "thrown"), "stowing",
      "well_inside = 60.0", "well_inside = 0.0"),
     ("packing catches what's dropped from elsewhere", tests("stowing", "elsewhere"), "stowing",
-     "is none and not sponge.is_in_front", "is none and not sponge.is_in_front and x < 0.0"),
+     "is none and not body.is_in_front", "is none and not body.is_in_front and x < 0.0"),
     ("packing pulls on the one in the hand", tests("stowing", "follows the hand"), "stowing",
-     "berth.sponge != chosen", "berth.sponge != -1"),
+     "berth.body != chosen", "berth.body != -1"),
     ("packing puts one inside a stack under him", tests("stowing", "stack under"), "stowing",
      "xy(floor.x, top)", "xy(floor.x, max(top, floor.y))"),
     ("packing ends inside the one in the hand", tests("stowing", "packed round"), "passing",
@@ -207,9 +207,9 @@ MISTAKES = [
     ("filling works while he's on his way home", PROVE, "world",
      "  @donkey.errand == :resting and", "  @donkey.errand != :kneeling and"),
     ("filling waits until both sacks have lost salt", PROVE, "world", "sacks.any(", "sacks.all("),
-    ("filling tosses what's on a sack", tests("basket", "filled"), "sponge",
+    ("filling tosses what's on a sack", tests("basket", "filled"), "body",
      "swelling_seconds = 1.5", "swelling_seconds = 0.1"),
-    ("filling takes three seconds to show", tests("world", "swells"), "sponge",
+    ("filling takes three seconds to show", tests("world", "swells"), "body",
      "swelling_seconds = 1.5", "swelling_seconds = 3.0"),
     ("filling can't be done by a second finger", tests("page/filling", "second"), "toolbar",
      "event.touch and", "event.pen and"),

@@ -38,7 +38,7 @@ view Stage() {
       role="img"
       aria-label="Sponges, sacks of salt, pools and a river. The donkey carries {@load}, and his knees are {@knees}."
       tabindex="0"
-      class.can-grab={play.is_over_sponge}
+      class.can-grab={play.is_over_body}
       class.grabbing={play.is_pressing}
       on.mount={await play.animate(element)}
       on.pointerdown={play.pointer_down(event)}

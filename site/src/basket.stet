@@ -17,12 +17,12 @@ const blanket_depth = 60.0
 
 const worth_wringing = 100 * water_per_gram
 
-// A sponge can't balance on anything that's further than this to the side of its middle.
+// A body can't balance on anything that's further than this to the side of its middle.
 const longest_overhang = 30.0
 
-// The way out of the basket's wicker, for a node of a sponge whose middle is at `center`. All are
-// measured from the middle of the floor. A side always pushes toward the sponge's middle, so it
-// can't get stuck inside one, and a sponge that's below the basket passes in front of it.
+// The way out of the basket's wicker, for a node of a body whose middle is at `center`. All are
+// measured from the middle of the floor. A side always pushes toward the body's middle, so it
+// can't get stuck inside one, and a body that's below the basket passes in front of it.
 fn way_out(point: Vector, center: Vector, has_sides: Bool) -> Vector? {
   if center.y > 0.0 or point.y < -side_height { return none }
   is_inside = center.x.abs() < half_width
@@ -42,31 +42,31 @@ pub fn is_hand_aimed_under(world: World) -> Bool {
   world.hold is some(hold) and hold.target.y > world.donkey.basket().y + blanket_depth
 }
 
-// `carried` is how far the basket moved in this step. The sponge in the hand goes through the
+// `carried` is how far the basket moved in this step. The body in the hand goes through the
 // sides, so that it doesn't snag on the way in, and through the floor if it's wanted below. One
 // that's being packed goes through the sides too.
-pub fn hold_sponges(edit world: World, carried: Vector) {
+pub fn hold_bodies(edit world: World, carried: Vector) {
   floor = world.donkey.basket()
-  for i in 0..world.sponges.size {
-    center = world.sponges[i].center() - floor
+  for i in 0..world.bodies.size {
+    center = world.bodies[i].center() - floor
     is_in_hand = world.hold is not none and i == world.chosen
     has_sides = not is_in_hand and not world.stowage.is_packing(i)
     if is_in_hand and is_hand_aimed_under(world) { continue }
-    for node in 0..world.sponges[i].nodes.size {
-      if way_out(world.sponges[i].nodes[node].at - floor, center, has_sides) is some(way) {
-        contact.push_out(edit world.sponges[i], node, way, carried: carried)
+    for node in 0..world.bodies[i].nodes.size {
+      if way_out(world.bodies[i].nodes[node].at - floor, center, has_sides) is some(way) {
+        contact.push_out(edit world.bodies[i], node, way, carried: carried)
       }
     }
   }
 }
 
-// What takes a sponge's weight. That's `elsewhere` if it's the ground, the hand, a peg or nothing.
-type Footing = basket | sponge(Int) | elsewhere
+// What takes a body's weight. That's `elsewhere` if it's the ground, the hand, a peg or nothing.
+type Footing = basket | body(Int) | elsewhere
 
-// Something that could be holding a sponge up, and how far to the side of its middle that is.
+// Something that could be holding a body up, and how far to the side of its middle that is.
 data Support { footing: Footing, offset: F64 }
 
-// Measured as for `way_out`. A sponge can hang from the rim, which is so thin that only a shallow
+// Measured as for `way_out`. A body can hang from the rim, which is so thin that only a shallow
 // probe finds it.
 fn is_on_wicker(point: Vector, center: Vector) -> Bool {
   [0.5, touching_gap].any(depth => {
@@ -75,18 +75,18 @@ fn is_on_wicker(point: Vector, center: Vector) -> Bool {
 }
 
 pub fn is_over_basket(world: World, index: Int) -> Bool {
-  (world.sponges[index].center().x - world.donkey.x).abs() < half_width
+  (world.bodies[index].center().x - world.donkey.x).abs() < half_width
 }
 
 // Its middle is in the basket, or anywhere above it.
 pub fn is_above_floor(world: World, index: Int) -> Bool {
-  is_over_basket(world, index) and world.sponges[index].center().y < world.donkey.basket().y
+  is_over_basket(world, index) and world.bodies[index].center().y < world.donkey.basket().y
 }
 
 fn supports_of(world: World, index: Int) -> List<Support> {
-  (floor, center) = (world.donkey.basket(), world.sponges[index].center())
+  (floor, center) = (world.donkey.basket(), world.bodies[index].center())
   var supports = List<Support>()
-  for node in world.sponges[index].nodes {
+  for node in world.bodies[index].nodes {
     offset = (node.at.x - center.x).abs()
     if is_on_wicker(node.at - floor, center - floor) {
       supports.push(Support { footing: :basket, offset })
@@ -95,54 +95,54 @@ fn supports_of(world: World, index: Int) -> List<Support> {
     }
   }
 
-  // Over the basket or against it, a sponge needs no balance, since it can be wedged. If the rim
+  // Over the basket or against it, a body needs no balance, since it can be wedged. If the rim
   // alone were taken to hold one up, his knees would keep setting it down and picking it up again.
   can_be_wedged =
     is_over_basket(world, index) or supports.any(support => support.footing == :basket)
   for touch in world.touches {
-    if touch.sponge != index and touch.other != index { continue }
-    other = touch.sponge + touch.other - index
-    here = world.sponges[touch.sponge].part_center(touch.part)
-    there = world.sponges[touch.other].part_center(touch.other_part)
+    if touch.body != index and touch.other != index { continue }
+    other = touch.body + touch.other - index
+    here = world.bodies[touch.body].part_center(touch.part)
+    there = world.bodies[touch.other].part_center(touch.other_part)
     offset = (here.toward(there, 0.5).x - center.x).abs()
-    is_lower = world.sponges[other].center().y > center.y
+    is_lower = world.bodies[other].center().y > center.y
     if is_lower and (can_be_wedged or offset < longest_overhang) {
-      supports.push(Support { footing: :sponge(other), offset })
+      supports.push(Support { footing: :body(other), offset })
     }
   }
 
   supports
 }
 
-// Of all that a sponge touches, it rests on whatever is most nearly under its middle.
+// Of all that a body touches, it rests on whatever is most nearly under its middle.
 fn footing_of(world: World, index: Int) -> Footing {
   if hand.is_held_up(world, index) { return :elsewhere }
   if world.stowage.is_packing(index) { return :basket }
-  if world.sponges[index].center().y > world.donkey.basket().y { return :elsewhere }
+  if world.bodies[index].center().y > world.donkey.basket().y { return :elsewhere }
   nearest = supports_of(world, index).min_by(support => support.offset.ordered_bits())
   footing = nearest?.footing else :elsewhere
-  if footing is :sponge(lower) and is_propped_in_basket(world, index, lower) { return :basket }
+  if footing is :body(lower) and is_propped_in_basket(world, index, lower) { return :basket }
   footing
 }
 
-// A sponge that stands under him can poke up through the basket's floor. What's on it there is
+// A body that stands under him can poke up through the basket's floor. What's on it there is
 // still his load, if he'd lift it by standing straight. Going by where the floor is now, the load
 // would come and go as his knees gave and recovered.
 fn is_propped_in_basket(world: World, index: Int, prop: Int) -> Bool {
-  (floor, sponge) = (world.donkey.basket(), world.sponges[index])
-  world.sponges[prop].center().y > floor.y
+  (floor, body) = (world.donkey.basket(), world.bodies[index])
+  world.bodies[prop].center().y > floor.y
     and is_over_basket(world, index)
-    and contact.bounds_of(sponge).high.y > floor.y - world.donkey.crouch
+    and contact.bounds_of(body).high.y > floor.y - world.donkey.crouch
 }
 
-// The sponges that rest in the basket, and those that are piled on them.
+// The bodies that rest in the basket, and those that are piled on them.
 fn aboard(world: World) -> List<Int> {
-  footings = List.filled_by(world.sponges.size, i => footing_of(world, i))
+  footings = List.filled_by(world.bodies.size, i => footing_of(world, i))
   var found = List<Int>()
   for i in 0..footings.size {
-    // Each step leads to a lower sponge, so this ends.
+    // Each step leads to a lower body, so this ends.
     var footing = footings[i]
-    while footing is :sponge(lower) { footing = footings[lower] }
+    while footing is :body(lower) { footing = footings[lower] }
     if footing == :basket { found.push(i) }
   }
 
@@ -151,14 +151,14 @@ fn aboard(world: World) -> List<Int> {
 
 fn places(world: World) -> List<Place> {
   found = aboard(world)
-  List.filled_by(world.sponges.size, i => {
+  List.filled_by(world.bodies.size, i => {
     if hand.is_held_up(world, i) { :held_up } else if found.has(i) { :aboard } else { :away }
   })
 }
 
-// Takes each sponge's ride on by a tick, and weighs those that count.
+// Takes each body's ride on by a tick, and weighs those that count.
 pub fn weigh_load(edit world: World) {
-  claim world.donkey.load == world.weight_counted(world.sponges.size)
+  claim world.donkey.load == world.weight_counted(world.bodies.size)
   claim world.donkey.has_wet_sponge == world.is_load_worth_wringing()
   claim world.has_ridden_on_from(old world.rides)
 
@@ -167,11 +167,11 @@ pub fn weigh_load(edit world: World) {
   world.donkey.load = 0
   world.donkey.has_sponge = false
   world.donkey.has_wet_sponge = false
-  for i, sponge in world.sponges {
+  for i, body in world.bodies {
     if not world.rides[i].is_counted() { continue }
-    world.donkey.load += sponge.weight()
-    if sponge.is_sack() { continue }
+    world.donkey.load += body.weight()
+    if body.is_sack() { continue }
     world.donkey.has_sponge = true
-    if sponge.water >= worth_wringing { world.donkey.has_wet_sponge = true }
+    if body.water >= worth_wringing { world.donkey.has_wet_sponge = true }
   }
 }

@@ -1,10 +1,10 @@
 import math { pi }
 import random
+import ./body { Body }
 import ./donkey { crouch_under, home, knees_under }
 import ./helpers { carry, run, sacks_in_basket, stacked, turned, wet }
 import ./ledger
 import ./opening
-import ./sponge { Sponge }
 import ./words
 
 test "he carries the sponges in his basket and those on top, and no others" {
@@ -33,17 +33,17 @@ test "a sponge under his belly isn't a load" {
 }
 
 // Two sponges at the left of the basket, with the upper one out over the rim.
-fn cargo(upper_x: F64 = 1020.0) -> List<Sponge> {
-  [Sponge(:medium, xy(1025.0, 357.0)), Sponge(:medium, xy(upper_x, 291.0))]
+fn cargo(upper_x: F64 = 1020.0) -> List<Body> {
+  [Body.sponge(:medium, xy(1025.0, 357.0)), Body.sponge(:medium, xy(upper_x, 291.0))]
 }
 
 fn touches_cargo(world: World) -> Bool {
-  world.touches.any(touch => (touch.sponge < 2) != (touch.other < 2))
+  world.touches.any(touch => (touch.body < 2) != (touch.other < 2))
 }
 
 test "a tower that stands on the grass and touches his load from the side isn't part of it" {
   (x, spacing) = each((908.0, 66.0), (907.0, 67.0), (907.0, 68.0))
-  tower = List.filled_by(5, level => Sponge(:fine, xy(x, 547.0 - spacing * F64(level))))
+  tower = List.filled_by(5, level => Body.sponge(:fine, xy(x, 547.0 - spacing * F64(level))))
   var world = World(cargo() + tower), has_touched = false
   for _ in 0..180 {
     world.tick()
@@ -55,21 +55,22 @@ test "a tower that stands on the grass and touches his load from the side isn't 
 }
 
 test "a sponge that brushes his load as it falls isn't part of it" {
-  var world = World(cargo(upper_x: 1016.0) + [Sponge(:fine, xy(904.0, 150.0))]), has_touched = false
+  var world = World(cargo(upper_x: 1016.0) + [Body.sponge(:fine, xy(904.0, 150.0))])
+  var has_touched = false
   for _ in 0..90 {
     world.tick()
     has_touched = has_touched or touches_cargo(world)
     expect world.donkey.load == 6000
   }
 
-  expect has_touched and world.sponges[2].center().y > 500.0
+  expect has_touched and world.bodies[2].center().y > 500.0
 }
 
 test "a sponge on top of the one in the hand isn't a load, even if it touches one" {
-  (held, on_top) = (Sponge(:fine, xy(1137.0, 340.0)), Sponge(:fine, xy(1137.0, 274.0)))
+  (held, on_top) = (Body.sponge(:fine, xy(1137.0, 340.0)), Body.sponge(:fine, xy(1137.0, 274.0)))
   var world = World(cargo(upper_x: 1026.0) + [held, on_top])
   carry(edit world, 2, xy(1137.0, 340.0))
-  expect world.touches.any(touch => touch.sponge == 3 and touch.other == 1)
+  expect world.touches.any(touch => touch.body == 3 and touch.other == 1)
   expect aboard(world) == [0, 1]
 }
 
@@ -96,7 +97,7 @@ fn greatest_jump(edit world: World) -> Int {
 
 test "his load is steady when a stack under him pokes up between two sponges in the basket" {
   stack = List.filled_by(3, level => stacked(:coarse, level, x: home))
-  var world = World([-57.0, 57.0].map(x => Sponge(:fine, xy(home + x, 340.0))) + stack)
+  var world = World([-57.0, 57.0].map(x => Body.sponge(:fine, xy(home + x, 340.0))) + stack)
   run(edit world, 8.0)
   expect greatest_jump(edit world) == 0 and world.donkey.load == 6000
 }
@@ -114,13 +115,16 @@ test "once all is at rest his load is steady, whatever stands under his basket" 
   x = home + each(-90.0, -57.0, -20.0, 0.0, 30.0, 57.0)
   (count, units) = (each(1, 2, 4), each(0, 300, 700))
   above = each(
-    List<Sponge>(),
+    List<Body>(),
     [stacked(:coarse, 1, x: x)],
     [stacked(:coarse, 1, x: x), stacked(:coarse, 2, x: x)],
     [turned(:coarse, xy(x, 459.0), pi / 2.0)],
   )
   in_basket = List.filled_by(count, i => {
-    Sponge(:fine, xy(home + (if i % 2 == 0 { -57.0 } else { 57.0 }), 340.0 - 66.0 * F64(i / 2)))
+    Body.sponge(
+      :fine,
+      xy(home + (if i % 2 == 0 { -57.0 } else { 57.0 }), 340.0 - 66.0 * F64(i / 2)),
+    )
   })
 
   var world = World(in_basket + [stacked(:coarse, 0, x: x)] + above)
@@ -135,18 +139,18 @@ fn heap(seed: u64, has_sacks: Bool = false) -> World {
   var dice = random.new(seed)
   tower_height = if dice.below(2) == 0 { 0 } else { 3 + dice.below(3) }
   tower_x = 895.0 + 14.0 * dice.float()
-  var sponges = List.filled_by(tower_height, level => stacked(:fine, level, x: tower_x))
+  var bodies = List.filled_by(tower_height, level => stacked(:fine, level, x: tower_x))
   for level in 0..8 - tower_height {
     angle = if dice.below(2) == 0 { 0.0 } else { dice.float() * 3.2 }
     center = xy(home - 90.0 + 170.0 * dice.float(), 300.0 - 130.0 * F64(level))
-    sponges.push(turned(:medium, center, angle))
+    bodies.push(turned(:medium, center, angle))
   }
 
   if has_sacks {
-    for sack in 0..2 { sponges[6 + sack].kind = :sack(sack) }
+    for sack in 0..2 { bodies[6 + sack].kind = :sack(sack) }
   }
 
-  var world = World(sponges)
+  var world = World(bodies)
   for i in 0..8 {
     if dice.below(3) == 0 { wet(edit world, i, :river, units: 700) }
   }
@@ -165,11 +169,11 @@ test "he carries the sponges that would fall without him, and none that would st
   run(edit with_him, 0.25)
   run(edit without_him, 0.25)
   for i in 0..8 {
-    fall = without_him.sponges[i].center().y - with_him.sponges[i].center().y
+    fall = without_him.bodies[i].center().y - with_him.bodies[i].center().y
     if fall > 30.0 { expect aboard(world).has(i) }
 
     // One that's just sliding off falls as far with him as without, so it's judged once it's clear.
-    is_sliding_off = with_him.sponges[i].center().y - world.sponges[i].center().y > 30.0
+    is_sliding_off = with_him.bodies[i].center().y - world.bodies[i].center().y > 30.0
     if fall < 4.0 {
       expect not aboard(if is_sliding_off { with_him } else { world }).has(i)
     }
@@ -192,7 +196,7 @@ test "as in the fable, he comes back from the river with every sponge, and far h
   run(edit world, 22.0)
   expect world.donkey.errand == :resting and world.donkey.x.is_near(home, 1.0)
   expect world.donkey.load_going_in == 9000
-  expect world.donkey.load == [5, 6, 7].sum(i => 3000 + world.in_sponge(i).water)
+  expect world.donkey.load == [5, 6, 7].sum(i => 3000 + world.in_body(i).water)
   expect knees_under(world.donkey.load) == :bent
 }
 
@@ -221,7 +225,7 @@ test "on three trips to the river, his load never jumps, and all three sponges c
 }
 
 test "one coarse sponge counts from when he starts to get up until he's home" {
-  var world = World([Sponge(:coarse, xy(home + each(-57.0, 0.0, 57.0), 357.0))])
+  var world = World([Body.sponge(:coarse, xy(home + each(-57.0, 0.0, 57.0), 357.0))])
   world.donkey.set_out()
   while world.donkey.errand != :coming_home { world.tick() }
   while world.donkey.errand == :coming_home {
@@ -233,9 +237,9 @@ test "one coarse sponge counts from when he starts to get up until he's home" {
 
 // The top of a tower leans on the outside of the basket, which has two sponges in it.
 fn wedged_outside(x: F64) -> World {
-  in_basket = [-57.0, 57.0].map(side => Sponge(:fine, xy(home + side, 357.0)))
+  in_basket = [-57.0, 57.0].map(side => Body.sponge(:fine, xy(home + side, 357.0)))
   tower = List.filled_by(3, level => stacked(:coarse, level, x: x))
-  World(in_basket + tower + [Sponge(:coarse, xy(x + 20.0, 318.0))])
+  World(in_basket + tower + [Body.sponge(:coarse, xy(x + 20.0, 318.0))])
 }
 
 test "his load is steady when a sponge is wedged against the outside of the basket" {
@@ -252,7 +256,7 @@ test "the sponge that the hand lifts stops counting at once" {
   var world = opening.world()
   run(edit world, 1.0)
   hand.choose(edit world, 7)
-  hand.pick_up(edit world, world.sponges[7].center())
+  hand.pick_up(edit world, world.bodies[7].center())
   hand.carry_to(edit world, xy(home, 160.0))
   for _ in 0..120 {
     world.tick()
@@ -261,13 +265,13 @@ test "the sponge that the hand lifts stops counting at once" {
 }
 
 test "a sponge that slides off his load stops counting within half a second of its last touch" {
-  var world = World(cargo() + [Sponge(:fine, xy(1020.0, 225.0))]), last_touch = 0
+  var world = World(cargo() + [Body.sponge(:fine, xy(1020.0, 225.0))]), last_touch = 0
   run(edit world, 1.0)
   expect world.donkey.load == 9000
   for tick in 0..180 {
     // A breeze blows it off to the left.
     if tick < 20 {
-      for edit node in world.sponges[2].nodes { node.was.x += 0.15 }
+      for edit node in world.bodies[2].nodes { node.was.x += 0.15 }
     }
 
     world.tick()
@@ -275,29 +279,29 @@ test "a sponge that slides off his load stops counting within half a second of i
     if tick >= last_touch + 30 { expect world.donkey.load == 6000 }
   }
 
-  expect last_touch < 100 and world.sponges[2].center().y > 500.0
+  expect last_touch < 100 and world.bodies[2].center().y > 500.0
 }
 
-// The sponges whose weight is on his blanket.
+// The bodies whose weight is on his blanket.
 fn counted(world: World) -> List<Int> {
-  List.filled_by(world.sponges.size, i => i).filter(i => world.rides[i].is_counted())
+  List.filled_by(world.bodies.size, i => i).filter(i => world.rides[i].is_counted())
 }
 
-// The sponges that are at the basket or being packed over it, or are linked to those by touches. It
+// The bodies that are at the basket or being packed over it, or are linked to those by touches. It
 // knows nothing of footings.
 fn with_him(world: World) -> Set<Int> {
   floor = world.donkey.basket()
   wicker = contact.Bounds { low: floor - xy(124.0, 44.0), high: floor + xy(124.0, 0.0) }
   var found = Set<Int>()
-  for i, sponge in world.sponges {
-    if contact.bounds_of(sponge).overlaps(wicker) { found.add(i) }
-    if world.stowage.is_packing(i) and (sponge.center().x - floor.x).abs() < 120.0 { found.add(i) }
+  for i, body in world.bodies {
+    if contact.bounds_of(body).overlaps(wicker) { found.add(i) }
+    if world.stowage.is_packing(i) and (body.center().x - floor.x).abs() < 120.0 { found.add(i) }
   }
 
-  for _ in world.sponges {
+  for _ in world.bodies {
     for touch in world.touches {
-      if found.has(touch.sponge) { found.add(touch.other) }
-      if found.has(touch.other) { found.add(touch.sponge) }
+      if found.has(touch.body) { found.add(touch.other) }
+      if found.has(touch.other) { found.add(touch.body) }
     }
   }
 
@@ -314,7 +318,7 @@ test "whatever happens, his load never flickers, and has nothing that left half 
   for tick in 0..1000 {
     if seed % 2 == 1 and dice.below(40) == 0 { meddle(edit world, edit dice) }
     world.tick()
-    expect world.donkey.load == counted(world).sum(i => world.sponges[i].weight())
+    expect world.donkey.load == counted(world).sum(i => world.bodies[i].weight())
     expect world.donkey.has_sponge == counted(world).any(i => seed < 40 or i < 6)
     for i in with_him(world) { last_with_him[i] = tick }
     for i in counted(world) {
@@ -338,8 +342,8 @@ fn meddle(edit world: World, edit dice: random.Rng) {
   }
 
   hand.choose(edit world, dice.below(8))
-  world.grip = sponge.Grip.all[dice.below(3)]
-  hand.pick_up(edit world, world.sponges[world.chosen].center())
+  world.grip = body.Grip.all[dice.below(3)]
+  hand.pick_up(edit world, world.bodies[world.chosen].center())
   hand.carry_to(edit world, world.donkey.basket() + xy(dice.float() - 0.5, -dice.float()) * 300.0)
 }
 
@@ -347,14 +351,14 @@ test "the sacks hang clear of him, even when he takes all eight sponges to the r
   var world = opening.world()
   for i in 0..8 {
     side = if i % 2 == 0 { -57.0 } else { 57.0 }
-    world.sponges[i].nodes = Sponge(:fine, xy(home + side, 357.0 - 66.0 * F64(i / 2))).nodes
+    world.bodies[i].nodes = Body.sponge(:fine, xy(home + side, 357.0 - 66.0 * F64(i / 2))).nodes
   }
 
-  world.hangings.retain(hanging => hanging.sponge != 0)
+  world.hangings.retain(hanging => hanging.body != 0)
   world.donkey.set_out()
   while world.donkey.errand != :resting {
     world.tick()
-    expect not world.touches.any(touch => (touch.sponge < 8) != (touch.other < 8))
+    expect not world.touches.any(touch => (touch.body < 8) != (touch.other < 8))
   }
 }
 
@@ -376,7 +380,7 @@ fn said_on_trip(edit world: World) -> List<(donkey.Errand, Text)> {
 test "with his basket empty he's glad of a swim, and then says that it didn't help" {
   var world = opening.world()
   for i in [7, 5, 6] {
-    carry(edit world, i, xy(world.sponges[i].center().x - 900.0, 100.0))
+    carry(edit world, i, xy(world.bodies[i].center().x - 900.0, 100.0))
     hand.let_go(edit world)
   }
 
@@ -397,7 +401,10 @@ test "one full sponge makes him wonder at its weight, and four make him fear for
   (count, weight, remark) =
     each((1, "1.7 kg", "Hm. Were they always this heavy?"), (4, "7.0 kg", "My poor knees!"))
   var world = World(List.filled_by(count, i => {
-    Sponge(:fine, xy(home + (if i % 2 == 0 { -57.0 } else { 57.0 }), 357.0 - 66.0 * F64(i / 2)))
+    Body.sponge(
+      :fine,
+      xy(home + (if i % 2 == 0 { -57.0 } else { 57.0 }), 357.0 - 66.0 * F64(i / 2)),
+    )
   }))
 
   for i in 0..count { wet(edit world, i, :river) }
@@ -429,7 +436,7 @@ test "with a sponge on two full sacks, he asks for it to be wrung only if it's w
     (480, "5.2 kg", "Oof. Could you wring one out?"),
     (0, "4.5 kg", "Oof. Salt is heavy stuff."),
   )
-  var world = World(sacks_in_basket() + [Sponge(:fine, xy(home, 291.0))])
+  var world = World(sacks_in_basket() + [Body.sponge(:fine, xy(home, 291.0))])
   wet(edit world, 2, :river, units: units)
   run(edit world, 3.0)
   expect words.kilograms(world.donkey.load) == weight and said(world) == words_home
@@ -440,7 +447,7 @@ test "a mixed load goes by its whole change" {
     (2000, "It worked! It was 2.4 kg when I went in!"),
     (200, "It was only 0.6 kg when I went in!"),
   )
-  var world = World([sacks_in_basket()[0], Sponge(:coarse, xy(home + 57.0, 357.0))])
+  var world = World([sacks_in_basket()[0], Body.sponge(:coarse, xy(home + 57.0, 357.0))])
   helpers.empty_sack(edit world, 0, grams_left: grams_left)
   run(edit world, 1.0)
   world.donkey.set_out()
@@ -451,21 +458,21 @@ test "a mixed load goes by its whole change" {
 
 test "sacks that are filled in his basket lift the sponges on them, and his load changes just once" {
   (count, x) = (each(1, 3), home + each(0.0, 30.0, 57.0))
-  pile = List.filled_by(count, level => Sponge(:fine, xy(x, 291.0 - 66.0 * F64(level))))
+  pile = List.filled_by(count, level => Body.sponge(:fine, xy(x, 291.0 - 66.0 * F64(level))))
   var world = World(sacks_in_basket() + pile)
   for sack in 0..2 { helpers.empty_sack(edit world, sack) }
   run(edit world, 4.0)
   expect world.donkey.load == 2000 + count * 3000
-  expect (world.donkey.basket().y - world.sponges[2].center().y).is_near(26.0 + 33.0, 2.0)
+  expect (world.donkey.basket().y - world.bodies[2].center().y).is_near(26.0 + 33.0, 2.0)
 
   world.fill_sacks()
   for tick in 0..600 {
     world.tick()
     expect world.donkey.load == 42_000 + count * 3000
-    expect world.touches.any(touch => touch.sponge == 2 and touch.other < 2)
+    expect world.touches.any(touch => touch.body == 2 and touch.other < 2)
     if tick < 120 { continue }
     on_top = world.donkey.basket() + xy(x - home, -66.0 - 33.0)
-    expect world.sponges[2].center().distance(on_top) < 3.0
+    expect world.bodies[2].center().distance(on_top) < 3.0
   }
 }
 

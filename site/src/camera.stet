@@ -5,7 +5,7 @@ import ./vector { Vector, xy }
 // Everything worth seeing is within this distance of the bottom, and the rest is sky.
 const needed_height = 650.0
 
-// A canvas that's narrower than this would make the sponges too small to pick up.
+// A canvas that's narrower than this would make the bodies too small to pick up.
 const narrowest_whole = 820.0
 const close_up_scale = 0.52
 

@@ -7,29 +7,28 @@ import ./world { World }
 test "a stack of four stands still, and each touches only its neighbors" {
   var world = World(List.filled_by(4, level => stacked(:medium, level)))
   run(edit world, 10.0)
-  for level, sponge in world.sponges {
+  for level, sponge in world.bodies {
     expect sponge.center().distance(stacked(:medium, level).center()) < 4.0
   }
 
-  pairs = Set.of(
-    world.touches.map(touch => (min(touch.sponge, touch.other), max(touch.sponge, touch.other)))
-  )
+  pairs =
+    Set.of(world.touches.map(touch => (min(touch.body, touch.other), max(touch.body, touch.other))))
   expect pairs == Set.of([(0, 1), (1, 2), (2, 3)])
 }
 
 test "a sponge that's dropped from a height lands on top of another" {
-  var world = World([stacked(:fine, 0), Sponge(:coarse, xy(845.0, 60.0))])
+  var world = World([stacked(:fine, 0), Body.sponge(:coarse, xy(845.0, 60.0))])
   run(edit world, 3.0)
-  expect (world.sponges[1].center().y - 481.0).abs() < 3.0
+  expect (world.bodies[1].center().y - 481.0).abs() < 3.0
 }
 
 test "a sponge that falls on the wall between two pools isn't spiked on it" {
   (offset, units, height) = (each(-22..=22), each(0, 800), each(100.0, 480.0))
   wall = (land.Pool.blue.right + land.Pool.bowl.left) / 2.0
-  var world = World([Sponge(:medium, xy(wall + F64(offset), height))])
+  var world = World([Body.sponge(:medium, xy(wall + F64(offset), height))])
   wet(edit world, 0, :red, units: units)
   run(edit world, 2.0)
-  expect not encloses(world.sponges[0], xy(wall, land.ground + 8.0))
+  expect not encloses(world.bodies[0], xy(wall, land.ground + 8.0))
 }
 
 test "each rim of each pool pushes out an edge that it has poked into" {
@@ -49,7 +48,7 @@ test "each rim of each pool pushes out an edge that it has poked into" {
 test "two sponges in the same place come apart" {
   var world = World([stacked(:fine, 0), stacked(:coarse, 0)])
   run(edit world, 4.0)
-  expect world.sponges[0].center().distance(world.sponges[1].center()) > 60.0
+  expect world.bodies[0].center().distance(world.bodies[1].center()) > 60.0
 }
 
 // Two sponges that have been forced into each other, and then left for five seconds.
@@ -64,24 +63,24 @@ fn left_overlapping(offset: Vector, angle: F64, units: (Int, Int)) -> World {
 
 test "two wet sponges whose corners have been forced through each other come apart" {
   world = left_overlapping(xy(70.0, -40.0), 0.0, (700, 700))
-  expect not are_tangled(world.sponges[0], world.sponges[1])
+  expect not are_tangled(world.bodies[0], world.bodies[1])
 }
 
 test "however two sponges overlap, and however wet they are, they come apart" {
   var dice = random.new(u64(each(0..300)))
   offset = xy(160.0 * dice.float() - 50.0, -30.0 - 75.0 * dice.float())
   world = left_overlapping(offset, 3.2 * dice.float(), (dice.below(1001), dice.below(1001)))
-  expect not are_tangled(world.sponges[0], world.sponges[1])
+  expect not are_tangled(world.bodies[0], world.bodies[1])
 }
 
 test "sponges with a gap between them don't touch" {
   expect find_touches([stacked(:fine, 0, x: 800.0), stacked(:fine, 0, x: 914.0)]).is_empty()
   touches = find_touches([stacked(:fine, 0, x: 800.0), stacked(:fine, 0, x: 912.0)])
-  expect touches.has(Touch { sponge: 0, part: 9, other: 1, other_part: 5 })
+  expect touches.has(Touch { body: 0, part: 9, other: 1, other_part: 5 })
 }
 
 // The least distance between points that are a pixel apart along the two outlines.
-fn gap_between(first: Sponge, second: Sponge) -> F64 {
+fn gap_between(first: Body, second: Body) -> F64 {
   [ours, theirs] = [first, second].map(sponge => {
     List.filled_by(4 * 110, i => {
       (from, to) = ([0, 5, 23, 18][i / 110], [5, 23, 18, 0][i / 110])
@@ -115,8 +114,8 @@ test "at any angle, sponges touch when they meet and not before, by parts that a
   sponges = [first, second]
   expect not find_touches(sponges).is_empty()
   for touch in find_touches(sponges) {
-    here = sponges[touch.sponge].part_center(touch.part)
-    expect touch.sponge != touch.other
+    here = sponges[touch.body].part_center(touch.part)
+    expect touch.body != touch.other
     expect here.distance(sponges[touch.other].part_center(touch.other_part)) < 36.0
   }
 }

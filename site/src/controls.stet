@@ -1,6 +1,6 @@
-// Turns what fingers, the mouse and the keys are doing into what happens to the sponges.
+// Turns what fingers, the mouse and the keys are doing into what happens in the scene.
+import ./body { Grip }
 import ./hand
-import ./sponge { Grip }
 import ./vector { Vector, xy }
 import ./world { World }
 
@@ -13,10 +13,10 @@ const long_press = 27
 // The shortest tap on Squeeze or Wring still lasts for this many ticks, which is enough to finish.
 const shortest_grip = 75
 
-// How far an arrow key carries a sponge in a tick.
+// How far an arrow key carries a body in a tick.
 const key_step = 6.0
 
-// The keys keep a sponge's middle this far below the top of the picture, so that it stays in view.
+// The keys keep a body's middle this far below the top of the picture, so that it stays in view.
 const headroom = 35.0
 
 pub table Arrow | key: Str     | x: F64 | y: F64 {
@@ -26,7 +26,7 @@ pub table Arrow | key: Str     | x: F64 | y: F64 {
   down          | "ArrowDown"  | 0.0    | 1.0
 }
 
-// A pointer that went down on a sponge. A drag brings `part` to it, wherever that has gone since.
+// A pointer that went down on a body. A drag brings `part` to it, wherever that has gone since.
 data Press { pointer: Int, start: Vector, part: Int, is_drag: Bool = false, ticks_still: Int = 0 }
 
 pub type Controls {
@@ -44,19 +44,19 @@ pub fn Controls.new() -> Controls { Controls {} }
 pub fn Controls.is_pressing(self) -> Bool { @press is not none }
 pub fn Controls.is_dragging(self) -> Bool { @press is some(press) and press.is_drag }
 
-// Returns false if there's no sponge there. There's one hand, so a second finger gets nothing.
+// Returns false if there's no body there. There's one hand, so a second finger gets nothing.
 pub fn Controls.pointer_down(edit self, edit world: World, pointer: Int, at: Vector) -> Bool {
   if @press is some(press) and press.pointer != pointer { return false }
-  sponge = hand.sponge_at(world, at) else return false
-  @choose(edit world, sponge)
-  @press = Press { pointer, start: at, part: world.sponges[sponge].nearest_part(at) }
+  body = hand.body_at(world, at) else return false
+  @choose(edit world, body)
+  @press = Press { pointer, start: at, part: world.bodies[body].nearest_part(at) }
   true
 }
 
 pub fn Controls.pointer_move(edit self, edit world: World, pointer: Int, at: Vector) {
   if edit @press is some(press) and press.pointer == pointer {
     if not press.is_drag and at.distance(press.start) > slop {
-      hand.pick_up(edit world, world.sponges[world.chosen].part_center(press.part))
+      hand.pick_up(edit world, world.bodies[world.chosen].part_center(press.part))
       press.is_drag = true
     }
 
@@ -71,13 +71,13 @@ pub fn Controls.pointer_up(edit self, edit world: World, pointer: Int) {
 }
 
 pub fn Controls.choose_next(edit self, edit world: World) {
-  if @press is none { @choose(edit world, (world.chosen + 1) % world.sponges.size) }
+  if @press is none { @choose(edit world, (world.chosen + 1) % world.bodies.size) }
 }
 
-// A tap's grip belongs to the sponge that was chosen then, and doesn't pass to the next.
-fn Controls.choose(edit self, edit world: World, sponge: Int) {
-  if sponge != world.chosen { @tap_ticks_left = 0 }
-  hand.choose(edit world, sponge)
+// A tap's grip belongs to the body that was chosen then, and doesn't pass to the next.
+fn Controls.choose(edit self, edit world: World, body: Int) {
+  if body != world.chosen { @tap_ticks_left = 0 }
+  hand.choose(edit world, body)
 }
 
 pub fn Controls.tap(edit self, grip: Grip) {
@@ -99,7 +99,7 @@ pub fn Controls.arrow_down(edit self, arrow: Arrow) {
 
 pub fn Controls.arrow_up(edit self, arrow: Arrow) { @arrows.retain(other => other != arrow) }
 
-// Lets go of a sponge that the arrow keys are carrying.
+// Lets go of a body that the arrow keys are carrying.
 pub fn Controls.put_down(self, edit world: World) {
   if @press is none { hand.let_go(edit world) }
 }
@@ -128,7 +128,7 @@ fn Controls.grip(self) -> Grip {
 
 fn Controls.carry_by_keys(self, edit world: World, view_top: F64) {
   if world.hold is none {
-    hand.pick_up(edit world, world.sponges[world.chosen].center())
+    hand.pick_up(edit world, world.bodies[world.chosen].center())
   }
 
   var target = world.hold?.target else panic("the hand has just taken hold")

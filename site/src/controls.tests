@@ -37,14 +37,14 @@ test "a drag never turns into a squeeze, but a squeeze lasts through a drag" {
   controls.pointer_move(edit world, 1, xy(860.0, 200.0))
   run(edit controls, edit world, 60)
   expect (world.grip == :squeeze) == (ticks_first == 40)
-  expect world.sponges[4].center().distance(xy(860.0, 200.0)) < 8.0
+  expect world.bodies[4].center().distance(xy(860.0, 200.0)) < 8.0
 }
 
 // Anywhere on a sponge, or a near miss.
-fn somewhere_on(world: World, sponge: Int, edit dice: random.Rng) -> Vector {
+fn somewhere_on(world: World, body: Int, edit dice: random.Rng) -> Vector {
   loop {
-    at = world.sponges[sponge].center() + xy(dice.float() - 0.5, dice.float() - 0.5) * 160.0
-    if hand.sponge_at(world, at) == sponge { return at }
+    at = world.bodies[body].center() + xy(dice.float() - 0.5, dice.float() - 0.5) * 160.0
+    if hand.body_at(world, at) == body { return at }
   }
 }
 
@@ -55,7 +55,7 @@ test "however far a sponge has moved since the press, a drag brings it under the
   sponge = [7, 7, 7, 0][dice.below(4)]
   world.donkey.set_out()
   helpers.run(edit world, 14.0 * dice.float())
-  world.hangings.retain(hanging => hanging.sponge != 0)
+  world.hangings.retain(hanging => hanging.body != 0)
   expect controls.pointer_down(edit world, 1, somewhere_on(world, sponge, edit dice))
   ticks_still = dice.below(200)
   run(edit controls, edit world, ticks_still)
@@ -63,8 +63,8 @@ test "however far a sponge has moved since the press, a drag brings it under the
   pointer = xy(700.0 + 600.0 * dice.float(), 120.0)
   controls.pointer_move(edit world, 1, pointer)
   run(edit controls, edit world, 120)
-  expect contact.encloses(world.sponges[sponge], pointer)
-  expect (world.sponges[sponge].grip == :squeeze) == (ticks_still >= 27)
+  expect contact.encloses(world.bodies[sponge], pointer)
+  expect (world.bodies[sponge].grip == :squeeze) == (ticks_still >= 27)
 }
 
 test "a second finger can't take over the first one's sponge, or drop it" {
@@ -98,12 +98,12 @@ test "a tap's squeeze doesn't pass to the next sponge" {
   expect world.grip == :loose
 }
 
-type Move = fling(sponge: u8, x: u8, y: u8, grip: Grip) | send_donkey | arrow(Arrow)
+type Move = fling(body: u8, x: u8, y: u8, grip: Grip) | send_donkey | arrow(Arrow)
 
 fn make(edit controls: Controls, edit world: World, move: Move) {
   match move {
-    :fling(sponge, x, y, grip) => {
-      _ = controls.pointer_down(edit world, 1, world.sponges[sponge % 10].center())
+    :fling(body, x, y, grip) => {
+      _ = controls.pointer_down(edit world, 1, world.bodies[body % 10].center())
       controls.pointer_move(edit world, 1, xy(F64(x % 21) * 90.0 - 60.0, F64(y % 11) * 90.0))
       controls.tap(grip)
     }
@@ -119,13 +119,13 @@ fn expect_to_survive(moves: [Move]) {
   var world = opening.world(), controls = Controls()
   for move in moves { make(edit controls, edit world, move) }
   expect world.ledger.total() == ledger.supply
-  for i, sponge in world.sponges {
+  for i, body in world.bodies {
     // At rest, its opposite corners are 128 pixels apart.
-    expect sponge.nodes.all(a => sponge.nodes.all(b => a.at.distance(b.at) < 190.0))
-    expect 0.0 < sponge.center().x < land.scene_width
-    expect sponge.center().y < land.ground_at(sponge.center().x)
+    expect body.nodes.all(a => body.nodes.all(b => a.at.distance(b.at) < 190.0))
+    expect 0.0 < body.center().x < land.scene_width
+    expect body.center().y < land.ground_at(body.center().x)
     for part in 0..15 {
-      expect world.ledger.pores[i * 15 + part].liquid.water <= sponge.space(part)
+      expect world.ledger.pores[i * 15 + part].liquid.water <= body.space(part)
     }
   }
 }
@@ -157,12 +157,12 @@ test "after minutes of rough play with wet sponges, they settle apart and right 
     }
 
     run(edit controls, edit world, 300)
-    for i, sponge in world.sponges {
-      for part in 0..15 { expect sponge.bulk(part) > 0.3 }
-      expect not helpers.is_knotted(sponge)
-      for other in world.sponges[..i] {
-        expect other.center().distance(sponge.center()) > 45.0
-        expect not helpers.are_tangled(sponge, other)
+    for i, body in world.bodies {
+      for part in 0..15 { expect body.bulk(part) > 0.3 }
+      expect not helpers.is_knotted(body)
+      for other in world.bodies[..i] {
+        expect other.center().distance(body.center()) > 45.0
+        expect not helpers.are_tangled(body, other)
       }
     }
 
@@ -232,8 +232,8 @@ test "wherever rough play has left the sacks and the salt, a filling loses none 
     expect world.ledger.total() == ledger.supply
     run(edit controls, edit world, 120)
     for i in 8..10 {
-      expect not helpers.is_knotted(world.sponges[i])
-      for other in world.sponges[..i] { expect not helpers.are_tangled(world.sponges[i], other) }
+      expect not helpers.is_knotted(world.bodies[i])
+      for other in world.bodies[..i] { expect not helpers.are_tangled(world.bodies[i], other) }
     }
   }
 }

@@ -36,12 +36,12 @@ pub data Tally {
 pub type Progress = Int where it >= 0
 
 pub fn is_shown(discovery: Discovery, world: World) -> Bool {
-  sponge = world.sponges[world.chosen]
+  chosen = world.bodies[world.chosen]
   is_streaming = world.ledger.drops.count(drop => drop.flight.source == world.chosen) >= 8
   match discovery {
-    :squeeze => sponge.grip == :squeeze and is_streaming
+    :squeeze => chosen.grip == :squeeze and is_streaming
     :gulp => world.tally.gulped >= 3000
-    :wring => sponge.grip == :wring and sponge.twist > 0.9 and is_streaming
+    :wring => chosen.grip == :wring and chosen.twist > 0.9 and is_streaming
     :green => is_in_bowl(:green, world)
     :steal => world.tally.stolen >= 2000
     :melt =>
@@ -63,8 +63,8 @@ fn is_in_bowl(hue: Hue, world: World) -> Bool {
 fn is_bowl_too_salty(world: World) -> Bool {
   bowl = world.in_pool(:bowl)
   if bowl.water < 200 * water_per_gram or bowl.room_for_salt() > 0 { return false }
-  for i, sack in world.sponges {
-    if not sack.is_sack() or sack.salt == 0 { continue }
+  for i, body in world.bodies {
+    if not body.is_sack() or body.salt == 0 { continue }
     if melting.wet_points(world, i).any(at => land.pool_at(at.x) == :bowl) { return true }
   }
 

@@ -1,10 +1,10 @@
+import ./body { Body, Grip }
 import ./donkey { home }
 import ./hand
 import ./helpers { carry, empty_sack, run, sack_on_grass, sacks_in_basket, salt, stacked, wet }
 import ./land { Pool }
 import ./ledger { Flight }
 import ./opening
-import ./sponge { Grip, Sponge }
 import ./vector { xy }
 import ./words
 
@@ -122,7 +122,7 @@ test "whenever he's loaded, the star and his complaint go by what he took into t
   world.donkey.set_out()
   for tick in 0..1000 {
     if tick == loaded_at {
-      world.sponges[0] = Sponge(:fine, world.donkey.basket() - xy(0.0, 40.0))
+      world.bodies[0] = Body.sponge(:fine, world.donkey.basket() - xy(0.0, 40.0))
     }
 
     world.tick()
@@ -130,7 +130,7 @@ test "whenever he's loaded, the star and his complaint go by what he took into t
     remarks.add(words.remark(world.donkey).join(" "))
   }
 
-  was_dunked = world.sponges[0].water > 0
+  was_dunked = world.bodies[0].water > 0
   expect was_dunked == (loaded_at < 240) and has_star == was_dunked
   expect remarks.has("It was only 0.3 kg when I went in!") == was_dunked
   expect not remarks.has("It was only 0.0 kg when I went in!")
@@ -162,7 +162,7 @@ test "a trip has to melt a kilogram, and what melted on the last doesn't count" 
 test "lifting the sacks off him doesn't melt the salt, even if one is then held in the river" {
   var world = World(sacks_in_basket())
   run(edit world, 1.0)
-  hand.pick_up(edit world, world.sponges[0].center())
+  hand.pick_up(edit world, world.bodies[0].center())
   world.tick()
   expect world.donkey.load == 21_000
   for point in [xy(1028.0, 250.0), xy(830.0, 250.0), xy(830.0, 540.0)] {
@@ -180,7 +180,8 @@ test "lifting the sacks off him doesn't melt the salt, even if one is then held 
 
 test "a kilogram that melts earns no star if his sponges gain more than that" {
   spots = [xy(57.0, 357.0), xy(57.0, 291.0), xy(-57.0, 291.0)]
-  var world = World([sacks_in_basket()[0]] + spots.map(at => Sponge(:coarse, at + xy(home, 0.0))))
+  var world =
+    World([sacks_in_basket()[0]] + spots.map(at => Body.sponge(:coarse, at + xy(home, 0.0))))
   empty_sack(edit world, 0, grams_left: 1000)
   run(edit world, 1.0)
   world.donkey.set_out()
@@ -263,7 +264,7 @@ test "filling sacks that he brought home empty earns nothing, and the next trip 
 }
 
 test "filling a sack in a bowl that's had its fill earns nothing, until the salt has melted again" {
-  var world = World([sponge.sack(0, xy(Pool.bowl.middle(), 650.0))])
+  var world = World([Body.sack(0, xy(Pool.bowl.middle(), 650.0))])
   empty_sack(edit world, 0, grams_left: 500)
   world.ledger.drain(Int(Pool.red), Int(Pool.bowl), 20_000)
   expect watch(edit world, 3).is_empty() and world.in_pool(:bowl).room_for_salt() == 0

@@ -1,6 +1,6 @@
 // The donkey: his knees, his basket and his trip to the river.
+import ./body { step_seconds, units_per_kilogram }
 import ./land
-import ./sponge { step_seconds, units_per_kilogram }
 import ./vector { Vector, approach, blend, xy }
 
 pub const home = 1085.0

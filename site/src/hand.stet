@@ -1,8 +1,8 @@
-// What holds sponges up: the hand that carries one, and the pegs on the washing line and the tree.
+// What holds bodies up: the hand that carries one, and the pegs on the washing line and the tree.
 import ./basket
+import ./body { Body, corners, nodes_of, step_seconds }
 import ./contact
 import ./land { Pool, ground, scene_width }
-import ./sponge { Sponge, corners, nodes_of, step_seconds }
 import ./stowing
 import ./vector { Vector, xy }
 import ./world { World }
@@ -24,8 +24,8 @@ pub data Hold {
   ticks_stuck: Int = 0,
 }
 
-// A sponge that hangs by one of its corner nodes.
-pub data Hanging { peg: Int, sponge: Int, node: Int, ticks_astray: Int = 0 }
+// A body that hangs by one of its corner nodes.
+pub data Hanging { peg: Int, body: Int, node: Int, ticks_astray: Int = 0 }
 
 pub const line_ends = (xy(6.0, 252.0), xy(766.0, 252.0))
 
@@ -44,38 +44,38 @@ pub const pegs = [Pool.red, Pool.yellow, Pool.blue, Pool.bowl].map(pool => {
 
 const peg_reach = 20.0
 
-// A finger can miss a sponge by this much, and still get it.
+// A finger can miss a body by this much, and still get it.
 const finger_reach = 16.0
 
 // The hand closes this share of the distance to its target in a step.
 const eagerness = 22.0 * step_seconds
 
-// A sponge's middle is carried over the pools' rims at this height.
+// A body's middle is carried over the pools' rims at this height.
 const clearance = ground - 62.0
 
-pub fn sponge_at(world: World, point: Vector) -> Int? {
-  distances = world.sponges.map(sponge => contact.distance_to(sponge, point))
+pub fn body_at(world: World, point: Vector) -> Int? {
+  distances = world.bodies.map(body => contact.distance_to(body, point))
   nearest = try distances.min()
   if nearest > finger_reach { none } else { distances.find(nearest) }
 }
 
-pub fn choose(edit world: World, sponge: Int) {
-  if sponge == world.chosen { return }
+pub fn choose(edit world: World, body: Int) {
+  if body == world.chosen { return }
   let_go(edit world)
-  world.chosen = sponge
+  world.chosen = body
 }
 
-// Takes hold of the chosen sponge by its part that's nearest to `point`.
+// Takes hold of the chosen body by its part that's nearest to `point`.
 pub fn pick_up(edit world: World, point: Vector) {
   chosen = world.chosen
-  world.hangings.retain(hanging => hanging.sponge != chosen)
-  part = world.sponges[chosen].nearest_part(point)
-  target = world.sponges[chosen].part_center(part)
+  world.hangings.retain(hanging => hanging.body != chosen)
+  part = world.bodies[chosen].nearest_part(point)
+  target = world.bodies[chosen].part_center(part)
   is_in_basket = basket.is_above_floor(world, chosen)
   world.hold = Hold {
     part,
     target,
-    turn: world.sponges[chosen].axis(),
+    turn: world.bodies[chosen].axis(),
     start_in_basket: if is_in_basket { some(target - world.donkey.basket()) } else { none },
     is_unloading: world.rides[chosen].is_counted(),
   }
@@ -90,12 +90,12 @@ pub fn carry_to(edit world: World, point: Vector) {
   }
 }
 
-// The free peg that would catch the sponge in the hand, if it were let go now.
+// The free peg that would catch the body in the hand, if it were let go now.
 pub fn peg_in_reach(world: World) -> Int? {
   if world.hold is none { return none }
   for peg, at in pegs {
     is_free = not world.hangings.any(hanging => hanging.peg == peg)
-    if is_free and contact.distance_to(world.sponges[world.chosen], at) < peg_reach { return peg }
+    if is_free and contact.distance_to(world.bodies[world.chosen], at) < peg_reach { return peg }
   }
 
   none
@@ -104,7 +104,7 @@ pub fn peg_in_reach(world: World) -> Int? {
 pub fn let_go(edit world: World) {
   if peg_in_reach(world) is some(peg) {
     hang(edit world, world.chosen, peg)
-    world.sponges[world.chosen].is_in_front = true
+    world.bodies[world.chosen].is_in_front = true
   } else if world.hold is some(hold) {
     stowing.note_letting_go(edit world, hold)
   }
@@ -112,75 +112,75 @@ pub fn let_go(edit world: World) {
   world.hold = none
 }
 
-pub fn hang(edit world: World, sponge: Int, peg: Int) {
+pub fn hang(edit world: World, body: Int, peg: Int) {
   nearest = corners.min_by(
-    corner => world.sponges[sponge].nodes[corner.node].at.distance(pegs[peg]).ordered_bits()
+    corner => world.bodies[body].nodes[corner.node].at.distance(pegs[peg]).ordered_bits()
   )
   world.hangings.push(Hanging {
     peg,
-    sponge,
+    body,
     node: (nearest else panic("a sponge has corners")).node,
   })
 }
 
-pub fn is_held_up(world: World, sponge: Int) -> Bool {
-  (world.hold is not none and sponge == world.chosen)
-    or world.hangings.any(hanging => hanging.sponge == sponge)
+pub fn is_held_up(world: World, body: Int) -> Bool {
+  (world.hold is not none and body == world.chosen)
+    or world.hangings.any(hanging => hanging.body == body)
 }
 
 // Pulls on whatever is held or hung, for one step.
 pub fn pull(edit world: World) {
   for hanging in world.hangings {
-    edit sponge = world.sponges[hanging.sponge]
-    if sponge.is_in_front and hanging.is_astray(sponge) {
-      bring_under(edit sponge, hanging)
+    edit body = world.bodies[hanging.body]
+    if body.is_in_front and hanging.is_astray(body) {
+      bring_under(edit body, hanging)
     } else {
-      edit node = sponge.nodes[hanging.node]
+      edit node = body.nodes[hanging.node]
       node.at = node.was + (pegs[hanging.peg] - node.was).limited_to(1.0)
     }
   }
 
-  if edit world.hold is some(hold) { carry(edit world.sponges[world.chosen], edit hold) }
+  if edit world.hold is some(hold) { carry(edit world.bodies[world.chosen], edit hold) }
 }
 
 // Its corner isn't at the peg, or its middle isn't under that, or the corner has been folded in.
-pub fn Hanging.is_astray(self, sponge: Sponge) -> Bool {
-  (corner, center) = (sponge.nodes[@node].at - pegs[@peg], sponge.center() - pegs[@peg])
-  corner.length() > 6.0 or center.x.abs() > 10.0 or center.y < sponge.rest[@node].length() - 5.0
+pub fn Hanging.is_astray(self, body: Body) -> Bool {
+  (corner, center) = (body.nodes[@node].at - pegs[@peg], body.center() - pegs[@peg])
+  corner.length() > 6.0 or center.x.abs() > 10.0 or center.y < body.rest[@node].length() - 5.0
 }
 
 // It's carried down and turned about its own middle, since there may be no room for it to swing.
-fn bring_under(edit sponge: Sponge, hanging: Hanging) {
-  center = sponge.center()
-  arm = sponge.nodes[hanging.node].at - center
+fn bring_under(edit body: Body, hanging: Hanging) {
+  center = body.center()
+  arm = body.nodes[hanging.node].at - center
   way = pegs[hanging.peg] + xy(0.0, arm.length()) - center
-  sponge.glide(way, (-arm.x).atan2(-arm.y))
+  body.glide(way, (-arm.x).atan2(-arm.y))
 }
 
 // Most of the pull is on the part that's held, so the rest droops from there. It's limited, so a
-// sponge can be pressed against things but not forced through them.
-fn carry(edit sponge: Sponge, edit hold: Hold) {
+// body can be pressed against things but not forced through them.
+fn carry(edit body: Body, edit hold: Hold) {
   level = xy(if hold.turn.x < 0.0 { -1.0 } else { 1.0 }, 0.0)
   hold.turn = hold.turn.toward(level, 0.02).unit()
-  held = sponge.part_center(hold.part)
-  wanted = (steer(sponge.center(), aim(sponge, hold)) * eagerness).limited_to(4.0)
-  for edit node in sponge.nodes {
+  held = body.part_center(hold.part)
+  wanted = (steer(body.center(), aim(body, hold)) * eagerness).limited_to(4.0)
+  for edit node in body.nodes {
     node.at += ((wanted - (node.at - node.was)) * 0.05).limited_to(0.07)
   }
 
   (a, b, c, d) = nodes_of(hold.part)
-  rest_center = (sponge.rest[a] + sponge.rest[b] + sponge.rest[c] + sponge.rest[d]) / 4.0
+  rest_center = (body.rest[a] + body.rest[b] + body.rest[c] + body.rest[d]) / 4.0
   for index in [a, b, c, d] {
-    place = held + (sponge.rest[index] - rest_center).turned(hold.turn)
-    edit node = sponge.nodes[index]
+    place = held + (body.rest[index] - rest_center).turned(hold.turn)
+    edit node = body.nodes[index]
     node.at += (wanted + (place - node.at) * 0.3 - (node.at - node.was)).limited_to(0.3)
   }
 }
 
-// Where the hand wants a sponge's middle. Low down, that's in the pool that the pointer is in, or
-// else out of the small pools, whichever end of the sponge is held.
-fn aim(sponge: Sponge, hold: Hold) -> Vector {
-  goal = sponge.center() + hold.target - sponge.part_center(hold.part)
+// Where the hand wants a body's middle. Low down, that's in the pool that the pointer is in, or
+// else out of the small pools, whichever end of the body is held.
+fn aim(body: Body, hold: Hold) -> Vector {
+  goal = body.center() + hold.target - body.part_center(hold.part)
   if goal.y < clearance { return goal }
   if land.pool_at(hold.target.x) is some(pool) and pool != :river {
     return xy(goal.x.clamp(pool.left + 68.0, pool.right - 68.0), goal.y)
@@ -190,13 +190,13 @@ fn aim(sponge: Sponge, hold: Hold) -> Vector {
 }
 
 // Where its middle would end up, if only the land were in its way.
-pub fn destination(sponge: Sponge, hold: Hold) -> Vector {
-  goal = aim(sponge, hold)
+pub fn destination(body: Body, hold: Hold) -> Vector {
+  goal = aim(body, hold)
   x = goal.x.clamp(55.0, scene_width - 55.0)
   xy(x, min(goal.y, land.ground_at(x) - 33.0))
 }
 
-// Bends a sponge's way so that it goes over the pools' rims and down between their walls, since
+// Bends a body's way so that it goes over the pools' rims and down between their walls, since
 // people drag in straight lines.
 fn steer(center: Vector, goal: Vector) -> Vector {
   way = goal - center

@@ -1,13 +1,13 @@
 import random
+import ./body { Grip }
 import ./donkey
 import ./helpers { grip_for, hangs_under, run, stacked, wet }
 import ./opening
-import ./sponge { Grip }
 
 const over_bowl = xy(Pool.bowl.middle(), 450.0)
 
 fn holding_wet_sponge_over_bowl() -> World {
-  var world = World([Sponge(:fine, over_bowl)])
+  var world = World([Body.sponge(:fine, over_bowl)])
   wet(edit world, 0, :blue, units: 800)
   helpers.carry(edit world, 0, over_bowl)
   world
@@ -15,23 +15,23 @@ fn holding_wet_sponge_over_bowl() -> World {
 
 test "a squeeze drives out over half of the water, and a wring nearly all the rest" {
   var world = holding_wet_sponge_over_bowl()
-  expect world.sponges[0].water == 12_000
+  expect world.bodies[0].water == 12_000
   grip_for(edit world, :squeeze, 2.0)
-  expect 3000 < world.sponges[0].water < 6000
+  expect 3000 < world.bodies[0].water < 6000
   grip_for(edit world, :wring, 2.5)
-  expect world.sponges[0].water < 1500
+  expect world.bodies[0].water < 1500
   run(edit world, 1.5)
-  expect world.in_pool(:bowl).blue == (12_000 - world.sponges[0].water) * 1000
+  expect world.in_pool(:bowl).blue == (12_000 - world.bodies[0].water) * 1000
 }
 
 fn drunk_in_a_second(grip: Grip) -> Int {
-  var world = World([Sponge(:fine, xy(Pool.red.middle(), 450.0))])
+  var world = World([Body.sponge(:fine, xy(Pool.red.middle(), 450.0))])
   helpers.carry(edit world, 0, xy(Pool.red.middle(), 450.0))
   grip_for(edit world, grip, 1.0)
   carry_to(edit world, xy(Pool.red.middle(), 640.0))
   grip_for(edit world, grip, 0.3)
   run(edit world, 1.0)
-  world.sponges[0].water
+  world.bodies[0].water
 }
 
 test "letting go under water sucks in much more than a plain dunk" {
@@ -40,11 +40,11 @@ test "letting go under water sucks in much more than a plain dunk" {
 
 test "letting go just above a pool sucks from it, and merely hovering there doesn't" {
   grip = each(Grip.loose, Grip.squeeze)
-  var world = World([Sponge(:fine, xy(Pool.red.middle(), 500.0))])
+  var world = World([Body.sponge(:fine, xy(Pool.red.middle(), 500.0))])
   helpers.carry(edit world, 0, xy(Pool.red.middle(), 553.0))
   grip_for(edit world, grip, 1.0)
   run(edit world, 1.0)
-  expect (world.sponges[0].water > 0) == (grip == :squeeze)
+  expect (world.bodies[0].water > 0) == (grip == :squeeze)
 }
 
 test "a sponge that's dragged straight from one pool to another climbs over the rims" {
@@ -53,7 +53,7 @@ test "a sponge that's dragged straight from one pool to another climbs over the 
     target = xy(pool.middle(), 650.0)
     helpers.carry(edit world, 0, target)
     run(edit world, 0.5)
-    expect world.sponges[0].center().distance(target) < 12.0
+    expect world.bodies[0].center().distance(target) < 12.0
   }
 }
 
@@ -61,7 +61,7 @@ test "a fine sponge can be carried briskly without losing much" {
   var world = holding_wet_sponge_over_bowl()
   helpers.carry(edit world, 0, xy(1500.0, 200.0))
   helpers.carry(edit world, 0, xy(100.0, 450.0))
-  expect world.sponges[0].water > 11_000
+  expect world.bodies[0].water > 11_000
 }
 
 test "a sponge that's let go at a peg hangs there until it's picked up" {
@@ -69,11 +69,11 @@ test "a sponge that's let go at a peg hangs there until it's picked up" {
   helpers.carry(edit world, 0, pegs[1])
   let_go(edit world)
   run(edit world, 6.0)
-  expect world.sponges[0].center().distance(pegs[1] + xy(0.0, 66.0)) < 10.0
+  expect world.bodies[0].center().distance(pegs[1] + xy(0.0, 66.0)) < 10.0
   helpers.carry(edit world, 0, xy(900.0, 300.0))
   let_go(edit world)
   run(edit world, 2.0)
-  expect world.hangings.is_empty() and world.sponges[0].center().y > 540.0
+  expect world.hangings.is_empty() and world.bodies[0].center().y > 540.0
 }
 
 test "a peg holds only one sponge" {
@@ -83,18 +83,18 @@ test "a peg holds only one sponge" {
     let_go(edit world)
   }
 
-  expect world.hangings.map(hanging => hanging.sponge) == [0]
+  expect world.hangings.map(hanging => hanging.body) == [0]
 }
 
 test "a wet sponge that's dragged along the grass isn't tied in a knot" {
   var world = World([stacked(:medium, 0)])
   wet(edit world, 0, :river)
-  pick_up(edit world, world.sponges[0].part_center(3))
+  pick_up(edit world, world.bodies[0].part_center(3))
   carry_to(edit world, xy(1041.0, 637.0))
   run(edit world, 1.0)
   let_go(edit world)
   run(edit world, 20.0)
-  expect not helpers.is_knotted(world.sponges[0])
+  expect not helpers.is_knotted(world.bodies[0])
 }
 
 test "either sack can be dragged straight from the tree to his basket, and hung up again" {
@@ -112,11 +112,11 @@ test "either sack can be dragged straight from the tree to his basket, and hung 
   expect world.hangings.size == 3 and world.donkey.load == 9000
 }
 
-// Takes a sponge by its part that's at `from`, and goes straight to `to` in `ticks`. It's still
+// Takes a body by its part that's at `from`, and goes straight to `to` in `ticks`. It's still
 // held there three seconds after the start.
 fn drag(edit world: World, from: Vector, to: Vector, ticks: Int = 1) {
-  sponge = sponge_at(world, from) else panic("there's nothing at {from.x}, {from.y}")
-  choose(edit world, sponge)
+  body = body_at(world, from) else panic("there's nothing at {from.x}, {from.y}")
+  choose(edit world, body)
   pick_up(edit world, from)
   for tick in 1..=180 {
     carry_to(edit world, from.toward(to, min(1.0, F64(tick) / F64(ticks))))
@@ -124,8 +124,8 @@ fn drag(edit world: World, from: Vector, to: Vector, ticks: Int = 1) {
   }
 }
 
-fn is_in_pool(sponge: Sponge, pool: Pool) -> Bool {
-  pool.left < sponge.center().x < pool.right and sponge.center().y > ground + 20.0
+fn is_in_pool(body: Body, pool: Pool) -> Bool {
+  pool.left < body.center().x < pool.right and body.center().y > ground + 20.0
 }
 
 test "a lower sponge can be dragged straight across its neighbor, and he carries what's left" {
@@ -139,13 +139,13 @@ test "a lower sponge can be dragged straight across its neighbor, and he carries
   var world = opening.world()
   run(edit world, 1.0)
   drag(edit world, xy(from, 362.0), xy(pool.middle(), 640.0), ticks: each(1, 20, 60))
-  expect is_in_pool(world.sponges[world.chosen], pool)
+  expect is_in_pool(world.bodies[world.chosen], pool)
   let_go(edit world)
   run(edit world, 3.0)
-  left = world.sponges
-    .filter(sponge => sponge.center().distance(world.donkey.basket()) < 140.0)
-    .filter(sponge => sponge.center().y < world.donkey.basket().y)
-  expect not left.is_empty() and world.donkey.load == left.sum(sponge => sponge.weight())
+  left = world.bodies
+    .filter(body => body.center().distance(world.donkey.basket()) < 140.0)
+    .filter(body => body.center().y < world.donkey.basket().y)
+  expect not left.is_empty() and world.donkey.load == left.sum(body => body.weight())
 }
 
 // The opening scene, with up to six sponges and sacks in rows in his basket, some of them wet. He
@@ -157,10 +157,10 @@ fn loaded(edit dice: random.Rng) -> World {
   }
 
   dice.shuffle(edit cargo)
-  world.hangings.retain(hanging => not cargo.has(hanging.sponge))
+  world.hangings.retain(hanging => not cargo.has(hanging.body))
   for slot, i in cargo {
     x = donkey.home + (if slot % 2 == 0 { -57.0 } else { 57.0 })
-    world.sponges[i].nodes = Sponge(:fine, xy(x, 357.0 - 66.0 * F64(slot / 2))).nodes
+    world.bodies[i].nodes = Body.sponge(:fine, xy(x, 357.0 - 66.0 * F64(slot / 2))).nodes
     if dice.below(3) > 0 { continue }
     if i < 8 { wet(edit world, i, :river) } else { helpers.empty_sack(edit world, i) }
   }
@@ -176,15 +176,15 @@ fn loaded(edit dice: random.Rng) -> World {
 
 fn any_aboard(world: World, edit dice: random.Rng) -> Vector {
   aboard = List.filled_by(10, i => i).filter(i => world.rides[i].is_counted())
-  world.sponges[aboard[dice.below(aboard.size)]].part_center(dice.below(15))
+  world.bodies[aboard[dice.below(aboard.size)]].part_center(dice.below(15))
 }
 
 fn expect_to_settle_apart(edit world: World) {
   let_go(edit world)
   run(edit world, 3.0)
-  for i, sponge in world.sponges {
-    expect not helpers.is_knotted(sponge)
-    for other in world.sponges[..i] { expect not helpers.are_tangled(sponge, other) }
+  for i, body in world.bodies {
+    expect not helpers.is_knotted(body)
+    for other in world.bodies[..i] { expect not helpers.are_tangled(body, other) }
   }
 }
 
@@ -202,8 +202,8 @@ test "whatever he carries, any of it can be dragged straight to any pool or to t
 
   to = xy(x + 60.0 * dice.float() - 30.0, if goal is none { 550.0 } else { 640.0 })
   drag(edit world, from, to, ticks: [1, 20, 60][dice.below(3)])
-  expect contact.distance_to(world.sponges[world.chosen], to) < 10.0
-  expect goal is none or world.sponges[world.chosen].center().y > ground
+  expect contact.distance_to(world.bodies[world.chosen], to) < 10.0
+  expect goal is none or world.bodies[world.chosen].center().y > ground
   expect_to_settle_apart(edit world)
 }
 
@@ -211,28 +211,28 @@ test "one that's let go in front of another, even in the basket, doesn't stay th
   set_time_limit(4m)
   var dice = random.new(each(0..40)), world = loaded(edit dice)
   from = any_aboard(world, edit dice)
-  to = world.sponges[dice.below(10)].center() + xy(dice.float() - 0.5, dice.float() - 0.5) * 80.0
+  to = world.bodies[dice.below(10)].center() + xy(dice.float() - 0.5, dice.float() - 0.5) * 80.0
   drag(edit world, from, to, ticks: 20)
   expect_to_settle_apart(edit world)
-  expect not world.sponges.any(sponge => sponge.is_in_front)
+  expect not world.bodies.any(body => body.is_in_front)
 }
 
 test "one that's let go in front of another on the grass climbs off it, and doesn't shove it" {
   var world = World([stacked(:fine, 0, x: 870.0), stacked(:fine, 0, x: each(855.0, 875.0))])
-  world.sponges[1].is_in_front = true
+  world.bodies[1].is_in_front = true
   expect_to_settle_apart(edit world)
-  expect not world.sponges[1].is_in_front and world.sponges[0].center().x.is_near(870.0, 5.0)
+  expect not world.bodies[1].is_in_front and world.bodies[0].center().x.is_near(870.0, 5.0)
 }
 
 test "a sweep from the basket leaves its neighbor aboard and the stack standing, and wets neither" {
   var world = opening.world()
   run(edit world, 1.0)
   wet(edit world, 6, :river, units: 300)
-  stack = world.sponges[1..5].map(sponge => sponge.center())
+  stack = world.bodies[1..5].map(sponge => sponge.center())
   drag(edit world, xy(1142.0, 362.0), xy(Pool.bowl.middle(), 640.0), ticks: each(1, 60, 150))
   expect world.rides[5].is_counted()
   for i in 1..5 {
-    expect world.sponges[i].center().distance(stack[i - 1]) < 1.0 and world.sponges[i].water == 0
+    expect world.bodies[i].center().distance(stack[i - 1]) < 1.0 and world.bodies[i].water == 0
   }
 }
 
@@ -242,25 +242,25 @@ test "a sponge comes out of the basket after a pause too, and from under a heavy
   units = each(0, 1000)
   for sponge in 1..8 { wet(edit world, sponge, :river, units: units) }
   from = each(xy(1142.0, 362.0), xy(924.0, 560.0))
-  helpers.carry(edit world, sponge_at(world, from) else panic("no sponge"), from)
+  helpers.carry(edit world, body_at(world, from) else panic("no sponge"), from)
   to = xy(Pool.yellow.middle(), each(640.0, 430.0))
   carry_to(edit world, to)
   run(edit world, 3.0)
-  expect contact.encloses(world.sponges[world.chosen], to)
+  expect contact.encloses(world.bodies[world.chosen], to)
 }
 
 test "a sack that's dragged straight from the river's bed climbs the bank" {
-  var world = World([sponge.sack(0, xy(1400.0, 700.0))])
+  var world = World([Body.sack(0, xy(1400.0, 700.0))])
   run(edit world, 1.0)
-  drag(edit world, world.sponges[0].part_center(each(0..15)), xy(Pool.blue.middle(), 640.0))
-  expect is_in_pool(world.sponges[0], :blue)
+  drag(edit world, world.bodies[0].part_center(each(0..15)), xy(Pool.blue.middle(), 640.0))
+  expect is_in_pool(world.bodies[0], :blue)
 }
 
 test "a sponge that's held by its end goes into the pool that the pointer is in" {
   (from, x) = each((786.0, Pool.red.right - 20.0), (874.0, Pool.yellow.left + 20.0))
   var world = World([stacked(:fine, 0)])
   drag(edit world, xy(from, 547.0), xy(x, 640.0))
-  expect is_in_pool(world.sponges[0], land.pool_at(x) else panic("no pool"))
+  expect is_in_pool(world.bodies[0], land.pool_at(x) else panic("no pool"))
 }
 
 // Somewhere in the air, on the grass or in a pool, right up to its walls.
@@ -277,7 +277,7 @@ fn any_place(edit dice: random.Rng) -> Vector {
 }
 
 fn has_room_at(world: World, point: Vector) -> Bool {
-  for i, other in world.sponges {
+  for i, other in world.bodies {
     if i != world.chosen and contact.distance_to(other, point) < 110.0 { return false }
   }
 
@@ -292,9 +292,9 @@ test "wherever things have been left, whatever is dragged comes to the pointer i
   }
 
   for _ in 0..20 {
-    (from, to) = (world.sponges[dice.below(10)].part_center(dice.below(15)), any_place(edit dice))
+    (from, to) = (world.bodies[dice.below(10)].part_center(dice.below(15)), any_place(edit dice))
     drag(edit world, from, to, ticks: [1, 20, 60][dice.below(3)])
-    carried = world.sponges[world.chosen]
+    carried = world.bodies[world.chosen]
     if has_room_at(world, to) {
       expect contact.distance_to(carried, to) < 25.0
       if to.y > ground and to.x < Pool.bowl.right {
@@ -309,11 +309,11 @@ test "wherever things have been left, whatever is dragged comes to the pointer i
 
 test "one that's pressed down on another, on his load or on his blanket stays on top" {
   (x, y) = each((830.0, 560.0), (1085.0, 370.0), (1085.0, 440.0))
-  under = if y == 440.0 { stacked(:fine, 0) } else { Sponge(:fine, xy(x, 357.0)) }
-  var world = World([Sponge(:fine, xy(x, 150.0)), under])
+  under = if y == 440.0 { stacked(:fine, 0) } else { Body.sponge(:fine, xy(x, 357.0)) }
+  var world = World([Body.sponge(:fine, xy(x, 150.0)), under])
   for point in [xy(x, 150.0), xy(x, y - 80.0), xy(x, y)] { helpers.carry(edit world, 0, point) }
 
-  expect not world.sponges[0].is_in_front and world.sponges[0].center().y < y - 40.0
+  expect not world.bodies[0].is_in_front and world.bodies[0].center().y < y - 40.0
 }
 
 test "a sack that's hung back on the tree's right-hand peg hangs there, full, empty or filled" {
@@ -324,7 +324,7 @@ test "a sack that's hung back on the tree's right-hand peg hangs there, full, em
   let_go(edit world)
   for _ in 0..2 {
     run(edit world, 5.0)
-    expect hangs_under(world.sponges[8], 4) and hangs_under(world.sponges[9], 5)
+    expect hangs_under(world.bodies[8], 4) and hangs_under(world.bodies[9], 5)
     world.fill_sacks()
   }
 }
@@ -335,32 +335,28 @@ test "a sponge that's let go above and to the left of a pool's peg hangs under i
   drag(edit world, xy(860.0, 415.0), pegs[peg] - xy(30.0, 20.0))
   let_go(edit world)
   run(edit world, 5.0)
-  expect hangs_under(world.sponges[4], peg)
+  expect hangs_under(world.bodies[4], peg)
 }
 
 // A sponge of any wetness or a sack of any fullness, at any angle.
-fn add_any(edit sponges: List<Sponge>, center: Vector, edit dice: random.Rng) {
+fn add_any(edit bodies: List<Body>, center: Vector, edit dice: random.Rng) {
   var body = helpers.turned(:medium, center, 6.3 * dice.float())
-  sacks = sponges.count(other => other.is_sack())
-  if sponge.SackNumber.of(sacks) is some(number) and dice.below(2) == 0 {
-    body.kind = :sack(number)
-  }
+  sacks = bodies.count(other => other.is_sack())
+  if body.SackNumber.of(sacks) is some(number) and dice.below(2) == 0 { body.kind = :sack(number) }
 
-  sponges.push(body)
+  bodies.push(body)
 }
 
 // The first has just been caught by `peg`, from anywhere in its reach. The others hang on the pegs
 // nearby, some of which are free.
 fn just_caught(peg: Int, edit dice: random.Rng) -> World {
-  var sponges = List<Sponge>()
+  var bodies = List<Body>()
   taken = List.filled_by(pegs.size, i => i).filter(i => (i - peg).abs() == 1 and dice.below(4) > 0)
-  add_any(edit sponges, xy(900.0, 100.0), edit dice)
-  for other in taken {
-    add_any(edit sponges, pegs[other] + xy(0.0, 60.0), edit dice)
-  }
+  add_any(edit bodies, xy(900.0, 100.0), edit dice)
+  for other in taken { add_any(edit bodies, pegs[other] + xy(0.0, 60.0), edit dice) }
 
-  var world = World(sponges)
-  for i, body in sponges {
+  var world = World(bodies)
+  for i, body in bodies {
     amount = [0, 1000, dice.below(1000)][dice.below(3)]
     if body.is_sack() {
       helpers.empty_sack(edit world, i, grams_left: 2 * amount)
@@ -370,7 +366,7 @@ fn just_caught(peg: Int, edit dice: random.Rng) -> World {
   }
 
   for i, other in taken { hang(edit world, i + 1, other) }
-  pick_up(edit world, world.sponges[0].part_center(dice.below(15)))
+  pick_up(edit world, world.bodies[0].part_center(dice.below(15)))
   helpers.carry(edit world, 0, xy(pegs[peg].x, 20.0))
   while world.hold is not none {
     carry_to(edit world, pegs[peg] + xy(dice.float() - 0.5, dice.float() - 0.5) * 160.0)
@@ -382,9 +378,7 @@ fn just_caught(peg: Int, edit dice: random.Rng) -> World {
 }
 
 fn expect_all_to_hang(world: World) {
-  for hanging in world.hangings {
-    expect hangs_under(world.sponges[hanging.sponge], hanging.peg)
-  }
+  for hanging in world.hangings { expect hangs_under(world.bodies[hanging.body], hanging.peg) }
 }
 
 test "whatever any peg catches hangs under it within five seconds, and so do its neighbors" {
@@ -406,7 +400,7 @@ test "what's been knocked about on a peg comes back to hang under it" {
   // A blow from any side, which can throw it right over the peg.
   blow = vector.heading(6.3 * dice.float()) * 0.4
   for _ in 0..30 {
-    for edit node in world.sponges[0].nodes { node.was -= blow }
+    for edit node in world.bodies[0].nodes { node.was -= blow }
     world.tick()
   }
 

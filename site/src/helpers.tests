@@ -1,38 +1,38 @@
+import ./body { Body, Grip, Node, part_count, rim, ticks_per_second }
 import ./contact
 import ./donkey
 import ./hand
 import ./land { Pool }
 import ./liquid
 import ./pore { Grain }
-import ./sponge { Grip, Node, Sponge, part_count, rim, ticks_per_second }
 import ./vector { Vector, heading, xy }
 import ./world { World, pore_of }
 
 // A sponge on the meadow, with `level` others under it.
-pub fn stacked(grain: Grain, level: Int, x: F64 = 830.0) -> Sponge {
-  Sponge(grain, xy(x, land.ground - 33.0 - 66.0 * F64(level)))
+pub fn stacked(grain: Grain, level: Int, x: F64 = 830.0) -> Body {
+  Body.sponge(grain, xy(x, land.ground - 33.0 - 66.0 * F64(level)))
 }
 
-pub fn sack_on_grass(number: sponge.SackNumber = 0, level: Int = 0, x: F64 = 830.0) -> Sponge {
-  sponge.sack(number, stacked(:fine, level, x: x).center())
+pub fn sack_on_grass(number: body.SackNumber = 0, level: Int = 0, x: F64 = 830.0) -> Body {
+  Body.sack(number, stacked(:fine, level, x: x).center())
 }
 
 // Both sacks, side by side on the floor of his basket.
-pub fn sacks_in_basket() -> List<Sponge> {
-  [sponge.sack(0, xy(donkey.home - 57.0, 357.0)), sponge.sack(1, xy(donkey.home + 57.0, 357.0))]
+pub fn sacks_in_basket() -> List<Body> {
+  [Body.sack(0, xy(donkey.home - 57.0, 357.0)), Body.sack(1, xy(donkey.home + 57.0, 357.0))]
 }
 
 // Melts a sack's salt into the river, all but `grams_left`.
 pub fn empty_sack(edit world: World, index: Int, grams_left: Int = 0) {
-  :sack(sack) = world.sponges[index].kind else panic("not a sack")
+  :sack(sack) = world.bodies[index].kind else panic("not a sack")
   units = world.ledger.sacks[sack] - grams_left * liquid.salt_per_gram
   world.ledger.melt_into_hollow(sack, Int(Pool.river), units)
   world.take_stock(index)
 }
 
 // A sponge at rest in the air, turned clockwise by `angle`.
-pub fn turned(grain: Grain, center: Vector, angle: F64) -> Sponge {
-  var sponge = Sponge(grain, Vector {})
+pub fn turned(grain: Grain, center: Vector, angle: F64) -> Body {
+  var sponge = Body.sponge(grain, Vector {})
   for edit node in sponge.nodes {
     at = node.at.turned(heading(angle)) + center
     node = Node { at, was: at }
@@ -43,10 +43,10 @@ pub fn turned(grain: Grain, center: Vector, angle: F64) -> Sponge {
 
 // The pore space that a part's shape gives it, worked out apart from `Sponge.space`. A part of 484
 // square pixels has all 1,000 units down to 92% of that, and none at 30%. A sack has none.
-fn space_by_outline(sponge: Sponge, part: Int) -> F64 {
-  if sponge.kind is :sack(_) { return 0.0 }
+fn space_by_outline(body: Body, part: Int) -> F64 {
+  if body.kind is :sack(_) { return 0.0 }
   top_left = part / 5 * 6 + part % 5
-  outline = [top_left, top_left + 1, top_left + 7, top_left + 6].map(node => sponge.nodes[node].at)
+  outline = [top_left, top_left + 1, top_left + 7, top_left + 6].map(node => body.nodes[node].at)
   var area = 0.0
   for i, from in outline {
     to = outline[(i + 1) % 4]
@@ -59,9 +59,9 @@ fn space_by_outline(sponge: Sponge, part: Int) -> F64 {
 // Returns how many parts are squashed and still brimful.
 pub fn expect_pores_to_fit(world: World) -> ignorable Int {
   var count = 0
-  for i, sponge in world.sponges {
+  for i, body in world.bodies {
     for part in 0..15 {
-      (pore, space) = (world.ledger.pores[i * 15 + part], space_by_outline(sponge, part))
+      (pore, space) = (world.ledger.pores[i * 15 + part], space_by_outline(body, part))
       expect F64(pore.liquid.water) <= space + 0.001 and F64(pore.space).is_near(space, 1.001)
       if pore.space < 950 and pore.liquid.water > 0 and pore.room() < 60 { count += 1 }
     }
@@ -71,8 +71,8 @@ pub fn expect_pores_to_fit(world: World) -> ignorable Int {
 }
 
 // Its outline crosses itself.
-pub fn is_knotted(sponge: Sponge) -> Bool {
-  outline = rim.map(node => sponge.nodes[node].at)
+pub fn is_knotted(body: Body) -> Bool {
+  outline = rim.map(node => body.nodes[node].at)
   for i in 0..16 {
     for j in 0..i - 1 {
       (a, b, c, d) = (outline[i], outline[(i + 1) % 16], outline[j], outline[j + 1])
@@ -84,7 +84,7 @@ pub fn is_knotted(sponge: Sponge) -> Bool {
 }
 
 // The middle of some part of one is inside the other.
-pub fn are_tangled(first: Sponge, second: Sponge) -> Bool {
+pub fn are_tangled(first: Body, second: Body) -> Bool {
   for part in 0..part_count {
     if contact.encloses(first, second.part_center(part)) { return true }
     if contact.encloses(second, first.part_center(part)) { return true }
@@ -120,10 +120,10 @@ pub fn salt(edit world: World, sponge: Int, percent: Int) {
 
 pub fn grams(units_of_salt: Int) -> F64 { F64(units_of_salt) / F64(liquid.salt_per_gram) }
 
-// Picks a sponge up by its middle, and holds it at `point` for a second and a half.
-pub fn carry(edit world: World, sponge: Int, point: Vector) {
-  hand.choose(edit world, sponge)
-  if world.hold is none { hand.pick_up(edit world, world.sponges[sponge].center()) }
+// Picks a body up by its middle, and holds it at `point` for a second and a half.
+pub fn carry(edit world: World, body: Int, point: Vector) {
+  hand.choose(edit world, body)
+  if world.hold is none { hand.pick_up(edit world, world.bodies[body].center()) }
   hand.carry_to(edit world, point)
   run(edit world, 1.5)
 }
@@ -136,15 +136,15 @@ pub fn grip_for(edit world: World, grip: Grip, seconds: F64) {
 
 // It has a corner at the peg, its middle below that, and the shape that it would have in the air. A
 // wet one sags, so it's allowed more.
-pub fn hangs_under(sponge: Sponge, peg: Int) -> Bool {
-  (at, center, axis) = (hand.pegs[peg], sponge.center(), sponge.axis())
-  leeway = 6.0 + 24.0 * sponge.wetness().sqrt()
-  for i, node in sponge.nodes {
-    if node.at.distance(center + sponge.rest[i].turned(axis)) > leeway { return false }
+pub fn hangs_under(body: Body, peg: Int) -> Bool {
+  (at, center, axis) = (hand.pegs[peg], body.center(), body.axis())
+  leeway = 6.0 + 24.0 * body.wetness().sqrt()
+  for i, node in body.nodes {
+    if node.at.distance(center + body.rest[i].turned(axis)) > leeway { return false }
   }
 
-  [0, 5, 18, 23].any(corner => sponge.nodes[corner].at.distance(at) < 3.0)
+  [0, 5, 18, 23].any(corner => body.nodes[corner].at.distance(at) < 3.0)
     and (center.x - at.x).abs() < 12.0
     and center.y > at.y + 50.0
-    and not is_knotted(sponge)
+    and not is_knotted(body)
 }

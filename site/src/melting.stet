@@ -1,9 +1,9 @@
 // How salt gets out of the sacks, and into the water that they touch.
+import ./body { rim }
 import ./contact { touching_gap }
 import ./land
 import ./ledger { has_same_spaces }
 import ./liquid { salt_per_gram }
-import ./sponge { rim }
 import ./vector { Vector }
 import ./world { World, pore_of }
 
@@ -22,7 +22,7 @@ pub data Speck { at: Vector, way: Vector, tick: Int }
 // No water has come or gone anywhere, falling drops are just as they were, and no sack has gained.
 spec fn is_only_salt_moved(world: World, before: World) -> Bool {
   (now, was) = (world.ledger, before.ledger)
-  identical(world.sponges, before.sponges)
+  identical(world.bodies, before.bodies)
     and has_same_spaces(now.pores, was.pores)
     and identical(now.drops, was.drops)
     and now.hollows.size == was.hollows.size
@@ -36,8 +36,8 @@ pub fn tick(edit world: World) {
 
   now = world.ticks
   world.specks.retain(speck => now - speck.tick < speck_ticks)
-  for index in 0..world.sponges.size {
-    :sack(sack) = world.sponges[index].kind else continue
+  for index in 0..world.bodies.size {
+    :sack(sack) = world.bodies[index].kind else continue
     before = copy world.ledger.sacks[sack]
     melt_into_hollows(edit world, index, sack)
     melt_into_sponges(edit world, index, sack)
@@ -50,7 +50,7 @@ pub fn tick(edit world: World) {
 // The points on a sack's rim that lie in a pool or a puddle.
 pub fn wet_points(world: World, index: Int) -> List<Vector> {
   rim
-    .map(node => world.sponges[index].nodes[node].at)
+    .map(node => world.bodies[index].nodes[node].at)
     .filter(at => world.surface_at(at.x) is some(surface) and at.y + touching_gap >= surface)
 }
 
@@ -70,19 +70,19 @@ fn melt_into_sponges(edit world: World, index: Int, sack: Int) {
   claim is_only_salt_moved(world, old world)
 
   for i, touch in copy world.touches {
-    if touch.sponge != index and touch.other != index { continue }
-    other = touch.sponge + touch.other - index
-    part = if touch.sponge == index { touch.other_part } else { touch.part }
+    if touch.body != index and touch.other != index { continue }
+    other = touch.body + touch.other - index
+    part = if touch.body == index { touch.other_part } else { touch.part }
     melted = world.ledger.melt_into_pore(sack, pore_of(other, part), pore_pace)
     if melted == 0 { continue }
     world.tally.salted.get_or_insert(other, 0) += melted
     if (world.ticks + i) % 16 == 0 {
-      shed_speck(edit world, index, world.sponges[other].part_center(part))
+      shed_speck(edit world, index, world.bodies[other].part_center(part))
     }
   }
 }
 
 fn shed_speck(edit world: World, index: Int, at: Vector) {
-  way = (at - world.sponges[index].center()).unit()
+  way = (at - world.bodies[index].center()).unit()
   world.specks.push(Speck { at, way, tick: world.ticks })
 }

@@ -1,4 +1,5 @@
 import math { pi }
+import ./body { Body, Node }
 import ./donkey { home }
 import ./hand
 import ./helpers { carry, grams, run, sack_on_grass, stacked, wet }
@@ -6,7 +7,6 @@ import ./land { Pool }
 import ./ledger { full_sack }
 import ./liquid { Liquid }
 import ./opening
-import ./sponge { Node }
 import ./vector { heading, xy }
 
 test "nothing melts in two minutes of waiting, or when he then takes the sponges to the river" {
@@ -22,7 +22,7 @@ test "nothing melts in two minutes of waiting, or when he then takes the sponges
 
 test "a sack melts right away in a pool or the river, which keeps its level and its color" {
   pool = each(Pool.red, Pool.yellow, Pool.blue, Pool.river)
-  var world = World([sponge.sack(1, xy(pool.middle(), 530.0))])
+  var world = World([Body.sack(1, xy(pool.middle(), 530.0))])
   before = copy world.in_pool(pool)
   run(edit world, 2.0)
   expect 0 < world.ledger.sacks[1] < full_sack and not world.specks.is_empty()
@@ -33,7 +33,7 @@ test "a sack melts right away in a pool or the river, which keeps its level and 
 
 test "a sack that's held just above the water doesn't melt" {
   (gap, does_melt) = each((8.0, false), (-2.0, true))
-  var world = World([sponge.sack(0, xy(1500.0, 500.0))])
+  var world = World([Body.sack(0, xy(1500.0, 500.0))])
   carry(edit world, 0, xy(1500.0, world.surface(:river) - 33.0 - gap))
   expect (world.ledger.sacks[0] < full_sack) == does_melt
 }
@@ -45,7 +45,7 @@ test "the bowl takes a quarter of its water's weight, and more once more water i
   hand.let_go(edit world)
   for seconds in [28.5, 60.0] {
     run(edit world, seconds)
-    expect grams(world.in_pool(:bowl).salt) == 500.0 and world.sponges[0].weight() == 16_000
+    expect grams(world.in_pool(:bowl).salt) == 500.0 and world.bodies[0].weight() == 16_000
     expect world.specks.is_empty()
   }
 
@@ -70,7 +70,7 @@ test "a dry sponge that lies on a sack for a minute takes nothing" {
   var world = World([sack_on_grass(), stacked(:fine, 1)])
   run(edit world, 60.0)
   expect not world.touches.is_empty()
-  expect world.in_sponge(1) == Liquid {} and world.ledger.sacks[0] == full_sack
+  expect world.in_body(1) == Liquid {} and world.ledger.sacks[0] == full_sack
 }
 
 test "a sack melts into the wet parts that it touches, whichever is on top" {
@@ -83,7 +83,7 @@ test "a sack melts into the wet parts that it touches, whichever is on top" {
     expect world.ledger.pores[15 + 5 * touched_row + column].liquid.salt > 0
   }
 
-  expect world.sponges[1].salt == full_sack - world.ledger.sacks[0]
+  expect world.bodies[1].salt == full_sack - world.ledger.sacks[0]
 }
 
 test "what a sack loses to a full sponge is in that sponge, or in the water that has left it" {
@@ -91,14 +91,14 @@ test "what a sack loses to a full sponge is in that sponge, or in the water that
   wet(edit world, 1, :red)
   run(edit world, 15.0)
   outside = world.ledger.in_drops().plus(world.ledger.in_hollows(land.first_puddle, 13))
-  in_water = world.in_sponge(1).salt + outside.salt + world.in_pool(:river).salt
-  expect grams(world.in_sponge(1).salt) > 100.0 and in_water == full_sack - world.ledger.sacks[0]
+  in_water = world.in_body(1).salt + outside.salt + world.in_pool(:river).salt
+  expect grams(world.in_body(1).salt) > 100.0 and in_water == full_sack - world.ledger.sacks[0]
 }
 
 test "one trip melts three quarters of a sack on the basket's floor, however it lies there" {
   set_time_limit(2m)
   (x, angle) = (home + each(-57.0, 0.0, 57.0), each(0.0, pi / 2.0, pi))
-  var sack = sponge.sack(0, Vector {})
+  var sack = Body.sack(0, Vector {})
   for edit node in sack.nodes {
     at = node.at.turned(heading(angle)) + xy(x, 330.0)
     node = Node { at, was: at }
@@ -111,12 +111,12 @@ test "one trip melts three quarters of a sack on the basket's floor, however it 
   world.donkey.set_out()
   while world.donkey.errand != :resting { world.tick() }
   expect world.donkey.load_going_in == 21_000 and world.ledger.sacks[0] <= full_sack / 4
-  expect world.donkey.load == world.sponges[0].weight()
+  expect world.donkey.load == world.bodies[0].weight()
 }
 
 test "a sack that's filled in the water melts again" {
   pool = each(Pool.red, Pool.river)
-  var world = World([sponge.sack(0, xy(pool.middle(), 530.0))])
+  var world = World([Body.sack(0, xy(pool.middle(), 530.0))])
   run(edit world, 7.0)
   expect world.ledger.sacks[0] == 0 and world.specks.is_empty()
   world.fill_sacks()

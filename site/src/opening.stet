@@ -1,10 +1,10 @@
 // The scene as the page first shows it.
 import ./basket
+import ./body { Body, part_count }
 import ./contact
 import ./donkey
 import ./hand
 import ./land { Pool, ground }
-import ./sponge { Sponge, part_count }
 import ./vector { Vector, heading, xy }
 import ./world { World, pore_of }
 
@@ -16,33 +16,33 @@ const basket_floor = ground - donkey.basket_height
 // sacks hang on the tree.
 pub fn world() -> World {
   var world = World([
-    hanging(Sponge(:medium, Vector {}), peg_over_bowl),
-    Sponge(:fine, xy(808.0, ground - 33.0)),
-    Sponge(:coarse, xy(924.0, ground - 33.0)),
-    Sponge(:medium, xy(868.0, ground - 99.0)),
-    Sponge(:coarse, xy(860.0, ground - 165.0)),
-    Sponge(:medium, xy(donkey.home - 57.0, basket_floor - 33.0)),
-    Sponge(:coarse, xy(donkey.home + 57.0, basket_floor - 33.0)),
-    Sponge(:fine, xy(donkey.home, basket_floor - 99.0)),
-    hanging(sponge.sack(0, Vector {}), first_tree_peg),
-    hanging(sponge.sack(1, Vector {}), first_tree_peg + 1),
+    hanging(Body.sponge(:medium, Vector {}), peg_over_bowl),
+    Body.sponge(:fine, xy(808.0, ground - 33.0)),
+    Body.sponge(:coarse, xy(924.0, ground - 33.0)),
+    Body.sponge(:medium, xy(868.0, ground - 99.0)),
+    Body.sponge(:coarse, xy(860.0, ground - 165.0)),
+    Body.sponge(:medium, xy(donkey.home - 57.0, basket_floor - 33.0)),
+    Body.sponge(:coarse, xy(donkey.home + 57.0, basket_floor - 33.0)),
+    Body.sponge(:fine, xy(donkey.home, basket_floor - 99.0)),
+    hanging(Body.sack(0, Vector {}), first_tree_peg),
+    hanging(Body.sack(1, Vector {}), first_tree_peg + 1),
   ])
 
   hand.hang(edit world, 0, peg_over_bowl)
   for sack in 0..2 { hand.hang(edit world, 8 + sack, first_tree_peg + sack) }
   for part in 0..part_count { world.ledger.soak(pore_of(0, part), Int(Pool.blue), 800) }
   world.take_stock(0)
-  world.touches = contact.find_touches(world.sponges)
+  world.touches = contact.find_touches(world.bodies)
   basket.weigh_load(edit world)
   world
 }
 
 // Moves one that lies at the origin so that its first corner is at a peg.
-fn hanging(take sponge: Sponge, peg: Int) -> Sponge {
-  for edit node in sponge.nodes {
+fn hanging(take body: Body, peg: Int) -> Body {
+  for edit node in body.nodes {
     node.at = (node.at + xy(55.0, 33.0)).turned(heading(0.9)) + hand.pegs[peg]
     node.was = node.at
   }
 
-  sponge
+  body
 }

@@ -26,12 +26,12 @@ const peg_patience = 60
 const climb = 0.5
 
 pub fn tick(edit world: World) {
-  for i in 0..world.sponges.size {
+  for i in 0..world.bodies.size {
     is_in_hand = i == world.chosen and world.hold is not none
     must_pass = if is_in_hand { hand_must_pass(edit world) } else { peg_must_pass(edit world, i) }
     if must_pass or world.stowage.is_packing(i) {
-      world.sponges[i].is_in_front = true
-    } else if world.sponges[i].is_in_front {
+      world.bodies[i].is_in_front = true
+    } else if world.bodies[i].is_in_front {
       rejoin(edit world, i)
     }
   }
@@ -40,33 +40,33 @@ pub fn tick(edit world: World) {
 // It goes back among the others only where it's clear of them. In the basket or a pool, they'd have
 // no room to come apart.
 fn rejoin(edit world: World, index: Int) {
-  for i in 0..world.sponges.size {
-    if i == index or not contact.are_hooked(world.sponges[index], world.sponges[i]) { continue }
+  for i in 0..world.bodies.size {
+    if i == index or not contact.are_hooked(world.bodies[index], world.bodies[i]) { continue }
     if hand.is_held_up(world, index) { return }
-    away = (world.sponges[index].center() - world.sponges[i].center()).unit()
-    for edit node in world.sponges[index].nodes { node.was = node.at - xy(away.x, -1.0) * climb }
+    away = (world.bodies[index].center() - world.bodies[i].center()).unit()
+    for edit node in world.bodies[index].nodes { node.was = node.at - xy(away.x, -1.0) * climb }
     return
   }
 
-  world.sponges[index].is_in_front = false
+  world.bodies[index].is_in_front = false
 }
 
 fn peg_must_pass(edit world: World, index: Int) -> Bool {
-  found = world.hangings.find_where(hanging => hanging.sponge == index) else return false
+  found = world.hangings.find_where(hanging => hanging.body == index) else return false
   edit hanging = world.hangings[found]
-  is_astray = hanging.is_astray(world.sponges[index])
+  is_astray = hanging.is_astray(world.bodies[index])
   hanging.ticks_astray = if is_astray { hanging.ticks_astray + 1 } else { 0 }
-  is_astray and (world.sponges[index].is_in_front or hanging.ticks_astray >= peg_patience)
+  is_astray and (world.bodies[index].is_in_front or hanging.ticks_astray >= peg_patience)
 }
 
 fn hand_must_pass(edit world: World) -> Bool {
-  sponge = world.sponges[world.chosen]
+  body = world.bodies[world.chosen]
   var hold = world.hold else panic("it's in the hand")
-  place = hand.destination(sponge, hold)
-  way = place - sponge.center()
+  place = hand.destination(body, hold)
+  way = place - body.center()
   is_short = way.length() > near_enough
   is_sideways = way.x.abs() > max(2.0, -way.y)
-  hold.ticks_stuck = if is_short and sponge.speed() < crawl { hold.ticks_stuck + 1 } else { 0 }
+  hold.ticks_stuck = if is_short and body.speed() < crawl { hold.ticks_stuck + 1 } else { 0 }
   hold.ticks_paused = if is_sideways { 0 } else { hold.ticks_paused + 1 }
   if hold.ticks_paused > longest_pause { hold.is_unloading = false }
   world.hold = hold
@@ -74,21 +74,21 @@ fn hand_must_pass(edit world: World) -> Bool {
   // A load that's being packed may come to rest where this is.
   if not world.stowage.berths.is_empty() { return true }
   if hold.is_unloading and is_sideways { return true }
-  is_short and (sponge.is_in_front or hold.ticks_stuck >= hand_patience) and is_beyond(world, place)
+  is_short and (body.is_in_front or hold.ticks_stuck >= hand_patience) and is_beyond(world, place)
 }
 
 // Its place is beyond what's in its way. Otherwise it's being pressed on something, such as a stack
 // or the basket's floor.
 fn is_beyond(world: World, place: Vector) -> Bool {
-  (sponge, floor) = (world.sponges[world.chosen], world.donkey.basket())
-  if (place.x - sponge.center().x).abs() > far_aside { return true }
+  (body, floor) = (world.bodies[world.chosen], world.donkey.basket())
+  if (place.x - body.center().x).abs() > far_aside { return true }
   if basket.is_above_floor(world, world.chosen) {
     if basket.is_hand_aimed_under(world) { return true }
     if (place.x - floor.x).abs() < basket.half_width and place.y > floor.y - 33.0 { return false }
   }
 
-  for i, other in world.sponges {
-    if i != world.chosen and sponge.rest.any(spot => contact.encloses(other, place + spot * 0.8)) {
+  for i, other in world.bodies {
+    if i != world.chosen and body.rest.any(spot => contact.encloses(other, place + spot * 0.8)) {
       return false
     }
   }

@@ -1,6 +1,7 @@
 // The page's state, and the loop that keeps it moving.
 import browser
 import widgets/toasts
+import ./body { Grip, tick_seconds }
 import ./camera { Camera, Side }
 import ./controls { Arrow, Controls }
 import ./hand
@@ -9,7 +10,6 @@ import ./opening
 import ./paint/scene
 import ./progress
 import ./sound
-import ./sponge { Grip, tick_seconds }
 import ./vector { Vector, xy }
 import ./world { World }
 
@@ -28,12 +28,12 @@ data Pointer { id: Int, pixel: Vector }
 
 var last_moved: Pointer? = none
 
-// The pointer that last went down on a sponge, and the side of the picture that it has come to
+// The pointer that last went down on a body, and the side of the picture that it has come to
 // since then, if it's still there.
 var pressing: Pointer? = none
 var taken_to: Side? = none
 
-// The pointer that went down beside the sponges, and so drags the view.
+// The pointer that went down beside the bodies, and so drags the view.
 var panning: Pointer? = none
 
 // The view goes along with the donkey, until it's wanted for something else.
@@ -41,17 +41,17 @@ var is_following_donkey = false
 
 pub live is_pressing = @controls.is_pressing()
 
-pub live is_over_sponge = @last_moved is some(pointer)
-  and hand.sponge_at(@world, @camera.to_scene(pointer.pixel)) is not none
+pub live is_over_body =
+  @last_moved is some(pointer) and hand.body_at(@world, @camera.to_scene(pointer.pixel)) is not none
 
 pub fn pointer_down(event: PointerEvent) {
   if event.button != 0 { return }
   pointer = Pointer { id: event.id, pixel: xy(event.x, event.y) }
   @last_moved = pointer
   @is_following_donkey = false
-  is_on_sponge = @controls.pointer_down(edit @world, pointer.id, @camera.to_scene(pointer.pixel))
-  @panning = if is_on_sponge or @controls.is_pressing() { none } else { pointer }
-  if is_on_sponge {
+  is_on_body = @controls.pointer_down(edit @world, pointer.id, @camera.to_scene(pointer.pixel))
+  @panning = if is_on_body or @controls.is_pressing() { none } else { pointer }
+  if is_on_body {
     @pressing = pointer
     @taken_to = none
   }
@@ -94,7 +94,7 @@ pub fn put_down() { @controls.put_down(edit @world) }
 pub fn choose_next() {
   @controls.choose_next(edit @world)
   @is_following_donkey = false
-  @camera.keep_in_view(@world.sponges[@world.chosen].center().x)
+  @camera.keep_in_view(@world.bodies[@world.chosen].center().x)
 }
 
 pub fn send_donkey() {
@@ -150,7 +150,7 @@ fn tick() {
   @camera.glide()
 }
 
-// A child aims at what she can see, so the view holds still unless she takes a sponge to its side.
+// A child aims at what she can see, so the view holds still unless she takes a body to its side.
 fn follow_pointer() {
   @camera.stop()
   if not @controls.is_dragging() { return }

@@ -1,9 +1,9 @@
 // Water that's outside the sponges: drops in the air, puddles on the meadow and the pools.
+import ./body { gravity, tick_seconds }
 import ./contact { Bounds }
 import ./land { Pool, first_puddle, puddle_count }
 import ./ledger { Flight }
 import ./seepage
-import ./sponge { gravity, tick_seconds }
 import ./tint { Color }
 import ./vector { Vector, xy }
 import ./world { World, pore_of }
@@ -20,7 +20,7 @@ pub const splash_ticks = 36
 pub data Splash { at: Vector, color: Color, tick: Int, is_under_water: Bool }
 
 pub fn tick(edit world: World) {
-  claim identical(world.sponges, old world.sponges)
+  claim identical(world.bodies, old world.bodies)
   claim ledger.has_same_spaces(world.ledger.pores, old world.ledger.pores)
   claim identical(world.ledger.sacks, old world.ledger.sacks)
   claim every pool: Pool {
@@ -29,7 +29,7 @@ pub fn tick(edit world: World) {
 
   now = world.ticks
   world.splashes.retain(splash => now - splash.tick < splash_ticks)
-  bounds = world.sponges.map(sponge => contact.bounds_of(sponge))
+  bounds = world.bodies.map(body => contact.bounds_of(body))
 
   // A drop that ends is replaced by the last one, which has then already had its turn.
   for drop in reverse 0..world.ledger.drops.size { fly(edit world, drop, bounds) }
@@ -57,7 +57,7 @@ fn fly(edit world: World, drop: Int, bounds: [Bounds]) {
 
     world.ledger.land_drop(drop, land.hollow_at(at.x))
   } else if catcher(world, drop, bounds) is some(sponge) {
-    world.ledger.catch_drop(drop, pore_of(sponge, world.sponges[sponge].nearest_part(at)))
+    world.ledger.catch_drop(drop, pore_of(sponge, world.bodies[sponge].nearest_part(at)))
   }
 }
 
@@ -65,13 +65,11 @@ fn fly(edit world: World, drop: Int, bounds: [Bounds]) {
 // by.
 fn catcher(world: World, drop: Int, bounds: [Bounds]) -> Int? {
   flight = world.ledger.drops[drop].flight
-  for i, sponge in world.sponges {
-    if i == flight.source or sponge.is_sack() { continue }
-    if sponge.is_opening() and contact.distance_to(sponge, flight.at) < seepage.gulp_reach {
-      return i
-    }
+  for i, body in world.bodies {
+    if i == flight.source or body.is_sack() { continue }
+    if body.is_opening() and contact.distance_to(body, flight.at) < seepage.gulp_reach { return i }
 
-    if bounds[i].has(flight.at) and contact.encloses(sponge, flight.at) { return i }
+    if bounds[i].has(flight.at) and contact.encloses(body, flight.at) { return i }
   }
 
   none

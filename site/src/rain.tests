@@ -11,7 +11,7 @@ test "a drop lands in whatever is under it" {
   for x in [660.0, 830.0, 950.0] { drop_over(edit world, x) }
   run(edit world, 0.9)
   expect world.ledger.drops.is_empty()
-  expect world.in_pool(:bowl).red == 500_000 and world.in_sponge(1).red == 500_000
+  expect world.in_pool(:bowl).red == 500_000 and world.in_body(1).red == 500_000
   expect world.ledger.hollows[land.hollow_at(950.0)].red == 500_000
 }
 
@@ -66,10 +66,10 @@ test "a drop splashes where it lands, and the splash soon fades" {
 test "a sponge that's opening sucks in a drop that would have missed it" {
   is_opening = each(false, true)
   var world = World([stacked(:fine, 0, x: 1100.0), stacked(:coarse, 4)])
-  if is_opening { world.sponges[1].squash = 0.1 }
+  if is_opening { world.bodies[1].squash = 0.1 }
   drop_over(edit world, 900.0)
   tick(edit world)
-  expect world.in_sponge(1).red == (if is_opening { 500_000 } else { 0 })
+  expect world.in_body(1).red == (if is_opening { 500_000 } else { 0 })
 }
 
 test "a large puddle spreads along the meadow, and not into the bowl" {
@@ -91,5 +91,5 @@ test "a drop passes a sack by, and takes no salt from it" {
   drop_over(edit world, 830.0)
   for _ in 0..60 { tick(edit world) }
   expect world.ledger.hollows[land.hollow_at(830.0)].red > 0
-  expect world.in_sponge(1).water == 0 and world.ledger.sacks[0] == ledger.full_sack
+  expect world.in_body(1).water == 0 and world.ledger.sacks[0] == ledger.full_sack
 }

@@ -1,14 +1,14 @@
-// Whether a sponge counts toward the donkey's load. A jolt can toss one clear of the basket for a
+// Whether a body counts toward the donkey's load. A jolt can toss one clear of the basket for a
 // moment, so that goes by where it's been lately, and not just by where it is.
-import ./sponge { ticks_per_second }
+import ./body { ticks_per_second }
 
 const half_second = ticks_per_second / 2
 
-// A sponge drops out once it's been away for this many ticks. That's longer than any toss, and
+// A body drops out once it's been away for this many ticks. That's longer than any toss, and
 // leaves time to show the change within half a second.
 const patience = 24
 
-// Where a sponge is found in one tick.
+// Where a body is found in one tick.
 pub type Place = aboard | away | held_up
 
 pub type Ticks = Int where 0 <= it <= half_second
@@ -29,7 +29,7 @@ pub fn Ride.next(self, place: Place) -> Ride {
   }
 }
 
-// What a sponge's ride has become, once it has been found in the first `ticks` of `places` in turn.
+// What a body's ride has become, once it has been found in the first `ticks` of `places` in turn.
 spec fn after(places: [Place], ticks: Int) -> Ride {
   if ticks <= 0 or ticks > places.size { return not_begun }
   after(places, ticks - 1).next(places[ticks - 1])
@@ -48,7 +48,7 @@ proof fn timers_follow_places(places: [Place], now: Int) {
   if now > 0 { timers_follow_places(places, now - 1) }
 }
 
-// A sponge that counts was aboard in the last half second, and hasn't been in the hand since.
+// A body that counts was aboard in the last half second, and hasn't been in the hand since.
 pub proof fn counts_nothing_long_gone(places: [Place], now: Int) {
   require 0 <= now <= places.size and after(places, now).is_counted()
   claim any seen in max(0, now - 30)..now {
@@ -58,7 +58,7 @@ pub proof fn counts_nothing_long_gone(places: [Place], now: Int) {
   timers_follow_places(places, now)
 }
 
-// With the hand off it, a sponge that drops out is still out half a second later.
+// With the hand off it, a body that drops out is still out half a second later.
 pub proof fn never_flickers(places: [Place], dropped: Int, now: Int) {
   require 1 <= dropped <= now <= min(places.size, dropped + 30)
   require after(places, dropped - 1).is_counted() and not after(places, dropped).is_counted()
@@ -68,7 +68,7 @@ pub proof fn never_flickers(places: [Place], dropped: Int, now: Int) {
   if now > dropped { never_flickers(places, dropped, now - 1) }
 }
 
-// A sponge that counts while it's aboard goes on counting through a toss of a third of a second.
+// A body that counts while it's aboard goes on counting through a toss of a third of a second.
 pub proof fn rides_out_a_toss(places: [Place], seen: Int, now: Int) {
   require 1 <= seen <= now <= min(places.size, seen + 20)
   require places[seen - 1] == :aboard and after(places, seen).is_counted()
@@ -78,7 +78,7 @@ pub proof fn rides_out_a_toss(places: [Place], seen: Int, now: Int) {
   if now > seen { rides_out_a_toss(places, seen, now - 1) }
 }
 
-// A sponge that comes aboard and stays there counts within half a second.
+// A body that comes aboard and stays there counts within half a second.
 pub proof fn counts_what_stays(places: [Place], landed: Int, now: Int) {
   require 0 <= landed < now <= places.size
   require every tick in landed..now { places[tick] == :aboard }

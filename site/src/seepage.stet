@@ -1,9 +1,9 @@
 // How water gets into sponges, through them and out again.
+import ./body { Body, columns, corners, part_count, part_size, rows }
 import ./contact { Touch }
 import ./land
 import ./ledger { Flight, drop_size, has_same_spaces }
 import ./pore { Grain, Rise, flow, greatest_height, head_per_pixel }
-import ./sponge { Sponge, columns, corners, part_count, part_size, rows }
 import ./vector { Vector, xy }
 import ./world { World, pore_of }
 
@@ -27,15 +27,15 @@ table slowness(grain: Grain) -> Int {
   :fine   => 9
 }
 
-spec fn has_same_shapes(sponges: [Sponge], before: [Sponge]) -> Bool {
-  sponges.size == before.size and every i in 0..sponges.size {
-    identical(sponges[i].nodes, before[i].nodes) and sponges[i].kind == before[i].kind
+spec fn has_same_shapes(bodies: [Body], before: [Body]) -> Bool {
+  bodies.size == before.size and every i in 0..bodies.size {
+    identical(bodies[i].nodes, before[i].nodes) and bodies[i].kind == before[i].kind
   }
 }
 
-// No sponge has changed its shape, and no part its pore space.
+// No body has changed its shape, and no part its pore space.
 spec fn is_only_water_moved(world: World, before: World) -> Bool {
-  has_same_shapes(world.sponges, before.sponges)
+  has_same_shapes(world.bodies, before.bodies)
     and has_same_spaces(world.ledger.pores, before.ledger.pores)
 }
 
@@ -44,76 +44,75 @@ spec fn is_outside_untouched(world: World, before: World) -> Bool {
     and identical(world.ledger.drops, before.ledger.drops)
 }
 
-spec fn are_others_untouched(world: World, before: World, sponge: Int) -> Bool {
+spec fn are_others_untouched(world: World, before: World, body: Int) -> Bool {
   every i, pore in world.ledger.pores {
-    i / part_count == sponge or identical(pore, before.ledger.pores[i])
+    i / part_count == body or identical(pore, before.ledger.pores[i])
   }
 }
 
 spec fn is_touching(touches: [Touch], pore: Int) -> Bool {
   any touch in touches {
-    pore == touch.sponge * part_count + touch.part
+    pore == touch.body * part_count + touch.part
       or pore == touch.other * part_count + touch.other_part
   }
 }
 
 pub fn tick(edit world: World) {
-  require world.ledger.pores.size == world.sponges.size * part_count
+  require world.ledger.pores.size == world.bodies.size * part_count
   claim world.is_fitted(world.ledger.pores.size)
   claim identical(world.ledger.sacks, old world.ledger.sacks)
 
-  for sponge in 0..world.sponges.size {
+  for body in 0..world.bodies.size {
     for part in 0..part_count {
-      invariant world.is_fitted(sponge * part_count + part)
+      invariant world.is_fitted(body * part_count + part)
 
-      fit_pores(edit world, sponge, part)
-      soak(edit world, sponge, part)
+      fit_pores(edit world, body, part)
+      soak(edit world, body, part)
     }
 
-    wick(edit world, sponge)
-    drip(edit world, sponge)
+    wick(edit world, body)
+    drip(edit world, body)
   }
 
   if world.ticks % ticks_between_crossings == 0 { cross(edit world) }
 }
 
 // Brings a part's pore space into line with its shape. What's driven out squirts away from the
-// sponge's middle.
-fn fit_pores(edit world: World, sponge: Int, part: Int) {
-  spec pore = pore_of(sponge, part)
-  claim world.ledger.pores[pore].space == world.sponges[sponge].space(part)
+// body's middle.
+fn fit_pores(edit world: World, body: Int, part: Int) {
+  spec pore = pore_of(body, part)
+  claim world.ledger.pores[pore].space == world.bodies[body].space(part)
   claim ledger.is_same_except(world.ledger.pores, old world.ledger.pores, pore, pore)
-  claim identical(world.sponges, old world.sponges)
+  claim identical(world.bodies, old world.bodies)
 
-  space = world.sponges[sponge].space(part)
-  if space == world.ledger.pores[pore_of(sponge, part)].space { return }
+  space = world.bodies[body].space(part)
+  if space == world.ledger.pores[pore_of(body, part)].space { return }
   jitter = F64(world.ticks * 7 + part * 3)
-  at = world.sponges[sponge].part_center(part) + xy(jitter.sin() * 9.0, jitter.cos() * 4.0)
-  velocity =
-    xy((at.x - world.sponges[sponge].center().x) * 0.35, 50.0 + 40.0 * (jitter * 1.7).sin())
-  world.ledger.resize(pore_of(sponge, part), space, Flight { at, velocity, source: sponge })
+  at = world.bodies[body].part_center(part) + xy(jitter.sin() * 9.0, jitter.cos() * 4.0)
+  velocity = xy((at.x - world.bodies[body].center().x) * 0.35, 50.0 + 40.0 * (jitter * 1.7).sin())
+  world.ledger.resize(pore_of(body, part), space, Flight { at, velocity, source: body })
 }
 
 // A part that lies in water takes it in slowly, and one that's opening gulps it.
-fn soak(edit world: World, sponge: Int, part: Int) {
-  spec drinker = pore_of(sponge, part)
+fn soak(edit world: World, body: Int, part: Int) {
+  spec drinker = pore_of(body, part)
   claim is_only_water_moved(world, old world)
   claim ledger.is_same_except(world.ledger.pores, old world.ledger.pores, drinker, drinker)
 
-  at = world.sponges[sponge].part_center(part)
-  is_opening = world.sponges[sponge].is_opening()
+  at = world.bodies[body].part_center(part)
+  is_opening = world.bodies[body].is_opening()
   surface = world.surface_at(at.x) else return
   reach = part_size * 0.6 + (if is_opening { gulp_reach } else { 0.0 })
   if at.y + reach < surface { return }
 
   // A sponge doesn't take back the puddle that it's dripping into.
-  pore = copy world.ledger.pores[pore_of(sponge, part)]
+  pore = copy world.ledger.pores[pore_of(body, part)]
   if at.y < surface and pore.suction() < 2 * drip_suction and not is_opening { return }
   units = pore.room().ceil_div(if is_opening { 2 } else { 60 + 8 * slowness(pore.grain) })
-  world.ledger.soak(pore_of(sponge, part), land.hollow_at(at.x), units)
-  drunk = world.ledger.pores[pore_of(sponge, part)].liquid.water - pore.liquid.water
+  world.ledger.soak(pore_of(body, part), land.hollow_at(at.x), units)
+  drunk = world.ledger.pores[pore_of(body, part)].liquid.water - pore.liquid.water
   if land.pool_at(at.x) is none {
-    if sponge == world.chosen { world.tally.mopped += drunk }
+    if body == world.chosen { world.tally.mopped += drunk }
   } else if is_opening {
     world.tally.gulped += drunk
   }
@@ -143,9 +142,9 @@ fn wick(edit world: World, sponge: Int) {
   claim is_outside_untouched(world, old world)
   claim are_others_untouched(world, old world, sponge)
 
-  :sponge(grain) = world.sponges[sponge].kind else return
-  if world.sponges[sponge].water == 0 { return }
-  heights = List.filled_by(part_count, part => height_of(world.sponges[sponge].part_center(part)))
+  :sponge(grain) = world.bodies[sponge].kind else return
+  if world.bodies[sponge].water == 0 { return }
+  heights = List.filled_by(part_count, part => height_of(world.bodies[sponge].part_center(part)))
   pace = slowness(grain)
   for part in 0..part_count {
     pore = pore_of(sponge, part)
@@ -169,12 +168,12 @@ fn cross(edit world: World) {
   }
 
   for touch in copy world.touches {
-    here = world.sponges[touch.sponge].part_center(touch.part)
-    there = world.sponges[touch.other].part_center(touch.other_part)
-    (a, b) = (pore_of(touch.sponge, touch.part), pore_of(touch.other, touch.other_part))
+    here = world.bodies[touch.body].part_center(touch.part)
+    there = world.bodies[touch.other].part_center(touch.other_part)
+    (a, b) = (pore_of(touch.body, touch.part), pore_of(touch.other, touch.other_part))
     gained = exchange(edit world, a, b, height_of(there) - height_of(here), crossing_slowness)
-    if world.chosen != touch.sponge and world.chosen != touch.other { continue }
-    stolen = match (world.sponges[touch.sponge].kind, world.sponges[touch.other].kind) {
+    if world.chosen != touch.body and world.chosen != touch.other { continue }
+    stolen = match (world.bodies[touch.body].kind, world.bodies[touch.other].kind) {
       (:sponge(:coarse), :sponge(:fine)) => gained
       (:sponge(:fine), :sponge(:coarse)) => -gained
       else => continue
@@ -185,7 +184,7 @@ fn cross(edit world: World) {
   }
 }
 
-fn is_lowest(sponge: Sponge, node: Int) -> Bool {
+fn is_lowest(sponge: Body, node: Int) -> Bool {
   corners.all(corner => sponge.nodes[corner.node].at.y <= sponge.nodes[node].at.y + level_enough)
 }
 
@@ -194,15 +193,15 @@ fn drip(edit world: World, sponge: Int) {
   claim is_only_water_moved(world, old world) and are_others_untouched(world, old world, sponge)
 
   for i, corner in corners {
-    at = world.sponges[sponge].nodes[corner.node].at
+    at = world.bodies[sponge].nodes[corner.node].at
     pore = world.ledger.pores[pore_of(sponge, corner.part)]
     slack = 1.0 - F64(pore.suction()) / F64(drip_suction)
     is_in_air = land.pool_at(at.x) is none or at.y < (world.surface_at(at.x) else land.scene_height)
     is_dripping = slack > 0.0
       and pore.liquid.water > 0
       and is_in_air
-      and is_lowest(world.sponges[sponge], corner.node)
-    edit bead = world.sponges[sponge].beads[i]
+      and is_lowest(world.bodies[sponge], corner.node)
+    edit bead = world.bodies[sponge].beads[i]
     bead = max(0.0, bead + (if is_dripping { 0.015 + 0.06 * slack } else { -0.02 }))
     if bead < 1.0 { continue }
     bead = 0.0

@@ -1,21 +1,21 @@
+import ./body { Node }
 import ./donkey
 import ./helpers { carry, grams, grip_for, run, salt, stacked, wet }
 import ./land { Pool }
 import ./liquid { Liquid, full_strength }
-import ./sponge { Node }
 import ./tint
 import ./vector { heading }
 import ./words
 
 test "a dry sponge floats, drinks the pool's color and then sinks" {
-  var world = World([Sponge(:medium, xy(Pool.yellow.middle(), 540.0))])
+  var world = World([Body.sponge(:medium, xy(Pool.yellow.middle(), 540.0))])
   run(edit world, 0.6)
-  expect world.sponges[0].center().y < world.surface(:yellow)
+  expect world.bodies[0].center().y < world.surface(:yellow)
   run(edit world, 20.0)
-  held = world.in_sponge(0)
+  held = world.in_body(0)
   expect held.water > 14_800 and held.yellow == held.water * 1000 and held.red + held.blue == 0
   expect world.in_pool(:yellow).water == 200_000 - held.water
-  expect world.sponges[0].center().y > 650.0
+  expect world.bodies[0].center().y > 650.0
 }
 
 // How much each of two stacked sponges ends up with, when only one begins wet.
@@ -23,7 +23,7 @@ fn shared(lower: Grain, upper: Grain, wet_one: Int) -> (Int, Int) {
   var world = World([stacked(lower, 0), stacked(upper, 1)])
   wet(edit world, wet_one, :red, units: 600)
   run(edit world, 12.0)
-  (world.sponges[0].water, world.sponges[1].water)
+  (world.bodies[0].water, world.bodies[1].water)
 }
 
 test "a fine sponge steals from a coarse one, even uphill" {
@@ -47,20 +47,20 @@ test "sponges that don't touch trade nothing" {
   var world = World([stacked(:coarse, 0, x: 820.0), stacked(:fine, 0, x: 940.0)])
   wet(edit world, 0, :red, units: 400)
   run(edit world, 3.0)
-  expect world.sponges.map(sponge => sponge.water) == [6000, 0]
+  expect world.bodies.map(sponge => sponge.water) == [6000, 0]
 }
 
 // The corners from which a full sponge drips when it's held still at an angle.
 fn dripping_corners(angle: F64) -> Set<Int> {
-  var world = World([Sponge(:coarse, Vector {})]), found = Set<Int>()
-  for edit node in world.sponges[0].nodes {
+  var world = World([Body.sponge(:coarse, Vector {})]), found = Set<Int>()
+  for edit node in world.bodies[0].nodes {
     node.at = node.at.turned(heading(angle)) + xy(900.0, 200.0)
   }
 
   wet(edit world, 0, :blue)
   for _ in 0..120 { tick(edit world) }
   for drop in world.ledger.drops {
-    found.add(world.sponges[0].nodes.find_where(node => node.at == drop.flight.at) else -1)
+    found.add(world.bodies[0].nodes.find_where(node => node.at == drop.flight.at) else -1)
   }
 
   found
@@ -77,12 +77,12 @@ test "a damp sponge doesn't drip" {
   var world = World([stacked(:medium, 0)])
   wet(edit world, 0, :blue, units: 600)
   run(edit world, 3.0)
-  expect world.sponges[0].water == 9000
+  expect world.bodies[0].water == 9000
 }
 
 test "in a sponge that stands on end, water settles toward the lower end" {
-  var world = World([Sponge(:medium, Vector {})])
-  for edit node in world.sponges[0].nodes { node.at = node.at.across() + xy(900.0, 200.0) }
+  var world = World([Body.sponge(:medium, Vector {})])
+  for edit node in world.bodies[0].nodes { node.at = node.at.across() + xy(900.0, 200.0) }
   wet(edit world, 0, :blue, units: 500)
   for _ in 0..600 { tick(edit world) }
 
@@ -101,27 +101,27 @@ test "a color survives the thousands of small trades that carry it to another sp
   wet(edit world, 0, :river, units: 600 - red)
   wet(edit world, 0, :red, units: red)
   run(edit world, 30.0)
-  expect world.sponges[1].water > 6000
+  expect world.bodies[1].water > 6000
   for pore in world.ledger.pores {
     if pore.liquid.water > 0 { expect percent_red(pore.liquid).is_near(F64(red) / 6.0, 0.1) }
   }
 }
 
 test "a full sponge keeps its color in another pool until it's squeezed" {
-  var world = World([Sponge(:medium, xy(Pool.blue.middle(), 656.0))])
+  var world = World([Body.sponge(:medium, xy(Pool.blue.middle(), 656.0))])
   wet(edit world, 0, :red)
   run(edit world, 10.0)
-  expect world.in_sponge(0) == Liquid { water: 15_000, red: 15_000_000 }
+  expect world.in_body(0) == Liquid { water: 15_000, red: 15_000_000 }
   grip_for(edit world, :squeeze, 2.0)
   run(edit world, 5.0)
-  expect world.in_sponge(0).blue > world.in_sponge(0).red
+  expect world.in_body(0).blue > world.in_body(0).red
 }
 
 test "between two sponges that are alike, water comes to rest as it would within one" {
   var world = World([stacked(:coarse, 0), stacked(:coarse, 1)])
   for sponge in 0..2 { wet(edit world, sponge, :blue, units: 500) }
   for _ in 0..1800 {
-    world.touches = contact.find_touches(world.sponges)
+    world.touches = contact.find_touches(world.bodies)
     tick(edit world)
     world.ticks += 1
   }
@@ -134,7 +134,7 @@ test "between two sponges that are alike, water comes to rest as it would within
 test "in one tick, water in a corner doesn't reach the sponge's other end" {
   var world = World([stacked(:coarse, 4)])
   world.ledger.soak(4, Int(Pool.blue), 1000)
-  world.sponges[0].water = 1000
+  world.bodies[0].water = 1000
   tick(edit world)
   expect [3, 9].all(part => world.ledger.pores[part].liquid.water > 0)
   expect [0, 5, 10].all(part => world.ledger.pores[part].liquid.water == 0)
@@ -147,13 +147,13 @@ test "a fine sponge that steals from a salty one gets water that's just as salty
   wet(edit world, 0, :river, units: each(300, 600, 1000))
   salt(edit world, 0, 2)
   run(edit world, 30.0)
-  for sponge in 0..2 { expect 1.9 < percent_salt(world.in_sponge(sponge)) < 2.1 }
+  for sponge in 0..2 { expect 1.9 < percent_salt(world.in_body(sponge)) < 2.1 }
 }
 
 test "salt changes neither where water goes nor its color" {
   var fresh = World([stacked(:coarse, 0), stacked(:fine, 1)])
   wet(edit fresh, 0, :red, units: 600)
-  fresh.touches = contact.find_touches(fresh.sponges)
+  fresh.touches = contact.find_touches(fresh.bodies)
   var salty = copy fresh
   salt(edit salty, 0, 25)
   for _ in 0..300 {
@@ -168,17 +168,17 @@ test "salt changes neither where water goes nor its color" {
 }
 
 test "a salty sponge weighs its salt too, and what's squeezed out of it takes its share" {
-  var world = World([Sponge(:fine, xy(donkey.home, 357.0))])
+  var world = World([Body.sponge(:fine, xy(donkey.home, 357.0))])
   wet(edit world, 0, :river, units: 666)
   world.ledger.soak(0, Int(Pool.river), 10)
   salt(edit world, 0, 20)
   run(edit world, 2.0)
-  expect world.sponges[0].weight() == 15_000 and world.donkey.load == 15_000
-  expect words.wetness(world.in_sponge(0)) == "67% full of salty clear water"
+  expect world.bodies[0].weight() == 15_000 and world.donkey.load == 15_000
+  expect words.wetness(world.in_body(0)) == "67% full of salty clear water"
 
   carry(edit world, 0, xy(Pool.bowl.middle(), 450.0))
   world.grip = :squeeze
-  while world.sponges[0].water > 5000 { world.tick() }
+  while world.bodies[0].water > 5000 { world.tick() }
   world.grip = :loose
   run(edit world, 2.0)
   bowl = world.in_pool(:bowl)

@@ -1,9 +1,9 @@
 // Keeps what the hand moves about on the donkey's load in his basket. There's no room there for
 // things to climb off each other, so a load that can't settle by itself is packed afresh.
 import ./basket { half_width }
+import ./body { ticks_per_second }
 import ./contact
 import ./hand { Hold }
-import ./sponge { ticks_per_second }
 import ./vector { Vector, xy }
 import ./world { World }
 
@@ -18,7 +18,7 @@ pub data Stowage {
 }
 
 // Where one's middle is to go, measured from the `bed`.
-pub data Berth { sponge: Int, at: Vector }
+pub data Berth { body: Int, at: Vector }
 
 // By then whatever was tossed has landed.
 const landing_ticks = 2 * ticks_per_second
@@ -43,14 +43,12 @@ const brink = half_width - 10.0
 // Two fit side by side, each this far from the basket's middle.
 const column_offset = 57.0
 
-pub fn Stowage.is_packing(self, sponge: Int) -> Bool {
-  @berths.any(berth => berth.sponge == sponge)
-}
+pub fn Stowage.is_packing(self, body: Int) -> Bool { @berths.any(berth => berth.body == body) }
 
 // The hand has just taken the chosen one.
 pub fn note_pick_up(edit world: World) {
   chosen = world.chosen
-  world.stowage.berths.retain(berth => berth.sponge != chosen)
+  world.stowage.berths.retain(berth => berth.body != chosen)
   world.stowage.watched.retain(i => i != chosen)
   if not basket.is_above_floor(world, chosen) { return }
   rest = cargo(world)
@@ -67,17 +65,17 @@ pub fn note_letting_go(edit world: World, hold: Hold) {
 // What's brought from elsewhere is just dropped, unless it's in front. What's let go on its way out
 // is thrown.
 fn is_put_on_load(world: World, hold: Hold) -> Bool {
-  (sponge, x) = (world.sponges[world.chosen], world.donkey.x)
+  (body, x) = (world.bodies[world.chosen], world.donkey.x)
   if not basket.is_above_floor(world, world.chosen) { return false }
-  if hold.start_in_basket is none and not sponge.is_in_front { return false }
+  if hold.start_in_basket is none and not body.is_in_front { return false }
   is_leaving =
-    (hand.destination(sponge, hold).x - x).abs() > half_width or basket.is_hand_aimed_under(world)
-  not is_leaving or (sponge.center().x - x).abs() <= half_width - well_inside
+    (hand.destination(body, hold).x - x).abs() > half_width or basket.is_hand_aimed_under(world)
+  not is_leaving or (body.center().x - x).abs() <= half_width - well_inside
 }
 
 // What's in the basket or falling into it, and what's perched on that with its middle outside.
 fn cargo(world: World) -> List<Int> {
-  all = List.filled_by(world.sponges.size, i => i)
+  all = List.filled_by(world.bodies.size, i => i)
   all.filter(i => {
     is_with_him = basket.is_above_floor(world, i) or world.rides[i] == :counted(0)
     is_with_him and not hand.is_held_up(world, i)
@@ -90,7 +88,7 @@ pub fn tick(edit world: World) {
   if world.stowage.ticks_to_pack > 0 { return }
 
   for berth in replace(edit world.stowage.berths, []) {
-    world.sponges[berth.sponge].is_in_front = false
+    world.bodies[berth.body].is_in_front = false
   }
 
   if world.stowage.watched.any(i => is_in_trouble(world, i)) {
@@ -112,13 +110,13 @@ fn keep_watch(edit world: World) {
 
 // It's falling out, or has been left wedged where he doesn't feel it, or is inside another.
 fn is_in_trouble(world: World, index: Int) -> Bool {
-  sponge = world.sponges[index]
-  if (sponge.center().x - world.donkey.x).abs() > brink { return true }
+  body = world.bodies[index]
+  if (body.center().x - world.donkey.x).abs() > brink { return true }
   if world.stowage.ticks_watched == landing_ticks and not world.rides[index].is_counted() {
     return true
   }
 
-  cargo(world).any(i => i != index and contact.are_hooked(sponge, world.sponges[i]))
+  cargo(world).any(i => i != index and contact.are_hooked(body, world.bodies[i]))
 }
 
 // They go two by two from the floor up, in the order that they're in, and an odd one lies across
@@ -126,18 +124,18 @@ fn is_in_trouble(world: World, index: Int) -> Bool {
 fn plan(world: World) -> List<Berth> {
   watched = world.stowage.watched
   var load = watched + cargo(world).filter(i => not watched.has(i))
-  load.sort_by(i => (-world.sponges[i].center().y).ordered_bits())
+  load.sort_by(i => (-world.bodies[i].center().y).ordered_bits())
   var berths = List<Berth>(), heights = [0.0, 0.0]
   for row in load.chunks(2) {
-    for column, i in row.sorted_by(i => world.sponges[i].center().x.ordered_bits()) {
-      thickness = world.sponges[i].thickness()
+    for column, i in row.sorted_by(i => world.bodies[i].center().x.ordered_bits()) {
+      thickness = world.bodies[i].thickness()
       (x, under) = if row.size == 1 {
         (0.0, max(heights[0], heights[1]))
       } else {
         ([-column_offset, column_offset][column], heights[column])
       }
 
-      berths.push(Berth { sponge: i, at: xy(x, -under - thickness / 2.0) })
+      berths.push(Berth { body: i, at: xy(x, -under - thickness / 2.0) })
       heights[column] = under + thickness
     }
   }
@@ -149,9 +147,9 @@ fn plan(world: World) -> List<Berth> {
 fn bed(world: World) -> Vector {
   floor = world.donkey.basket()
   var top = floor.y
-  for i, sponge in world.sponges {
-    if sponge.center().y < floor.y or world.stowage.is_packing(i) { continue }
-    for node in sponge.nodes {
+  for i, body in world.bodies {
+    if body.center().y < floor.y or world.stowage.is_packing(i) { continue }
+    for node in body.nodes {
       if (node.at.x - floor.x).abs() < half_width { top = min(top, node.at.y) }
     }
   }
@@ -163,8 +161,8 @@ fn bed(world: World) -> Vector {
 pub fn pull(edit world: World, carried: Vector) {
   for berth in world.stowage.berths {
     place = bed(world) + berth.at
-    edit sponge = world.sponges[berth.sponge]
-    axis = sponge.axis()
-    sponge.glide(place - sponge.center(), -(axis.y / axis.x).atan(), carried: carried)
+    edit body = world.bodies[berth.body]
+    axis = body.axis()
+    body.glide(place - body.center(), -(axis.y / axis.x).atan(), carried: carried)
   }
 }

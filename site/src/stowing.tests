@@ -1,5 +1,6 @@
 // What's moved about in his basket, by a pointer or by the keys, and let go there.
 import random
+import ./body { Body }
 import ./controls { Arrow, Controls }
 import ./donkey { home }
 import ./hand
@@ -7,7 +8,6 @@ import ./helpers
 import ./land
 import ./opening
 import ./pore { Grain }
-import ./sponge { Sponge }
 import ./vector { Vector, xy }
 import ./words
 import ./world { World }
@@ -38,14 +38,14 @@ fn slide(edit world: World, from: Vector, way: Vector, timing: Timing = Timing {
 }
 
 fn expect_apart(world: World) {
-  for i, sponge in world.sponges {
-    expect not sponge.is_in_front and not helpers.is_knotted(sponge)
-    for other in world.sponges[..i] { expect not helpers.are_tangled(sponge, other) }
+  for i, body in world.bodies {
+    expect not body.is_in_front and not helpers.is_knotted(body)
+    for other in world.bodies[..i] { expect not helpers.are_tangled(body, other) }
   }
 }
 
 fn is_in_basket(world: World, index: Int) -> Bool {
-  center = world.sponges[index].center() - world.donkey.basket()
+  center = world.bodies[index].center() - world.donkey.basket()
   center.x.abs() < 120.0 and center.y < 0.0
 }
 
@@ -62,7 +62,7 @@ fn expect_to_stay(edit world: World, load: [Int]) {
   for _ in 0..240 {
     world.tick()
     for i in load {
-      center = world.sponges[i].center() - world.donkey.basket()
+      center = world.bodies[i].center() - world.donkey.basket()
       expect center.x.abs() < 150.0 and center.y < 0.0
     }
   }
@@ -94,19 +94,19 @@ test "after a trip, a wet one that's slid toward its neighbor stays aboard, even
 
 test "a sack that's slid toward the other stays aboard, with the sponge that lay across them" {
   (sack, direction) = each((0, 1.0), (1, -1.0))
-  var world = World(helpers.sacks_in_basket() + [Sponge(:fine, xy(home, 291.0))])
+  var world = World(helpers.sacks_in_basket() + [Body.sponge(:fine, xy(home, 291.0))])
   helpers.run(edit world, 2.0)
-  slide(edit world, world.sponges[sack].center(), xy(direction * 30.0, 0.0))
+  slide(edit world, world.bodies[sack].center(), xy(direction * 30.0, 0.0))
   expect_to_stay(edit world, [0, 1, 2])
   expect words.kilograms(world.donkey.load) == "4.5 kg"
 }
 
 // `count` sponges of any wetness and sacks of any fullness, laid in rows or dropped in anyhow. They
 // come first in the world. A load that spills by itself is drawn again.
-fn any_load(count: Int, edit dice: random.Rng, others: List<Sponge> = []) -> World {
+fn any_load(count: Int, edit dice: random.Rng, others: List<Body> = []) -> World {
   loop {
     is_heap = count <= 3 and dice.below(3) == 0
-    var load = List<Sponge>()
+    var load = List<Body>()
     for i in 0..count {
       is_across = i == count - 1 and i % 2 == 0
       x = if is_heap or is_across { 114.0 * dice.float() } else { 114.0 * F64(i % 2) }
@@ -114,7 +114,7 @@ fn any_load(count: Int, edit dice: random.Rng, others: List<Sponge> = []) -> Wor
       angle = if is_heap and dice.below(4) == 0 { 3.2 * dice.float() } else { 0.0 }
       var body = helpers.turned(Grain.all[dice.below(3)], xy(home - 57.0 + x, y), angle)
       sacks = load.count(other => other.is_sack())
-      if sponge.SackNumber.of(sacks) is some(number) and dice.below(3) == 0 {
+      if body.SackNumber.of(sacks) is some(number) and dice.below(3) == 0 {
         body.kind = :sack(number)
       }
 
@@ -149,11 +149,11 @@ fn any_timing(edit dice: random.Rng) -> Timing {
 
 // Slides one up to 80 pixels toward the basket's other end.
 fn nudge(edit world: World, index: Int, edit dice: random.Rng) {
-  arrow = if world.sponges[index].center().x < world.donkey.x { Arrow.right } else { Arrow.left }
+  arrow = if world.bodies[index].center().x < world.donkey.x { Arrow.right } else { Arrow.left }
   timing = any_timing(edit dice)
   if dice.below(4) > 0 {
     way = xy(arrow.x * (10.0 + 70.0 * dice.float()), 12.0 * dice.float() - 6.0)
-    slide(edit world, world.sponges[index].part_center(dice.below(15)), way, timing: timing)
+    slide(edit world, world.bodies[index].part_center(dice.below(15)), way, timing: timing)
     return
   }
 
@@ -186,10 +186,10 @@ test "however often and however a load of up to three is nudged, all of it stays
 // Takes any of the first `count` to `place`, which is measured from the middle of the floor.
 // Returns where its middle is let go, which may be short of there.
 fn move_any(edit world: World, count: Int, place: Vector, edit dice: random.Rng) -> Vector {
-  moved = world.sponges[dice.below(count)]
+  moved = world.bodies[dice.below(count)]
   (from, way) = (moved.part_center(dice.below(15)), world.donkey.basket() + place - moved.center())
   slide(edit world, from, way, timing: any_timing(edit dice))
-  world.sponges[world.chosen].center() - world.donkey.basket()
+  world.bodies[world.chosen].center() - world.donkey.basket()
 }
 
 test "what's let go anywhere on a load of up to three, well inside the sides, stays aboard" {
@@ -233,80 +233,83 @@ test "a load that's nudged as he walks stays aboard" {
   helpers.run(edit world, 3.0 * dice.float())
   (index, direction) = [(5, 1.0), (6, -1.0)][dice.below(2)]
   way = xy(direction * (10.0 + 50.0 * dice.float()), 0.0)
-  slide(edit world, world.sponges[index].center(), way, timing: Timing { slide: 10 })
+  slide(edit world, world.bodies[index].center(), way, timing: Timing { slide: 10 })
   expect_to_stay(edit world, [5, 6, 7])
 }
 
 test "a nudged load goes back as it was within a second, and the rest of it counts throughout" {
   var world = opening.world()
   helpers.run(edit world, 3.0)
-  before = world.sponges.map(sponge => sponge.center())
+  before = world.bodies.map(body => body.center())
   slide(edit world, xy(1028.0, 362.0), xy(30.0, 0.0), timing: Timing { pause: each(0, 90) })
   for _ in 0..60 {
     world.tick()
     expect world.donkey.load == 9000
   }
 
-  for i in 1..8 { expect world.sponges[i].center().distance(before[i]) < 4.0 }
+  for i in 1..8 { expect world.bodies[i].center().distance(before[i]) < 4.0 }
 }
 
 test "one that's let go where it can lie is left there, and so are the others" {
   var world = opening.world()
   helpers.run(edit world, 1.0)
-  slide(edit world, world.sponges[7].center(), xy(each(-50.0, 50.0), 0.0))
-  let_go_at = world.sponges[7].center().x
+  slide(edit world, world.bodies[7].center(), xy(each(-50.0, 50.0), 0.0))
+  let_go_at = world.bodies[7].center().x
   expect_to_stay(edit world, [5, 6, 7])
-  expect (let_go_at - home).abs() > 40.0 and world.sponges[7].center().x.is_near(let_go_at, 10.0)
+  expect (let_go_at - home).abs() > 40.0 and world.bodies[7].center().x.is_near(let_go_at, 10.0)
 }
 
 test "one that's let go wedged above the floor, between the side and its neighbor, counts again" {
-  lower = [-57.0, 57.0].map(side => Sponge(:fine, xy(home + side, 357.0)))
-  var world = World(lower + [sponge.sack(0, xy(home - 40.0, 291.0))])
+  lower = [-57.0, 57.0].map(side => Body.sponge(:fine, xy(home + side, 357.0)))
+  var world = World(lower + [Body.sack(0, xy(home - 40.0, 291.0))])
   helpers.run(edit world, 3.0)
   way = xy(each(12.0, 16.0, 20.0), each(-8.0, -11.0, -14.0))
-  slide(edit world, world.sponges[1].center(), way, timing: Timing { slide: 6, pause: 5 })
+  slide(edit world, world.bodies[1].center(), way, timing: Timing { slide: 6, pause: 5 })
   expect_to_stay(edit world, [0, 1, 2])
 }
 
 test "a squeezed one that's wedged under its neighbor doesn't tip off what lies on that" {
   var world = opening.world()
   helpers.run(edit world, 1.0)
-  slide(edit world, world.sponges[7].center(), xy(-each(60.0, 70.0, 80.0), 0.0))
+  slide(edit world, world.bodies[7].center(), xy(-each(60.0, 70.0, 80.0), 0.0))
   helpers.run(edit world, 1.0)
   way = xy(-each(20.0, 25.0, 30.0, 35.0), 2.0)
-  slide(edit world, world.sponges[6].center(), way, timing: Timing { wait: 70, pause: 240 })
+  slide(edit world, world.bodies[6].center(), way, timing: Timing { wait: 70, pause: 240 })
   expect_to_stay(edit world, [5, 6, 7])
 }
 
 test "a load that's packed round the one in the hand doesn't close on it" {
   var world = opening.world()
   helpers.run(edit world, 1.0)
-  helpers.carry(edit world, 6, world.sponges[6].center())
+  helpers.carry(edit world, 6, world.bodies[6].center())
 
   // A breeze blows the top one off to the left.
   for tick in 0..120 {
     if tick < 20 {
-      for edit node in world.sponges[7].nodes { node.was.x += 0.3 }
+      for edit node in world.bodies[7].nodes { node.was.x += 0.3 }
     }
 
     world.tick()
   }
 
-  (held, neighbor) = (world.sponges[6], world.sponges[5])
+  (held, neighbor) = (world.bodies[6], world.bodies[5])
   expect neighbor.center().distance(world.donkey.basket() + xy(57.0, -33.0)) < 4.0
   expect held.is_in_front and held.center().distance(xy(1142.0, 364.0)) < 10.0
 }
 
 test "one that leans on the rim doesn't snag there as the load is packed" {
   leaning = helpers.turned(:fine, xy(home + each(75.0, 80.0, 85.0), 330.0), -0.55)
-  var world =
-    World([Sponge(:fine, xy(home - 40.0, 357.0)), leaning, sponge.sack(0, xy(home - 40.0, 291.0))])
+  var world = World([
+    Body.sponge(:fine, xy(home - 40.0, 357.0)),
+    leaning,
+    Body.sack(0, xy(home - 40.0, 291.0)),
+  ])
   helpers.empty_sack(edit world, 2)
   helpers.run(edit world, 3.0)
-  expect world.sponges[1].axis().y < -0.3
-  slide(edit world, world.sponges[2].center(), xy(80.0, 0.0), timing: Timing { pause: 20 })
+  expect world.bodies[1].axis().y < -0.3
+  slide(edit world, world.bodies[2].center(), xy(80.0, 0.0), timing: Timing { pause: 20 })
   expect_to_stay(edit world, [0, 1, 2])
-  expect world.sponges[1].axis().y.abs() < 0.05
+  expect world.bodies[1].axis().y.abs() < 0.05
 }
 
 test "one can be taken again while the load is being packed, and nudged or dragged out" {
@@ -315,20 +318,20 @@ test "one can be taken again while the load is being packed, and nudged or dragg
   helpers.run(edit world, 1.0)
   slide(edit world, xy(1028.0, 362.0), xy(45.0, 0.0))
   helpers.run(edit world, each(0.1, 0.3))
-  from = world.sponges[index].center()
+  from = world.bodies[index].center()
   slide(edit world, from, way, timing: Timing { slide: 6, pause: 60 })
   is_nudge = way.y == 0.0
   expect_to_stay(edit world, [5, 6, 7].filter(i => is_nudge or i != world.chosen))
-  expect is_nudge or land.pool_at(world.sponges[world.chosen].center().x) is not none
+  expect is_nudge or land.pool_at(world.bodies[world.chosen].center().x) is not none
 }
 
 test "one that's taken while the load is being packed follows the hand at once" {
   var world = opening.world()
   helpers.run(edit world, 1.0)
   slide(edit world, xy(1028.0, 362.0), xy(45.0, 0.0))
-  from = world.sponges[7].center()
+  from = world.bodies[7].center()
   slide(edit world, from, xy(0.0, -150.0), timing: Timing { slide: 1, pause: 18 })
-  expect world.sponges[7].center().distance(from + xy(0.0, -150.0)) < 25.0
+  expect world.bodies[7].center().distance(from + xy(0.0, -150.0)) < 25.0
 }
 
 test "one can still be thrown out of the basket, or carried out on top of another" {
@@ -337,12 +340,12 @@ test "one can still be thrown out of the basket, or carried out on top of anothe
     (1, xy(-200.0, -260.0), Timing { slide: 60, pause: 120 }, 3000),
   )
   var world = World([
-    Sponge(:fine, xy(home - 57.0, 291.0)),
-    Sponge(:fine, xy(home - 57.0, 357.0)),
-    Sponge(:fine, xy(home + 57.0, 357.0)),
+    Body.sponge(:fine, xy(home - 57.0, 291.0)),
+    Body.sponge(:fine, xy(home - 57.0, 357.0)),
+    Body.sponge(:fine, xy(home + 57.0, 357.0)),
   ])
   helpers.run(edit world, 1.0)
-  slide(edit world, world.sponges[index].center(), way, timing: timing)
+  slide(edit world, world.bodies[index].center(), way, timing: timing)
   helpers.run(edit world, 4.0)
   expect world.donkey.load == load_left
 }
@@ -358,15 +361,13 @@ test "one that's brought from elsewhere and dropped on the edge of his load stil
 test "one that's dragged straight out to the blue pool gets there, and leaves the stack standing" {
   var world = opening.world()
   helpers.run(edit world, 1.0)
-  stack = world.sponges[1..5].map(sponge => sponge.center())
+  stack = world.bodies[1..5].map(sponge => sponge.center())
   ticks = each(1, 20, 60)
   timing = Timing { slide: ticks, pause: 179 - ticks }
   slide(edit world, xy(1142.0, 362.0), xy(478.0 - 1142.0, 640.0 - 362.0), timing: timing)
-  center = world.sponges[6].center()
+  center = world.bodies[6].center()
   expect land.pool_at(center.x) == :blue and center.y > land.ground
-  for i in 1..5 {
-    expect world.sponges[i].center().distance(stack[i - 1]) < 1.0
-  }
+  for i in 1..5 { expect world.bodies[i].center().distance(stack[i - 1]) < 1.0 }
 
   expect words.kilograms(world.donkey.load) == "0.6 kg"
 }
@@ -377,7 +378,7 @@ test "with every sponge and sack in his basket, a nudge leaves nothing inside an
   world.hangings.clear()
   for i in 0..10 {
     x = home + (if i % 2 == 0 { -57.0 } else { 57.0 })
-    world.sponges[i].nodes = Sponge(:fine, xy(x, 357.0 - 66.0 * F64(i / 2))).nodes
+    world.bodies[i].nodes = Body.sponge(:fine, xy(x, 357.0 - 66.0 * F64(i / 2))).nodes
   }
 
   helpers.run(edit world, 1.0)
@@ -388,12 +389,12 @@ test "with every sponge and sack in his basket, a nudge leaves nothing inside an
 
 test "one that's perched with its middle out past the side stays aboard when another is nudged" {
   var world = World([
-    Sponge(:fine, xy(home - 57.0, 357.0)),
-    sponge.sack(0, xy(home - 90.0, 291.0)),
-    Sponge(:fine, xy(home - 116.0, 225.0)),
+    Body.sponge(:fine, xy(home - 57.0, 357.0)),
+    Body.sack(0, xy(home - 90.0, 291.0)),
+    Body.sponge(:fine, xy(home - 116.0, 225.0)),
   ])
   helpers.run(edit world, 4.0)
   expect world.rides[2].is_counted() and not is_in_basket(world, 2)
-  slide(edit world, world.sponges[1].center(), xy(60.0, 0.0))
+  slide(edit world, world.bodies[1].center(), xy(60.0, 0.0))
   expect_to_stay(edit world, [0, 1, 2])
 }

@@ -52,7 +52,7 @@ pub fn drag(tab: BrowserTab, from: Vector, to: Vector) {
   wait(1500ms)
 }
 
-// What the toolbar says of the chosen sponge.
+// What the toolbar says of the chosen sponge or sack.
 pub fn chosen(tab: BrowserTab) -> Text {
   tab.texts(css(".chosen strong, .chosen small")).join(": ")
 }

@@ -1,11 +1,11 @@
 // The buttons under the picture, and what they'd act on.
 import icons { Icon }
 import widgets/shortcuts { KeyCaps }
+import ./body { Grip, part_count }
 import ./ledger { full_sack }
 import ./play
 import ./pore { Grain, open_space }
 import ./sound
-import ./sponge { Grip, part_count }
 import ./tint
 import ./words
 
@@ -53,7 +53,7 @@ pub view Toolbar() {
 }
 
 view Chosen() {
-  live chosen = play.world.sponges[play.world.chosen]
+  live chosen = play.world.bodies[play.world.chosen]
   live weight = words.kilograms(@chosen.weight())
 
   <div class="chosen">
@@ -65,7 +65,7 @@ view Chosen() {
 }
 
 view ChosenSponge(grain: Grain, weight: Str) {
-  live held = play.world.in_sponge(play.world.chosen)
+  live held = play.world.in_body(play.world.chosen)
   live color = tint.of_liquid(@held)
 
   <div class="gauge {grain.name}" aria-hidden="true">

@@ -1,9 +1,9 @@
 // What the page says about the scene.
+import ./body { part_count, units_per_kilogram }
 import ./donkey { Donkey, knees_under }
 import ./ledger { full_sack }
 import ./liquid { Liquid, salt_per_weight }
 import ./pore { open_space }
-import ./sponge { part_count, units_per_kilogram }
 import ./tint
 
 // To the nearest tenth.

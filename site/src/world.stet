@@ -1,5 +1,6 @@
 // Everything in the scene, and what happens to it in one tick.
 import ./basket
+import ./body { Body, Grip, gravity, part_count, part_size, step_seconds, steps_per_tick }
 import ./contact { Touch }
 import ./discoveries { Tally }
 import ./donkey { Donkey }
@@ -12,19 +13,18 @@ import ./passing
 import ./rain { Splash }
 import ./ride { Place, Ride }
 import ./seepage
-import ./sponge { Grip, Sponge, gravity, part_count, part_size, step_seconds, steps_per_tick }
 import ./stowing { Stowage }
 import ./vector { xy }
 import ./words
 
 pub data World {
-  // The sacks are among these.
-  sponges: List<Sponge>,
+  // The sponges and the sacks.
+  bodies: List<Body>,
 
-  // A sponge's parts are together in the ledger's pores, in the same order as `sponges`.
+  // A body's parts are together in the ledger's pores, in the same order as `bodies`.
   ledger: Ledger,
 
-  // Whether each of `sponges` counts toward the donkey's load.
+  // Whether each of `bodies` counts toward the donkey's load.
   rides: List<Ride>,
   donkey: Donkey = Donkey {},
   touches: List<Touch> = [],
@@ -33,7 +33,7 @@ pub data World {
   tally: Tally = Tally {},
   ticks: Int = 0,
 
-  // The sponge that was touched last. It's the one that `grip` and `hold` act on.
+  // The body that was touched last. It's the one that `grip` and `hold` act on.
   chosen: Int = 0,
   grip: Grip = :loose,
   hold: Hold? = none,
@@ -41,37 +41,37 @@ pub data World {
   stowage: Stowage = Stowage {},
 }
 
-pub fn World.new(sponges: List<Sponge>) -> World {
-  grains = sponges.flat_map(sponge => {
-    List.filled(part_count, if sponge.kind is :sponge(grain) { some(grain) } else { none })
+pub fn World.new(bodies: List<Body>) -> World {
+  grains = bodies.flat_map(body => {
+    List.filled(part_count, if body.kind is :sponge(grain) { some(grain) } else { none })
   })
 
-  rides = List.filled(sponges.size, ride.not_begun)
-  World { sponges, ledger: Ledger(grains, land.puddle_count), rides }
+  rides = List.filled(bodies.size, ride.not_begun)
+  World { bodies, ledger: Ledger(grains, land.puddle_count), rides }
 }
 
-pub fn pore_of(sponge: Int, part: Int) -> Int { sponge * part_count + part }
+pub fn pore_of(body: Int, part: Int) -> Int { body * part_count + part }
 
-pub fn World.in_sponge(self, sponge: Int) -> Liquid {
-  spec parts = @ledger.pores[sponge * part_count..(sponge + 1) * part_count]
+pub fn World.in_body(self, body: Int) -> Liquid {
+  spec parts = @ledger.pores[body * part_count..(body + 1) * part_count]
   claim every stuff: Stuff {
     result.amount(stuff) == parts.sum(pore => pore.liquid.amount(stuff))
   }
 
-  @ledger.in_pores(pore_of(sponge, 0), pore_of(sponge, part_count))
+  @ledger.in_pores(pore_of(body, 0), pore_of(body, part_count))
 }
 
 // A sponge or a sack knows just what the ledger says is in it.
-spec fn World.is_stocked(self, sponge: Int) -> Bool {
-  (held, body) = (@in_sponge(sponge), @sponges[sponge])
+spec fn World.is_stocked(self, index: Int) -> Bool {
+  (held, body) = (@in_body(index), @bodies[index])
   body.water == held.water
     and body.salt == (if body.kind is :sack(sack) { @ledger.sacks[sack] } else { held.salt })
 }
 
 // Tells a sponge or a sack what the ledger says is in it.
-pub fn World.take_stock(edit self, sponge: Int) {
-  held = @in_sponge(sponge)
-  edit body = @sponges[sponge]
+pub fn World.take_stock(edit self, index: Int) {
+  held = @in_body(index)
+  edit body = @bodies[index]
   body.water = held.water
   body.salt = if body.kind is :sack(sack) { @ledger.sacks[sack] } else { held.salt }
 }
@@ -109,27 +109,27 @@ pub fn World.fill_sacks(edit self) {
 
 // The ledger's first `count` parts have just the pore space that their shapes give them.
 pub spec fn World.is_fitted(self, count: Int) -> Bool {
-  count <= @ledger.pores.size and count <= @sponges.size * part_count and every pore in 0..count {
-    @ledger.pores[pore].space == @sponges[pore / part_count].space(pore % part_count)
+  count <= @ledger.pores.size and count <= @bodies.size * part_count and every pore in 0..count {
+    @ledger.pores[pore].space == @bodies[pore / part_count].space(pore % part_count)
   }
 }
 
-// The whole weight of each that counts, among the first `count` sponges.
+// The whole weight of each that counts, among the first `count` bodies.
 pub spec fn World.weight_counted(self, count: Int) -> Int {
   range_list(0, count)
-    .sum(i => if @rides.get(i) is some(:counted(_)) { @sponges[i].weight() } else { 0 })
+    .sum(i => if @rides.get(i) is some(:counted(_)) { @bodies[i].weight() } else { 0 })
 }
 
 // Some sponge that counts holds at least 100 g of water.
 pub spec fn World.is_load_worth_wringing(self) -> Bool {
-  any i in 0..@sponges.size {
-    @rides.get(i) is some(:counted(_)) and not @sponges[i].is_sack() and @sponges[i].water >= 1000
+  any i in 0..@bodies.size {
+    @rides.get(i) is some(:counted(_)) and not @bodies[i].is_sack() and @bodies[i].water >= 1000
   }
 }
 
-// Each ride has gone on by just one tick, so what's proved of rides holds for every sponge.
+// Each ride has gone on by just one tick, so what's proved of rides holds for every body.
 pub spec fn World.has_ridden_on_from(self, before: [Ride]) -> Bool {
-  @rides.size == @sponges.size <= before.size and every i in 0..@sponges.size {
+  @rides.size == @bodies.size <= before.size and every i in 0..@bodies.size {
     any place: Place {
       @rides[i] == before[i].next(place) and (place == :held_up) == hand.is_held_up(self, i)
     }
@@ -137,31 +137,31 @@ pub spec fn World.has_ridden_on_from(self, before: [Ride]) -> Bool {
 }
 
 pub fn World.tick(edit self) {
-  require @ledger.pores.size == @sponges.size * part_count
+  require @ledger.pores.size == @bodies.size * part_count
 
   // However it's been squeezed, wrung or piled on, no part holds more than its shape has room for.
-  claim every sponge in 0..@sponges.size {
+  claim every body in 0..@bodies.size {
     every part in 0..part_count {
-      @ledger.pores[pore_of(sponge, part)].liquid.water <= @sponges[sponge].space(part)
+      @ledger.pores[pore_of(body, part)].liquid.water <= @bodies[body].space(part)
     }
   }
 
   // Nor is any kept from holding that much.
-  claim @is_fitted(@sponges.size * part_count)
+  claim @is_fitted(@bodies.size * part_count)
 
   // A sack holds no water, and so no dye.
-  claim every sponge in 0..@sponges.size {
+  claim every body in 0..@bodies.size {
     every part in 0..part_count {
-      not @sponges[sponge].is_sack() or @ledger.pores[pore_of(sponge, part)].liquid.water == 0
+      not @bodies[body].is_sack() or @ledger.pores[pore_of(body, part)].liquid.water == 0
     }
   }
 
   // A sponge is weighed with the water and salt that are in its own parts, and a sack with the salt
   // that's left in it.
-  claim every sponge in 0..@sponges.size { @is_stocked(sponge) }
+  claim every body in 0..@bodies.size { @is_stocked(body) }
 
-  // The donkey's load is the weight of the sponges whose rides say that they count.
-  claim @donkey.load == @weight_counted(@sponges.size)
+  // The donkey's load is the weight of the bodies whose rides say that they count.
+  claim @donkey.load == @weight_counted(@bodies.size)
   claim @has_ridden_on_from(old @rides)
 
   // At home with bent knees, he asks for a wringing if that would help, and else blames the salt.
@@ -180,26 +180,26 @@ pub fn World.tick(edit self) {
   // Wherever the water has been taken, no pool stands above the grass, and nor does the river.
   claim every pool: Pool { @surface(pool) > land.ground }
 
-  for i in 0..@sponges.size {
-    if @sponges[i].is_sack() {
-      @sponges[i].fit_salt()
+  for i in 0..@bodies.size {
+    if @bodies[i].is_sack() {
+      @bodies[i].fit_salt()
       continue
     }
 
     burden = @burden(i)
-    @sponges[i].settle(burden)
-    @sponges[i].yield_to(if i == @chosen { @grip } else { :loose })
+    @bodies[i].settle(burden)
+    @bodies[i].yield_to(if i == @chosen { @grip } else { :loose })
   }
 
   stowing.tick(edit self)
   passing.tick(edit self)
   for _ in 0..steps_per_tick { @move_bodies() }
-  @touches = contact.find_touches(@sponges)
+  @touches = contact.find_touches(@bodies)
   seepage.tick(edit self)
   rain.tick(edit self)
   melting.tick(edit self)
   proof ledger.hollow_is_within_supply(@ledger, Int(Pool.river))
-  for i in 0..@sponges.size {
+  for i in 0..@bodies.size {
     invariant every done in 0..i { @is_stocked(done) }
 
     @take_stock(i)
@@ -209,11 +209,11 @@ pub fn World.tick(edit self) {
   @ticks += 1
 }
 
-// The share of a sponge's weight that presses on its own foot. The hand, a peg or a pool takes it
+// The share of a body's weight that presses on its own foot. The hand, a peg or a pool takes it
 // off.
 fn World.burden(self, index: Int) -> F64 {
   if hand.is_held_up(self, index) { return 0.0 }
-  center = @sponges[index].center()
+  center = @bodies[index].center()
   pool = land.pool_at(center.x) else return 1.0
   ((@surface(pool) - center.y) / part_size).clamp(0.0, 1.0)
 }
@@ -221,17 +221,17 @@ fn World.burden(self, index: Int) -> F64 {
 // The water holds up each node that's in it, and slows it. A sponge floats until it's nearly full,
 // and a sack always sinks.
 fn World.float(edit self, index: Int) {
-  pool = land.pool_at(@sponges[index].nodes[8].at.x) else return
+  pool = land.pool_at(@bodies[index].nodes[8].at.x) else return
   surface = @surface(pool)
-  edit sponge = @sponges[index]
-  displaced = if sponge.is_sack() {
-    0.4 * F64(sponge.weight())
+  edit body = @bodies[index]
+  displaced = if body.is_sack() {
+    0.4 * F64(body.weight())
   } else {
-    16_500.0 * (1.0 - 0.55 * max(sponge.squash, sponge.twist))
+    16_500.0 * (1.0 - 0.55 * max(body.squash, body.twist))
   }
 
-  lift = xy(0.0, -gravity * step_seconds * step_seconds * displaced / F64(sponge.weight()))
-  for edit node in sponge.nodes {
+  lift = xy(0.0, -gravity * step_seconds * step_seconds * displaced / F64(body.weight()))
+  for edit node in body.nodes {
     if surface >= pool.floor or not (pool.left < node.at.x < pool.right) { continue }
     depth = ((node.at.y - surface) / part_size).clamp(0.0, 1.0)
     node.at += (lift - (node.at - node.was) * 0.03) * depth
@@ -241,17 +241,17 @@ fn World.float(edit self, index: Int) {
 fn World.move_bodies(edit self) {
   basket_was = @donkey.basket()
   @donkey.step()
-  for edit sponge in @sponges {
-    sponge.calm()
-    sponge.fall()
-    sponge.spring_back()
-    sponge.hold_together()
+  for edit body in @bodies {
+    body.calm()
+    body.fall()
+    body.spring_back()
+    body.hold_together()
   }
 
-  for i in 0..@sponges.size { @float(i) }
+  for i in 0..@bodies.size { @float(i) }
   hand.pull(edit self)
   stowing.pull(edit self, @donkey.basket() - basket_was)
-  contact.meet_each_other(edit @sponges)
-  basket.hold_sponges(edit self, @donkey.basket() - basket_was)
-  for edit sponge in @sponges { contact.meet_ground(edit sponge) }
+  contact.meet_each_other(edit @bodies)
+  basket.hold_bodies(edit self, @donkey.basket() - basket_was)
+  for edit body in @bodies { contact.meet_ground(edit body) }
 }

@@ -18,7 +18,7 @@ fn run_checking_pores(edit world: World, ticks: Int) -> Int {
 
 test "no part holds more than its shape allows, in any tick of a grip or of the recovery" {
   (grain, grip) = (each(Grain.all), each(Grip.squeeze, Grip.wring))
-  on_grass_or_in_pool = each(stacked(grain, 0), Sponge(grain, xy(Pool.red.middle(), 650.0)))
+  on_grass_or_in_pool = each(stacked(grain, 0), Body.sponge(grain, xy(Pool.red.middle(), 650.0)))
   var world = World([on_grass_or_in_pool])
   wet(edit world, 0, :river)
   world.grip = grip
@@ -37,18 +37,18 @@ test "before the first tick, each part has its sponge's grain and the space of i
   world = opening.world()
   expect world.ledger.pores.size == 10 * 15
   for i, pore in world.ledger.pores {
-    if world.sponges[i / 15].kind is :sponge(grain) { expect pore.grain == grain }
+    if world.bodies[i / 15].kind is :sponge(grain) { expect pore.grain == grain }
   }
 
   expect_pores_to_fit(world)
 }
 
-fn height(sponge: Sponge) -> F64 {
-  land.ground - contact.bounds_of(sponge).low.y - contact.touching_gap
+fn height(body: Body) -> F64 {
+  land.ground - contact.bounds_of(body).low.y - contact.touching_gap
 }
 
 // How wide it is across its two lowest corners, and across the other two.
-fn foot_and_top(sponge: Sponge) -> (F64, F64) {
+fn foot_and_top(sponge: Body) -> (F64, F64) {
   at = [0, 5, 18, 23].map(node => sponge.nodes[node].at).sorted_by(at => at.y.ordered_bits())
   (at[2].distance(at[3]), at[0].distance(at[1]))
 }
@@ -57,15 +57,15 @@ test "a full sponge lies a tenth lower than a dry one, and stands up again once 
   var world = World([stacked(:medium, 0), stacked(:medium, 0, x: 1120.0)])
   wet(edit world, 0, :blue)
   run(edit world, 3.0)
-  expect (height(world.sponges[0]) / height(world.sponges[1])).is_near(0.9, 0.015)
-  expect foot_and_top(world.sponges[0]).0 > 1.07 * foot_and_top(world.sponges[1]).0
+  expect (height(world.bodies[0]) / height(world.bodies[1])).is_near(0.9, 0.015)
+  expect foot_and_top(world.bodies[0]).0 > 1.07 * foot_and_top(world.bodies[1]).0
 
   carry(edit world, 0, xy(Pool.bowl.middle(), 450.0))
   grip_for(edit world, :wring, 3.0)
   carry(edit world, 0, xy(975.0, 540.0))
   hand.let_go(edit world)
   run(edit world, 3.0)
-  expect (height(world.sponges[0]) / height(world.sponges[1])).is_near(1.0, 0.03)
+  expect (height(world.bodies[0]) / height(world.bodies[1])).is_near(1.0, 0.03)
 }
 
 // A sponge that has lain alone on the grass for three seconds.
@@ -82,7 +82,7 @@ test "whichever way up a sponge lies, the wetter it is the more it slumps, and i
   set_time_limit(2m)
   (grain, quarter_turns) = (each(Grain.all), each(0..4))
   worlds = [0, 250, 500, 1000].map(units => lying(grain, quarter_turns, units))
-  sponges = worlds.map(world => world.sponges[0])
+  sponges = worlds.map(world => world.bodies[0])
   for i in 1..4 {
     (foot, top) = foot_and_top(sponges[i])
     expect height(sponges[i]) < height(sponges[i - 1]) - 1.0
@@ -97,12 +97,12 @@ test "whichever way up a sponge lies, the wetter it is the more it slumps, and i
 
 test "two full sponges slump side by side in the basket, and keep their room under a third" {
   spots = [xy(-57.0, 357.0), xy(57.0, 357.0), xy(0.0, 291.0)]
-  var world = World(spots.map(spot => Sponge(:fine, spot + xy(donkey.home, 0.0))))
+  var world = World(spots.map(spot => Body.sponge(:fine, spot + xy(donkey.home, 0.0))))
   for i in 0..3 { wet(edit world, i, :river) }
   run(edit world, 5.0)
   for i in 0..3 {
-    expect world.sponges[i].water >= 13_500 and world.rides[i].is_counted()
-    expect world.sponges[i].nodes[20].at.y - world.sponges[i].nodes[2].at.y < 62.0
+    expect world.bodies[i].water >= 13_500 and world.rides[i].is_counted()
+    expect world.bodies[i].nodes[20].at.y - world.bodies[i].nodes[2].at.y < 62.0
   }
 }
 
@@ -110,8 +110,8 @@ test "a sponge on a slumped one rests on its outline" {
   var world = World([stacked(:fine, 0), stacked(:coarse, 1)])
   wet(edit world, 0, :blue)
   run(edit world, 3.0)
-  underside = land.ground - contact.bounds_of(world.sponges[1]).high.y + contact.touching_gap
-  expect underside < 61.0 and underside.is_near(height(world.sponges[0]), 1.5)
+  underside = land.ground - contact.bounds_of(world.bodies[1]).high.y + contact.touching_gap
+  expect underside < 61.0 and underside.is_near(height(world.bodies[0]), 1.5)
 }
 
 test "a sack flattens as it empties, to less than half its height, and what's on it comes down too" {
@@ -119,9 +119,9 @@ test "a sack flattens as it empties, to less than half its height, and what's on
   for grams_left in [2000, 1500, 1000, 500, 0] {
     empty_sack(edit world, 0, grams_left: grams_left)
     run(edit world, 2.0)
-    expect world.sponges[0].weight() == (100 + grams_left) * 10
-    expect height(world.sponges[1]).is_near(height(world.sponges[0]) + 66.0, 2.0)
-    heights.push(height(world.sponges[0]))
+    expect world.bodies[0].weight() == (100 + grams_left) * 10
+    expect height(world.bodies[1]).is_near(height(world.bodies[0]) + 66.0, 2.0)
+    heights.push(height(world.bodies[0]))
   }
 
   expect heights[0].is_near(66.0, 1.5) and heights[4] < 30.0
@@ -130,18 +130,18 @@ test "a sack flattens as it empties, to less than half its height, and what's on
 
 test "a sack sinks, full or empty, and takes no water or dye" {
   pool = each(Pool.red, Pool.river)
-  var world = World([sponge.sack(0, xy(pool.middle(), 500.0))])
+  var world = World([Body.sack(0, xy(pool.middle(), 500.0))])
   if each(false, true) { empty_sack(edit world, 0) }
   run(edit world, 3.0)
-  expect contact.bounds_of(world.sponges[0]).high.y > pool.floor
-  expect world.in_sponge(0) == Liquid {}
+  expect contact.bounds_of(world.bodies[0]).high.y > pool.floor
+  expect world.in_body(0) == Liquid {}
 }
 
 test "a squeeze or a wring does nothing to a sack" {
   var gripped = World([sack_on_grass()]), left_alone = copy gripped
   grip_for(edit gripped, each(Grip.squeeze, Grip.wring), 2.0)
   run(edit left_alone, 2.0)
-  expect gripped.sponges == left_alone.sponges and gripped.ledger == left_alone.ledger
+  expect gripped.bodies == left_alone.bodies and gripped.ledger == left_alone.ledger
 }
 
 test "a full sack rests on an empty one or on a dry sponge, and an empty one on either" {
@@ -150,9 +150,9 @@ test "a full sack rests on an empty one or on a dry sponge, and an empty one on 
   if lower.is_sack() { empty_sack(edit world, 0) }
   if each(false, true) { empty_sack(edit world, 1) }
   run(edit world, 5.0)
-  expect not helpers.are_tangled(world.sponges[0], world.sponges[1])
-  expect world.sponges[1].center().x.is_near(830.0, 5.0)
-  expect height(world.sponges[0]) > (if lower.is_sack() { 22.0 } else { 60.0 })
+  expect not helpers.are_tangled(world.bodies[0], world.bodies[1])
+  expect world.bodies[1].center().x.is_near(830.0, 5.0)
+  expect height(world.bodies[0]) > (if lower.is_sack() { 22.0 } else { 60.0 })
 }
 
 test "the sacks can be filled once either has lost any salt, but not while he's on a trip" {
@@ -168,14 +168,14 @@ test "the sacks can be filled once either has lost any salt, but not while he's 
 }
 
 test "a salty sponge gives its salt back to the sacks, and gets lighter by that much" {
-  var world = World([Sponge(:fine, xy(donkey.home, 357.0)), sack_on_grass(number: 1)])
+  var world = World([Body.sponge(:fine, xy(donkey.home, 357.0)), sack_on_grass(number: 1)])
   wet(edit world, 0, :red, units: 400)
   helpers.salt(edit world, 0, 20)
   run(edit world, 1.0)
-  expect world.donkey.load == 10_200 and world.sponges[1].weight() == 19_800
+  expect world.donkey.load == 10_200 and world.bodies[1].weight() == 19_800
   world.fill_sacks()
   world.tick()
-  expect world.donkey.load == 9000 and world.sponges[1].weight() == 21_000
+  expect world.donkey.load == 9000 and world.bodies[1].weight() == 21_000
 }
 
 // A pile of `count` sponges that has come to rest on two sacks, one on the other.
@@ -192,22 +192,22 @@ fn pile_on_sacks(count: Int, units: Int, grams_left: Int) -> World {
 test "two sacks that are filled under a pile lift it smoothly, and press no water out of it" {
   (count, units) = (each(1, 3), each(0, 600))
   var world = pile_on_sacks(count, units, 0)
-  expect height(world.sponges[1]) < 60.0
+  expect height(world.bodies[1]) < 60.0
 
   world.fill_sacks()
   for _ in 0..120 {
-    before = height(world.sponges[2])
+    before = height(world.bodies[2])
     world.tick()
-    expect -0.5 < height(world.sponges[2]) - before < 2.0 and world.ledger.drops.is_empty()
+    expect -0.5 < height(world.bodies[2]) - before < 2.0 and world.ledger.drops.is_empty()
   }
 
-  for i, never_lowered in pile_on_sacks(count, units, 2000).sponges {
-    expect world.sponges[i].center().distance(never_lowered.center()) < 3.0
+  for i, never_lowered in pile_on_sacks(count, units, 2000).bodies {
+    expect world.bodies[i].center().distance(never_lowered.center()) < 3.0
   }
 }
 
 // How far it is across its middle, whichever way it lies.
-fn thickness(sack: Sponge) -> F64 { sack.nodes[2].at.distance(sack.nodes[20].at) }
+fn thickness(sack: Body) -> F64 { sack.nodes[2].at.distance(sack.nodes[20].at) }
 
 test "a sack swells where it is, on its peg or in the hand, and the chosen one stays chosen" {
   var world = opening.world()
@@ -219,21 +219,21 @@ test "a sack swells where it is, on its peg or in the hand, and the chosen one s
   world.fill_sacks()
   run(edit world, 2.0)
   for i in 8..10 {
-    expect thickness(before.sponges[i]) < 48.0 and thickness(world.sponges[i]).is_near(66.0, 1.5)
-    expect world.sponges[i].weight() == 21_000 and hand.is_held_up(world, i)
-    expect world.sponges[i].center().distance(before.sponges[i].center()) < 15.0
+    expect thickness(before.bodies[i]) < 48.0 and thickness(world.bodies[i]).is_near(66.0, 1.5)
+    expect world.bodies[i].weight() == 21_000 and hand.is_held_up(world, i)
+    expect world.bodies[i].center().distance(before.bodies[i].center()) < 15.0
   }
 
   expect world.chosen == before.chosen and world.hangings == before.hangings
 }
 
 test "a sack that's filled in the river is seen to swell before it's flat again" {
-  var world = World([sponge.sack(0, xy(1500.0, 530.0))])
+  var world = World([Body.sack(0, xy(1500.0, 530.0))])
   run(edit world, 7.0)
-  flat = thickness(world.sponges[0])
+  flat = thickness(world.bodies[0])
   world.fill_sacks()
   run(edit world, 1.2)
-  expect thickness(world.sponges[0]) > 2.0 * flat
+  expect thickness(world.bodies[0]) > 2.0 * flat
   run(edit world, 8.8)
-  expect thickness(world.sponges[0]).is_near(flat, 1.0)
+  expect thickness(world.bodies[0]).is_near(flat, 1.0)
 }

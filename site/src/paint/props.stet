@@ -1,12 +1,12 @@
 // The basket, the washing line, the tree, and the hands that hold the chosen sponge.
 import browser
 import math { pi }
+import ./bodies { spot, trace_outline }
 import ./brush { Pen, fill, ink, line, oval, scatter, stroke }
-import ./sponges { spot }
 import ../basket { half_width, side_height }
+import ../body { columns, rows }
 import ../hand { line_ends, pegs, tree_pegs }
 import ../land { ground, scene_width }
-import ../sponge { columns, rows }
 import ../vector { Vector, xy }
 import ../world { World }
 
@@ -62,7 +62,7 @@ pub fn paint_tree(pen: Pen) {
   }
 }
 
-// The peg that would catch the sponge in the hand lights up.
+// The peg that would catch the body in the hand lights up.
 pub fn paint_pegs(pen: Pen, world: World) {
   in_reach = hand.peg_in_reach(world)
   for peg, at in pegs {
@@ -80,27 +80,27 @@ pub fn paint_pegs(pen: Pen, world: World) {
   }
 }
 
-// A halo, which is painted behind the sponges.
+// A halo, which is painted behind the bodies.
 pub fn paint_choice(pen: Pen, world: World) {
-  sponges.trace_outline(pen, world.sponges[world.chosen])
+  trace_outline(pen, world.bodies[world.chosen])
   stroke(pen, "rgb(255 255 255 / 0.95)", 13.0)
 }
 
 // Two hands press from above and below for a squeeze, and turn against each other for a wring.
 pub fn paint_hands(pen: Pen, world: World) {
-  sponge = world.sponges[world.chosen]
-  angle = sponge.axis().angle()
+  body = world.bodies[world.chosen]
+  angle = body.axis().angle()
   (width, height) = (F64(columns), F64(rows))
-  match sponge.grip {
+  match body.grip {
     :loose => return
     :squeeze => {
-      paint_glove(pen, spot(sponge, width / 2.0, 0.0), angle)
-      paint_glove(pen, spot(sponge, width / 2.0, height), angle + pi)
+      paint_glove(pen, spot(body, width / 2.0, 0.0), angle)
+      paint_glove(pen, spot(body, width / 2.0, height), angle + pi)
     }
     :wring => {
-      turn = 0.9 * sponge.twist
-      paint_glove(pen, spot(sponge, 0.2, height / 2.0), angle - pi / 2.0 + turn)
-      paint_glove(pen, spot(sponge, width - 0.2, height / 2.0), angle + pi / 2.0 + turn)
+      turn = 0.9 * body.twist
+      paint_glove(pen, spot(body, 0.2, height / 2.0), angle - pi / 2.0 + turn)
+      paint_glove(pen, spot(body, width - 0.2, height / 2.0), angle + pi / 2.0 + turn)
     }
   }
 }

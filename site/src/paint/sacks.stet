@@ -1,17 +1,17 @@
 // Sacks of salt, and the specks that show them melting.
 import browser
 import math { pi }
+import ./bodies { spot, trace_outline }
 import ./brush { Pen, add_oval, fill, ink, line, scatter, stroke, write }
-import ./sponges { spot, trace_outline }
+import ../body { Body, columns, rows }
 import ../land
 import ../melting { speck_ticks }
-import ../sponge { Sponge, columns, rows }
 import ../vector { heading, xy }
 import ../world { World }
 
 const sacking = "#b99b6e"
 
-pub fn paint(pen: Pen, sack: Sponge) {
+pub fn paint(pen: Pen, sack: Body) {
   trace_outline(pen, sack)
   fill(pen, sacking)
   stroke(pen, ink, 2.2)
@@ -19,7 +19,7 @@ pub fn paint(pen: Pen, sack: Sponge) {
   paint_label(pen, sack)
 }
 
-fn paint_seams(pen: Pen, sack: Sponge) {
+fn paint_seams(pen: Pen, sack: Body) {
   pen.set_line_dash([3, 5])
   for across in [0.4, F64(columns) - 0.4] {
     line(pen, "#6d5334", 2.0, [0.25, 1.0, 2.0, 2.75].map(down => spot(sack, across, down)))
@@ -29,7 +29,7 @@ fn paint_seams(pen: Pen, sack: Sponge) {
 }
 
 // It's never upside down, and it's squashed as the sack is.
-fn paint_label(pen: Pen, sack: Sponge) {
+fn paint_label(pen: Pen, sack: Body) {
   (across, middle) = (F64(columns) / 2.0, sack.center())
   thickness = spot(sack, across, 0.0).distance(spot(sack, across, F64(rows)))
   axis = sack.axis()

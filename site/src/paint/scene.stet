@@ -7,8 +7,8 @@ import ./sacks
 import ./scenery
 import ./sponges
 import ./water
+import ../body { tick_seconds }
 import ../camera { Camera }
-import ../sponge { tick_seconds }
 import ../world { World }
 
 // `density` is how many of the canvas's pixels make one of the screen's.
@@ -28,11 +28,11 @@ pub fn paint(pen: Pen, world: World, camera: Camera, density: F64) {
   water.paint_drops(pen, world)
   props.paint_choice(pen, world)
   for is_in_front in [false, true] {
-    for index, sponge in world.sponges {
-      if sponge.is_in_front != is_in_front { continue }
-      match sponge.kind {
+    for index, body in world.bodies {
+      if body.is_in_front != is_in_front { continue }
+      match body.kind {
         :sponge(grain) => sponges.paint(pen, world, index, grain)
-        :sack(_) => sacks.paint(pen, sponge)
+        :sack(_) => sacks.paint(pen, body)
       }
     }
   }

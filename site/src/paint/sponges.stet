@@ -1,10 +1,11 @@
 // Sponges, colored part by part from what the ledger says is in them.
 import browser
-import ./brush { Pen, add_oval, fill, oval, scatter, stroke, trace, trace_rounded }
+import ./bodies { spot, trace_outline }
+import ./brush { Pen, add_oval, fill, oval, scatter, stroke, trace }
+import ../body { Body, columns, corners, part_count, rows }
 import ../pore { Grain }
-import ../sponge { Sponge, columns, corners, part_count, rim, rows }
 import ../tint { Color }
-import ../vector { Vector, xy }
+import ../vector { xy }
 import ../world { World, pore_of }
 
 // Color is laid on in this many bands from top to bottom, each shaded along its length.
@@ -17,24 +18,8 @@ table holes(grain: Grain) -> (Int, F64) {
   :fine   => (5, 1.35)
 }
 
-// The point that's `across` columns and `down` rows from the sponge's first corner.
-pub fn spot(sponge: Sponge, across: F64, down: F64) -> Vector {
-  (column, row) = (across.to_int_clamped(0, columns - 1), down.to_int_clamped(0, rows - 1))
-  node = row * (columns + 1) + column
-  above = sponge.nodes[node].at.toward(sponge.nodes[node + 1].at, across - F64(column))
-  below = sponge.nodes[node + columns + 1].at.toward(
-    sponge.nodes[node + columns + 2].at,
-    across - F64(column),
-  )
-  above.toward(below, down - F64(row))
-}
-
-pub fn trace_outline(pen: Pen, sponge: Sponge) {
-  trace_rounded(pen, rim.map(node => sponge.nodes[node].at))
-}
-
 pub fn paint(pen: Pen, world: World, index: Int, grain: Grain) {
-  sponge = world.sponges[index]
+  sponge = world.bodies[index]
   colors =
     List.filled_by(part_count, part => tint.of_pore(world.ledger.pores[pore_of(index, part)]))
   pen.save()
@@ -50,7 +35,7 @@ pub fn paint(pen: Pen, world: World, index: Int, grain: Grain) {
   paint_beads(pen, world, index)
 }
 
-fn paint_band(pen: Pen, sponge: Sponge, colors: [Color], band: Int) {
+fn paint_band(pen: Pen, sponge: Body, colors: [Color], band: Int) {
   depth = F64(rows) / F64(bands)
   (top, middle) = (F64(band) * depth, (F64(band) + 0.5) * depth)
   between = (middle - 0.5).clamp(0.0, F64(rows - 1))
@@ -75,7 +60,7 @@ fn paint_band(pen: Pen, sponge: Sponge, colors: [Color], band: Int) {
 }
 
 // The holes flatten as the pores close.
-fn paint_holes(pen: Pen, sponge: Sponge, index: Int, grain: Grain) {
+fn paint_holes(pen: Pen, sponge: Body, index: Int, grain: Grain) {
   (count, size) = holes(grain)
   angle = sponge.axis().angle()
   pen.begin_path()
@@ -93,7 +78,7 @@ fn paint_holes(pen: Pen, sponge: Sponge, index: Int, grain: Grain) {
   fill(pen, "rgb(70 35 15 / 0.27)")
 }
 
-fn paint_creases(pen: Pen, sponge: Sponge) {
+fn paint_creases(pen: Pen, sponge: Body) {
   pen.begin_path()
   for crease in 1..=4 {
     lean = 0.75 * sponge.twist
@@ -108,7 +93,7 @@ fn paint_creases(pen: Pen, sponge: Sponge) {
 }
 
 fn paint_beads(pen: Pen, world: World, index: Int) {
-  sponge = world.sponges[index]
+  sponge = world.bodies[index]
   for i, corner in corners {
     size = 4.2 * sponge.beads[i].sqrt()
     if size < 1.0 { continue }

@@ -100,11 +100,11 @@ fn paint_spray(pen: Pen, splash: Splash, age: F64) {
 // Air bubbles up from a sponge that's drinking, and stops as it fills.
 pub fn paint_bubbles(pen: Pen, world: World, seconds: F64) {
   pen.begin_path()
-  for i, sponge in world.sponges {
-    center = sponge.center()
+  for i, body in world.bodies {
+    center = body.center()
     surface = world.surface_at(center.x) else continue
-    if sponge.is_sack() or center.y < surface + 12.0 { continue }
-    for bubble in 0..((0.97 - sponge.wetness()) * 16.0).to_int_clamped(0, 12) {
+    if body.is_sack() or center.y < surface + 12.0 { continue }
+    for bubble in 0..((0.97 - body.wetness()) * 16.0).to_int_clamped(0, 12) {
       seed = i * 40 + bubble * 3
       rise = (seconds * (1.0 + scatter(seed)) + scatter(seed + 1)).floor_mod(1.0)
       x = center.x + 90.0 * (scatter(seed + 2) - 0.5) + 3.0 * (rise * 9.0).sin()

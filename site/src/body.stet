@@ -1,5 +1,5 @@
-// The soft body of a sponge: a lattice of nodes, in which each square is one part. A sack has the
-// same body, but no pore space.
+// A body is a sponge or a sack. Either is a soft lattice of nodes, in which each square is one
+// part.
 import math { pi }
 import ./ledger { full_sack }
 import ./liquid { salt_per_weight }
@@ -51,11 +51,11 @@ const longest_step = 4.5
 // One that glides closes this share of the distance to its goal in a step.
 const glide_share = 11.0 * step_seconds
 
-// However limp a sponge is, its fibers keep each corner within this of its middle. At rest, they
+// However limp a body is, its fibers keep each corner within this of its middle. At rest, they
 // are 64 pixels from there.
 const longest_fiber = 88.0
 
-// No part comes to rest turned further than this from the sponge's long side. It's about 70
+// No part comes to rest turned further than this from the body's long side. It's about 70
 // degrees.
 const widest_bend = heading(1.2)
 
@@ -69,7 +69,7 @@ pub type SackNumber = Int where 0 <= it < 2
 
 pub type Kind = sponge(Grain) | sack(SackNumber)
 
-pub data Sponge {
+pub data Body {
   kind: Kind,
   nodes: List<Node>,
 
@@ -99,16 +99,18 @@ pub data Sponge {
 
 const full_shape: List<Vector> = rest_shape(0.0, 0.0, Vector {})
 
-pub fn Sponge.new(grain: Grain, center: Vector) -> Sponge {
+fn Body.new(kind: Kind, center: Vector, salt: Size) -> Body {
   nodes = full_shape.map(spot => Node { at: center + spot, was: center + spot })
-  Sponge { kind: :sponge(grain), nodes, rest: full_shape }
+  Body { kind, nodes, rest: full_shape, salt }
 }
 
-pub fn sack(number: SackNumber, center: Vector) -> Sponge {
-  Sponge { ..Sponge(:coarse, center), kind: :sack(number), salt: full_sack }
+pub fn Body.sponge(grain: Grain, center: Vector) -> Body { Body(:sponge(grain), center, 0) }
+
+pub fn Body.sack(number: SackNumber, center: Vector) -> Body {
+  Body(:sack(number), center, full_sack)
 }
 
-pub fn Sponge.is_sack(self) -> Bool { @kind is :sack(_) }
+pub fn Body.is_sack(self) -> Bool { @kind is :sack(_) }
 
 // A squeeze flattens a sponge, and a wring twists it into a rope. Both pinch the middle most.
 fn rest_shape(squash: F64, twist: F64, slump: Vector) -> List<Vector> {
@@ -141,7 +143,7 @@ pub fn nodes_of(part: Int) -> (Int, Int, Int, Int) {
   (first, first + 1, first + columns + 2, first + columns + 1)
 }
 
-pub fn Sponge.weight(self) -> Int {
+pub fn Body.weight(self) -> Int {
   // It's 300 g, or 100 g for a sack, and all that's in it. The salt is weighed to the nearest tenth
   // of a gram, which is 4,000 of its units.
   spec when_empty = if @kind is :sack(_) { 1000 } else { 3000 }
@@ -151,9 +153,9 @@ pub fn Sponge.weight(self) -> Int {
   own + @water + (@salt + salt_per_weight / 2) / salt_per_weight
 }
 
-pub fn Sponge.wetness(self) -> F64 { F64(@water) / F64(part_count * open_space) }
+pub fn Body.wetness(self) -> F64 { F64(@water) / F64(part_count * open_space) }
 
-pub fn Sponge.center(self) -> Vector {
+pub fn Body.center(self) -> Vector {
   var total = Vector {}
   for node in @nodes { total += node.at }
 
@@ -161,7 +163,7 @@ pub fn Sponge.center(self) -> Vector {
 }
 
 // How far its middle is going in a tick.
-pub fn Sponge.speed(self) -> F64 {
+pub fn Body.speed(self) -> F64 {
   var travel = Vector {}
   for node in @nodes { travel += node.at - node.was }
 
@@ -169,32 +171,32 @@ pub fn Sponge.speed(self) -> F64 {
 }
 
 // How thick it is with no grip on it and no slump.
-pub fn Sponge.thickness(self) -> F64 { F64(rows) * part_size * blend(flattest, 1.0, @plumpness) }
+pub fn Body.thickness(self) -> F64 { F64(rows) * part_size * blend(flattest, 1.0, @plumpness) }
 
 // The direction of its long side.
-pub fn Sponge.axis(self) -> Vector {
+pub fn Body.axis(self) -> Vector {
   (@nodes[11].at + @nodes[17].at - @nodes[6].at - @nodes[12].at).unit()
 }
 
-pub fn Sponge.part_center(self, part: Int) -> Vector {
+pub fn Body.part_center(self, part: Int) -> Vector {
   (a, b, c, d) = nodes_of(part)
   (@nodes[a].at + @nodes[b].at + @nodes[c].at + @nodes[d].at) / 4.0
 }
 
 // A part's area, as a share of what it has when nothing presses on it.
-pub fn Sponge.bulk(self, part: Int) -> F64 {
+pub fn Body.bulk(self, part: Int) -> F64 {
   (a, b, c, d) = nodes_of(part)
   (@nodes[c].at - @nodes[a].at).cross(@nodes[d].at - @nodes[b].at) / (2.0 * part_size * part_size)
 }
 
 // The pores begin to close once a part has lost a twelfth of its area, so that a tremble doesn't
 // pump water, and they're shut when only its fibers are left.
-pub fn Sponge.space(self, part: Int) -> Space {
+pub fn Body.space(self, part: Int) -> Space {
   if @is_sack() { return 0 }
   (F64(open_space) * (@bulk(part) - 0.3) / 0.62).to_int_clamped(0, open_space)
 }
 
-pub fn Sponge.nearest_part(self, point: Vector) -> Int {
+pub fn Body.nearest_part(self, point: Vector) -> Int {
   var nearest = 0
   for part in 1..part_count {
     if @part_center(part).distance(point) < @part_center(nearest).distance(point) { nearest = part }
@@ -205,7 +207,7 @@ pub fn Sponge.nearest_part(self, point: Vector) -> Int {
 
 // Gives way to a grip for one tick, or recovers from the last. The wetter it is, the longer that
 // takes.
-pub fn Sponge.yield_to(edit self, grip: Grip) {
+pub fn Body.yield_to(edit self, grip: Grip) {
   @grip = grip
   if grip == :loose and @squash == 0.0 and @twist == 0.0 { return }
   recovery = tick_seconds / blend(0.08, 0.9, @wetness())
@@ -216,7 +218,7 @@ pub fn Sponge.yield_to(edit self, grip: Grip) {
 
 // Slumps for one tick toward whichever side is lowest, or stands up again. `burden` is the share of
 // its weight that it bears itself. It's down all the way at nine tenths full, since it drips.
-pub fn Sponge.settle(edit self, burden: F64) {
+pub fn Body.settle(edit self, burden: F64) {
   axis = @axis()
   down = xy(axis.y, axis.x)
   depth = burden * min(1.0, @wetness() / 0.9) * (1.0 - max(@squash, @twist))
@@ -233,14 +235,14 @@ pub fn Sponge.settle(edit self, burden: F64) {
 }
 
 // Makes a sack as thick as the salt that's in it, or lets it swell toward that for one tick.
-pub fn Sponge.fit_salt(edit self) {
+pub fn Body.fit_salt(edit self) {
   @plumpness = min(F64(@salt) / F64(full_sack), @plumpness + tick_seconds / swelling_seconds)
   thickness = blend(flattest, 1.0, @plumpness)
   @rest = full_shape.map(spot => xy(spot.x, spot.y * thickness))
 }
 
 // It's been let go, and is still filling out again.
-pub fn Sponge.is_opening(self) -> Bool { @grip == :loose and max(@squash, @twist) > 0.0 }
+pub fn Body.is_opening(self) -> Bool { @grip == :loose and max(@squash, @twist) > 0.0 }
 
 fn pressed(amount: F64, is_pressing: Bool, seconds: F64, recovery: F64) -> F64 {
   if is_pressing { return approach(amount, 1.0, tick_seconds / seconds) }
@@ -248,7 +250,7 @@ fn pressed(amount: F64, is_pressing: Bool, seconds: F64, recovery: F64) -> F64 {
 }
 
 // Carries each node on for a step, under gravity.
-pub fn Sponge.fall(edit self) {
+pub fn Body.fall(edit self) {
   for edit node in @nodes {
     travel = (node.at - node.was).limited_to(longest_step)
     node.was = node.at
@@ -258,7 +260,7 @@ pub fn Sponge.fall(edit self) {
 
 // Carries it along `way` and turns it by `turn` about its middle, a little in each step. Its goal
 // itself moved by `carried` in this one.
-pub fn Sponge.glide(edit self, way: Vector, turn: F64, carried: Vector = Vector {}) {
+pub fn Body.glide(edit self, way: Vector, turn: F64, carried: Vector = Vector {}) {
   center = @center()
   for edit node in @nodes {
     wanted = (way + (node.at - center).across() * turn) * glide_share
@@ -267,7 +269,7 @@ pub fn Sponge.glide(edit self, way: Vector, turn: F64, carried: Vector = Vector 
 }
 
 // Pulls each part toward its rest shape, turned to fit. A wet sponge is limp, so it sags.
-pub fn Sponge.spring_back(edit self) {
+pub fn Body.spring_back(edit self) {
   firmness = 0.26 * (0.085).pow(@wetness().pow(0.7))
   stiffness = blend(firmness, 0.5, max(@squash, @twist))
   axis = @axis()
@@ -298,9 +300,9 @@ fn limit_bend(turn: Vector, axis: Vector) -> Vector {
   axis.turned(xy(widest_bend.x, widest_bend.y.copysign(axis.cross(turn))))
 }
 
-// Stops a sponge from being drawn out like gum when it snags on something. What pulls a corner in
+// Stops a body from being drawn out like gum when it snags on something. What pulls a corner in
 // pulls the rest toward it.
-pub fn Sponge.hold_together(edit self) {
+pub fn Body.hold_together(edit self) {
   center = @part_center(part_count / 2)
   for corner in corners {
     arm = @nodes[corner.node].at - center
@@ -313,7 +315,7 @@ pub fn Sponge.hold_together(edit self) {
 
 // A part resists losing area more than it resists bending, so a limp sponge droops and bulges
 // without wringing itself out.
-fn Sponge.keep_area(edit self, part: Int) {
+fn Body.keep_area(edit self, part: Int) {
   (a, b, c, d) = nodes_of(part)
   (first, second) = (@nodes[c].at - @nodes[a].at, @nodes[d].at - @nodes[b].at)
   lost = (@rest[c] - @rest[a]).cross(@rest[d] - @rest[b]) - first.cross(second)
@@ -325,7 +327,7 @@ fn Sponge.keep_area(edit self, part: Int) {
 }
 
 // Takes out some of its wobble and bounce, and a little of its spin and speed.
-pub fn Sponge.calm(edit self) {
+pub fn Body.calm(edit self) {
   center = @center()
   var drift = Vector {}, spin = 0.0, inertia = 0.0
   for node in @nodes {

@@ -2,20 +2,20 @@ import random
 
 const soaked = part_count * open_space
 
-fn holding(water: Int) -> Sponge { Sponge { ..Sponge(:medium, Vector {}), water } }
+fn holding(water: Int) -> Body { Body { ..Body.sponge(:medium, Vector {}), water } }
 
 // Runs a tick in which the nodes in `pinned` can't move.
-fn run_tick(edit sponge: Sponge, grip: Grip, pinned: [Int] = []) {
-  sponge.yield_to(grip)
+fn run_tick(edit body: Body, grip: Grip, pinned: [Int] = []) {
+  body.yield_to(grip)
   for _ in 0..steps_per_tick {
-    sponge.calm()
-    sponge.fall()
-    sponge.spring_back()
-    for node in pinned { sponge.nodes[node].at = sponge.nodes[node].was }
+    body.calm()
+    body.fall()
+    body.spring_back()
+    for node in pinned { body.nodes[node].at = body.nodes[node].was }
   }
 }
 
-fn total_space(sponge: Sponge) -> Int {
+fn total_space(sponge: Body) -> Int {
   var total = 0
   for part in 0..part_count { total += sponge.space(part) }
 
@@ -84,7 +84,7 @@ test "however it's been crumpled, a sponge that's left alone takes its own shape
 }
 
 test "however it's been crumpled, a sack takes its own shape again, full or flat" (seed: u64) {
-  var fresh = Sponge { ..sack(0, Vector {}), salt: each(0, full_sack / 3, full_sack) }
+  var fresh = Body { ..Body.sack(0, Vector {}), salt: each(0, full_sack / 3, full_sack) }
   fresh.fit_salt()
   var crumpled = copy fresh, dice = random.new(seed)
   for edit node in crumpled.nodes {
