@@ -62,7 +62,7 @@ MISTAKES = [
     ("crossing ignores height", tests("seepage"), "seepage",
      "height_of(there) - height_of(here)", "0 * (height_of(there) - height_of(here))"),
     ("a sponge drips another's water", PROVE, "seepage",
-     "ledger.drip(pore_of(sponge,", "ledger.drip(pore_of(0,"),
+     "ledger.drip(pore_of(body,", "ledger.drip(pore_of(0,"),
     ("a sponge drips under water", tests("seepage"), "seepage",
      "and is_in_air", "and (is_in_air or slack > 0.0)"),
 
@@ -87,7 +87,7 @@ MISTAKES = [
      "longest_fiber = 88.0", "longest_fiber = 880.0"),
     ("a sponge's parts can wind into a knot", tests("body"), "body",
      "heading(1.2)", "heading(3.1)"),
-    ("a sponge that's upside down spreads at its top", tests("world"), "body",
+    ("a sponge that's upside down spreads at its top", tests("world"), "sponge",
      "down.y * down.y.abs()", "down.y * down.y"),
     ("a slumped sponge's foot sticks to the grass", tests("world"), "body",
      "before[i]).turned(axis)", "before[i]).turned(axis) * 0.0"),
@@ -99,7 +99,7 @@ MISTAKES = [
     ("a wall slips in between two nodes", tests("contact"), "contact",
      "nodes[b].at, 0.5)", "nodes[b].at, 0.0)"),
     ("hooked sponges aren't parted", tests("contact"), "contact",
-     "body.grip != :loose or", "body.grip == :loose or"),
+     "body.is_gripped() or", "not body.is_gripped() or"),
 
     # What a body weighs.
     ("a sponge's weight leaves out its last part", PROVE, "world",
@@ -107,7 +107,7 @@ MISTAKES = [
     ("half of a sponge's water weighs nothing", PROVE, "body",
      "own + @water +", "own + @water / 2 +"),
     ("salt weighs nothing in a sponge", PROVE, "world",
-     "{ @ledger.sacks[sack] } else { held.salt }\n}", "{ @ledger.sacks[sack] } else { 0 }\n}"),
+     "{ @ledger.sacks[sack.number] } else { held.salt }\n}", "{ @ledger.sacks[sack.number] } else { 0 }\n}"),
 
     # What counts as his load.
     ("a sponge balances on what's beside it", tests("basket"), "basket",
@@ -207,9 +207,9 @@ MISTAKES = [
     ("filling works while he's on his way home", PROVE, "world",
      "  @donkey.errand == :resting and", "  @donkey.errand != :kneeling and"),
     ("filling waits until both sacks have lost salt", PROVE, "world", "sacks.any(", "sacks.all("),
-    ("filling tosses what's on a sack", tests("basket", "filled"), "body",
+    ("filling tosses what's on a sack", tests("basket", "filled"), "sack",
      "swelling_seconds = 1.5", "swelling_seconds = 0.1"),
-    ("filling takes three seconds to show", tests("world", "swells"), "body",
+    ("filling takes three seconds to show", tests("world", "swells"), "sack",
      "swelling_seconds = 1.5", "swelling_seconds = 3.0"),
     ("filling can't be done by a second finger", tests("page/filling", "second"), "toolbar",
      "event.touch and", "event.pen and"),

@@ -5,6 +5,8 @@ import ./donkey { crouch_under, home, knees_under }
 import ./helpers { carry, run, sacks_in_basket, stacked, turned, wet }
 import ./ledger
 import ./opening
+import ./sack { Sack }
+import ./sponge
 import ./words
 
 test "he carries the sponges in his basket and those on top, and no others" {
@@ -147,7 +149,7 @@ fn heap(seed: u64, has_sacks: Bool = false) -> World {
   }
 
   if has_sacks {
-    for sack in 0..2 { bodies[6 + sack].kind = :sack(sack) }
+    for sack in 0..2 { bodies[6 + sack].kind = :sack(Sack { number: sack }) }
   }
 
   var world = World(bodies)
@@ -342,7 +344,7 @@ fn meddle(edit world: World, edit dice: random.Rng) {
   }
 
   hand.choose(edit world, dice.below(8))
-  world.grip = body.Grip.all[dice.below(3)]
+  world.grip = sponge.Grip.all[dice.below(3)]
   hand.pick_up(edit world, world.bodies[world.chosen].center())
   hand.carry_to(edit world, world.donkey.basket() + xy(dice.float() - 0.5, -dice.float()) * 300.0)
 }

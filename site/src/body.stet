@@ -1,10 +1,11 @@
 // A body is a sponge or a sack. Either is a soft lattice of nodes, in which each square is one
-// part.
-import math { pi }
+// part. What only one kind has is in sponge.stet and sack.stet.
 import ./ledger { full_sack }
 import ./liquid { salt_per_weight }
 import ./pore { Grain, Space, open_space }
-import ./vector { Vector, approach, blend, heading, xy }
+import ./sack { Sack, SackNumber }
+import ./sponge { Grip, Sponge }
+import ./vector { Vector, blend, heading, xy }
 
 pub const columns = 5
 pub const rows = 3
@@ -21,14 +22,6 @@ pub const gravity = 1400.0
 
 // A unit of water weighs a tenth of a gram, and all weights are in those units.
 pub const units_per_kilogram = 10_000
-pub const dry_weight = 3000
-const empty_sack_weight = 1000
-
-// An empty sack is this much of a full one's thickness.
-const flattest = 0.4
-
-// A flat sack that's been filled takes this long to swell, so that it doesn't toss what lies on it.
-const swelling_seconds = 1.5
 
 // The nodes round the outside, clockwise from the top left.
 pub const rim = [0, 1, 2, 3, 4, 5, 11, 17, 23, 22, 21, 20, 19, 18, 12, 6]
@@ -59,83 +52,58 @@ const longest_fiber = 88.0
 // degrees.
 const widest_bend = heading(1.2)
 
-pub type Grip = loose | squeeze | wring
-
 // A node's velocity is the difference between where it is and where it was a step ago.
 pub data Node { at: Vector, was: Vector }
 
-// A sack's place in the ledger's sacks.
-pub type SackNumber = Int where 0 <= it < 2
-
-pub type Kind = sponge(Grain) | sack(SackNumber)
+pub type Kind = sponge(Sponge) | sack(Sack)
 
 pub data Body {
   kind: Kind,
   nodes: List<Node>,
 
-  // The shape that it's trying to take, which follows `squash`, `twist` and `slump`, or in a sack
-  // `plumpness`.
+  // The shape that it's trying to take.
   rest: List<Vector>,
-  squash: F64 = 0.0,
-  twist: F64 = 0.0,
-  grip: Grip = :loose,
-
-  // How far it has slumped toward its last column and toward its last row, each from -1 to 1.
-  slump: Vector = Vector {},
-
-  // A sack's is 0 when it's flat, and 1 when it's as thick as a full one.
-  plumpness: F64 = 1.0,
 
   // One that's in front passes the others without touching them.
   is_in_front: Bool = false,
-
-  // How far the next drip has swollen at each corner, from 0 to 1.
-  beads: [F64; 4] = [0.0; 4],
 
   // How much water and salt the ledger last said was in it.
   water: Int = 0,
   salt: Size = 0,
 }
 
-const full_shape: List<Vector> = rest_shape(0.0, 0.0, Vector {})
+// How far across the lattice a node is and how far down, each from 0 to 1.
+pub fn place_of(node: Int) -> (F64, F64) {
+  (F64(node % (columns + 1)) / F64(columns), F64(node / (columns + 1)) / F64(rows))
+}
+
+// The shape of a dry sponge or a full sack, measured from its middle.
+pub const full_shape: List<Vector> = List.filled_by(node_count, node => {
+  (across, down) = place_of(node)
+  xy((2.0 * across - 1.0) * F64(columns), (2.0 * down - 1.0) * F64(rows)) * part_size / 2.0
+})
 
 fn Body.new(kind: Kind, center: Vector, salt: Size) -> Body {
   nodes = full_shape.map(spot => Node { at: center + spot, was: center + spot })
   Body { kind, nodes, rest: full_shape, salt }
 }
 
-pub fn Body.sponge(grain: Grain, center: Vector) -> Body { Body(:sponge(grain), center, 0) }
+pub fn Body.sponge(grain: Grain, center: Vector) -> Body {
+  Body(:sponge(Sponge { grain }), center, 0)
+}
 
 pub fn Body.sack(number: SackNumber, center: Vector) -> Body {
-  Body(:sack(number), center, full_sack)
+  Body(:sack(Sack { number }), center, full_sack)
+}
+
+// A sack has none.
+pub fn Body.grain(self) -> Grain? {
+  if @kind is :sponge(sponge) { sponge.grain } else { none }
 }
 
 pub fn Body.is_sack(self) -> Bool { @kind is :sack(_) }
-
-// A squeeze flattens a sponge, and a wring twists it into a rope. Both pinch the middle most.
-fn rest_shape(squash: F64, twist: F64, slump: Vector) -> List<Vector> {
-  List.filled_by(node_count, node => {
-    across = F64(node % (columns + 1)) / F64(columns)
-    down = F64(node / (columns + 1)) / F64(rows)
-    waist = (across * pi).sin()
-    squeezed = 1.0 - squash * (0.38 + 0.17 * waist)
-    wrung = 1.0 - twist * (0.56 + 0.14 * waist)
-    width = F64(columns) * (1.0 - 0.07 * max(squash, twist))
-    (x, y) = (2.0 * across - 1.0, 2.0 * down - 1.0)
-    xy(
-      sunk(x, slump.x) * spread(y, slump.y) * width,
-      sunk(y, slump.y) * spread(x, slump.x) * F64(rows) * min(squeezed, wrung),
-    ) * part_size / 2.0
-  })
-}
-
-// A slump makes each layer thinner and wider, and most of all at the foot, so a part keeps nearly
-// all of its area. `layer` runs from -1 to 1 through the sponge, and is 1 where `slump` points.
-fn sunk(layer: F64, slump: F64) -> F64 {
-  layer * (1.0 - 0.09 * slump.abs()) + 0.0225 * slump * (1.0 - layer * layer)
-}
-
-fn spread(layer: F64, slump: F64) -> F64 { 1.0 + 0.055 * (slump.abs() + slump * layer) }
+pub fn Body.is_gripped(self) -> Bool { @kind is :sponge(sponge) and sponge.grip != :loose }
+pub fn Body.is_opening(self) -> Bool { @kind is :sponge(sponge) and sponge.is_opening() }
 
 // The nodes at a part's corners, clockwise from the top left.
 pub fn nodes_of(part: Int) -> (Int, Int, Int, Int) {
@@ -149,7 +117,7 @@ pub fn Body.weight(self) -> Int {
   spec when_empty = if @kind is :sack(_) { 1000 } else { 3000 }
   claim ((result - when_empty - @water) * 4000 - @salt).abs() <= 2000
 
-  own = if @is_sack() { empty_sack_weight } else { dry_weight }
+  own = if @is_sack() { sack.empty_weight } else { sponge.dry_weight }
   own + @water + (@salt + salt_per_weight / 2) / salt_per_weight
 }
 
@@ -171,7 +139,9 @@ pub fn Body.speed(self) -> F64 {
 }
 
 // How thick it is with no grip on it and no slump.
-pub fn Body.thickness(self) -> F64 { F64(rows) * part_size * blend(flattest, 1.0, @plumpness) }
+pub fn Body.thickness(self) -> F64 {
+  F64(rows) * part_size * (if @kind is :sack(sack) { sack.share_of_thickness() } else { 1.0 })
+}
 
 // The direction of its long side.
 pub fn Body.axis(self) -> Vector {
@@ -205,48 +175,29 @@ pub fn Body.nearest_part(self, point: Vector) -> Int {
   nearest
 }
 
-// Gives way to a grip for one tick, or recovers from the last. The wetter it is, the longer that
-// takes.
-pub fn Body.yield_to(edit self, grip: Grip) {
-  @grip = grip
-  if grip == :loose and @squash == 0.0 and @twist == 0.0 { return }
-  recovery = tick_seconds / blend(0.08, 0.9, @wetness())
-  @squash = pressed(@squash, grip == :squeeze, 0.7, recovery)
-  @twist = pressed(@twist, grip == :wring, 1.0, recovery)
-  @rest = rest_shape(@squash, @twist, @slump)
-}
+// Takes the shape that it's trying for on by a tick. A sponge's follows the `grip` on it and its
+// `burden`, which is the share of its weight that it bears itself. A sack's follows only its salt.
+pub fn Body.reshape(edit self, grip: Grip, burden: F64) {
+  (axis, wetness) = (@axis(), @wetness())
+  match edit @kind {
+    :sponge(sponge) => {
+      if sponge.settle(axis, burden, wetness) {
+        before = replace(edit @rest, sponge.shape())
 
-// Slumps for one tick toward whichever side is lowest, or stands up again. `burden` is the share of
-// its weight that it bears itself. It's down all the way at nine tenths full, since it drips.
-pub fn Body.settle(edit self, burden: F64) {
-  axis = @axis()
-  down = xy(axis.y, axis.x)
-  depth = burden * min(1.0, @wetness() / 0.9) * (1.0 - max(@squash, @twist))
-  goal = xy(down.x * down.x.abs(), down.y * down.y.abs()) * depth
-  if goal.distance(@slump) < 0.001 { return }
-  @slump += (goal - @slump).limited_to(tick_seconds)
-  before = replace(edit @rest, rest_shape(@squash, @twist, @slump))
+        // The nodes creep along with the shape. Its springs alone are too limp to slide its foot.
+        for i, edit node in @nodes {
+          creep = (@rest[i] - before[i]).turned(axis)
+          node = Node { at: node.at + creep, was: node.was + creep }
+        }
+      }
 
-  // The nodes creep along with the shape. Its springs alone are too limp to slide its foot.
-  for i, edit node in @nodes {
-    creep = (@rest[i] - before[i]).turned(axis)
-    node = Node { at: node.at + creep, was: node.was + creep }
+      if sponge.yield_to(grip, wetness) { @rest = sponge.shape() }
+    }
+    :sack(sack) => {
+      sack.fit_salt(@salt)
+      @rest = sack.shape()
+    }
   }
-}
-
-// Makes a sack as thick as the salt that's in it, or lets it swell toward that for one tick.
-pub fn Body.fit_salt(edit self) {
-  @plumpness = min(F64(@salt) / F64(full_sack), @plumpness + tick_seconds / swelling_seconds)
-  thickness = blend(flattest, 1.0, @plumpness)
-  @rest = full_shape.map(spot => xy(spot.x, spot.y * thickness))
-}
-
-// It's been let go, and is still filling out again.
-pub fn Body.is_opening(self) -> Bool { @grip == :loose and max(@squash, @twist) > 0.0 }
-
-fn pressed(amount: F64, is_pressing: Bool, seconds: F64, recovery: F64) -> F64 {
-  if is_pressing { return approach(amount, 1.0, tick_seconds / seconds) }
-  approach(amount, 0.0, (amount + 0.1) * recovery)
 }
 
 // Carries each node on for a step, under gravity.
@@ -271,7 +222,7 @@ pub fn Body.glide(edit self, way: Vector, turn: F64, carried: Vector = Vector {}
 // Pulls each part toward its rest shape, turned to fit. A wet sponge is limp, so it sags.
 pub fn Body.spring_back(edit self) {
   firmness = 0.26 * (0.085).pow(@wetness().pow(0.7))
-  stiffness = blend(firmness, 0.5, max(@squash, @twist))
+  stiffness = if @kind is :sponge(sponge) { blend(firmness, 0.5, sponge.pinch()) } else { firmness }
   axis = @axis()
   for part in 0..part_count {
     (a, b, c, d) = nodes_of(part)

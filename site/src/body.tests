@@ -6,7 +6,7 @@ fn holding(water: Int) -> Body { Body { ..Body.sponge(:medium, Vector {}), water
 
 // Runs a tick in which the nodes in `pinned` can't move.
 fn run_tick(edit body: Body, grip: Grip, pinned: [Int] = []) {
-  body.yield_to(grip)
+  body.reshape(grip, 0.0)
   for _ in 0..steps_per_tick {
     body.calm()
     body.fall()
@@ -85,7 +85,7 @@ test "however it's been crumpled, a sponge that's left alone takes its own shape
 
 test "however it's been crumpled, a sack takes its own shape again, full or flat" (seed: u64) {
   var fresh = Body { ..Body.sack(0, Vector {}), salt: each(0, full_sack / 3, full_sack) }
-  fresh.fit_salt()
+  fresh.reshape(:loose, 0.0)
   var crumpled = copy fresh, dice = random.new(seed)
   for edit node in crumpled.nodes {
     at = xy(dice.float(), dice.float()) * 100.0

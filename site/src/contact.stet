@@ -1,6 +1,7 @@
 // How sponges and sacks meet the ground and each other.
-import ./body { Body, Node, dry_weight, rim, rim_parts }
+import ./body { Body, Node, rim, rim_parts }
 import ./land
+import ./sponge { dry_weight }
 import ./vector { Vector, xy }
 
 const usual_friction = 0.9
@@ -145,7 +146,7 @@ fn press(edit body: Body, edit other: Body, other_bounds: Bounds) {
 // that any bump would look like a hook.
 fn is_stuck_in(body: Body, other: Body, other_bounds: Bounds) -> Bool {
   if encloses(other, body.center()) { return true }
-  if body.grip != :loose or other.grip != :loose { return false }
+  if body.is_gripped() or other.is_gripped() { return false }
   rim_parts.any(part => {
     point = body.part_center(part)
     other_bounds.has(point) and encloses(other, point)

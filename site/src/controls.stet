@@ -1,6 +1,6 @@
 // Turns what fingers, the mouse and the keys are doing into what happens in the scene.
-import ./body { Grip }
 import ./hand
+import ./sponge { Grip }
 import ./vector { Vector, xy }
 import ./world { World }
 

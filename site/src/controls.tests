@@ -64,7 +64,8 @@ test "however far a sponge has moved since the press, a drag brings it under the
   controls.pointer_move(edit world, 1, pointer)
   run(edit controls, edit world, 120)
   expect contact.encloses(world.bodies[sponge], pointer)
-  expect (world.bodies[sponge].grip == :squeeze) == (ticks_still >= 27)
+  expect world.bodies[sponge].kind is :sponge(held)
+    and (held.grip == :squeeze) == (ticks_still >= 27)
 }
 
 test "a second finger can't take over the first one's sponge, or drop it" {

@@ -36,12 +36,13 @@ pub data Tally {
 pub type Progress = Int where it >= 0
 
 pub fn is_shown(discovery: Discovery, world: World) -> Bool {
-  chosen = world.bodies[world.chosen]
+  chosen = world.bodies[world.chosen].kind
   is_streaming = world.ledger.drops.count(drop => drop.flight.source == world.chosen) >= 8
   match discovery {
-    :squeeze => chosen.grip == :squeeze and is_streaming
+    :squeeze => chosen is :sponge(sponge) and sponge.grip == :squeeze and is_streaming
     :gulp => world.tally.gulped >= 3000
-    :wring => chosen.grip == :wring and chosen.twist > 0.9 and is_streaming
+    :wring =>
+      chosen is :sponge(sponge) and sponge.grip == :wring and sponge.twist > 0.9 and is_streaming
     :green => is_in_bowl(:green, world)
     :steal => world.tally.stolen >= 2000
     :melt =>

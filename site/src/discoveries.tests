@@ -1,10 +1,11 @@
-import ./body { Body, Grip }
+import ./body { Body }
 import ./donkey { home }
 import ./hand
 import ./helpers { carry, empty_sack, run, sack_on_grass, sacks_in_basket, salt, stacked, wet }
 import ./land { Pool }
 import ./ledger { Flight }
 import ./opening
+import ./sponge { Grip }
 import ./vector { xy }
 import ./words
 

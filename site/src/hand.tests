@@ -1,8 +1,9 @@
 import random
-import ./body { Grip }
 import ./donkey
 import ./helpers { grip_for, hangs_under, run, stacked, wet }
 import ./opening
+import ./sack { Sack }
+import ./sponge { Grip }
 
 const over_bowl = xy(Pool.bowl.middle(), 450.0)
 
@@ -342,7 +343,9 @@ test "a sponge that's let go above and to the left of a pool's peg hangs under i
 fn add_any(edit bodies: List<Body>, center: Vector, edit dice: random.Rng) {
   var body = helpers.turned(:medium, center, 6.3 * dice.float())
   sacks = bodies.count(other => other.is_sack())
-  if body.SackNumber.of(sacks) is some(number) and dice.below(2) == 0 { body.kind = :sack(number) }
+  if sack.SackNumber.of(sacks) is some(number) and dice.below(2) == 0 {
+    body.kind = :sack(Sack { number })
+  }
 
   bodies.push(body)
 }

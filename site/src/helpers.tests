@@ -1,10 +1,12 @@
-import ./body { Body, Grip, Node, part_count, rim, ticks_per_second }
+import ./body { Body, Node, part_count, rim, ticks_per_second }
 import ./contact
 import ./donkey
 import ./hand
 import ./land { Pool }
 import ./liquid
 import ./pore { Grain }
+import ./sack { SackNumber }
+import ./sponge { Grip }
 import ./vector { Vector, heading, xy }
 import ./world { World, pore_of }
 
@@ -13,7 +15,7 @@ pub fn stacked(grain: Grain, level: Int, x: F64 = 830.0) -> Body {
   Body.sponge(grain, xy(x, land.ground - 33.0 - 66.0 * F64(level)))
 }
 
-pub fn sack_on_grass(number: body.SackNumber = 0, level: Int = 0, x: F64 = 830.0) -> Body {
+pub fn sack_on_grass(number: SackNumber = 0, level: Int = 0, x: F64 = 830.0) -> Body {
   Body.sack(number, stacked(:fine, level, x: x).center())
 }
 
@@ -25,8 +27,8 @@ pub fn sacks_in_basket() -> List<Body> {
 // Melts a sack's salt into the river, all but `grams_left`.
 pub fn empty_sack(edit world: World, index: Int, grams_left: Int = 0) {
   :sack(sack) = world.bodies[index].kind else panic("not a sack")
-  units = world.ledger.sacks[sack] - grams_left * liquid.salt_per_gram
-  world.ledger.melt_into_hollow(sack, Int(Pool.river), units)
+  units = world.ledger.sacks[sack.number] - grams_left * liquid.salt_per_gram
+  world.ledger.melt_into_hollow(sack.number, Int(Pool.river), units)
   world.take_stock(index)
 }
 

@@ -1,9 +1,9 @@
 // The keyboard. The letters work anywhere on the page, and the arrows while the picture has the
 // focus, so that they still scroll the page otherwise.
 import widgets/shortcuts { Command }
-import ./body { Grip }
 import ./controls { Arrow }
 import ./play
+import ./sponge { Grip }
 
 pub type Shortcut = squeeze | wring | next | river
 

@@ -4,6 +4,7 @@ import ./contact { touching_gap }
 import ./land
 import ./ledger { has_same_spaces }
 import ./liquid { salt_per_gram }
+import ./sack { Sack }
 import ./vector { Vector }
 import ./world { World, pore_of }
 
@@ -37,7 +38,7 @@ pub fn tick(edit world: World) {
   now = world.ticks
   world.specks.retain(speck => now - speck.tick < speck_ticks)
   for index in 0..world.bodies.size {
-    :sack(sack) = world.bodies[index].kind else continue
+    :sack(Sack { number: sack, .. }) = world.bodies[index].kind else continue
     before = copy world.ledger.sacks[sack]
     melt_into_hollows(edit world, index, sack)
     melt_into_sponges(edit world, index, sack)

@@ -1,7 +1,7 @@
 // The page's state, and the loop that keeps it moving.
 import browser
 import widgets/toasts
-import ./body { Grip, tick_seconds }
+import ./body { tick_seconds }
 import ./camera { Camera, Side }
 import ./controls { Arrow, Controls }
 import ./hand
@@ -10,6 +10,7 @@ import ./opening
 import ./paint/scene
 import ./progress
 import ./sound
+import ./sponge { Grip }
 import ./vector { Vector, xy }
 import ./world { World }
 

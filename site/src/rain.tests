@@ -66,7 +66,7 @@ test "a drop splashes where it lands, and the splash soon fades" {
 test "a sponge that's opening sucks in a drop that would have missed it" {
   is_opening = each(false, true)
   var world = World([stacked(:fine, 0, x: 1100.0), stacked(:coarse, 4)])
-  if is_opening { world.bodies[1].squash = 0.1 }
+  if is_opening and edit world.bodies[1].kind is :sponge(sponge) { sponge.squash = 0.1 }
   drop_over(edit world, 900.0)
   tick(edit world)
   expect world.in_body(1).red == (if is_opening { 500_000 } else { 0 })

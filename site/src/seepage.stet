@@ -1,5 +1,5 @@
 // How water gets into sponges, through them and out again.
-import ./body { Body, columns, corners, part_count, part_size, rows }
+import ./body { Body, Kind, columns, corners, part_count, part_size, rows }
 import ./contact { Touch }
 import ./land
 import ./ledger { Flight, drop_size, has_same_spaces }
@@ -27,9 +27,17 @@ table slowness(grain: Grain) -> Int {
   :fine   => 9
 }
 
+spec fn is_same_kind(kind: Kind, before: Kind) -> Bool {
+  match (kind, before) {
+    (:sponge(now), :sponge(was)) => now.grain == was.grain
+    (:sack(now), :sack(was)) => now.number == was.number
+    else => false
+  }
+}
+
 spec fn has_same_shapes(bodies: [Body], before: [Body]) -> Bool {
   bodies.size == before.size and every i in 0..bodies.size {
-    identical(bodies[i].nodes, before[i].nodes) and bodies[i].kind == before[i].kind
+    identical(bodies[i].nodes, before[i].nodes) and is_same_kind(bodies[i].kind, before[i].kind)
   }
 }
 
@@ -135,19 +143,19 @@ fn exchange(edit world: World, a: Int, b: Int, rise: Rise, slowness: Int) -> ign
   if given > 0 { given } else { -world.ledger.trade(b, a, -rise, slowness) }
 }
 
-fn wick(edit world: World, sponge: Int) {
+fn wick(edit world: World, body: Int) {
   claim is_only_water_moved(world, old world)
 
   // Water never wicks out of its own sponge.
   claim is_outside_untouched(world, old world)
-  claim are_others_untouched(world, old world, sponge)
+  claim are_others_untouched(world, old world, body)
 
-  :sponge(grain) = world.bodies[sponge].kind else return
-  if world.bodies[sponge].water == 0 { return }
-  heights = List.filled_by(part_count, part => height_of(world.bodies[sponge].part_center(part)))
+  grain = world.bodies[body].grain() else return
+  if world.bodies[body].water == 0 { return }
+  heights = List.filled_by(part_count, part => height_of(world.bodies[body].part_center(part)))
   pace = slowness(grain)
   for part in 0..part_count {
-    pore = pore_of(sponge, part)
+    pore = pore_of(body, part)
     if part % columns < columns - 1 {
       exchange(edit world, pore, pore + 1, heights[part + 1] - heights[part], pace)
     }
@@ -173,9 +181,9 @@ fn cross(edit world: World) {
     (a, b) = (pore_of(touch.body, touch.part), pore_of(touch.other, touch.other_part))
     gained = exchange(edit world, a, b, height_of(there) - height_of(here), crossing_slowness)
     if world.chosen != touch.body and world.chosen != touch.other { continue }
-    stolen = match (world.bodies[touch.body].kind, world.bodies[touch.other].kind) {
-      (:sponge(:coarse), :sponge(:fine)) => gained
-      (:sponge(:fine), :sponge(:coarse)) => -gained
+    stolen = match (world.bodies[touch.body].grain(), world.bodies[touch.other].grain()) {
+      (some(:coarse), some(:fine)) => gained
+      (some(:fine), some(:coarse)) => -gained
       else => continue
     }
 
@@ -188,23 +196,23 @@ fn is_lowest(sponge: Body, node: Int) -> Bool {
   corners.all(corner => sponge.nodes[corner.node].at.y <= sponge.nodes[node].at.y + level_enough)
 }
 
-// A bead swells at each of the lowest corners, faster the less that corner sucks, until it falls.
-fn drip(edit world: World, sponge: Int) {
-  claim is_only_water_moved(world, old world) and are_others_untouched(world, old world, sponge)
+// A bead swells at each of a sponge's lowest corners, faster the less that corner sucks, until it
+// falls.
+fn drip(edit world: World, body: Int) {
+  claim is_only_water_moved(world, old world) and are_others_untouched(world, old world, body)
 
   for i, corner in corners {
-    at = world.bodies[sponge].nodes[corner.node].at
-    pore = world.ledger.pores[pore_of(sponge, corner.part)]
+    at = world.bodies[body].nodes[corner.node].at
+    pore = world.ledger.pores[pore_of(body, corner.part)]
     slack = 1.0 - F64(pore.suction()) / F64(drip_suction)
     is_in_air = land.pool_at(at.x) is none or at.y < (world.surface_at(at.x) else land.scene_height)
     is_dripping = slack > 0.0
       and pore.liquid.water > 0
       and is_in_air
-      and is_lowest(world.bodies[sponge], corner.node)
-    edit bead = world.bodies[sponge].beads[i]
-    bead = max(0.0, bead + (if is_dripping { 0.015 + 0.06 * slack } else { -0.02 }))
-    if bead < 1.0 { continue }
-    bead = 0.0
-    world.ledger.drip(pore_of(sponge, corner.part), drop_size, Flight { at, source: sponge })
+      and is_lowest(world.bodies[body], corner.node)
+    growth = if is_dripping { 0.015 + 0.06 * slack } else { -0.02 }
+    if edit world.bodies[body].kind is :sponge(sponge) and sponge.swell_bead(i, growth) {
+      world.ledger.drip(pore_of(body, corner.part), drop_size, Flight { at, source: body })
+    }
   }
 }

@@ -8,6 +8,7 @@ import ./helpers
 import ./land
 import ./opening
 import ./pore { Grain }
+import ./sack { Sack }
 import ./vector { Vector, xy }
 import ./words
 import ./world { World }
@@ -114,8 +115,8 @@ fn any_load(count: Int, edit dice: random.Rng, others: List<Body> = []) -> World
       angle = if is_heap and dice.below(4) == 0 { 3.2 * dice.float() } else { 0.0 }
       var body = helpers.turned(Grain.all[dice.below(3)], xy(home - 57.0 + x, y), angle)
       sacks = load.count(other => other.is_sack())
-      if body.SackNumber.of(sacks) is some(number) and dice.below(3) == 0 {
-        body.kind = :sack(number)
+      if sack.SackNumber.of(sacks) is some(number) and dice.below(3) == 0 {
+        body.kind = :sack(Sack { number })
       }
 
       load.push(body)

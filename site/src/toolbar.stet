@@ -1,11 +1,12 @@
 // The buttons under the picture, and what they'd act on.
 import icons { Icon }
 import widgets/shortcuts { KeyCaps }
-import ./body { Grip, part_count }
+import ./body { part_count }
 import ./ledger { full_sack }
 import ./play
 import ./pore { Grain, open_space }
 import ./sound
+import ./sponge { Grip }
 import ./tint
 import ./words
 
@@ -58,7 +59,7 @@ view Chosen() {
 
   <div class="chosen">
     match @chosen.kind {
-      :sponge(grain) => <ChosenSponge grain={grain} weight={@weight}/>
+      :sponge(sponge) => <ChosenSponge grain={sponge.grain} weight={@weight}/>
       :sack(_) => <ChosenSack salt={@chosen.salt} weight={@weight}/>
     }
   </div>

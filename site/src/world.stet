@@ -1,6 +1,6 @@
 // Everything in the scene, and what happens to it in one tick.
 import ./basket
-import ./body { Body, Grip, gravity, part_count, part_size, step_seconds, steps_per_tick }
+import ./body { Body, gravity, part_count, part_size, step_seconds, steps_per_tick }
 import ./contact { Touch }
 import ./discoveries { Tally }
 import ./donkey { Donkey }
@@ -13,6 +13,7 @@ import ./passing
 import ./rain { Splash }
 import ./ride { Place, Ride }
 import ./seepage
+import ./sponge { Grip }
 import ./stowing { Stowage }
 import ./vector { xy }
 import ./words
@@ -42,10 +43,7 @@ pub data World {
 }
 
 pub fn World.new(bodies: List<Body>) -> World {
-  grains = bodies.flat_map(body => {
-    List.filled(part_count, if body.kind is :sponge(grain) { some(grain) } else { none })
-  })
-
+  grains = bodies.flat_map(body => List.filled(part_count, body.grain()))
   rides = List.filled(bodies.size, ride.not_begun)
   World { bodies, ledger: Ledger(grains, land.puddle_count), rides }
 }
@@ -65,7 +63,7 @@ pub fn World.in_body(self, body: Int) -> Liquid {
 spec fn World.is_stocked(self, index: Int) -> Bool {
   (held, body) = (@in_body(index), @bodies[index])
   body.water == held.water
-    and body.salt == (if body.kind is :sack(sack) { @ledger.sacks[sack] } else { held.salt })
+    and body.salt == (if body.kind is :sack(sack) { @ledger.sacks[sack.number] } else { held.salt })
 }
 
 // Tells a sponge or a sack what the ledger says is in it.
@@ -73,7 +71,7 @@ pub fn World.take_stock(edit self, index: Int) {
   held = @in_body(index)
   edit body = @bodies[index]
   body.water = held.water
-  body.salt = if body.kind is :sack(sack) { @ledger.sacks[sack] } else { held.salt }
+  body.salt = if body.kind is :sack(sack) { @ledger.sacks[sack.number] } else { held.salt }
 }
 
 pub fn World.in_pool(self, pool: Pool) -> Liquid { @ledger.hollows[Int(pool)] }
@@ -181,14 +179,8 @@ pub fn World.tick(edit self) {
   claim every pool: Pool { @surface(pool) > land.ground }
 
   for i in 0..@bodies.size {
-    if @bodies[i].is_sack() {
-      @bodies[i].fit_salt()
-      continue
-    }
-
     burden = @burden(i)
-    @bodies[i].settle(burden)
-    @bodies[i].yield_to(if i == @chosen { @grip } else { :loose })
+    @bodies[i].reshape(if i == @chosen { @grip } else { :loose }, burden)
   }
 
   stowing.tick(edit self)
@@ -224,10 +216,9 @@ fn World.float(edit self, index: Int) {
   pool = land.pool_at(@bodies[index].nodes[8].at.x) else return
   surface = @surface(pool)
   edit body = @bodies[index]
-  displaced = if body.is_sack() {
-    0.4 * F64(body.weight())
-  } else {
-    16_500.0 * (1.0 - 0.55 * max(body.squash, body.twist))
+  displaced = match body.kind {
+    :sponge(sponge) => 16_500.0 * (1.0 - 0.55 * sponge.pinch())
+    :sack(_) => 0.4 * F64(body.weight())
   }
 
   lift = xy(0.0, -gravity * step_seconds * step_seconds * displaced / F64(body.weight()))

@@ -37,7 +37,7 @@ test "before the first tick, each part has its sponge's grain and the space of i
   world = opening.world()
   expect world.ledger.pores.size == 10 * 15
   for i, pore in world.ledger.pores {
-    if world.bodies[i / 15].kind is :sponge(grain) { expect pore.grain == grain }
+    if world.bodies[i / 15].kind is :sponge(sponge) { expect pore.grain == sponge.grain }
   }
 
   expect_pores_to_fit(world)

@@ -89,16 +89,17 @@ pub fn paint_choice(pen: Pen, world: World) {
 // Two hands press from above and below for a squeeze, and turn against each other for a wring.
 pub fn paint_hands(pen: Pen, world: World) {
   body = world.bodies[world.chosen]
+  :sponge(sponge) = body.kind else return
   angle = body.axis().angle()
   (width, height) = (F64(columns), F64(rows))
-  match body.grip {
+  match sponge.grip {
     :loose => return
     :squeeze => {
       paint_glove(pen, spot(body, width / 2.0, 0.0), angle)
       paint_glove(pen, spot(body, width / 2.0, height), angle + pi)
     }
     :wring => {
-      turn = 0.9 * body.twist
+      turn = 0.9 * sponge.twist
       paint_glove(pen, spot(body, 0.2, height / 2.0), angle - pi / 2.0 + turn)
       paint_glove(pen, spot(body, width - 0.2, height / 2.0), angle + pi / 2.0 + turn)
     }

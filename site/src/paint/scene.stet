@@ -31,7 +31,7 @@ pub fn paint(pen: Pen, world: World, camera: Camera, density: F64) {
     for index, body in world.bodies {
       if body.is_in_front != is_in_front { continue }
       match body.kind {
-        :sponge(grain) => sponges.paint(pen, world, index, grain)
+        :sponge(sponge) => sponges.paint(pen, world, index, sponge)
         :sack(_) => sacks.paint(pen, body)
       }
     }
