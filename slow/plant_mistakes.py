@@ -121,7 +121,7 @@ MISTAKES = [
     ("a sponge rests on what's furthest from its middle", tests("basket"), "basket",
      ".min_by(support", ".max_by(support"),
     ("the sponge in the hand is a load", tests("basket"), "basket",
-     "hand.is_held_up(world, index)", "hand.is_held_up(world, -1)"),
+     "world.is_held_up(index)", "world.is_held_up(-1)"),
     ("a propped sponge is judged by his bent knees", tests("basket"), "basket",
      "floor.y - world.donkey.crouch", "floor.y"),
     ("a sponge that leans on the rim works his knees", tests("basket", "wedged"), "basket",
@@ -146,7 +146,7 @@ MISTAKES = [
      "controls", "hand.carry_to(edit world, at)", "hand.carry_to(edit world, at + xy(60.0, 0.0))"),
     ("a right click takes a sponge", tests("page/carrying", "right click"), "play",
      "event.button != 0", "event.button < 0"),
-    ("a peg glows from far off", tests("paint/props"), "hand", "peg_reach = 20.0", "peg_reach = 120.0"),
+    ("a peg glows from far off", tests("paint/props"), "pegs", "reach = 20.0", "reach = 120.0"),
     ("a sweep from the basket shoves the stack", tests("hand", "sweep"), "hand",
      "world.rides[chosen].is_counted()", "false"),
     ("a hand that's stuck stays stuck", tests("hand", "after a pause"), "passing",
@@ -154,12 +154,12 @@ MISTAKES = [
     ("the basket's floor holds back what's wanted on the grass", tests("hand", "whatever he"),
      "basket", "blanket_depth = 60.0", "blanket_depth = 600.0"),
     ("what's let go in front shoves what's behind it", tests("hand", "in front"), "passing",
-     "    if hand.is_held_up(world, index) { return }", "    if not hand.is_held_up(world, index) { continue }"),
+     "    if world.is_held_up(index) { return }", "    if not world.is_held_up(index) { continue }"),
     ("a sack sticks on the river's bank", tests("hand", "bank"), "contact",
      "{ 0.0 } else { usual_friction }", "{ 0.9 } else { usual_friction }"),
-    ("a sponge's middle chooses its pool", tests("hand", "by its end"), "hand",
+    ("a sponge's middle chooses its pool", tests("hand", "by its end"), "steering",
      "land.pool_at(hold.target.x)", "land.pool_at(goal.x)"),
-    ("a peg leaves a knocked sponge jammed", tests("hand", "knocked"), "passing",
+    ("a peg leaves a knocked sponge jammed", tests("pegs", "knocked"), "passing",
      "peg_patience = 60", "peg_patience = 6000"),
 
     # Packing his load.

@@ -1,6 +1,5 @@
 // How the donkey's basket holds sponges and sacks, and which of them he's carrying.
 import ./contact { touching_gap }
-import ./hand
 import ./land
 import ./liquid { water_per_gram }
 import ./ride { Place }
@@ -49,7 +48,7 @@ pub fn hold_bodies(edit world: World, carried: Vector) {
   floor = world.donkey.basket()
   for i in 0..world.bodies.size {
     center = world.bodies[i].center() - floor
-    is_in_hand = world.hold is not none and i == world.chosen
+    is_in_hand = world.is_in_hand(i)
     has_sides = not is_in_hand and not world.stowage.is_packing(i)
     if is_in_hand and is_hand_aimed_under(world) { continue }
     for node in 0..world.bodies[i].nodes.size {
@@ -116,7 +115,7 @@ fn supports_of(world: World, index: Int) -> List<Support> {
 
 // Of all that a body touches, it rests on whatever is most nearly under its middle.
 fn footing_of(world: World, index: Int) -> Footing {
-  if hand.is_held_up(world, index) { return :elsewhere }
+  if world.is_held_up(index) { return :elsewhere }
   if world.stowage.is_packing(index) { return :basket }
   if world.bodies[index].center().y > world.donkey.basket().y { return :elsewhere }
   nearest = supports_of(world, index).min_by(support => support.offset.ordered_bits())
@@ -152,7 +151,7 @@ fn aboard(world: World) -> List<Int> {
 fn places(world: World) -> List<Place> {
   found = aboard(world)
   List.filled_by(world.bodies.size, i => {
-    if hand.is_held_up(world, i) { :held_up } else if found.has(i) { :aboard } else { :away }
+    if world.is_held_up(i) { :held_up } else if found.has(i) { :aboard } else { :away }
   })
 }
 

@@ -2,6 +2,7 @@ import math { pi }
 import random
 import ./body { Body }
 import ./donkey { crouch_under, home, knees_under }
+import ./hand
 import ./helpers { carry, run, sacks_in_basket, stacked, turned, wet }
 import ./ledger
 import ./opening

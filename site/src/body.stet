@@ -13,6 +13,10 @@ pub const part_count = columns * rows
 pub const part_size = 22.0
 pub const node_count = (columns + 1) * (rows + 1)
 
+// From the middle of a dry sponge or a full sack to its end, and to its top.
+pub const half_length = F64(columns) * part_size / 2.0
+pub const half_height = F64(rows) * part_size / 2.0
+
 // Water moves once in a tick, and bodies move in several shorter steps.
 pub const ticks_per_second = 60
 pub const tick_seconds = 1.0 / F64(ticks_per_second)

@@ -1,8 +1,8 @@
 import random
 import ./donkey
-import ./helpers { grip_for, hangs_under, run, stacked, wet }
+import ./helpers { drag, grip_for, run, stacked, wet }
+import ./land { Pool, ground }
 import ./opening
-import ./sack { Sack }
 import ./sponge { Grip }
 
 const over_bowl = xy(Pool.bowl.middle(), 450.0)
@@ -65,28 +65,6 @@ test "a fine sponge can be carried briskly without losing much" {
   expect world.bodies[0].water > 11_000
 }
 
-test "a sponge that's let go at a peg hangs there until it's picked up" {
-  var world = World([stacked(:fine, 0)])
-  helpers.carry(edit world, 0, pegs[1])
-  let_go(edit world)
-  run(edit world, 6.0)
-  expect world.bodies[0].center().distance(pegs[1] + xy(0.0, 66.0)) < 10.0
-  helpers.carry(edit world, 0, xy(900.0, 300.0))
-  let_go(edit world)
-  run(edit world, 2.0)
-  expect world.hangings.is_empty() and world.bodies[0].center().y > 540.0
-}
-
-test "a peg holds only one sponge" {
-  var world = World([stacked(:fine, 0), stacked(:fine, 0, x: 1000.0)])
-  for sponge in 0..2 {
-    helpers.carry(edit world, sponge, pegs[3])
-    let_go(edit world)
-  }
-
-  expect world.hangings.map(hanging => hanging.body) == [0]
-}
-
 test "a wet sponge that's dragged along the grass isn't tied in a knot" {
   var world = World([stacked(:medium, 0)])
   wet(edit world, 0, :river)
@@ -107,22 +85,10 @@ test "either sack can be dragged straight from the tree to his basket, and hung 
   run(edit world, 2.0)
   expect world.donkey.load == 9000 + 21_000
 
-  for point in [xy(1085.0, 100.0), pegs[1]] { helpers.carry(edit world, sack, point) }
+  for point in [xy(1085.0, 100.0), pegs.places[1]] { helpers.carry(edit world, sack, point) }
   let_go(edit world)
   run(edit world, 3.0)
   expect world.hangings.size == 3 and world.donkey.load == 9000
-}
-
-// Takes a body by its part that's at `from`, and goes straight to `to` in `ticks`. It's still
-// held there three seconds after the start.
-fn drag(edit world: World, from: Vector, to: Vector, ticks: Int = 1) {
-  body = body_at(world, from) else panic("there's nothing at {from.x}, {from.y}")
-  choose(edit world, body)
-  pick_up(edit world, from)
-  for tick in 1..=180 {
-    carry_to(edit world, from.toward(to, min(1.0, F64(tick) / F64(ticks))))
-    world.tick()
-  }
 }
 
 fn is_in_pool(body: Body, pool: Pool) -> Bool {
@@ -315,98 +281,4 @@ test "one that's pressed down on another, on his load or on his blanket stays on
   for point in [xy(x, 150.0), xy(x, y - 80.0), xy(x, y)] { helpers.carry(edit world, 0, point) }
 
   expect not world.bodies[0].is_in_front and world.bodies[0].center().y < y - 40.0
-}
-
-test "a sack that's hung back on the tree's right-hand peg hangs there, full, empty or filled" {
-  (y, is_empty) = (each(168.0, 158.0), each(false, true))
-  var world = opening.world()
-  if is_empty { helpers.empty_sack(edit world, 9) }
-  for point in [xy(1622.0, 400.0), xy(1622.0, y)] { helpers.carry(edit world, 9, point) }
-  let_go(edit world)
-  for _ in 0..2 {
-    run(edit world, 5.0)
-    expect hangs_under(world.bodies[8], 4) and hangs_under(world.bodies[9], 5)
-    world.fill_sacks()
-  }
-}
-
-test "a sponge that's let go above and to the left of a pool's peg hangs under it" {
-  peg = each(1, 0)
-  var world = opening.world()
-  drag(edit world, xy(860.0, 415.0), pegs[peg] - xy(30.0, 20.0))
-  let_go(edit world)
-  run(edit world, 5.0)
-  expect hangs_under(world.bodies[4], peg)
-}
-
-// A sponge of any wetness or a sack of any fullness, at any angle.
-fn add_any(edit bodies: List<Body>, center: Vector, edit dice: random.Rng) {
-  var body = helpers.turned(:medium, center, 6.3 * dice.float())
-  sacks = bodies.count(other => other.is_sack())
-  if sack.SackNumber.of(sacks) is some(number) and dice.below(2) == 0 {
-    body.kind = :sack(Sack { number })
-  }
-
-  bodies.push(body)
-}
-
-// The first has just been caught by `peg`, from anywhere in its reach. The others hang on the pegs
-// nearby, some of which are free.
-fn just_caught(peg: Int, edit dice: random.Rng) -> World {
-  var bodies = List<Body>()
-  taken = List.filled_by(pegs.size, i => i).filter(i => (i - peg).abs() == 1 and dice.below(4) > 0)
-  add_any(edit bodies, xy(900.0, 100.0), edit dice)
-  for other in taken { add_any(edit bodies, pegs[other] + xy(0.0, 60.0), edit dice) }
-
-  var world = World(bodies)
-  for i, body in bodies {
-    amount = [0, 1000, dice.below(1000)][dice.below(3)]
-    if body.is_sack() {
-      helpers.empty_sack(edit world, i, grams_left: 2 * amount)
-    } else {
-      wet(edit world, i, :river, units: amount)
-    }
-  }
-
-  for i, other in taken { hang(edit world, i + 1, other) }
-  pick_up(edit world, world.bodies[0].part_center(dice.below(15)))
-  helpers.carry(edit world, 0, xy(pegs[peg].x, 20.0))
-  while world.hold is not none {
-    carry_to(edit world, pegs[peg] + xy(dice.float() - 0.5, dice.float() - 0.5) * 160.0)
-    run(edit world, dice.float())
-    if peg_in_reach(world) == peg { let_go(edit world) }
-  }
-
-  world
-}
-
-fn expect_all_to_hang(world: World) {
-  for hanging in world.hangings { expect hangs_under(world.bodies[hanging.body], hanging.peg) }
-}
-
-test "whatever any peg catches hangs under it within five seconds, and so do its neighbors" {
-  set_time_limit(4m)
-  seed = each(0..180)
-  var dice = random.new(u64(seed))
-  var world = just_caught([0, 1, 2, 3, 4, 4, 5, 5, 5][seed % 9], edit dice)
-  run(edit world, 5.0)
-  expect_all_to_hang(world)
-}
-
-test "what's been knocked about on a peg comes back to hang under it" {
-  set_time_limit(4m)
-  seed = each(0..60)
-  peg = [0, 4, 5][seed % 3]
-  var dice = random.new(u64(seed)), world = just_caught(peg, edit dice)
-  run(edit world, 2.0)
-
-  // A blow from any side, which can throw it right over the peg.
-  blow = vector.heading(6.3 * dice.float()) * 0.4
-  for _ in 0..30 {
-    for edit node in world.bodies[0].nodes { node.was -= blow }
-    world.tick()
-  }
-
-  run(edit world, 5.0)
-  expect_all_to_hang(world)
 }

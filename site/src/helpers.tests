@@ -4,6 +4,7 @@ import ./donkey
 import ./hand
 import ./land { Pool }
 import ./liquid
+import ./pegs
 import ./pore { Grain }
 import ./sack { SackNumber }
 import ./sponge { Grip }
@@ -130,6 +131,18 @@ pub fn carry(edit world: World, body: Int, point: Vector) {
   run(edit world, 1.5)
 }
 
+// Takes a body by its part that's at `from`, and goes straight to `to` in `ticks`. It's still
+// held there three seconds after the start.
+pub fn drag(edit world: World, from: Vector, to: Vector, ticks: Int = 1) {
+  body = hand.body_at(world, from) else panic("there's nothing at {from.x}, {from.y}")
+  hand.choose(edit world, body)
+  hand.pick_up(edit world, from)
+  for tick in 1..=180 {
+    hand.carry_to(edit world, from.toward(to, min(1.0, F64(tick) / F64(ticks))))
+    world.tick()
+  }
+}
+
 pub fn grip_for(edit world: World, grip: Grip, seconds: F64) {
   world.grip = grip
   run(edit world, seconds)
@@ -139,7 +152,7 @@ pub fn grip_for(edit world: World, grip: Grip, seconds: F64) {
 // It has a corner at the peg, its middle below that, and the shape that it would have in the air. A
 // wet one sags, so it's allowed more.
 pub fn hangs_under(body: Body, peg: Int) -> Bool {
-  (at, center, axis) = (hand.pegs[peg], body.center(), body.axis())
+  (at, center, axis) = (pegs.places[peg], body.center(), body.axis())
   leeway = 6.0 + 24.0 * body.wetness().sqrt()
   for i, node in body.nodes {
     if node.at.distance(center + body.rest[i].turned(axis)) > leeway { return false }

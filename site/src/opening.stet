@@ -1,10 +1,10 @@
 // The scene as the page first shows it.
 import ./basket
-import ./body { Body, part_count }
+import ./body { Body, half_height, half_length, part_count }
 import ./contact
 import ./donkey
-import ./hand
 import ./land { Pool, ground }
+import ./pegs
 import ./vector { Vector, heading, xy }
 import ./world { World, pore_of }
 
@@ -28,8 +28,8 @@ pub fn world() -> World {
     hanging(Body.sack(1, Vector {}), first_tree_peg + 1),
   ])
 
-  hand.hang(edit world, 0, peg_over_bowl)
-  for sack in 0..2 { hand.hang(edit world, 8 + sack, first_tree_peg + sack) }
+  pegs.hang(edit world, 0, peg_over_bowl)
+  for sack in 0..2 { pegs.hang(edit world, 8 + sack, first_tree_peg + sack) }
   for part in 0..part_count { world.ledger.soak(pore_of(0, part), Int(Pool.blue), 800) }
   world.take_stock(0)
   world.touches = contact.find_touches(world.bodies)
@@ -40,7 +40,7 @@ pub fn world() -> World {
 // Moves one that lies at the origin so that its first corner is at a peg.
 fn hanging(take body: Body, peg: Int) -> Body {
   for edit node in body.nodes {
-    node.at = (node.at + xy(55.0, 33.0)).turned(heading(0.9)) + hand.pegs[peg]
+    node.at = (node.at + xy(half_length, half_height)).turned(heading(0.9)) + pegs.places[peg]
     node.was = node.at
   }
 

@@ -1,8 +1,9 @@
 // What's carried or hung can come to the front of the picture, and pass whatever is in its way.
 // Pulling harder would only crush things, or shove them into the place that it's going to.
 import ./basket
+import ./body { half_height }
 import ./contact
-import ./hand
+import ./steering
 import ./vector { Vector, xy }
 import ./world { World }
 
@@ -27,8 +28,12 @@ const climb = 0.5
 
 pub fn tick(edit world: World) {
   for i in 0..world.bodies.size {
-    is_in_hand = i == world.chosen and world.hold is not none
-    must_pass = if is_in_hand { hand_must_pass(edit world) } else { peg_must_pass(edit world, i) }
+    must_pass = if world.is_in_hand(i) {
+      hand_must_pass(edit world)
+    } else {
+      peg_must_pass(edit world, i)
+    }
+
     if must_pass or world.stowage.is_packing(i) {
       world.bodies[i].is_in_front = true
     } else if world.bodies[i].is_in_front {
@@ -42,7 +47,7 @@ pub fn tick(edit world: World) {
 fn rejoin(edit world: World, index: Int) {
   for i in 0..world.bodies.size {
     if i == index or not contact.are_hooked(world.bodies[index], world.bodies[i]) { continue }
-    if hand.is_held_up(world, index) { return }
+    if world.is_held_up(index) { return }
     away = (world.bodies[index].center() - world.bodies[i].center()).unit()
     for edit node in world.bodies[index].nodes { node.was = node.at - xy(away.x, -1.0) * climb }
     return
@@ -62,7 +67,7 @@ fn peg_must_pass(edit world: World, index: Int) -> Bool {
 fn hand_must_pass(edit world: World) -> Bool {
   body = world.bodies[world.chosen]
   var hold = world.hold else panic("it's in the hand")
-  place = hand.destination(body, hold)
+  place = steering.destination(body, hold)
   way = place - body.center()
   is_short = way.length() > near_enough
   is_sideways = way.x.abs() > max(2.0, -way.y)
@@ -84,7 +89,9 @@ fn is_beyond(world: World, place: Vector) -> Bool {
   if (place.x - body.center().x).abs() > far_aside { return true }
   if basket.is_above_floor(world, world.chosen) {
     if basket.is_hand_aimed_under(world) { return true }
-    if (place.x - floor.x).abs() < basket.half_width and place.y > floor.y - 33.0 { return false }
+    if (place.x - floor.x).abs() < basket.half_width and place.y > floor.y - half_height {
+      return false
+    }
   }
 
   for i, other in world.bodies {

@@ -1,9 +1,10 @@
 // Keeps what the hand moves about on the donkey's load in his basket. There's no room there for
 // things to climb off each other, so a load that can't settle by itself is packed afresh.
 import ./basket { half_width }
-import ./body { ticks_per_second }
+import ./body { half_length, ticks_per_second }
 import ./contact
 import ./hand { Hold }
+import ./steering
 import ./vector { Vector, xy }
 import ./world { World }
 
@@ -41,7 +42,7 @@ const well_inside = 60.0
 const brink = half_width - 10.0
 
 // Two fit side by side, each this far from the basket's middle.
-const column_offset = 57.0
+const column_offset = half_length + 2.0
 
 pub fn Stowage.is_packing(self, body: Int) -> Bool { @berths.any(berth => berth.body == body) }
 
@@ -69,7 +70,7 @@ fn is_put_on_load(world: World, hold: Hold) -> Bool {
   if not basket.is_above_floor(world, world.chosen) { return false }
   if hold.start_in_basket is none and not body.is_in_front { return false }
   is_leaving =
-    (hand.destination(body, hold).x - x).abs() > half_width or basket.is_hand_aimed_under(world)
+    (steering.destination(body, hold).x - x).abs() > half_width or basket.is_hand_aimed_under(world)
   not is_leaving or (body.center().x - x).abs() <= half_width - well_inside
 }
 
@@ -78,7 +79,7 @@ fn cargo(world: World) -> List<Int> {
   all = List.filled_by(world.bodies.size, i => i)
   all.filter(i => {
     is_with_him = basket.is_above_floor(world, i) or world.rides[i] == :counted(0)
-    is_with_him and not hand.is_held_up(world, i)
+    is_with_him and not world.is_held_up(i)
   })
 }
 

@@ -4,12 +4,13 @@ import ./body { Body, gravity, part_count, part_size, step_seconds, steps_per_ti
 import ./contact { Touch }
 import ./discoveries { Tally }
 import ./donkey { Donkey }
-import ./hand { Hanging, Hold }
+import ./hand { Hold }
 import ./land { Pool }
 import ./ledger { Ledger, full_sack }
 import ./liquid { Liquid, Stuff }
 import ./melting { Speck }
 import ./passing
+import ./pegs { Hanging }
 import ./rain { Splash }
 import ./ride { Place, Ride }
 import ./seepage
@@ -74,6 +75,13 @@ pub fn World.take_stock(edit self, index: Int) {
   body.salt = if body.kind is :sack(sack) { @ledger.sacks[sack.number] } else { held.salt }
 }
 
+pub fn World.is_in_hand(self, body: Int) -> Bool { @hold is not none and body == @chosen }
+
+// It's in the hand or on a peg.
+pub fn World.is_held_up(self, body: Int) -> Bool {
+  @is_in_hand(body) or @hangings.any(hanging => hanging.body == body)
+}
+
 pub fn World.in_pool(self, pool: Pool) -> Liquid { @ledger.hollows[Int(pool)] }
 pub fn World.surface(self, pool: Pool) -> F64 { pool.surface(@in_pool(pool).water) }
 
@@ -129,7 +137,7 @@ pub spec fn World.is_load_worth_wringing(self) -> Bool {
 pub spec fn World.has_ridden_on_from(self, before: [Ride]) -> Bool {
   @rides.size == @bodies.size <= before.size and every i in 0..@bodies.size {
     any place: Place {
-      @rides[i] == before[i].next(place) and (place == :held_up) == hand.is_held_up(self, i)
+      @rides[i] == before[i].next(place) and (place == :held_up) == @is_held_up(i)
     }
   }
 }
@@ -204,7 +212,7 @@ pub fn World.tick(edit self) {
 // The share of a body's weight that presses on its own foot. The hand, a peg or a pool takes it
 // off.
 fn World.burden(self, index: Int) -> F64 {
-  if hand.is_held_up(self, index) { return 0.0 }
+  if @is_held_up(index) { return 0.0 }
   center = @bodies[index].center()
   pool = land.pool_at(center.x) else return 1.0
   ((@surface(pool) - center.y) / part_size).clamp(0.0, 1.0)
@@ -240,6 +248,7 @@ fn World.move_bodies(edit self) {
   }
 
   for i in 0..@bodies.size { @float(i) }
+  pegs.pull(edit self)
   hand.pull(edit self)
   stowing.pull(edit self, @donkey.basket() - basket_was)
   contact.meet_each_other(edit @bodies)

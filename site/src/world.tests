@@ -220,7 +220,7 @@ test "a sack swells where it is, on its peg or in the hand, and the chosen one s
   run(edit world, 2.0)
   for i in 8..10 {
     expect thickness(before.bodies[i]) < 48.0 and thickness(world.bodies[i]).is_near(66.0, 1.5)
-    expect world.bodies[i].weight() == 21_000 and hand.is_held_up(world, i)
+    expect world.bodies[i].weight() == 21_000 and world.is_held_up(i)
     expect world.bodies[i].center().distance(before.bodies[i].center()) < 15.0
   }
 

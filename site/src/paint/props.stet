@@ -5,8 +5,8 @@ import ./bodies { spot, trace_outline }
 import ./brush { Pen, fill, ink, line, oval, scatter, stroke }
 import ../basket { half_width, side_height }
 import ../body { columns, rows }
-import ../hand { line_ends, pegs, tree_pegs }
 import ../land { ground, scene_width }
+import ../pegs { line_ends }
 import ../vector { Vector, xy }
 import ../world { World }
 
@@ -46,17 +46,17 @@ pub fn paint_washing_line(pen: Pen) {
     line(pen, wood, 8.0, [end - xy(0.0, 14.0), xy(end.x, ground)])
   }
 
-  points = List.filled_by(21, i => hand.line_at(line_ends.0.toward(line_ends.1, F64(i) / 20.0).x))
+  points = List.filled_by(21, i => pegs.line_at(line_ends.0.toward(line_ends.1, F64(i) / 20.0).x))
   line(pen, wood, 2.5, points)
 }
 
 // It stands on the far bank at the scene's edge, and one bough reaches out over the river.
 pub fn paint_tree(pen: Pen) {
-  (trunk, bough) = (scene_width + 2.0, tree_pegs[0].y - 20.0)
+  (trunk, bough) = (scene_width + 2.0, pegs.on_tree[0].y - 20.0)
   line(pen, wood, 44.0, [xy(trunk + 8.0, ground - 6.0), xy(trunk, bough - 40.0)])
-  line(pen, wood, 13.0, [xy(trunk, bough + 4.0), xy(tree_pegs[0].x - 50.0, bough - 2.0)])
+  line(pen, wood, 13.0, [xy(trunk, bough + 4.0), xy(pegs.on_tree[0].x - 50.0, bough - 2.0)])
   for i in 0..12 {
-    at = xy(tree_pegs[0].x - 30.0 + 30.0 * F64(i), bough - 22.0 - 6.0 * F64(i) * scatter(i + 7))
+    at = xy(pegs.on_tree[0].x - 30.0 + 30.0 * F64(i), bough - 22.0 - 6.0 * F64(i) * scatter(i + 7))
     size = 22.0 + 3.0 * F64(min(i, 9))
     oval(pen, if i % 2 == 0 { "#7fae63" } else { "#6fa04e" }, at, 1.3 * size, size)
   }
@@ -64,8 +64,8 @@ pub fn paint_tree(pen: Pen) {
 
 // The peg that would catch the body in the hand lights up.
 pub fn paint_pegs(pen: Pen, world: World) {
-  in_reach = hand.peg_in_reach(world)
-  for peg, at in pegs {
+  in_reach = pegs.in_reach(world)
+  for peg, at in pegs.places {
     if in_reach == peg {
       oval(pen, "rgb(255 240 130 / 0.75)", at - xy(0.0, 6.0), 28.0, 28.0)
     }
