@@ -149,8 +149,8 @@ MISTAKES = [
     ("a peg glows from far off", tests("paint/props"), "pegs", "reach = 20.0", "reach = 120.0"),
     ("a sweep from the basket shoves the stack", tests("hand", "sweep"), "hand",
      "world.rides[chosen].is_counted()", "false"),
-    ("a hand that's stuck stays stuck", tests("hand", "after a pause"), "passing",
-     "hand_patience = 10", "hand_patience = 1000"),
+    ("a hand that's stuck stays stuck", tests("hand", "after a pause"), "hand",
+     "patience = 10", "patience = 1000"),
     ("the basket's floor holds back what's wanted on the grass", tests("hand", "whatever he"),
      "basket", "blanket_depth = 60.0", "blanket_depth = 600.0"),
     ("what's let go in front shoves what's behind it", tests("hand", "in front"), "passing",
@@ -159,8 +159,8 @@ MISTAKES = [
      "{ 0.0 } else { usual_friction }", "{ 0.9 } else { usual_friction }"),
     ("a sponge's middle chooses its pool", tests("hand", "by its end"), "steering",
      "land.pool_at(hold.target.x)", "land.pool_at(goal.x)"),
-    ("a peg leaves a knocked sponge jammed", tests("pegs", "knocked"), "passing",
-     "peg_patience = 60", "peg_patience = 6000"),
+    ("a peg leaves a knocked sponge jammed", tests("pegs", "knocked"), "pegs",
+     "patience = 60", "patience = 6000"),
 
     # Packing his load.
     ("packing leaves what's let go inside another", tests("stowing", "goes back"), "stowing",

@@ -42,7 +42,8 @@ pub const corners = [
   Corner { node: 18, part: 10 },
 ]
 
-// Nothing moves further than this in a step, so that nothing passes through anything else.
+// No node coasts further than this in a step, so that it can't jump right over something that it
+// should have met.
 const longest_step = 4.5
 
 // One that glides closes this share of the distance to its goal in a step.
@@ -68,7 +69,9 @@ pub data Body {
   // The shape that it's trying to take.
   rest: List<Vector>,
 
-  // One that's in front passes the others without touching them.
+  // passing.stet decides this. One that's in front is painted over the others, and passes them
+  // without touching, so it trades no water or salt with them. It also meets the ground and the
+  // basket without friction, and a peg brings the whole of it into place, and not just a corner.
   is_in_front: Bool = false,
 
   // How much water and salt the ledger last said was in it.

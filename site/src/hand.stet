@@ -3,6 +3,7 @@ import ./basket
 import ./body { Body, nodes_of, step_seconds }
 import ./contact
 import ./land { scene_width }
+import ./passing
 import ./pegs
 import ./steering
 import ./stowing
@@ -10,13 +11,13 @@ import ./vector { Vector, xy }
 import ./world { World }
 
 // `target` is where the hand wants the part that it holds, and `turn` is the angle of its wrist.
-pub data Hold {
-  part: Int,
-  target: Vector,
+pub type Hold {
+  pub readonly part: Int,
+  pub readonly target: Vector,
   turn: Vector,
 
   // Where it took hold, measured from the middle of the basket's floor, if this was in the basket.
-  start_in_basket: Vector?,
+  pub readonly start_in_basket: Vector?,
 
   // It took this from the donkey's load, and hasn't paused since.
   is_unloading: Bool,
@@ -31,6 +32,15 @@ const finger_reach = 16.0
 
 // The hand closes this share of the distance to its target in a step.
 const eagerness = 22.0 * step_seconds
+
+// The hand is stuck once it has been this far from its place, and has gone less than `crawl` in
+// each of this many ticks.
+const near_enough = 25.0
+const crawl = 4.0
+const patience = 10
+
+// A pause of this many ticks ends the sweep that takes something off him.
+const longest_pause = 30
 
 pub fn body_at(world: World, point: Vector) -> Int? {
   distances = world.bodies.map(body => contact.distance_to(body, point))
@@ -72,7 +82,7 @@ pub fn carry_to(edit world: World, point: Vector) {
 pub fn let_go(edit world: World) {
   if pegs.in_reach(world) is some(peg) {
     pegs.hang(edit world, world.chosen, peg)
-    world.bodies[world.chosen].is_in_front = true
+    passing.note_caught(edit world, world.chosen)
   } else if world.hold is some(hold) {
     stowing.note_letting_go(edit world, hold)
   }
@@ -80,13 +90,35 @@ pub fn let_go(edit world: World) {
   world.hold = none
 }
 
+// Times how long the hand has been paused, and how long it's been stuck.
+pub fn tick(edit world: World) {
+  some(hold) = edit world.hold else return
+  body = world.bodies[world.chosen]
+  place = steering.destination(body, hold)
+  way = place - body.center()
+  is_sideways = way.x.abs() > max(2.0, -way.y)
+  is_getting_nowhere = is_short_of(place, body) and body.speed() < crawl
+  hold.ticks_stuck = if is_getting_nowhere { hold.ticks_stuck + 1 } else { 0 }
+  hold.ticks_paused = if is_sideways { 0 } else { hold.ticks_paused + 1 }
+  if hold.ticks_paused > longest_pause { hold.is_unloading = false }
+}
+
+pub fn is_short_of(place: Vector, body: Body) -> Bool {
+  place.distance(body.center()) > near_enough
+}
+
+pub fn Hold.is_stuck(self) -> Bool { @ticks_stuck >= patience }
+
+// In this tick, it's pulling sideways on something that it took from the donkey's load.
+pub fn Hold.is_sweeping(self) -> Bool { @is_unloading and @ticks_paused == 0 }
+
 // Pulls on whatever is held, for one step.
 pub fn pull(edit world: World) {
   if edit world.hold is some(hold) { carry(edit world.bodies[world.chosen], edit hold) }
 }
 
 // Most of the pull is on the part that's held, so the rest droops from there. It's limited, so a
-// body can be pressed against things but not forced through them.
+// body that's pressed against another doesn't crush it. To get by, it has to come to the front.
 fn carry(edit body: Body, edit hold: Hold) {
   level = xy(if hold.turn.x < 0.0 { -1.0 } else { 1.0 }, 0.0)
   hold.turn = hold.turn.toward(level, 0.02).unit()

@@ -1,40 +1,30 @@
 // What's carried or hung can come to the front of the picture, and pass whatever is in its way.
 // Pulling harder would only crush things, or shove them into the place that it's going to.
+// Only this file changes a body's `is_in_front`.
 import ./basket
 import ./body { half_height }
 import ./contact
+import ./hand { Hold }
 import ./steering
 import ./vector { Vector, xy }
 import ./world { World }
 
-// The hand is stuck once it has been this far from its place, and has gone less than `crawl` in
-// each of this many ticks.
-const near_enough = 25.0
-const crawl = 4.0
-const hand_patience = 10
-
 // What stops it this far to the side of its place isn't what it's being put against.
 const far_aside = 150.0
-
-// A pause of this many ticks ends the sweep that takes something off him.
-const longest_pause = 30
-
-// One that's been knocked on its peg has this many ticks to swing back by itself.
-const peg_patience = 60
 
 // One that's been let go in front of another climbs off it this far in a step, unless they're in
 // the basket and get packed.
 const climb = 0.5
 
+// A peg has just caught it, and it may be among that peg's neighbors.
+pub fn note_caught(edit world: World, index: Int) { world.bodies[index].is_in_front = true }
+
+// It has been brought to its berth in the basket, where it's to rest on the others at once.
+pub fn note_packed(edit world: World, index: Int) { world.bodies[index].is_in_front = false }
+
 pub fn tick(edit world: World) {
   for i in 0..world.bodies.size {
-    must_pass = if world.is_in_hand(i) {
-      hand_must_pass(edit world)
-    } else {
-      peg_must_pass(edit world, i)
-    }
-
-    if must_pass or world.stowage.is_packing(i) {
+    if must_pass(world, i) {
       world.bodies[i].is_in_front = true
     } else if world.bodies[i].is_in_front {
       rejoin(edit world, i)
@@ -56,30 +46,21 @@ fn rejoin(edit world: World, index: Int) {
   world.bodies[index].is_in_front = false
 }
 
-fn peg_must_pass(edit world: World, index: Int) -> Bool {
-  found = world.hangings.find_where(hanging => hanging.body == index) else return false
-  edit hanging = world.hangings[found]
-  is_astray = hanging.is_astray(world.bodies[index])
-  hanging.ticks_astray = if is_astray { hanging.ticks_astray + 1 } else { 0 }
-  is_astray and (world.bodies[index].is_in_front or hanging.ticks_astray >= peg_patience)
+fn must_pass(world: World, index: Int) -> Bool {
+  if world.stowage.is_packing(index) { return true }
+  if world.is_in_hand(index) and world.hold is some(hold) { return must_pass_in_hand(world, hold) }
+  hanging = world.hangings.first_where(other => other.body == index) else return false
+  hanging.is_stuck() or (world.bodies[index].is_in_front and hanging.was_astray())
 }
 
-fn hand_must_pass(edit world: World) -> Bool {
-  body = world.bodies[world.chosen]
-  var hold = world.hold else panic("it's in the hand")
-  place = steering.destination(body, hold)
-  way = place - body.center()
-  is_short = way.length() > near_enough
-  is_sideways = way.x.abs() > max(2.0, -way.y)
-  hold.ticks_stuck = if is_short and body.speed() < crawl { hold.ticks_stuck + 1 } else { 0 }
-  hold.ticks_paused = if is_sideways { 0 } else { hold.ticks_paused + 1 }
-  if hold.ticks_paused > longest_pause { hold.is_unloading = false }
-  world.hold = hold
-
+fn must_pass_in_hand(world: World, hold: Hold) -> Bool {
   // A load that's being packed may come to rest where this is.
   if not world.stowage.berths.is_empty() { return true }
-  if hold.is_unloading and is_sideways { return true }
-  is_short and (body.is_in_front or hold.ticks_stuck >= hand_patience) and is_beyond(world, place)
+  if hold.is_sweeping() { return true }
+  body = world.bodies[world.chosen]
+  if not body.is_in_front and not hold.is_stuck() { return false }
+  place = steering.destination(body, hold)
+  hand.is_short_of(place, body) and is_beyond(world, place)
 }
 
 // Its place is beyond what's in its way. Otherwise it's being pressed on something, such as a stack

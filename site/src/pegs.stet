@@ -6,7 +6,14 @@ import ./vector { Vector, xy }
 import ./world { World }
 
 // A body that hangs by one of its corner nodes.
-pub data Hanging { peg: Int, body: Int, node: Int, ticks_astray: Int = 0 }
+pub type Hanging {
+  pub readonly peg: Int,
+  pub readonly body: Int,
+  node: Int,
+
+  // How long it's been out of its place under the peg.
+  ticks_astray: Int = 0,
+}
 
 pub const line_ends = (xy(6.0, 252.0), xy(766.0, 252.0))
 
@@ -25,6 +32,9 @@ pub const places = [Pool.red, Pool.yellow, Pool.blue, Pool.bowl].map(pool => {
 
 // A peg catches what's let go within this distance of it.
 const reach = 20.0
+
+// One that's been knocked has this many ticks to swing back by itself.
+const patience = 60
 
 // The free peg that would catch the body in the hand, if it were let go now.
 pub fn in_reach(world: World) -> Int? {
@@ -52,7 +62,19 @@ pub fn take_down(edit world: World, body: Int) {
   world.hangings.retain(hanging => hanging.body != body)
 }
 
-// Pulls on whatever hangs, for one step.
+// Times how long each has been astray.
+pub fn tick(edit world: World) {
+  for edit hanging in world.hangings {
+    is_astray = hanging.is_astray(world.bodies[hanging.body])
+    hanging.ticks_astray = if is_astray { hanging.ticks_astray + 1 } else { 0 }
+  }
+}
+
+pub fn Hanging.was_astray(self) -> Bool { @ticks_astray > 0 }
+pub fn Hanging.is_stuck(self) -> Bool { @ticks_astray >= patience }
+
+// Pulls on whatever hangs, for one step. A peg holds just a corner and lets the rest swing, unless
+// the body is in front and astray. Then it brings the whole of it into place.
 pub fn pull(edit world: World) {
   for hanging in world.hangings {
     edit body = world.bodies[hanging.body]
@@ -66,7 +88,7 @@ pub fn pull(edit world: World) {
 }
 
 // Its corner isn't at the peg, or its middle isn't under that, or the corner has been folded in.
-pub fn Hanging.is_astray(self, body: Body) -> Bool {
+fn Hanging.is_astray(self, body: Body) -> Bool {
   (corner, center) = (body.nodes[@node].at - places[@peg], body.center() - places[@peg])
   corner.length() > 6.0 or center.x.abs() > 10.0 or center.y < body.rest[@node].length() - 5.0
 }

@@ -4,6 +4,7 @@ import ./basket { half_width }
 import ./body { half_length, ticks_per_second }
 import ./contact
 import ./hand { Hold }
+import ./passing
 import ./steering
 import ./vector { Vector, xy }
 import ./world { World }
@@ -89,7 +90,7 @@ pub fn tick(edit world: World) {
   if world.stowage.ticks_to_pack > 0 { return }
 
   for berth in replace(edit world.stowage.berths, []) {
-    world.bodies[berth.body].is_in_front = false
+    passing.note_packed(edit world, berth.body)
   }
 
   if world.stowage.watched.any(i => is_in_trouble(world, i)) {

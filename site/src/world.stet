@@ -192,6 +192,8 @@ pub fn World.tick(edit self) {
   }
 
   stowing.tick(edit self)
+  hand.tick(edit self)
+  pegs.tick(edit self)
   passing.tick(edit self)
   for _ in 0..steps_per_tick { @move_bodies() }
   @touches = contact.find_touches(@bodies)
