@@ -186,7 +186,7 @@ MISTAKES = [
     ("packing is stopped by the basket's side", tests("stowing", "leans on the rim"), "basket",
      " and not world.stowage.is_packing(i)", ""),
     ("packing leaves out what's perched past the side", tests("stowing", "perched"), "stowing",
-     " or world.rides[i] == :counted(0)", ""),
+     " or world.rides[i].is_counted_and_aboard()", ""),
     ("packing drops his load for a moment", tests("stowing", "goes back"), "basket",
      "  if world.stowage.is_packing(index) { return :basket }\n", ""),
 

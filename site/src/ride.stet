@@ -18,6 +18,9 @@ pub const not_begun = Ride.left_out(0)
 
 pub fn Ride.is_counted(self) -> Bool { self is :counted(_) }
 
+// It counts, and was found aboard in the latest tick.
+pub fn Ride.is_counted_and_aboard(self) -> Bool { self == :counted(0) }
+
 // What it has become one tick later.
 pub fn Ride.next(self, place: Place) -> Ride {
   match (self, place) {

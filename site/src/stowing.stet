@@ -10,9 +10,10 @@ import ./vector { Vector, xy }
 import ./world { World }
 
 pub data Stowage {
-  // Those that mustn't be lost, and how long it's been since the hand left them.
+  // Those that mustn't be lost, and how long it's been since the hand left them. That's none once
+  // the watch has ended, and until a nudge or a letting go begins the next.
   watched: List<Int> = [],
-  ticks_watched: Int = 0,
+  ticks_watched: Int? = 0,
 
   // There are none unless his load is being packed.
   berths: List<Berth> = [],
@@ -76,10 +77,11 @@ fn is_put_on_load(world: World, hold: Hold) -> Bool {
 }
 
 // What's in the basket or falling into it, and what's perched on that with its middle outside.
+// It isn't enough for that to count, since one that has fallen off goes on counting for a moment.
 fn cargo(world: World) -> List<Int> {
   all = List.filled_by(world.bodies.size, i => i)
   all.filter(i => {
-    is_with_him = basket.is_above_floor(world, i) or world.rides[i] == :counted(0)
+    is_with_him = basket.is_above_floor(world, i) or world.rides[i].is_counted_and_aboard()
     is_with_him and not world.is_held_up(i)
   })
 }
@@ -99,15 +101,22 @@ pub fn tick(edit world: World) {
   }
 }
 
-// Once the hand does more than nudge one, what lay on that is free to fall off.
+// The watch goes on through a nudge, and until the load has had time to settle. Once the hand does
+// more than nudge one, what lay on that is free to fall off.
 fn keep_watch(edit world: World) {
-  world.stowage.ticks_watched += 1
   if world.hold is some(hold) and hold.start_in_basket is some(start) {
     is_nudge = (hold.target - world.donkey.basket()).distance(start) < longest_nudge
-    world.stowage.ticks_watched = if is_nudge { 0 } else { settling_ticks }
+    if is_nudge { world.stowage.ticks_watched = 0 } else { world.stowage.end_watch() }
+  } else if world.stowage.ticks_watched is some(ticks) and ticks + 1 < settling_ticks {
+    world.stowage.ticks_watched = ticks + 1
+  } else {
+    world.stowage.end_watch()
   }
+}
 
-  if world.stowage.ticks_watched >= settling_ticks { world.stowage.watched = [] }
+fn Stowage.end_watch(edit self) {
+  @watched = []
+  @ticks_watched = none
 }
 
 // It's falling out, or has been left wedged where he doesn't feel it, or is inside another.
