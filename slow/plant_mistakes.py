@@ -197,7 +197,8 @@ MISTAKES = [
      "{ @water * full_strength - @salt }", "{ @water * 800 - @salt }"),
     ("salt melts too slowly for one trip", tests("melting"), "melting", "= 7 *", "= 4 *"),
     ("salt melts into the wrong part", tests("melting"), "melting",
-     "{ touch.other_part } else { touch.part }", "{ touch.part } else { touch.other_part }"),
+     "(other, part) = touch.met_by(index) else continue",
+     "(other, _) = touch.met_by(index) else continue\n    (_, part) = touch.met_by(other) else continue"),
     ("melting salt can't be seen", tests("page/salt", "seen"), "paint/sacks",
      "size = 4.0 *", "size = 0.0 *"),
 

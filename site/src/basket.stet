@@ -2,7 +2,7 @@
 import ./contact { touching_gap }
 import ./land
 import ./liquid { water_per_gram }
-import ./ride { Place }
+import ./ride { Sighting }
 import ./vector { Vector, xy }
 import ./world { World }
 
@@ -99,8 +99,7 @@ fn supports_of(world: World, index: Int) -> List<Support> {
   can_be_wedged =
     is_over_basket(world, index) or supports.any(support => support.footing == :basket)
   for touch in world.touches {
-    if touch.body != index and touch.other != index { continue }
-    other = touch.body + touch.other - index
+    (other, _) = touch.met_by(index) else continue
     here = world.bodies[touch.body].part_center(touch.part)
     there = world.bodies[touch.other].part_center(touch.other_part)
     offset = (here.toward(there, 0.5).x - center.x).abs()
@@ -148,7 +147,7 @@ fn aboard(world: World) -> List<Int> {
   found
 }
 
-fn places(world: World) -> List<Place> {
+fn sightings(world: World) -> List<Sighting> {
   found = aboard(world)
   List.filled_by(world.bodies.size, i => {
     if world.is_held_up(i) { :held_up } else if found.has(i) { :aboard } else { :away }
@@ -161,7 +160,7 @@ pub fn weigh_load(edit world: World) {
   claim world.donkey.has_wet_sponge == world.is_load_worth_wringing()
   claim world.has_ridden_on_from(old world.rides)
 
-  now = places(world)
+  now = sightings(world)
   world.rides = List.filled_by(now.size, i => world.rides[i].next(now[i]))
   world.donkey.load = 0
   world.donkey.has_sponge = false

@@ -186,6 +186,12 @@ pub fn meet_each_other(edit bodies: [Body]) {
 // A part of one body that lies against a part of another.
 pub data Touch { body: Int, part: Int, other: Int, other_part: Int }
 
+// The body that `index` meets here and that body's part, unless `index` is neither of the two.
+pub fn Touch.met_by(self, index: Int) -> (Int, Int)? {
+  if index == @body { return (@other, @other_part) }
+  if index == @other { (@body, @part) } else { none }
+}
+
 pub fn find_touches(bodies: [Body]) -> List<Touch> {
   bounds = bodies.map(body => bounds_of(body))
   var touches = List<Touch>()

@@ -40,16 +40,16 @@ pub fn is_shown(discovery: Discovery, world: World) -> Bool {
   is_streaming = world.ledger.drops.count(drop => drop.flight.source == world.chosen) >= 8
   match discovery {
     :squeeze => chosen is :sponge(sponge) and sponge.grip == :squeeze and is_streaming
-    :gulp => world.tally.gulped >= 3000
+    :gulp => world.tally.gulped >= 300 * water_per_gram
     :wring =>
       chosen is :sponge(sponge) and sponge.grip == :wring and sponge.twist > 0.9 and is_streaming
     :green => is_in_bowl(:green, world)
-    :steal => world.tally.stolen >= 2000
+    :steal => world.tally.stolen >= 200 * water_per_gram
     :melt =>
       world.donkey.is_coming_home_lighter() and world.donkey.salt_melted >= 1000 * salt_per_gram
     :fable =>
       world.donkey.errand == :coming_home and 0 < 2 * world.donkey.load_going_in < world.donkey.load
-    :mop => world.tally.mopped >= 500
+    :mop => world.tally.mopped >= 50 * water_per_gram
     :purple => is_in_bowl(:purple, world)
     :wobble => knees_under(world.donkey.load) == :wobbling
     :salt => (world.tally.salted.get(world.chosen) else 0) >= 50 * salt_per_gram
@@ -58,7 +58,8 @@ pub fn is_shown(discovery: Discovery, world: World) -> Bool {
 }
 
 fn is_in_bowl(hue: Hue, world: World) -> Bool {
-  world.in_pool(:bowl).water >= 2000 and tint.hue_of(world.in_pool(:bowl)) == hue
+  bowl = world.in_pool(:bowl)
+  bowl.water >= 200 * water_per_gram and tint.hue_of(bowl) == hue
 }
 
 fn is_bowl_too_salty(world: World) -> Bool {

@@ -16,6 +16,9 @@ pub const kneeling_crouch = 88.0
 pub const hind_hoof = -40.0
 pub const fore_hoof = 92.0
 
+// On his way home, he notices that his load has changed only if that's by more than 0.2 kg.
+const unnoticed_change = units_per_kilogram / 5
+
 pub type Errand = resting | setting_out | kneeling | coming_home
 
 pub data Donkey {
@@ -70,9 +73,12 @@ pub fn Donkey.basket(self) -> Vector {
   xy(@x, blend(@hoof(hind_hoof).y, @hoof(fore_hoof).y, 0.5) - basket_height + @crouch)
 }
 
-// By more than 0.2 kg.
 pub fn Donkey.is_coming_home_lighter(self) -> Bool {
-  @errand == :coming_home and @load < @load_going_in - 2000
+  @errand == :coming_home and @load < @load_going_in - unnoticed_change
+}
+
+pub fn Donkey.is_coming_home_heavier(self) -> Bool {
+  @errand == :coming_home and @load > @load_going_in + unnoticed_change
 }
 
 pub fn Donkey.set_out(edit self) {

@@ -71,9 +71,7 @@ fn melt_into_sponges(edit world: World, index: Int, sack: Int) {
   claim is_only_salt_moved(world, old world)
 
   for i, touch in copy world.touches {
-    if touch.body != index and touch.other != index { continue }
-    other = touch.body + touch.other - index
-    part = if touch.body == index { touch.other_part } else { touch.part }
+    (other, part) = touch.met_by(index) else continue
     melted = world.ledger.melt_into_pore(sack, pore_of(other, part), pore_pace)
     if melted == 0 { continue }
     world.tally.salted.get_or_insert(other, 0) += melted

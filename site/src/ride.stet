@@ -9,7 +9,7 @@ const half_second = ticks_per_second / 2
 const patience = 24
 
 // Where a body is found in one tick.
-pub type Place = aboard | away | held_up
+pub type Sighting = aboard | away | held_up
 
 pub type Ticks = Int where 0 <= it <= half_second
 pub type Ride = counted(ticks_away: Ticks) | left_out(ticks_to_wait: Ticks)
@@ -22,8 +22,8 @@ pub fn Ride.is_counted(self) -> Bool { self is :counted(_) }
 pub fn Ride.is_counted_and_aboard(self) -> Bool { self == :counted(0) }
 
 // What it has become one tick later.
-pub fn Ride.next(self, place: Place) -> Ride {
-  match (self, place) {
+pub fn Ride.next(self, sighting: Sighting) -> Ride {
+  match (self, sighting) {
     (_, :held_up) => not_begun
     (:counted(_), :aboard) | (:left_out(0), :aboard) => :counted(0)
     (:counted(ticks), :away) if ticks + 1 < patience => :counted(ticks + 1)
@@ -32,60 +32,60 @@ pub fn Ride.next(self, place: Place) -> Ride {
   }
 }
 
-// What a body's ride has become, once it has been found in the first `ticks` of `places` in turn.
-spec fn after(places: [Place], ticks: Int) -> Ride {
-  if ticks <= 0 or ticks > places.size { return not_begun }
-  after(places, ticks - 1).next(places[ticks - 1])
+// What a body's ride has become, after each of the first `ticks` of `sightings` in turn.
+spec fn after(sightings: [Sighting], ticks: Int) -> Ride {
+  if ticks <= 0 or ticks > sightings.size { return not_begun }
+  after(sightings, ticks - 1).next(sightings[ticks - 1])
 }
 
-proof fn timers_follow_places(places: [Place], now: Int) {
-  require 0 <= now <= places.size
-  claim match after(places, now) {
+proof fn timers_follow_sightings(sightings: [Sighting], now: Int) {
+  require 0 <= now <= sightings.size
+  claim match after(sightings, now) {
     :counted(ticks) => 0 <= ticks < patience
       and ticks < now
-      and places[now - 1 - ticks] == :aboard
-      and every tick in now - ticks..now { places[tick] == :away }
+      and sightings[now - 1 - ticks] == :aboard
+      and every tick in now - ticks..now { sightings[tick] == :away }
     :left_out(ticks) => 0 <= ticks <= half_second
   }
 
-  if now > 0 { timers_follow_places(places, now - 1) }
+  if now > 0 { timers_follow_sightings(sightings, now - 1) }
 }
 
 // A body that counts was aboard in the last half second, and hasn't been in the hand since.
-pub proof fn counts_nothing_long_gone(places: [Place], now: Int) {
-  require 0 <= now <= places.size and after(places, now).is_counted()
+pub proof fn counts_nothing_long_gone(sightings: [Sighting], now: Int) {
+  require 0 <= now <= sightings.size and after(sightings, now).is_counted()
   claim any seen in max(0, now - 30)..now {
-    places[seen] == :aboard and every tick in seen..now { places[tick] != :held_up }
+    sightings[seen] == :aboard and every tick in seen..now { sightings[tick] != :held_up }
   }
 
-  timers_follow_places(places, now)
+  timers_follow_sightings(sightings, now)
 }
 
 // With the hand off it, a body that drops out is still out half a second later.
-pub proof fn never_flickers(places: [Place], dropped: Int, now: Int) {
-  require 1 <= dropped <= now <= min(places.size, dropped + 30)
-  require after(places, dropped - 1).is_counted() and not after(places, dropped).is_counted()
-  require every tick in dropped - 1..now { places[tick] != :held_up }
-  claim after(places, now) == :left_out(30 - (now - dropped))
+pub proof fn never_flickers(sightings: [Sighting], dropped: Int, now: Int) {
+  require 1 <= dropped <= now <= min(sightings.size, dropped + 30)
+  require after(sightings, dropped - 1).is_counted() and not after(sightings, dropped).is_counted()
+  require every tick in dropped - 1..now { sightings[tick] != :held_up }
+  claim after(sightings, now) == :left_out(30 - (now - dropped))
 
-  if now > dropped { never_flickers(places, dropped, now - 1) }
+  if now > dropped { never_flickers(sightings, dropped, now - 1) }
 }
 
 // A body that counts while it's aboard goes on counting through a toss of a third of a second.
-pub proof fn rides_out_a_toss(places: [Place], seen: Int, now: Int) {
-  require 1 <= seen <= now <= min(places.size, seen + 20)
-  require places[seen - 1] == :aboard and after(places, seen).is_counted()
-  require every tick in seen..now { places[tick] != :held_up }
-  claim after(places, now) is :counted(ticks) and ticks <= now - seen
+pub proof fn rides_out_a_toss(sightings: [Sighting], seen: Int, now: Int) {
+  require 1 <= seen <= now <= min(sightings.size, seen + 20)
+  require sightings[seen - 1] == :aboard and after(sightings, seen).is_counted()
+  require every tick in seen..now { sightings[tick] != :held_up }
+  claim after(sightings, now) is :counted(ticks) and ticks <= now - seen
 
-  if now > seen { rides_out_a_toss(places, seen, now - 1) }
+  if now > seen { rides_out_a_toss(sightings, seen, now - 1) }
 }
 
 // A body that comes aboard and stays there counts within half a second.
-pub proof fn counts_what_stays(places: [Place], landed: Int, now: Int) {
-  require 0 <= landed < now <= places.size
-  require every tick in landed..now { places[tick] == :aboard }
-  claim if after(places, now) is :left_out(wait) { 0 <= wait <= 30 - (now - landed) }
+pub proof fn counts_what_stays(sightings: [Sighting], landed: Int, now: Int) {
+  require 0 <= landed < now <= sightings.size
+  require every tick in landed..now { sightings[tick] == :aboard }
+  claim if after(sightings, now) is :left_out(wait) { 0 <= wait <= 30 - (now - landed) }
 
-  if now > landed + 1 { counts_what_stays(places, landed, now - 1) }
+  if now > landed + 1 { counts_what_stays(sightings, landed, now - 1) }
 }

@@ -36,7 +36,7 @@ pub fn remark(donkey: Donkey) -> List<Text> {
     :setting_out if donkey.load == 0 => ["A swim? Gladly."]
     :setting_out => ["A dip will make", "this lighter…"]
     :kneeling => ["Ahh. Lovely."]
-    :coming_home if 0 < donkey.load_going_in < donkey.load - 2000 => [
+    :coming_home if donkey.load_going_in > 0 and donkey.is_coming_home_heavier() => [
       "It was only {kilograms(donkey.load_going_in)}",
       "when I went in!",
     ]

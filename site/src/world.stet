@@ -12,7 +12,7 @@ import ./melting { Speck }
 import ./passing
 import ./pegs { Hanging }
 import ./rain { Splash }
-import ./ride { Place, Ride }
+import ./ride { Ride, Sighting }
 import ./seepage
 import ./sponge { Grip }
 import ./stowing { Stowage }
@@ -136,8 +136,8 @@ pub spec fn World.is_load_worth_wringing(self) -> Bool {
 // Each ride has gone on by just one tick, so what's proved of rides holds for every body.
 pub spec fn World.has_ridden_on_from(self, before: [Ride]) -> Bool {
   @rides.size == @bodies.size <= before.size and every i in 0..@bodies.size {
-    any place: Place {
-      @rides[i] == before[i].next(place) and (place == :held_up) == @is_held_up(i)
+    any sighting: Sighting {
+      @rides[i] == before[i].next(sighting) and (sighting == :held_up) == @is_held_up(i)
     }
   }
 }
