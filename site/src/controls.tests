@@ -1,5 +1,6 @@
 import random
 import ./contact
+import ./gestures { run_controls }
 import ./helpers
 import ./land
 import ./ledger
@@ -8,24 +9,16 @@ import ./opening
 const on_peg = xy(662.0, 350.0)
 const on_stack = xy(860.0, 415.0)
 
-fn run(edit controls: Controls, edit world: World, ticks: Int) {
-  for _ in 0..ticks {
-    controls.tick(edit world, 130.0)
-    world.tick()
-    helpers.expect_pores_to_fit(world)
-  }
-}
-
 test "a long press squeezes a sponge without taking it off its peg" {
   var world = opening.world(), controls = Controls()
   expect controls.pointer_down(edit world, 1, on_peg)
   controls.pointer_move(edit world, 1, on_peg + xy(3.0, 3.0))
-  run(edit controls, edit world, 20)
+  run_controls(edit controls, edit world, 20)
   expect world.grip == :loose
-  run(edit controls, edit world, 20)
+  run_controls(edit controls, edit world, 20)
   expect world.grip == :squeeze
   controls.pointer_up(edit world, 1)
-  run(edit controls, edit world, 1)
+  run_controls(edit controls, edit world, 1)
   expect world.grip == :loose and world.hangings == opening.world().hangings
 }
 
@@ -33,9 +26,9 @@ test "a drag never turns into a squeeze, but a squeeze lasts through a drag" {
   ticks_first = each(5, 40)
   var world = opening.world(), controls = Controls()
   expect controls.pointer_down(edit world, 1, on_stack)
-  run(edit controls, edit world, ticks_first)
+  run_controls(edit controls, edit world, ticks_first)
   controls.pointer_move(edit world, 1, xy(860.0, 200.0))
-  run(edit controls, edit world, 60)
+  run_controls(edit controls, edit world, 60)
   expect (world.grip == :squeeze) == (ticks_first == 40)
   expect world.bodies[4].center().distance(xy(860.0, 200.0)) < 8.0
 }
@@ -58,11 +51,11 @@ test "however far a sponge has moved since the press, a drag brings it under the
   world.hangings.retain(hanging => hanging.body != 0)
   expect controls.pointer_down(edit world, 1, somewhere_on(world, sponge, edit dice))
   ticks_still = dice.below(200)
-  run(edit controls, edit world, ticks_still)
+  run_controls(edit controls, edit world, ticks_still)
 
   pointer = xy(700.0 + 600.0 * dice.float(), 120.0)
   controls.pointer_move(edit world, 1, pointer)
-  run(edit controls, edit world, 120)
+  run_controls(edit controls, edit world, 120)
   expect contact.encloses(world.bodies[sponge], pointer)
   expect world.bodies[sponge].kind is :sponge(held)
     and (held.grip == :squeeze) == (ticks_still >= 27)
@@ -84,10 +77,10 @@ test "with two grips held, letting go of the later goes back to the earlier" {
   var world = opening.world(), controls = Controls()
   controls.begin_grip(:squeeze)
   controls.begin_grip(:wring)
-  run(edit controls, edit world, 1)
+  run_controls(edit controls, edit world, 1)
   expect world.grip == :wring
   controls.end_grip(:wring)
-  run(edit controls, edit world, 1)
+  run_controls(edit controls, edit world, 1)
   expect world.grip == :squeeze
 }
 
@@ -95,7 +88,7 @@ test "a tap's squeeze doesn't pass to the next sponge" {
   var world = opening.world(), controls = Controls()
   controls.tap(:squeeze)
   controls.choose_next(edit world)
-  run(edit controls, edit world, 1)
+  run_controls(edit controls, edit world, 1)
   expect world.grip == :loose
 }
 
@@ -112,7 +105,7 @@ fn make(edit controls: Controls, edit world: World, move: Move) {
     :arrow(arrow) => controls.arrow_down(arrow)
   }
 
-  run(edit controls, edit world, 30)
+  run_controls(edit controls, edit world, 30, view_top: 130.0)
   controls.release_all(edit world)
 }
 
@@ -157,7 +150,7 @@ test "after minutes of rough play with wet sponges, they settle apart and right 
       make(edit controls, edit world, :fling(sponge, x, y, Grip.all[dice.below(3)]))
     }
 
-    run(edit controls, edit world, 300)
+    run_controls(edit controls, edit world, 300)
     for i, body in world.bodies {
       for part in 0..15 { expect body.bulk(part) > 0.3 }
       expect not helpers.is_knotted(body)
@@ -231,7 +224,7 @@ test "wherever rough play has left the sacks and the salt, a filling loses none 
     world.fill_sacks()
     expect world.ledger.sacks.map(helpers.grams) == [2000.0, 2000.0]
     expect world.ledger.total() == ledger.supply
-    run(edit controls, edit world, 120)
+    run_controls(edit controls, edit world, 120)
     for i in 8..10 {
       expect not helpers.is_knotted(world.bodies[i])
       for other in world.bodies[..i] { expect not helpers.are_tangled(world.bodies[i], other) }

@@ -1,6 +1,7 @@
 import random
 import ./donkey
-import ./helpers { drag, grip_for, run, stacked, wet }
+import ./gestures { drag, for_three_seconds }
+import ./helpers { expect_apart, grip_for, run, stacked, wet }
 import ./land { Pool, ground }
 import ./opening
 import ./sponge { Grip }
@@ -105,7 +106,12 @@ test "a lower sponge can be dragged straight across its neighbor, and he carries
   )
   var world = opening.world()
   run(edit world, 1.0)
-  drag(edit world, xy(from, 362.0), xy(pool.middle(), 640.0), ticks: each(1, 20, 60))
+  drag(
+    edit world,
+    xy(from, 362.0),
+    xy(pool.middle(), 640.0),
+    for_three_seconds(slide: each(1, 20, 60)),
+  )
   expect is_in_pool(world.bodies[world.chosen], pool)
   let_go(edit world)
   run(edit world, 3.0)
@@ -146,15 +152,6 @@ fn any_aboard(world: World, edit dice: random.Rng) -> Vector {
   world.bodies[aboard[dice.below(aboard.size)]].part_center(dice.below(15))
 }
 
-fn expect_to_settle_apart(edit world: World) {
-  let_go(edit world)
-  run(edit world, 3.0)
-  for i, body in world.bodies {
-    expect not helpers.is_knotted(body)
-    for other in world.bodies[..i] { expect not helpers.are_tangled(body, other) }
-  }
-}
-
 // The only clear grass is under him, and in the river he leaves room only at the far end.
 test "whatever he carries, any of it can be dragged straight to any pool or to the grass" {
   set_time_limit(4m)
@@ -168,10 +165,12 @@ test "whatever he carries, any of it can be dragged straight to any pool or to t
   }
 
   to = xy(x + 60.0 * dice.float() - 30.0, if goal is none { 550.0 } else { 640.0 })
-  drag(edit world, from, to, ticks: [1, 20, 60][dice.below(3)])
+  drag(edit world, from, to, for_three_seconds(slide: [1, 20, 60][dice.below(3)]))
   expect contact.distance_to(world.bodies[world.chosen], to) < 10.0
   expect goal is none or world.bodies[world.chosen].center().y > ground
-  expect_to_settle_apart(edit world)
+  let_go(edit world)
+  run(edit world, 3.0)
+  expect_apart(world)
 }
 
 test "one that's let go in front of another, even in the basket, doesn't stay there" {
@@ -179,16 +178,18 @@ test "one that's let go in front of another, even in the basket, doesn't stay th
   var dice = random.new(each(0..40)), world = loaded(edit dice)
   from = any_aboard(world, edit dice)
   to = world.bodies[dice.below(10)].center() + xy(dice.float() - 0.5, dice.float() - 0.5) * 80.0
-  drag(edit world, from, to, ticks: 20)
-  expect_to_settle_apart(edit world)
-  expect not world.bodies.any(body => body.is_in_front)
+  drag(edit world, from, to, for_three_seconds(slide: 20))
+  let_go(edit world)
+  run(edit world, 3.0)
+  expect_apart(world)
 }
 
 test "one that's let go in front of another on the grass climbs off it, and doesn't shove it" {
   var world = World([stacked(:fine, 0, x: 870.0), stacked(:fine, 0, x: each(855.0, 875.0))])
   world.bodies[1].is_in_front = true
-  expect_to_settle_apart(edit world)
-  expect not world.bodies[1].is_in_front and world.bodies[0].center().x.is_near(870.0, 5.0)
+  run(edit world, 3.0)
+  expect_apart(world)
+  expect world.bodies[0].center().x.is_near(870.0, 5.0)
 }
 
 test "a sweep from the basket leaves its neighbor aboard and the stack standing, and wets neither" {
@@ -196,7 +197,12 @@ test "a sweep from the basket leaves its neighbor aboard and the stack standing,
   run(edit world, 1.0)
   wet(edit world, 6, :river, units: 300)
   stack = world.bodies[1..5].map(sponge => sponge.center())
-  drag(edit world, xy(1142.0, 362.0), xy(Pool.bowl.middle(), 640.0), ticks: each(1, 60, 150))
+  drag(
+    edit world,
+    xy(1142.0, 362.0),
+    xy(Pool.bowl.middle(), 640.0),
+    for_three_seconds(slide: each(1, 60, 150)),
+  )
   expect world.rides[5].is_counted()
   for i in 1..5 {
     expect world.bodies[i].center().distance(stack[i - 1]) < 1.0 and world.bodies[i].water == 0
@@ -219,14 +225,19 @@ test "a sponge comes out of the basket after a pause too, and from under a heavy
 test "a sack that's dragged straight from the river's bed climbs the bank" {
   var world = World([Body.sack(0, xy(1400.0, 700.0))])
   run(edit world, 1.0)
-  drag(edit world, world.bodies[0].part_center(each(0..15)), xy(Pool.blue.middle(), 640.0))
+  drag(
+    edit world,
+    world.bodies[0].part_center(each(0..15)),
+    xy(Pool.blue.middle(), 640.0),
+    for_three_seconds(),
+  )
   expect is_in_pool(world.bodies[0], :blue)
 }
 
 test "a sponge that's held by its end goes into the pool that the pointer is in" {
   (from, x) = each((786.0, Pool.red.right - 20.0), (874.0, Pool.yellow.left + 20.0))
   var world = World([stacked(:fine, 0)])
-  drag(edit world, xy(from, 547.0), xy(x, 640.0))
+  drag(edit world, xy(from, 547.0), xy(x, 640.0), for_three_seconds())
   expect is_in_pool(world.bodies[0], land.pool_at(x) else panic("no pool"))
 }
 
@@ -260,7 +271,7 @@ test "wherever things have been left, whatever is dragged comes to the pointer i
 
   for _ in 0..20 {
     (from, to) = (world.bodies[dice.below(10)].part_center(dice.below(15)), any_place(edit dice))
-    drag(edit world, from, to, ticks: [1, 20, 60][dice.below(3)])
+    drag(edit world, from, to, for_three_seconds(slide: [1, 20, 60][dice.below(3)]))
     carried = world.bodies[world.chosen]
     if has_room_at(world, to) {
       expect contact.distance_to(carried, to) < 25.0

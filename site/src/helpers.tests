@@ -35,13 +35,20 @@ pub fn empty_sack(edit world: World, index: Int, grams_left: Int = 0) {
 
 // A sponge at rest in the air, turned clockwise by `angle`.
 pub fn turned(grain: Grain, center: Vector, angle: F64) -> Body {
-  var sponge = Body.sponge(grain, Vector {})
-  for edit node in sponge.nodes {
+  placed(Body.sponge(grain, Vector {}), center, angle)
+}
+
+pub fn turned_sack(number: SackNumber, center: Vector, angle: F64) -> Body {
+  placed(Body.sack(number, Vector {}), center, angle)
+}
+
+fn placed(take body: Body, center: Vector, angle: F64) -> Body {
+  for edit node in body.nodes {
     at = node.at.turned(heading(angle)) + center
     node = Node { at, was: at }
   }
 
-  sponge
+  body
 }
 
 // The pore space that a part's shape gives it, worked out apart from `Sponge.space`. A part of 484
@@ -96,6 +103,14 @@ pub fn are_tangled(first: Body, second: Body) -> Bool {
   false
 }
 
+// None is in front, in a knot or inside another.
+pub fn expect_apart(world: World) {
+  for i, body in world.bodies {
+    expect not body.is_in_front and not is_knotted(body)
+    for other in world.bodies[..i] { expect not are_tangled(body, other) }
+  }
+}
+
 // The two points are on opposite sides of the line through `from` and `to`.
 fn straddle(first: Vector, second: Vector, from: Vector, to: Vector) -> Bool {
   (to - from).cross(first - from) * (to - from).cross(second - from) < 0.0
@@ -129,18 +144,6 @@ pub fn carry(edit world: World, body: Int, point: Vector) {
   if world.hold is none { hand.pick_up(edit world, world.bodies[body].center()) }
   hand.carry_to(edit world, point)
   run(edit world, 1.5)
-}
-
-// Takes a body by its part that's at `from`, and goes straight to `to` in `ticks`. It's still
-// held there three seconds after the start.
-pub fn drag(edit world: World, from: Vector, to: Vector, ticks: Int = 1) {
-  body = hand.body_at(world, from) else panic("there's nothing at {from.x}, {from.y}")
-  hand.choose(edit world, body)
-  hand.pick_up(edit world, from)
-  for tick in 1..=180 {
-    hand.carry_to(edit world, from.toward(to, min(1.0, F64(tick) / F64(ticks))))
-    world.tick()
-  }
 }
 
 pub fn grip_for(edit world: World, grip: Grip, seconds: F64) {

@@ -1,13 +1,13 @@
 import math { pi }
-import ./body { Body, Node }
+import ./body { Body }
 import ./donkey { home }
 import ./hand
-import ./helpers { carry, grams, run, sack_on_grass, stacked, wet }
+import ./helpers { carry, grams, run, sack_on_grass, stacked, turned_sack, wet }
 import ./land { Pool }
 import ./ledger { full_sack }
 import ./liquid { Liquid }
 import ./opening
-import ./vector { heading, xy }
+import ./vector { xy }
 
 test "nothing melts in two minutes of waiting, or when he then takes the sponges to the river" {
   set_time_limit(2m)
@@ -98,11 +98,7 @@ test "what a sack loses to a full sponge is in that sponge, or in the water that
 test "one trip melts three quarters of a sack on the basket's floor, however it lies there" {
   set_time_limit(2m)
   (x, angle) = (home + each(-57.0, 0.0, 57.0), each(0.0, pi / 2.0, pi))
-  var sack = Body.sack(0, Vector {})
-  for edit node in sack.nodes {
-    at = node.at.turned(heading(angle)) + xy(x, 330.0)
-    node = Node { at, was: at }
-  }
+  sack = turned_sack(0, xy(x, 330.0), angle)
 
   // The river is lower if some of it has been taken elsewhere.
   var world = World([sack])

@@ -1,4 +1,5 @@
 import random
+import ./gestures { drag, for_three_seconds }
 import ./hand { carry_to, let_go, pick_up }
 import ./helpers { hangs_under, run, stacked, wet }
 import ./opening
@@ -42,7 +43,7 @@ test "a sack that's hung back on the tree's right-hand peg hangs there, full, em
 test "a sponge that's let go above and to the left of a pool's peg hangs under it" {
   peg = each(1, 0)
   var world = opening.world()
-  helpers.drag(edit world, xy(860.0, 415.0), places[peg] - xy(30.0, 20.0))
+  drag(edit world, xy(860.0, 415.0), places[peg] - xy(30.0, 20.0), for_three_seconds())
   let_go(edit world)
   run(edit world, 5.0)
   expect hangs_under(world.bodies[4], peg)

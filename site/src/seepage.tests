@@ -1,10 +1,9 @@
-import ./body { Node }
+import math { pi }
 import ./donkey
-import ./helpers { carry, grams, grip_for, run, salt, stacked, wet }
+import ./helpers { carry, grams, grip_for, run, salt, stacked, turned, wet }
 import ./land { Pool }
 import ./liquid { Liquid, full_strength }
 import ./tint
-import ./vector { heading }
 import ./words
 
 test "a dry sponge floats, drinks the pool's color and then sinks" {
@@ -52,11 +51,7 @@ test "sponges that don't touch trade nothing" {
 
 // The corners from which a full sponge drips when it's held still at an angle.
 fn dripping_corners(angle: F64) -> Set<Int> {
-  var world = World([Body.sponge(:coarse, Vector {})]), found = Set<Int>()
-  for edit node in world.bodies[0].nodes {
-    node.at = node.at.turned(heading(angle)) + xy(900.0, 200.0)
-  }
-
+  var world = World([turned(:coarse, xy(900.0, 200.0), angle)]), found = Set<Int>()
   wet(edit world, 0, :blue)
   for _ in 0..120 { tick(edit world) }
   for drop in world.ledger.drops {
@@ -81,8 +76,7 @@ test "a damp sponge doesn't drip" {
 }
 
 test "in a sponge that stands on end, water settles toward the lower end" {
-  var world = World([Body.sponge(:medium, Vector {})])
-  for edit node in world.bodies[0].nodes { node.at = node.at.across() + xy(900.0, 200.0) }
+  var world = World([turned(:medium, xy(900.0, 200.0), pi / 2.0)])
   wet(edit world, 0, :blue, units: 500)
   for _ in 0..600 { tick(edit world) }
 

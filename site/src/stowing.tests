@@ -3,8 +3,9 @@ import random
 import ./body { Body }
 import ./controls { Arrow, Controls }
 import ./donkey { home }
+import ./gestures { Timing, drag_and_drop, run_controls }
 import ./hand
-import ./helpers
+import ./helpers { expect_apart, run }
 import ./land
 import ./opening
 import ./pore { Grain }
@@ -12,38 +13,6 @@ import ./sack { Sack }
 import ./vector { Vector, xy }
 import ./words
 import ./world { World }
-
-fn run(edit controls: Controls, edit world: World, ticks: Int) {
-  for _ in 0..ticks {
-    controls.tick(edit world, 0.0)
-    world.tick()
-  }
-}
-
-// In ticks, how long the pointer is still after the press, how long it moves, and how long it's
-// still again. A `wait` of half a second squeezes.
-data Timing { wait: Int = 0, slide: Int = 20, pause: Int = 0 }
-
-fn slide(edit world: World, from: Vector, way: Vector, timing: Timing = Timing {}) {
-  var controls = Controls()
-  expect controls.pointer_down(edit world, 1, from)
-  run(edit controls, edit world, timing.wait)
-  for tick in 1..=timing.slide {
-    controls.pointer_move(edit world, 1, from + way * (F64(tick) / F64(timing.slide)))
-    run(edit controls, edit world, 1)
-  }
-
-  run(edit controls, edit world, timing.pause)
-  controls.pointer_up(edit world, 1)
-  run(edit controls, edit world, 1)
-}
-
-fn expect_apart(world: World) {
-  for i, body in world.bodies {
-    expect not body.is_in_front and not helpers.is_knotted(body)
-    for other in world.bodies[..i] { expect not helpers.are_tangled(body, other) }
-  }
-}
 
 fn is_in_basket(world: World, index: Int) -> Bool {
   center = world.bodies[index].center() - world.donkey.basket()
@@ -76,9 +45,9 @@ test "a lower sponge that's slid toward its neighbor and let go stays aboard, as
   set_time_limit(2m)
   (x, direction) = each((1028.0, 1.0), (1142.0, -1.0))
   var world = opening.world()
-  helpers.run(edit world, 1.0)
+  run(edit world, 1.0)
   way = xy(direction * each(30.0, 20.0, 45.0, 60.0, 80.0), 0.0)
-  slide(edit world, xy(x, 362.0), way, timing: Timing { pause: each(0, 20, 90) })
+  drag_and_drop(edit world, xy(x, 362.0), way, timing: Timing { pause: each(0, 20, 90) })
   expect_to_stay(edit world, [5, 6, 7])
   expect words.kilograms(world.donkey.load) == "0.9 kg"
 }
@@ -86,9 +55,12 @@ test "a lower sponge that's slid toward its neighbor and let go stays aboard, as
 test "after a trip, a wet one that's slid toward its neighbor stays aboard, even if it's squeezed" {
   var world = opening.world()
   world.donkey.set_out()
-  helpers.run(edit world, 20.0)
+  run(edit world, 20.0)
   expect words.kilograms(world.donkey.load) == "3.8 kg"
-  slide(edit world, xy(1028.0, 395.0), xy(30.0, 0.0), timing: Timing { wait: each(0, 30, 90) })
+  drag_and_drop(edit world, xy(1028.0, 395.0), xy(30.0, 0.0), timing: Timing {
+    wait: each(0, 30, 90),
+  })
+
   expect world.chosen == 5
   expect_to_stay(edit world, [5, 6, 7])
 }
@@ -96,8 +68,8 @@ test "after a trip, a wet one that's slid toward its neighbor stays aboard, even
 test "a sack that's slid toward the other stays aboard, with the sponge that lay across them" {
   (sack, direction) = each((0, 1.0), (1, -1.0))
   var world = World(helpers.sacks_in_basket() + [Body.sponge(:fine, xy(home, 291.0))])
-  helpers.run(edit world, 2.0)
-  slide(edit world, world.bodies[sack].center(), xy(direction * 30.0, 0.0))
+  run(edit world, 2.0)
+  drag_and_drop(edit world, world.bodies[sack].center(), xy(direction * 30.0, 0.0))
   expect_to_stay(edit world, [0, 1, 2])
   expect words.kilograms(world.donkey.load) == "4.5 kg"
 }
@@ -132,7 +104,7 @@ fn any_load(count: Int, edit dice: random.Rng, others: List<Body> = []) -> World
       }
     }
 
-    helpers.run(edit world, 5.0)
+    run(edit world, 5.0)
     if all_of(count).all(i => is_aboard(world, i)) { return world }
   }
 }
@@ -154,20 +126,20 @@ fn nudge(edit world: World, index: Int, edit dice: random.Rng) {
   timing = any_timing(edit dice)
   if dice.below(4) > 0 {
     way = xy(arrow.x * (10.0 + 70.0 * dice.float()), 12.0 * dice.float() - 6.0)
-    slide(edit world, world.bodies[index].part_center(dice.below(15)), way, timing: timing)
+    drag_and_drop(edit world, world.bodies[index].part_center(dice.below(15)), way, timing: timing)
     return
   }
 
   var controls = Controls()
   hand.choose(edit world, index)
   if timing.wait > 0 { controls.begin_grip(:squeeze) }
-  run(edit controls, edit world, timing.wait)
+  run_controls(edit controls, edit world, timing.wait)
   controls.arrow_down(arrow)
-  run(edit controls, edit world, 1 + dice.below(13))
+  run_controls(edit controls, edit world, 1 + dice.below(13))
   controls.arrow_up(arrow)
-  run(edit controls, edit world, timing.pause)
+  run_controls(edit controls, edit world, timing.pause)
   controls.release_all(edit world)
-  run(edit controls, edit world, 1)
+  run_controls(edit controls, edit world, 1)
 }
 
 test "however often and however a load of up to three is nudged, all of it stays aboard" {
@@ -180,7 +152,7 @@ test "however often and however a load of up to three is nudged, all of it stays
     expect_to_stay(edit world, all_of(count))
   }
 
-  helpers.run(edit world, 10.0)
+  run(edit world, 10.0)
   expect_aboard(world, all_of(count))
 }
 
@@ -189,7 +161,7 @@ test "however often and however a load of up to three is nudged, all of it stays
 fn move_any(edit world: World, count: Int, place: Vector, edit dice: random.Rng) -> Vector {
   moved = world.bodies[dice.below(count)]
   (from, way) = (moved.part_center(dice.below(15)), world.donkey.basket() + place - moved.center())
-  slide(edit world, from, way, timing: any_timing(edit dice))
+  drag_and_drop(edit world, from, way, timing: any_timing(edit dice))
   world.bodies[world.chosen].center() - world.donkey.basket()
 }
 
@@ -221,7 +193,7 @@ test "with a stack under him, a nudge leaves his load in the basket, and nothing
   var world =
     any_load(3, edit dice, others: all_of(3).map(level => helpers.stacked(:coarse, level, x: x)))
   nudge(edit world, dice.below(3), edit dice)
-  helpers.run(edit world, 4.0)
+  run(edit world, 4.0)
   expect all_of(3).all(i => is_in_basket(world, i))
   expect_apart(world)
 }
@@ -231,18 +203,18 @@ test "a load that's nudged as he walks stays aboard" {
   var dice = random.new(each(0..20)), world = opening.world()
   world.donkey.set_out()
   while world.donkey.errand != :coming_home { world.tick() }
-  helpers.run(edit world, 3.0 * dice.float())
+  run(edit world, 3.0 * dice.float())
   (index, direction) = [(5, 1.0), (6, -1.0)][dice.below(2)]
   way = xy(direction * (10.0 + 50.0 * dice.float()), 0.0)
-  slide(edit world, world.bodies[index].center(), way, timing: Timing { slide: 10 })
+  drag_and_drop(edit world, world.bodies[index].center(), way, timing: Timing { slide: 10 })
   expect_to_stay(edit world, [5, 6, 7])
 }
 
 test "a nudged load goes back as it was within a second, and the rest of it counts throughout" {
   var world = opening.world()
-  helpers.run(edit world, 3.0)
+  run(edit world, 3.0)
   before = world.bodies.map(body => body.center())
-  slide(edit world, xy(1028.0, 362.0), xy(30.0, 0.0), timing: Timing { pause: each(0, 90) })
+  drag_and_drop(edit world, xy(1028.0, 362.0), xy(30.0, 0.0), timing: Timing { pause: each(0, 90) })
   for _ in 0..60 {
     world.tick()
     expect world.donkey.load == 9000
@@ -253,8 +225,8 @@ test "a nudged load goes back as it was within a second, and the rest of it coun
 
 test "one that's let go where it can lie is left there, and so are the others" {
   var world = opening.world()
-  helpers.run(edit world, 1.0)
-  slide(edit world, world.bodies[7].center(), xy(each(-50.0, 50.0), 0.0))
+  run(edit world, 1.0)
+  drag_and_drop(edit world, world.bodies[7].center(), xy(each(-50.0, 50.0), 0.0))
   let_go_at = world.bodies[7].center().x
   expect_to_stay(edit world, [5, 6, 7])
   expect (let_go_at - home).abs() > 40.0 and world.bodies[7].center().x.is_near(let_go_at, 10.0)
@@ -263,25 +235,25 @@ test "one that's let go where it can lie is left there, and so are the others" {
 test "one that's let go wedged above the floor, between the side and its neighbor, counts again" {
   lower = [-57.0, 57.0].map(side => Body.sponge(:fine, xy(home + side, 357.0)))
   var world = World(lower + [Body.sack(0, xy(home - 40.0, 291.0))])
-  helpers.run(edit world, 3.0)
+  run(edit world, 3.0)
   way = xy(each(12.0, 16.0, 20.0), each(-8.0, -11.0, -14.0))
-  slide(edit world, world.bodies[1].center(), way, timing: Timing { slide: 6, pause: 5 })
+  drag_and_drop(edit world, world.bodies[1].center(), way, timing: Timing { slide: 6, pause: 5 })
   expect_to_stay(edit world, [0, 1, 2])
 }
 
 test "a squeezed one that's wedged under its neighbor doesn't tip off what lies on that" {
   var world = opening.world()
-  helpers.run(edit world, 1.0)
-  slide(edit world, world.bodies[7].center(), xy(-each(60.0, 70.0, 80.0), 0.0))
-  helpers.run(edit world, 1.0)
+  run(edit world, 1.0)
+  drag_and_drop(edit world, world.bodies[7].center(), xy(-each(60.0, 70.0, 80.0), 0.0))
+  run(edit world, 1.0)
   way = xy(-each(20.0, 25.0, 30.0, 35.0), 2.0)
-  slide(edit world, world.bodies[6].center(), way, timing: Timing { wait: 70, pause: 240 })
+  drag_and_drop(edit world, world.bodies[6].center(), way, timing: Timing { wait: 70, pause: 240 })
   expect_to_stay(edit world, [5, 6, 7])
 }
 
 test "a load that's packed round the one in the hand doesn't close on it" {
   var world = opening.world()
-  helpers.run(edit world, 1.0)
+  run(edit world, 1.0)
   helpers.carry(edit world, 6, world.bodies[6].center())
 
   // A breeze blows the top one off to the left.
@@ -306,9 +278,9 @@ test "one that leans on the rim doesn't snag there as the load is packed" {
     Body.sack(0, xy(home - 40.0, 291.0)),
   ])
   helpers.empty_sack(edit world, 2)
-  helpers.run(edit world, 3.0)
+  run(edit world, 3.0)
   expect world.bodies[1].axis().y < -0.3
-  slide(edit world, world.bodies[2].center(), xy(80.0, 0.0), timing: Timing { pause: 20 })
+  drag_and_drop(edit world, world.bodies[2].center(), xy(80.0, 0.0), timing: Timing { pause: 20 })
   expect_to_stay(edit world, [0, 1, 2])
   expect world.bodies[1].axis().y.abs() < 0.05
 }
@@ -316,11 +288,11 @@ test "one that leans on the rim doesn't snag there as the load is packed" {
 test "one can be taken again while the load is being packed, and nudged or dragged out" {
   (index, way) = (each(5, 6, 7), each(xy(-20.0, 0.0), xy(-600.0, 250.0)))
   var world = opening.world()
-  helpers.run(edit world, 1.0)
-  slide(edit world, xy(1028.0, 362.0), xy(45.0, 0.0))
-  helpers.run(edit world, each(0.1, 0.3))
+  run(edit world, 1.0)
+  drag_and_drop(edit world, xy(1028.0, 362.0), xy(45.0, 0.0))
+  run(edit world, each(0.1, 0.3))
   from = world.bodies[index].center()
-  slide(edit world, from, way, timing: Timing { slide: 6, pause: 60 })
+  drag_and_drop(edit world, from, way, timing: Timing { slide: 6, pause: 60 })
   is_nudge = way.y == 0.0
   expect_to_stay(edit world, [5, 6, 7].filter(i => is_nudge or i != world.chosen))
   expect is_nudge or land.pool_at(world.bodies[world.chosen].center().x) is not none
@@ -328,10 +300,10 @@ test "one can be taken again while the load is being packed, and nudged or dragg
 
 test "one that's taken while the load is being packed follows the hand at once" {
   var world = opening.world()
-  helpers.run(edit world, 1.0)
-  slide(edit world, xy(1028.0, 362.0), xy(45.0, 0.0))
+  run(edit world, 1.0)
+  drag_and_drop(edit world, xy(1028.0, 362.0), xy(45.0, 0.0))
   from = world.bodies[7].center()
-  slide(edit world, from, xy(0.0, -150.0), timing: Timing { slide: 1, pause: 18 })
+  drag_and_drop(edit world, from, xy(0.0, -150.0), timing: Timing { slide: 1, pause: 18 })
   expect world.bodies[7].center().distance(from + xy(0.0, -150.0)) < 25.0
 }
 
@@ -345,9 +317,9 @@ test "one can still be thrown out of the basket, or carried out on top of anothe
     Body.sponge(:fine, xy(home - 57.0, 357.0)),
     Body.sponge(:fine, xy(home + 57.0, 357.0)),
   ])
-  helpers.run(edit world, 1.0)
-  slide(edit world, world.bodies[index].center(), way, timing: timing)
-  helpers.run(edit world, 4.0)
+  run(edit world, 1.0)
+  drag_and_drop(edit world, world.bodies[index].center(), way, timing: timing)
+  run(edit world, 4.0)
   expect world.donkey.load == load_left
 }
 
@@ -355,17 +327,17 @@ test "one that's brought from elsewhere and dropped on the edge of his load stil
   var world = opening.world()
   for point in [xy(860.0, 150.0), xy(home - 80.0, 200.0)] { helpers.carry(edit world, 4, point) }
   hand.let_go(edit world)
-  helpers.run(edit world, 4.0)
+  run(edit world, 4.0)
   expect not is_in_basket(world, 4)
 }
 
 test "one that's dragged straight out to the blue pool gets there, and leaves the stack standing" {
   var world = opening.world()
-  helpers.run(edit world, 1.0)
+  run(edit world, 1.0)
   stack = world.bodies[1..5].map(sponge => sponge.center())
   ticks = each(1, 20, 60)
   timing = Timing { slide: ticks, pause: 179 - ticks }
-  slide(edit world, xy(1142.0, 362.0), xy(478.0 - 1142.0, 640.0 - 362.0), timing: timing)
+  drag_and_drop(edit world, xy(1142.0, 362.0), xy(478.0 - 1142.0, 640.0 - 362.0), timing: timing)
   center = world.bodies[6].center()
   expect land.pool_at(center.x) == :blue and center.y > land.ground
   for i in 1..5 { expect world.bodies[i].center().distance(stack[i - 1]) < 1.0 }
@@ -382,9 +354,9 @@ test "with every sponge and sack in his basket, a nudge leaves nothing inside an
     world.bodies[i].nodes = Body.sponge(:fine, xy(x, 357.0 - 66.0 * F64(i / 2))).nodes
   }
 
-  helpers.run(edit world, 1.0)
+  run(edit world, 1.0)
   nudge(edit world, dice.below(10), edit dice)
-  helpers.run(edit world, 14.0)
+  run(edit world, 14.0)
   expect_apart(world)
 }
 
@@ -394,8 +366,8 @@ test "one that's perched with its middle out past the side stays aboard when ano
     Body.sack(0, xy(home - 90.0, 291.0)),
     Body.sponge(:fine, xy(home - 116.0, 225.0)),
   ])
-  helpers.run(edit world, 4.0)
+  run(edit world, 4.0)
   expect world.rides[2].is_counted() and not is_in_basket(world, 2)
-  slide(edit world, world.bodies[1].center(), xy(60.0, 0.0))
+  drag_and_drop(edit world, world.bodies[1].center(), xy(60.0, 0.0))
   expect_to_stay(edit world, [0, 1, 2])
 }

@@ -45,7 +45,7 @@ pub fn move_to(tab: BrowserTab, point: Vector) {
 }
 
 // Presses at `from`, and is still holding at `to` a second and a half later.
-pub fn drag(tab: BrowserTab, from: Vector, to: Vector) {
+pub fn drag_mouse(tab: BrowserTab, from: Vector, to: Vector) {
   move_to(tab, from)
   tab.pointer_down()
   move_to(tab, to)
@@ -109,7 +109,7 @@ pub fn stars(tab: BrowserTab) -> List<Text> { tab.texts(css(".found strong")) }
 // Drops his three sponges over the pools.
 pub fn unload_donkey(tab: BrowserTab) {
   for from in [top_of_basket, xy(1028.0, 362.0), xy(1142.0, 362.0)] {
-    drag(tab, from, xy(from.x - 900.0, 100.0))
+    drag_mouse(tab, from, xy(from.x - 900.0, 100.0))
     tab.pointer_up()
   }
 }
@@ -117,7 +117,7 @@ pub fn unload_donkey(tab: BrowserTab) {
 pub fn swap_sponges_for_sacks(tab: BrowserTab) {
   unload_donkey(tab)
   for i, x in [1028.0, 1142.0] {
-    drag(tab, on_tree[i], xy(x, 340.0))
+    drag_mouse(tab, on_tree[i], xy(x, 340.0))
     tab.pointer_up()
   }
 

@@ -3,7 +3,7 @@ import test_tabs { BrowserTab, css, wait }
 import ../camera
 import ../land
 import ../tabs {
-  canvas, chosen, color_at, donkey_carries, drag, is_dry_sponge, move_to, on_peg, on_tree,
+  canvas, chosen, color_at, donkey_carries, drag_mouse, is_dry_sponge, move_to, on_peg, on_tree,
   open_page, open_phone, top_of_stack,
 }
 import ../vector { xy }
@@ -58,7 +58,7 @@ test "the lower right sponge can be dragged straight to the blue pool, and two a
   tab = open_page()
   tab.resize(1280, 800)
   wait(300ms)
-  tabs.drag(tab, xy(1142.0, 362.0), xy(478.0, 640.0))
+  tabs.drag_mouse(tab, xy(1142.0, 362.0), xy(478.0, 640.0))
   wait(1500ms)
   expect chosen(tab).starts_with("Coarse") and chosen(tab).ends_with("blue water")
   expect tabs.donkey_carries(tab) == "0.6 kg, and his knees are straight."
@@ -184,7 +184,7 @@ test "the down arrow and Space don't scroll the page while the picture has the f
 
 test "leaving the tab lets go of the sponge and of the keys" {
   tab = open_page()
-  drag(tab, on_peg, xy(1085.0, 200.0))
+  drag_mouse(tab, on_peg, xy(1085.0, 200.0))
   tab.key_down("s")
   wait(200ms)
   expect tab.count(css(".gripping")) == 1 and tab.count(css(".grabbing")) == 1

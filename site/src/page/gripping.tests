@@ -2,7 +2,7 @@
 import test_tabs { css, wait }
 import ../land { Pool }
 import ../tabs {
-  bowl_floor, canvas, chosen, color_at, drag, is_dry_sponge, move_to, open_page, percent_full,
+  bowl_floor, canvas, chosen, color_at, drag_mouse, is_dry_sponge, move_to, open_page, percent_full,
   top_of_stack,
 }
 import ../vector { xy }
@@ -26,7 +26,7 @@ test "a sponge that's dunked in yellow and wrung over the blue makes green" {
   tab = open_page()
   tab.click("Wring")
   wait(2s)
-  drag(tab, top_of_stack, xy(Pool.yellow.middle(), 645.0))
+  drag_mouse(tab, top_of_stack, xy(Pool.yellow.middle(), 645.0))
   tab.press("s")
   wait(3s)
   expect chosen(tab).starts_with("Coarse") and chosen(tab).ends_with("yellow water")
