@@ -230,9 +230,10 @@ MISTAKES = [
     # The view.
     ("the view slides from further in than the strip", tests("page/panning", "wherever"), "camera",
      "side_strip = 24.0", "side_strip = 26.0"),
-    ("the view slides for a drag that began in the strip", tests("page/panning", "wherever"), "play",
-     "side != @camera.side_at(before.pixel)", "side != @taken_to"),
-    ("the view glides on under a drag", tests("page/panning", "on its way"), "play", "  @camera.stop()\n", ""),
+    ("the view slides for a drag that began in the strip", tests("page/panning", "wherever"), "controls",
+     "side != camera.side_at(press.pointer.pixel)", "side != press.taken_to"),
+    ("the view glides on under a drag", tests("page/panning", "on its way"), "controls",
+     "  camera.stop()\n", ""),
 
     # The table and the gauge.
     ("the table leaves out falling water", tests("page/table", "in the air"), "figures",

@@ -1,4 +1,5 @@
 // Turns what fingers, the mouse and the keys are doing into what happens in the scene.
+import ./camera { Camera, Side }
 import ./hand
 import ./sponge { Grip }
 import ./vector { Vector, xy }
@@ -26,8 +27,21 @@ pub table Arrow | key: Str     | x: F64 | y: F64 {
   down          | "ArrowDown"  | 0.0    | 1.0
 }
 
-// A pointer that went down on a body. A drag brings `part` to it, wherever that has gone since.
-data Press { pointer: Int, start: Vector, part: Int, is_drag: Bool = false, ticks_still: Int = 0 }
+// Where a pointer is on the canvas, in the screen's pixels.
+pub data Pointer { id: Int, pixel: Vector }
+
+// A pointer that went down on a body, at `start` in the scene. A drag brings `part` to it, wherever
+// that has gone since.
+data Press {
+  pointer: Pointer,
+  start: Vector,
+  part: Int,
+  is_drag: Bool = false,
+  ticks_still: Int = 0,
+
+  // The side of the picture that it has come to since it went down, if it's still there.
+  taken_to: Side? = none,
+}
 
 pub type Controls {
   press: Press? = none,
@@ -42,19 +56,28 @@ pub type Controls {
 pub fn Controls.new() -> Controls { Controls {} }
 
 pub fn Controls.is_pressing(self) -> Bool { @press is not none }
-pub fn Controls.is_dragging(self) -> Bool { @press is some(press) and press.is_drag }
 
 // Returns false if there's no body there. There's one hand, so a second finger gets nothing.
-pub fn Controls.pointer_down(edit self, edit world: World, pointer: Int, at: Vector) -> Bool {
-  if @press is some(press) and press.pointer != pointer { return false }
+pub fn Controls.pointer_down(
+  edit self,
+  edit world: World,
+  camera: Camera,
+  pointer: Pointer,
+) -> Bool {
+  if @press is some(press) and press.pointer.id != pointer.id { return false }
+  at = camera.to_scene(pointer.pixel)
   body = hand.body_at(world, at) else return false
   @choose(edit world, body)
   @press = Press { pointer, start: at, part: world.bodies[body].nearest_part(at) }
   true
 }
 
-pub fn Controls.pointer_move(edit self, edit world: World, pointer: Int, at: Vector) {
-  if edit @press is some(press) and press.pointer == pointer {
+pub fn Controls.pointer_move(edit self, edit world: World, camera: Camera, pointer: Pointer) {
+  if edit @press is some(press) and press.pointer.id == pointer.id {
+    side = camera.side_at(pointer.pixel)
+    if side != camera.side_at(press.pointer.pixel) { press.taken_to = side }
+    press.pointer = pointer
+    at = camera.to_scene(pointer.pixel)
     if not press.is_drag and at.distance(press.start) > slop {
       hand.pick_up(edit world, world.bodies[world.chosen].part_center(press.part))
       press.is_drag = true
@@ -64,8 +87,20 @@ pub fn Controls.pointer_move(edit self, edit world: World, pointer: Int, at: Vec
   }
 }
 
-pub fn Controls.pointer_up(edit self, edit world: World, pointer: Int) {
-  if @press?.pointer != pointer { return }
+// Moves the view for one tick of a press. A child aims at what she can see, so it holds still
+// unless she takes a body to its side.
+pub fn Controls.follow_press(self, edit world: World, edit camera: Camera) {
+  press = @press else return
+  camera.stop()
+  if not press.is_drag { return }
+  if press.taken_to is some(side) { camera.slide(side) }
+
+  // A finger that rests at the side is over a new part of the scene once the view has moved.
+  hand.carry_to(edit world, camera.to_scene(press.pointer.pixel))
+}
+
+pub fn Controls.pointer_up(edit self, edit world: World, id: Int) {
+  if @press?.pointer.id != id { return }
   @press = none
   hand.let_go(edit world)
 }

@@ -1,6 +1,6 @@
 import random
 import ./contact
-import ./gestures { run_controls }
+import ./gestures { point, press, run_controls }
 import ./helpers
 import ./land
 import ./ledger
@@ -11,8 +11,8 @@ const on_stack = xy(860.0, 415.0)
 
 test "a long press squeezes a sponge without taking it off its peg" {
   var world = opening.world(), controls = Controls()
-  expect controls.pointer_down(edit world, 1, on_peg)
-  controls.pointer_move(edit world, 1, on_peg + xy(3.0, 3.0))
+  expect press(edit controls, edit world, on_peg)
+  point(edit controls, edit world, on_peg + xy(3.0, 3.0))
   run_controls(edit controls, edit world, 20)
   expect world.grip == :loose
   run_controls(edit controls, edit world, 20)
@@ -25,9 +25,9 @@ test "a long press squeezes a sponge without taking it off its peg" {
 test "a drag never turns into a squeeze, but a squeeze lasts through a drag" {
   ticks_first = each(5, 40)
   var world = opening.world(), controls = Controls()
-  expect controls.pointer_down(edit world, 1, on_stack)
+  expect press(edit controls, edit world, on_stack)
   run_controls(edit controls, edit world, ticks_first)
-  controls.pointer_move(edit world, 1, xy(860.0, 200.0))
+  point(edit controls, edit world, xy(860.0, 200.0))
   run_controls(edit controls, edit world, 60)
   expect (world.grip == :squeeze) == (ticks_first == 40)
   expect world.bodies[4].center().distance(xy(860.0, 200.0)) < 8.0
@@ -49,12 +49,12 @@ test "however far a sponge has moved since the press, a drag brings it under the
   world.donkey.set_out()
   helpers.run(edit world, 14.0 * dice.float())
   world.hangings.retain(hanging => hanging.body != 0)
-  expect controls.pointer_down(edit world, 1, somewhere_on(world, sponge, edit dice))
+  expect press(edit controls, edit world, somewhere_on(world, sponge, edit dice))
   ticks_still = dice.below(200)
   run_controls(edit controls, edit world, ticks_still)
 
   pointer = xy(700.0 + 600.0 * dice.float(), 120.0)
-  controls.pointer_move(edit world, 1, pointer)
+  point(edit controls, edit world, pointer)
   run_controls(edit controls, edit world, 120)
   expect contact.encloses(world.bodies[sponge], pointer)
   expect world.bodies[sponge].kind is :sponge(held)
@@ -63,14 +63,46 @@ test "however far a sponge has moved since the press, a drag brings it under the
 
 test "a second finger can't take over the first one's sponge, or drop it" {
   var world = opening.world(), controls = Controls()
-  expect controls.pointer_down(edit world, 1, on_stack)
-  controls.pointer_move(edit world, 1, xy(860.0, 200.0))
-  expect not controls.pointer_down(edit world, 2, on_peg)
-  controls.pointer_move(edit world, 2, xy(100.0, 100.0))
+  expect press(edit controls, edit world, on_stack)
+  point(edit controls, edit world, xy(860.0, 200.0))
+  expect not press(edit controls, edit world, on_peg, finger: 2)
+  point(edit controls, edit world, xy(100.0, 100.0), finger: 2)
   controls.pointer_up(edit world, 2)
   controls.choose_next(edit world)
   controls.put_down(edit world)
   expect world.chosen == 4 and world.hold is some(hold) and hold.target.x > 800.0
+}
+
+// In this view, the blue sponge begins at the picture's left side.
+test "the view slides only for a drag that has come within 24 pixels of a side, and still is" {
+  (path, direction): (List<F64>, F64) = each(
+    ([12.0], 0.0),
+    ([25.0], 0.0),
+    ([25.0, 24.0], -1.0),
+    ([25.0, -40.0], -1.0),
+    ([25.0, 24.0, 25.0], 0.0),
+    ([295.0], 0.0),
+    ([296.0], 1.0),
+  )
+  var world = opening.world(), controls = Controls(), camera = Camera { width: 320.0 }
+  start = (on_peg - camera.origin()) * camera.scale()
+  expect start.x < 24.0
+  expect controls.pointer_down(edit world, camera, Pointer { id: 1, pixel: start })
+  for x in path {
+    controls.pointer_move(edit world, camera, Pointer { id: 1, pixel: xy(x, 400.0) })
+  }
+
+  before = camera.focus
+  controls.follow_press(edit world, edit camera)
+  expect camera.focus.is_near(before + 10.0 * direction, 0.001)
+
+  // The next press starts afresh, wherever this one ended.
+  controls.pointer_up(edit world, 1)
+  (again, stopped_at) = ((on_stack - camera.origin()) * camera.scale(), camera.focus)
+  expect controls.pointer_down(edit world, camera, Pointer { id: 1, pixel: again })
+  controls.pointer_move(edit world, camera, Pointer { id: 1, pixel: again - xy(0.0, 50.0) })
+  controls.follow_press(edit world, edit camera)
+  expect camera.focus == stopped_at
 }
 
 test "with two grips held, letting go of the later goes back to the earlier" {
@@ -97,8 +129,8 @@ type Move = fling(body: u8, x: u8, y: u8, grip: Grip) | send_donkey | arrow(Arro
 fn make(edit controls: Controls, edit world: World, move: Move) {
   match move {
     :fling(body, x, y, grip) => {
-      _ = controls.pointer_down(edit world, 1, world.bodies[body % 10].center())
-      controls.pointer_move(edit world, 1, xy(F64(x % 21) * 90.0 - 60.0, F64(y % 11) * 90.0))
+      _ = press(edit controls, edit world, world.bodies[body % 10].center())
+      point(edit controls, edit world, xy(F64(x % 21) * 90.0 - 60.0, F64(y % 11) * 90.0))
       controls.tap(grip)
     }
     :send_donkey => world.donkey.set_out()

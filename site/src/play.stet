@@ -2,8 +2,8 @@
 import browser
 import widgets/toasts
 import ./body { tick_seconds }
-import ./camera { Camera, Side }
-import ./controls { Arrow, Controls }
+import ./camera { Camera }
+import ./controls { Arrow, Controls, Pointer }
 import ./hand
 import ./land { Pool }
 import ./opening
@@ -11,7 +11,7 @@ import ./paint/scene
 import ./progress
 import ./sound
 import ./sponge { Grip }
-import ./vector { Vector, xy }
+import ./vector { xy }
 import ./world { World }
 
 // A hidden tab gets no frames, so a long gap between two counts as a short one.
@@ -24,15 +24,8 @@ var controls = Controls()
 // The scene that Undo would bring back, while that's on offer.
 var put_away: World? = none
 
-// Where a pointer last was on the canvas, in the screen's pixels.
-data Pointer { id: Int, pixel: Vector }
-
+// The pointer that the cursor goes by.
 var last_moved: Pointer? = none
-
-// The pointer that last went down on a body, and the side of the picture that it has come to
-// since then, if it's still there.
-var pressing: Pointer? = none
-var taken_to: Side? = none
 
 // The pointer that went down beside the bodies, and so drags the view.
 var panning: Pointer? = none
@@ -50,24 +43,14 @@ pub fn pointer_down(event: PointerEvent) {
   pointer = Pointer { id: event.id, pixel: xy(event.x, event.y) }
   @last_moved = pointer
   @is_following_donkey = false
-  is_on_body = @controls.pointer_down(edit @world, pointer.id, @camera.to_scene(pointer.pixel))
+  is_on_body = @controls.pointer_down(edit @world, @camera, pointer)
   @panning = if is_on_body or @controls.is_pressing() { none } else { pointer }
-  if is_on_body {
-    @pressing = pointer
-    @taken_to = none
-  }
 }
 
 pub fn pointer_move(event: PointerEvent) {
   pointer = Pointer { id: event.id, pixel: xy(event.x, event.y) }
   @last_moved = pointer
-  @controls.pointer_move(edit @world, pointer.id, @camera.to_scene(pointer.pixel))
-  if @pressing is some(before) and before.id == pointer.id {
-    side = @camera.side_at(pointer.pixel)
-    if side != @camera.side_at(before.pixel) { @taken_to = side }
-    @pressing = pointer
-  }
-
+  @controls.pointer_move(edit @world, @camera, pointer)
   if @panning is some(before) and before.id == pointer.id {
     @camera.drag(pointer.pixel.x - before.pixel.x)
     @panning = pointer
@@ -139,7 +122,7 @@ fn tick() {
   @world.tick()
   progress.watch(@world)
   if @controls.is_pressing() {
-    follow_pointer()
+    @controls.follow_press(edit @world, edit @camera)
   } else if @world.hold is some(hold) {
     @is_following_donkey = false
     @camera.keep_in_view(hold.target.x)
@@ -149,17 +132,6 @@ fn tick() {
   }
 
   @camera.glide()
-}
-
-// A child aims at what she can see, so the view holds still unless she takes a body to its side.
-fn follow_pointer() {
-  @camera.stop()
-  if not @controls.is_dragging() { return }
-  if @taken_to is some(side) { @camera.slide(side) }
-
-  // A finger that rests at the side is over a new part of the scene once the view has moved.
-  pointer = @pressing else panic("a drag begins with a press")
-  @controls.pointer_move(edit @world, pointer.id, @camera.to_scene(pointer.pixel))
 }
 
 pub fn animate(canvas: HTMLCanvasElement) {
