@@ -3,10 +3,13 @@ import random
 import ./body { Body }
 import ./donkey { crouch_under, home, knees_under }
 import ./hand
-import ./helpers { carry, run, sacks_in_basket, stacked, turned, wet }
+import ./helpers { carry, run, stacked, turned, wet }
 import ./ledger
+import ./loads {
+  any_heap, first_few, in_row, in_slot, lay_in_rows, off_center, sacks_in_basket, short_drop,
+  sponges_in_rows,
+}
 import ./opening
-import ./sack { Sack }
 import ./sponge
 import ./words
 
@@ -36,8 +39,8 @@ test "a sponge under his belly isn't a load" {
 }
 
 // Two sponges at the left of the basket, with the upper one out over the rim.
-fn cargo(upper_x: F64 = 1020.0) -> List<Body> {
-  [Body.sponge(:medium, xy(1025.0, 357.0)), Body.sponge(:medium, xy(upper_x, 291.0))]
+fn cargo(upper_x: F64 = -65.0) -> List<Body> {
+  [Body.sponge(:medium, in_row(0, x: -60.0)), Body.sponge(:medium, in_row(1, x: upper_x))]
 }
 
 fn touches_cargo(world: World) -> Bool {
@@ -58,7 +61,7 @@ test "a tower that stands on the grass and touches his load from the side isn't 
 }
 
 test "a sponge that brushes his load as it falls isn't part of it" {
-  var world = World(cargo(upper_x: 1016.0) + [Body.sponge(:fine, xy(904.0, 150.0))])
+  var world = World(cargo(upper_x: -69.0) + [Body.sponge(:fine, xy(904.0, 150.0))])
   var has_touched = false
   for _ in 0..90 {
     world.tick()
@@ -71,7 +74,7 @@ test "a sponge that brushes his load as it falls isn't part of it" {
 
 test "a sponge on top of the one in the hand isn't a load, even if it touches one" {
   (held, on_top) = (Body.sponge(:fine, xy(1137.0, 340.0)), Body.sponge(:fine, xy(1137.0, 274.0)))
-  var world = World(cargo(upper_x: 1026.0) + [held, on_top])
+  var world = World(cargo(upper_x: -59.0) + [held, on_top])
   carry(edit world, 2, xy(1137.0, 340.0))
   expect world.touches.any(touch => touch.body == 3 and touch.other == 1)
   expect aboard(world) == [0, 1]
@@ -100,7 +103,7 @@ fn greatest_jump(edit world: World) -> Int {
 
 test "his load is steady when a stack under him pokes up between two sponges in the basket" {
   stack = List.filled_by(3, level => stacked(:coarse, level, x: home))
-  var world = World([-57.0, 57.0].map(x => Body.sponge(:fine, xy(home + x, 340.0))) + stack)
+  var world = World(sponges_in_rows(2, drop: short_drop) + stack)
   run(edit world, 8.0)
   expect greatest_jump(edit world) == 0 and world.donkey.load == 6000
 }
@@ -115,7 +118,7 @@ test "a sponge that a stack holds clear of the basket's floor isn't a load" {
 // A drip changes it by far less than a sponge does.
 test "once all is at rest his load is steady, whatever stands under his basket" {
   set_time_limit(4m)
-  x = home + each(-90.0, -57.0, -20.0, 0.0, 30.0, 57.0)
+  x = home + each(-90.0, -off_center, -20.0, 0.0, 30.0, off_center)
   (count, units) = (each(1, 2, 4), each(0, 300, 700))
   above = each(
     List<Body>(),
@@ -123,50 +126,18 @@ test "once all is at rest his load is steady, whatever stands under his basket" 
     [stacked(:coarse, 1, x: x), stacked(:coarse, 2, x: x)],
     [turned(:coarse, xy(x, 459.0), pi / 2.0)],
   )
-  in_basket = List.filled_by(count, i => {
-    Body.sponge(
-      :fine,
-      xy(home + (if i % 2 == 0 { -57.0 } else { 57.0 }), 340.0 - 66.0 * F64(i / 2)),
-    )
-  })
-
+  in_basket = sponges_in_rows(count, drop: short_drop)
   var world = World(in_basket + [stacked(:coarse, 0, x: x)] + above)
   for i in 0..count { wet(edit world, i, :river, units: units) }
   run(edit world, 8.0)
   expect greatest_jump(edit world) < 1000
 }
 
-// Eight sponges, some wet, that have been dropped anyhow over the basket or stacked beside it. The
-// last two may be sacks.
-fn heap(seed: u64, has_sacks: Bool = false) -> World {
-  var dice = random.new(seed)
-  tower_height = if dice.below(2) == 0 { 0 } else { 3 + dice.below(3) }
-  tower_x = 895.0 + 14.0 * dice.float()
-  var bodies = List.filled_by(tower_height, level => stacked(:fine, level, x: tower_x))
-  for level in 0..8 - tower_height {
-    angle = if dice.below(2) == 0 { 0.0 } else { dice.float() * 3.2 }
-    center = xy(home - 90.0 + 170.0 * dice.float(), 300.0 - 130.0 * F64(level))
-    bodies.push(turned(:medium, center, angle))
-  }
-
-  if has_sacks {
-    for sack in 0..2 { bodies[6 + sack].kind = :sack(Sack { number: sack }) }
-  }
-
-  var world = World(bodies)
-  for i in 0..8 {
-    if dice.below(3) == 0 { wet(edit world, i, :river, units: 700) }
-  }
-
-  run(edit world, 8.0)
-  world
-}
-
 // This asks the bodies, and knows nothing of footings. A free fall is about 40 pixels. A sponge
 // that only tips was resting on him and on something else, and may count or not.
 test "he carries the sponges that would fall without him, and none that would stay put" {
   set_time_limit(4m)
-  world = heap(u64(each(0..100)))
+  world = any_heap(u64(each(0..100)))
   var with_him = copy world, without_him = copy world
   without_him.donkey.x = -5000.0
   run(edit with_him, 0.25)
@@ -228,7 +199,7 @@ test "on three trips to the river, his load never jumps, and all three sponges c
 }
 
 test "one coarse sponge counts from when he starts to get up until he's home" {
-  var world = World([Body.sponge(:coarse, xy(home + each(-57.0, 0.0, 57.0), 357.0))])
+  var world = World([Body.sponge(:coarse, in_row(0, x: each(-off_center, 0.0, off_center)))])
   world.donkey.set_out()
   while world.donkey.errand != :coming_home { world.tick() }
   while world.donkey.errand == :coming_home {
@@ -240,9 +211,8 @@ test "one coarse sponge counts from when he starts to get up until he's home" {
 
 // The top of a tower leans on the outside of the basket, which has two sponges in it.
 fn wedged_outside(x: F64) -> World {
-  in_basket = [-57.0, 57.0].map(side => Body.sponge(:fine, xy(home + side, 357.0)))
   tower = List.filled_by(3, level => stacked(:coarse, level, x: x))
-  World(in_basket + tower + [Body.sponge(:coarse, xy(x + 20.0, 318.0))])
+  World(sponges_in_rows(2) + tower + [Body.sponge(:coarse, xy(x + 20.0, 318.0))])
 }
 
 test "his load is steady when a sponge is wedged against the outside of the basket" {
@@ -268,7 +238,7 @@ test "the sponge that the hand lifts stops counting at once" {
 }
 
 test "a sponge that slides off his load stops counting within half a second of its last touch" {
-  var world = World(cargo() + [Body.sponge(:fine, xy(1020.0, 225.0))]), last_touch = 0
+  var world = World(cargo() + [Body.sponge(:fine, in_row(2, x: -65.0))]), last_touch = 0
   run(edit world, 1.0)
   expect world.donkey.load == 9000
   for tick in 0..180 {
@@ -287,7 +257,7 @@ test "a sponge that slides off his load stops counting within half a second of i
 
 // The bodies whose weight is on his blanket.
 fn counted(world: World) -> List<Int> {
-  List.filled_by(world.bodies.size, i => i).filter(i => world.rides[i].is_counted())
+  first_few(world.bodies.size).filter(i => world.rides[i].is_counted())
 }
 
 // The bodies that are at the basket or being packed over it, or are linked to those by touches. It
@@ -315,7 +285,7 @@ fn with_him(world: World) -> Set<Int> {
 test "whatever happens, his load never flickers, and has nothing that left half a second ago" {
   set_time_limit(4m)
   seed = u64(each(0..56))
-  var world = heap(seed, has_sacks: seed >= 40), dice = random.new(seed)
+  var world = any_heap(seed, has_sacks: seed >= 40), dice = random.new(seed)
   var last_counted = List.filled(8, -99), last_with_him = List.filled(8, 0)
   world.donkey.set_out()
   for tick in 0..1000 {
@@ -352,12 +322,7 @@ fn meddle(edit world: World, edit dice: random.Rng) {
 
 test "the sacks hang clear of him, even when he takes all eight sponges to the river" {
   var world = opening.world()
-  for i in 0..8 {
-    side = if i % 2 == 0 { -57.0 } else { 57.0 }
-    world.bodies[i].nodes = Body.sponge(:fine, xy(home + side, 357.0 - 66.0 * F64(i / 2))).nodes
-  }
-
-  world.hangings.retain(hanging => hanging.body != 0)
+  lay_in_rows(edit world, first_few(8))
   world.donkey.set_out()
   while world.donkey.errand != :resting {
     world.tick()
@@ -403,13 +368,7 @@ test "with the opening load, he sets out hoping that it will get lighter" {
 test "one full sponge makes him wonder at its weight, and four make him fear for his knees" {
   (count, weight, remark) =
     each((1, "1.7 kg", "Hm. Were they always this heavy?"), (4, "7.0 kg", "My poor knees!"))
-  var world = World(List.filled_by(count, i => {
-    Body.sponge(
-      :fine,
-      xy(home + (if i % 2 == 0 { -57.0 } else { 57.0 }), 357.0 - 66.0 * F64(i / 2)),
-    )
-  }))
-
+  var world = World(sponges_in_rows(count))
   for i in 0..count { wet(edit world, i, :river) }
   run(edit world, 3.0)
   expect words.kilograms(world.donkey.load) == weight and said(world) == remark
@@ -439,7 +398,7 @@ test "with a sponge on two full sacks, he asks for it to be wrung only if it's w
     (480, "5.2 kg", "Oof. Could you wring one out?"),
     (0, "4.5 kg", "Oof. Salt is heavy stuff."),
   )
-  var world = World(sacks_in_basket() + [Body.sponge(:fine, xy(home, 291.0))])
+  var world = World(sacks_in_basket() + [Body.sponge(:fine, in_row(1))])
   wet(edit world, 2, :river, units: units)
   run(edit world, 3.0)
   expect words.kilograms(world.donkey.load) == weight and said(world) == words_home
@@ -450,7 +409,7 @@ test "a mixed load goes by its whole change" {
     (2000, "It worked! It was 2.4 kg when I went in!"),
     (200, "It was only 0.6 kg when I went in!"),
   )
-  var world = World([sacks_in_basket()[0], Body.sponge(:coarse, xy(home + 57.0, 357.0))])
+  var world = World([sacks_in_basket()[0], Body.sponge(:coarse, in_slot(1))])
   helpers.empty_sack(edit world, 0, grams_left: grams_left)
   run(edit world, 1.0)
   world.donkey.set_out()
@@ -460,8 +419,8 @@ test "a mixed load goes by its whole change" {
 }
 
 test "sacks that are filled in his basket lift the sponges on them, and his load changes just once" {
-  (count, x) = (each(1, 3), home + each(0.0, 30.0, 57.0))
-  pile = List.filled_by(count, level => Body.sponge(:fine, xy(x, 291.0 - 66.0 * F64(level))))
+  (count, x) = (each(1, 3), each(0.0, 30.0, off_center))
+  pile = List.filled_by(count, level => Body.sponge(:fine, in_row(1 + level, x: x)))
   var world = World(sacks_in_basket() + pile)
   for sack in 0..2 { helpers.empty_sack(edit world, sack) }
   run(edit world, 4.0)
@@ -474,7 +433,7 @@ test "sacks that are filled in his basket lift the sponges on them, and his load
     expect world.donkey.load == 42_000 + count * 3000
     expect world.touches.any(touch => touch.body == 2 and touch.other < 2)
     if tick < 120 { continue }
-    on_top = world.donkey.basket() + xy(x - home, -66.0 - 33.0)
+    on_top = world.donkey.basket() + xy(x, -66.0 - 33.0)
     expect world.bodies[2].center().distance(on_top) < 3.0
   }
 }

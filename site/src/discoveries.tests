@@ -1,9 +1,10 @@
 import ./body { Body }
 import ./donkey { home }
 import ./hand
-import ./helpers { carry, empty_sack, run, sack_on_grass, sacks_in_basket, salt, stacked, wet }
+import ./helpers { carry, empty_sack, run, sack_on_grass, salt, stacked, wet }
 import ./land { Pool }
 import ./ledger { Flight }
+import ./loads { in_slot, sacks_in_basket }
 import ./opening
 import ./sponge { Grip }
 import ./vector { xy }
@@ -180,9 +181,8 @@ test "lifting the sacks off him doesn't melt the salt, even if one is then held 
 }
 
 test "a kilogram that melts earns no star if his sponges gain more than that" {
-  spots = [xy(57.0, 357.0), xy(57.0, 291.0), xy(-57.0, 291.0)]
-  var world =
-    World([sacks_in_basket()[0]] + spots.map(at => Body.sponge(:coarse, at + xy(home, 0.0))))
+  sponges = [1, 3, 2].map(slot => Body.sponge(:coarse, in_slot(slot)))
+  var world = World([sacks_in_basket()[0]] + sponges)
   empty_sack(edit world, 0, grams_left: 1000)
   run(edit world, 1.0)
   world.donkey.set_out()

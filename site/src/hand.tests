@@ -1,8 +1,8 @@
 import random
-import ./donkey
 import ./gestures { drag, for_three_seconds }
 import ./helpers { expect_apart, grip_for, run, stacked, wet }
 import ./land { Pool, ground }
+import ./loads { any_load_in_scene, first_few, in_row }
 import ./opening
 import ./sponge { Grip }
 
@@ -121,41 +121,15 @@ test "a lower sponge can be dragged straight across its neighbor, and he carries
   expect not left.is_empty() and world.donkey.load == left.sum(body => body.weight())
 }
 
-// The opening scene, with up to six sponges and sacks in rows in his basket, some of them wet. He
-// may be anywhere on a trip.
-fn loaded(edit dice: random.Rng) -> World {
-  var world = opening.world(), cargo: List<Int> = [5, 6, 7]
-  for extra in [0, 8, 9] {
-    if dice.below(2) == 0 { cargo.push(extra) }
-  }
-
-  dice.shuffle(edit cargo)
-  world.hangings.retain(hanging => not cargo.has(hanging.body))
-  for slot, i in cargo {
-    x = donkey.home + (if slot % 2 == 0 { -57.0 } else { 57.0 })
-    world.bodies[i].nodes = Body.sponge(:fine, xy(x, 357.0 - 66.0 * F64(slot / 2))).nodes
-    if dice.below(3) > 0 { continue }
-    if i < 8 { wet(edit world, i, :river) } else { helpers.empty_sack(edit world, i) }
-  }
-
-  run(edit world, 2.0)
-  if dice.below(4) == 0 {
-    world.donkey.set_out()
-    run(edit world, 14.0 * dice.float())
-  }
-
-  world
-}
-
 fn any_aboard(world: World, edit dice: random.Rng) -> Vector {
-  aboard = List.filled_by(10, i => i).filter(i => world.rides[i].is_counted())
+  aboard = first_few(world.bodies.size).filter(i => world.rides[i].is_counted())
   world.bodies[aboard[dice.below(aboard.size)]].part_center(dice.below(15))
 }
 
 // The only clear grass is under him, and in the river he leaves room only at the far end.
 test "whatever he carries, any of it can be dragged straight to any pool or to the grass" {
   set_time_limit(4m)
-  var dice = random.new(each(0..120)), world = loaded(edit dice)
+  var dice = random.new(each(0..120)), world = any_load_in_scene(edit dice)
   from = any_aboard(world, edit dice)
   goal = Pool.all.get(dice.below(6))
   x = if goal == :river and world.donkey.errand != :resting {
@@ -175,7 +149,7 @@ test "whatever he carries, any of it can be dragged straight to any pool or to t
 
 test "one that's let go in front of another, even in the basket, doesn't stay there" {
   set_time_limit(4m)
-  var dice = random.new(each(0..40)), world = loaded(edit dice)
+  var dice = random.new(each(0..40)), world = any_load_in_scene(edit dice)
   from = any_aboard(world, edit dice)
   to = world.bodies[dice.below(10)].center() + xy(dice.float() - 0.5, dice.float() - 0.5) * 80.0
   drag(edit world, from, to, for_three_seconds(slide: 20))
@@ -287,7 +261,7 @@ test "wherever things have been left, whatever is dragged comes to the pointer i
 
 test "one that's pressed down on another, on his load or on his blanket stays on top" {
   (x, y) = each((830.0, 560.0), (1085.0, 370.0), (1085.0, 440.0))
-  under = if y == 440.0 { stacked(:fine, 0) } else { Body.sponge(:fine, xy(x, 357.0)) }
+  under = if y == 440.0 { stacked(:fine, 0) } else { Body.sponge(:fine, xy(x, in_row(0).y)) }
   var world = World([Body.sponge(:fine, xy(x, 150.0)), under])
   for point in [xy(x, 150.0), xy(x, y - 80.0), xy(x, y)] { helpers.carry(edit world, 0, point) }
 

@@ -1,6 +1,5 @@
 import ./body { Body, Node, part_count, rim, ticks_per_second }
 import ./contact
-import ./donkey
 import ./hand
 import ./land { Pool }
 import ./liquid
@@ -18,11 +17,6 @@ pub fn stacked(grain: Grain, level: Int, x: F64 = 830.0) -> Body {
 
 pub fn sack_on_grass(number: SackNumber = 0, level: Int = 0, x: F64 = 830.0) -> Body {
   Body.sack(number, stacked(:fine, level, x: x).center())
-}
-
-// Both sacks, side by side on the floor of his basket.
-pub fn sacks_in_basket() -> List<Body> {
-  [Body.sack(0, xy(donkey.home - 57.0, 357.0)), Body.sack(1, xy(donkey.home + 57.0, 357.0))]
 }
 
 // Melts a sack's salt into the river, all but `grams_left`.

@@ -6,6 +6,7 @@ import ./helpers { carry, grams, run, sack_on_grass, stacked, turned_sack, wet }
 import ./land { Pool }
 import ./ledger { full_sack }
 import ./liquid { Liquid }
+import ./loads { off_center }
 import ./opening
 import ./vector { xy }
 
@@ -97,7 +98,7 @@ test "what a sack loses to a full sponge is in that sponge, or in the water that
 
 test "one trip melts three quarters of a sack on the basket's floor, however it lies there" {
   set_time_limit(2m)
-  (x, angle) = (home + each(-57.0, 0.0, 57.0), each(0.0, pi / 2.0, pi))
+  (x, angle) = (home + each(-off_center, 0.0, off_center), each(0.0, pi / 2.0, pi))
   sack = turned_sack(0, xy(x, 330.0), angle)
 
   // The river is lower if some of it has been taken elsewhere.

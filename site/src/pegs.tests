@@ -1,9 +1,9 @@
 import random
 import ./gestures { drag, for_three_seconds }
 import ./hand { carry_to, let_go, pick_up }
-import ./helpers { hangs_under, run, stacked, wet }
+import ./helpers { hangs_under, run, stacked }
+import ./loads { add_any, fill_anyhow, first_few }
 import ./opening
-import ./sack { Sack }
 
 test "a sponge that's let go at a peg hangs there until it's picked up" {
   var world = World([stacked(:fine, 0)])
@@ -49,38 +49,18 @@ test "a sponge that's let go above and to the left of a pool's peg hangs under i
   expect hangs_under(world.bodies[4], peg)
 }
 
-// A sponge of any wetness or a sack of any fullness, at any angle.
-fn add_any(edit bodies: List<Body>, center: Vector, edit dice: random.Rng) {
-  var body = helpers.turned(:medium, center, 6.3 * dice.float())
-  sacks = bodies.count(other => other.is_sack())
-  if sack.SackNumber.of(sacks) is some(number) and dice.below(2) == 0 {
-    body.kind = :sack(Sack { number })
-  }
-
-  bodies.push(body)
-}
-
 // The first has just been caught by `peg`, from anywhere in its reach. The others hang on the pegs
-// nearby, some of which are free.
+// nearby, some of which are free. Each is a sponge of any wetness or a sack of any fullness.
 fn just_caught(peg: Int, edit dice: random.Rng) -> World {
   var bodies = List<Body>()
-  taken =
-    List.filled_by(places.size, i => i).filter(i => (i - peg).abs() == 1 and dice.below(4) > 0)
-  add_any(edit bodies, xy(900.0, 100.0), edit dice)
-  for other in taken {
-    add_any(edit bodies, places[other] + xy(0.0, 60.0), edit dice)
+  taken = first_few(places.size).filter(i => (i - peg).abs() == 1 and dice.below(4) > 0)
+  for center in [xy(900.0, 100.0)] + taken.map(other => places[other] + xy(0.0, 60.0)) {
+    angle = 6.3 * dice.float()
+    add_any(edit bodies, :medium, center, angle, 2, edit dice)
   }
 
   var world = World(bodies)
-  for i, body in bodies {
-    amount = [0, 1000, dice.below(1000)][dice.below(3)]
-    if body.is_sack() {
-      helpers.empty_sack(edit world, i, grams_left: 2 * amount)
-    } else {
-      wet(edit world, i, :river, units: amount)
-    }
-  }
-
+  fill_anyhow(edit world, bodies.size, edit dice)
   for i, other in taken { hang(edit world, i + 1, other) }
   pick_up(edit world, world.bodies[0].part_center(dice.below(15)))
   helpers.carry(edit world, 0, xy(places[peg].x, 20.0))

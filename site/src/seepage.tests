@@ -1,8 +1,8 @@
 import math { pi }
-import ./donkey
 import ./helpers { carry, grams, grip_for, run, salt, stacked, turned, wet }
 import ./land { Pool }
 import ./liquid { Liquid, full_strength }
+import ./loads { in_row }
 import ./tint
 import ./words
 
@@ -162,7 +162,7 @@ test "salt changes neither where water goes nor its color" {
 }
 
 test "a salty sponge weighs its salt too, and what's squeezed out of it takes its share" {
-  var world = World([Body.sponge(:fine, xy(donkey.home, 357.0))])
+  var world = World([Body.sponge(:fine, in_row(0))])
   wet(edit world, 0, :river, units: 666)
   world.ledger.soak(0, Int(Pool.river), 10)
   salt(edit world, 0, 20)

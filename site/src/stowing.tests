@@ -7,21 +7,14 @@ import ./gestures { Timing, drag_and_drop, run_controls }
 import ./hand
 import ./helpers { expect_apart, run }
 import ./land
+import ./loads {
+  any_steady_load, first_few, in_row, in_slot, is_aboard, is_in_basket, lay_in_rows, off_center,
+  sacks_in_basket, sponges_in_rows,
+}
 import ./opening
-import ./pore { Grain }
-import ./sack { Sack }
 import ./vector { Vector, xy }
 import ./words
 import ./world { World }
-
-fn is_in_basket(world: World, index: Int) -> Bool {
-  center = world.bodies[index].center() - world.donkey.basket()
-  center.x.abs() < 120.0 and center.y < 0.0
-}
-
-fn is_aboard(world: World, index: Int) -> Bool {
-  is_in_basket(world, index) and world.rides[index].is_counted()
-}
 
 fn expect_aboard(world: World, load: [Int]) {
   expect load.filter(i => not is_aboard(world, i)) == []
@@ -67,49 +60,13 @@ test "after a trip, a wet one that's slid toward its neighbor stays aboard, even
 
 test "a sack that's slid toward the other stays aboard, with the sponge that lay across them" {
   (sack, direction) = each((0, 1.0), (1, -1.0))
-  var world = World(helpers.sacks_in_basket() + [Body.sponge(:fine, xy(home, 291.0))])
+  var world = World(sacks_in_basket() + [Body.sponge(:fine, in_row(1))])
   run(edit world, 2.0)
   drag_and_drop(edit world, world.bodies[sack].center(), xy(direction * 30.0, 0.0))
   expect_to_stay(edit world, [0, 1, 2])
   expect words.kilograms(world.donkey.load) == "4.5 kg"
 }
 
-// `count` sponges of any wetness and sacks of any fullness, laid in rows or dropped in anyhow. They
-// come first in the world. A load that spills by itself is drawn again.
-fn any_load(count: Int, edit dice: random.Rng, others: List<Body> = []) -> World {
-  loop {
-    is_heap = count <= 3 and dice.below(3) == 0
-    var load = List<Body>()
-    for i in 0..count {
-      is_across = i == count - 1 and i % 2 == 0
-      x = if is_heap or is_across { 114.0 * dice.float() } else { 114.0 * F64(i % 2) }
-      y = if is_heap { 330.0 - 100.0 * F64(i) } else { 340.0 - 66.0 * F64(i / 2) }
-      angle = if is_heap and dice.below(4) == 0 { 3.2 * dice.float() } else { 0.0 }
-      var body = helpers.turned(Grain.all[dice.below(3)], xy(home - 57.0 + x, y), angle)
-      sacks = load.count(other => other.is_sack())
-      if sack.SackNumber.of(sacks) is some(number) and dice.below(3) == 0 {
-        body.kind = :sack(Sack { number })
-      }
-
-      load.push(body)
-    }
-
-    var world = World(load + others)
-    for i, body in load {
-      amount = [0, 1000, dice.below(1000)][dice.below(3)]
-      if body.is_sack() {
-        helpers.empty_sack(edit world, i, grams_left: 2 * amount)
-      } else {
-        helpers.wet(edit world, i, :river, units: amount)
-      }
-    }
-
-    run(edit world, 5.0)
-    if all_of(count).all(i => is_aboard(world, i)) { return world }
-  }
-}
-
-fn all_of(count: Int) -> List<Int> { List.filled_by(count, i => i) }
 fn any_count(edit dice: random.Rng) -> Int { [1, 2, 3, 3, 3, 3][dice.below(6)] }
 
 fn any_timing(edit dice: random.Rng) -> Timing {
@@ -146,14 +103,14 @@ test "however often and however a load of up to three is nudged, all of it stays
   set_time_limit(4m)
   var dice = random.new(each(0..100))
   count = any_count(edit dice)
-  var world = any_load(count, edit dice)
+  var world = any_steady_load(count, edit dice)
   for _ in 0..3 {
     nudge(edit world, dice.below(count), edit dice)
-    expect_to_stay(edit world, all_of(count))
+    expect_to_stay(edit world, first_few(count))
   }
 
   run(edit world, 10.0)
-  expect_aboard(world, all_of(count))
+  expect_aboard(world, first_few(count))
 }
 
 // Takes any of the first `count` to `place`, which is measured from the middle of the floor.
@@ -169,7 +126,7 @@ test "what's let go anywhere on a load of up to three, well inside the sides, st
   set_time_limit(4m)
   var dice = random.new(each(0..200))
   count = any_count(edit dice)
-  var world = any_load(count, edit dice)
+  var world = any_steady_load(count, edit dice)
   place = xy(120.0 * dice.float() - 60.0, -20.0 - 200.0 * dice.float())
   if move_any(edit world, count, place, edit dice).x.abs() <= 60.0 {
     expect_to_stay(edit world, [world.chosen])
@@ -180,7 +137,7 @@ test "what's let go down in the basket stays aboard, even against a side or unde
   set_time_limit(4m)
   var dice = random.new(each(0..150))
   count = 1 + dice.below(6)
-  var world = any_load(count, edit dice)
+  var world = any_steady_load(count, edit dice)
   _ = move_any(edit world, count, xy(200.0 * dice.float() - 100.0, -33.0), edit dice)
   expect_to_stay(edit world, [world.chosen])
 }
@@ -190,11 +147,14 @@ test "with a stack under him, a nudge leaves his load in the basket, and nothing
   set_time_limit(4m)
   var dice = random.new(each(0..150))
   x = home + 200.0 * dice.float() - 100.0
-  var world =
-    any_load(3, edit dice, others: all_of(3).map(level => helpers.stacked(:coarse, level, x: x)))
+  var world = any_steady_load(
+    3,
+    edit dice,
+    others: first_few(3).map(level => helpers.stacked(:coarse, level, x: x)),
+  )
   nudge(edit world, dice.below(3), edit dice)
   run(edit world, 4.0)
-  expect all_of(3).all(i => is_in_basket(world, i))
+  expect first_few(3).all(i => is_in_basket(world, i))
   expect_apart(world)
 }
 
@@ -233,8 +193,7 @@ test "one that's let go where it can lie is left there, and so are the others" {
 }
 
 test "one that's let go wedged above the floor, between the side and its neighbor, counts again" {
-  lower = [-57.0, 57.0].map(side => Body.sponge(:fine, xy(home + side, 357.0)))
-  var world = World(lower + [Body.sack(0, xy(home - 40.0, 291.0))])
+  var world = World(sponges_in_rows(2) + [Body.sack(0, in_row(1, x: -40.0))])
   run(edit world, 3.0)
   way = xy(each(12.0, 16.0, 20.0), each(-8.0, -11.0, -14.0))
   drag_and_drop(edit world, world.bodies[1].center(), way, timing: Timing { slide: 6, pause: 5 })
@@ -266,17 +225,14 @@ test "a load that's packed round the one in the hand doesn't close on it" {
   }
 
   (held, neighbor) = (world.bodies[6], world.bodies[5])
-  expect neighbor.center().distance(world.donkey.basket() + xy(57.0, -33.0)) < 4.0
+  expect neighbor.center().distance(world.donkey.basket() + xy(off_center, -33.0)) < 4.0
   expect held.is_in_front and held.center().distance(xy(1142.0, 364.0)) < 10.0
 }
 
 test "one that leans on the rim doesn't snag there as the load is packed" {
   leaning = helpers.turned(:fine, xy(home + each(75.0, 80.0, 85.0), 330.0), -0.55)
-  var world = World([
-    Body.sponge(:fine, xy(home - 40.0, 357.0)),
-    leaning,
-    Body.sack(0, xy(home - 40.0, 291.0)),
-  ])
+  var world =
+    World([Body.sponge(:fine, in_row(0, x: -40.0)), leaning, Body.sack(0, in_row(1, x: -40.0))])
   helpers.empty_sack(edit world, 2)
   run(edit world, 3.0)
   expect world.bodies[1].axis().y < -0.3
@@ -313,9 +269,9 @@ test "one can still be thrown out of the basket, or carried out on top of anothe
     (1, xy(-200.0, -260.0), Timing { slide: 60, pause: 120 }, 3000),
   )
   var world = World([
-    Body.sponge(:fine, xy(home - 57.0, 291.0)),
-    Body.sponge(:fine, xy(home - 57.0, 357.0)),
-    Body.sponge(:fine, xy(home + 57.0, 357.0)),
+    Body.sponge(:fine, in_slot(2)),
+    Body.sponge(:fine, in_slot(0)),
+    Body.sponge(:fine, in_slot(1)),
   ])
   run(edit world, 1.0)
   drag_and_drop(edit world, world.bodies[index].center(), way, timing: timing)
@@ -348,12 +304,7 @@ test "one that's dragged straight out to the blue pool gets there, and leaves th
 test "with every sponge and sack in his basket, a nudge leaves nothing inside another" {
   set_time_limit(2m)
   var dice = random.new(each(0..10)), world = opening.world()
-  world.hangings.clear()
-  for i in 0..10 {
-    x = home + (if i % 2 == 0 { -57.0 } else { 57.0 })
-    world.bodies[i].nodes = Body.sponge(:fine, xy(x, 357.0 - 66.0 * F64(i / 2))).nodes
-  }
-
+  lay_in_rows(edit world, first_few(world.bodies.size))
   run(edit world, 1.0)
   nudge(edit world, dice.below(10), edit dice)
   run(edit world, 14.0)
@@ -362,9 +313,9 @@ test "with every sponge and sack in his basket, a nudge leaves nothing inside an
 
 test "one that's perched with its middle out past the side stays aboard when another is nudged" {
   var world = World([
-    Body.sponge(:fine, xy(home - 57.0, 357.0)),
-    Body.sack(0, xy(home - 90.0, 291.0)),
-    Body.sponge(:fine, xy(home - 116.0, 225.0)),
+    Body.sponge(:fine, in_slot(0)),
+    Body.sack(0, in_row(1, x: -90.0)),
+    Body.sponge(:fine, in_row(2, x: -116.0)),
   ])
   run(edit world, 4.0)
   expect world.rides[2].is_counted() and not is_in_basket(world, 2)

@@ -2,6 +2,7 @@ import math { pi }
 import ./helpers {
   carry, empty_sack, expect_pores_to_fit, grip_for, run, sack_on_grass, stacked, turned, wet,
 }
+import ./loads { in_row, sponges_in_rows }
 import ./opening
 import ./pore { Grain }
 
@@ -96,8 +97,7 @@ test "whichever way up a sponge lies, the wetter it is the more it slumps, and i
 }
 
 test "two full sponges slump side by side in the basket, and keep their room under a third" {
-  spots = [xy(-57.0, 357.0), xy(57.0, 357.0), xy(0.0, 291.0)]
-  var world = World(spots.map(spot => Body.sponge(:fine, spot + xy(donkey.home, 0.0))))
+  var world = World(sponges_in_rows(2) + [Body.sponge(:fine, in_row(1))])
   for i in 0..3 { wet(edit world, i, :river) }
   run(edit world, 5.0)
   for i in 0..3 {
@@ -168,7 +168,7 @@ test "the sacks can be filled once either has lost any salt, but not while he's 
 }
 
 test "a salty sponge gives its salt back to the sacks, and gets lighter by that much" {
-  var world = World([Body.sponge(:fine, xy(donkey.home, 357.0)), sack_on_grass(number: 1)])
+  var world = World([Body.sponge(:fine, in_row(0)), sack_on_grass(number: 1)])
   wet(edit world, 0, :red, units: 400)
   helpers.salt(edit world, 0, 20)
   run(edit world, 1.0)
