@@ -1,6 +1,7 @@
 import math { pi }
 import random
 import ./body { Body }
+import ./cast
 import ./donkey { crouch_under, home, knees_under }
 import ./hand
 import ./helpers { carry, run, stacked, turned, wet }
@@ -17,7 +18,7 @@ test "he carries the sponges in his basket and those on top, and no others" {
   var world = opening.world()
   run(edit world, 3.0)
   expect world.donkey.load == 3 * 3000
-  wet(edit world, 7, :red, units: 400)
+  wet(edit world, cast.top_of_load, :red, units: 400)
   run(edit world, 3.0)
   expect world.donkey.load == 3 * 3000 + 15 * 400
   expect world.donkey.crouch.is_near(crouch_under(15_000), 0.5)
@@ -170,7 +171,7 @@ test "as in the fable, he comes back from the river with every sponge, and far h
   run(edit world, 22.0)
   expect world.donkey.errand == :resting and world.donkey.x.is_near(home, 1.0)
   expect world.donkey.load_going_in == 9000
-  expect world.donkey.load == [5, 6, 7].sum(i => 3000 + world.in_body(i).water)
+  expect world.donkey.load == cast.load.sum(i => 3000 + world.in_body(i).water)
   expect knees_under(world.donkey.load) == :bent
 }
 
@@ -194,7 +195,7 @@ test "on three trips to the river, his load never jumps, and all three sponges c
       }
     }
 
-    expect greatest_jump(edit world) <= 2000 and aboard(world) == [5, 6, 7]
+    expect greatest_jump(edit world) <= 2000 and aboard(world) == cast.load
   }
 }
 
@@ -228,8 +229,8 @@ test "his load is steady when a sponge is wedged against the outside of the bask
 test "the sponge that the hand lifts stops counting at once" {
   var world = opening.world()
   run(edit world, 1.0)
-  hand.choose(edit world, 7)
-  hand.pick_up(edit world, world.bodies[7].center())
+  hand.choose(edit world, cast.top_of_load)
+  hand.pick_up(edit world, world.bodies[cast.top_of_load].center())
   hand.carry_to(edit world, xy(home, 160.0))
   for _ in 0..120 {
     world.tick()
@@ -322,11 +323,11 @@ fn meddle(edit world: World, edit dice: random.Rng) {
 
 test "the sacks hang clear of him, even when he takes all eight sponges to the river" {
   var world = opening.world()
-  lay_in_rows(edit world, first_few(8))
+  lay_in_rows(edit world, cast.sponges)
   world.donkey.set_out()
   while world.donkey.errand != :resting {
     world.tick()
-    expect not world.touches.any(touch => (touch.body < 8) != (touch.other < 8))
+    expect not world.touches.any(touch => cast.sacks.has(touch.body) != cast.sacks.has(touch.other))
   }
 }
 
@@ -347,7 +348,7 @@ fn said_on_trip(edit world: World) -> List<(donkey.Errand, Text)> {
 
 test "with his basket empty he's glad of a swim, and then says that it didn't help" {
   var world = opening.world()
-  for i in [7, 5, 6] {
+  for i in cast.load.reversed() {
     carry(edit world, i, xy(world.bodies[i].center().x - 900.0, 100.0))
     hand.let_go(edit world)
   }

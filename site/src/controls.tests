@@ -1,13 +1,11 @@
 import random
+import ./cast { on_peg, on_stack }
 import ./contact
 import ./gestures { point, press, run_controls }
 import ./helpers
 import ./land
 import ./ledger
 import ./opening
-
-const on_peg = xy(662.0, 350.0)
-const on_stack = xy(860.0, 415.0)
 
 test "a long press squeezes a sponge without taking it off its peg" {
   var world = opening.world(), controls = Controls()
@@ -30,7 +28,7 @@ test "a drag never turns into a squeeze, but a squeeze lasts through a drag" {
   point(edit controls, edit world, xy(860.0, 200.0))
   run_controls(edit controls, edit world, 60)
   expect (world.grip == :squeeze) == (ticks_first == 40)
-  expect world.bodies[4].center().distance(xy(860.0, 200.0)) < 8.0
+  expect world.bodies[cast.top_of_stack].center().distance(xy(860.0, 200.0)) < 8.0
 }
 
 // Anywhere on a sponge, or a near miss.
@@ -45,10 +43,10 @@ fn somewhere_on(world: World, body: Int, edit dice: random.Rng) -> Vector {
 test "however far a sponge has moved since the press, a drag brings it under the pointer" {
   set_time_limit(4m)
   var world = opening.world(), controls = Controls(), dice = random.new(each(0..40))
-  sponge = [7, 7, 7, 0][dice.below(4)]
+  sponge = if dice.below(4) < 3 { cast.top_of_load } else { cast.blue_sponge }
   world.donkey.set_out()
   helpers.run(edit world, 14.0 * dice.float())
-  world.hangings.retain(hanging => hanging.body != 0)
+  world.hangings.retain(hanging => hanging.body != cast.blue_sponge)
   expect press(edit controls, edit world, somewhere_on(world, sponge, edit dice))
   ticks_still = dice.below(200)
   run_controls(edit controls, edit world, ticks_still)
@@ -70,7 +68,7 @@ test "a second finger can't take over the first one's sponge, or drop it" {
   controls.pointer_up(edit world, 2)
   controls.choose_next(edit world)
   controls.put_down(edit world)
-  expect world.chosen == 4 and world.hold is some(hold) and hold.target.x > 800.0
+  expect world.chosen == cast.top_of_stack and world.hold is some(hold) and hold.target.x > 800.0
 }
 
 // In this view, the blue sponge begins at the picture's left side.
@@ -129,7 +127,7 @@ type Move = fling(body: u8, x: u8, y: u8, grip: Grip) | send_donkey | arrow(Arro
 fn make(edit controls: Controls, edit world: World, move: Move) {
   match move {
     :fling(body, x, y, grip) => {
-      _ = press(edit controls, edit world, world.bodies[body % 10].center())
+      _ = press(edit controls, edit world, world.bodies[Int(body) % world.bodies.size].center())
       point(edit controls, edit world, xy(F64(x % 21) * 90.0 - 60.0, F64(y % 11) * 90.0))
       controls.tap(grip)
     }
@@ -165,20 +163,22 @@ test "rough play leaves every sponge in the scene, in one piece, and within its 
 
 test "a wet sponge on a peg stays in one piece when another is flung at it" {
   expect_to_survive([
-    :fling(4, 0, 0, :squeeze),
+    :fling(cast.top_of_stack, 0, 0, :squeeze),
     :arrow(:right),
-    :fling(3, 5, 0, :loose),
+    :fling(cast.middle_of_stack, 5, 0, :loose),
     :arrow(:down),
   ])
 }
 
+fn any_of(bodies: [Int], edit dice: random.Rng) -> u8 { u8(bodies[dice.below(bodies.size)]) }
+
 test "after minutes of rough play with wet sponges, they settle apart and right side out" {
   set_time_limit(4m)
   var world = opening.world(), controls = Controls(), dice = random.new(each(0..6))
-  for sponge in 0..8 { helpers.wet(edit world, sponge, :river) }
+  for sponge in cast.sponges { helpers.wet(edit world, sponge, :river) }
   for _ in 0..8 {
     for _ in 0..20 {
-      (sponge, x, y) = (u8(dice.below(8)), u8(dice.below(21)), u8(dice.below(11)))
+      (sponge, x, y) = (any_of(cast.sponges, edit dice), u8(dice.below(21)), u8(dice.below(11)))
       make(edit controls, edit world, :fling(sponge, x, y, Grip.all[dice.below(3)]))
     }
 
@@ -197,33 +197,41 @@ test "after minutes of rough play with wet sponges, they settle apart and right 
 }
 
 test "a wet sponge that's flung at the wall between two pools stays out of it" {
-  expect_to_survive([:arrow(:left), :fling(0, 7, 3, :loose), :send_donkey, :send_donkey])
+  expect_to_survive([
+    :arrow(:left),
+    :fling(cast.blue_sponge, 7, 3, :loose),
+    :send_donkey,
+    :send_donkey,
+  ])
 }
 
 test "a wet sponge that snags on a pool's wall isn't drawn out" {
   expect_to_survive([
-    :fling(2, 6, 6, :squeeze),
-    :fling(1, 4, 6, :wring),
+    :fling(cast.foot_right, 6, 6, :squeeze),
+    :fling(cast.foot_left, 4, 6, :wring),
     :arrow(:right),
     :arrow(:right),
   ])
 }
 
 test "a sack that snags as it's flung about isn't drawn out" {
-  expect_to_survive([:fling(8, 1, 4, :loose), :fling(8, 3, 7, :squeeze)])
+  expect_to_survive([:fling(cast.left_sack, 1, 4, :loose), :fling(cast.left_sack, 3, 7, :squeeze)])
 }
 
 test "a wrung sponge that's pressed on the bowl's right rim isn't cut into by it" {
-  expect_to_survive(List.filled(4, Move.fling(2, 9, 6, :wring)))
+  expect_to_survive(List.filled(4, Move.fling(cast.foot_right, 9, 6, :wring)))
 }
+
+// With fewer sponges to choose from, the sacks get more of the play.
+const flung_with_salt: List<Int> = [cast.top_of_stack] + cast.load + cast.sacks
 
 test "in rough play with the sacks, salt never comes back to one, or overfills any water" {
   set_time_limit(4m)
   var world = opening.world(), controls = Controls(), dice = random.new(each(0..4))
-  for sponge in 0..8 { helpers.wet(edit world, sponge, :river, units: 700) }
+  for sponge in cast.sponges { helpers.wet(edit world, sponge, :river, units: 700) }
   for _ in 0..60 {
     before = copy world.ledger.sacks
-    (body, x, y) = (u8(4 + dice.below(6)), u8(6 + dice.below(10)), u8(dice.below(11)))
+    (body, x, y) = (any_of(flung_with_salt, edit dice), u8(6 + dice.below(10)), u8(dice.below(11)))
     make(edit controls, edit world, :fling(body, x, y, Grip.all[dice.below(3)]))
     expect world.ledger.total() == ledger.supply
     for sack in 0..2 { expect world.ledger.sacks[sack] <= before[sack] }
@@ -242,14 +250,15 @@ test "in rough play with the sacks, salt never comes back to one, or overfills a
 test "wherever rough play has left the sacks and the salt, a filling loses none and tangles nothing" {
   set_time_limit(4m)
   var world = opening.world(), controls = Controls(), dice = random.new(each(0..4))
-  for sponge in 0..8 { helpers.wet(edit world, sponge, :river, units: 700) }
+  for sponge in cast.sponges { helpers.wet(edit world, sponge, :river, units: 700) }
   for _ in 0..4 {
-    for sack in 8..10 {
+    for sack in cast.sacks {
       helpers.empty_sack(edit world, sack, grams_left: dice.below(1000))
     }
 
     for _ in 0..12 {
-      (body, x, y) = (u8(4 + dice.below(6)), u8(6 + dice.below(10)), u8(dice.below(11)))
+      (body, x, y) =
+        (any_of(flung_with_salt, edit dice), u8(6 + dice.below(10)), u8(dice.below(11)))
       make(edit controls, edit world, :fling(body, x, y, Grip.all[dice.below(3)]))
     }
 
@@ -257,7 +266,7 @@ test "wherever rough play has left the sacks and the salt, a filling loses none 
     expect world.ledger.sacks.map(helpers.grams) == [2000.0, 2000.0]
     expect world.ledger.total() == ledger.supply
     run_controls(edit controls, edit world, 120)
-    for i in 8..10 {
+    for i in cast.sacks {
       expect not helpers.is_knotted(world.bodies[i])
       for other in world.bodies[..i] { expect not helpers.are_tangled(world.bodies[i], other) }
     }

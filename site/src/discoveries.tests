@@ -1,4 +1,5 @@
 import ./body { Body }
+import ./cast
 import ./donkey { home }
 import ./hand
 import ./helpers { carry, empty_sack, run, sack_on_grass, salt, stacked, wet }
@@ -40,13 +41,13 @@ test "a squeeze or a wring counts only if water comes out" {
   (grip, discovery) = each((Grip.squeeze, Discovery.squeeze), (Grip.wring, Discovery.wring))
   var world = opening.world()
   expect watch(edit world, 2, grip: grip) == Set.of([discovery])
-  hand.choose(edit world, 4)
+  hand.choose(edit world, cast.top_of_stack)
   expect watch(edit world, 2, grip: grip).is_empty()
 }
 
 test "a plain dunk isn't a gulp, but letting go in a pool is" {
   var world = opening.world()
-  carry(edit world, 4, xy(Pool.red.middle(), 650.0))
+  carry(edit world, cast.top_of_stack, xy(Pool.red.middle(), 650.0))
   expect watch(edit world, 2).is_empty()
   _ = watch(edit world, 1, grip: :squeeze)
   expect watch(edit world, 2) == Set.of([Discovery.gulp])
@@ -54,8 +55,8 @@ test "a plain dunk isn't a gulp, but letting go in a pool is" {
 
 test "a fine sponge on a wet coarse one is a thief" {
   var world = opening.world()
-  carry(edit world, 7, xy(860.0, 200.0))
-  wet(edit world, 4, :red)
+  carry(edit world, cast.top_of_load, xy(860.0, 200.0))
+  wet(edit world, cast.top_of_stack, :red)
   hand.let_go(edit world)
   expect watch(edit world, 4) == Set.of([Discovery.steal])
 }
@@ -75,9 +76,9 @@ test "a thief is caught even if it gave water to coarse sponges before" {
 
 test "a dry sponge mops up a spill" {
   var world = opening.world()
-  carry(edit world, 4, xy(860.0, 300.0))
+  carry(edit world, cast.top_of_stack, xy(860.0, 300.0))
   world.ledger.drain(Int(Pool.red), land.hollow_at(home), 3000)
-  carry(edit world, 4, xy(1000.0, 480.0))
+  carry(edit world, cast.top_of_stack, xy(1000.0, 480.0))
   expect watch(edit world, 1).is_empty()
   hand.carry_to(edit world, xy(home, 560.0))
   expect watch(edit world, 2) == Set.of([Discovery.mop])
@@ -96,7 +97,7 @@ test "the river plays the fable, and two more wet sponges make his knees wobble"
   run(edit world, 1.0)
   world.donkey.set_out()
   expect watch(edit world, 18) == Set.of([Discovery.fable])
-  for (sponge, y) in [(0, 265.0), (4, 205.0)] {
+  for (sponge, y) in [(cast.blue_sponge, 265.0), (cast.top_of_stack, 205.0)] {
     carry(edit world, sponge, xy(860.0, 120.0))
     wet(edit world, sponge, :blue)
     carry(edit world, sponge, xy(home, 120.0))

@@ -1,4 +1,5 @@
 import random
+import ./cast
 import ./gestures { drag, for_three_seconds }
 import ./helpers { expect_apart, grip_for, run, stacked, wet }
 import ./land { Pool, ground }
@@ -78,7 +79,7 @@ test "a wet sponge that's dragged along the grass isn't tied in a knot" {
 }
 
 test "either sack can be dragged straight from the tree to his basket, and hung up again" {
-  (sack, y) = (each(8, 9), each(170.0, 230.0))
+  (sack, y) = (each(cast.sacks), each(170.0, 230.0))
   var world = opening.world()
   helpers.carry(edit world, sack, xy(1085.0, y))
   run(edit world, 0.5)
@@ -98,20 +99,15 @@ fn is_in_pool(body: Body, pool: Pool) -> Bool {
 
 test "a lower sponge can be dragged straight across its neighbor, and he carries what's left" {
   (from, pool) = each(
-    (1142.0, Pool.blue),
-    (1142.0, Pool.red),
-    (1142.0, Pool.yellow),
-    (1142.0, Pool.bowl),
-    (1028.0, Pool.river),
+    (cast.on_lower_right, Pool.blue),
+    (cast.on_lower_right, Pool.red),
+    (cast.on_lower_right, Pool.yellow),
+    (cast.on_lower_right, Pool.bowl),
+    (cast.on_lower_left, Pool.river),
   )
   var world = opening.world()
   run(edit world, 1.0)
-  drag(
-    edit world,
-    xy(from, 362.0),
-    xy(pool.middle(), 640.0),
-    for_three_seconds(slide: each(1, 20, 60)),
-  )
+  drag(edit world, from, xy(pool.middle(), 640.0), for_three_seconds(slide: each(1, 20, 60)))
   expect is_in_pool(world.bodies[world.chosen], pool)
   let_go(edit world)
   run(edit world, 3.0)
@@ -151,7 +147,8 @@ test "one that's let go in front of another, even in the basket, doesn't stay th
   set_time_limit(4m)
   var dice = random.new(each(0..40)), world = any_load_in_scene(edit dice)
   from = any_aboard(world, edit dice)
-  to = world.bodies[dice.below(10)].center() + xy(dice.float() - 0.5, dice.float() - 0.5) * 80.0
+  to = world.bodies[dice.below(world.bodies.size)].center()
+    + xy(dice.float() - 0.5, dice.float() - 0.5) * 80.0
   drag(edit world, from, to, for_three_seconds(slide: 20))
   let_go(edit world)
   run(edit world, 3.0)
@@ -169,17 +166,17 @@ test "one that's let go in front of another on the grass climbs off it, and does
 test "a sweep from the basket leaves its neighbor aboard and the stack standing, and wets neither" {
   var world = opening.world()
   run(edit world, 1.0)
-  wet(edit world, 6, :river, units: 300)
-  stack = world.bodies[1..5].map(sponge => sponge.center())
+  wet(edit world, cast.lower_right, :river, units: 300)
+  before = world.bodies.map(body => body.center())
   drag(
     edit world,
-    xy(1142.0, 362.0),
+    cast.on_lower_right,
     xy(Pool.bowl.middle(), 640.0),
     for_three_seconds(slide: each(1, 60, 150)),
   )
-  expect world.rides[5].is_counted()
-  for i in 1..5 {
-    expect world.bodies[i].center().distance(stack[i - 1]) < 1.0 and world.bodies[i].water == 0
+  expect world.rides[cast.lower_left].is_counted()
+  for i in cast.stack {
+    expect world.bodies[i].center().distance(before[i]) < 1.0 and world.bodies[i].water == 0
   }
 }
 
@@ -187,8 +184,8 @@ test "a sponge comes out of the basket after a pause too, and from under a heavy
   var world = opening.world()
   run(edit world, 1.0)
   units = each(0, 1000)
-  for sponge in 1..8 { wet(edit world, sponge, :river, units: units) }
-  from = each(xy(1142.0, 362.0), xy(924.0, 560.0))
+  for sponge in cast.stack + cast.load { wet(edit world, sponge, :river, units: units) }
+  from = each(cast.on_lower_right, xy(924.0, 560.0))
   helpers.carry(edit world, body_at(world, from) else panic("no sponge"), from)
   to = xy(Pool.yellow.middle(), each(640.0, 430.0))
   carry_to(edit world, to)
@@ -239,12 +236,15 @@ fn has_room_at(world: World, point: Vector) -> Bool {
 test "wherever things have been left, whatever is dragged comes to the pointer if there's room" {
   set_time_limit(4m)
   var dice = random.new(each(0..16)), world = opening.world()
-  for sponge in 0..8 {
+  for sponge in cast.sponges {
     if dice.below(2) == 0 { wet(edit world, sponge, :river) }
   }
 
   for _ in 0..20 {
-    (from, to) = (world.bodies[dice.below(10)].part_center(dice.below(15)), any_place(edit dice))
+    (from, to) = (
+      world.bodies[dice.below(world.bodies.size)].part_center(dice.below(15)),
+      any_place(edit dice),
+    )
     drag(edit world, from, to, for_three_seconds(slide: [1, 20, 60][dice.below(3)]))
     carried = world.bodies[world.chosen]
     if has_room_at(world, to) {

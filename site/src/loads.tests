@@ -2,6 +2,7 @@
 // tests' own, and share nothing with basket.stet or stowing.stet.
 import random
 import ./body { Body }
+import ./cast
 import ./donkey { home }
 import ./helpers { empty_sack, run, stacked, turned, turned_sack, wet }
 import ./opening
@@ -116,8 +117,8 @@ pub fn any_heap(seed: u64, has_sacks: Bool = false) -> World {
 // A load with the rest of the opening scene round it: three to six sponges and sacks in rows, some
 // of them wet or empty. He may be anywhere on a trip.
 pub fn any_load_in_scene(edit dice: random.Rng) -> World {
-  var world = opening.world(), load: List<Int> = [5, 6, 7]
-  for extra in [0, 8, 9] {
+  var world = opening.world(), load = copy cast.load
+  for extra in [cast.blue_sponge] + cast.sacks {
     if dice.below(2) == 0 { load.push(extra) }
   }
 

@@ -8,6 +8,10 @@ import ./pegs
 import ./vector { Vector, heading, xy }
 import ./world { World, pore_of }
 
+// Their places in the list below.
+const blue_sponge = 0
+const first_sack = 8
+
 const peg_over_bowl = 3
 const first_tree_peg = 4
 const basket_floor = ground - donkey.basket_height
@@ -28,10 +32,16 @@ pub fn world() -> World {
     hanging(Body.sack(1, Vector {}), first_tree_peg + 1),
   ])
 
-  pegs.hang(edit world, 0, peg_over_bowl)
-  for sack in 0..2 { pegs.hang(edit world, 8 + sack, first_tree_peg + sack) }
-  for part in 0..part_count { world.ledger.soak(pore_of(0, part), Int(Pool.blue), 800) }
-  world.take_stock(0)
+  pegs.hang(edit world, blue_sponge, peg_over_bowl)
+  for sack in 0..2 {
+    pegs.hang(edit world, first_sack + sack, first_tree_peg + sack)
+  }
+
+  for part in 0..part_count {
+    world.ledger.soak(pore_of(blue_sponge, part), Int(Pool.blue), 800)
+  }
+
+  world.take_stock(blue_sponge)
   world.touches = contact.find_touches(world.bodies)
   basket.weigh_load(edit world)
   world

@@ -1,4 +1,5 @@
 import random
+import ./cast
 import ./gestures { drag, for_three_seconds }
 import ./hand { carry_to, let_go, pick_up }
 import ./helpers { hangs_under, run, stacked }
@@ -30,12 +31,16 @@ test "a peg holds only one sponge" {
 test "a sack that's hung back on the tree's right-hand peg hangs there, full, empty or filled" {
   (y, is_empty) = (each(168.0, 158.0), each(false, true))
   var world = opening.world()
-  if is_empty { helpers.empty_sack(edit world, 9) }
-  for point in [xy(1622.0, 400.0), xy(1622.0, y)] { helpers.carry(edit world, 9, point) }
+  if is_empty { helpers.empty_sack(edit world, cast.right_sack) }
+  for point in [xy(1622.0, 400.0), xy(1622.0, y)] {
+    helpers.carry(edit world, cast.right_sack, point)
+  }
+
   let_go(edit world)
   for _ in 0..2 {
     run(edit world, 5.0)
-    expect hangs_under(world.bodies[8], 4) and hangs_under(world.bodies[9], 5)
+    expect hangs_under(world.bodies[cast.left_sack], 4)
+      and hangs_under(world.bodies[cast.right_sack], 5)
     world.fill_sacks()
   }
 }
@@ -43,10 +48,10 @@ test "a sack that's hung back on the tree's right-hand peg hangs there, full, em
 test "a sponge that's let go above and to the left of a pool's peg hangs under it" {
   peg = each(1, 0)
   var world = opening.world()
-  drag(edit world, xy(860.0, 415.0), places[peg] - xy(30.0, 20.0), for_three_seconds())
+  drag(edit world, cast.on_stack, places[peg] - xy(30.0, 20.0), for_three_seconds())
   let_go(edit world)
   run(edit world, 5.0)
-  expect hangs_under(world.bodies[4], peg)
+  expect hangs_under(world.bodies[cast.top_of_stack], peg)
 }
 
 // The first has just been caught by `peg`, from anywhere in its reach. The others hang on the pegs

@@ -1,9 +1,10 @@
 // What's moved about in his basket, by a pointer or by the keys, and let go there.
 import random
 import ./body { Body }
+import ./cast
 import ./controls { Arrow, Controls }
 import ./donkey { home }
-import ./gestures { Timing, drag_and_drop, run_controls }
+import ./gestures { Timing, drag_and_drop, for_three_seconds, run_controls }
 import ./hand
 import ./helpers { expect_apart, run }
 import ./land
@@ -36,12 +37,12 @@ fn expect_to_stay(edit world: World, load: [Int]) {
 
 test "a lower sponge that's slid toward its neighbor and let go stays aboard, as do the others" {
   set_time_limit(2m)
-  (x, direction) = each((1028.0, 1.0), (1142.0, -1.0))
+  (from, direction) = each((cast.on_lower_left, 1.0), (cast.on_lower_right, -1.0))
   var world = opening.world()
   run(edit world, 1.0)
   way = xy(direction * each(30.0, 20.0, 45.0, 60.0, 80.0), 0.0)
-  drag_and_drop(edit world, xy(x, 362.0), way, timing: Timing { pause: each(0, 20, 90) })
-  expect_to_stay(edit world, [5, 6, 7])
+  drag_and_drop(edit world, from, way, timing: Timing { pause: each(0, 20, 90) })
+  expect_to_stay(edit world, cast.load)
   expect words.kilograms(world.donkey.load) == "0.9 kg"
 }
 
@@ -54,8 +55,8 @@ test "after a trip, a wet one that's slid toward its neighbor stays aboard, even
     wait: each(0, 30, 90),
   })
 
-  expect world.chosen == 5
-  expect_to_stay(edit world, [5, 6, 7])
+  expect world.chosen == cast.lower_left
+  expect_to_stay(edit world, cast.load)
 }
 
 test "a sack that's slid toward the other stays aboard, with the sponge that lay across them" {
@@ -164,32 +165,36 @@ test "a load that's nudged as he walks stays aboard" {
   world.donkey.set_out()
   while world.donkey.errand != :coming_home { world.tick() }
   run(edit world, 3.0 * dice.float())
-  (index, direction) = [(5, 1.0), (6, -1.0)][dice.below(2)]
+  (index, direction) = [(cast.lower_left, 1.0), (cast.lower_right, -1.0)][dice.below(2)]
   way = xy(direction * (10.0 + 50.0 * dice.float()), 0.0)
   drag_and_drop(edit world, world.bodies[index].center(), way, timing: Timing { slide: 10 })
-  expect_to_stay(edit world, [5, 6, 7])
+  expect_to_stay(edit world, cast.load)
 }
 
 test "a nudged load goes back as it was within a second, and the rest of it counts throughout" {
   var world = opening.world()
   run(edit world, 3.0)
   before = world.bodies.map(body => body.center())
-  drag_and_drop(edit world, xy(1028.0, 362.0), xy(30.0, 0.0), timing: Timing { pause: each(0, 90) })
+  drag_and_drop(edit world, cast.on_lower_left, xy(30.0, 0.0), timing: Timing {
+    pause: each(0, 90),
+  })
+
   for _ in 0..60 {
     world.tick()
     expect world.donkey.load == 9000
   }
 
-  for i in 1..8 { expect world.bodies[i].center().distance(before[i]) < 4.0 }
+  for i in cast.stack + cast.load { expect world.bodies[i].center().distance(before[i]) < 4.0 }
 }
 
 test "one that's let go where it can lie is left there, and so are the others" {
   var world = opening.world()
   run(edit world, 1.0)
-  drag_and_drop(edit world, world.bodies[7].center(), xy(each(-50.0, 50.0), 0.0))
-  let_go_at = world.bodies[7].center().x
-  expect_to_stay(edit world, [5, 6, 7])
-  expect (let_go_at - home).abs() > 40.0 and world.bodies[7].center().x.is_near(let_go_at, 10.0)
+  drag_and_drop(edit world, world.bodies[cast.top_of_load].center(), xy(each(-50.0, 50.0), 0.0))
+  let_go_at = world.bodies[cast.top_of_load].center().x
+  expect_to_stay(edit world, cast.load)
+  expect (let_go_at - home).abs() > 40.0
+    and world.bodies[cast.top_of_load].center().x.is_near(let_go_at, 10.0)
 }
 
 test "one that's let go wedged above the floor, between the side and its neighbor, counts again" {
@@ -203,28 +208,36 @@ test "one that's let go wedged above the floor, between the side and its neighbo
 test "a squeezed one that's wedged under its neighbor doesn't tip off what lies on that" {
   var world = opening.world()
   run(edit world, 1.0)
-  drag_and_drop(edit world, world.bodies[7].center(), xy(-each(60.0, 70.0, 80.0), 0.0))
+  drag_and_drop(
+    edit world,
+    world.bodies[cast.top_of_load].center(),
+    xy(-each(60.0, 70.0, 80.0), 0.0),
+  )
   run(edit world, 1.0)
   way = xy(-each(20.0, 25.0, 30.0, 35.0), 2.0)
-  drag_and_drop(edit world, world.bodies[6].center(), way, timing: Timing { wait: 70, pause: 240 })
-  expect_to_stay(edit world, [5, 6, 7])
+  drag_and_drop(edit world, world.bodies[cast.lower_right].center(), way, timing: Timing {
+    wait: 70,
+    pause: 240,
+  })
+
+  expect_to_stay(edit world, cast.load)
 }
 
 test "a load that's packed round the one in the hand doesn't close on it" {
   var world = opening.world()
   run(edit world, 1.0)
-  helpers.carry(edit world, 6, world.bodies[6].center())
+  helpers.carry(edit world, cast.lower_right, world.bodies[cast.lower_right].center())
 
   // A breeze blows the top one off to the left.
   for tick in 0..120 {
     if tick < 20 {
-      for edit node in world.bodies[7].nodes { node.was.x += 0.3 }
+      for edit node in world.bodies[cast.top_of_load].nodes { node.was.x += 0.3 }
     }
 
     world.tick()
   }
 
-  (held, neighbor) = (world.bodies[6], world.bodies[5])
+  (held, neighbor) = (world.bodies[cast.lower_right], world.bodies[cast.lower_left])
   expect neighbor.center().distance(world.donkey.basket() + xy(off_center, -33.0)) < 4.0
   expect held.is_in_front and held.center().distance(xy(1142.0, 364.0)) < 10.0
 }
@@ -242,25 +255,25 @@ test "one that leans on the rim doesn't snag there as the load is packed" {
 }
 
 test "one can be taken again while the load is being packed, and nudged or dragged out" {
-  (index, way) = (each(5, 6, 7), each(xy(-20.0, 0.0), xy(-600.0, 250.0)))
+  (index, way) = (each(cast.load), each(xy(-20.0, 0.0), xy(-600.0, 250.0)))
   var world = opening.world()
   run(edit world, 1.0)
-  drag_and_drop(edit world, xy(1028.0, 362.0), xy(45.0, 0.0))
+  drag_and_drop(edit world, cast.on_lower_left, xy(45.0, 0.0))
   run(edit world, each(0.1, 0.3))
   from = world.bodies[index].center()
   drag_and_drop(edit world, from, way, timing: Timing { slide: 6, pause: 60 })
   is_nudge = way.y == 0.0
-  expect_to_stay(edit world, [5, 6, 7].filter(i => is_nudge or i != world.chosen))
+  expect_to_stay(edit world, cast.load.filter(i => is_nudge or i != world.chosen))
   expect is_nudge or land.pool_at(world.bodies[world.chosen].center().x) is not none
 }
 
 test "one that's taken while the load is being packed follows the hand at once" {
   var world = opening.world()
   run(edit world, 1.0)
-  drag_and_drop(edit world, xy(1028.0, 362.0), xy(45.0, 0.0))
-  from = world.bodies[7].center()
+  drag_and_drop(edit world, cast.on_lower_left, xy(45.0, 0.0))
+  from = world.bodies[cast.top_of_load].center()
   drag_and_drop(edit world, from, xy(0.0, -150.0), timing: Timing { slide: 1, pause: 18 })
-  expect world.bodies[7].center().distance(from + xy(0.0, -150.0)) < 25.0
+  expect world.bodies[cast.top_of_load].center().distance(from + xy(0.0, -150.0)) < 25.0
 }
 
 test "one can still be thrown out of the basket, or carried out on top of another" {
@@ -281,22 +294,29 @@ test "one can still be thrown out of the basket, or carried out on top of anothe
 
 test "one that's brought from elsewhere and dropped on the edge of his load still falls off" {
   var world = opening.world()
-  for point in [xy(860.0, 150.0), xy(home - 80.0, 200.0)] { helpers.carry(edit world, 4, point) }
+  for point in [xy(860.0, 150.0), xy(home - 80.0, 200.0)] {
+    helpers.carry(edit world, cast.top_of_stack, point)
+  }
+
   hand.let_go(edit world)
   run(edit world, 4.0)
-  expect not is_in_basket(world, 4)
+  expect not is_in_basket(world, cast.top_of_stack)
 }
 
 test "one that's dragged straight out to the blue pool gets there, and leaves the stack standing" {
   var world = opening.world()
   run(edit world, 1.0)
-  stack = world.bodies[1..5].map(sponge => sponge.center())
-  ticks = each(1, 20, 60)
-  timing = Timing { slide: ticks, pause: 179 - ticks }
-  drag_and_drop(edit world, xy(1142.0, 362.0), xy(478.0 - 1142.0, 640.0 - 362.0), timing: timing)
-  center = world.bodies[6].center()
+  before = world.bodies.map(body => body.center())
+  timing = for_three_seconds(slide: each(1, 20, 60))
+  drag_and_drop(
+    edit world,
+    cast.on_lower_right,
+    xy(478.0, 640.0) - cast.on_lower_right,
+    timing: timing,
+  )
+  center = world.bodies[cast.lower_right].center()
   expect land.pool_at(center.x) == :blue and center.y > land.ground
-  for i in 1..5 { expect world.bodies[i].center().distance(stack[i - 1]) < 1.0 }
+  for i in cast.stack { expect world.bodies[i].center().distance(before[i]) < 1.0 }
 
   expect words.kilograms(world.donkey.load) == "0.6 kg"
 }
@@ -306,7 +326,7 @@ test "with every sponge and sack in his basket, a nudge leaves nothing inside an
   var dice = random.new(each(0..10)), world = opening.world()
   lay_in_rows(edit world, first_few(world.bodies.size))
   run(edit world, 1.0)
-  nudge(edit world, dice.below(10), edit dice)
+  nudge(edit world, dice.below(world.bodies.size), edit dice)
   run(edit world, 14.0)
   expect_apart(world)
 }

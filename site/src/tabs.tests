@@ -1,18 +1,13 @@
 // Steps that the page tests share. They take points in the scene, and not on the screen.
 import test_tabs { BrowserTab, TestColor, css, open_tab, wait }
 import ./camera { Camera }
+import ./cast
 import ./figures { Place }
 import ./land { Pool }
 import ./liquid { Stuff }
 import ./vector { Vector, xy }
 
 pub const canvas = css("canvas")
-
-// Where some of the sponges begin.
-pub const on_peg = xy(662.0, 350.0)
-pub const top_of_stack = xy(860.0, 415.0)
-pub const top_of_basket = xy(1085.0, 298.0)
-pub const on_tree = [xy(1514.0, 232.0), xy(1622.0, 232.0)]
 
 pub const bowl_floor = xy(Pool.bowl.middle() + 30.0, 684.0)
 
@@ -50,6 +45,12 @@ pub fn drag_mouse(tab: BrowserTab, from: Vector, to: Vector) {
   tab.pointer_down()
   move_to(tab, to)
   wait(1500ms)
+}
+
+// Gives the picture the focus, and presses N until `body` is chosen. The first must be chosen now.
+pub fn choose_by_keys(tab: BrowserTab, body: Int) {
+  tab.focus(canvas)
+  for _ in 0..body { tab.press("n") }
 }
 
 // What the toolbar says of the chosen sponge or sack.
@@ -108,7 +109,7 @@ pub fn stars(tab: BrowserTab) -> List<Text> { tab.texts(css(".found strong")) }
 
 // Drops his three sponges over the pools.
 pub fn unload_donkey(tab: BrowserTab) {
-  for from in [top_of_basket, xy(1028.0, 362.0), xy(1142.0, 362.0)] {
+  for from in [cast.on_load, cast.on_lower_left, cast.on_lower_right] {
     drag_mouse(tab, from, xy(from.x - 900.0, 100.0))
     tab.pointer_up()
   }
@@ -116,8 +117,8 @@ pub fn unload_donkey(tab: BrowserTab) {
 
 pub fn swap_sponges_for_sacks(tab: BrowserTab) {
   unload_donkey(tab)
-  for i, x in [1028.0, 1142.0] {
-    drag_mouse(tab, on_tree[i], xy(x, 340.0))
+  for i, slot in [cast.on_lower_left, cast.on_lower_right] {
+    drag_mouse(tab, cast.on_tree[i], xy(slot.x, 340.0))
     tab.pointer_up()
   }
 
@@ -126,8 +127,7 @@ pub fn swap_sponges_for_sacks(tab: BrowserTab) {
 
 // The keys dip the first sack in the river, and are still holding it in the air.
 pub fn dip_by_keys(tab: BrowserTab) {
-  tab.focus(canvas)
-  for _ in 0..8 { tab.press("n") }
+  choose_by_keys(tab, cast.left_sack)
   for (key, held) in [("down", 1500ms), ("up", 1s)] {
     tab.key_down(key)
     wait(held)

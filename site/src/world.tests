@@ -1,4 +1,5 @@
 import math { pi }
+import ./cast
 import ./helpers {
   carry, empty_sack, expect_pores_to_fit, grip_for, run, sack_on_grass, stacked, turned, wet,
 }
@@ -211,14 +212,14 @@ fn thickness(sack: Body) -> F64 { sack.nodes[2].at.distance(sack.nodes[20].at) }
 
 test "a sack swells where it is, on its peg or in the hand, and the chosen one stays chosen" {
   var world = opening.world()
-  empty_sack(edit world, 8, grams_left: each(0, 1000))
-  empty_sack(edit world, 9)
-  if each(false, true) { carry(edit world, 9, xy(1300.0, 200.0)) }
+  empty_sack(edit world, cast.left_sack, grams_left: each(0, 1000))
+  empty_sack(edit world, cast.right_sack)
+  if each(false, true) { carry(edit world, cast.right_sack, xy(1300.0, 200.0)) }
   run(edit world, 3.0)
   before = copy world
   world.fill_sacks()
   run(edit world, 2.0)
-  for i in 8..10 {
+  for i in cast.sacks {
     expect thickness(before.bodies[i]) < 48.0 and thickness(world.bodies[i]).is_near(66.0, 1.5)
     expect world.bodies[i].weight() == 21_000 and world.is_held_up(i)
     expect world.bodies[i].center().distance(before.bodies[i].center()) < 15.0

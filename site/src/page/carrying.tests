@@ -1,10 +1,11 @@
 // Choosing and carrying sponges and sacks, by a pointer or by the keys.
 import test_tabs { BrowserTab, css, wait }
 import ../camera
+import ../cast
 import ../land
 import ../tabs {
-  canvas, chosen, color_at, donkey_carries, drag_mouse, is_dry_sponge, move_to, on_peg, on_tree,
-  open_page, open_phone, top_of_stack,
+  canvas, choose_by_keys, chosen, color_at, donkey_carries, drag_mouse, is_dry_sponge, move_to,
+  open_page, open_phone,
 }
 import ../vector { xy }
 
@@ -12,7 +13,7 @@ with test_tabs
 
 test "the cursor offers to grab a sponge, and not the sky" {
   tab = open_page()
-  move_to(tab, top_of_stack)
+  move_to(tab, cast.on_stack)
   expect tab.count(css(".can-grab")) == 1
   move_to(tab, xy(400.0, 150.0))
   expect tab.count(css(".can-grab")) == 0
@@ -58,7 +59,7 @@ test "the lower right sponge can be dragged straight to the blue pool, and two a
   tab = open_page()
   tab.resize(1280, 800)
   wait(300ms)
-  tabs.drag_mouse(tab, xy(1142.0, 362.0), xy(478.0, 640.0))
+  drag_mouse(tab, cast.on_lower_right, xy(478.0, 640.0))
   wait(1500ms)
   expect chosen(tab).starts_with("Coarse") and chosen(tab).ends_with("blue water")
   expect tabs.donkey_carries(tab) == "0.6 kg, and his knees are straight."
@@ -71,7 +72,7 @@ test "on a phone, a finger can take both sacks from the tree to his basket" {
     if tab.is_visible("Look right") { tab.tap("Look right") }
     wait(1s)
     view = camera.Camera { ..tabs.view_of(tab), focus: land.scene_width }
-    [from, to] = [on_tree[sack], xy(1085.0, 200.0 - 40.0 * F64(sack))].map(at => {
+    [from, to] = [cast.on_tree[sack], xy(1085.0, 200.0 - 40.0 * F64(sack))].map(at => {
       (at - view.origin()) * view.scale()
     }) else panic("two points")
 
@@ -87,7 +88,7 @@ test "on a phone, a finger can take both sacks from the tree to his basket" {
 
 test "N chooses each sack, which weighs 2.1 kg whether or not it's squeezed or wrung" {
   tab = open_page()
-  for _ in 0..7 { tab.press("n") }
+  for _ in 0..cast.top_of_load { tab.press("n") }
   for grip in ["s", "w"] {
     tab.press("n")
     expect chosen(tab) == "Salt sack, 2.1 kg: 100% full of salt"
@@ -103,8 +104,7 @@ test "N chooses each sack, which weighs 2.1 kg whether or not it's squeezed or w
 
 test "a sponge can be chosen, carried and dropped with the keys alone" {
   tab = open_page()
-  tab.focus(canvas)
-  for _ in 0..4 { tab.press("n") }
+  choose_by_keys(tab, cast.top_of_stack)
 
   // It goes over the washing line, so as not to brush the wet sponge there.
   tab.key_down("up")
@@ -122,8 +122,7 @@ test "a sponge can be chosen, carried and dropped with the keys alone" {
 
 // Chooses the sponge on top of the stack, and holds Up until it can go no higher.
 fn lift_by_keys(tab: BrowserTab) {
-  tab.focus(canvas)
-  for _ in 0..4 { tab.press("n") }
+  choose_by_keys(tab, cast.top_of_stack)
   tab.key_down("up")
   wait(2500ms)
 }
@@ -131,7 +130,7 @@ fn lift_by_keys(tab: BrowserTab) {
 test "the keys can lift a sponge to the top of a tower of eight" {
   tab = open_page()
   lift_by_keys(tab)
-  expect is_dry_sponge(color_at(tab, xy(top_of_stack.x, 70.0)))
+  expect is_dry_sponge(color_at(tab, xy(cast.on_stack.x, 70.0)))
 }
 
 test "in a window of any shape, the keys lift a sponge to the top of the picture and no further" {
@@ -143,15 +142,14 @@ test "in a window of any shape, the keys lift a sponge to the top of the picture
   // It's 66 pixels high, in the scene's measure.
   top = tabs.view_of(tab).origin().y
   for depth in [14.0, 58.0] {
-    expect is_dry_sponge(color_at(tab, xy(top_of_stack.x, top + depth)))
+    expect is_dry_sponge(color_at(tab, xy(cast.on_stack.x, top + depth)))
   }
 }
 
 test "on a phone, the keys alone can take both sacks to his basket" {
   set_time_limit(2m)
   tab = open_phone()
-  tab.focus(canvas)
-  for _ in 0..7 { tab.press("n") }
+  choose_by_keys(tab, cast.top_of_load)
   for time in [1200ms, 1500ms] {
     tab.press("n")
     for (key, held) in [("up", 300ms), ("left", time)] {
@@ -184,7 +182,7 @@ test "the down arrow and Space don't scroll the page while the picture has the f
 
 test "leaving the tab lets go of the sponge and of the keys" {
   tab = open_page()
-  drag_mouse(tab, on_peg, xy(1085.0, 200.0))
+  drag_mouse(tab, cast.on_peg, xy(1085.0, 200.0))
   tab.key_down("s")
   wait(200ms)
   expect tab.count(css(".gripping")) == 1 and tab.count(css(".grabbing")) == 1

@@ -1,6 +1,7 @@
 // What the page tells of the donkey's load and his trips.
 import test_tabs { wait }
-import ../tabs { chosen, donkey_carries, drag_mouse, open_page, top_of_basket }
+import ../cast
+import ../tabs { chosen, donkey_carries, drag_mouse, open_page }
 import ../vector { xy }
 
 with test_tabs
@@ -8,7 +9,7 @@ with test_tabs
 test "the donkey's load follows what's put on him and taken off" {
   tab = open_page()
   expect donkey_carries(tab) == "0.9 kg, and his knees are straight."
-  drag_mouse(tab, top_of_basket, xy(1085.0, 160.0))
+  drag_mouse(tab, cast.on_load, xy(1085.0, 160.0))
   expect donkey_carries(tab) == "0.6 kg, and his knees are straight."
   expect chosen(tab) == "Fine sponge, 0.3 kg: dry"
   tab.pointer_up()

@@ -1,10 +1,11 @@
 // The Fill the sacks button.
 import test_tabs { BrowserTab, css, wait }
 import ../camera
+import ../cast
 import ../land { Pool }
 import ../tabs {
   canvas, chosen, color_at, dip_by_keys, donkey_carries, drag_mouse, figure, is_sacking, move_to,
-  on_tree, open_page, open_phone, stars, swap_sponges_for_sacks,
+  open_page, open_phone, stars, swap_sponges_for_sacks,
 }
 import ../vector { xy }
 
@@ -52,7 +53,7 @@ test "once he's home the sacks can be filled in his basket, and he can melt them
 test "a sack that's been dipped and hung up again is filled on its peg" {
   set_time_limit(2m)
   tab = open_page()
-  drag_mouse(tab, on_tree[0], xy(1514.0, 680.0))
+  drag_mouse(tab, cast.on_tree[0], xy(1514.0, 680.0))
   wait(1s)
   move_to(tab, xy(1514.0, 190.0))
   wait(1500ms)
@@ -80,7 +81,7 @@ test "filling the sacks leaves the bowl as green and as full as it was" {
   tab = open_page()
   tab.click("Wring")
   wait(2s)
-  drag_mouse(tab, tabs.on_peg, xy(Pool.yellow.middle(), 645.0))
+  drag_mouse(tab, cast.on_peg, xy(Pool.yellow.middle(), 645.0))
   tab.press("s")
   wait(3s)
   move_to(tab, xy(Pool.bowl.middle(), 500.0))
@@ -90,7 +91,7 @@ test "filling the sacks leaves the bowl as green and as full as it was" {
   move_to(tab, xy(Pool.yellow.middle(), 280.0))
   wait(1500ms)
   tab.pointer_up()
-  drag_mouse(tab, on_tree[0], xy(1514.0, 680.0))
+  drag_mouse(tab, cast.on_tree[0], xy(1514.0, 680.0))
   wait(5s)
   move_to(tab, xy(1100.0, 530.0))
   wait(1500ms)
@@ -131,8 +132,8 @@ test "a second finger can fill the sack that the first is holding" {
   tab.tap("Look right")
   wait(1s)
   view = camera.Camera { ..tabs.view_of(tab), focus: land.scene_width }
-  for i, y in [on_tree[0].y, 680.0, 400.0] {
-    at = (xy(on_tree[0].x, y) - view.origin()) * view.scale()
+  for i, y in [cast.on_tree[0].y, 680.0, 400.0] {
+    at = (xy(cast.on_tree[0].x, y) - view.origin()) * view.scale()
     if i == 0 { tab.finger_down(canvas, at.x, at.y) } else { tab.finger_move(canvas, at.x, at.y) }
     if i > 0 { wait(1500ms) }
   }

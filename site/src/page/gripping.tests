@@ -1,9 +1,10 @@
 // Squeezing and wringing, by the buttons or by the keys.
 import test_tabs { css, wait }
+import ../cast
 import ../land { Pool }
 import ../tabs {
-  bowl_floor, canvas, chosen, color_at, drag_mouse, is_dry_sponge, move_to, open_page, percent_full,
-  top_of_stack,
+  bowl_floor, choose_by_keys, chosen, color_at, drag_mouse, is_dry_sponge, move_to, open_page,
+  percent_full,
 }
 import ../vector { xy }
 
@@ -26,7 +27,7 @@ test "a sponge that's dunked in yellow and wrung over the blue makes green" {
   tab = open_page()
   tab.click("Wring")
   wait(2s)
-  drag_mouse(tab, top_of_stack, xy(Pool.yellow.middle(), 645.0))
+  drag_mouse(tab, cast.on_stack, xy(Pool.yellow.middle(), 645.0))
   tab.press("s")
   wait(3s)
   expect chosen(tab).starts_with("Coarse") and chosen(tab).ends_with("yellow water")
@@ -92,8 +93,7 @@ test "a squeeze ends if S is let go under Option" {
 test "no held key goes on working after a modifier that could hide its release" {
   modifier = each("alt", "meta")
   tab = open_page()
-  tab.focus(canvas)
-  for _ in 0..4 { tab.press("n") }
+  choose_by_keys(tab, cast.top_of_stack)
   for key in ["s", "w", "up"] { tab.key_down(key) }
   wait(300ms)
   tab.press(modifier)
@@ -101,7 +101,7 @@ test "no held key goes on working after a modifier that could hide its release" 
   expect tab.count(css(".gripping")) == 0
 
   // The hand has stopped, about 110 pixels up.
-  expect is_dry_sponge(color_at(tab, top_of_stack - xy(0.0, 110.0)))
+  expect is_dry_sponge(color_at(tab, cast.on_stack - xy(0.0, 110.0)))
 }
 
 test "the gauge fills with the chosen sponge" {

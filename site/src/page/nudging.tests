@@ -1,6 +1,7 @@
 // A sponge that's moved a little in his basket stays there.
 import test_tabs { wait }
-import ../tabs { canvas, chosen, move_to, open_page, open_phone }
+import ../cast
+import ../tabs { canvas, choose_by_keys, chosen, move_to, open_page, open_phone }
 import ../vector { xy }
 
 with test_tabs
@@ -9,14 +10,15 @@ const all_three = "0.9 kg, and his knees are straight."
 
 test "a lower sponge that's slid 30 pixels toward its neighbor stays in the basket, and stays dry" {
   set_time_limit(2m)
-  (from, to, grain) = each((1028.0, 1058.0, "Medium"), (1142.0, 1112.0, "Coarse"))
+  (from, way, grain) =
+    each((cast.on_lower_left, 30.0, "Medium"), (cast.on_lower_right, -30.0, "Coarse"))
   tab = open_page()
   tab.resize(1280, 800)
   wait(1s)
-  move_to(tab, xy(from, 362.0))
+  move_to(tab, from)
   tab.pointer_down()
   for step in 1..=3 {
-    move_to(tab, xy(vector.blend(from, to, F64(step) / 3.0), 362.0))
+    move_to(tab, from + xy(way * F64(step) / 3.0, 0.0))
     wait(111ms)
   }
 
@@ -44,7 +46,7 @@ test "a lower sponge that an arrow key nudges stays in the basket" {
   tab = open_page()
   tab.resize(1280, 800)
   tab.set_frame_rate(20)
-  for _ in 0..5 { tab.press_in(canvas, "n") }
+  choose_by_keys(tab, cast.lower_left)
   tab.key_down("ArrowRight")
   wait(100ms)
   tab.key_up("ArrowRight")

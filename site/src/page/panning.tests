@@ -1,8 +1,9 @@
 // Which part of the scene a narrow window shows, and what moves that view.
 import random
 import test_tabs { BrowserTab, TestColor, css, wait }
+import ../cast
 import ../land { Pool }
-import ../tabs { canvas, chosen, color_at, on_peg, open_phone, percent_full, pixel, top_of_stack }
+import ../tabs { canvas, chosen, color_at, open_phone, percent_full, pixel }
 import ../vector { Vector, xy }
 
 with test_tabs
@@ -82,7 +83,7 @@ fn is_in_bowl(color: TestColor) -> Bool { color.b < 210 or color.r < 150 }
 test "on a phone, the blue sponge can be slid straight down into the bowl" {
   set_time_limit(2m)
   tab = open_phone(width: each(360, 390, 412, 430))
-  (before, start) = (landmarks(tab), pixel(tab, on_peg))
+  (before, start) = (landmarks(tab), pixel(tab, cast.on_peg))
   tab.finger_down(canvas, start.x, start.y)
   slide_finger(tab, start, start + xy(0.0, 148.0))
   wait(500ms)
@@ -94,7 +95,7 @@ test "on a phone, the blue sponge can be slid straight down into the bowl" {
 
 test "on a phone, a finger that slips on the blue sponge doesn't move the view" {
   tab = open_phone()
-  (before, start) = (landmarks(tab), pixel(tab, on_peg))
+  (before, start) = (landmarks(tab), pixel(tab, cast.on_peg))
   tab.finger_down(canvas, start.x, start.y)
   tab.finger_move(canvas, start.x, start.y + 6.0)
   wait(2s)
@@ -104,7 +105,7 @@ test "on a phone, a finger that slips on the blue sponge doesn't move the view" 
 test "on a phone, a sponge can be taken to the left end, dipped in yellow and dropped in the bowl" {
   set_time_limit(2m)
   tab = open_phone()
-  (start, top) = (pixel(tab, top_of_stack), tab.bounding_box(canvas).y)
+  (start, top) = (pixel(tab, cast.on_stack), tab.bounding_box(canvas).y)
   tab.finger_down(canvas, start.x, start.y)
   for (x, y) in [(start.x, 250.0), (12.0, 250.0), (153.0, 524.0), (344.0, 460.0)] {
     tab.finger_move(canvas, x, y - top)
@@ -120,7 +121,7 @@ test "on a phone, a sponge can be taken to the left end, dipped in yellow and dr
 
 test "on a phone, a sponge that's held at the edge travels on, and another finger can squeeze it" {
   tab = open_phone()
-  start = tabs.pixel(tab, top_of_stack)
+  start = tabs.pixel(tab, cast.on_stack)
   tab.finger_down(canvas, start.x, start.y)
   tab.finger_move(canvas, start.x, 40.0)
   wait(500ms)
@@ -160,7 +161,7 @@ test "wherever a finger carries a sponge, the view slides just while it's been t
   var dice = random.new(u64(seed))
   width = [320, 390, 600, 320][seed % 4]
   tab = open_phone(width: width)
-  (right, start) = (F64(width), pixel(tab, if seed % 4 == 2 { top_of_stack } else { on_peg }))
+  (right, start) = (F64(width), pixel(tab, if seed % 4 == 2 { cast.on_stack } else { cast.on_peg }))
   stops = [1.0, 12.0, 23.0, 25.0, 70.0, right / 2.0]
   tab.finger_down(canvas, start.x, start.y)
   var x = start.x, has_been_clear_of_left = x > 24.0, seen = landmarks(tab)

@@ -1,9 +1,10 @@
 // Melting the salt.
 import test_tabs { BrowserTab, TestColor, css, wait }
+import ../cast
 import ../land { Pool }
 import ../tabs {
   chosen, color_at, donkey_carries, drag_mouse, expect_columns_to_add_up, figure, is_sacking,
-  move_to, on_tree, open_page, stars, swap_sponges_for_sacks,
+  move_to, open_page, stars, swap_sponges_for_sacks,
 }
 import ../vector { xy }
 
@@ -55,7 +56,7 @@ test "a sack in the bowl melts until the water's too salty, and emptying it salt
   tab = open_page()
   tab.click("Wring")
   wait(3s)
-  drag_mouse(tab, on_tree[0], xy(1000.0, 100.0))
+  drag_mouse(tab, cast.on_tree[0], xy(1000.0, 100.0))
   for y in [100.0, 640.0] {
     move_to(tab, xy(Pool.bowl.middle(), y))
     wait(1500ms)

@@ -1,7 +1,8 @@
 // The table of where all the water, salt and dye is.
 import test_tabs { css, wait }
+import ../cast
 import ../figures { Place }
-import ../tabs { census, drag_mouse, expect_columns_to_add_up, figure, on_peg, open_page }
+import ../tabs { census, drag_mouse, expect_columns_to_add_up, figure, open_page }
 import ../vector { xy }
 
 with test_tabs
@@ -23,7 +24,7 @@ test "the table says where everything is, and its lines add up to a total that n
   // This wrings it while it's carried from the bowl to the meadow, so that both get some.
   tab.click("Wring")
   wait(400ms)
-  drag_mouse(tab, on_peg, xy(1085.0, 480.0))
+  drag_mouse(tab, cast.on_peg, xy(1085.0, 480.0))
   expect figure(tab, :puddles, :blue) > 0 and figure(tab, :bowl, :blue) > 0
   expect_columns_to_add_up(tab)
 }

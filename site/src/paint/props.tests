@@ -1,5 +1,6 @@
 import test_tabs { BrowserTab, wait }
-import ../tabs { color_at, drag_mouse, move_to, open_page, top_of_stack }
+import ../cast
+import ../tabs { color_at, drag_mouse, move_to, open_page }
 import ../vector { xy }
 
 with test_tabs
@@ -12,7 +13,7 @@ fn is_peg_over_yellow_glowing(tab: BrowserTab) -> Bool {
 
 test "a peg glows only once the sponge in the hand is within its reach" {
   tab = open_page()
-  drag_mouse(tab, top_of_stack, xy(294.0, 150.0))
+  drag_mouse(tab, cast.on_stack, xy(294.0, 150.0))
   expect not is_peg_over_yellow_glowing(tab)
   move_to(tab, xy(294.0, 340.0))
   wait(1500ms)

@@ -1,13 +1,14 @@
 import test_tabs { wait }
+import ../cast
 import ../land { Pool }
-import ../tabs { color_at, drag_mouse, move_to, on_peg, open_page, top_of_stack }
+import ../tabs { color_at, drag_mouse, move_to, open_page }
 import ../vector { xy }
 
 with test_tabs
 
 test "a sponge is painted wet only where the water has reached" {
   tab = open_page()
-  drag_mouse(tab, top_of_stack, xy(Pool.blue.middle(), 578.0))
+  drag_mouse(tab, cast.on_stack, xy(Pool.blue.middle(), 578.0))
   move_to(tab, xy(Pool.blue.middle(), 450.0))
   wait(500ms)
   (top, bottom) = (color_at(tab, xy(478.0, 425.0)), color_at(tab, xy(478.0, 472.0)))
@@ -19,7 +20,7 @@ test "a sponge is painted wet only where the water has reached" {
 test "a full sponge on the grass is painted lower than a dry one, and wider at its foot" {
   set_time_limit(2m)
   tab = open_page()
-  drag_mouse(tab, on_peg, xy(Pool.blue.middle(), 650.0))
+  drag_mouse(tab, cast.on_peg, xy(Pool.blue.middle(), 650.0))
   tab.press("s")
   wait(4s)
   move_to(tab, xy(1100.0, 520.0))
