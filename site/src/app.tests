@@ -1,9 +1,22 @@
 // The page as a whole. Its other tests are in page/, by subject, and those of the picture in
 // paint/.
 import test_tabs { css, wait }
-import ./tabs { expect_columns_to_add_up, open_page }
+import ./tabs { bowl_floor, color_at, donkey_carries, expect_columns_to_add_up, open_page }
 
 with test_tabs
+
+test "the first thing to try in README.md goes just as shown" {
+  set_time_limit(2m)
+  tab = open_page()
+  tab.click("Squeeze")
+  wait(2s)
+  expect tab.is_visible("You did it: Squeeze it out!") and color_at(tab, bowl_floor).r < 90
+  tab.click("To the river!")
+  expect donkey_carries(tab).starts_with("0.9 kg")
+  wait(15s)
+  expect tab.is_enabled("To the river!") and donkey_carries(tab).starts_with("3.8 kg")
+  expect tab.texts(css(".score")) == ["2 of 12"]
+}
 
 test "doing what the hint says earns a star once, and brings the next hint" {
   tab = open_page()
