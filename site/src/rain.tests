@@ -1,4 +1,4 @@
-import ./helpers { run, sack_on_grass, stacked, wet }
+import ./helpers { run, sack_on_grass, stacked }
 
 // Lets a drop of red fall from high above `x`. The first sponge only supplies it.
 fn drop_over(edit world: World, x: F64) {
