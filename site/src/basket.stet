@@ -19,11 +19,11 @@ const worth_wringing = 100 * water_per_gram
 // A body can't balance on anything that's further than this to the side of its middle.
 const longest_overhang = 30.0
 
-// The way out of the basket's wicker, for a node of a body whose middle is at `center`. All are
-// measured from the middle of the floor. A side always pushes toward the body's middle, so it
-// can't get stuck inside one, and a body that's below the basket passes in front of it.
+// The way out of the basket's wicker, for a node of a body whose middle is at `center`, above the
+// floor. All are measured from the middle of the floor. A side always pushes toward the body's
+// middle, so it can't get stuck inside one.
 fn way_out(point: Vector, center: Vector, has_sides: Bool) -> Vector? {
-  if center.y > 0.0 or point.y < -side_height { return none }
+  if point.y < -side_height { return none }
   is_inside = center.x.abs() < half_width
   up = if is_inside and point.x.abs() < half_width + 20.0 { max(point.y, 0.0) } else { 0.0 }
   side = half_width.copysign(center.x)
@@ -48,6 +48,9 @@ pub fn hold_bodies(edit world: World, carried: Vector) {
   floor = world.donkey.basket()
   for i in 0..world.bodies.size {
     center = world.bodies[i].center() - floor
+
+    // One that's below the basket passes in front of it.
+    if center.y > 0.0 { continue }
     is_in_hand = world.is_in_hand(i)
     has_sides = not is_in_hand and not world.stowage.is_packing(i)
     if is_in_hand and is_hand_aimed_under(world) { continue }

@@ -298,8 +298,9 @@ pub fn Body.calm(edit self) {
   // The air slows a light sponge more than a heavy one.
   drag = blend(0.008, 0.004, @wetness())
   damping = blend(0.65, 0.2, @wetness())
+  (turn, kept) = (0.97 * spin / inertia, 1.0 - drag)
   for edit node in @nodes {
-    rigid = drift + (node.at - center).across() * (0.97 * spin / inertia)
-    node.was = node.at - (node.at - node.was).toward(rigid, damping) * (1.0 - drag)
+    rigid = drift + (node.at - center).across() * turn
+    node.was = node.at - (node.at - node.was).toward(rigid, damping) * kept
   }
 }

@@ -108,8 +108,8 @@ fn soak(edit world: World, body: Int, part: Int) {
   claim ledger.is_same_except(world.ledger.pores, old world.ledger.pores, drinker, drinker)
 
   at = world.bodies[body].part_center(part)
-  is_opening = world.bodies[body].is_opening()
   surface = world.surface_at(at.x) else return
+  is_opening = world.bodies[body].is_opening()
   reach = part_size * 0.6 + (if is_opening { gulp_reach } else { 0.0 })
   if at.y + reach < surface { return }
 
@@ -201,6 +201,7 @@ fn is_lowest(sponge: Body, node: Int) -> Bool {
 fn drip(edit world: World, body: Int) {
   claim is_only_water_moved(world, old world) and are_others_untouched(world, old world, body)
 
+  if world.bodies[body].is_sack() { return }
   for i, corner in corners {
     at = world.bodies[body].nodes[corner.node].at
     pore = world.ledger.pores[pore_of(body, corner.part)]

@@ -32,12 +32,12 @@ pub fn Sponge.is_opening(self) -> Bool { @grip == :loose and @pinch() > 0.0 }
 
 // A squeeze flattens a sponge, and a wring twists it into a rope. Both pinch the middle most.
 pub fn Sponge.shape(self) -> List<Vector> {
+  width = F64(columns) * (1.0 - 0.07 * @pinch())
   List.filled_by(node_count, node => {
     (across, down) = body.place_of(node)
     waist = (across * pi).sin()
     squeezed = 1.0 - @squash * (0.38 + 0.17 * waist)
     wrung = 1.0 - @twist * (0.56 + 0.14 * waist)
-    width = F64(columns) * (1.0 - 0.07 * @pinch())
     (x, y) = (2.0 * across - 1.0, 2.0 * down - 1.0)
     xy(
       sunk(x, @slump.x) * spread(y, @slump.y) * width,
